@@ -1,0 +1,102 @@
+// The script as the director has arranged it: acts, scenes, passages and intermissions.
+import ./timing { Seconds }
+
+pub type SectionId = Int
+pub type RoleId = Int
+
+pub table Kind | label: Str     | usual_length: Seconds | home: Str {
+  act          | "Act"          | 0                     | "An act can't go inside anything."
+  scene        | "Scene"        | 300                   | "A scene goes in an act, or between acts."
+  passage      | "Passage"      | 120                   | "A passage goes in a scene or an act."
+  intermission | "Intermission" | 900                   | "An intermission goes between scenes or acts."
+}
+
+// Nothing holds its own kind or a larger one, so an outline has no loops and is at most three deep.
+// A parent of none is the top of the outline.
+pub fn can_hold(parent: Kind?, child: Kind) -> Bool {
+  match child {
+    :act => parent is none
+    :scene | :intermission => parent is none or parent == :act
+    :passage => parent == :act or parent == :scene
+  }
+}
+
+// `length` is the section's own time, which plays before anything that's nested in it. Those in
+// `enters` come on as it begins, and those in `exits` go off once all of it is over.
+pub data Section {
+  key id: SectionId,
+  kind: Kind,
+  title: Text,
+  parent: SectionId? = none,
+  length: Seconds = 0,
+  enters: List<RoleId> = [],
+  exits: List<RoleId> = [],
+  is_cut: Bool = false,
+}
+
+// A gap in the outline: inside `parent`, and ahead of `before`, or last if that's none.
+pub data Place { parent: SectionId? = none, before: SectionId? = none }
+
+// Sections that have the same parent play in the order of this list.
+pub data Outline { sections: List<Section> = [] }
+
+pub fn Outline.find(self, id: SectionId) -> edit Section? { @sections[try @position_of(id)] }
+
+fn Outline.position_of(self, id: SectionId?) -> Size? {
+  @sections.find_where(section => section.id == id)
+}
+
+pub fn Outline.children(self, parent: SectionId?) -> List<Section> {
+  @sections.filter(section => section.parent == parent)
+}
+
+// Returns the section, then its parent, and so on up to the top.
+pub fn Outline.lineage(self, id: SectionId?) -> List<Section> {
+  section = @sections[@position_of(id) else return []]
+  [section] + @lineage(section.parent)
+}
+
+// Whether the section is cut, or is inside one that is.
+pub fn Outline.is_left_out(self, id: SectionId) -> Bool {
+  @lineage(id).any(section => section.is_cut)
+}
+
+pub fn Outline.accepts(self, parent: SectionId?, kind: Kind) -> Bool {
+  id = parent else return can_hold(none, kind)
+  @find(id) is some(holder) and can_hold(holder.kind, kind)
+}
+
+pub fn Outline.is_well_nested(self) -> Bool {
+  @sections.all(section => @accepts(section.parent, section.kind))
+}
+
+// Returns where a new section goes: inside the one that's `near` if it fits, or else as soon after
+// that as it can.
+pub fn Outline.place_for(self, kind: Kind, near: SectionId?) -> Place? {
+  if @accepts(near, kind) { return Place { parent: near } }
+
+  previous = try @lineage(near).first_where(section => @accepts(section.parent, kind))
+  siblings = @children(previous.parent)
+  index = try siblings.find_where(section => section.id == previous.id)
+  Place { parent: previous.parent, before: siblings.get(index + 1)?.id }
+}
+
+// Does nothing if the section can't go there.
+pub fn Outline.add(edit self, take section: Section, place: Place) {
+  if not @accepts(place.parent, section.kind) { return }
+  position = @position_of(place.before) else @sections.size
+  @sections.insert(position, Section { ..section, parent: place.parent })
+}
+
+// Moves a section with all that's in it. Does nothing if it can't go there.
+pub fn Outline.move(edit self, id: SectionId, place: Place) {
+  from = @position_of(id) else return
+  if place.before == id or not @accepts(place.parent, @sections[from].kind) { return }
+  section = @sections.remove(from)
+  @add(section, place)
+}
+
+// Removes a section with all that's in it.
+pub fn Outline.remove(edit self, id: SectionId) {
+  @sections = @sections.filter(section => @lineage(section.id).all(above => above.id != id))
+}
