@@ -1,0 +1,86 @@
+// The evening as it will be played: the beats that are left after cuts, against the clock.
+import ./outline { Outline, RoleId, SectionId }
+import ./staging { Beat }
+
+// `start` and `end` are in seconds from curtain up.
+pub data Span { start: Int, end: Int }
+pub data Slot { beat: Beat, start: Int, end: Int }
+
+pub type RunningOrder { pub readonly slots: List<Slot> }
+  claim every slot in @slots { slot.end == slot.start + slot.beat.length }
+  claim every i in 1..@slots.size { @slots[i].start == @slots[i - 1].end }
+  claim every later in 0..@slots.size {
+    every earlier in 0..later { @slots[earlier].end <= @slots[later].start }
+  }
+
+pub fn RunningOrder.new(beats: [Beat]) -> RunningOrder {
+  claim result.slots.map(slot => slot.beat) == beats.filter(beat => not beat.is_cut)
+
+  var slots = List<Slot>()
+  for beat in beats {
+    if beat.is_cut { continue }
+    start = slots.last()?.end else 0
+    slots.push(Slot { beat, start, end: start + beat.length })
+  }
+
+  RunningOrder { slots }
+}
+
+pub fn RunningOrder.of(outline: Outline) -> RunningOrder {
+  RunningOrder(staging.stage(outline).beats)
+}
+
+pub fn Span.length(self) -> Int { @end - @start }
+
+pub fn RunningOrder.length(self) -> Int { @slots.last()?.end else 0 }
+
+// Returns none if nothing is left of the section.
+pub fn RunningOrder.span_of(self, section: SectionId) -> Span? {
+  first = try @slots.first_where(slot => slot.beat.path.has(section))
+  last = try @slots.last_where(slot => slot.beat.path.has(section))
+  Span { start: first.start, end: last.end }
+}
+
+// No company smaller than this can cover every role.
+pub fn RunningOrder.most_on_stage(self) -> Int {
+  @slots.map(slot => slot.beat.on_stage.size).max() else 0
+}
+
+// A role's time on stage from an entrance to an exit, over the slots from `first` to `last`.
+pub data Stint { first: Size, last: Size, start: Int, end: Int }
+
+pub fn RunningOrder.stints_of(self, role: RoleId) -> List<Stint> {
+  claim @are_stints_of(result, role)
+
+  var stints = List<Stint>()
+  for index, slot in @slots {
+    if not slot.beat.on_stage.has(role) { continue }
+    if stints.last() is some(latest) and latest.last + 1 == index {
+      stints[stints.size - 1] = Stint { ..latest, last: index, end: slot.end }
+    } else {
+      stints.push(Stint { first: index, last: index, start: slot.start, end: slot.end })
+    }
+  }
+
+  stints
+}
+
+pub spec fn RunningOrder.is_on(self, role: RoleId, index: Int) -> Bool {
+  0 <= index < @slots.size and @slots[index].beat.on_stage.has(role)
+}
+
+// The stints have the right times, and cover just the slots that the role is on stage for.
+pub spec fn RunningOrder.are_stints_of(self, stints: [Stint], role: RoleId) -> Bool {
+  (every stint in stints { @is_stint_of(stint, role) }) and every index in 0..@slots.size {
+    if @is_on(role, index) {
+      any stint in stints { stint.first <= index <= stint.last }
+    }
+  }
+}
+
+pub spec fn RunningOrder.is_stint_of(self, stint: Stint, role: RoleId) -> Bool {
+  stint.first <= stint.last < @slots.size
+    and stint.start == @slots[stint.first].start
+    and stint.end == @slots[stint.last].end
+    and every index in stint.first..=stint.last { @is_on(role, index) }
+}

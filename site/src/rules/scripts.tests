@@ -1,0 +1,40 @@
+// A shorthand for the outlines in tests.
+import ./outline { Kind, Outline, RoleId, Section, SectionId }
+import ./timing { Seconds }
+
+// Each line is a section, such as "  scene 60 +ab -a cut", which lasts 60 seconds, brings on the
+// roles a and b, sends a off, and is cut. Its id is its line's number, from 1.
+pub fn outline_of(lines: [Str]) -> Outline {
+  var sections = List<Section>(), parents = List<SectionId>()
+  for index, line in lines {
+    parents.truncate((line.size - line.trim().size) / 2)
+    sections.push(Section { ..section_of(line), id: index + 1, parent: parents.last() })
+    parents.push(index + 1)
+  }
+
+  Outline { sections }
+}
+
+fn section_of(line: Str) -> Section {
+  words = line.trim().split(' ').list()
+  kind = Kind.from_name(words[0]) else panic("no such kind")
+  var section = Section { id: 0, kind, title: "" }
+  for word in words[1..] {
+    if word.strip_prefix("+") is some(letters) {
+      section.enters = roles(letters)
+    } else if word.strip_prefix("-") is some(letters) {
+      section.exits = roles(letters)
+    } else if word == "cut" {
+      section.is_cut = true
+    } else {
+      section.length = Seconds.of(word.to_int() else -1) else panic("not a length")
+    }
+  }
+
+  section
+}
+
+// A role's id is the code of its letter.
+pub fn roles(letters: Str) -> List<RoleId> { letters.bytes.map(letter => Int(letter)) }
+
+pub fn letters_of(ids: [RoleId]) -> Text { ids.map(id => "{Char(u8(id))}").join("") }
