@@ -1,10 +1,13 @@
 // A shorthand for the outlines in tests.
+import ./company { Role }
+import ./doubling { Part }
 import ./outline { Kind, Outline, RoleId, Section, SectionId }
+import ./running_order { RunningOrder }
 import ./timing { Seconds }
 
 // Each line is a section, such as "  scene 60 +ab -a cut", which lasts 60 seconds, brings on the
 // roles a and b, sends a off, and is cut. Its id is its line's number, from 1.
-pub fn outline_of(lines: [Str]) -> Outline {
+pub fn outline_of(lines: [Text]) -> Outline {
   var sections = List<Section>(), parents = List<SectionId>()
   for index, line in lines {
     parents.truncate((line.size - line.trim().size) / 2)
@@ -38,3 +41,27 @@ fn section_of(line: Str) -> Section {
 pub fn roles(letters: Str) -> List<RoleId> { letters.bytes.map(letter => Int(letter)) }
 
 pub fn letters_of(ids: [RoleId]) -> Text { ids.map(id => "{Char(u8(id))}").join("") }
+
+// Returns a part for each letter, whose costume takes a minute.
+pub fn parts_of(letters: Str, lines: [Text]) -> List<Part> {
+  order = RunningOrder.of(outline_of(lines))
+  roles(letters).map(id => Part { role: role_of(id), pin: none, stints: order.stints_of(id) })
+}
+
+pub fn role_of(id: RoleId) -> Role { Role { id, name: letters_of([id]), change: 60 } }
+
+// A scene for generated tests. With so few roles and lengths, clashes and near misses are common.
+pub data Sketch { length: Length, on_stage: List<Letter> } where on_stage.size <= 3
+pub type Letter = a | b | c | d | e
+
+pub table Length | seconds: Int {
+  instant        | 0
+  brief          | 1
+  almost_enough  | 59
+  enough         | 60
+  long           | 200
+}
+
+pub fn lines_of(sketches: [Sketch]) -> List<Text> {
+  sketches.map(it => "scene {it.length.seconds} +{it.on_stage.map(letter => letter.name).join("")}")
+}

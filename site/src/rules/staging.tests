@@ -1,22 +1,28 @@
 import ./scripts { letters_of, outline_of, roles }
 
-fn who_is_on(lines: [Str]) -> List<Text> {
+fn who_is_on(lines: [Text]) -> List<Text> {
   played = stage(outline_of(lines)).beats.filter(beat => not beat.is_cut)
   played.map(beat => letters_of(beat.on_stage))
 }
 
 test "a character stays on through later passages until they exit" {
-  lines = ["scene +a", "  passage 9 +b", "  passage 9 +c -b", "  passage 9 -a", "  passage 9 +b"]
+  lines: List<Text> = [
+    "scene +a", "  passage 9 +b", "  passage 9 +c -b", "  passage 9 -a", "  passage 9 +b",
+  ]
   expect who_is_on(lines) == ["ab", "abc", "ac", "bc"]
 }
 
 test "the end of a scene clears those who entered in it, but not those who are on for the act" {
-  lines = ["act +a", "  scene +b", "    passage 9 +c", "  scene 9 +d", "act", "  scene 9 +e"]
+  lines: List<Text> = [
+    "act +a", "  scene +b", "    passage 9 +c", "  scene 9 +d", "act", "  scene 9 +e",
+  ]
   expect who_is_on(lines) == ["abc", "ad", "e"]
 }
 
 test "someone who is on for the act can exit deep inside it" {
-  lines = ["act +a", "  scene", "    passage 9 -a", "    passage 9", "  scene 9 +a", "  scene 9"]
+  lines: List<Text> = [
+    "act +a", "  scene", "    passage 9 -a", "    passage 9", "  scene 9 +a", "  scene 9",
+  ]
   expect who_is_on(lines) == ["a", "", "a", ""]
 }
 
@@ -33,7 +39,7 @@ test "nobody is on stage in an intermission" {
 }
 
 test "an entrance or an exit still counts when its passage is cut" {
-  lines = ["scene", "  passage 9 +a", "  passage 9 +bc -ac cut", "  passage 9"]
+  lines: List<Text> = ["scene", "  passage 9 +a", "  passage 9 +bc -ac cut", "  passage 9"]
   expect who_is_on(lines) == ["a", "b"]
 }
 
@@ -42,7 +48,7 @@ test "cutting an act cuts all that's in it" {
 }
 
 test "someone who exits without entering is counted as on, and reported" {
-  lines = ["scene -b", "  passage 9", "  passage 9 +b -a", "  passage 9"]
+  lines: List<Text> = ["scene -b", "  passage 9", "  passage 9 +b -a", "  passage 9"]
   expect who_is_on(lines) == ["", "ab", "b"]
   expect stage(outline_of(lines)).missing_entrances == [(3, roles("a")[0])]
 }
