@@ -3,8 +3,8 @@ import ./outline { Outline, RoleId, SectionId }
 import ./staging { Beat }
 
 // `start` and `end` are in seconds from curtain up.
-pub data Span { start: Int, end: Int }
-pub data Slot { beat: Beat, start: Int, end: Int }
+pub data Span { start: Size, end: Size }
+pub data Slot { beat: Beat, start: Size, end: Size }
 
 pub type RunningOrder { pub readonly slots: List<Slot> }
   claim every slot in @slots { slot.end == slot.start + slot.beat.length }
@@ -47,7 +47,7 @@ pub fn RunningOrder.most_on_stage(self) -> Int {
 }
 
 // A role's time on stage from an entrance to an exit, over the slots from `first` to `last`.
-pub data Stint { first: Size, last: Size, start: Int, end: Int }
+pub data Stint { first: Size, last: Size, start: Size, end: Size }
 
 pub fn RunningOrder.stints_of(self, role: RoleId) -> List<Stint> {
   claim @are_stints_of(result, role)

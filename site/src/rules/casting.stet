@@ -1,0 +1,203 @@
+// A casting that keeps the page's three rules. Anything may propose one, but only this file can
+// make one, and it keeps just as much of a proposal as the rules allow.
+import ./company { ActorId, Role }
+import ./doubling { Part, can_double }
+import ./outline { RoleId }
+import ./running_order { RunningOrder }
+
+// An actor, or none, for each part in turn.
+pub type Choices = List<ActorId?>
+
+// One actor is pinned to both of these roles, and can't play them both.
+pub data PinClash { first: Part, second: Part }
+
+pub type Casting {
+  pub readonly order: RunningOrder,
+  pub readonly parts: List<Part>,
+  pub readonly played_by: Choices,
+}
+  claim @played_by.size == @parts.size
+  // No actor is on stage in two roles at once, or has too little time between them.
+  claim every i in 0..@parts.size {
+    every j in 0..@parts.size {
+      if i != j and @played_by[i] is not none and @played_by[i] == @played_by[j] {
+        always_has_time(@order, @parts[i].role, @parts[j].role)
+      }
+    }
+  }
+  // A pinned role that's still in the show is played by the actor that it's pinned to.
+  claim every i, part in @parts {
+    if part.pin is not none and not part.is_cut() { @played_by[i] == part.pin }
+  }
+  // A role counts as cut just when it's never on stage, and then nobody plays it.
+  claim every i, part in @parts {
+    part.is_cut() == (every slot in @order.slots { not slot.beat.on_stage.has(part.role.id) })
+      and if part.is_cut() { @played_by[i] is none }
+  }
+
+// Whenever `into` is on stage with or after `from`, it's after, and by enough to change.
+pub spec fn always_has_time(order: RunningOrder, from: Role, into: Role) -> Bool {
+  every later in 0..order.slots.size {
+    every earlier in 0..=later {
+      if order.is_on(from.id, earlier) and order.is_on(into.id, later) {
+        earlier < later and order.slots[later].start - order.slots[earlier].end >= into.change
+      }
+    }
+  }
+}
+
+pub fn parts_in(order: RunningOrder, roles: [Role], pins: Map<RoleId, ActorId>) -> List<Part> {
+  roles.map(role => Part { role, pin: pins.get(role.id), stints: order.stints_of(role.id) })
+}
+
+pub fn Casting.new(
+  take order: RunningOrder,
+  roles: [Role],
+  pins: Map<RoleId, ActorId>,
+  actors: [ActorId],
+  proposal: [ActorId?],
+) -> Casting {
+  claim if succeeds { result.parts.map(part => part.role) == roles }
+  claim if succeeds {
+    every part in result.parts { part.pin == pins.get(part.role.id) }
+  }
+
+  claim if succeeds {
+    every i in 0..roles.size {
+      is_cast_if_possible(result.parts, result.played_by, i, actors)
+    }
+  }
+
+  claim if succeeds { result.order == order }
+  claim succeeds == do_pins_agree(parts_in(order, roles, pins))
+
+  parts = parts_in(order, roles, pins)
+  if find_pin_clash(parts) is some(clash) { fail clash }
+  played_by = settle(parts, actors, proposal)
+  Casting { order, parts, played_by }
+}
+
+pub fn find_pin_clash(parts: [Part]) -> PinClash? {
+  claim (result is none) == do_pins_agree(parts)
+
+  for j, second in parts {
+    for first in parts[..j] {
+      if first.pin is not none and first.pin == second.pin and not can_double(first, second) {
+        return PinClash { first, second }
+      }
+    }
+  }
+
+  none
+}
+
+spec fn do_pins_agree(parts: [Part]) -> Bool { is_playable(parts, parts.map(part => part.pin)) }
+
+spec fn is_playable(parts: [Part], played_by: [ActorId?]) -> Bool {
+  played_by.size == parts.size and every j in 0..parts.size {
+    every i in 0..j {
+      if played_by[i] is not none and played_by[i] == played_by[j] {
+        can_double(parts[i], parts[j])
+      }
+    }
+  }
+}
+
+spec fn keeps_pins_and_cuts(parts: [Part], played_by: [ActorId?]) -> Bool {
+  played_by.size == parts.size and every i, part in parts {
+    if part.is_cut() { played_by[i] is none } else { part.pin is none or played_by[i] == part.pin }
+  }
+}
+
+// A role is left uncovered only if nobody could add it to those that they have.
+spec fn is_cast_if_possible(
+  parts: [Part],
+  played_by: [ActorId?],
+  index: Int,
+  actors: [ActorId],
+) -> Bool {
+  if played_by[index] is none and not parts[index].is_cut() {
+    every actor in actors { not could_add(parts, played_by, actor, parts[index]) }
+  } else {
+    true
+  }
+}
+
+spec fn could_add(parts: [Part], played_by: [ActorId?], actor: ActorId, wanted: Part) -> Bool {
+  not wanted.role.ruled_out.has(actor)
+    and every i, part in parts { played_by[i] != actor or can_double(part, wanted) }
+}
+
+// Casts the pins, then what fits of the proposal, and then anyone who's free for what's left.
+fn settle(parts: [Part], actors: [ActorId], proposal: [ActorId?]) -> Choices {
+  proved require do_pins_agree(parts)
+  claim is_playable(parts, result) and keeps_pins_and_cuts(parts, result)
+
+  claim every i in 0..parts.size { is_cast_if_possible(parts, result, i, actors) }
+
+  var played_by: Choices = parts.map(part => if part.is_cut() { none } else { part.pin })
+  for index in 0..min(parts.size, proposal.size) {
+    offer(parts, edit played_by, index, actors.filter(actor => actor == proposal[index]))
+  }
+
+  for index in 0..parts.size {
+    invariant every i in 0..index { is_cast_if_possible(parts, played_by, i, actors) }
+
+    offer(parts, edit played_by, index, actors)
+  }
+
+  played_by
+}
+
+// If the part at `index` needs an actor, it goes to the first of these who's free.
+fn offer(parts: [Part], edit played_by: Choices, index: Size, actors: [ActorId]) {
+  proved require index < parts.size
+  proved require is_playable(parts, played_by) and keeps_pins_and_cuts(parts, played_by)
+  claim is_playable(parts, played_by) and keeps_pins_and_cuts(parts, played_by)
+
+  if played_by[index] is not none or parts[index].is_cut() { return }
+  played_by[index] = actors.first_where(actor => is_free(parts, played_by, actor, parts[index]))
+}
+
+fn is_free(parts: [Part], played_by: [ActorId?], actor: ActorId, wanted: Part) -> Bool {
+  require played_by.size == parts.size
+  claim result == could_add(parts, played_by, actor, wanted)
+
+  for index, part in parts {
+    if played_by[index] == actor and not can_double(part, wanted) { return false }
+  }
+
+  not wanted.role.ruled_out.has(actor)
+}
+
+// Returns the positions of an actor's parts, or for none, of the parts that are uncovered.
+pub fn Casting.positions_for(self, actor: ActorId?) -> List<Size> {
+  // So each role that's left after cuts is in just one of these lists, and is there once.
+  claim every i in 0..@parts.size {
+    result.has(i) == (@played_by[i] == actor and not @parts[i].is_cut())
+  }
+
+  claim every i in result { i < @parts.size }
+  claim every i in 1..result.size { result[i - 1] < result[i] }
+
+  var positions = List<Size>()
+  for index, part in @parts {
+    if @played_by[index] == actor and not part.is_cut() { positions.push(index) }
+  }
+
+  positions
+}
+
+pub fn Casting.parts_for(self, actor: ActorId) -> List<Part> {
+  @positions_for(actor).map(index => @parts[index])
+}
+
+pub fn Casting.uncovered(self) -> List<Part> { @positions_for(none).map(index => @parts[index]) }
+
+pub fn Casting.part(self, role: RoleId) -> read Part? {
+  @parts.first_where(part => part.role.id == role)
+}
+
+pub fn Casting.actor_of(self, role: RoleId) -> ActorId? {
+  @played_by[try @parts.find_where(part => part.role.id == role)]
+}
