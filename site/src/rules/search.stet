@@ -1,0 +1,168 @@
+// Looks for the casting that covers the most roles. Nothing here needs to be trusted, since Casting
+// checks whatever is proposed.
+//
+// This is graph coloring, by branch and bound. The part with the fewest actors left is cast first,
+// and a branch is dropped once it has left out as much as the best casting so far.
+import ./casting { Choices }
+import ./company { ActorId }
+import ./doubling { Part, can_double }
+
+// The problem is NP-hard, so the search settles for its best after this many steps.
+const max_steps = 5000
+
+// Of castings that cover as many roles, it prefers one that leaves out less stage time. It keeps
+// what still works of `earlier`, unless it finds better.
+pub fn cover(parts: [Part], actors: [ActorId], earlier: [ActorId?]) -> Choices {
+  var search = Search(parts, actors, earlier)
+  var unpinned = List<Size>()
+  for index, part in parts {
+    if part.is_cut() { continue }
+    match actors.find_where(actor => actor == part.pin) {
+      some(actor) => search.assign(index, actor)
+      none => unpinned.push(index)
+    }
+  }
+
+  kept = search.assign_as_earlier(unpinned)
+  search.run(unpinned.filter(part => not kept.has(part)))
+  if not kept.is_empty() {
+    for part in kept { search.unassign(part) }
+    search.run(unpinned)
+  }
+
+  search.best.map(choice => choice.map(actor => actors[actor]))
+}
+
+// Here parts and actors are known by their positions. `obstacles` counts, for each actor, the
+// reasons why they can't take this part now.
+type Node {
+  clashes: List<Size>,
+  obstacles: List<Int>,
+  free_actors: Int,
+  cost_if_uncovered: Int,
+  earlier: Size?,
+  actor: Size? = none,
+}
+
+type Search {
+  nodes: List<Node>,
+  role_counts: List<Int>,
+  is_ever_ruled_out: List<Bool>,
+  best: List<Size?> = [],
+  best_cost: Int = Int.max_value(),
+  steps_left: Int = 0,
+}
+
+fn Search.new(parts: [Part], actors: [ActorId], earlier: [ActorId?]) -> Search {
+  // One more role that's covered outweighs any amount of stage time.
+  cost_of_a_role = parts.sum(part => part.stage_time()) + 1
+  var nodes = List<Node>()
+  for index, part in parts {
+    obstacles = actors.map(actor => if part.role.ruled_out.has(actor) { 1 } else { 0 })
+    nodes.push(Node {
+      clashes: clashes_of(parts, index),
+      free_actors: obstacles.count(count => count == 0),
+      obstacles,
+      cost_if_uncovered: cost_of_a_role + part.stage_time(),
+      earlier: actors.find_where(actor => actor == earlier[index]),
+    })
+  }
+
+  Search {
+    nodes,
+    role_counts: List.filled(actors.size, 0),
+    is_ever_ruled_out: actors.map(actor => parts.any(part => part.role.ruled_out.has(actor))),
+  }
+}
+
+fn clashes_of(parts: [Part], index: Size) -> List<Size> {
+  var clashes = List<Size>()
+  for other, part in parts {
+    if other != index and not can_double(part, parts[index]) { clashes.push(other) }
+  }
+
+  clashes
+}
+
+// Returns the parts that could keep their actors.
+fn Search.assign_as_earlier(edit self, parts: [Size]) -> List<Size> {
+  var kept = List<Size>()
+  for part in parts.sorted_by(it => -@nodes[it].cost_if_uncovered) {
+    actor = @nodes[part].earlier else continue
+    if @nodes[part].obstacles[actor] > 0 { continue }
+    @assign(part, actor)
+    kept.push(part)
+  }
+
+  kept
+}
+
+fn Search.run(edit self, waiting: [Size]) {
+  @steps_left = max_steps + waiting.size  // There are always enough to finish one casting.
+  @explore(waiting, 0)
+}
+
+fn Search.explore(edit self, waiting: [Size], cost: Int) {
+  if @steps_left == 0 or cost + @cost_of_stranded(waiting) >= @best_cost { return }
+  @steps_left -= 1
+
+  part = waiting.min_by(it => (@nodes[it].free_actors, -@nodes[it].clashes.size)) else {
+    @best = @nodes.map(node => node.actor)
+    @best_cost = cost
+    return
+  }
+
+  rest = waiting.filter(other => other != part)
+  for actor in @candidates(part) {
+    @assign(part, actor)
+    @explore(rest, cost)
+    @unassign(part)
+  }
+
+  @explore(rest, cost + @nodes[part].cost_if_uncovered)
+}
+
+fn Search.cost_of_stranded(self, waiting: [Size]) -> Int {
+  waiting.sum(part => if @nodes[part].free_actors == 0 {
+    @nodes[part].cost_if_uncovered
+  } else {
+    0
+  })
+}
+
+// Actors who have no role yet and could play any are all alike, so only one of them is tried.
+fn Search.candidates(self, part: Size) -> List<Size> {
+  node = @nodes[part]
+  var found = List<Size>(), idle: Size? = none
+  for actor, obstacles in node.obstacles {
+    if obstacles > 0 { continue }
+    if @role_counts[actor] > 0 or @is_ever_ruled_out[actor] {
+      found.push(actor)
+    } else if idle is none or actor == node.earlier {
+      idle = actor
+    }
+  }
+
+  if idle is some(actor) { found.push(actor) }
+  found.sorted_by(actor => actor != node.earlier)
+}
+
+fn Search.assign(edit self, part: Size, actor: Size) {
+  @nodes[part].actor = actor
+  @count_role(part, actor, 1)
+}
+
+fn Search.unassign(edit self, part: Size) {
+  actor = @nodes[part].actor.take() else panic("the part has an actor")
+  @count_role(part, actor, -1)
+}
+
+fn Search.count_role(edit self, part: Size, actor: Size, step: Int) {
+  @role_counts[actor] += step
+  for other in copy @nodes[part].clashes {
+    edit node = @nodes[other]
+    if node.obstacles[actor] == 0 { node.free_actors -= 1 }
+    node.obstacles[actor] += step
+    if node.obstacles[actor] == 0 { node.free_actors += 1 }
+  }
+}

@@ -1,0 +1,64 @@
+import ./easing
+import ./scripts { Sketch, lines_of, parts_of }
+
+// Each pair of letters meets in a scene, with plenty of time to change after it.
+fn meeting(letters: Str, pairs: [Str]) -> List<Part> {
+  var lines = List<Text>()
+  for pair in pairs { lines += ["scene 9 +{pair}", "scene 100"] }
+  parts_of(letters, lines)
+}
+
+test "a casting that still works is left as it is" {
+  expect cover(meeting("abc", ["ab", "bc"]), [1, 2, 3], [3, 1, 2]) == [3, 1, 2]
+}
+
+test "an earlier casting is given up to cover another role" {
+  expect not cover(meeting("abc", ["ab", "bc"]), [1, 2], [1, none, 2]).has(none)
+}
+
+test "the smaller role is the one that's left out" {
+  parts = parts_of("ab", ["scene 9 +ab", "scene 100 +b"])
+  expect cover(parts, [1], [1, none]) == [none, 1]
+  expect cover(parts, [], [1, none]) == [none, none]
+}
+
+type Either = Int where 1 <= it <= 2
+
+fn is_allowed(parts: [Part], choices: [ActorId?]) -> Bool {
+  for j, part in parts {
+    if not part.is_cut() and part.pin is not none and choices[j] != part.pin { return false }
+    actor = choices[j] else continue
+    if part.is_cut() or part.role.ruled_out.has(actor) { return false }
+    for i in 0..j {
+      if choices[i] == actor and not can_double(parts[i], part) { return false }
+    }
+  }
+
+  true
+}
+
+test "it covers as many roles as trying every casting does" (
+  sketches: List<Sketch>,
+  pin: Either?,
+  barred: Either,
+  earlier: [Either?; 5],
+) {
+  var parts = parts_of("abcde", lines_of(sketches))
+  parts[0].pin = pin
+  parts[1].role.ruled_out = [barred]
+
+  options: Choices = [none, 1, 2]
+  castings = List.filled_by(243, code => List.filled_by(5, at => options[code / 3.pow(at) % 3]))
+  most = castings
+    .filter(it => is_allowed(parts, it))
+    .map(it => it.count(actor => actor is not none))
+    .max()
+
+  found = cover(parts, [1, 2], earlier.map(it => it.map(actor => Int(actor))))
+  expect is_allowed(parts, found)
+  expect most == found.count(actor => actor is not none)
+
+  eased = easing.ease(parts, [1, 2], List.filled(5, none), 30, found)
+  expect is_allowed(parts, eased)
+  expect eased.map(actor => actor is none) == found.map(actor => actor is none)
+}
