@@ -1,7 +1,8 @@
 // A shorthand for the outlines in tests.
-import ./company { Role }
+import ./company { Actor, Role }
 import ./doubling { Part }
 import ./outline { Kind, Outline, RoleId, Section, SectionId }
+import ./play { Play }
 import ./running_order { RunningOrder }
 import ./timing { Seconds }
 
@@ -64,4 +65,14 @@ pub table Length | seconds: Int {
 
 pub fn lines_of(sketches: [Sketch]) -> List<Text> {
   sketches.map(it => "scene {it.length.seconds} +{it.on_stage.map(letter => letter.name).join("")}")
+}
+
+// Returns a play whose actors are numbered from 201.
+pub fn play_of(letters: Str, actor_count: Size, lines: [Text]) -> Play {
+  Play {
+    outline: outline_of(lines),
+    roles: roles(letters).map(role_of),
+    actors: List.filled_by(actor_count, i => Actor { id: 201 + i, name: "Actor {i + 1}" }),
+    next_id: 300,
+  }
 }

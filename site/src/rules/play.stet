@@ -1,0 +1,181 @@
+// All that the director has entered, and the edits that can be made to it.
+import unicode
+import ./company { Actor, ActorId, Role }
+import ./outline { Kind, Outline, Place, RoleId, Section, SectionId }
+import ./timing { Seconds }
+
+// A change is marked as tight if it has less than `margin` to spare. `proposal` is the latest
+// casting, which is kept so that a small edit doesn't reshuffle the company.
+pub data Play {
+  title: Text = "Untitled play",
+  outline: Outline = Outline {},
+  roles: List<Role> = [],
+  actors: List<Actor> = [],
+  pins: Map<RoleId, ActorId> = Map(),
+  proposal: Map<RoleId, ActorId> = Map(),
+  margin: Seconds = 60,
+  next_id: Int = 1,
+}
+
+pub type Cue = entrance | exit
+
+pub type Edit =
+  | set_title(Text)
+  | set_margin(Seconds)
+  | add_section(Kind, Place)
+  | change_section(SectionId, SectionEdit)
+  | set_cues(SectionId, Cue, names: List<Text>)
+  | move_section(SectionId, Place)
+  | remove_section(SectionId)
+  | add_role(Text)
+  | change_role(RoleId, RoleEdit)
+  | remove_role(RoleId)
+  | add_actor(Text)
+  | rename_actor(ActorId, Text)
+  | remove_actor(ActorId)
+  | set_pin(RoleId, ActorId?)
+  | forget_proposal
+
+pub type SectionEdit = title(Text) | length(Seconds) | is_cut(Bool)
+pub type RoleEdit = name(Text) | change(Seconds) | is_ruled_out(ActorId, Bool)
+
+// An edit does nothing if what it's about has gone, as it may have in another tab. A role or an
+// actor has to be unpinned before it can be removed.
+pub fn Play.apply(edit self, change: Edit) {
+  // A pin is altered only by an edit that sets that very pin.
+  claim every role: RoleId {
+    @pins.get(role) == (old @pins).get(role) or (change is :set_pin(named, _) and named == role)
+  }
+
+  match change {
+    :set_title(title) => @title = title
+    :set_margin(margin) => @margin = margin
+    :add_section(kind, place) => @add_section(kind, place)
+    :change_section(id, detail) => @change_section(id, detail)
+    :set_cues(id, cue, names) => @set_cues(id, cue, names)
+    :move_section(id, place) => @outline.move(id, place)
+    :remove_section(id) => @outline.remove(id)
+    :add_role(name) => _ = @find_or_add_role(name)
+    :change_role(id, detail) => @change_role(id, detail)
+    :remove_role(id) => @remove_role(id)
+    :add_actor(name) => @add_actor(name)
+    :rename_actor(id, name) => @rename_actor(id, name)
+    :remove_actor(id) => @remove_actor(id)
+    :set_pin(role, none) => _ = @pins.swap_remove(role)
+    :set_pin(role, some(actor)) => @pin(role, actor)
+    :forget_proposal => @proposal = Map()
+  }
+}
+
+pub fn Play.role(self, id: RoleId) -> edit Role? {
+  @roles[try @roles.find_where(role => role.id == id)]
+}
+
+pub fn Play.actor(self, id: ActorId?) -> edit Actor? {
+  @actors[try @actors.find_where(actor => actor.id == id)]
+}
+
+pub fn Play.role_named(self, name: Str) -> RoleId? {
+  @roles.first_where(role => is_same_name(role.name, name))?.id
+}
+
+pub fn Play.actor_named(self, name: Str) -> ActorId? {
+  @actors.first_where(actor => is_same_name(actor.name, name))?.id
+}
+
+fn is_same_name(a: Str, b: Str) -> Bool { unicode.name_key(a) == unicode.name_key(b) }
+
+pub fn Play.roles_pinned_to(self, actor: ActorId) -> List<Role> {
+  @roles.filter(role => @pins.get(role.id) == actor)
+}
+
+fn Play.take_id(edit self) -> Int {
+  @next_id += 1
+  @next_id - 1
+}
+
+fn Play.add_section(edit self, kind: Kind, place: Place) {
+  id = @take_id()
+  @outline.add(Section { id, kind, title: "", length: kind.usual_length }, place)
+}
+
+fn Play.change_section(edit self, id: SectionId, detail: SectionEdit) {
+  edit section = @outline.find(id) else return
+  match detail {
+    :title(title) => section.title = title
+    :length(length) => section.length = length
+    :is_cut(is_cut) => section.is_cut = is_cut
+  }
+}
+
+// A name that isn't known yet becomes a new role.
+fn Play.set_cues(edit self, id: SectionId, cue: Cue, names: [Text]) {
+  var roles = List<RoleId>()
+  for name in names {
+    if @find_or_add_role(name) is some(role) and not roles.has(role) { roles.push(role) }
+  }
+
+  edit section = @outline.find(id) else return
+  match cue {
+    :entrance => section.enters = roles
+    :exit => section.exits = roles
+  }
+}
+
+fn Play.find_or_add_role(edit self, typed: Str) -> RoleId? {
+  name = unicode.trim(typed)
+  if name.is_empty() { return none }
+  if @role_named(name) is some(known) { return known }
+
+  id = @take_id()
+  @roles.push(Role { id, name })
+  id
+}
+
+fn Play.change_role(edit self, id: RoleId, detail: RoleEdit) {
+  if detail is :name(name) and @role_named(name) is some(other) and other != id { return }
+
+  edit role = @role(id) else return
+  match detail {
+    :name(name) => role.name = name
+    :change(seconds) => role.change = seconds
+    :is_ruled_out(actor, is_ruled_out) => {
+      role.ruled_out.retain(other => other != actor)
+      if is_ruled_out { role.ruled_out.push(actor) }
+    }
+  }
+}
+
+fn Play.remove_role(edit self, id: RoleId) {
+  if @pins.has(id) { return }
+
+  @roles.retain(role => role.id != id)
+  for edit section in @outline.sections {
+    section.enters.retain(role => role != id)
+    section.exits.retain(role => role != id)
+  }
+}
+
+fn Play.add_actor(edit self, typed: Str) {
+  name = unicode.trim(typed)
+  if name.is_empty() or @actor_named(name) is not none { return }
+
+  id = @take_id()
+  @actors.push(Actor { id, name })
+}
+
+fn Play.rename_actor(edit self, id: ActorId, name: Str) {
+  if @actor_named(name) is some(other) and other != id { return }
+  if edit @actor(id) is some(actor) { actor.name = name }
+}
+
+fn Play.remove_actor(edit self, id: ActorId) {
+  if not @roles_pinned_to(id).is_empty() { return }
+
+  @actors.retain(actor => actor.id != id)
+  for edit role in @roles { role.ruled_out.retain(actor => actor != id) }
+}
+
+fn Play.pin(edit self, role: RoleId, actor: ActorId) {
+  if @role(role) is not none and @actor(actor) is not none { @pins[role] = actor }
+}
