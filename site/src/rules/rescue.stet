@@ -1,0 +1,134 @@
+// Moves of one scene, or of an intermission, that would let an actor double two more roles.
+import ./casting { Casting, find_pin_clash, parts_in }
+import ./company { Role }
+import ./doubling { Part, can_double }
+import ./outline { Outline, Place, RoleId, Section, SectionId }
+import ./production { Production, revise }
+import ./running_order { RunningOrder, Span }
+
+pub data Move { section: SectionId, place: Place }
+
+// `from` and `to` say where the section is and where it would go, by the clock as it is now.
+// `gained` has the pairs of roles that could then be doubled, and `broken` those that someone
+// doubles now and no longer could.
+pub data Rescue {
+  key move: Move,
+  from: Span,
+  to: Int,
+  gained: List<(RoleId, RoleId)>,
+  broken: List<(RoleId, RoleId)>,
+}
+
+pub fn Rescue.rescues(self, a: RoleId, b: RoleId) -> Bool {
+  @gained.has((a, b)) or @gained.has((b, a))
+}
+
+// How much of the play the section jumps over, in seconds.
+pub fn Rescue.distance(self) -> Int { max(@from.start - @to, @to - @from.end) }
+
+// Returns the roles that would be uncovered once the move was made.
+pub fn Rescue.still_uncovered(self, now: Production) -> List<Role> {
+  after = revise(now.play, [:move_section(@move.section, @move.place)]) catch _ {
+    panic("a rescue keeps the pins")
+  }
+
+  after.casting.uncovered().map(part => part.role)
+}
+
+pub fn possible_moves(outline: Outline) -> List<Move> {
+  kept = outline.sections.filter(section => not outline.is_left_out(section.id))
+  var moves = List<Move>()
+  for section in kept.filter(it => it.kind is :scene | :intermission) {
+    for parent in homes_for(section, kept) {
+      for sibling in kept {
+        if sibling.parent != parent or sibling.id == section.id { continue }
+        moves.push(Move { section: section.id, place: Place { parent, before: sibling.id } })
+      }
+
+      moves.push(Move { section: section.id, place: Place { parent } })
+    }
+  }
+
+  moves
+}
+
+// A scene is offered a place outside the acts only if the play has some there already.
+fn homes_for(section: Section, kept: [Section]) -> List<SectionId?> {
+  var homes = List<SectionId?>()
+  if section.kind == :intermission or kept.any(it => it.kind == :scene and it.parent is none) {
+    homes.push(none)
+  }
+
+  homes + kept.filter(it => it.kind == :act).map(act => some(act.id))
+}
+
+// Returns none if the move gains nothing, or if it would break a pin, change who's in a scene, or
+// leave an intermission with no play on one side of it.
+pub fn consider(now: Production, move: Move) -> Rescue? {
+  var outline = copy now.play.outline
+  outline.move(move.section, move.place)
+  (before, after) = (now.casting.order, RunningOrder.of(outline))
+  if who_is_in_what(after) != who_is_in_what(before) { return none }
+  if stray_intermissions(outline, after) > stray_intermissions(outline, before) { return none }
+
+  parts = parts_in(after, now.play.roles, now.play.pins)
+  gained = gained_pairs(now.casting.parts, parts)
+  if gained.is_empty() or find_pin_clash(parts) is not none { return none }
+
+  (from, moved) = (try before.span_of(move.section), try after.span_of(move.section))
+  to = if moved.start < from.start { moved.start } else { moved.end }
+  Rescue { move, from, to, gained, broken: broken_pairs(now.casting, parts) }
+}
+
+fn who_is_in_what(order: RunningOrder) -> Map<SectionId, List<RoleId>> {
+  var found = Map<SectionId, List<RoleId>>()
+  for slot in order.slots {
+    if not slot.beat.on_stage.is_empty() { found[slot.beat.section] = slot.beat.on_stage }
+  }
+
+  found
+}
+
+// Counts the sides of intermissions that have no play next to them.
+fn stray_intermissions(outline: Outline, order: RunningOrder) -> Int {
+  intermissions = outline.sections.filter(section => section.kind == :intermission)
+  spans = intermissions.filter_map(section => order.span_of(section.id))
+  spans.count(span => span.start == 0)
+    + spans.count(span => span.end == order.length() or spans.any(next => next.start == span.end))
+}
+
+fn gained_pairs(before: [Part], after: [Part]) -> List<(RoleId, RoleId)> {
+  pairs_where(
+    after,
+    (i, j) => not can_double(before[i], before[j]) and can_double(after[i], after[j]),
+  )
+}
+
+fn broken_pairs(now: Casting, after: [Part]) -> List<(RoleId, RoleId)> {
+  pairs_where(after, (i, j) => {
+    is_doubled = now.played_by[i] is not none and now.played_by[i] == now.played_by[j]
+    is_doubled and not can_double(after[i], after[j])
+  })
+}
+
+fn pairs_where(parts: [Part], is_wanted: fn(Size, Size) -> Bool) -> List<(RoleId, RoleId)> {
+  var pairs = List<(RoleId, RoleId)>()
+  for j in 0..parts.size {
+    for i in 0..j {
+      if is_wanted(i, j) { pairs.push((parts[i].role.id, parts[j].role.id)) }
+    }
+  }
+
+  pairs
+}
+
+// Puts the shortest moves first, since they disturb the story least. The end of one act and the
+// start of the next are the same moment, so only one of those is kept.
+pub fn shortlist(rescues: [Rescue]) -> List<Rescue> {
+  var distinct = Map<(SectionId, Int), Rescue>()
+  for rescue in rescues {
+    _ = distinct.get_or_insert((rescue.move.section, rescue.to), rescue)
+  }
+
+  distinct.values().sorted_by(rescue => (rescue.distance(), rescue.broken.size))
+}

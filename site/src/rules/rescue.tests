@@ -1,0 +1,76 @@
+import ./play { Edit }
+import ./scripts { Sketch, letters_of, lines_of, play_of }
+
+fn solo(lines: [Text], edits: List<Edit> = []) -> Production {
+  revise(play_of("abcde", 1, lines), edits)
+}
+
+fn rescues_for(now: Production) -> List<Rescue> {
+  shortlist(possible_moves(now.play.outline).filter_map(move => consider(now, move)))
+}
+
+// Each is written as the section, the time that it goes to, and the pairs gained and broken.
+fn summaries(now: Production) -> List<Text> {
+  rescues_for(now).map(rescue => {
+    gained = rescue.gained.map(((a, b)) => " +{letters_of([a, b])}").join("")
+    broken = rescue.broken.map(((a, b)) => " -{letters_of([a, b])}").join("")
+    "{rescue.move.section} to {rescue.to}{gained}{broken}"
+  })
+}
+
+const three_in_a_row: List<Text> = ["scene 10 +a", "scene 20 +b", "intermission 900", "scene 30 +c"]
+
+test "a scene can be put between two roles, or either role's scene beyond it" {
+  now = solo(["scene 10 +a", "scene 20 +b", "scene 100"])
+  expect summaries(now) == ["3 to 10 +ab", "2 to 130 +ab", "1 to 130 +ab"]
+  expect rescues_for(now)[0].still_uncovered(now).is_empty()
+}
+
+test "moving the intermission rescues one pairing at the cost of another" {
+  expect summaries(solo(three_in_a_row))[0] == "3 to 10 +ab -bc"
+}
+
+test "a move that would break a pin isn't offered" {
+  now = solo(three_in_a_row, [:set_pin(98, 201), :set_pin(99, 201)])
+  expect summaries(now) == ["1 to 930 +ab", "1 to 960 +ab"]
+}
+
+test "a move that would end the evening with the intermission isn't offered" {
+  now = solo(["scene 10 +a", "scene 20 +b", "intermission 900", "scene 100"])
+  expect rescues_for(now).all(rescue => rescue.move.section != 4) and not summaries(now).is_empty()
+}
+
+test "a pairing isn't rescued by taking a scene away from someone who's on for its act" {
+  expect summaries(solo(["act +a", "  scene 9", "  scene 9 +b", "act", "  scene 100"])) == []
+}
+
+test "nothing is moved into an act that's cut" {
+  expect summaries(solo(["act", "  scene 9 +a", "  scene 9 +b", "act cut", "  scene 100"])) == []
+}
+
+test "it finds just the pairs that trying every move of a line finds" (sketches: [Sketch; 5]) {
+  lines = lines_of(sketches)
+  now = solo(lines)
+  var expected = Set<(RoleId, RoleId)>()
+  for from in 0..5 {
+    for to in 0..5 {
+      var moved = copy lines
+      line = moved.remove(from)
+      moved.insert(to, line)
+      for pair in workable_pairs(solo(moved)) {
+        if not workable_pairs(now).has(pair) { expected.add(pair) }
+      }
+    }
+  }
+
+  expect Set.of(rescues_for(now).flat_map(rescue => rescue.gained)) == expected
+}
+
+fn workable_pairs(production: Production) -> List<(RoleId, RoleId)> {
+  parts = production.casting.parts
+  parts.flat_map(
+    a => parts
+      .filter(b => a.role.id < b.role.id and can_double(a, b))
+      .map(b => (a.role.id, b.role.id))
+  )
+}
