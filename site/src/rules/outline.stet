@@ -1,4 +1,5 @@
 // The script as the director has arranged it: acts, scenes, passages and intermissions.
+import json { Json }
 import ./timing { Seconds }
 
 pub type SectionId = Int
@@ -23,7 +24,7 @@ pub fn can_hold(parent: Kind?, child: Kind) -> Bool {
 
 // `length` is the section's own time, which plays before anything that's nested in it. Those in
 // `enters` come on as it begins, and those in `exits` go off once all of it is over.
-pub data Section {
+pub data Section is Json {
   key id: SectionId,
   kind: Kind,
   title: Text,
@@ -38,7 +39,7 @@ pub data Section {
 pub data Place { parent: SectionId? = none, before: SectionId? = none }
 
 // Sections that have the same parent play in the order of this list.
-pub data Outline { sections: List<Section> = [] }
+pub data Outline is Json { sections: List<Section> = [] }
 
 pub fn Outline.find(self, id: SectionId) -> edit Section? { @sections[try @position_of(id)] }
 

@@ -1,4 +1,5 @@
 // All that the director has entered, and the edits that can be made to it.
+import json { Json }
 import unicode
 import ./company { Actor, ActorId, Role }
 import ./outline { Kind, Outline, Place, RoleId, Section, SectionId }
@@ -6,9 +7,9 @@ import ./timing { Seconds }
 
 // A change is marked as tight if it has less than `margin` to spare. `proposal` is the latest
 // casting, which is kept so that a small edit doesn't reshuffle the company.
-pub data Play {
+pub data Play is Json {
   title: Text = "Untitled play",
-  outline: Outline = Outline {},
+  outline: Outline,
   roles: List<Role> = [],
   actors: List<Actor> = [],
   pins: Map<RoleId, ActorId> = Map(),
