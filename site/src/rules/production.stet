@@ -1,7 +1,8 @@
 // A play together with its casting. The page shows nothing else, so it can't show a play whose pins
 // clash, or a casting that's out of date.
 import ./casting { Casting, Choices, find_pin_clash, parts_in }
-import ./company { ActorId }
+import ./company { Actor, ActorId }
+import ./doubling { Change, changes }
 import ./easing
 import ./outline { RoleId }
 import ./play { Edit, Play }
@@ -56,3 +57,11 @@ fn cast(play: Play, take order: RunningOrder, proposal: [ActorId?]) -> Productio
 fn actor_ids(play: Play) -> List<ActorId> { play.actors.map(actor => actor.id) }
 
 fn latest_proposal(play: Play) -> Choices { play.roles.map(role => play.proposal.get(role.id)) }
+
+// Returns the changes that have less than the margin to spare, with the tightest first.
+pub fn Production.tight_changes(self) -> List<(Actor, Change)> {
+  @play.actors
+    .flat_map(actor => changes(@casting.parts_for(actor.id)).map(change => (actor, change)))
+    .filter(((_, change)) => change.verdict(@play.margin) == :tight)
+    .sorted_by(((_, change)) => change.spare())
+}

@@ -1,0 +1,45 @@
+// A play for the page tests, which is small enough to work out by hand.
+//
+//   Act 1   Dawn          0:00 to  5:00   Fool, King
+//           Tower                         Fool
+//             Stairs      5:00 to  7:00
+//             Haunting    7:00 to 11:00   and Ghost
+//           Gate         11:00 to 13:00   Fool, Guard
+//   Intermission         13:00 to 23:00
+//   Act 2   Feast        23:00 to 25:00   Fool, King
+//
+// Ann is pinned to the King, so Bob is the Fool. She has 2:00 for the Ghost's costume, which takes
+// 1:30. The others take 1:00, so nobody can play the Guard, who enters as the Ghost leaves.
+import test_tabs { BrowserTab, css, open_tab }
+
+pub const small_play = [
+  `{"title": "The Tower", "outline": {"sections": [`,
+  `{"id": 1, "kind": "act", "title": ""},`,
+  `{"id": 2, "kind": "scene", "title": "Dawn", "parent": 1, "length": 300, "enters": [11, 12]},`,
+  `{"id": 3, "kind": "scene", "title": "Tower", "parent": 1, "enters": [12]},`,
+  `{"id": 4, "kind": "passage", "title": "Stairs", "parent": 3, "length": 120},`,
+  `{"id": 5, "kind": "passage", "title": "Haunting", "parent": 3, "length": 240, "enters": [13]},`,
+  `{"id": 6, "kind": "scene", "title": "Gate", "parent": 1, "length": 120, "enters": [12, 14]},`,
+  `{"id": 7, "kind": "intermission", "title": "", "length": 600},`,
+  `{"id": 8, "kind": "act", "title": ""},`,
+  `{"id": 9, "kind": "scene", "title": "Feast", "parent": 8, "length": 120, "enters": [11, 12]}]},`,
+  `"roles": [{"id": 11, "name": "King", "change": 60}, {"id": 12, "name": "Fool", "change": 60},`,
+  `{"id": 13, "name": "Ghost", "change": 90}, {"id": 14, "name": "Guard", "change": 60}],`,
+  `"actors": [{"id": 21, "name": "Ann"}, {"id": 22, "name": "Bob"}],`,
+  `"pins": [[11, 21]], "margin": 60, "next_id": 30}`,
+].join("")
+
+pub fn open_small_play() -> BrowserTab {
+  tab = open_tab("/")
+  tab.store(:unsent, "play", small_play)
+  tab.reload()
+  tab
+}
+
+// Returns the roles covered, the actors, the tight changes, the most on stage and the length.
+pub fn figures(tab: BrowserTab) -> List<Text> { tab.texts(css(".summary dd")) }
+
+// Returns each actor's name followed by their roles.
+pub fn cast_list(tab: BrowserTab) -> Text {
+  tab.texts(css(".lane .actor, .lane .role-chip")).join(" ")
+}

@@ -1,0 +1,3 @@
+.actor { flex: none; width: 3.9rem; overflow-wrap: anywhere; line-height: 1.2 }
+.roles { display: flex; flex-wrap: wrap; min-width: 0 }
+section { --gap: 0.4rem }

@@ -1,0 +1,38 @@
+import test_tabs { BrowserTab, css, open_tab, role }
+import ../small_play { cast_list, figures, open_small_play }
+
+with test_tabs
+
+test "a first visit shows the sample" { expect figures(open_tab("/"))[..2] == ["22 of 23", "9"] }
+
+test "the board shows who plays what, and the tight change" {
+  tab = open_small_play()
+  expect figures(tab) == ["3 of 4", "2", "1", "2", "25:00"]
+  expect cast_list(tab) == "Ann King Ghost Bob Fool Nobody Guard"
+  expect tab.texts(css(".tight-changes .badge")) == ["0:30 to spare"]
+  expect tab.has_text(css(".tight-changes"), "Ann, from King to Ghost")
+  expect tab.is_visible("2:00 off stage for a change that takes 1:30, before “Haunting”")
+}
+
+// Returns the times at which a mark's edges are drawn, to the nearest half minute.
+fn drawn_at(tab: BrowserTab, target: Str) -> (F64, F64) {
+  (ruler, mark) = (tab.bounding_box(css(".ruler")), tab.bounding_box(target))
+  half_minute = ruler.width / 50.0
+  (
+    ((mark.x - ruler.x) / half_minute).round() / 2.0,
+    ((mark.x + mark.width - ruler.x) / half_minute).round() / 2.0,
+  )
+}
+
+test "stints, changes and the intermission are drawn at their times" {
+  tab = open_small_play()
+  expect tab.count(css(".stint")) == 6
+  expect drawn_at(tab, role(:img, "Ghost, 7:00 to 11:00")) == (7.0, 11.0)
+  expect drawn_at(tab, role(:img, "King, 23:00 to 25:00")) == (23.0, 25.0)
+  expect drawn_at(tab, css(".band-intermission")) == (13.0, 23.0)
+  expect drawn_at(tab, css(".stint + .changing")) == (5.0, 6.5)
+
+  (left, right) = drawn_at(tab, css(".tight-mark"))
+  expect (left + right) / 2.0 == 6.0
+  expect tab.texts(css(".axis span")) == ["0′", "5′", "10′", "15′", "20′", "25′"]
+}
