@@ -39,3 +39,8 @@ h3 { font-size: 1.1rem }
   background: var(--costume);
   print-color-adjust: exact;
 }
+
+/* A heading and its explanation, with buttons beside them. */
+.section-head { display: flex; flex-wrap: wrap; align-items: end; gap: 0.4rem 1rem }
+.section-head hgroup { flex: 1 1 16rem }
+.section-head p { margin: 0; color: var(--muted-foreground); font-size: 0.82rem }

@@ -1,11 +1,36 @@
+import widgets/dialog
+import widgets/shortcuts { Command }
+import widgets/toasts
 import widgets/tooltips
+import ./desk
 import ./views/casting_board { CastingBoard }
 import ./views/summary { Summary }
+import ./views/top_bar { TopBar }
+
+type Shortcut = undo | redo
+
+const commands = [
+  Command { id: Shortcut.undo, label: "Undo", keys: "mod+z" },
+  Command { id: Shortcut.redo, label: "Redo", keys: "mod+shift+z" },
+]
 
 view Page() {
-  <main class="stack">
-    <Summary/>
-    <CastingBoard/>
+  var listener = shortcuts.Listener()
+
+  <div
+    class="app"
+    on.keydown={match @listener.press(event, commands) else return {
+      :undo => desk.step_back()
+      :redo => desk.step_forward()
+    }}
+  >
+    <TopBar/>
+    <main class="stack">
+      <Summary/>
+      <CastingBoard/>
+    </main>
+    <dialog.ConfirmDialog/>
+    <toasts.ToastList/>
     <tooltips.Tooltips/>
-  </main>
+  </div>
 }

@@ -1,11 +1,77 @@
-// The play that's open, which is saved in the browser.
+// The play that's open, which is saved in the browser. Every edit goes through `perform`.
 import storage
-import ./rules/production { Production }
+import extra/undo
+import widgets/dialog
+import widgets/toasts
+import ./rules/casting { PinClash }
+import ./rules/play { Edit, Play }
+import ./rules/production { Production, revise }
 import ./rules/saving
 import ./sample { sample_play }
+import ./wording
 
-live store = storage.slot("play", sample_play(), from_text: saving.read, area: :unsent)
+var history = undo.History<Play>.new(max_steps: 200)
+
+// Undo would erase another tab's work, so a change from there ends the history.
+live store = storage.slot(
+  "play",
+  sample_play(),
+  from_text: saving.read,
+  area: :unsent,
+  on.outside_change: @history.clear(),
+)
 
 pub live production = Production(@store.value) catch _ { panic("a saved play's pins agree") }
 pub live play = @production.play
 pub live casting = @production.casting
+pub live can_undo = @history.can_undo()
+pub live can_redo = @history.can_redo()
+
+pub fn perform(change: Edit) { perform_all([change]) }
+
+// Makes the edits as one step. If two pins would then clash, it's for the director to give one up,
+// and nothing changes unless they do.
+pub action perform_all(wanted: List<Edit>) {
+  queue if running
+
+  var edits = copy wanted
+  loop {
+    clash = attempt(edits) else return
+    role = clash.role_to_unpin(@play.pins)
+    is_agreed = await dialog.confirm(
+      "One actor couldn't play both {clash.first.role.name} and {clash.second.role.name}",
+      detail: wording.pin_clash(@play, clash),
+      accept: "Unpin {role.name} and go on",
+      decline: "Leave things as they are",
+    )
+    if not is_agreed { return }
+    edits.push(:set_pin(role.id, none))
+  }
+}
+
+fn attempt(edits: [Edit]) -> PinClash? {
+  @store.read_again()
+  revised = revise(@play, edits) catch clash { return clash }
+  if wording.recasting(@production, revised) is some(news) { toasts.show(news) }
+  open(revised.play)
+  none
+}
+
+// Puts a play in place of this one, as a step that can be undone. Its pins have to agree.
+pub fn open(next: Play) {
+  if next == @play { return }
+  @history.record(@play)
+  @store.set(next)
+}
+
+pub fn step_back() {
+  @store.read_again()
+  var restored = copy @play
+  if @history.undo(edit restored) { @store.set(restored) }
+}
+
+pub fn step_forward() {
+  @store.read_again()
+  var restored = copy @play
+  if @history.redo(edit restored) { @store.set(restored) }
+}

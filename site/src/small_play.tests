@@ -43,3 +43,10 @@ pub fn figures(tab: BrowserTab) -> List<Text> { tab.texts(css(".summary dd")) }
 pub fn cast_list(tab: BrowserTab) -> Text {
   tab.texts(css(".lane .actor, .lane .role-chip")).join(" ")
 }
+
+pub fn pin(tab: BrowserTab, role: Str, actor: Str) {
+  tab.click("Cast {role}")
+  tab.click(css(".choice", text: "Pin to {actor}"))
+}
+
+pub fn pinned_roles(tab: BrowserTab) -> List<Text> { tab.texts(css(".role-chip.pinned")) }

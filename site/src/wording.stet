@@ -1,6 +1,8 @@
 // How the page names things, and puts what it has worked out into words.
+import ./rules/casting { PinClash }
 import ./rules/doubling { Change }
 import ./rules/outline { Outline, Section, SectionId }
+import ./rules/play { Play }
 import ./rules/production { Production }
 import ./rules/timing { clock }
 
@@ -42,4 +44,37 @@ pub fn mention_slot(production: Production, slot: Size) -> Text {
 // Returns "2:30 off stage for a change that takes 2:15".
 pub fn allowance(change: Change) -> Text {
   "{clock(change.time_off())} off stage for a change that takes {clock(change.into.change)}"
+}
+
+// Returns "a", "a and b" or "a, b and c".
+pub fn listing(items: [Text]) -> Text {
+  if items.size <= 2 { return items.join(" and ") }
+  "{items[..items.size - 1].join(", ")} and {items[items.size - 1]}"
+}
+
+pub fn pin_clash(play: Play, clash: PinClash) -> Text {
+  pinned = "{play.actor(clash.first.pin)?.name else "Someone"} would be pinned to both"
+  if doubling.first_meeting(clash.first, clash.second) is none
+      and doubling.tightest_change(clash.first, clash.second) is some(change) {
+    return "{pinned}, with {allowance(change)}."
+  }
+
+  "{pinned}, and they would be on stage together."
+}
+
+// Says which roles an edit has handed to someone else, if any. It leaves out those that the edit
+// itself adds or cuts.
+pub fn recasting(before: Production, after: Production) -> Text? {
+  var moves = List<Text>()
+  for part in after.casting.parts {
+    was_in = before.casting.part(part.role.id) is some(earlier) and not earlier.is_cut()
+    actor = after.casting.actor_of(part.role.id)
+    if was_in and not part.is_cut() and actor != before.casting.actor_of(part.role.id) {
+      moves.push("{part.role.name} to {after.play.actor(actor)?.name else "nobody"}")
+    }
+  }
+
+  if moves.is_empty() { return none }
+  if moves.size > 4 { moves = moves[..3] + ["{moves.size - 3} more"] }
+  "Recast {listing(moves)}."
 }

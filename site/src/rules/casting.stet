@@ -11,6 +11,14 @@ pub type Choices = List<ActorId?>
 // One actor is pinned to both of these roles, and can't play them both.
 pub data PinClash { first: Part, second: Part }
 
+// Suggests which pin to give up. It's never one that's only now being added to `earlier_pins`, and
+// otherwise it's that of the smaller role.
+pub fn PinClash.role_to_unpin(self, earlier_pins: Map<RoleId, ActorId>) -> Role {
+  if earlier_pins.get(@first.role.id) != @first.pin { return @second.role }
+  if earlier_pins.get(@second.role.id) != @second.pin { return @first.role }
+  if @first.stage_time() < @second.stage_time() { @first.role } else { @second.role }
+}
+
 pub type Casting {
   pub readonly order: RunningOrder,
   pub readonly parts: List<Part>,

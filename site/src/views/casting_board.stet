@@ -1,20 +1,46 @@
 // The proposed casting: who plays what, what's left over, and where the changes are tight.
+import icons { Icon }
+import widgets/toasts
 import ../desk
 import ../rules/doubling { Part }
 import ../rules/timing { clock }
 import ../wording
-import ./chart { Chart, Lane, costume }
+import ./chart { Chart, Lane }
+import ./role_chip { RoleChip }
 
 pub view CastingBoard() {
-  <Chart label="Each actor's evening">
-    for actor in desk.play.actors {
-      <CastLane name={actor.name} parts={desk.casting.parts_for(actor.id)}/>
-    }
-    for part in desk.casting.uncovered() key part.role.id {
-      <CastLane name="Nobody" parts={[part]} is_uncovered/>
-    }
-  </Chart>
+  <section class="stack">
+    <header class="section-head">
+      <hgroup>
+        <h2>"Proposed casting"</h2>
+        <p>
+          "Click a role's name to pin it. A dotted line is the time that a costume change takes."
+        </p>
+      </hgroup>
+      <button
+        class="small"
+        data-tip="Keep the pins, and share out the other roles from scratch"
+        on.click={recast()}
+      >
+        <Icon name={icons.shuffle}/>"Recast"
+      </button>
+    </header>
+    <Chart label="Each actor's evening">
+      for actor in desk.play.actors {
+        <CastLane name={actor.name} parts={desk.casting.parts_for(actor.id)}/>
+      }
+      for part in desk.casting.uncovered() key part.role.id {
+        <CastLane name="Nobody" parts={[part]} is_uncovered/>
+      }
+    </Chart>
+  </section>
   <TightChanges/>
+}
+
+fn recast() {
+  before = copy desk.play.proposal
+  desk.perform(:forget_proposal)
+  if desk.play.proposal == before { toasts.show("Starting from scratch gives the same casting.") }
 }
 
 view CastLane(name: Str, parts: [Part], is_uncovered: Bool = false) {
@@ -22,9 +48,7 @@ view CastLane(name: Str, parts: [Part], is_uncovered: Bool = false) {
     <strong class="actor" class.danger={is_uncovered}>{name}</strong>
     <div class="roles">
       for part in parts key part.role.id {
-        <span class="role-chip">
-          <span class="swatch costume-{costume(part.role.id)}"></span>{part.role.name}
-        </span>
+        <RoleChip part={part}/>
       }
       if parts.is_empty() { <small class="muted">"No role"</small> }
     </div>
