@@ -3,9 +3,8 @@ import widgets/shortcuts { Command }
 import widgets/toasts
 import widgets/tooltips
 import ./desk
-import ./views/casting_board { CastingBoard }
-import ./views/summary { Summary }
 import ./views/top_bar { TopBar }
+import ./views/workspace { Workspace }
 
 type Shortcut = undo | redo
 
@@ -25,10 +24,7 @@ view Page() {
     }}
   >
     <TopBar/>
-    <main class="stack">
-      <Summary/>
-      <CastingBoard/>
-    </main>
+    <Workspace/>
     <dialog.ConfirmDialog/>
     <toasts.ToastList/>
     <tooltips.Tooltips/>

@@ -50,3 +50,15 @@ pub fn pin(tab: BrowserTab, role: Str, actor: Str) {
 }
 
 pub fn pinned_roles(tab: BrowserTab) -> List<Text> { tab.texts(css(".role-chip.pinned")) }
+
+pub fn row(name: Str) -> Text { css(".entry-name", text: name) }
+
+// Returns each row of the outline, with its running time.
+pub fn outline_rows(tab: BrowserTab) -> Text {
+  tab.texts(css(".entry-name, .entry-time")).join(" ")
+}
+
+pub fn cut(tab: BrowserTab, name: Str) {
+  tab.click(row(name))
+  tab.click("Cut {name}")
+}

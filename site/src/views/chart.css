@@ -16,12 +16,14 @@
 }
 
 .ruler { position: absolute; inset: 0 var(--edge) 1.5rem var(--label-width) }
-.band { position: absolute; top: 0; bottom: 0 }
+.band { position: absolute; top: 0; bottom: 0; pointer-events: none }
+.band.selected { background: color-mix(in srgb, var(--gilt) 32%, transparent) }
 .band-act { border-left: 1px solid var(--input) }
 .band-scene { top: 1.7rem; border-left: 1px solid var(--border) }
 .band-passage { top: 3rem }
 
 .band-intermission {
+  top: 1.7rem;
   background: repeating-linear-gradient(135deg, var(--muted) 0 5px, transparent 5px 10px);
   border-left: 1px solid var(--border);
 }
@@ -36,6 +38,7 @@
   line-height: 1.3rem;
   text-align: left;
   white-space: nowrap;
+  pointer-events: auto;
 }
 
 .band-act .band-name {
@@ -43,8 +46,6 @@
   font: 700 0.95rem/1.8rem var(--font-heading);
   text-overflow: ellipsis;
 }
-
-.band-intermission { top: 1.7rem }
 
 .lane {
   display: grid;

@@ -5,6 +5,7 @@ import ../rules/doubling { Change, Part }
 import ../rules/outline { RoleId }
 import ../rules/running_order { Span }
 import ../rules/timing { clock }
+import ../selection
 import ../wording
 
 fn percent(seconds: Int) -> F64 {
@@ -38,16 +39,22 @@ view Ruler() {
       span = desk.casting.order.span_of(section.id) else continue
       <div
         class="band band-{section.kind.name}"
+        class.selected={selection.id == section.id}
         style.left="{percent(span.start)}%"
         style.width="{percent(span.length())}%"
       >
-        <span class="band-name" data-tip="{wording.name(outline, section)}, {times(span)}">
-          match section.kind {
-            :act | :intermission => "{wording.name(outline, section)}"
-            :scene => "{wording.number(outline, section)}"
-            :passage => ""
-          }
-        </span>
+        name = wording.name(outline, section)
+        if section.kind != :passage {
+          <button
+            class="plain band-name"
+            tabindex="-1"
+            aria-label="Select {name}"
+            data-tip="{name}, {times(span)}"
+            on.click={selection.select(section.id)}
+          >
+            if section.kind == :scene { {wording.number(outline, section)} } else { {name} }
+          </button>
+        }
       </div>
     }
   </div>

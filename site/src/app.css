@@ -1,0 +1,3 @@
+@media screen {
+  .app { display: flex; flex-direction: column; height: 100dvh }
+}

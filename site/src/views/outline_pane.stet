@@ -1,0 +1,132 @@
+// The outline, where sections are added, dragged about and cut.
+import icons { Icon }
+import extra/tree_view
+import extra/tree_view/movable
+import extra/viewers/trees
+import widgets/toasts
+import ../desk
+import ../rules/outline { Kind, Outline, Place, Section, SectionId }
+import ../rules/timing { clock }
+import ../selection
+import ../wording
+
+pub live content = tree_of(desk.play.outline)
+
+fn tree_of(outline: Outline) -> trees.Tree {
+  trees.from_records(
+    outline.sections,
+    section => trees.Item {
+      id: "{section.id}",
+      label: wording.name(outline, section),
+      is_branch: section.kind is :act | :scene,
+      starts_open: true,
+    },
+    section => section.parent.map(id => "{id}"),
+  )
+}
+
+fn section_id(row_id: Str) -> SectionId { row_id.to_int() else panic("a row's id is a section's") }
+
+pub fn move_row(move: movable.Move) {
+  section = copy (desk.play.outline.find(section_id(move.id)) else return)
+  place = Place {
+    parent: move.parent.map(id => section_id(id)),
+    before: move.before.map(id => section_id(id)),
+  }
+
+  if desk.play.outline.accepts(place.parent, section.kind) {
+    desk.perform(:move_section(section.id, place))
+  } else {
+    toasts.show(section.kind.home, kind: :warning)
+  }
+}
+
+pub view OutlinePane() {
+  live selected_row: Text? = selection.id.map(id => "{id}")
+  live tree = tree_view.tree(
+    @content,
+    selected: @selected_row,
+    selects_branches: true,
+    on.select: selection.select(section_id(value)),
+  )
+
+  <aside class="outline" aria-label="The script">
+    <header>
+      <h2>"Outline"</h2>
+      <div class="adders">
+        for kind in Kind.all { <AddButton kind={kind}/> }
+      </div>
+    </header>
+    if desk.play.outline.sections.is_empty() {
+      <p class="empty rows">"Add an act or a scene to begin."</p>
+    } else {
+      <movable.Movable
+        class="rows"
+        tree={@tree}
+        label="Acts, scenes and passages"
+        on.move={move_row(value)}
+      >
+        view text(row) {
+          if desk.play.outline.find(section_id(row.id)) is some(section) {
+            <RowText section={section}/>
+          }
+        }
+        view buttons(row) {
+          if desk.play.outline.find(section_id(row.id)) is some(section) {
+            <CutButton section={section} name={row.label}/>
+          }
+        }
+      </movable.Movable>
+      <p class="hint">"Click a row for its entrances and exits. Drag it to move it."</p>
+    }
+  </aside>
+}
+
+view AddButton(kind: Kind) {
+  live place = desk.play.outline.place_for(kind, selection.id else last_top_section())
+
+  fn add() {
+    id = copy desk.play.next_id
+    desk.perform(:add_section(kind, @place else return))
+    selection.select(id)
+  }
+
+  <button class="small" aria-label="Add {kind.name}" disabled={@place is none} on.click={add()}>
+    <Icon name={icons.plus}/>{kind.label}
+  </button>
+}
+
+fn last_top_section() -> SectionId? { desk.play.outline.children(none).last()?.id }
+
+view RowText(section: Section) {
+  <span
+    class="entry kind-{section.kind.name}"
+    class.left-out={desk.play.outline.is_left_out(section.id)}
+  >
+    if section.kind == :intermission { <Icon name={icons.coffee}/> }
+    if section.kind is :act | :scene and not section.title.is_blank() {
+      <span class="entry-number">{wording.number(desk.play.outline, section)}</span>
+    }
+    <span class="entry-name">{wording.name(desk.play.outline, section)}</span>
+    <span class="entry-time">
+      if desk.casting.order.span_of(section.id) is some(span) {
+        {clock(span.length())}
+      } else {
+        "cut"
+      }
+    </span>
+  </span>
+}
+
+view CutButton(section: Section, name: Str) {
+  live verb = if section.is_cut { "Restore" } else { "Cut" }
+
+  <button
+    class="ghost icon small"
+    aria-label="{@verb} {name}"
+    data-tip={@verb}
+    on.click={desk.perform(:change_section(section.id, :is_cut(not section.is_cut)))}
+  >
+    <Icon name={if section.is_cut { icons.rotate_ccw } else { icons.scissors }}/>
+  </button>
+}

@@ -1,0 +1,60 @@
+import test_tabs { css }
+import ../small_play {
+  cast_list, cut, figures, open_small_play, outline_rows, pin, pinned_roles, row,
+}
+
+with test_tabs
+
+test "each row has the running time of all that's in it" {
+  expect outline_rows(open_small_play())
+    == "Act 1 13:00 Dawn 5:00 Tower 6:00 Stairs 2:00 Haunting 4:00 "
+      + "Gate 2:00 Intermission 10:00 Act 2 2:00 Feast 2:00"
+}
+
+test "cutting the Ghost's passage frees Ann for the Guard, until it's restored" {
+  tab = open_small_play()
+  cut(tab, "Haunting")
+  expect outline_rows(tab).starts_with("Act 1 9:00 Dawn 5:00 Tower 2:00 Stairs 2:00 Haunting cut")
+  expect cast_list(tab) == "Ann King Guard Bob Fool"
+  expect figures(tab) == ["3 of 3", "2", "0", "2", "21:00"]
+  tab.click("Restore Haunting")
+  expect cast_list(tab) == "Ann King Ghost Bob Fool Nobody Guard"
+}
+
+test "a cut that takes away a pinned actor's changing time has to be agreed" {
+  tab = open_small_play()
+  pin(tab, "Ghost", "Ann")
+  cut(tab, "Stairs")
+  expect tab.has_text(css("dialog"), "with 0:00 off stage for a change that takes 1:30.")
+  tab.click("Leave things as they are")
+  expect figures(tab)[4] == "25:00" and pinned_roles(tab) == ["King", "Ghost"]
+
+  cut(tab, "Stairs")
+  tab.click("Unpin Ghost and go on")
+  expect cast_list(tab) == "Ann King Guard Bob Fool Nobody Ghost"
+}
+
+test "a scene is moved with the keys" {
+  tab = open_small_play()
+  tab.click(row("Gate"))
+  tab.press("alt+shift+up")
+  expect outline_rows(tab).starts_with("Act 1 13:00 Dawn 5:00 Gate 2:00 Tower 6:00")
+  expect tab.texts(css(".entry-number")) == ["1.1", "1.2", "1.3", "2.1"]
+  expect tab.texts("Select Gate") == ["1.2"]
+}
+
+test "a scene is dragged into another act, but not into a scene" {
+  tab = open_small_play()
+  tab.drag(row("Gate"), row("Dawn"))
+  expect tab.is_visible("A scene goes in an act, or between acts.") and tab.is_disabled("Undo")
+  tab.drag(row("Gate"), row("Act 2"))
+  expect outline_rows(tab).contains("Intermission 10:00 Act 2 4:00")
+}
+
+test "new sections go beside or inside the selected one" {
+  tab = open_small_play()
+  tab.click("Select Dawn")
+  tab.click("Add scene")
+  tab.click("Add passage")
+  expect outline_rows(tab).starts_with("Act 1 20:00 Dawn 5:00 Scene 1.2 7:00 Passage 2:00 Tower")
+}

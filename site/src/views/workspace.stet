@@ -1,0 +1,69 @@
+// The page's layout. The outline is beside the other views, or on a narrow screen is one of them.
+import extra/panes { Pane, Panes }
+import widgets/tabs
+import ./casting_board { CastingBoard }
+import ./outline_pane { OutlinePane }
+import ./summary { Summary }
+
+pub table Tab | label: Str {
+  outline     | "Outline"
+  casting     | "Casting"
+}
+
+const layout = [
+  Pane { label: "Outline", size: 350, least: 280, most: 640 },
+  Pane { label: "Casting", least: 480 },
+]
+
+var chosen_tab = Tab.casting
+var is_wide = has_room_for_panes()
+
+live offered_tabs = Tab.all.filter(tab => tab != :outline or not @is_wide)
+live shown_tab = if @offered_tabs.has(@chosen_tab) { @chosen_tab } else { Tab.casting }
+
+fn has_room_for_panes() -> Bool { Window.size().0 >= 900 }
+
+task follow_window {
+  loop {
+    await Window.wait_for(["resize"])
+    @is_wide = has_room_for_panes()
+  }
+}
+
+pub fn show(tab: Tab) { @chosen_tab = tab }
+
+pub view Workspace() {
+  <div class="workspace" class.has-panes={@is_wide}>
+    if @is_wide {
+      <Panes panes={layout}>
+        view pane(index) {
+          if index == 0 { <OutlinePane/> } else { <TabbedViews/> }
+        }
+      </Panes>
+    } else {
+      <TabbedViews/>
+    }
+  </div>
+}
+
+view TabbedViews() {
+  <main>
+    <Summary/>
+    <tabs.Tabs
+      id="views"
+      class="view-tabs"
+      aria-label="Views"
+      items={@offered_tabs}
+      selected={@shown_tab}
+      on.select={show(value)}
+    >
+      view label(tab) { {tab.label} }
+    </tabs.Tabs>
+    <tabs.Panel id="views" class="panel panel-{@shown_tab.name}">
+      match @shown_tab {
+        :outline => <OutlinePane/>
+        :casting => <CastingBoard/>
+      }
+    </tabs.Panel>
+  </main>
+}
