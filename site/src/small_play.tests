@@ -62,3 +62,8 @@ pub fn cut(tab: BrowserTab, name: Str) {
   tab.click(row(name))
   tab.click("Cut {name}")
 }
+
+pub fn enter(tab: BrowserTab, field: Str, text: Str) {
+  tab.type(field, text)
+  tab.press("enter")
+}

@@ -82,6 +82,28 @@ pub fn Outline.place_for(self, kind: Kind, near: SectionId?) -> Place? {
   Place { parent: previous.parent, before: siblings.get(index + 1)?.id }
 }
 
+// Returns the nearest other place for a section, earlier or later, which may be in another branch.
+pub fn Outline.next_place(self, section: Section, is_later: Bool) -> Place? {
+  places = @places_in(none, section.kind)
+  here = try places.find(Place { parent: section.parent, before: section.id })
+
+  // The places just before and just after the section are both where it is now.
+  places.get(if is_later { here + 2 } else { here - 1 })
+}
+
+// Returns every place inside `parent` that takes this kind, in the order that they're played.
+fn Outline.places_in(self, parent: SectionId?, kind: Kind) -> List<Place> {
+  var places = List<Place>()
+  is_home = @accepts(parent, kind)
+  for child in @children(parent) {
+    if is_home { places.push(Place { parent, before: child.id }) }
+    places += @places_in(child.id, kind)
+  }
+
+  if is_home { places.push(Place { parent }) }
+  places
+}
+
 // Does nothing if the section can't go there.
 pub fn Outline.add(edit self, take section: Section, place: Place) {
   if not @accepts(place.parent, section.kind) { return }

@@ -55,6 +55,15 @@ test "a new section goes in the selected one, or as soon after it as it can" {
   expect outline.place_for(:passage, none) is none
 }
 
+test "a section steps through every place that takes it" {
+  outline = two_acts()
+  (act, scene, passage) = (outline.sections[0], outline.sections[3], outline.sections[2])
+  expect outline.next_place(act, false) is none and outline.next_place(act, true) == Place {}
+  expect outline.next_place(scene, false) == Place { parent: 1, before: 2 }
+  expect outline.next_place(scene, true) == Place { before: 5 }
+  expect outline.next_place(passage, true) == Place { parent: 1, before: 4 }
+}
+
 type SmallId = Int where 0 <= it <= 5
 
 test "no move loses a section or hides one" (moves: List<(SmallId, SmallId?, SmallId?)>) {

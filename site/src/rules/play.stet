@@ -84,7 +84,7 @@ pub fn Play.actor_named(self, name: Str) -> ActorId? {
   @actors.first_where(actor => is_same_name(actor.name, name))?.id
 }
 
-fn is_same_name(a: Str, b: Str) -> Bool { unicode.name_key(a) == unicode.name_key(b) }
+pub fn is_same_name(a: Str, b: Str) -> Bool { unicode.name_key(a) == unicode.name_key(b) }
 
 pub fn Play.roles_pinned_to(self, actor: ActorId) -> List<Role> {
   @roles.filter(role => @pins.get(role.id) == actor)

@@ -9,8 +9,10 @@ import ../rules/outline { Kind, Outline, Place, Section, SectionId }
 import ../rules/timing { clock }
 import ../selection
 import ../wording
+import ./icon_button { IconButton }
+import ./inspector { Inspector }
 
-pub live content = tree_of(desk.play.outline)
+live content = tree_of(desk.play.outline)
 
 fn tree_of(outline: Outline) -> trees.Tree {
   trees.from_records(
@@ -27,7 +29,7 @@ fn tree_of(outline: Outline) -> trees.Tree {
 
 fn section_id(row_id: Str) -> SectionId { row_id.to_int() else panic("a row's id is a section's") }
 
-pub fn move_row(move: movable.Move) {
+fn move_row(move: movable.Move) {
   section = copy (desk.play.outline.find(section_id(move.id)) else return)
   place = Place {
     parent: move.parent.map(id => section_id(id)),
@@ -77,7 +79,11 @@ pub view OutlinePane() {
           }
         }
       </movable.Movable>
-      <p class="hint">"Click a row for its entrances and exits. Drag it to move it."</p>
+      if selection.section is some(section) {
+        <Inspector key={section.id} section={section}/>
+      } else {
+        <p class="hint">"Click a row for its entrances and exits. Drag it to move it."</p>
+      }
     }
   </aside>
 }
@@ -89,6 +95,7 @@ view AddButton(kind: Kind) {
     id = copy desk.play.next_id
     desk.perform(:add_section(kind, @place else return))
     selection.select(id)
+    Window.focus("section-title")
   }
 
   <button class="small" aria-label="Add {kind.name}" disabled={@place is none} on.click={add()}>
@@ -121,12 +128,10 @@ view RowText(section: Section) {
 view CutButton(section: Section, name: Str) {
   live verb = if section.is_cut { "Restore" } else { "Cut" }
 
-  <button
-    class="ghost icon small"
-    aria-label="{@verb} {name}"
-    data-tip={@verb}
+  <IconButton
+    label="{@verb} {name}"
     on.click={desk.perform(:change_section(section.id, :is_cut(not section.is_cut)))}
   >
     <Icon name={if section.is_cut { icons.rotate_ccw } else { icons.scissors }}/>
-  </button>
+  </IconButton>
 }

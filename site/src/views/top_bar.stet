@@ -1,6 +1,7 @@
 // The play's title, and the commands that concern all of it.
 import icons { Icon }
 import ../desk
+import ./icon_button { IconButton }
 
 pub view TopBar() {
   <header class="top-bar">
@@ -12,23 +13,21 @@ pub view TopBar() {
       value={desk.play.title}
       on.change={desk.perform(:set_title(value.trim()))}
     />
-    <button
-      class="ghost icon command"
-      aria-label="Undo"
-      data-tip="Undo"
+    <IconButton
+      class="command"
+      label="Undo"
       disabled={not desk.can_undo}
       on.click={desk.step_back()}
     >
       <Icon name={icons.undo_2}/>
-    </button>
-    <button
-      class="ghost icon command"
-      aria-label="Redo"
-      data-tip="Redo"
+    </IconButton>
+    <IconButton
+      class="command"
+      label="Redo"
       disabled={not desk.can_redo}
       on.click={desk.step_forward()}
     >
       <Icon name={icons.redo_2}/>
-    </button>
+    </IconButton>
   </header>
 }

@@ -1,0 +1,127 @@
+// The details of the selected section.
+import icons { Icon }
+import text_search
+import widgets/combobox { Option }
+import ../desk
+import ../rules/outline { RoleId, Section }
+import ../rules/play { Cue, SectionEdit }
+import ../rules/staging
+import ../selection
+import ../wording
+import ./entry_fields { TimeField }
+import ./icon_button { IconButton }
+
+pub view Inspector(section: Section) {
+  live has_children = not desk.play.outline.children(section.id).is_empty()
+
+  fn change(detail: SectionEdit) { desk.perform(:change_section(section.id, detail)) }
+
+  <section class="inspector" aria-label="Selected section">
+    <Toolbar section={section}/>
+    <div class="basics">
+      <label>
+        "Title"
+        <input
+          id="section-title"
+          autocomplete="off"
+          value={section.title}
+          on.change={change(:title(value.trim()))}
+        />
+      </label>
+      <label>
+        if @has_children { "Lead-in" } else { "Running time" }
+        <TimeField seconds={section.length} on.set={change(:length(value))}/>
+      </label>
+    </div>
+    if @has_children {
+      <small class="muted">"The lead-in plays before what's nested here."</small>
+    }
+    if section.kind != :intermission {
+      <CueField section={section} cue={:entrance} label="Enter at the start"/>
+      <CueField section={section} cue={:exit} label="Exit at the end"/>
+      <StageNotes section={section}/>
+    }
+  </section>
+}
+
+view Toolbar(section: Section) {
+  <header>
+    <h3>{wording.kind_and_number(desk.play.outline, section)}</h3>
+    <StepButton section={section} is_later={false}/>
+    <StepButton section={section} is_later={true}/>
+    <button
+      class="small"
+      on.click={desk.perform(:change_section(section.id, :is_cut(not section.is_cut)))}
+    >
+      if section.is_cut { "Restore" } else { <Icon name={icons.scissors}/>"Cut" }
+    </button>
+    <IconButton
+      label="Delete this {section.kind.name}"
+      on.click={desk.perform(:remove_section(section.id))}
+    >
+      <Icon name={icons.trash_2}/>
+    </IconButton>
+    <IconButton label="Close" on.click={selection.select(none)}><Icon name={icons.x}/></IconButton>
+  </header>
+}
+
+view StepButton(section: Section, is_later: Bool) {
+  live place = desk.play.outline.next_place(section, is_later)
+
+  <IconButton
+    label={if is_later { "Move later" } else { "Move earlier" }}
+    disabled={@place is none}
+    on.click={desk.perform(:move_section(section.id, @place else return))}
+  >
+    <Icon name={if is_later { icons.arrow_down } else { icons.arrow_up }}/>
+  </IconButton>
+}
+
+fn names_of(roles: [RoleId]) -> List<Text> { roles.filter_map(role => desk.play.role(role)?.name) }
+
+fn option_for(name: Str) -> Option { Option { value: name, label: name } }
+
+view CueField(section: Section, cue: Cue, label: Str) {
+  var typed = ""
+  live chosen = names_of(if cue == :entrance { section.enters } else { section.exits })
+  live matches = desk.play.roles.filter(role => text_search.contains(role.name, @typed))
+
+  <div class="cues cues-{cue.name}">
+    <label for="cues-{cue.name}">{label}</label>
+    <combobox.MultiSelect
+      id="cues-{cue.name}"
+      placeholder="Add a role"
+      allows_custom
+      no_options="Press Enter to add this role"
+      chosen={@chosen.map(name => option_for(name))}
+      options={@matches.map(role => option_for(role.name))}
+      on.search={@typed = value}
+      on.change={desk.perform(:set_cues(section.id, cue, value.map(option => option.label)))}
+    />
+  </div>
+}
+
+// Says what follows from the cues, here and elsewhere.
+view StageNotes(section: Section) {
+  live staged = staging.stage(desk.play.outline)
+  live opening = @staged.beats.first_where(beat => beat.path.has(section.id))
+  live unannounced = @staged.missing_entrances.filter(it => it.0 == section.id).map(it => it.1)
+
+  on_stage = names_of(@opening?.on_stage else [])
+
+  <small class="muted on-stage">
+    if on_stage.is_empty() {
+      "It opens on an empty stage."
+    } else {
+      "It opens with {wording.listing(on_stage)} on stage."
+    }
+    if section.kind != :passage {
+      " Whoever enters stays until they exit or the {section.kind.name} ends."
+    }
+  </small>
+  for name in names_of(@unannounced) {
+    <small class="warning">
+      "{name} exits without entering, so is counted as on stage for all of this {section.kind.name}."
+    </small>
+  }
+}
