@@ -67,3 +67,9 @@ pub fn enter(tab: BrowserTab, field: Str, text: Str) {
   tab.type(field, text)
   tab.press("enter")
 }
+
+// With the King out of the feast, the Guard has only the Ghost to keep clear of.
+pub fn drop_king_from_feast(tab: BrowserTab) {
+  tab.click(row("Feast"))
+  tab.click(css(".cues-entrance .chip:first-child .chip-remove"))
+}

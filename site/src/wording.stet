@@ -1,9 +1,10 @@
 // How the page names things, and puts what it has worked out into words.
 import ./rules/casting { PinClash }
-import ./rules/doubling { Change }
+import ./rules/doubling { Change, Part }
 import ./rules/outline { Outline, Section, SectionId }
 import ./rules/play { Play }
 import ./rules/production { Production }
+import ./rules/rescue { Move }
 import ./rules/timing { clock }
 
 // Returns "2" for the second act and "2.3" for its third scene. Other sections have no number.
@@ -77,4 +78,24 @@ pub fn recasting(before: Production, after: Production) -> Text? {
   if moves.is_empty() { return none }
   if moves.size > 4 { moves = moves[..3] + ["{moves.size - 3} more"] }
   "Recast {listing(moves)}."
+}
+
+// Returns "Move “Gate” before “Tower”".
+pub fn instruction(outline: Outline, move: Move) -> Text {
+  start = "Move {mention(outline, move.section)}"
+  home = move.place.parent.map(act => mention(outline, act))
+  next = move.place.before else return "{start} to the end of {home else "the play"}"
+  "{start} before {mention(outline, next)}"
+}
+
+// Describes the moment that decides whether one actor can play both parts.
+pub fn hardest_moment(production: Production, a: Part, b: Part) -> Text {
+  if doubling.first_meeting(a, b) is some(slot) {
+    meeting = mention_slot(production, slot)
+    return "{a.role.name} and {b.role.name} are on stage together in {meeting}."
+  }
+
+  change = doubling.tightest_change(a, b) else return "One of them has been cut."
+  entrance = mention_slot(production, change.entrance.first)
+  "From {change.from.name} to {change.into.name} there's {allowance(change)}, before {entrance}."
 }

@@ -26,14 +26,21 @@ pub fn Rescue.rescues(self, a: RoleId, b: RoleId) -> Bool {
 // How much of the play the section jumps over, in seconds.
 pub fn Rescue.distance(self) -> Int { max(@from.start - @to, @to - @from.end) }
 
-// Returns the roles that would be uncovered once the move was made.
-pub fn Rescue.still_uncovered(self, now: Production) -> List<Role> {
+// A move after which more roles are covered.
+pub data Remedy { rescue: Rescue, still_uncovered: List<Role> }
+
+// Casts the play as it would be after the move, just as making the move would.
+pub fn Rescue.as_remedy(self, now: Production) -> Remedy? {
   after = revise(now.play, [:move_section(@move.section, @move.place)]) catch _ {
     panic("a rescue keeps the pins")
   }
 
-  after.casting.uncovered().map(part => part.role)
+  (was, left) = (now.casting.uncovered(), after.casting.uncovered())
+  if left.size >= was.size or stage_time(left) > stage_time(was) { return none }
+  Remedy { rescue: self, still_uncovered: left.map(part => part.role) }
 }
+
+fn stage_time(parts: [Part]) -> Int { parts.sum(part => part.stage_time()) }
 
 pub fn possible_moves(outline: Outline) -> List<Move> {
   kept = outline.sections.filter(section => not outline.is_left_out(section.id))

@@ -23,7 +23,7 @@ const three_in_a_row: List<Text> = ["scene 10 +a", "scene 20 +b", "intermission 
 test "a scene can be put between two roles, or either role's scene beyond it" {
   now = solo(["scene 10 +a", "scene 20 +b", "scene 100"])
   expect summaries(now) == ["3 to 10 +ab", "2 to 130 +ab", "1 to 130 +ab"]
-  expect rescues_for(now)[0].still_uncovered(now).is_empty()
+  expect rescues_for(now)[0].as_remedy(now)?.still_uncovered.size == 0
 }
 
 test "moving the intermission rescues one pairing at the cost of another" {

@@ -1,5 +1,5 @@
-// Looks for the casting that covers the most roles. Nothing here needs to be trusted, since Casting
-// checks whatever is proposed.
+// Looks for the casting that covers most of the play. Nothing here needs to be trusted, since
+// Casting checks whatever is proposed.
 //
 // This is graph coloring, by branch and bound. The part with the fewest actors left is cast first,
 // and a branch is dropped once it has left out as much as the best casting so far.
@@ -10,8 +10,8 @@ import ./doubling { Part, can_double }
 // The problem is NP-hard, so the search settles for its best after this many steps.
 const max_steps = 5000
 
-// Of castings that cover as many roles, it prefers one that leaves out less stage time. It keeps
-// what still works of `earlier`, unless it finds better.
+// It goes by stage time, since a count of roles would give up a lead to cover two walk-ons. It
+// keeps what still works of `earlier`, unless it finds better.
 pub fn cover(parts: [Part], actors: [ActorId], earlier: [ActorId?]) -> Choices {
   var search = Search(parts, actors, earlier)
   var unpinned = List<Size>()
@@ -54,8 +54,8 @@ type Search {
 }
 
 fn Search.new(parts: [Part], actors: [ActorId], earlier: [ActorId?]) -> Search {
-  // One more role that's covered outweighs any amount of stage time.
-  cost_of_a_role = parts.sum(part => part.stage_time()) + 1
+  // A role costs 1 by itself, so the number of roles only breaks ties.
+  cost_of_a_second = parts.size + 1
   var nodes = List<Node>()
   for index, part in parts {
     obstacles = actors.map(actor => if part.role.ruled_out.has(actor) { 1 } else { 0 })
@@ -63,7 +63,7 @@ fn Search.new(parts: [Part], actors: [ActorId], earlier: [ActorId?]) -> Search {
       clashes: clashes_of(parts, index),
       free_actors: obstacles.count(count => count == 0),
       obstacles,
-      cost_if_uncovered: cost_of_a_role + part.stage_time(),
+      cost_if_uncovered: 1 + cost_of_a_second * part.stage_time(),
       earlier: actors.find_where(actor => actor == earlier[index]),
     })
   }

@@ -22,6 +22,21 @@ test "the smaller role is the one that's left out" {
   expect cover(parts, [], [1, none]) == [none, none]
 }
 
+test "a lead isn't left out to cover two walk-ons" {
+  parts = parts_of("abc", ["scene 9 +ab", "scene 100 +a", "scene 9 +ac"])
+  expect cover(parts, [1], [none, none, none]) == [1, none, none]
+}
+
+// Returns the stage time and the number of roles that are covered.
+fn coverage(parts: [Part], choices: [ActorId?]) -> (Int, Int) {
+  var time = 0
+  for index, part in parts {
+    if choices[index] is not none { time += part.stage_time() }
+  }
+
+  (time, choices.count(actor => actor is not none))
+}
+
 type Either = Int where 1 <= it <= 2
 
 fn is_allowed(parts: [Part], choices: [ActorId?]) -> Bool {
@@ -37,7 +52,7 @@ fn is_allowed(parts: [Part], choices: [ActorId?]) -> Bool {
   true
 }
 
-test "it covers as many roles as trying every casting does" (
+test "it covers as much as trying every casting does" (
   sketches: List<Sketch>,
   pin: Either?,
   barred: Either,
@@ -49,14 +64,11 @@ test "it covers as many roles as trying every casting does" (
 
   options: Choices = [none, 1, 2]
   castings = List.filled_by(243, code => List.filled_by(5, at => options[code / 3.pow(at) % 3]))
-  most = castings
-    .filter(it => is_allowed(parts, it))
-    .map(it => it.count(actor => actor is not none))
-    .max()
+  most = castings.filter(it => is_allowed(parts, it)).map(it => coverage(parts, it)).max()
 
   found = cover(parts, [1, 2], earlier.map(it => it.map(actor => Int(actor))))
   expect is_allowed(parts, found)
-  expect most == found.count(actor => actor is not none)
+  expect most == coverage(parts, found)
 
   eased = easing.ease(parts, [1, 2], List.filled(5, none), 30, found)
   expect is_allowed(parts, eased)

@@ -7,8 +7,10 @@ import ../rules/timing { clock }
 import ../wording
 import ./chart { Chart, Lane }
 import ./role_chip { RoleChip }
+import ./uncovered { UncoveredNotice, WhyUncovered }
 
 pub view CastingBoard() {
+  <UncoveredNotice/>
   <section class="stack">
     <header class="section-head">
       <hgroup>
@@ -33,6 +35,7 @@ pub view CastingBoard() {
         <CastLane name="Nobody" parts={[part]} is_uncovered/>
       }
     </Chart>
+    <Leftovers/>
   </section>
   <TightChanges/>
 }
@@ -53,6 +56,17 @@ view CastLane(name: Str, parts: [Part], is_uncovered: Bool = false) {
       if parts.is_empty() { <small class="muted">"No role"</small> }
     </div>
   </Lane>
+}
+
+view Leftovers() {
+  live cut = desk.casting.parts.filter(part => part.is_cut()).map(part => part.role.name)
+
+  if not desk.play.actors.is_empty() {
+    for part in desk.casting.uncovered() key part.role.id { <WhyUncovered part={part}/> }
+  }
+  if not @cut.is_empty() {
+    <p class="muted">"Never on stage, so not cast: {wording.listing(@cut)}."</p>
+  }
 }
 
 view TightChanges() {

@@ -1,5 +1,7 @@
 import test_tabs { css, role }
-import ../small_play { cast_list, enter, figures, open_small_play, outline_rows, pin, row }
+import ../small_play {
+  cast_list, drop_king_from_feast, enter, figures, open_small_play, outline_rows, pin, row,
+}
 
 with test_tabs
 
@@ -68,8 +70,7 @@ test "the intermission can be stepped into an act" {
 
   // The Guard now leaves just as the King enters, so Ann is free only once he's out of the feast.
   expect cast_list(tab) == "Ann King Ghost Bob Fool Nobody Guard"
-  tab.click(row("Feast"))
-  tab.click(css(".cues-entrance .chip:first-child .chip-remove"))
+  drop_king_from_feast(tab)
   expect cast_list(tab) == "Ann King Ghost Guard Bob Fool"
 }
 

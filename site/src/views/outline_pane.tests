@@ -17,6 +17,7 @@ test "cutting the Ghost's passage frees Ann for the Guard, until it's restored" 
   expect outline_rows(tab).starts_with("Act 1 9:00 Dawn 5:00 Tower 2:00 Stairs 2:00 Haunting cut")
   expect cast_list(tab) == "Ann King Guard Bob Fool"
   expect figures(tab) == ["3 of 3", "2", "0", "2", "21:00"]
+  expect tab.is_visible("Never on stage, so not cast: Ghost.")
   tab.click("Restore Haunting")
   expect cast_list(tab) == "Ann King Ghost Bob Fool Nobody Guard"
 }

@@ -1,0 +1,65 @@
+// The roles that nobody plays, why that is, and the moves that would cover them.
+import icons { Icon }
+import ../desk
+import ../rules/company { Actor }
+import ../rules/doubling { Part, can_double }
+import ../rules/rescue { Remedy }
+import ../survey
+import ../wording
+import ./rescue_card { RescueCard }
+
+pub view UncoveredNotice() {
+  live names = desk.casting.uncovered().map(part => part.role.name)
+
+  if @names.is_empty() { return }
+  <section class="uncovered">
+    <h2><Icon name={icons.user_round_x}/>"Nobody is free for {wording.listing(@names)}"</h2>
+    match survey.remedies {
+      none => <p class="trying muted">
+        <span class="spinner"></span>"Trying other running orders…"
+      </p>
+      some([]) => <p class="advice">{advice()}</p>
+      some(remedies) => <Remedies remedies={remedies}/>
+    }
+  </section>
+}
+
+fn advice() -> Text {
+  (actors, crowd) = (desk.play.actors.size, desk.casting.order.most_on_stage())
+  if actors == 0 { return "Add your actors under Company." }
+  if crowd > actors {
+    company = actors.with_noun("actor", "actors")
+    return "The fullest stage has {crowd} roles, for {company}. That needs a cut or more actors."
+  }
+
+  "No single move was found that covers more. Try a cut, a quicker costume or fewer pins."
+}
+
+view Remedies(remedies: [Remedy]) {
+  <ul class="remedies" aria-label="Moves that would cover more">
+    for remedy in remedies key remedy.rescue.move {
+      left = remedy.still_uncovered.map(role => role.name)
+      <RescueCard rescue={remedy.rescue}>
+        if left.is_empty() { "Covers every role." } else { "Leaves only {wording.listing(left)}." }
+      </RescueCard>
+    }
+  </ul>
+}
+
+pub view WhyUncovered(part: Part) {
+  <details class="why">
+    <summary>"Why can't anyone add {part.role.name}?"</summary>
+    <dl>
+      for actor in desk.play.actors {
+        <dt>{actor.name}</dt>
+        <dd>{obstacle(actor, part)}</dd>
+      }
+    </dl>
+  </details>
+}
+
+fn obstacle(actor: Actor, part: Part) -> Text {
+  held = desk.casting.parts_for(actor.id)
+  other = held.first_where(it => not can_double(it, part)) else return "You've ruled this out."
+  wording.hardest_moment(desk.production, other, part)
+}

@@ -1,0 +1,58 @@
+import test_tabs { css, open_tab, wait }
+import ../small_play {
+  cast_list, drop_king_from_feast, enter, figures, open_small_play, pinned_roles, row,
+}
+
+with test_tabs
+
+test "an uncovered role is listed, with what stops each actor" {
+  tab = open_small_play()
+  wait(1s)
+  expect tab.is_visible("Nobody is free for Guard")
+  expect tab.has_text(css(".advice"), "No single move was found")
+  tab.click(css("summary"))
+  expect tab.texts(css(".why dd")) == [
+    "From Ghost to Guard there's 0:00 off stage for a change that takes 1:00, before “Gate”.",
+    "Fool and Guard are on stage together in “Gate”.",
+  ]
+}
+
+test "a suggested move is drawn where it goes, and does what it says" {
+  tab = open_small_play()
+  drop_king_from_feast(tab)
+  wait(1s)
+  expect tab.texts(css(".instruction")) == [
+    "Move the intermission before “Gate”",
+    "Move “Gate” before “Feast”",
+    "Move “Gate” to the end of Act 2",
+  ]
+  expect tab.count(css(".outcome", text: "Covers every role.")) == 3
+
+  // The sketch has 9.6 units to a minute, so this runs from 18:00 to 11:00.
+  expect tab.attribute(css(".rescue:first-child .arc"), "d")
+    == "M172.8 17 C172.8 0 105.6 0 105.6 12"
+  tab.click("Move the intermission before “Gate”")
+  expect cast_list(tab) == "Ann King Ghost Guard Bob Fool"
+  expect not tab.is_visible("Nobody is free for Guard")
+}
+
+test "a move that helps only partly says so, and so does a stage that's too full" {
+  tab = open_small_play()
+  drop_king_from_feast(tab)
+  tab.click(row("Dawn"))
+  enter(tab, "Enter at the start", "Maid")
+  tab.press("escape")
+  wait(1s)
+  expect tab.is_visible("Nobody is free for Guard and Maid")
+  expect tab.texts(css(".outcome"))[0] == "Leaves only Maid."
+  tab.click("Move the intermission before “Gate”")
+  wait(1s)
+  expect tab.has_text(css(".advice"), "The fullest stage has 3 roles, for 2 actors.")
+}
+
+test "moving the sample's intermission covers all twenty-three parts" {
+  tab = open_tab("/")
+  wait(1s)
+  tab.click("Move the intermission before “Tea at Vane Hall”")
+  expect figures(tab)[0] == "23 of 23" and pinned_roles(tab) == ["Loveday", "Inspector"]
+}
