@@ -209,3 +209,7 @@ pub fn Casting.part(self, role: RoleId) -> read Part? {
 pub fn Casting.actor_of(self, role: RoleId) -> ActorId? {
   @played_by[try @parts.find_where(part => part.role.id == role)]
 }
+
+pub fn Casting.shared_actor(self, a: RoleId, b: RoleId) -> ActorId? {
+  if @actor_of(a) == @actor_of(b) { @actor_of(a) } else { none }
+}

@@ -2,12 +2,16 @@
 import extra/panes { Pane, Panes }
 import widgets/tabs
 import ./casting_board { CastingBoard }
+import ./doubling_grid { DoublingGrid }
 import ./outline_pane { OutlinePane }
+import ./stage_chart { StageChart }
 import ./summary { Summary }
 
 pub table Tab | label: Str {
   outline     | "Outline"
   casting     | "Casting"
+  doubling | "Doubling"
+  stage | "On stage"
 }
 
 const layout = [
@@ -63,6 +67,8 @@ view TabbedViews() {
       match @shown_tab {
         :outline => <OutlinePane/>
         :casting => <CastingBoard/>
+        :doubling => <DoublingGrid/>
+        :stage => <StageChart/>
       }
     </tabs.Panel>
   </main>

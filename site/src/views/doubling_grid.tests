@@ -1,0 +1,61 @@
+import test_tabs { BrowserTab, css, wait }
+import ../small_play { cast_list, cut, open_small_play, pinned_roles }
+
+with test_tabs
+
+fn open_grid() -> BrowserTab {
+  tab = open_small_play()
+  tab.click("Doubling")
+  wait(1s)
+  tab
+}
+
+test "each square has its pair's verdict" {
+  tab = open_grid()
+  marks = [
+    ("King and Fool", ".verdict-together"),
+    ("King and Ghost", ".verdict-tight.doubled"),
+    ("King and Guard", ".verdict-easy:not(.doubled)"),
+    ("Ghost and Guard", ".verdict-too_quick.rescuable"),
+    ("Guard and Ghost", ".verdict-too_quick.rescuable"),
+  ]
+  for (pair, classes) in marks {
+    expect tab.count(css("{classes}[aria-label^='{pair}']")) == 1
+  }
+
+  expect tab.count(css("button.square")) == 12 and tab.count(css("button.rescuable")) == 2
+}
+
+test "a pairing is rescued by a move, and then pinned" {
+  tab = open_grid()
+  expect tab.texts(css(".pair h3")) == ["Too little time"]
+  expect tab.texts(css(".instruction, .outcome")) == [
+    "Move “Tower” to the end of Act 1", "Every present doubling still works.",
+    "Move the intermission before “Gate”", "Every present doubling still works.",
+    "Move “Tower” before “Dawn”", "Splits up King/Ghost.",
+  ]
+
+  tab.click("Move the intermission before “Gate”")
+  expect tab.texts(css(".pair h3")) == ["Can double"]
+  expect tab.has_text(css(".reason"), "From Ghost to Guard there's 10:00 off stage")
+  tab.click("Pin both to Ann")
+  tab.click("Unpin King and go on")
+  expect tab.is_visible("Both are pinned to Ann.") and pinned_roles(tab) == ["Guard", "Ghost"]
+}
+
+test "a pair is chosen by its square or by name, and gives way when one of its roles is cut" {
+  tab = open_grid()
+  tab.click("King and Fool: On stage together")
+  expect tab.texts(css(".reason")) == ["King and Fool are on stage together in “Dawn”."]
+  tab.type("First role", "Ghost")
+  expect tab.texts(css(".reason")) == ["Ghost and Fool are on stage together in “Haunting”."]
+  cut(tab, "Haunting")
+  expect cast_list(tab) == "King Ann Fool Bob" and tab.count(css("button.square")) == 6
+}
+
+test "the stage chart has each role in order of appearance" {
+  tab = open_small_play()
+  cut(tab, "Dawn")
+  tab.click("On stage")
+  expect cast_list(tab) == "Fool Bob Ghost Ann Guard Nobody King Ann"
+}
