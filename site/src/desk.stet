@@ -4,6 +4,7 @@ import extra/undo
 import widgets/dialog
 import widgets/toasts
 import ./rules/casting { PinClash }
+import ./rules/company { Role }
 import ./rules/play { Edit, Play }
 import ./rules/production { Production, revise }
 import ./rules/saving
@@ -47,6 +48,19 @@ pub action perform_all(wanted: List<Edit>) {
     if not is_agreed { return }
     edits.push(:set_pin(role.id, none))
   }
+}
+
+// Removes a role or an actor. Any pins on `roles` have to go too, so it asks about those first.
+pub action remove(name: Text, removal: Edit, roles: List<Role>) {
+  skip if running
+
+  pinned = roles.filter(role => @play.pins.has(role.id))
+  if not pinned.is_empty() {
+    detail = "That also unpins {wording.listing(pinned.map(role => role.name))}."
+    if not await dialog.confirm("Remove {name}?", detail, accept: "Remove", is_destructive: true) { return }
+  }
+
+  perform_all(pinned.map(role => Edit.set_pin(role.id, none)) + [removal])
 }
 
 fn attempt(edits: [Edit]) -> PinClash? {

@@ -99,3 +99,11 @@ pub fn hardest_moment(production: Production, a: Part, b: Part) -> Text {
   entrance = mention_slot(production, change.entrance.first)
   "From {change.from.name} to {change.into.name} there's {allowance(change)}, before {entrance}."
 }
+
+pub fn player(production: Production, part: Part) -> Text {
+  pinned = production.play.actor(part.pin)?.name
+  if part.is_cut() { return pinned.map(actor => "Never on stage (pinned to {actor})") else "Never on stage" }
+
+  actor = production.play.actor(production.casting.actor_of(part.role.id)) else return "Uncovered"
+  if pinned is none { actor.name } else { "{actor.name} (pinned)" }
+}

@@ -6,6 +6,7 @@ import ../rules/doubling { Part }
 import ../rules/timing { clock }
 import ../wording
 import ./chart { Chart, Lane }
+import ./entry_fields { TimeField }
 import ./role_chip { RoleChip }
 import ./uncovered { UncoveredNotice, WhyUncovered }
 
@@ -73,7 +74,13 @@ view TightChanges() {
   live tight = desk.production.tight_changes()
 
   <section class="stack">
-    <h2>"Tight changes"</h2>
+    <header class="section-head">
+      <hgroup><h2>"Tight changes"</h2></hgroup>
+      <label class="margin">
+        "Tight if the time to spare is under"
+        <TimeField seconds={desk.play.margin} on.set={desk.perform(:set_margin(value))}/>
+      </label>
+    </header>
     if @tight.is_empty() {
       <p class="muted">
         "There are none. Every change has at least {clock(desk.play.margin)} to spare."

@@ -1,5 +1,5 @@
 import test_tabs { BrowserTab, css, open_tab, role }
-import ../small_play { cast_list, figures, open_small_play }
+import ../small_play { cast_list, enter, figures, open_small_play }
 
 with test_tabs
 
@@ -35,4 +35,11 @@ test "stints, changes and the intermission are drawn at their times" {
   (left, right) = drawn_at(tab, css(".tight-mark"))
   expect (left + right) / 2.0 == 6.0
   expect tab.texts(css(".axis span")) == ["0′", "5′", "10′", "15′", "20′", "25′"]
+}
+
+test "the director decides what counts as tight" {
+  tab = open_small_play()
+  enter(tab, "Tight if the time to spare is under", "30s")
+  expect tab.is_visible("There are none. Every change has at least 0:30 to spare.")
+  expect tab.count(css(".tight-mark")) == 0
 }

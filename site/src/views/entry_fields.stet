@@ -24,7 +24,7 @@ pub view NameField(name: Str, others: [Text], on.rename: Text, ...input) {
     if wanted.is_empty() {
       toasts.show("A name can't be blank.", kind: :warning)
     } else if others.any(other => is_same_name(other, wanted)) {
-      toasts.show("The name {wanted} is taken.", kind: :warning)
+      warn_of_taken(wanted)
     } else {
       on.rename(wanted)
     }
@@ -32,3 +32,25 @@ pub view NameField(name: Str, others: [Text], on.rename: Text, ...input) {
 
   <input autocomplete="off" value={name} on.change={enter(value)} .../>
 }
+
+// Takes one name, or several with commas between them.
+pub view AddNames(label: Str, example: Str, taken: [Text], on.add: List<Text>) {
+  var typed = ""
+
+  fn add() {
+    names = @typed.split(',').list().map(name => "{unicode.trim(name)}")
+    for name in names {
+      if taken.any(other => is_same_name(other, name)) { warn_of_taken(name) }
+    }
+
+    on.add(names)
+    @typed = ""
+  }
+
+  <form class="add-names" on.submit={add()}>
+    <input autocomplete="off" aria-label={label} placeholder={example} value={edit @typed}/>
+    <button disabled={@typed.is_blank()}>"Add"</button>
+  </form>
+}
+
+fn warn_of_taken(name: Str) { toasts.show("The name {name} is taken.", kind: :warning) }

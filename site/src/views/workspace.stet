@@ -4,6 +4,7 @@ import widgets/tabs
 import ./casting_board { CastingBoard }
 import ./doubling_grid { DoublingGrid }
 import ./outline_pane { OutlinePane }
+import ./roles_table { RolesTable }
 import ./stage_chart { StageChart }
 import ./summary { Summary }
 
@@ -12,6 +13,7 @@ pub table Tab | label: Str {
   casting     | "Casting"
   doubling | "Doubling"
   stage | "On stage"
+  roles | "Roles"
 }
 
 const layout = [
@@ -69,6 +71,7 @@ view TabbedViews() {
         :casting => <CastingBoard/>
         :doubling => <DoublingGrid/>
         :stage => <StageChart/>
+        :roles => <RolesTable/>
       }
     </tabs.Panel>
   </main>

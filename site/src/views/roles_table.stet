@@ -1,0 +1,123 @@
+// The roles, with how long each costume takes and who shouldn't be offered it.
+import fields
+import icons { Icon }
+import extra/data_table
+import widgets/menus
+import ../desk
+import ../rules/company { Role }
+import ../rules/play { RoleEdit }
+import ../rules/timing { clock }
+import ../wording
+import ./entry_fields { AddNames, NameField, TimeField }
+import ./icon_button { IconButton }
+
+data RoleRow { id: Int, name: Text, change: Int, stage_time: Int, actor: Text }
+pub RoleRow is fields.Fields
+
+live rows = desk.casting.parts.map(part => RoleRow {
+  id: part.role.id,
+  name: part.role.name,
+  change: part.role.change,
+  stage_time: part.stage_time(),
+  actor: wording.player(desk.production, part),
+})
+
+live columns = [
+  data_table.column("name", "Role"),
+  data_table.column("change", "Costume change"),
+  data_table.column("stage_time", "Stage time"),
+  data_table.column("actor", "Played by"),
+  data_table.column("ruled_out", "Never propose", has_data: false),
+  data_table.actions_column("Delete"),
+]
+
+pub view RolesTable() {
+  live table = data_table.table(@rows, row => "{row.id}", @columns, is_paged: false)
+
+  <header class="section-head">
+    <hgroup>
+      <h2>"Roles and costumes"</h2>
+      <p>"A costume change is the time that it takes to get into this role from any other."</p>
+    </hgroup>
+    <AddNames
+      label="New roles"
+      example="Nurse, Second Gravedigger"
+      taken={@rows.map(row => row.name)}
+      on.add={desk.perform_all(value.map(name => :add_role(name)))}
+    />
+  </header>
+  <data_table.Table
+    table={@table}
+    label="All roles"
+    class="roles in-pane"
+    empty="There are no roles yet. Add some here, or type their names into a scene's entrances."
+  >
+    view cell(row, field) {
+      role = desk.play.role(row.id) else return
+      match field {
+        "name" => <RoleName role={role}/>
+        "change" => <ChangeTime role={role}/>
+        "stage_time" => <span class="stage-time">{clock(row.stage_time)}</span>
+        "actor" => <span class="player">{row.actor}</span>
+        "ruled_out" => <RuledOut role={role}/>
+        else => <DeleteButton role={role}/>
+      }
+    }
+  </data_table.Table>
+}
+
+fn change(role: Role, detail: RoleEdit) { desk.perform(:change_role(role.id, detail)) }
+
+view RoleName(role: Role) {
+  live others = desk.play.roles.filter(other => other.id != role.id).map(other => other.name)
+
+  <NameField
+    class="role-name"
+    aria-label="Name of {role.name}"
+    name={role.name}
+    others={@others}
+    on.rename={change(role, :name(value))}
+  />
+}
+
+view ChangeTime(role: Role) {
+  <TimeField
+    class="change-time"
+    aria-label="Costume change for {role.name}"
+    seconds={role.change}
+    on.set={change(role, :change(value))}
+  />
+}
+
+view RuledOut(role: Role) {
+  live names = desk.play.actors.filter(it => role.ruled_out.has(it.id)).map(it => it.name)
+
+  <menus.Menu class="ghost small" aria-label="Never propose for {role.name}">
+    view label() {
+      match @names.size {
+        0 => "–"
+        1 | 2 => "{wording.listing(@names)}"
+        else => "{@names.size} actors"
+      }
+      <Icon name={icons.chevron_down}/>
+    }
+    for actor in desk.play.actors {
+      is_out = role.ruled_out.has(actor.id)
+      <menus.CheckboxItem
+        checked={is_out}
+        on.click={change(role, :is_ruled_out(actor.id, not is_out))}
+      >
+        {actor.name}
+      </menus.CheckboxItem>
+    }
+  </menus.Menu>
+}
+
+view DeleteButton(role: Role) {
+  <IconButton
+    label="Delete {role.name}"
+    on.click={desk.remove(role.name, :remove_role(role.id), [role])}
+  >
+    <Icon name={icons.trash_2}/>
+  </IconButton>
+}

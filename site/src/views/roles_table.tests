@@ -1,0 +1,50 @@
+import test_tabs { BrowserTab, css, role }
+import ../small_play { enter, figures, open_small_play }
+
+with test_tabs
+
+fn open_roles() -> BrowserTab {
+  tab = open_small_play()
+  tab.click("Roles")
+  tab
+}
+
+fn players(tab: BrowserTab) -> List<Text> { tab.texts(css(".player")) }
+
+test "the table has each role's stage time and actor, and follows a slower costume" {
+  tab = open_roles()
+  expect tab.texts(css(".stage-time")) == ["7:00", "15:00", "4:00", "2:00"]
+  expect players(tab) == ["Ann (pinned)", "Bob", "Ann", "Uncovered"]
+  enter(tab, "Costume change for Ghost", "2:01")
+  expect players(tab) == ["Ann (pinned)", "Bob", "Uncovered", "Ann"]
+}
+
+test "an actor who's ruled out isn't proposed, but stays where they're pinned" {
+  tab = open_roles()
+  for name in ["Ghost", "King"] {
+    tab.click("Never propose for {name}")
+    tab.click(role(:menuitemcheckbox, "Ann"))
+    tab.press("escape")
+  }
+
+  expect players(tab) == ["Ann (pinned)", "Bob", "Uncovered", "Ann"]
+}
+
+test "a blank or repeated name is refused" {
+  tab = open_roles()
+  enter(tab, "Name of Ghost", "king")
+  expect tab.is_visible("The name king is taken.") and tab.value("Name of Ghost") == "Ghost"
+  enter(tab, "Name of Ghost", " ")
+  expect tab.is_visible("A name can't be blank.")
+  enter(tab, "New roles", "Maid, fool,")
+  expect players(tab)[4..] == ["Never on stage"] and figures(tab)[0] == "3 of 4"
+}
+
+test "deleting a role asks first only if it's pinned" {
+  tab = open_roles()
+  tab.click("Delete Ghost")
+  tab.click("Delete King")
+  expect tab.is_visible("That also unpins King.")
+  tab.click("Cancel")
+  expect players(tab) == ["Ann (pinned)", "Bob", "Ann"]
+}
