@@ -15,7 +15,7 @@
   --clash: light-dark(#c8372d, #f07167);
 }
 
-body { background: var(--paper) }
+@media screen { body { background: var(--paper) } }
 h1, h2, h3, p { margin: 0 }
 h1, h2, h3 { font-family: var(--font-heading); font-weight: 700; letter-spacing: 0 }
 h2 { font-size: 1.3rem }

@@ -3,6 +3,7 @@ import widgets/shortcuts { Command }
 import widgets/toasts
 import widgets/tooltips
 import ./desk
+import ./views/company_cards { Printout }
 import ./views/top_bar { TopBar }
 import ./views/workspace { Workspace }
 
@@ -25,6 +26,7 @@ view Page() {
   >
     <TopBar/>
     <Workspace/>
+    <Printout/>
     <dialog.ConfirmDialog/>
     <toasts.ToastList/>
     <tooltips.Tooltips/>

@@ -28,3 +28,5 @@ h1 :global(svg) { width: 1.45rem; height: 1.45rem }
 .command { color: inherit }
 .play-title:hover, .command:enabled:hover, .command[aria-expanded="true"] { background: #ffffff1f }
 .play-title:focus-visible, .command:focus-visible { outline-color: var(--gilt) }
+
+@media print { .top-bar { display: none } }

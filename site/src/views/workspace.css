@@ -4,3 +4,5 @@ main { display: grid; grid-template-columns: minmax(0, 1fr); gap: 0.5rem; paddin
 .view-tabs { overflow-x: auto }
 .panel { display: grid; grid-template-columns: minmax(0, 1fr); gap: 1.1rem; padding-top: 0.4rem }
 .panel-outline { border: 1px solid var(--border); padding: 0 }
+
+@media print { .workspace { display: none } }

@@ -2,18 +2,20 @@
 import extra/panes { Pane, Panes }
 import widgets/tabs
 import ./casting_board { CastingBoard }
+import ./company_cards { CompanyCards }
 import ./doubling_grid { DoublingGrid }
 import ./outline_pane { OutlinePane }
 import ./roles_table { RolesTable }
 import ./stage_chart { StageChart }
 import ./summary { Summary }
 
-pub table Tab | label: Str {
+table Tab | label: Str {
   outline     | "Outline"
   casting     | "Casting"
   doubling | "Doubling"
   stage | "On stage"
   roles | "Roles"
+  company | "Company"
 }
 
 const layout = [
@@ -35,8 +37,6 @@ task follow_window {
     @is_wide = has_room_for_panes()
   }
 }
-
-pub fn show(tab: Tab) { @chosen_tab = tab }
 
 pub view Workspace() {
   <div class="workspace" class.has-panes={@is_wide}>
@@ -61,7 +61,7 @@ view TabbedViews() {
       aria-label="Views"
       items={@offered_tabs}
       selected={@shown_tab}
-      on.select={show(value)}
+      on.select={@chosen_tab = value}
     >
       view label(tab) { {tab.label} }
     </tabs.Tabs>
@@ -72,6 +72,7 @@ view TabbedViews() {
         :doubling => <DoublingGrid/>
         :stage => <StageChart/>
         :roles => <RolesTable/>
+        :company => <CompanyCards/>
       }
     </tabs.Panel>
   </main>

@@ -1,0 +1,114 @@
+// The actors, each with a running sheet to tape up in the dressing room.
+import icons { Icon }
+import ../desk
+import ../rules/company { Actor }
+import ../rules/doubling { Change }
+import ../rules/timing { clock }
+import ../wording
+import ./chart { costume }
+import ./entry_fields { AddNames, NameField }
+import ./icon_button { IconButton }
+
+pub view CompanyCards() {
+  <header class="section-head">
+    <hgroup>
+      <h2>"The company"</h2>
+      <p>"Each actor's running sheet, timed from curtain up."</p>
+    </hgroup>
+    <AddNames
+      label="New actors"
+      example="Joan, Kwame"
+      taken={desk.play.actors.map(actor => actor.name)}
+      on.add={desk.perform_all(value.map(name => :add_actor(name)))}
+    />
+    <button disabled={desk.play.actors.is_empty()} on.click={Window.print()}>
+      <Icon name={icons.printer}/>"Print"
+    </button>
+  </header>
+  if desk.play.actors.is_empty() {
+    <p class="empty">"There are no actors yet. Add their names above, with commas between them."</p>
+  }
+  <div class="sheets">
+    for actor in desk.play.actors { <ActorCard actor={actor}/> }
+  </div>
+}
+
+view ActorCard(actor: Actor) {
+  live others = desk.play.actors.filter(other => other.id != actor.id).map(other => other.name)
+
+  <article class="sheet">
+    <header>
+      <NameField
+        class="actor-name"
+        aria-label="Name of {actor.name}"
+        name={actor.name}
+        others={@others}
+        on.rename={desk.perform(:rename_actor(actor.id, value))}
+      />
+      <IconButton
+        label="Remove {actor.name}"
+        on.click={desk.remove(
+          actor.name,
+          :remove_actor(actor.id),
+          desk.play.roles_pinned_to(actor.id),
+        )}
+      >
+        <Icon name={icons.trash_2}/>
+      </IconButton>
+    </header>
+    <RunningSheet actor={actor}/>
+  </article>
+}
+
+view RunningSheet(actor: Actor) {
+  live parts = desk.casting.parts_for(actor.id)
+  live changes = doubling.changes(@parts)
+  live load = [
+    @parts.size.with_noun("role", "roles"),
+    @changes.size.with_noun("change", "changes"),
+    "{clock(@parts.sum(part => part.stage_time()))} on stage",
+  ].join(" · ")
+
+  <small class="load muted">{@load}</small>
+  <ol>
+    for (role, stint) in doubling.appearances(@parts) key stint.first {
+      if @changes.first_where(it => it.entrance == stint) is some(change) {
+        <ChangeLine change={change}/>
+      }
+      <li class="call">
+        <span class="when">"{clock(stint.start)}–{clock(stint.end)}"</span>
+        <span class="swatch costume-{costume(role.id)}"></span>
+        <span class="what">
+          <strong>{role.name}</strong>" in {wording.mention_slot(desk.production, stint.first)}"
+        </span>
+      </li>
+    }
+  </ol>
+}
+
+view ChangeLine(change: Change) {
+  live is_tight = change.verdict(desk.play.margin) == :tight
+
+  <li class="change" class.tight={@is_tight}>
+    <Icon name={if @is_tight { icons.zap } else { icons.shirt }}/>
+    <span class="what">
+      if @is_tight { "Tight change" } else { "Change" }
+      ", {clock(change.spare())} to spare"
+    </span>
+  </li>
+}
+
+// A printout is always the running sheets, whichever view is on the screen.
+pub view Printout() {
+  live uncovered = desk.casting.uncovered().map(part => part.role.name)
+
+  <div class="printout">
+    <h2>{desk.play.title}</h2>
+    if not @uncovered.is_empty() { <p>"Uncovered: {wording.listing(@uncovered)}"</p> }
+    <div class="sheets">
+      for actor in desk.play.actors {
+        <article class="sheet"><h3>{actor.name}</h3><RunningSheet actor={actor}/></article>
+      }
+    </div>
+  </div>
+}
