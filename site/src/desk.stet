@@ -25,6 +25,7 @@ live store = storage.slot(
 pub live production = Production(@store.value) catch _ { panic("a saved play's pins agree") }
 pub live play = @production.play
 pub live casting = @production.casting
+pub live is_save_unreadable = @store.is_unreadable
 pub live can_undo = @history.can_undo()
 pub live can_redo = @history.can_redo()
 

@@ -11,7 +11,24 @@ import ./role_chip { RoleChip }
 import ./uncovered { UncoveredNotice, WhyUncovered }
 
 pub view CastingBoard() {
-  <UncoveredNotice/>
+  if desk.casting.parts.all(part => part.is_cut()) {
+    <BareStage/>
+  } else {
+    <UncoveredNotice/>
+    <Proposal/>
+    <TightChanges/>
+  }
+}
+
+view BareStage() {
+  <div class="empty">
+    <Icon name={icons.drama}/>
+    <h2>"The stage is bare"</h2>
+    <p>"Add a scene to the outline, and type who enters. Then list your actors under Company, and a casting will appear here."</p>
+  </div>
+}
+
+view Proposal() {
   <section class="stack">
     <header class="section-head">
       <hgroup>
@@ -38,7 +55,6 @@ pub view CastingBoard() {
     </Chart>
     <Leftovers/>
   </section>
-  <TightChanges/>
 }
 
 fn recast() {

@@ -1,4 +1,12 @@
-.roles { max-height: max(24rem, 100dvh - 17.5rem); border: 1px solid var(--border); border-radius: var(--radius); background: var(--card) }
+.roles {
+  --background: var(--card);
+  max-height: max(24rem, 100dvh - 17.5rem);
+  margin: 0;
+  border: 1px solid var(--border);
+  border-radius: var(--radius);
+  background: var(--card);
+}
+
 .role-name { min-width: 8rem; font-weight: 600 }
 .change-time { display: inline-block; width: 5rem; text-align: right }
 .role-name:not(:hover, :focus), .change-time:not(:hover, :focus) { border-color: var(--border) }

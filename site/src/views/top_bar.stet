@@ -2,6 +2,7 @@
 import icons { Icon }
 import ../desk
 import ./icon_button { IconButton }
+import ./play_menu { PlayMenu }
 
 pub view TopBar() {
   <header class="top-bar">
@@ -29,5 +30,6 @@ pub view TopBar() {
     >
       <Icon name={icons.redo_2}/>
     </IconButton>
+    <PlayMenu class="ghost command"/>
   </header>
 }

@@ -1,0 +1,85 @@
+import test_tabs { BrowserTab, css, open_tab }
+import ./small_play { cast_list, enter, figures, open_small_play, pin, pinned_roles, row }
+
+with test_tabs
+
+fn choose(tab: BrowserTab, command: Str) {
+  tab.click("Play")
+  tab.click(command)
+}
+
+fn open_file(tab: BrowserTab, contents: [u8]) {
+  tab.add_file("play.json", "application/json", contents)
+  tab.click("Play")
+  tab.type(css("input[type=file]"), "play.json")
+}
+
+test "a play is built from nothing" {
+  tab = open_tab("/")
+  choose(tab, "Start a new play")
+  tab.click("Replace it")
+  expect figures(tab) == ["0 of 0", "0", "0", "0", "0:00"] and tab.is_disabled("Add passage")
+  expect tab.is_visible("The stage is bare")
+
+  for names in ["Nurse, Romeo", "Romeo", "Friar"] {
+    tab.click("Add scene")
+    expect tab.is_focused("Title")
+    enter(tab, "Enter at the start", names)
+  }
+
+  tab.click("Company")
+  enter(tab, "New actors", "Joan, Kwame")
+  expect figures(tab) == ["3 of 3", "2", "0", "2", "15:00"]
+}
+
+test "a play that's saved to a file opens with its pins in another browser" {
+  tab = open_small_play()
+  pin(tab, "Guard", "Ann")
+  enter(tab, "Title of the play", "The Keep")
+  choose(tab, "Save to a file")
+  download = tab.downloads()[0]
+  expect download.name == "The Keep.json"
+
+  other = open_tab("/", browser: "home")
+  open_file(other, download.body)
+  other.click("Replace it")
+  expect cast_list(other) == "Ann King Guard Bob Fool Nobody Ghost"
+  expect pinned_roles(other) == ["King", "Guard"]
+}
+
+test "a wrong file, a change of mind and an Undo all leave the play as it was" {
+  tab = open_small_play()
+  choose(tab, "Start a new play")
+  tab.click("Cancel")
+  choose(tab, "Open the sample")
+  tab.click("Replace it")
+  tab.click("Undo")
+  open_file(tab, `{"title": "Shopping"}`)
+  expect tab.is_visible("That isn't a play saved from this page, or it has been damaged.")
+  expect tab.value("Title of the play") == "The Tower"
+}
+
+test "a save that can't be read is reported" {
+  tab = open_tab("/")
+  tab.store(:unsent, "play", "nonsense")
+  tab.reload()
+  expect tab.has_text(css(".alert"), "couldn't be read")
+}
+
+test "on a phone the outline is a tab, and no view is wider than the screen" {
+  tab = open_tab("/")
+  tab.resize(390, 800)
+  for view in ["Casting", "Doubling", "On stage", "Roles", "Company", "Outline"] {
+    tab.click(view)
+    expect not tab.overflows_horizontally(css(".workspace"))
+  }
+
+  tab.click(row("Tea at Vane Hall"))
+  tab.click("Cut")
+  expect figures(tab)[0] == "22 of 22"
+}
+
+test "nothing that's done at random breaks the page" {
+  set_time_limit(3m)
+  open_small_play().run_random_steps(80)
+}

@@ -1,0 +1,56 @@
+// Starting another play, and keeping one in a file.
+import browser
+import icons { Icon }
+import uploads
+import widgets/dialog
+import widgets/menus
+import widgets/toasts
+import ../desk
+import ../rules/outline { Outline }
+import ../rules/play { Play }
+import ../rules/saving
+import ../sample { sample_play }
+import ../selection
+
+pub view PlayMenu(...button) {
+  <menus.Popover popup_label="Play" popup_class="play-menu" ...>
+    view label() { <Icon name={icons.folder}/>"Play" }
+    <div class="choices">
+      <button class="ghost" on.click={download()}><Icon name={icons.download}/>"Save to a file"</button>
+      <uploads.FileButton class="ghost" accept=".json" multiple={false} on.files={for file in value { open_file(file) }}>
+        <Icon name={icons.folder_open}/>"Open a file"
+      </uploads.FileButton>
+      <button class="ghost" on.click={switch_to(Play { outline: Outline {} })}><Icon name={icons.file_plus}/>"Start a new play"</button>
+      <button class="ghost" on.click={switch_to(sample_play())}><Icon name={icons.drama}/>"Open the sample"</button>
+    </div>
+  </menus.Popover>
+}
+
+fn download() {
+  menus.close_popover()
+  name = if desk.play.title.is_blank() { "Play" } else { desk.play.title }
+  Files.download(File([saving.write(desk.play)], "{name}.json"))
+}
+
+action open_file(file: File) {
+  queue if running
+
+  match saving.read(await Files.read_text(file) else "") {
+    some(play) => switch_to(play)
+    none => toasts.show("That isn't a play saved from this page, or it has been damaged.", kind: :error)
+  }
+}
+
+action switch_to(play: Play) {
+  skip if running
+
+  menus.close_popover()
+  is_agreed = await dialog.confirm(
+    "Replace the play that's open?",
+    detail: "This browser keeps one play. Undo brings this one back, until you leave the page.",
+    accept: "Replace it",
+  )
+  if not is_agreed { return }
+  selection.select(none)
+  desk.open(play)
+}
