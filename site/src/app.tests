@@ -4,13 +4,13 @@ import ./small_play { cast_list, enter, figures, open_small_play, pin, pinned_ro
 with test_tabs
 
 fn choose(tab: BrowserTab, command: Str) {
-  tab.click("Play")
+  tab.click("File")
   tab.click(command)
 }
 
 fn open_file(tab: BrowserTab, contents: [u8]) {
   tab.add_file("play.json", "application/json", contents)
-  tab.click("Play")
+  tab.click("File")
   tab.type(css("input[type=file]"), "play.json")
 }
 

@@ -58,7 +58,9 @@ pub action remove(name: Text, removal: Edit, roles: List<Role>) {
   pinned = roles.filter(role => @play.pins.has(role.id))
   if not pinned.is_empty() {
     detail = "That also unpins {wording.listing(pinned.map(role => role.name))}."
-    if not await dialog.confirm("Remove {name}?", detail, accept: "Remove", is_destructive: true) { return }
+    if not await dialog.confirm("Remove {name}?", detail, accept: "Remove", is_destructive: true) {
+      return
+    }
   }
 
   perform_all(pinned.map(role => Edit.set_pin(role.id, none)) + [removal])

@@ -102,7 +102,9 @@ pub fn hardest_moment(production: Production, a: Part, b: Part) -> Text {
 
 pub fn player(production: Production, part: Part) -> Text {
   pinned = production.play.actor(part.pin)?.name
-  if part.is_cut() { return pinned.map(actor => "Never on stage (pinned to {actor})") else "Never on stage" }
+  if part.is_cut() {
+    return pinned.map(actor => "Never on stage (pinned to {actor})") else "Never on stage"
+  }
 
   actor = production.play.actor(production.casting.actor_of(part.role.id)) else return "Uncovered"
   if pinned is none { actor.name } else { "{actor.name} (pinned)" }

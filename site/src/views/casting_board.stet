@@ -24,7 +24,9 @@ view BareStage() {
   <div class="empty">
     <Icon name={icons.drama}/>
     <h2>"The stage is bare"</h2>
-    <p>"Add a scene to the outline, and type who enters. Then list your actors under Company, and a casting will appear here."</p>
+    <p>
+      "Add a scene to the outline, and type who enters. Then list your actors under Company, and a casting will appear here."
+    </p>
   </div>
 }
 

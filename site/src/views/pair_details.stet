@@ -1,4 +1,5 @@
-// One pair of roles: the verdict on it, and either a way to pin it or the moves that would rescue it.
+// One pair of roles: the verdict on it, and either a way to pin it or the moves that would rescue
+// it.
 import icons { Icon }
 import ../desk
 import ../rules/company { Actor }
@@ -12,10 +13,10 @@ import ./rescue_card { RescueCard }
 const rescues_at_first = 3
 
 table tone(verdict: Verdict) -> Literal {
-  :easy => "success"
-  :tight => "warning"
+  :easy      => "success"
+  :tight     => "warning"
   :too_quick => "danger"
-  :together => "muted"
+  :together  => "muted"
 }
 
 pub view PairDetails(a: Part, b: Part, choices: [Part], on.choose: (RoleId, RoleId)) {
@@ -23,9 +24,21 @@ pub view PairDetails(a: Part, b: Part, choices: [Part], on.choose: (RoleId, Role
 
   <section class="pair" aria-label="Chosen pair">
     <div class="pickers">
-      <RolePicker label="First role" role={a.role.id} other={b.role.id} choices={choices} on.pick={on.choose((value, b.role.id))}/>
+      <RolePicker
+        label="First role"
+        role={a.role.id}
+        other={b.role.id}
+        choices={choices}
+        on.pick={on.choose((value, b.role.id))}
+      />
       "and"
-      <RolePicker label="Second role" role={b.role.id} other={a.role.id} choices={choices} on.pick={on.choose((a.role.id, value))}/>
+      <RolePicker
+        label="Second role"
+        role={b.role.id}
+        other={a.role.id}
+        choices={choices}
+        on.pick={on.choose((a.role.id, value))}
+      />
     </div>
     <h3 class={tone(@verdict)}>{@verdict.label}</h3>
     <p class="reason">{wording.hardest_moment(desk.production, a, b)}</p>
@@ -55,7 +68,13 @@ view PinBoth(a: Part, b: Part) {
       if a.pin == actor.id and b.pin == actor.id {
         <p class="muted">"Both are pinned to {actor.name}."</p>
       } else {
-        <button class="small" on.click={desk.perform_all([:set_pin(a.role.id, actor.id), :set_pin(b.role.id, actor.id)])}>
+        <button
+          class="small"
+          on.click={desk.perform_all([
+            :set_pin(a.role.id, actor.id),
+            :set_pin(b.role.id, actor.id),
+          ])}
+        >
           <Icon name={icons.pin}/>"Pin both to {actor.name}"
         </button>
       }
@@ -67,10 +86,14 @@ view Rescues(a: RoleId, b: RoleId) {
   var shows_all = false
 
   if survey.rescues is none { <p class="muted">"Trying other running orders…"</p> }
+
   everything = survey.rescues else return
   found = everything.filter(rescue => rescue.rescues(a, b))
   shown = found[..if @shows_all { found.size } else { min(found.size, rescues_at_first) }]
-  if found.is_empty() { <p class="muted">"No single move would rescue this pairing and keep your pins."</p> }
+
+  if found.is_empty() {
+    <p class="muted">"No single move would rescue this pairing and keep your pins."</p>
+  }
   <ul aria-label="Moves that would rescue this pairing">
     for rescue in shown { <RescueCard rescue={rescue}>{cost(rescue)}</RescueCard> }
   </ul>
@@ -84,4 +107,6 @@ fn cost(rescue: Rescue) -> Text {
   "Splits up {wording.listing(rescue.broken.map(((a, b)) => "{name_of(a)}/{name_of(b)}"))}."
 }
 
-fn name_of(role: RoleId) -> Text { desk.play.role(role)?.name else panic("a rescue is up to date") }
+fn name_of(role: RoleId) -> Text {
+  desk.play.role(role)?.name else panic("a rescue is up to date")
+}

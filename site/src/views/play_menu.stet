@@ -13,15 +13,26 @@ import ../sample { sample_play }
 import ../selection
 
 pub view PlayMenu(...button) {
-  <menus.Popover popup_label="Play" popup_class="play-menu" ...>
-    view label() { <Icon name={icons.folder}/>"Play" }
+  <menus.Popover popup_label="File" popup_class="play-menu" ...>
+    view label() { <Icon name={icons.folder}/>"File" }
     <div class="choices">
-      <button class="ghost" on.click={download()}><Icon name={icons.download}/>"Save to a file"</button>
-      <uploads.FileButton class="ghost" accept=".json" multiple={false} on.files={for file in value { open_file(file) }}>
+      <button class="ghost" on.click={download()}>
+        <Icon name={icons.download}/>"Save to a file"
+      </button>
+      <uploads.FileButton
+        class="ghost"
+        accept=".json"
+        multiple={false}
+        on.files={for file in value { open_file(file) }}
+      >
         <Icon name={icons.folder_open}/>"Open a file"
       </uploads.FileButton>
-      <button class="ghost" on.click={switch_to(Play { outline: Outline {} })}><Icon name={icons.file_plus}/>"Start a new play"</button>
-      <button class="ghost" on.click={switch_to(sample_play())}><Icon name={icons.drama}/>"Open the sample"</button>
+      <button class="ghost" on.click={switch_to(Play { outline: Outline {} })}>
+        <Icon name={icons.file_plus}/>"Start a new play"
+      </button>
+      <button class="ghost" on.click={switch_to(sample_play())}>
+        <Icon name={icons.drama}/>"Open the sample"
+      </button>
     </div>
   </menus.Popover>
 }
@@ -37,7 +48,8 @@ action open_file(file: File) {
 
   match saving.read(await Files.read_text(file) else "") {
     some(play) => switch_to(play)
-    none => toasts.show("That isn't a play saved from this page, or it has been damaged.", kind: :error)
+    none =>
+      toasts.show("That isn't a play saved from this page, or it has been damaged.", kind: :error)
   }
 }
 

@@ -5,7 +5,8 @@ import ./chart { Chart, Lane }
 import ./role_chip { RoleChip }
 
 pub view StageChart() {
-  live parts = desk.casting.parts.filter(part => not part.is_cut()).sorted_by(part => part.stints[0].first)
+  live parts =
+    desk.casting.parts.filter(part => not part.is_cut()).sorted_by(part => part.stints[0].first)
 
   if @parts.is_empty() {
     <p class="empty">"Nobody enters yet. Select a scene in the outline, and say who's in it."</p>

@@ -7,6 +7,17 @@
   background: color-mix(in srgb, var(--clash) 7%, var(--paper));
 }
 
+.covered {
+  display: flex;
+  align-items: center;
+  gap: 0.45rem;
+  padding: 0.5rem 0.75rem;
+  border: 1px solid color-mix(in srgb, var(--easy) 40%, var(--paper));
+  border-radius: var(--radius);
+  background: color-mix(in srgb, var(--easy) 12%, var(--paper));
+  font: 700 1.15rem var(--font-heading);
+}
+
 h2 { display: flex; align-items: center; gap: 0.45rem; color: var(--clash); font-size: 1.15rem }
 .remedies { display: grid; grid-template-columns: repeat(auto-fit, minmax(13rem, 1fr)); gap: 0.5rem; margin: 0; padding: 0 }
 

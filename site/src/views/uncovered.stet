@@ -11,7 +11,11 @@ import ./rescue_card { RescueCard }
 pub view UncoveredNotice() {
   live names = desk.casting.uncovered().map(part => part.role.name)
 
-  if @names.is_empty() { return }
+  if @names.is_empty() {
+    <p class="covered"><Icon name={icons.party_popper}/>"Every role has an actor."</p>
+    return
+  }
+
   <section class="uncovered">
     <h2><Icon name={icons.user_round_x}/>"Nobody is free for {wording.listing(@names)}"</h2>
     match survey.remedies {

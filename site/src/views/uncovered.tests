@@ -33,7 +33,8 @@ test "a suggested move is drawn where it goes, and does what it says" {
     == "M172.8 17 C172.8 0 105.6 0 105.6 12"
   tab.click("Move the intermission before “Gate”")
   expect cast_list(tab) == "Ann King Ghost Guard Bob Fool"
-  expect not tab.is_visible("Nobody is free for Guard")
+  expect tab.is_visible("Every role has an actor.")
+    and not tab.is_visible("Nobody is free for Guard")
 }
 
 test "a move that helps only partly says so, and so does a stage that's too full" {

@@ -10,13 +10,13 @@ import ./roles_table { RolesTable }
 import ./stage_chart { StageChart }
 import ./summary { Summary }
 
-table Tab | label: Str {
-  outline     | "Outline"
-  casting     | "Casting"
+table Tab  | label: Str {
+  outline  | "Outline"
+  casting  | "Casting"
   doubling | "Doubling"
-  stage | "On stage"
-  roles | "Roles"
-  company | "Company"
+  stage    | "On stage"
+  roles    | "Roles"
+  company  | "Company"
 }
 
 const layout = [
@@ -56,7 +56,9 @@ pub view Workspace() {
 view TabbedViews() {
   <main>
     if desk.is_save_unreadable {
-      <p class="alert warning">"The play that was saved here couldn't be read, so this is the sample."</p>
+      <p class="alert warning">
+        "The play that was saved here couldn't be read, so this is the sample."
+      </p>
     }
     <Summary/>
     <tabs.Tabs
