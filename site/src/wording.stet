@@ -53,6 +53,11 @@ pub fn listing(items: [Text]) -> Text {
   "{items[..items.size - 1].join(", ")} and {items[items.size - 1]}"
 }
 
+// Returns "a, b, c and 2 more" for a long list.
+pub fn short_listing(items: [Text]) -> Text {
+  if items.size <= 4 { listing(items) } else { "{items[..3].join(", ")} and {items.size - 3} more" }
+}
+
 pub fn pin_clash(play: Play, clash: PinClash) -> Text {
   pinned = "{play.actor(clash.first.pin)?.name else "Someone"} would be pinned to both"
   if doubling.first_meeting(clash.first, clash.second) is none
@@ -76,8 +81,7 @@ pub fn recasting(before: Production, after: Production) -> Text? {
   }
 
   if moves.is_empty() { return none }
-  if moves.size > 4 { moves = moves[..3] + ["{moves.size - 3} more"] }
-  "Recast {listing(moves)}."
+  "Recast {short_listing(moves)}."
 }
 
 // Returns "Move “Gate” before “Tower”".

@@ -9,6 +9,7 @@ import ./doubling { Part, can_double }
 
 // The problem is NP-hard, so the search settles for its best after this many steps.
 const max_steps = 5000
+const max_steps_for_two_actors = 200
 
 // It goes by stage time, since a count of roles would give up a lead to cover two walk-ons. It
 // keeps what still works of `earlier`, unless it finds better.
@@ -24,11 +25,13 @@ pub fn cover(parts: [Part], actors: [ActorId], earlier: [ActorId?]) -> Choices {
   }
 
   kept = search.assign_as_earlier(unpinned)
-  search.run(unpinned.filter(part => not kept.has(part)))
+  search.run(unpinned.filter(part => not kept.has(part)), max_steps)
   if not kept.is_empty() {
     for part in kept { search.unassign(part) }
-    search.run(unpinned)
+    search.run(unpinned, max_steps)
   }
+
+  if search.steps_left == 0 { search.rework_in_pairs(unpinned) }
 
   search.best.map(choice => choice.map(actor => actors[actor]))
 }
@@ -97,8 +100,34 @@ fn Search.assign_as_earlier(edit self, parts: [Size]) -> List<Size> {
   kept
 }
 
-fn Search.run(edit self, waiting: [Size]) {
-  @steps_left = max_steps + waiting.size  // There are always enough to finish one casting.
+// A search that's cut short has only reconsidered its last few choices. This gives the early ones a
+// second look, by recasting two actors at a time until that stops helping.
+fn Search.rework_in_pairs(edit self, unpinned: [Size]) {
+  loop {
+    cost_before = copy @best_cost
+    for second in 0..@role_counts.size {
+      for first in 0..second { @rework(unpinned, first, second) }
+    }
+
+    if @best_cost == cost_before { return }
+  }
+}
+
+fn Search.rework(edit self, unpinned: [Size], first: Size, second: Size) {
+  var kept = List<Size>()
+  for part in unpinned {
+    actor = copy (@best[part] else continue)
+    if actor == first or actor == second { continue }
+    @assign(part, actor)
+    kept.push(part)
+  }
+
+  @run(unpinned.filter(part => not kept.has(part)), max_steps_for_two_actors)
+  for part in kept { @unassign(part) }
+}
+
+fn Search.run(edit self, waiting: [Size], steps: Int) {
+  @steps_left = steps + waiting.size  // There are always enough to finish one casting.
   @explore(waiting, 0)
 }
 

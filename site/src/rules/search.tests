@@ -1,3 +1,4 @@
+import random
 import ./easing
 import ./scripts { Sketch, lines_of, parts_of }
 
@@ -73,4 +74,27 @@ test "it covers as much as trying every casting does" (
   eased = easing.ease(parts, [1, 2], List.filled(5, none), 30, found)
   expect is_allowed(parts, eased)
   expect eased.map(actor => actor is none) == found.map(actor => actor is none)
+}
+
+test "a search that's cut short still ends in a casting that no two actors can better" {
+  // Twenty-six roles of different sizes, which meet at random.
+  var rng = random.new(1), lines = List<Text>()
+  for _ in 0..60 {
+    letters = List.filled_by(4, _ => "{Char(u8(97 + rng.below(26)))}").join("")
+    lines += ["scene {1 + rng.below(300)} +{letters}", "scene 100"]
+  }
+
+  parts = parts_of("abcdefghijklmnopqrstuvwxyz", lines)
+  found = cover(parts, [1, 2, 3, 4, 5], List.filled(26, none))
+  expect is_allowed(parts, found) and found.has(none)
+
+  var theirs = List<Part>(), chosen = Choices()
+  for index, actor in found {
+    if actor is some(3..=5) { continue }
+    theirs.push(parts[index])
+    chosen.push(actor)
+  }
+
+  afresh = cover(theirs, [1, 2], List.filled(theirs.size, none))
+  expect coverage(theirs, chosen) == coverage(theirs, afresh)
 }

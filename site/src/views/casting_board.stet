@@ -31,7 +31,10 @@ view BareStage() {
 }
 
 view Proposal() {
-  <section class="stack">
+  live word_lengths =
+    desk.play.actors.flat_map(actor => actor.name.split(' ').list().map(word => word.char_count()))
+
+  <section class="stack proposal" style.--longest-word="{@word_lengths.max() else 0}">
     <header class="section-head">
       <hgroup>
         <h2>"Proposed casting"</h2>

@@ -6,10 +6,10 @@
 }
 
 .chart {
-  --label-width: 16rem;
+  --label-width: calc(12rem + var(--name-width, 4rem));
   --edge: 0.9rem;
   position: relative;
-  min-width: 48rem;
+  min-width: calc(var(--label-width) + max(22rem, var(--scenes) * 2.8rem));
   padding: 3rem var(--edge) 0 0;
   isolation: isolate;
   print-color-adjust: exact;
@@ -102,6 +102,6 @@
 .axis span { position: absolute; color: var(--muted-foreground); font-size: 0.7rem; line-height: 1.4rem; translate: -50% }
 
 @media (width < 40rem) {
-  .chart { --label-width: 8.5rem; min-width: 42rem }
+  .chart { --label-width: 8.5rem }
   .lane-label { flex-wrap: wrap; gap: 0 0.4rem }
 }

@@ -22,8 +22,11 @@ pub fn costume(role: RoleId) -> Literal {
 }
 
 pub view Chart(label: Str, children: view()) {
+  // A long play scrolls sideways, so that its scenes stay wide enough to read.
+  live scenes = desk.play.outline.sections.count(section => section.kind == :scene)
+
   <div class="chart-frame">
-    <div class="chart" role="group" aria-label={label}>
+    <div class="chart" style.--scenes="{@scenes}" role="group" aria-label={label}>
       <Ruler/>
       children()
       <Axis/>

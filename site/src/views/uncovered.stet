@@ -17,7 +17,7 @@ pub view UncoveredNotice() {
   }
 
   <section class="uncovered">
-    <h2><Icon name={icons.user_round_x}/>"Nobody is free for {wording.listing(@names)}"</h2>
+    <h2><Icon name={icons.user_round_x}/>"Nobody is free for {wording.short_listing(@names)}"</h2>
     match survey.remedies {
       none => <p class="trying muted">
         <span class="spinner"></span>"Trying other running orders…"
@@ -44,7 +44,11 @@ view Remedies(remedies: [Remedy]) {
     for remedy in remedies key remedy.rescue.move {
       left = remedy.still_uncovered.map(role => role.name)
       <RescueCard rescue={remedy.rescue}>
-        if left.is_empty() { "Covers every role." } else { "Leaves only {wording.listing(left)}." }
+        if left.is_empty() {
+          "Covers every role."
+        } else {
+          "Leaves only {wording.short_listing(left)}."
+        }
       </RescueCard>
     }
   </ul>
