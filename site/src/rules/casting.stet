@@ -54,6 +54,12 @@ pub spec fn always_has_time(order: RunningOrder, from: Role, into: Role) -> Bool
   }
 }
 
+// The quick test on stints refuses no pairing that the rule allows, and allows none that it doesn't.
+pub proof fn doubling_is_exact(order: RunningOrder, a: Part, b: Part) {
+  require order.are_stints_of(a.stints, a.role.id) and order.are_stints_of(b.stints, b.role.id)
+  claim can_double(a, b) == (always_has_time(order, a.role, b.role) and always_has_time(order, b.role, a.role))
+}
+
 pub fn parts_in(order: RunningOrder, roles: [Role], pins: Map<RoleId, ActorId>) -> List<Part> {
   roles.map(role => Part { role, pin: pins.get(role.id), stints: order.stints_of(role.id) })
 }

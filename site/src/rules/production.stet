@@ -12,6 +12,7 @@ import ./search
 pub type Production { pub readonly play: Play, pub readonly casting: Casting }
   claim @casting.parts.map(part => part.role) == @play.roles
   claim every part in @casting.parts { part.pin == @play.pins.get(part.role.id) }
+  claim @casting.order == RunningOrder.of(@play.outline)
 
 // Casts a play as it was last proposed. Fails if its pins clash.
 pub fn Production.new(take play: Play) -> Production {
@@ -45,6 +46,8 @@ fn propose(play: Play, order: RunningOrder) -> Choices {
 }
 
 fn cast(play: Play, take order: RunningOrder, proposal: [ActorId?]) -> Production {
+  proved require order == RunningOrder.of(play.outline)
+
   casting = Casting(order, play.roles, play.pins, actor_ids(play), proposal)
   var settled = Map<RoleId, ActorId>()
   for index, role in play.roles {

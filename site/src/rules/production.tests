@@ -1,5 +1,9 @@
 import ./casting { PinClash }
-import ./scripts { Sketch, lines_of, play_of }
+import ./model
+import ./outline { Kind, Place }
+import ./play { Cue }
+import ./saving
+import ./scripts { Length, Letter, Sketch, lines_of, play_of }
 
 const role_a = 97
 const role_b = 98
@@ -29,4 +33,72 @@ test "reopening a play, or pinning what was proposed, moves nobody" (sketches: L
 
   pinned = revise(first.play, [:set_pin(role_a, first.casting.actor_of(role_a))])
   expect pinned.casting.played_by == first.casting.played_by
+}
+
+type Line = Int where 1 <= it <= 9
+type Player = Int where 201 <= it <= 202
+
+type Step =
+  | cue(Line, Cue, Letter?, Letter?)
+  | time(Line, Length)
+  | cut(Line, Bool)
+  | move(Line, Line?, Line?)
+  | add(Kind, Line?)
+  | remove(Line)
+  | costume(Letter, Length)
+  | pin(Letter, Player?)
+  | dismiss(Player)
+
+fn id_of(letter: Letter) -> RoleId { role_a + Int(letter) }
+
+fn Step.as_edit(self) -> Edit {
+  match self {
+    :cue(line, cue, first, second) =>
+      :set_cues(line, cue, [first?.name else "", second?.name else ""])
+    :time(line, length) => :change_section(line, :length(length.seconds))
+    :cut(line, is_cut) => :change_section(line, :is_cut(is_cut))
+    :move(line, parent, before) => :move_section(line, Place { parent, before })
+    :add(kind, parent) => :add_section(kind, Place { parent })
+    :remove(line) => :remove_section(line)
+    :costume(letter, length) => :change_role(id_of(letter), :change(length.seconds))
+    :pin(letter, actor) => :set_pin(id_of(letter), actor)
+    :dismiss(actor) => :remove_actor(actor)
+  }
+}
+
+const nested: List<Text> = [
+  "act +a", "  scene +b", "    passage 60 -a", "    passage 59 +c", "  scene 60",
+  "intermission 200", "act", "  scene 60 +d", "  scene 60 +ea",
+]
+
+test "after any edits, every actor can get through the evening" (steps: List<Step>) {
+  var now = revise(play_of("abcde", 2, nested), [])
+  for step in steps {
+    now = revise(now.play, [step.as_edit()]) catch _ { continue }
+    expect_agrees_with_model(now)
+  }
+
+  expect saving.read(saving.write(now.play)) == now.play
+}
+
+fn expect_agrees_with_model(now: Production) {
+  outline = now.play.outline
+  uncovered = now.casting.uncovered().map(part => part.role)
+  var listed = uncovered.map(role => role.id)
+  for actor in now.play.actors {
+    roles = now.casting.parts_for(actor.id).map(part => part.role)
+    expect model.can_get_through(outline, roles)
+    expect uncovered.all(role => not model.can_get_through(outline, roles + [role]))
+    expect roles.all(role => (now.play.pins.get(role.id) else actor.id) == actor.id)
+    listed += roles.map(role => role.id)
+  }
+
+  left = now.play.roles.filter(role => model.follow(outline, role.id).any(stretch => stretch.1))
+  expect listed.sorted() == left.map(role => role.id)
+  expect uncovered.all(role => not now.play.pins.has(role.id))
+  for role in now.play.roles {
+    shown =
+      now.casting.order.slots.map(slot => (slot.end - slot.start, slot.beat.on_stage.has(role.id)))
+    expect shown == model.follow(outline, role.id)
+  }
 }

@@ -55,7 +55,7 @@ pub fn role_of(id: RoleId) -> Role { Role { id, name: letters_of([id]), change: 
 pub data Sketch { length: Length, on_stage: List<Letter> } where on_stage.size <= 3
 pub type Letter = a | b | c | d | e
 
-pub table Length | seconds: Int {
+pub table Length | seconds: Seconds {
   instant        | 0
   brief          | 1
   almost_enough  | 59
