@@ -54,10 +54,12 @@ pub spec fn always_has_time(order: RunningOrder, from: Role, into: Role) -> Bool
   }
 }
 
-// The quick test on stints refuses no pairing that the rule allows, and allows none that it doesn't.
+// The quick test on stints refuses no pairing that the rule allows, and allows none that it
+// doesn't.
 pub proof fn doubling_is_exact(order: RunningOrder, a: Part, b: Part) {
   require order.are_stints_of(a.stints, a.role.id) and order.are_stints_of(b.stints, b.role.id)
-  claim can_double(a, b) == (always_has_time(order, a.role, b.role) and always_has_time(order, b.role, a.role))
+  claim can_double(a, b)
+    == (always_has_time(order, a.role, b.role) and always_has_time(order, b.role, a.role))
 }
 
 pub fn parts_in(order: RunningOrder, roles: [Role], pins: Map<RoleId, ActorId>) -> List<Part> {
@@ -82,6 +84,7 @@ pub fn Casting.new(
     }
   }
 
+  claim if succeeds { proposes_only_from(actors, result.parts, result.played_by) }
   claim if succeeds { result.order == order }
   claim succeeds == do_pins_agree(parts_in(order, roles, pins))
 
@@ -137,6 +140,15 @@ spec fn is_cast_if_possible(
   }
 }
 
+// Unless it's pinned, a role goes only to one of these actors, and not to one who's ruled out.
+spec fn proposes_only_from(actors: [ActorId], parts: [Part], played_by: [ActorId?]) -> Bool {
+  every i, part in parts {
+    if part.pin is none and played_by[i] is some(actor) {
+      actors.has(actor) and not part.role.ruled_out.has(actor)
+    }
+  }
+}
+
 spec fn could_add(parts: [Part], played_by: [ActorId?], actor: ActorId, wanted: Part) -> Bool {
   not wanted.role.ruled_out.has(actor)
     and every i, part in parts { played_by[i] != actor or can_double(part, wanted) }
@@ -146,7 +158,7 @@ spec fn could_add(parts: [Part], played_by: [ActorId?], actor: ActorId, wanted: 
 fn settle(parts: [Part], actors: [ActorId], proposal: [ActorId?]) -> Choices {
   proved require do_pins_agree(parts)
   claim is_playable(parts, result) and keeps_pins_and_cuts(parts, result)
-
+  claim proposes_only_from(actors, parts, result)
   claim every i in 0..parts.size { is_cast_if_possible(parts, result, i, actors) }
 
   var played_by: Choices = parts.map(part => if part.is_cut() { none } else { part.pin })

@@ -9,7 +9,10 @@ fn prompt_book(outline: Outline, parent: SectionId?, is_cut: Bool) -> List<Event
   for section in outline.sections.filter(it => it.parent == parent) {
     inside = prompt_book(outline, section.id, is_cut or section.is_cut)
     events.push(:opens(section))
-    if inside.is_empty() or section.length > 0 { events.push(:plays(section, is_cut or section.is_cut)) }
+    if inside.is_empty() or section.length > 0 {
+      events.push(:plays(section, is_cut or section.is_cut))
+    }
+
     events += inside
     events.push(:closes(section))
   }
@@ -27,9 +30,12 @@ pub fn follow(outline: Outline, role: RoleId) -> List<(Int, Bool)> {
         if is_on { was_on_before.add(section.id) }
         inside = prompt_book(outline, section.id, false)
         enters_later = inside.any(it => it is :opens(inner) and inner.enters.has(role))
-        if section.enters.has(role) or (section.exits.has(role) and not enters_later) { is_on = true }
+        if section.enters.has(role) or (section.exits.has(role) and not enters_later) {
+          is_on = true
+        }
       }
-      :plays(section, false) => stretches.push((section.length, is_on and section.kind != :intermission))
+      :plays(section, false) =>
+        stretches.push((section.length, is_on and section.kind != :intermission))
       :plays(_, true) => {}
       :closes(section) => {
         ends_branch = section.kind != :passage and not was_on_before.has(section.id)

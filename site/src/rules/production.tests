@@ -27,6 +27,12 @@ test "a pin waits while its role is cut" {
   expect revise(cut.play, [:change_section(3, :is_cut(false))]).casting.actor_of(role_b) == 201
 }
 
+test "the tightest change is listed first" {
+  lines: List<Text> = ["scene 9 +a", "scene 80", "scene 9 +b", "scene 65", "scene 9 +a"]
+  tight = revise(play_of("ab", 1, lines), []).tight_changes()
+  expect tight.map(((_, change)) => change.spare()) == [5, 20]
+}
+
 test "reopening a play, or pinning what was proposed, moves nobody" (sketches: List<Sketch>) {
   first = revise(play_of("abcde", 3, lines_of(sketches)), [])
   expect Production(first.play) == first

@@ -40,6 +40,21 @@ test "a move that would end the evening with the intermission isn't offered" {
   expect rescues_for(now).all(rescue => rescue.move.section != 4) and not summaries(now).is_empty()
 }
 
+test "nor is one that would begin the evening with it" {
+  now = solo(["scene 100", "intermission 900", "scene 10 +a", "scene 20 +b"])
+  expect rescues_for(now).all(rescue => rescue.move.section != 1) and not summaries(now).is_empty()
+}
+
+test "a move that covers two walk-ons by uncovering a larger role is no remedy" {
+  lines: List<Text> = [
+    "scene 200 +d", "scene 400", "scene 500 +a", "scene 1 +b", "scene 60", "scene 1 +c",
+  ]
+  now = solo(lines, [:change_role(99, :change(300))])
+  found = consider(now, Move { section: 2, place: Place { before: 4 } }) else panic("it rescues")
+  expect now.casting.uncovered().size == 2 and found.gained.size == 2
+  expect found.as_remedy(now) is none
+}
+
 test "a pairing isn't rescued by taking a scene away from someone who's on for its act" {
   expect summaries(solo(["act +a", "  scene 9", "  scene 9 +b", "act", "  scene 100"])) == []
 }

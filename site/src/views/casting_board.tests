@@ -3,7 +3,9 @@ import ../small_play { cast_list, enter, figures, open_small_play }
 
 with test_tabs
 
-test "a first visit shows the sample" { expect figures(open_tab("/"))[..2] == ["22 of 23", "9"] }
+test "a first visit shows the sample" {
+  expect figures(open_tab("/")) == ["22 of 23", "9", "1", "7", "1:36:00"]
+}
 
 test "the board shows who plays what, and the tight change" {
   tab = open_small_play()

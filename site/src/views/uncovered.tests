@@ -57,3 +57,18 @@ test "moving the sample's intermission covers all twenty-three parts" {
   tab.click("Move the intermission before “Tea at Vane Hall”")
   expect figures(tab)[0] == "23 of 23" and pinned_roles(tab) == ["Loveday", "Inspector"]
 }
+
+test "a suggestion is withdrawn as soon as the play changes" {
+  tab = open_tab("/")
+  wait(1s)
+  tab.click(row("Intermission"))
+  expect tab.count(css(".rescue")) == 3
+  always(
+    () => not (tab.is_visible("Restore")
+      and tab.count(css(".instruction"), showing: "intermission") > 0),
+    () => {
+      tab.click("Cut")
+      wait(1s)
+    },
+  )
+}
