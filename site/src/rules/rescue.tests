@@ -46,12 +46,10 @@ test "nor is one that would begin the evening with it" {
 }
 
 test "a move that covers two walk-ons by uncovering a larger role is no remedy" {
-  lines: List<Text> = [
-    "scene 200 +d", "scene 400", "scene 500 +a", "scene 1 +b", "scene 60", "scene 1 +c",
-  ]
-  now = solo(lines, [:change_role(99, :change(300))])
+  play = play_of("abcde", 2, ["scene 200 +d", "scene 400", "scene 500 +ae", "scene 1 +bc"])
+  now = revise(play, [])
   found = consider(now, Move { section: 2, place: Place { before: 4 } }) else panic("it rescues")
-  expect now.casting.uncovered().size == 2 and found.gained.size == 2
+  expect now.casting.uncovered().size == 2 and found.gained.size == 4
   expect found.as_remedy(now) is none
 }
 
