@@ -130,11 +130,11 @@ fn pairs_where(parts: [Part], is_wanted: fn(Size, Size) -> Bool) -> List<(RoleId
 }
 
 // Puts the shortest moves first, since they disturb the story least. The end of one act and the
-// start of the next are the same moment, so only one of those is kept.
+// start of the next are the same moment, so only one of those is kept if they gain the same.
 pub fn shortlist(rescues: [Rescue]) -> List<Rescue> {
-  var distinct = Map<(SectionId, Int), Rescue>()
+  var distinct = Map<(SectionId, Int, List<(RoleId, RoleId)>), Rescue>()
   for rescue in rescues {
-    _ = distinct.get_or_insert((rescue.move.section, rescue.to), rescue)
+    _ = distinct.get_or_insert((rescue.move.section, rescue.to, rescue.gained), rescue)
   }
 
   distinct.values().sorted_by(rescue => (rescue.distance(), rescue.broken.size))

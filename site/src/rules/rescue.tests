@@ -57,6 +57,11 @@ test "a pairing isn't rescued by taking a scene away from someone who's on for i
   expect summaries(solo(["act +a", "  scene 9", "  scene 9 +b", "act", "  scene 100"])) == []
 }
 
+test "the two sides of a scene that takes no time are different places" {
+  now = solo(["scene 200", "scene 0 +ec", "scene 0 +c", "scene 59 +a", "scene 200 +a"])
+  expect summaries(now).has("1 to 200 +ac +ae")
+}
+
 test "nothing is moved into an act that's cut" {
   expect summaries(solo(["act", "  scene 9 +a", "  scene 9 +b", "act cut", "  scene 100"])) == []
 }
