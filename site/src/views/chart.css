@@ -9,7 +9,7 @@
   --label-width: calc(12rem + var(--name-width, 4rem));
   --edge: 0.9rem;
   position: relative;
-  min-width: calc(var(--label-width) + max(22rem, var(--scenes) * 2.8rem));
+  min-width: calc(var(--label-width) + max(22rem, var(--scenes) * 2.2rem));
   padding: 3rem var(--edge) 0 0;
   isolation: isolate;
   print-color-adjust: exact;

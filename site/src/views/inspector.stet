@@ -4,7 +4,7 @@ import text_search
 import widgets/combobox { Option }
 import ../desk
 import ../rules/outline { RoleId, Section }
-import ../rules/play { Cue, SectionEdit }
+import ../rules/play { Cue, SectionEdit, is_same_name }
 import ../rules/staging
 import ../selection
 import ../wording
@@ -81,10 +81,18 @@ fn names_of(roles: [RoleId]) -> List<Text> { roles.filter_map(role => desk.play.
 
 fn option_for(name: Str) -> Option { Option { value: name, label: name } }
 
+// Enter picks the first of these, so "Guard" has to come ahead of "Second Guard". A name that's new
+// comes last, so that it can be picked even if it's part of another.
+fn names_matching(typed: Str) -> List<Text> {
+  known = desk.play.roles.map(role => role.name).filter(name => text_search.contains(name, typed))
+  if typed.is_empty() { return known }
+  if desk.play.role_named(typed) is none { return known + ["{typed}"] }
+  known.sorted_by(name => not is_same_name(name, typed))
+}
+
 view CueField(section: Section, cue: Cue, label: Str) {
   var typed = ""
   live chosen = names_of(if cue == :entrance { section.enters } else { section.exits })
-  live matches = desk.play.roles.filter(role => text_search.contains(role.name, @typed))
 
   <div class="cues cues-{cue.name}">
     <label for="cues-{cue.name}">{label}</label>
@@ -92,12 +100,16 @@ view CueField(section: Section, cue: Cue, label: Str) {
       id="cues-{cue.name}"
       placeholder="Add a role"
       allows_custom
-      no_options="Press Enter to add this role"
       chosen={@chosen.map(name => option_for(name))}
-      options={@matches.map(role => option_for(role.name))}
+      options={names_matching(@typed.trim()).map(name => option_for(name))}
       on.search={@typed = value}
       on.change={desk.perform(:set_cues(section.id, cue, value.map(option => option.label)))}
-    />
+    >
+      view row(option) {
+        if desk.play.role_named(option.label) is none { "New role: " }
+        {option.label}
+      }
+    </combobox.MultiSelect>
   </div>
 }
 

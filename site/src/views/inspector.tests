@@ -51,6 +51,16 @@ test "someone who enters stays for the rest of the scene, until they're given an
   expect tab.is_visible(role(:img, "Page, 5:00 to 7:00"))
 }
 
+test "a name that's part of another role's can be added, and is then the one that Enter picks" {
+  tab = open_small_play()
+  tab.click(row("Stairs"))
+  tab.type("Enter at the start", "Host")
+  tab.click(role(:option, "New role: Host"))
+  tab.press("escape")
+  enter(tab, "Exit at the end", "host")
+  expect tab.is_visible(role(:img, "Host, 5:00 to 7:00"))
+}
+
 test "an exit with no entrance is pointed out" {
   tab = open_small_play()
   tab.click(row("Gate"))
