@@ -134,7 +134,7 @@ fn pairs_where(parts: [Part], is_wanted: fn(Size, Size) -> Bool) -> List<(RoleId
 pub fn shortlist(rescues: [Rescue]) -> List<Rescue> {
   var distinct = Map<(SectionId, Int, List<(RoleId, RoleId)>), Rescue>()
   for rescue in rescues {
-    _ = distinct.get_or_insert((rescue.move.section, rescue.to, rescue.gained), rescue)
+    _ = distinct.get_or_insert((rescue.move.section, rescue.to, copy rescue.gained), rescue)
   }
 
   distinct.values().sorted_by(rescue => (rescue.distance(), rescue.broken.size))
