@@ -1,5 +1,5 @@
-import test_tabs { css }
-import ../small_play { cast_list, enter, figures, open_small_play, pinned_roles }
+import test_tabs { BrowserTab, css }
+import ../small_play { cast_list, cut, enter, figures, open_small_play, pinned_roles, row }
 
 with test_tabs
 
@@ -35,4 +35,49 @@ test "removing a pinned actor asks first, and Undo brings back the pin" {
   expect cast_list(tab) == "Bob Fool Nobody King Nobody Ghost Nobody Guard"
   tab.click("Undo")
   expect pinned_roles(tab) == ["King"]
+}
+
+// Returns each line that would be on paper, from anywhere in the page.
+fn printed(tab: BrowserTab) -> List<Text> {
+  tab.set_printing(true)
+  lines = tab.texts(css("h1, h2, h3, p, button, .load, .when, .what"))
+  tab.set_printing(false)
+  lines
+}
+
+test "the printout has the uncovered role and every running sheet, whichever view is open" {
+  tab = open_small_play()
+  expect not tab.is_visible("Uncovered: Guard")
+  for view in ["Casting", "Company"] {
+    tab.click(view)
+    expect printed(tab) == [
+      "The Tower", "Uncovered: Guard",
+      "Ann", "2 roles · 2 changes · 11:00 on stage",
+      "0:00–5:00", "King in “Dawn”", "Tight change, 0:30 to spare",
+      "7:00–11:00", "Ghost in “Haunting”", "Change, 11:00 to spare",
+      "23:00–25:00", "King in “Feast”",
+      "Bob", "1 role · 0 changes · 15:00 on stage",
+      "0:00–13:00", "Fool in “Dawn”",
+      "23:00–25:00", "Fool in “Feast”",
+    ]
+  }
+}
+
+test "the printout names every uncovered role, and has no such line if there are none" {
+  tab = open_small_play()
+  cut(tab, "Haunting")
+  expect printed(tab)[..2] == ["The Tower", "Ann"]
+
+  tab.click(row("Dawn"))
+  enter(tab, "Enter at the start", "Maid, Page, Cook, Groom, Herald")
+  tab.press("escape")
+  expect printed(tab)[..3] == ["The Tower", "Uncovered: Maid, Page, Cook, Groom and Herald", "Ann"]
+}
+
+test "a notice that's still on the screen isn't printed" {
+  tab = open_small_play()
+  cut(tab, "Haunting")
+  expect tab.is_visible("Recast Guard to Ann.")
+  tab.set_printing(true)
+  expect not tab.is_visible("Recast Guard to Ann.")
 }
