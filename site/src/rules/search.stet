@@ -2,7 +2,9 @@
 // Casting checks whatever is proposed.
 //
 // This is graph coloring, by branch and bound. The part with the fewest actors left is cast first,
-// and a branch is dropped once it has left out as much as the best casting so far.
+// and a branch is dropped once it has left out as much as the best casting so far. If that runs
+// out of steps, as it often does on twenty-three parts, two local searches go on from its best.
+import random
 import ./casting { Choices }
 import ./company { ActorId }
 import ./doubling { Part, can_double }
@@ -10,6 +12,10 @@ import ./doubling { Part, can_double }
 // The problem is NP-hard, so the search settles for its best after this many steps.
 const max_steps = 5000
 const max_steps_for_two_actors = 200
+const max_trades = 1500
+
+// A part that's traded away can't return to its actor for up to about this many turns.
+const longest_ban = 100
 
 // It goes by stage time, since a count of roles would give up a lead to cover two walk-ons. It
 // keeps what still works of `earlier`, unless it finds better.
@@ -31,13 +37,17 @@ pub fn cover(parts: [Part], actors: [ActorId], earlier: [ActorId?]) -> Choices {
     search.run(unpinned, max_steps)
   }
 
-  if search.steps_left == 0 { search.rework_in_pairs(unpinned) }
+  if search.steps_left == 0 {
+    search.trade(unpinned)
+    search.rework_in_pairs(unpinned)
+  }
 
   search.best.map(choice => choice.map(actor => actors[actor]))
 }
 
 // Here parts and actors are known by their positions. `obstacles` counts, for each actor, the
-// reasons why they can't take this part now.
+// reasons why they can't take this part now. `allowed_from` has the turn from which it may be
+// traded to each actor, if it ever may.
 type Node {
   clashes: List<Size>,
   obstacles: List<Int>,
@@ -45,6 +55,7 @@ type Node {
   cost_if_uncovered: Int,
   earlier: Size?,
   actor: Size? = none,
+  allowed_from: List<Int?> = [],
 }
 
 type Search {
@@ -100,6 +111,59 @@ fn Search.assign_as_earlier(edit self, parts: [Size]) -> List<Size> {
   kept
 }
 
+// An uncovered part goes to an actor, who gives up the parts that clash with it.
+type Trade { part: Size, actor: Size, added_cost: Int }
+
+// A better casting may differ from the best so far in most of its actors. So this keeps making the
+// cheapest trade, even if that's for the worse, and notes any better casting that it passes. It's a
+// tabu search, whose seed is fixed so that a play is always cast in the same way.
+fn Search.trade(edit self, unpinned: [Size]) {
+  // Only the pins are assigned yet, so an obstacle here is there for good.
+  for edit node in @nodes {
+    node.allowed_from = node.obstacles.map(count => if count > 0 { none } else { some(0) })
+  }
+
+  var rng = random.new(1), cost = copy @best_cost
+  for part in unpinned { @assign(part, copy (@best[part] else continue)) }
+
+  for turn in 0..max_trades {
+    Trade { part, actor, added_cost } = @cheapest_trade(unpinned, turn, cost) else continue
+    for other in @nodes[part].clashes.filter(it => @nodes[it].actor == actor) {
+      @unassign(other)
+      @nodes[other].allowed_from[actor] = turn + 2 + rng.below(longest_ban)
+    }
+
+    @assign(part, actor)
+    cost += added_cost
+    if cost < @best_cost { @note_as_best(cost) }
+  }
+
+  for part in unpinned.filter(it => @nodes[it].actor is not none) { @unassign(part) }
+}
+
+// A ban is waived for a trade that would give the best casting yet.
+fn Search.cheapest_trade(self, parts: [Size], turn: Int, cost: Int) -> Trade? {
+  var cheapest: Trade? = none, costs = List.filled(@role_counts.size, 0)
+  for part in parts {
+    node = @nodes[part]
+    if node.actor is not none { continue }
+
+    costs.fill(-node.cost_if_uncovered)
+    for other in node.clashes {
+      if @nodes[other].actor is some(actor) { costs[actor] += @nodes[other].cost_if_uncovered }
+    }
+
+    for actor, added_cost in costs {
+      allowed_from = node.allowed_from[actor] else continue
+      if turn < allowed_from and cost + added_cost >= @best_cost { continue }
+      if cheapest is some(trade) and trade.added_cost <= added_cost { continue }
+      cheapest = Trade { part, actor, added_cost }
+    }
+  }
+
+  cheapest
+}
+
 // A search that's cut short has only reconsidered its last few choices. This gives the early ones a
 // second look, by recasting two actors at a time until that stops helping.
 fn Search.rework_in_pairs(edit self, unpinned: [Size]) {
@@ -136,8 +200,7 @@ fn Search.explore(edit self, waiting: [Size], cost: Int) {
   @steps_left -= 1
 
   part = waiting.min_by(it => (@nodes[it].free_actors, -@nodes[it].clashes.size)) else {
-    @best = @nodes.map(node => node.actor)
-    @best_cost = cost
+    @note_as_best(cost)
     return
   }
 
@@ -149,6 +212,11 @@ fn Search.explore(edit self, waiting: [Size], cost: Int) {
   }
 
   @explore(rest, cost + @nodes[part].cost_if_uncovered)
+}
+
+fn Search.note_as_best(edit self, cost: Int) {
+  @best = @nodes.map(node => node.actor)
+  @best_cost = cost
 }
 
 fn Search.cost_of_stranded(self, waiting: [Size]) -> Int {

@@ -1,5 +1,8 @@
 import random
+import ./best_casting { can_lose_less, loss_of }
+import ./drawn_plays { full_size_play }
 import ./easing
+import ./production { revise }
 import ./scripts { Sketch, lines_of, parts_of }
 
 // Each pair of letters meets in a scene, with plenty of time to change after it.
@@ -70,10 +73,41 @@ test "it covers as much as trying every casting does" (
   found = cover(parts, [1, 2], earlier.map(it => it.map(actor => Int(actor))))
   expect is_allowed(parts, found)
   expect most == coverage(parts, found)
+  expect is_best(parts, [1, 2], found)  // This checks the judge of the larger plays below.
 
   eased = easing.ease(parts, [1, 2], List.filled(5, none), 30, found)
   expect is_allowed(parts, eased)
   expect eased.map(actor => actor is none) == found.map(actor => actor is none)
+}
+
+// The judge has to match the casting too, so it can't pass by finding nothing at all.
+fn is_best(parts: [Part], actors: [ActorId], choices: [ActorId?]) -> Bool {
+  (time, count) = loss_of(parts, choices)
+  can_lose_less(parts, actors, (time, count + 1))
+    and not can_lose_less(parts, actors, (time, count))
+}
+
+fn is_cast_best(seed: Int) -> Bool {
+  now = revise(full_size_play(u64(seed)), []) catch _ { panic("no actor has two pins") }
+  is_best(now.casting.parts, now.play.actors.map(actor => actor.id), now.casting.played_by)
+}
+
+const plays_drawn = 140
+
+test "twenty-three parts for nine actors are covered as well as they could be" {
+  set_time_limit(2m)
+  missed = List.filled_by(plays_drawn, seed => Int(seed)).filter(seed => not is_cast_best(seed))
+  expect missed == []
+}
+
+// A weaker search gets these wrong, though a different one might too. To tell which you have, set
+// `plays_drawn` to 10,000 and run the test above with --optimized. This search misses 2 of those.
+test "so are the plays that need every stage of the search, and all of its steps" {
+  set_time_limit(2m)
+  need_steps = [397, 859, 1219, 1577, 2157, 3870, 4789, 5133, 6489]
+  need_trades = [187, 316, 453, 742, 1379, 1681, 1987, 3882, 5333, 7860, 9593]
+  need_reworking = [6076]
+  expect is_cast_best(each(need_steps[..] + need_trades + need_reworking))
 }
 
 test "a search that's cut short still ends in a casting that no two actors can better" {
