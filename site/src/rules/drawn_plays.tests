@@ -1,5 +1,6 @@
 // Plays that are drawn at random from a seed.
 import random
+import ./outline { Kind }
 import ./play { Play }
 import ./scripts { letters_of, play_of }
 
@@ -27,4 +28,38 @@ pub fn full_size_play(seed: u64) -> Play {
   }
 
   play
+}
+
+// Returns the lines of a small script for the roles a to e. It may have any kind of section in any
+// place that takes it, and cuts, empty acts, lead-ins, and exits that have no entrance.
+pub fn nested_lines(seed: u64) -> List<Text> {
+  var rng = random.new(seed)
+  count = 2 + rng.below(3)
+  draw_lines(edit rng, [:act, :act, :act, :scene, :intermission], count)
+}
+
+fn draw_lines(edit rng: random.Rng, kinds: [Kind], count: Int) -> List<Text> {
+  var lines = List<Text>()
+  for _ in 0..count {
+    kind = kinds[rng.below(kinds.size)]
+    lines.push(draw_line(edit rng, kind))
+    inside = rng.below(4)
+    nested = match kind {
+      :act => draw_lines(edit rng, [:scene, :scene, :scene, :passage, :intermission], inside)
+      :scene => draw_lines(edit rng, [:passage], inside)
+      else => continue
+    }
+
+    lines += nested.map(line => "  {line}")
+  }
+
+  lines
+}
+
+fn draw_line(edit rng: random.Rng, kind: Kind) -> Text {
+  length = [0, 0, 1, 59, 60, 200][rng.below(6)]
+  enters = List.filled_by(rng.below(if kind == :scene { 3 } else { 2 }), _ => 97 + rng.below(5))
+  exits = List.filled_by(rng.below(2), _ => 97 + rng.below(5))
+  cut = if rng.below(10) == 0 { " cut" } else { "" }
+  "{kind.name} {length} +{letters_of(enters)} -{letters_of(exits)}{cut}"
 }

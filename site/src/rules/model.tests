@@ -2,49 +2,61 @@
 import ./company { Role }
 import ./outline { Outline, RoleId, Section, SectionId }
 
-type Event = opens(Section) | plays(Section, is_cut: Bool) | closes(Section)
+// Returns the sections around this one, from the outermost, and then the section itself.
+fn nest_of(outline: Outline, section: Section) -> List<Section> {
+  parent = outline.sections.first_where(it => it.id == section.parent) else return [section]
+  nest_of(outline, parent) + [section]
+}
 
-fn prompt_book(outline: Outline, parent: SectionId?, is_cut: Bool) -> List<Event> {
-  var events = List<Event>()
-  for section in outline.sections.filter(it => it.parent == parent) {
-    inside = prompt_book(outline, section.id, is_cut or section.is_cut)
-    events.push(:opens(section))
-    if inside.is_empty() or section.length > 0 {
-      events.push(:plays(section, is_cut or section.is_cut))
+// The time that a section has to itself.
+pub data Stretch { section: Section, nest: List<Section> }
+
+fn Stretch.is_in(self, id: SectionId) -> Bool { @nest.any(it => it.id == id) }
+
+pub fn Stretch.is_cut(self) -> Bool { @nest.any(it => it.is_cut) }
+
+// Returns every stretch in order, including those that are cut.
+pub fn stretches_of(outline: Outline) -> List<Stretch> {
+  outline.sections
+    .filter(section => section.length > 0 or outline.sections.all(it => it.parent != section.id))
+    .map(section => Stretch { section, nest: nest_of(outline, section) })
+    .sorted_by(stretch => stretch.nest.filter_map(it => outline.sections.find(it)))
+}
+
+// Draws a line down the script from each of a role's entrances. Returns whether one passes through
+// each stretch.
+pub fn presence(outline: Outline, role: RoleId) -> List<Bool> {
+  stretches = stretches_of(outline)
+  var is_on = List.filled(stretches.size, false)
+  for section in outline.sections.filter(it => has_entrance(outline, it, role)) {
+    branch = nest_of(outline, section).last_where(it => it.kind != :passage) else continue
+    start = stretches.find_where(it => it.is_in(section.id)) else panic("it has some time")
+    for index in start..stretches.size {
+      if stretches[index].section.kind != :intermission { is_on[index] = true }
+      ending = stretches[index].nest.filter(it => stretches.get(index + 1)?.is_in(it.id) != true)
+      if ending.any(it => it.id == branch.id or it.exits.has(role)) { break }
     }
-
-    events += inside
-    events.push(:closes(section))
   }
 
-  events
+  is_on
+}
+
+// An exit stands for an entrance too, unless the section has one somewhere inside it.
+fn has_entrance(outline: Outline, section: Section, role: RoleId) -> Bool {
+  section.enters.has(role) or (section.exits.has(role)
+    and not outline.sections.any(it => it.enters.has(role) and nest_of(outline, it).has(section)))
 }
 
 // Follows one role through the script. Returns the length of each stretch that's played, and
 // whether the role is on stage for it.
 pub fn follow(outline: Outline, role: RoleId) -> List<(Int, Bool)> {
-  var stretches = List<(Int, Bool)>(), is_on = false, was_on_before = Set<SectionId>()
-  for event in prompt_book(outline, none, false) {
-    match event {
-      :opens(section) => {
-        if is_on { was_on_before.add(section.id) }
-        inside = prompt_book(outline, section.id, false)
-        enters_later = inside.any(it => it is :opens(inner) and inner.enters.has(role))
-        if section.enters.has(role) or (section.exits.has(role) and not enters_later) {
-          is_on = true
-        }
-      }
-      :plays(section, false) =>
-        stretches.push((section.length, is_on and section.kind != :intermission))
-      :plays(_, true) => {}
-      :closes(section) => {
-        ends_branch = section.kind != :passage and not was_on_before.has(section.id)
-        if ends_branch or section.exits.has(role) { is_on = false }
-      }
-    }
+  is_on = presence(outline, role)
+  var played = List<(Int, Bool)>()
+  for index, stretch in stretches_of(outline) {
+    if not stretch.is_cut() { played.push((stretch.section.length, is_on[index])) }
   }
 
-  stretches
+  played
 }
 
 // Walks one actor through the evening in these roles, with a stopwatch in the wings.

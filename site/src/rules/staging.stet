@@ -29,14 +29,12 @@ pub fn stage(outline: Outline) -> Staging {
   reader.staging
 }
 
-type Reader {
-  staging: Staging = Staging {},
-  path: List<SectionId> = [],
-  on_stage: List<RoleId> = [],
-}
+// An entrance that still holds. It lapses when `branch` ends, unless the role exits sooner.
+data Stay { role: RoleId, branch: SectionId? }
+
+type Reader { staging: Staging = Staging {}, path: List<SectionId> = [], stays: List<Stay> = [] }
 
 fn Reader.read_through(edit self, outline: Outline, section: Section, is_cut: Bool) {
-  already_on = copy @on_stage
   children = outline.children(section.id)
   @path.push(section.id)
   @bring_on(outline, section)
@@ -44,25 +42,28 @@ fn Reader.read_through(edit self, outline: Outline, section: Section, is_cut: Bo
   if section.length > 0 or children.is_empty() { @add_beat(section, is_cut) }
   for child in children { @read_through(outline, child, is_cut or child.is_cut) }
 
-  @on_stage.retain(role => not section.exits.has(role))
-  if section.kind != :passage { @on_stage.retain(role => already_on.has(role)) }
+  @stays.retain(stay => stay.branch != section.id and not section.exits.has(stay.role))
   _ = @path.pop()
 }
 
 fn Reader.bring_on(edit self, outline: Outline, section: Section) {
-  for role in section.enters {
-    if not @on_stage.has(role) { @on_stage.push(role) }
-  }
+  branch = if section.kind == :passage { section.parent } else { some(section.id) }
+  for role in section.enters { @stays.push(Stay { role, branch }) }
 
   for role in section.exits {
-    if @on_stage.has(role) or enters_within(outline, section, role) { continue }
-    @on_stage.push(role)
-    @staging.missing_entrances.push((section.id, role))
+    if enters_within(outline, section, role) { continue }
+    if @stays.all(stay => stay.role != role) { @staging.missing_entrances.push((section.id, role)) }
+    @stays.push(Stay { role, branch })
   }
 }
 
 fn Reader.add_beat(edit self, section: Section, is_cut: Bool) {
-  on_stage: List<RoleId> = if section.kind == :intermission { [] } else { @on_stage.sorted() }
+  var on_stage = List<RoleId>()
+  for stay in @stays {
+    if section.kind != :intermission and not on_stage.has(stay.role) { on_stage.push(stay.role) }
+  }
+
+  on_stage.sort()
   @staging.beats.push(Beat {
     section: section.id,
     path: @path,

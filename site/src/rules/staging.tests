@@ -1,3 +1,5 @@
+import ./drawn_plays { nested_lines }
+import ./model
 import ./scripts { letters_of, outline_of, roles }
 
 fn who_is_on(lines: [Text]) -> List<Text> {
@@ -26,6 +28,15 @@ test "someone who is on for the act can exit deep inside it" {
   expect who_is_on(lines) == ["a", "", "a", ""]
 }
 
+test "once they have, coming back lasts only for that scene" {
+  lines: List<Text> = ["act +a", "  scene", "    passage 9 -a", "    passage 9 +a", "  scene 9"]
+  expect who_is_on(lines) == ["a", "a", ""]
+}
+
+test "an entrance by someone who's on for the act doesn't shorten their stay" {
+  expect who_is_on(["act +a", "  scene 9 +a", "  scene 9"]) == ["a", "a"]
+}
+
 test "a passage between scenes brings someone on for the rest of its act" {
   expect who_is_on(["act", "  passage 9 +a", "  scene 9 +b", "scene 9"]) == ["a", "ab", ""]
 }
@@ -51,4 +62,15 @@ test "someone who exits without entering is counted as on, and reported" {
   lines: List<Text> = ["scene -b", "  passage 9", "  passage 9 +b -a", "  passage 9"]
   expect who_is_on(lines) == ["", "ab", "b"]
   expect stage(outline_of(lines)).missing_entrances == [(3, roles("a")[0])]
+}
+
+test "a nested script is staged as the model says" (seed: u64) {
+  outline = outline_of(nested_lines(seed))
+  beats = stage(outline).beats
+  expect beats.map(it => (it.section, it.path, it.length, it.is_cut))
+    == model.stretches_of(outline)
+      .map(it => (it.section.id, it.nest.map(above => above.id), it.section.length, it.is_cut()))
+  for role in roles("abcde") {
+    expect beats.map(beat => beat.on_stage.has(role)) == model.presence(outline, role)
+  }
 }
