@@ -127,7 +127,7 @@ spec fn keeps_pins_and_cuts(parts: [Part], played_by: [ActorId?]) -> Bool {
 }
 
 // A role is left uncovered only if nobody could add it to those that they have.
-spec fn is_cast_if_possible(
+pub spec fn is_cast_if_possible(
   parts: [Part],
   played_by: [ActorId?],
   index: Int,
@@ -141,7 +141,7 @@ spec fn is_cast_if_possible(
 }
 
 // Unless it's pinned, a role goes only to one of these actors, and not to one who's ruled out.
-spec fn proposes_only_from(actors: [ActorId], parts: [Part], played_by: [ActorId?]) -> Bool {
+pub spec fn proposes_only_from(actors: [ActorId], parts: [Part], played_by: [ActorId?]) -> Bool {
   every i, part in parts {
     if part.pin is none and played_by[i] is some(actor) {
       actors.has(actor) and not part.role.ruled_out.has(actor)
@@ -205,6 +205,7 @@ pub fn Casting.positions_for(self, actor: ActorId?) -> List<Size> {
 
   claim every i in result { i < @parts.size }
   claim every i in 1..result.size { result[i - 1] < result[i] }
+  claim result.map(i => @parts[i]) == @lane(actor)
 
   var positions = List<Size>()
   for index, part in @parts {
@@ -214,11 +215,24 @@ pub fn Casting.positions_for(self, actor: ActorId?) -> List<Size> {
   positions
 }
 
+// The parts in an actor's lane of the chart, or for none, in the list of those that are uncovered.
+pub spec fn Casting.lane(self, actor: ActorId?) -> [Part] {
+  range_list(0, @parts.size)
+    .filter(i => @played_by[i] == actor and not @parts[i].is_cut())
+    .map(i => @parts[i])
+}
+
 pub fn Casting.parts_for(self, actor: ActorId) -> List<Part> {
+  claim result == @lane(actor)
+
   @positions_for(actor).map(index => @parts[index])
 }
 
-pub fn Casting.uncovered(self) -> List<Part> { @positions_for(none).map(index => @parts[index]) }
+pub fn Casting.uncovered(self) -> List<Part> {
+  claim result == @lane(none)
+
+  @positions_for(none).map(index => @parts[index])
+}
 
 pub fn Casting.part(self, role: RoleId) -> read Part? {
   @parts.first_where(part => part.role.id == role)

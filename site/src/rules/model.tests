@@ -43,8 +43,9 @@ pub fn presence(outline: Outline, role: RoleId) -> List<Bool> {
 
 // An exit stands for an entrance too, unless the section has one somewhere inside it.
 fn has_entrance(outline: Outline, section: Section, role: RoleId) -> Bool {
-  section.enters.has(role) or (section.exits.has(role)
-    and not outline.sections.any(it => it.enters.has(role) and nest_of(outline, it).has(section)))
+  section.enters.has(role)
+    or (section.exits.has(role)
+      and not outline.sections.any(it => it.enters.has(role) and nest_of(outline, it).has(section)))
 }
 
 // Follows one role through the script. Returns the length of each stretch that's played, and

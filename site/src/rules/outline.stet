@@ -41,6 +41,24 @@ pub data Place { parent: SectionId? = none, before: SectionId? = none }
 // Sections that have the same parent play in the order of this list.
 pub data Outline is Json { sections: List<Section> = [] }
 
+// No two sections have one id, and each is at the top or in a section that can hold it.
+pub spec fn Outline.is_sound(self) -> Bool {
+  @has_distinct_ids() and every section in @sections { @has_home_for(section) }
+}
+
+pub spec fn Outline.has_distinct_ids(self) -> Bool {
+  every j in 0..@sections.size {
+    every i in 0..j { @sections[i].id != @sections[j].id }
+  }
+}
+
+pub spec fn Outline.has_home_for(self, section: Section) -> Bool {
+  if section.parent is none { return can_hold(none, section.kind) }
+  any holder in @sections {
+    holder.id == section.parent and can_hold(holder.kind, section.kind)
+  }
+}
+
 pub fn Outline.find(self, id: SectionId) -> edit Section? { @sections[try @position_of(id)] }
 
 fn Outline.position_of(self, id: SectionId?) -> Size? {
@@ -106,6 +124,10 @@ fn Outline.places_in(self, parent: SectionId?, kind: Kind) -> List<Place> {
 
 // Does nothing if the section can't go there.
 pub fn Outline.add(edit self, take section: Section, place: Place) {
+  claim if old @is_sound() and every other in old @sections { other.id != (old section).id } {
+    @is_sound()
+  }
+
   if not @accepts(place.parent, section.kind) { return }
   position = @position_of(place.before) else @sections.size
   @sections.insert(position, Section { ..section, parent: place.parent })
@@ -113,6 +135,8 @@ pub fn Outline.add(edit self, take section: Section, place: Place) {
 
 // Moves a section with all that's in it. Does nothing if it can't go there.
 pub fn Outline.move(edit self, id: SectionId, place: Place) {
+  claim if old @is_sound() { @is_sound() }
+
   from = @position_of(id) else return
   if place.before == id or not @accepts(place.parent, @sections[from].kind) { return }
   section = @sections.remove(from)
@@ -121,5 +145,8 @@ pub fn Outline.move(edit self, id: SectionId, place: Place) {
 
 // Removes a section with all that's in it.
 pub fn Outline.remove(edit self, id: SectionId) {
-  @sections = @sections.filter(section => @lineage(section.id).all(above => above.id != id))
+  claim if old @is_sound() { @is_sound() }
+
+  holders = @sections.filter(section => section.id == id or section.parent == id)
+  @sections.retain(section => section.id != id and holders.all(it => it.id != section.parent))
 }

@@ -18,6 +18,82 @@ pub data Play is Json {
   next_id: Int = 1,
 }
 
+// Each id stands for one thing, and whatever a cue or a pin names is in the play.
+pub spec fn Play.is_sound(self) -> Bool {
+  @outline.is_sound()
+    and @has_distinct_ids()
+    and @has_issued_ids()
+    and @has_known_cues()
+    and @has_known_pins()
+}
+
+spec fn Play.has_distinct_ids(self) -> Bool {
+  (every j in 0..@roles.size {
+    every i in 0..j { @roles[i].id != @roles[j].id }
+  })
+    and (every j in 0..@actors.size {
+      every i in 0..j { @actors[i].id != @actors[j].id }
+    })
+    and @keeps_kinds_apart()
+}
+
+// Checks a play that has come from outside.
+pub fn Play.passes_checks(self) -> Bool {
+  claim result == @is_sound()
+
+  @outline.is_well_nested()
+    and @has_issued_ids()
+    and @has_known_cues()
+    and @has_known_pins()
+    and are_distinct(@outline.sections.map(it => it.id))
+    and are_distinct(@roles.map(it => it.id))
+    and are_distinct(@actors.map(it => it.id))
+    and @keeps_kinds_apart()
+}
+
+fn are_distinct(ids: [Int]) -> Bool {
+  claim result == every j in 0..ids.size {
+    every i in 0..j { ids[i] != ids[j] }
+  }
+
+  var seen = Set<Int>()
+  for at, id in ids {
+    invariant every other: Int { seen.has(other) == ids[..at].has(other) }
+
+    if seen.has(id) { return false }
+    seen.add(id)
+  }
+
+  true
+}
+
+fn Play.keeps_kinds_apart(self) -> Bool {
+  @roles.all(role => not @has_actor(role.id))
+    and @outline.sections.all(section => not @has_role(section.id) and not @has_actor(section.id))
+}
+
+fn Play.has_issued_ids(self) -> Bool {
+  @next_id > 0
+    and @outline.sections.all(section => 0 < section.id < @next_id)
+    and @roles.all(role => 0 < role.id < @next_id)
+    and @actors.all(actor => 0 < actor.id < @next_id)
+}
+
+fn Play.has_known_cues(self) -> Bool {
+  @outline.sections.all(
+    section => section.enters.all(role => @has_role(role))
+      and section.exits.all(role => @has_role(role))
+  )
+}
+
+fn Play.has_known_pins(self) -> Bool {
+  @pins.all((role, actor) => @has_role(role) and @has_actor(actor))
+}
+
+pub fn Play.has_role(self, id: Int) -> Bool { @roles.any(role => role.id == id) }
+
+pub fn Play.has_actor(self, id: Int) -> Bool { @actors.any(actor => actor.id == id) }
+
 pub type Cue = entrance | exit
 
 pub type Edit =
@@ -47,6 +123,8 @@ pub fn Play.apply(edit self, change: Edit) {
   claim every role: RoleId {
     @pins.get(role) == (old @pins).get(role) or (change is :set_pin(named, _) and named == role)
   }
+
+  claim if old @is_sound() { @is_sound() }
 
   match change {
     :set_title(title) => @title = title
@@ -96,11 +174,15 @@ fn Play.take_id(edit self) -> Int {
 }
 
 fn Play.add_section(edit self, kind: Kind, place: Place) {
+  claim if old @is_sound() { @is_sound() }
+
   id = @take_id()
   @outline.add(Section { id, kind, title: "", length: kind.usual_length }, place)
 }
 
 fn Play.change_section(edit self, id: SectionId, detail: SectionEdit) {
+  claim if old @is_sound() { @is_sound() }
+
   edit section = @outline.find(id) else return
   match detail {
     :title(title) => section.title = title
@@ -111,6 +193,8 @@ fn Play.change_section(edit self, id: SectionId, detail: SectionEdit) {
 
 // A name that isn't known yet becomes a new role.
 fn Play.set_cues(edit self, id: SectionId, cue: Cue, names: [Text]) {
+  claim if old @is_sound() { @is_sound() }
+
   var roles = List<RoleId>()
   for name in names {
     if @find_or_add_role(name) is some(role) and not roles.has(role) { roles.push(role) }
@@ -124,6 +208,8 @@ fn Play.set_cues(edit self, id: SectionId, cue: Cue, names: [Text]) {
 }
 
 fn Play.find_or_add_role(edit self, typed: Str) -> RoleId? {
+  claim if old @is_sound() { @is_sound() }
+
   name = unicode.trim(typed)
   if name.is_empty() { return none }
   if @role_named(name) is some(known) { return known }
@@ -134,6 +220,9 @@ fn Play.find_or_add_role(edit self, typed: Str) -> RoleId? {
 }
 
 fn Play.change_role(edit self, id: RoleId, detail: RoleEdit) {
+  claim if old @is_sound() { @is_sound() }
+
+  if detail is :name(name) and name.is_blank() { return }
   if detail is :name(name) and @role_named(name) is some(other) and other != id { return }
 
   edit role = @role(id) else return
@@ -148,16 +237,22 @@ fn Play.change_role(edit self, id: RoleId, detail: RoleEdit) {
 }
 
 fn Play.remove_role(edit self, id: RoleId) {
+  claim if old @is_sound() { @is_sound() }
+
   if @pins.has(id) { return }
 
+  @outline.sections = @outline.sections.map(section => Section {
+    ..section,
+    enters: section.enters.filter(role => role != id),
+    exits: section.exits.filter(role => role != id),
+  })
+
   @roles.retain(role => role.id != id)
-  for edit section in @outline.sections {
-    section.enters.retain(role => role != id)
-    section.exits.retain(role => role != id)
-  }
 }
 
 fn Play.add_actor(edit self, typed: Str) {
+  claim if old @is_sound() { @is_sound() }
+
   name = unicode.trim(typed)
   if name.is_empty() or @actor_named(name) is not none { return }
 
@@ -166,11 +261,15 @@ fn Play.add_actor(edit self, typed: Str) {
 }
 
 fn Play.rename_actor(edit self, id: ActorId, name: Str) {
-  if @actor_named(name) is some(other) and other != id { return }
+  claim if old @is_sound() { @is_sound() }
+
+  if name.is_blank() or (@actor_named(name) is some(other) and other != id) { return }
   if edit @actor(id) is some(actor) { actor.name = name }
 }
 
 fn Play.remove_actor(edit self, id: ActorId) {
+  claim if old @is_sound() { @is_sound() }
+
   if not @roles_pinned_to(id).is_empty() { return }
 
   @actors.retain(actor => actor.id != id)
@@ -178,5 +277,7 @@ fn Play.remove_actor(edit self, id: ActorId) {
 }
 
 fn Play.pin(edit self, role: RoleId, actor: ActorId) {
+  claim if old @is_sound() { @is_sound() }
+
   if @role(role) is not none and @actor(actor) is not none { @pins[role] = actor }
 }

@@ -30,3 +30,10 @@ test "neither end of a pin can be removed" {
   play.apply(:remove_actor(201))
   expect (play.roles.size, play.actors.size, play.pins.get(role_a)) == (1, 1, 201)
 }
+
+test "a pin needs a role and an actor that are in the play" {
+  var play = play_of("a", 1, [])
+  play.apply(:set_pin(role_a, 202))
+  play.apply(:set_pin(98, 201))
+  expect play.pins.size == 0
+}

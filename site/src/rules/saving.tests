@@ -1,3 +1,4 @@
+import ./play { Edit }
 import ./production { revise }
 import ./scripts { play_of }
 
@@ -21,8 +22,29 @@ test "a damaged play is refused" {
   expect is_refused(play => play.outline.sections[0].parent = 2)
   expect is_refused(play => play.outline.sections[1].id = 1)
   expect is_refused(play => play.outline.sections[1].exits = [5])
+  expect is_refused(play => play.outline.sections[1].enters = [5])
+  expect is_refused(play => play.outline.sections[1].id = 97)
+  expect is_refused(play => play.actors[0].id = 202)
+  expect is_refused(play => play.actors[0].name = " ")
+  expect is_refused(play => play.actors[0].name = "actor 2")
+  expect is_refused(play => play.pins[7] = 201)
   expect is_refused(play => play.next_id = 202)
   expect is_refused(play => play.roles[1].name = "A")
   expect is_refused(play => play.pins[98] = 7)
   expect is_refused(play => play.pins[98] = 202)
+}
+
+// A save that's refused is replaced by the sample, so the director would lose the play.
+test "no name that an edit is given makes the play unreadable" (first: Text, second: Text) {
+  var play = saved()
+  for name in [first, second, "", " ", "\u{a0}", "B", " actor 2 "] {
+    edits: List<Edit> = [
+      :change_role(97, :name(name)), :rename_actor(201, name), :add_role(name), :add_actor(name),
+      :set_cues(1, :exit, [name]), :set_title(name),
+    ]
+    for change in edits {
+      play = revise(play, [change]).play
+      expect read(write(play)) == play
+    }
+  }
 }

@@ -12,11 +12,16 @@ pub fn outline_of(lines: [Text]) -> Outline {
   var sections = List<Section>(), parents = List<SectionId>()
   for index, line in lines {
     parents.truncate((line.size - line.trim().size) / 2)
-    sections.push(Section { ..section_of(line), id: index + 1, parent: parents.last() })
-    parents.push(index + 1)
+    sections.push(Section { ..section_of(line), id: id_of_line(index + 1), parent: parents.last() })
+    parents.push(id_of_line(index + 1))
   }
 
   Outline { sections }
+}
+
+// A long script skips the ids from 97 to 299, which are for roles and actors.
+fn id_of_line(number: Int) -> SectionId {
+  if number < 97 { number } else { number + 203 }
 }
 
 fn section_of(line: Str) -> Section {
@@ -73,6 +78,6 @@ pub fn play_of(letters: Str, actor_count: Size, lines: [Text]) -> Play {
     outline: outline_of(lines),
     roles: roles(letters).map(role_of),
     actors: List.filled_by(actor_count, i => Actor { id: 201 + i, name: "Actor {i + 1}" }),
-    next_id: 300,
+    next_id: max(300, id_of_line(lines.size + 1)),
   }
 }
