@@ -80,6 +80,10 @@ pub fn Outline.is_left_out(self, id: SectionId) -> Bool {
   @lineage(id).any(section => section.is_cut)
 }
 
+pub fn Outline.uncut(self) -> Outline {
+  Outline { sections: @sections.map(section => Section { ..section, is_cut: false }) }
+}
+
 pub fn Outline.accepts(self, parent: SectionId?, kind: Kind) -> Bool {
   id = parent else return can_hold(none, kind)
   @find(id) is some(holder) and can_hold(holder.kind, kind)

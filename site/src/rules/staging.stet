@@ -4,16 +4,18 @@
 // they entered in. That's the scene for an entrance in a scene or one of its passages, and
 // otherwise the act.
 import ./outline { Outline, RoleId, Section, SectionId }
+import ./prompt_book { Mark }
 import ./timing { Seconds }
 
 // A stretch in which nobody enters or exits. It's the own time of `section`, and `path` has that
-// section and those around it.
+// section and those around it. `mark` is where it starts in the prompt book.
 pub data Beat {
   section: SectionId,
   path: List<SectionId>,
+  mark: Size,
   length: Seconds,
   on_stage: List<RoleId>,
-  is_cut: Bool,
+  is_cut: Bool = false,
 }
 
 // `missing_entrances` has each exit by someone who never came on. They're counted as on stage for
@@ -23,57 +25,54 @@ pub data Staging { beats: List<Beat> = [], missing_entrances: List<(SectionId, R
 // Cut sections are followed like any others. So someone whose entrance is cut is still on for the
 // passages that follow it, and someone whose exit is cut still leaves.
 pub fn stage(outline: Outline) -> Staging {
-  var reader = Reader {}
-  for section in outline.children(none) { reader.read_through(outline, section, section.is_cut) }
+  var staging = read_through(prompt_book.of(outline))
+  cuts = outline.sections.filter(section => section.is_cut)
+  for edit beat in staging.beats { beat.is_cut = cuts.any(cut => beat.path.has(cut.id)) }
 
-  reader.staging
+  staging
 }
 
 // An entrance that still holds. It lapses when `branch` ends, unless the role exits sooner.
 data Stay { role: RoleId, branch: SectionId? }
 
-type Reader { staging: Staging = Staging {}, path: List<SectionId> = [], stays: List<Stay> = [] }
+fn read_through(book: [Mark]) -> Staging {
+  var staging = Staging {}, stays = List<Stay>()
+  for at, mark in book {
+    for role in mark.unannounced {
+      if stays.all(stay => stay.role != role) {
+        staging.missing_entrances.push((mark.section.id, role))
+      }
+    }
 
-fn Reader.read_through(edit self, outline: Outline, section: Section, is_cut: Bool) {
-  children = outline.children(section.id)
-  @path.push(section.id)
-  @bring_on(outline, section)
+    follow_cues(edit stays, mark)
+    if mark.has_beat { staging.beats.push(beat_for(mark, at, stays)) }
+  }
 
-  if section.length > 0 or children.is_empty() { @add_beat(section, is_cut) }
-  for child in children { @read_through(outline, child, is_cut or child.is_cut) }
-
-  @stays.retain(stay => stay.branch != section.id and not section.exits.has(stay.role))
-  _ = @path.pop()
+  staging
 }
 
-fn Reader.bring_on(edit self, outline: Outline, section: Section) {
-  branch = if section.kind == :passage { section.parent } else { some(section.id) }
-  for role in section.enters { @stays.push(Stay { role, branch }) }
-
-  for role in section.exits {
-    if enters_within(outline, section, role) { continue }
-    if @stays.all(stay => stay.role != role) { @staging.missing_entrances.push((section.id, role)) }
-    @stays.push(Stay { role, branch })
+fn follow_cues(edit stays: List<Stay>, mark: Mark) {
+  section = mark.section
+  match mark.edge {
+    :start => {
+      branch = if section.kind == :passage { section.parent } else { some(section.id) }
+      for role in section.enters + mark.unannounced { stays.push(Stay { role, branch }) }
+    }
+    :end => stays.retain(stay => stay.branch != section.id and not section.exits.has(stay.role))
   }
 }
 
-fn Reader.add_beat(edit self, section: Section, is_cut: Bool) {
-  var on_stage = List<RoleId>()
-  for stay in @stays {
-    if section.kind != :intermission and not on_stage.has(stay.role) { on_stage.push(stay.role) }
-  }
-
-  on_stage.sort()
-  @staging.beats.push(Beat {
-    section: section.id,
-    path: @path,
-    length: section.length,
-    on_stage,
-    is_cut,
-  })
+fn beat_for(mark: Mark, at: Size, stays: [Stay]) -> Beat {
+  section = mark.section
+  on_stage: List<RoleId> = if section.kind == :intermission { [] } else { roles_in(stays) }
+  Beat { section: section.id, path: mark.path, mark: at, length: section.length, on_stage }
 }
 
-fn enters_within(outline: Outline, section: Section, role: RoleId) -> Bool {
-  section.enters.has(role)
-    or outline.children(section.id).any(child => enters_within(outline, child, role))
+fn roles_in(stays: [Stay]) -> List<RoleId> {
+  var roles = List<RoleId>()
+  for stay in stays {
+    if not roles.has(stay.role) { roles.push(stay.role) }
+  }
+
+  roles.sorted()
 }
