@@ -15,13 +15,107 @@ pub data Mark {
   unannounced: List<RoleId> = [],
 }
 
+// The section that's under way just before a mark, and just after it.
+spec fn Mark.comes_from(self) -> SectionId? {
+  if @edge == :start { @section.parent } else { some(@section.id) }
+}
+
+spec fn Mark.leads_into(self) -> SectionId? {
+  if @edge == :start { some(@section.id) } else { @section.parent }
+}
+
+// A section starts inside its parent, and ends before its parent goes on.
+pub spec fn is_nested_in(marks: [Mark], parent: SectionId?) -> Bool {
+  (marks.size == 0
+      or (marks[0].comes_from() == parent and marks[marks.size - 1].leads_into() == parent))
+    and every i in 1..marks.size { marks[i - 1].leads_into() == marks[i].comes_from() }
+}
+
+pub spec fn starts(marks: [Mark], section: Section) -> Bool {
+  any mark in marks { mark.edge == :start and mark.section == section }
+}
+
+// Each of these is the parent of the next, and the first is at the top.
+pub spec fn is_path(outline: Outline, path: [SectionId]) -> Bool {
+  every i, id in path {
+    any section in outline.sections { section.id == id and section.parent == path.get(i - 1) }
+  }
+}
+
+pub spec fn is_leaf(outline: Outline, id: SectionId) -> Bool {
+  every section in outline.sections { section.parent != id }
+}
+
+pub spec fn Mark.is_true_to(self, outline: Outline) -> Bool {
+  outline.sections.has(@section)
+    and is_path(outline, @path)
+    and @path.last() == @section.id
+    and @has_beat == (@edge == :start and (@section.length > 0 or is_leaf(outline, @section.id)))
+    and (every role in @unannounced { @section.exits.has(role) })
+    and if @edge == :start and is_leaf(outline, @section.id) {
+      every role in @section.exits { @section.enters.has(role) or @unannounced.has(role) }
+    }
+}
+
 // The book knows nothing of cuts, so they can't alter what's read from it.
-pub fn of(outline: Outline) -> List<Mark> { marks_inside(outline.uncut(), []) }
+pub fn of(outline: Outline) -> List<Mark> {
+  claim is_nested_in(result, none)
+  claim every mark in result { mark.is_true_to(outline.uncut()) }
+
+  // No section is left out.
+  claim if outline.is_sound() {
+    every section in outline.sections { starts(result, Section { ..section, is_cut: false }) }
+  }
+
+  script = outline.uncut()
+  book = marks_inside(script, [])
+  prove every i, section in outline.sections {
+    script.sections[i] == Section { ..section, is_cut: false }
+  }
+
+  prove if outline.is_sound() {
+    every section in script.sections { script.has_home_for(section) }
+  }
+
+  prove if outline.is_sound() {
+    every section in script.sections {
+      if section.kind == :act { starts(book, section) }
+    }
+  }
+
+  prove if outline.is_sound() {
+    every section in script.sections {
+      if section.kind == :scene { starts(book, section) }
+    }
+  }
+
+  prove if outline.is_sound() {
+    every section in script.sections { starts(book, section) }
+  }
+
+  book
+}
 
 fn marks_inside(outline: Outline, around: [SectionId]) -> List<Mark> {
+  proved require is_path(outline, around)
+  claim is_nested_in(result, around.last())
+  claim every mark in result { mark.is_true_to(outline) }
+  claim result.is_empty() == every section in outline.sections { section.parent != around.last() }
+  claim starts_children(outline, result, around.last())
+  claim every mark in result { starts_children(outline, result, mark.section.id) }
+
   parent = around.last()
   var marks = List<Mark>()
-  for section in outline.sections {
+  for at, section in outline.sections {
+    invariant is_nested_in(marks, parent)
+    invariant every mark in marks { mark.is_true_to(outline) }
+    invariant marks.is_empty() == every done in outline.sections[..at] { done.parent != parent }
+    invariant every done in outline.sections[..at] {
+      if done.parent == parent { starts(marks, done) }
+    }
+
+    invariant every mark in marks { starts_children(outline, marks, mark.section.id) }
+
     if section.parent != parent { continue }
     path = around + [section.id]
     inside = marks_inside(outline, path)
@@ -31,6 +125,12 @@ fn marks_inside(outline: Outline, around: [SectionId]) -> List<Mark> {
   }
 
   marks
+}
+
+spec fn starts_children(outline: Outline, marks: [Mark], parent: SectionId?) -> Bool {
+  every section in outline.sections {
+    if section.parent == parent { starts(marks, section) }
+  }
 }
 
 fn start_of(section: Section, path: [SectionId], inside: [Mark]) -> Mark {
