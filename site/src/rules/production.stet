@@ -11,11 +11,15 @@ import ./play { Edit, Play }
 import ./running_order { RunningOrder }
 import ./search
 
+part proofs/production
+
 pub type Production { pub readonly play: Play, pub readonly casting: Casting }
   claim @casting.parts.map(part => part.role) == @play.roles
   claim every part in @casting.parts { part.pin == @play.pins.get(part.role.id) }
   claim @casting.order == RunningOrder.of(@play.outline)
   claim @play.is_sound()
+  // Whoever is on stage is one of the play's roles.
+  claim has_only_roles_of(@play, @casting.order)
   // Whoever plays a role is in the company, whether they're pinned or proposed.
   claim every choice in @casting.played_by {
     if choice is some(actor) { @play.has_actor(actor) }
@@ -26,55 +30,10 @@ pub type Production { pub readonly play: Play, pub readonly casting: Casting }
     is_cast_if_possible(@casting.parts, @casting.played_by, i, actor_ids(@play))
   }
 
-// Across the company's lanes and the uncovered list, a role that's ever on stage appears just once,
-// and no other appears at all.
-pub proof fn each_role_is_listed_once(now: Production, role: RoleId) {
-  require now.play.has_role(role)
-  claim now.play.actors.sum(actor => times_listed(now.casting, role, actor.id))
-      + times_listed(now.casting, role, none)
-    == if now.casting.order.slots.any(slot => slot.beat.on_stage.has(role)) { 1 } else { 0 }
-
-  (casting, actors) = (now.casting, now.play.actors)
-  at = now.play.roles.find_where(it => it.id == role) else return
-  (player, is_left) = (casting.played_by[at], not casting.parts[at].is_cut())
-  prove every i, part in casting.parts { (part.role.id == role) == (i == at) }
-  prove every actor: ActorId? {
-    times_listed(casting, role, actor) == Int(is_left and actor == player)
-  } by {
-    is_in_one_lane(casting, at, actor, casting.parts.size)
+spec fn has_only_roles_of(play: Play, order: RunningOrder) -> Bool {
+  every slot in order.slots {
+    every role in slot.beat.on_stage { play.has_role(role) }
   }
-
-  sum_same(actors, actor => times_listed(casting, role, actor.id), actor => Int(actor.id == player))
-  is_one_actor(actors, player)
-}
-
-proof fn is_in_one_lane(casting: Casting, at: Size, actor: ActorId?, size: Size) {
-  require at < casting.parts.size and size <= casting.parts.size
-  require every i, part in casting.parts {
-    (part.role.id == casting.parts[at].role.id) == (i == at)
-  }
-
-  claim range_list(0, size)
-      .filter(i => casting.played_by[i] == actor and not casting.parts[i].is_cut())
-      .map(i => casting.parts[i])
-      .count(part => part.role.id == casting.parts[at].role.id)
-    == Int(at < size and casting.played_by[at] == actor and not casting.parts[at].is_cut())
-
-  if size > 0 { is_in_one_lane(casting, at, actor, size - 1) }
-}
-
-proof fn is_one_actor(actors: [Actor], id: ActorId?) {
-  require every j in 0..actors.size {
-    every i in 0..j { actors[i].id != actors[j].id }
-  }
-
-  claim actors.sum(actor => Int(actor.id == id)) == Int(actors.any(actor => actor.id == id))
-
-  if actors.size > 0 { is_one_actor(actors[..actors.size - 1], id) }
-}
-
-spec fn times_listed(casting: Casting, role: RoleId, actor: ActorId?) -> Int {
-  casting.lane(actor).count(part => part.role.id == role)
 }
 
 // Casts a play as it was last proposed. Fails if its pins clash.
@@ -117,6 +76,7 @@ fn propose(play: Play, order: RunningOrder) -> Choices {
 
 fn cast(play: Play, take order: RunningOrder, proposal: [ActorId?]) -> Production {
   proved require play.is_sound() and order == RunningOrder.of(play.outline)
+  proved require has_only_roles_of(play, order)
 
   casting = Casting(order, play.roles, play.pins, actor_ids(play), proposal)
   var settled = Map<RoleId, ActorId>()

@@ -27,6 +27,12 @@ pub fn RunningOrder.new(beats: [Beat]) -> RunningOrder {
 }
 
 pub fn RunningOrder.of(outline: Outline) -> RunningOrder {
+  claim result.slots.map(slot => slot.beat)
+    == staging.stage(outline).beats.filter(beat => not beat.is_cut)
+  claim every slot in result.slots {
+    every role in slot.beat.on_stage { staging.is_cued(outline, role) }
+  }
+
   RunningOrder(staging.stage(outline).beats)
 }
 

@@ -4,8 +4,10 @@
 // they entered in. That's the scene for an entrance in a scene or one of its passages, and
 // otherwise the act.
 import ./outline { Outline, RoleId, Section, SectionId }
-import ./prompt_book { Mark }
+import ./prompt_book { Mark, is_leaf }
 import ./timing { Seconds }
+
+part proofs/staging
 
 // A stretch in which nobody enters or exits. It's the own time of `section`, and `path` has that
 // section and those around it. `mark` is where it starts in the prompt book.
@@ -69,8 +71,17 @@ spec fn Beat.is_read_from(self, book: [Mark]) -> Bool {
 // Cut sections are followed like any others. So someone whose entrance is cut is still on for the
 // passages that follow it, and someone whose exit is cut still leaves.
 pub fn stage(outline: Outline) -> Staging {
+  claim prompt_book.of(outline) returns _
   claim follows_book(result.beats, prompt_book.of(outline))
   claim differ_only_in_cuts(result.beats, read_through(prompt_book.of(outline)).beats)
+  claim every beat in result.beats {
+    beat.is_cut == any section in outline.sections { section.is_cut and beat.path.has(section.id) }
+  }
+
+  // Nobody is on stage who has no cue at all.
+  claim every beat in result.beats {
+    every role in beat.on_stage { is_cued(outline, role) }
+  }
 
   var staging = read_through(prompt_book.of(outline))
   cuts = outline.sections.filter(section => section.is_cut)
@@ -79,16 +90,8 @@ pub fn stage(outline: Outline) -> Staging {
   staging
 }
 
-// Cutting or restoring any sections changes nothing of a beat but whether it's cut.
-pub proof fn cuts_move_nobody(before: Outline, after: Outline) {
-  require before.sections.size == after.sections.size
-  require every i, section in after.sections {
-    section == Section { ..before.sections[i], is_cut: section.is_cut }
-  }
-
-  claim differ_only_in_cuts(stage(before).beats, stage(after).beats)
-
-  prove before.uncut() == after.uncut()
+pub spec fn is_cued(outline: Outline, role: RoleId) -> Bool {
+  any section in outline.sections { section.enters.has(role) or section.exits.has(role) }
 }
 
 spec fn differ_only_in_cuts(these: [Beat], those: [Beat]) -> Bool {

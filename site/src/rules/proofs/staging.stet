@@ -1,0 +1,117 @@
+// What follows for a director. These speak only of the outline and its beats, so a slip in how the
+// prompt book is laid out can't hide behind them.
+part of staging
+
+pub proof fn an_intermission_is_empty(outline: Outline, section: Section) {
+  require outline.is_sound() and outline.sections.has(section) and section.kind == :intermission
+  require stage(outline) returns _
+  claim every beat in stage(outline).beats {
+    if beat.section == section.id { beat.on_stage.is_empty() }
+  }
+
+  book = prompt_book.of(outline)
+  prove every other in outline.uncut().sections {
+    if other.id == section.id { other.kind == :intermission }
+  }
+
+  beat = stage(outline).beats.first_where(it => it.section == section.id and it.on_stage.size > 0)
+    else return
+  prove beat.is_read_from(book) and book[beat.mark].is_true_to(outline.uncut())
+  prove beat.on_stage.has(beat.on_stage[0])
+}
+
+// A section that has time of its own is played for that long, with everyone who enters in it. If
+// nothing is nested in it, everyone who exits is there too.
+pub proof fn nobody_is_missed(outline: Outline, section: Section) {
+  require outline.is_sound() and outline.sections.has(section)
+  require stage(outline) returns _
+  require section.length > 0 or is_leaf(outline, section.id)
+  claim any beat in stage(outline).beats {
+    beat.section == section.id
+      and beat.length == section.length
+      and if section.kind != :intermission {
+        (every role in section.enters { beat.on_stage.has(role) })
+          and if is_leaf(outline, section.id) {
+            every role in section.exits { beat.on_stage.has(role) }
+          }
+      }
+  }
+
+  book = prompt_book.of(outline)
+  at = book.find_where(
+    mark => mark.edge == :start and mark.section == Section { ..section, is_cut: false }
+  ) else return
+  prove is_leaf(outline, section.id) == is_leaf(outline.uncut(), section.id)
+  prove book[at].has_beat
+  prove every role: RoleId {
+    if brings_on(book[at], role) { is_on_at(book, at, role) }
+  }
+
+  prove any beat in stage(outline).beats { beat.mark == at }
+  beat = stage(outline).beats.first_where(it => it.mark == at) else return
+  prove beat.is_read_from(book)
+  prove beat.section == section.id and beat.length == section.length
+  prove if section.kind != :intermission {
+    every role in section.enters { beat.on_stage.has(role) }
+  }
+
+  prove if section.kind != :intermission and is_leaf(outline, section.id) {
+    every role in section.exits { beat.on_stage.has(role) }
+  }
+}
+
+// A cut takes out its own section and all that's in it, and nothing else.
+pub proof fn cuts_reach_down(outline: Outline, section: Section, beat: Beat) {
+  require outline.is_sound() and outline.sections.has(section)
+  require stage(outline) returns _
+  require stage(outline).beats.has(beat) and beat.section == section.id
+  claim beat.is_cut
+    == any cut in outline.sections { cut.is_cut and is_within(outline, section, cut.id) }
+
+  (book, script, path) = (prompt_book.of(outline), outline.uncut(), beat.path)
+  prove beat.is_read_from(book)
+  prove book[beat.mark].is_true_to(script)
+  prove prompt_book.is_path(outline, path) and path.last() == section.id
+  path_is_lineage(outline, section, path)
+}
+
+spec fn is_within(outline: Outline, section: Section, id: SectionId) -> Bool {
+  section.id == id
+    or section.parent == id
+    or any parent in outline.sections { parent.id == section.parent and parent.parent == id }
+}
+
+proof fn path_is_lineage(outline: Outline, section: Section, path: [SectionId]) {
+  require outline.is_sound() and outline.sections.has(section)
+  require prompt_book.is_path(outline, path) and path.last() == section.id
+  claim every id: SectionId { path.has(id) == is_within(outline, section, id) }
+
+  prove every i, id in path {
+    every other in outline.sections {
+      if other.id == id { other.parent == path.get(i - 1) }
+    }
+  }
+
+  prove every other in outline.sections {
+    if other.id == path.get(1) { other.kind != :act }
+  }
+
+  prove every other in outline.sections {
+    if other.id == path.get(2) { other.kind == :passage }
+  }
+
+  prove every other in outline.sections { other.id != path.get(3) }
+  prove path.size <= 3
+}
+
+// Cutting or restoring any sections changes nothing of a beat but whether it's cut.
+pub proof fn cuts_move_nobody(before: Outline, after: Outline) {
+  require before.sections.size == after.sections.size
+  require every i, section in after.sections {
+    section == Section { ..before.sections[i], is_cut: section.is_cut }
+  }
+
+  claim differ_only_in_cuts(stage(before).beats, stage(after).beats)
+
+  prove before.uncut() == after.uncut()
+}
