@@ -44,6 +44,7 @@ fn stage_time(parts: [Part]) -> Int { parts.sum(part => part.stage_time()) }
 
 pub fn possible_moves(outline: Outline) -> List<Move> {
   kept = outline.sections.filter(section => not outline.is_left_out(section.id))
+  cuts = outline.sections.filter(section => section.is_cut)
   var moves = List<Move>()
   for section in kept.filter(it => it.kind is :scene | :intermission) {
     for parent in homes_for(section, kept) {
@@ -53,6 +54,12 @@ pub fn possible_moves(outline: Outline) -> List<Move> {
       }
 
       moves.push(Move { section: section.id, place: Place { parent } })
+
+      // A cut section's cues still count, so its two sides may have different people. These come
+      // last, so that the shortlist names a section that's still played if it can.
+      for cut in cuts.filter(it => it.parent == parent) {
+        moves.push(Move { section: section.id, place: Place { parent, before: cut.id } })
+      }
     }
   }
 
@@ -76,7 +83,7 @@ pub fn consider(now: Production, move: Move) -> Rescue? {
   outline.move(move.section, move.place)
   (before, after) = (now.casting.order, RunningOrder.of(outline))
   if who_is_in_what(after) != who_is_in_what(before) { return none }
-  if stray_intermissions(outline, after) > stray_intermissions(outline, before) { return none }
+  if strays_in(outline, after).adds_to(strays_in(outline, before)) { return none }
 
   parts = parts_in(after, now.play.roles, now.play.pins)
   gained = gained_pairs(now.casting.parts, parts)
@@ -96,12 +103,31 @@ fn who_is_in_what(order: RunningOrder) -> Map<SectionId, List<RoleId>> {
   found
 }
 
-// Counts the sides of intermissions that have no play next to them.
-fn stray_intermissions(outline: Outline, order: RunningOrder) -> Int {
+// The ways in which an intermission can have no play next to it.
+data Strays { opens_evening: Bool, closes_evening: Bool, back_to_back: Int }
+
+fn strays_in(outline: Outline, order: RunningOrder) -> Strays {
   intermissions = outline.sections.filter(section => section.kind == :intermission)
-  spans = intermissions.filter_map(section => order.span_of(section.id))
-  spans.count(span => span.start == 0)
-    + spans.count(span => span.end == order.length() or spans.any(next => next.start == span.end))
+  spans = intermissions
+    .filter_map(section => order.span_of(section.id))
+    .sorted_by(span => (span.start, span.end))
+  var back_to_back = 0
+  for next in 1..spans.size {
+    if spans[next].start == spans[next - 1].end { back_to_back += 1 }
+  }
+
+  Strays {
+    opens_evening: spans.first()?.start == 0,
+    closes_evening: spans.last()?.end == order.length(),
+    back_to_back,
+  }
+}
+
+// Mending one of them doesn't excuse another.
+fn Strays.adds_to(self, earlier: Strays) -> Bool {
+  (@opens_evening and not earlier.opens_evening)
+    or (@closes_evening and not earlier.closes_evening)
+    or @back_to_back > earlier.back_to_back
 }
 
 fn gained_pairs(before: [Part], after: [Part]) -> List<(RoleId, RoleId)> {

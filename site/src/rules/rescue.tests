@@ -1,3 +1,5 @@
+import ./drawn_plays { nested_production }
+import ./every_move { Finding }
 import ./play { Edit }
 import ./scripts { Sketch, letters_of, lines_of, play_of }
 
@@ -43,6 +45,33 @@ test "a move that would end the evening with the intermission isn't offered" {
 test "nor is one that would begin the evening with it" {
   now = solo(["scene 100", "intermission 900", "scene 10 +a", "scene 20 +b"])
   expect rescues_for(now).all(rescue => rescue.move.section != 1) and not summaries(now).is_empty()
+}
+
+test "nor is one that ends it with the intermission, though it would no longer begin with it" {
+  // Either b or c would be clear of the other if it came first.
+  now = solo(["intermission 9", "scene 90 +a", "scene 9 +b", "intermission 9", "scene 9 +c"])
+  expect consider(now, Move { section: 3, place: Place { before: 1 } })?.gained == [(98, 99)]
+  expect consider(now, Move { section: 5, place: Place { before: 1 } }) is none
+}
+
+test "the intermission is offered a place between the acts, and a scene isn't" {
+  now = solo(["act 9 +a", "act 9 +b", "  intermission 900", "  scene 100"])
+  moves = possible_moves(now.play.outline).filter(move => move.place.parent is none)
+  expect moves.map(move => (move.section, move.place.before)) == [(3, 1), (3, 2), (3, none)]
+  expect rescues_for(now).map(rescue => rescue.move)
+    == [Move { section: 3, place: Place { before: 2 } }]
+}
+
+test "a scene can go ahead of an entrance that's been cut" {
+  now = solo(["act", "  scene 100", "  scene 9 +a", "  passage +b cut", "  scene 9"])
+  expect rescues_for(now)
+    .map(it => it.move)
+    .has(Move { section: 2, place: Place { parent: 1, before: 4 } })
+}
+
+test "a move is named by a section that's still played, if that comes to the same" {
+  now = solo(["scene 9 +a", "scene 9 cut", "scene 9 +b", "scene 100"])
+  expect rescues_for(now)[0].move == Move { section: 4, place: Place { before: 3 } }
 }
 
 test "a move that covers two walk-ons by uncovering a larger role is no remedy" {
@@ -91,4 +120,24 @@ fn workable_pairs(production: Production) -> List<(RoleId, RoleId)> {
       .filter(b => a.role.id < b.role.id and can_double(a, b))
       .map(b => (a.role.id, b.role.id))
   )
+}
+
+test "in a nested script it finds just the moves that trying them all finds" (seed: u64) {
+  now = nested_production(seed)
+  var found = Set<Finding>()
+  for rescue in rescues_for(now) {
+    (section, gained) = (rescue.move.section, rescue.gained)
+    moved = revise(now.play, [:move_section(section, rescue.move.place)]).play.outline
+    start = every_move.start_of(moved, section) else panic("it's still played")
+    found.add(Finding { section, start, gained })
+
+    still_workable = every_move.workable_pairs(moved, now.play.roles)
+    doubled = every_move.workable_pairs(now.play.outline, now.play.roles)
+      .filter(((a, b)) => now.casting.shared_actor(a, b) is not none)
+    expect every_move.may_suggest(now.play, moved)
+    expect rescue.broken == doubled.filter(pair => not still_workable.has(pair))
+    expect rescue.distance() == (start - rescue.from.start).abs()
+  }
+
+  expect found == every_move.rescues_in(now.play)
 }
