@@ -1,0 +1,51 @@
+import ./rules/drawn_plays { nested_production }
+import ./rules/outline { Place }
+import ./rules/production { revise }
+import ./rules/rescue { Move }
+import ./rules/scripts { play_of }
+
+// Returns the roles that are uncovered, and their time on stage.
+fn shortfall(production: Production) -> (Int, Int) {
+  uncovered = production.casting.uncovered()
+  (uncovered.size, uncovered.sum(part => part.stage_time()))
+}
+
+fn after_move(now: Production, move: Move) -> Production {
+  revise(now.play, [:move_section(move.section, move.place)]) catch _ { panic("it keeps the pins") }
+}
+
+test "the remedies are the three shortest moves that help, with the most helpful first" (
+  seed: u64,
+) {
+  now = nested_production(seed)
+  candidates = await find_rescues(now)
+  moves = rescue.possible_moves(now.play.outline)
+  expect candidates == rescue.shortlist(moves.filter_map(move => rescue.consider(now, move)))
+  expect candidates == candidates.sorted_by(it => it.distance())
+
+  helpful = candidates.map(it => it.move).filter(move => {
+    (before, after) = (shortfall(now), shortfall(after_move(now, move)))
+    after.0 < before.0 and after.1 <= before.1
+  })
+
+  found = await find_remedies(now, candidates)
+  expect found.map(remedy => remedy.rescue.move)
+    == helpful[..min(helpful.size, 3)].sorted_by(move => shortfall(after_move(now, move)).0)
+  for remedy in found {
+    left = after_move(now, remedy.rescue.move).casting.uncovered()
+    expect remedy.still_uncovered == left.map(part => part.role)
+  }
+}
+
+test "the 150th move gets a trial, and the next doesn't" {
+  lines: List<Text> = ["scene 10 +a", "scene 20 +b", "intermission 900", "scene 10 +c", "scene 90"]
+  now = revise(play_of("abc", 1, lines), [])
+  (some(useless), some(cure)) = (
+    rescue.consider(now, Move { section: 3, place: Place { before: 2 } }),
+    rescue.consider(now, Move { section: 5, place: Place { before: 2 } }),
+  ) else panic("both rescue a and b")
+
+  last_in = await find_remedies(now, List.filled(149, useless) + [cure])
+  first_out = await find_remedies(now, List.filled(150, useless) + [cure])
+  expect last_in.map(remedy => remedy.rescue) == [cure] and first_out.is_empty()
+}
