@@ -49,3 +49,10 @@ test "the 150th move gets a trial, and the next doesn't" {
   first_out = await find_remedies(now, List.filled(150, useless) + [cure])
   expect last_in.map(remedy => remedy.rescue) == [cure] and first_out.is_empty()
 }
+
+test "a longer move that covers every role is listed ahead of a shorter one that doesn't" {
+  lines: List<Text> = ["scene 9 +ab", "scene 9 +cd", "scene 9 +e", "scene 100"]
+  now = revise(play_of("abcde", 3, lines), [])
+  found = await find_remedies(now, await find_rescues(now))
+  expect found[..2].map(it => (it.rescue.distance(), it.still_uncovered.size)) == [(18, 0), (9, 1)]
+}

@@ -39,11 +39,14 @@ pub fn nested_lines(seed: u64) -> List<Text> {
   draw_lines(edit rng, [:act, :act, :act, :scene, :intermission], count)
 }
 
-// Casts such a script for two actors. Half the time, one is pinned to a and b if that can be played.
+// Casts such a script for two actors. Half the time, one is pinned to a and b if that can be
+// played.
 pub fn nested_production(seed: u64) -> Production {
   play = play_of("abcde", 2, nested_lines(seed))
   pins: List<Edit> = if seed % 2 == 0 { [:set_pin(97, 201), :set_pin(98, 201)] } else { [] }
-  revise(play, pins) catch _ { revise(play, []) catch _ { panic("it has no pins") } }
+  revise(play, pins) catch _ {
+    revise(play, []) catch _ { panic("it has no pins") }
+  }
 }
 
 fn draw_lines(edit rng: random.Rng, kinds: [Kind], count: Int) -> List<Text> {

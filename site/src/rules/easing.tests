@@ -1,3 +1,6 @@
+import ./doubling { can_double, changes }
+import ./drawn_plays { full_size_play }
+import ./production { revise }
 import ./scripts { parts_of }
 
 test "a role is handed on to spare someone a tight change, unless it's pinned" {
@@ -19,4 +22,55 @@ test "an actor who has nothing to do is given a role" {
   parts = parts_of("ab", ["scene 9 +a", "scene 200", "scene 9 +b"])
   eased = ease(parts, [1, 2], [1, 1], 30, [1, 1])
   expect eased.has(1) and eased.has(2)
+}
+
+test "giving everyone a role comes before sparing anyone a tight change" {
+  expect Strain { tight_pairs: 9 } < Strain { idle_actors: 1 }
+}
+
+// The preferences of README.md in their order, or none if the casting can't be played.
+fn demerits(parts: [Part], choices: [ActorId?], earlier: [ActorId?], margin: Int) -> [Int; 4]? {
+  var total = [0; 4]
+  for actor in 201..210 {
+    var held = List<Part>()
+    for index, part in parts {
+      if choices[index] != actor { continue }
+      if part.pin != actor and (part.pin is not none or part.role.ruled_out.has(actor)) {
+        return none
+      }
+
+      if held.any(other => not can_double(part, other)) { return none }
+      total[1] += held.count(other => changes([part, other]).any(it => it.spare() < margin))
+      total[2] += Int((earlier[index] else actor) != actor)
+      held.push(part)
+    }
+
+    total[0] += Int(held.is_empty())
+    total[3] += held.sum(part => part.stage_time()).pow(2)
+  }
+
+  total
+}
+
+test "at the brief's size, no hand-over or swap would suit the preferences better" {
+  before = revise(full_size_play(u64(each(0..30))), [])
+  casting = revise(before.play, [:set_margin(240)]).casting
+  (chosen, earlier) = (casting.played_by, before.casting.played_by)
+  least = demerits(casting.parts, chosen, earlier, 240) else panic("it can be played")
+
+  var rivals = List<Choices>()
+  for index, choice in chosen {
+    if choice is none { continue }
+    for actor in 201..210 {
+      rivals.push(chosen[..index] + [some(actor)] + chosen[index + 1..])
+    }
+
+    for other in 0..index {
+      var swapped = copy chosen
+      swapped.swap(index, other)
+      if chosen[other] is not none { rivals.push(swapped) }
+    }
+  }
+
+  expect rivals.filter_map(rival => demerits(casting.parts, rival, earlier, 240)).min() == least
 }

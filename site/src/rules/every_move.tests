@@ -28,7 +28,8 @@ pub fn rescues_in(play: Play) -> Set<Finding> {
 
 fn rearrangements(outline: Outline, section: Section) -> List<Outline> {
   others = outline.sections.filter(it => it.id != section.id)
-  has_loose_scene = outline.sections.any(it => it.kind == :scene and it.parent is none and not it.is_cut)
+  has_loose_scene =
+    outline.sections.any(it => it.kind == :scene and it.parent is none and not it.is_cut)
   var parents = others.filter(it => it.kind == :act).map(act => some(act.id))
   if section.kind == :intermission or has_loose_scene { parents.push(none) }
 
@@ -36,7 +37,9 @@ fn rearrangements(outline: Outline, section: Section) -> List<Outline> {
   for parent in parents {
     for at in 0..=others.size {
       if others.get(at) is some(next) and next.parent != parent { continue }
-      outlines.push(Outline { sections: others[..at] + [Section { ..section, parent }] + others[at..] })
+      outlines.push(Outline {
+        sections: others[..at] + [Section { ..section, parent }] + others[at..],
+      })
     }
   }
 
@@ -49,14 +52,19 @@ pub fn may_suggest(play: Play, moved: Outline) -> Bool {
   ["[-", "-]", "--"].all(fault => occurrences(after, fault) <= occurrences(before, fault))
     and play.roles.all(role => sections_with(moved, role) == sections_with(play.outline, role))
     and play.actors.all(
-      actor => model.can_get_through(moved, play.roles.filter(it => play.pins.get(it.id) == actor.id))
+      actor => model.can_get_through(
+        moved,
+        play.roles.filter(it => play.pins.get(it.id) == actor.id),
+      )
     )
 }
 
 // Returns "[xx-x]" for two scenes, an intermission and a scene. It skips a scene of no length.
 fn rhythm(outline: Outline) -> Text {
   played = model.stretches_of(outline).filter(it => not it.is_cut()).map(it => it.section)
-  marks = played.filter(it => it.length > 0 or it.kind == :intermission).map(it => if it.kind == :intermission { "-" } else { "x" })
+  marks = played
+    .filter(it => it.length > 0 or it.kind == :intermission)
+    .map(it => if it.kind == :intermission { "-" } else { "x" })
   "[{marks.join("")}]"
 }
 

@@ -60,20 +60,25 @@ pub fn follow(outline: Outline, role: RoleId) -> List<(Int, Bool)> {
   played
 }
 
-// Walks one actor through the evening in these roles, with a stopwatch in the wings.
 pub fn can_get_through(outline: Outline, roles: [Role]) -> Bool {
+  time_to_spare(outline, roles) is some(spares) and spares.all(spare => spare >= 0)
+}
+
+// Walks one actor through the evening in these roles, with a stopwatch in the wings. Returns the
+// time that's left after each change, or none if they'd be on stage twice at once.
+pub fn time_to_spare(outline: Outline, roles: [Role]) -> List<Int>? {
   tracks = roles.map(role => (role, follow(outline, role.id)))
-  var wearing: RoleId? = none, time_off = 0
+  var wearing: RoleId? = none, time_off = 0, spares = List<Int>()
   for index, (length, _) in follow(outline, 0) {
     match tracks.filter(((_, track)) => track[index].1) {
       [] => time_off += length
       [(role, _)] => {
-        if wearing is some(worn) and worn != role.id and time_off < role.change { return false }
+        if wearing is some(worn) and worn != role.id { spares.push(time_off - role.change) }
         (wearing, time_off) = (role.id, 0)
       }
-      else => return false
+      else => return none
     }
   }
 
-  true
+  spares
 }

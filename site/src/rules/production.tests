@@ -27,6 +27,13 @@ test "a pin waits while its role is cut" {
   expect revise(cut.play, [:change_section(3, :is_cut(false))]).casting.actor_of(role_b) == 201
 }
 
+test "of two castings that cover as much, the last one is kept" {
+  play = play_of("ab", 1, ["scene 9 +ab"])
+  role = each(role_a, role_b)
+  pinned = revise(play, [:set_pin(role, 201)]).play
+  expect revise(pinned, [:set_pin(role, none)]).casting.actor_of(role) == 201
+}
+
 test "the tightest change is listed first" {
   lines: List<Text> = ["scene 9 +a", "scene 80", "scene 9 +b", "scene 65", "scene 9 +a"]
   tight = revise(play_of("ab", 1, lines), []).tight_changes()
@@ -96,6 +103,9 @@ fn expect_agrees_with_model(now: Production) {
     expect model.can_get_through(outline, roles)
     expect uncovered.all(role => not model.can_get_through(outline, roles + [role]))
     expect roles.all(role => (now.play.pins.get(role.id) else actor.id) == actor.id)
+    tight = now.tight_changes().filter(it => it.0 == actor).map(it => it.1.spare())
+    expect model.time_to_spare(outline, roles).map(all => all.filter(it => it < 60).sorted())
+      == tight
     listed += roles.map(role => role.id)
   }
 

@@ -74,6 +74,12 @@ test "a move is named by a section that's still played, if that comes to the sam
   expect rescues_for(now)[0].move == Move { section: 4, place: Place { before: 3 } }
 }
 
+test "of two moves that are as short, the one that splits fewer doublings is first" {
+  splitting = rescues_for(solo(three_in_a_row))[0]
+  harmless = Rescue { ..splitting, move: Move { section: 1, place: Place {} }, broken: [] }
+  expect shortlist([splitting, harmless]) == [harmless, splitting]
+}
+
 test "a move that covers two walk-ons by uncovering a larger role is no remedy" {
   play = play_of("abcde", 2, ["scene 200 +d", "scene 400", "scene 500 +ae", "scene 1 +bc"])
   now = revise(play, [])

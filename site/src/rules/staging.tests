@@ -64,6 +64,10 @@ test "someone who exits without entering is counted as on, and reported" {
   expect stage(outline_of(lines)).missing_entrances == [(3, roles("a")[0])]
 }
 
+test "an exit by someone who came on earlier isn't reported" {
+  expect stage(outline_of(["scene +a", "  passage 9 -a"])).missing_entrances.is_empty()
+}
+
 test "a nested script is staged as the model says" (seed: u64) {
   outline = outline_of(nested_lines(seed))
   beats = stage(outline).beats
