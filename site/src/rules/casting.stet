@@ -14,6 +14,10 @@ pub data PinClash { first: Part, second: Part }
 // Suggests which pin to give up. It's never one that's only now being added to `earlier_pins`, and
 // otherwise it's that of the smaller role.
 pub fn PinClash.role_to_unpin(self, earlier_pins: Map<RoleId, ActorId>) -> Role {
+  spec was_pinned = [@first, @second].filter(part => earlier_pins.get(part.role.id) == part.pin)
+  claim result == @first.role or result == @second.role
+  claim was_pinned.is_empty() or any part in was_pinned { part.role == result }
+
   if earlier_pins.get(@first.role.id) != @first.pin { return @second.role }
   if earlier_pins.get(@second.role.id) != @second.pin { return @first.role }
   if @first.stage_time() < @second.stage_time() { @first.role } else { @second.role }

@@ -1,4 +1,4 @@
-import ./scripts { outline_of, role_of, roles }
+import ./scripts { outline_of, parts_of, role_of, roles }
 
 // a and b meet, c can double either of them, and d is cut.
 fn cast(pinned: [(Str, ActorId)], actors: [ActorId], proposal: [ActorId?]) -> Casting {
@@ -24,4 +24,11 @@ test "a pin wins over the proposal, even if another role goes uncovered" {
 test "pins that clash are refused, unless one of the roles is cut" {
   expect cast([("a", 1), ("b", 1)], [1, 2], []) fails PinClash { .. }
   expect cast([("c", 2), ("d", 2)], [1, 2], []).played_by == [1, 2, 2, none]
+}
+
+test "of two older pins that clash, it's the smaller role's that is offered up" {
+  parts = parts_of("ab", ["scene 9 +ab", "scene 100 +b"]).map(part => Part { ..part, pin: 1 })
+  pins = Map.of(parts, part => (part.role.id, 1))
+  first = each(0, 1)
+  expect PinClash { first: parts[first], second: parts[1 - first] }.role_to_unpin(pins).name == "a"
 }

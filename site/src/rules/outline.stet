@@ -59,6 +59,13 @@ pub spec fn Outline.has_home_for(self, section: Section) -> Bool {
   }
 }
 
+// Whether the section is the one with this id, or is inside it.
+pub spec fn Outline.is_within(self, section: Section, id: SectionId) -> Bool {
+  section.id == id
+    or section.parent == id
+    or any parent in @sections { parent.id == section.parent and parent.parent == id }
+}
+
 pub fn Outline.find(self, id: SectionId) -> edit Section? { @sections[try @position_of(id)] }
 
 fn Outline.position_of(self, id: SectionId?) -> Size? {
@@ -141,6 +148,10 @@ pub fn Outline.add(edit self, take section: Section, place: Place) {
 pub fn Outline.move(edit self, id: SectionId, place: Place) {
   claim if old @is_sound() { @is_sound() }
 
+  // It loses no section, and alters no other.
+  claim @sections.size == old @sections.size
+  claim every section in old @sections { section.id == id or @sections.has(section) }
+
   from = @position_of(id) else return
   if place.before == id or not @accepts(place.parent, @sections[from].kind) { return }
   section = @sections.remove(from)
@@ -150,6 +161,9 @@ pub fn Outline.move(edit self, id: SectionId, place: Place) {
 // Removes a section with all that's in it.
 pub fn Outline.remove(edit self, id: SectionId) {
   claim if old @is_sound() { @is_sound() }
+  claim if old @is_sound() {
+    every section in old @sections { @sections.has(section) != (old self).is_within(section, id) }
+  }
 
   holders = @sections.filter(section => section.id == id or section.parent == id)
   @sections.retain(section => section.id != id and holders.all(it => it.id != section.parent))

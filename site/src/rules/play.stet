@@ -124,6 +124,12 @@ pub fn Play.apply(edit self, change: Edit) {
     @pins.get(role) == (old @pins).get(role) or (change is :set_pin(named, _) and named == role)
   }
 
+  // That edit does what it says, so long as the role and the actor are in the play.
+  claim if change is :set_pin(role, none) { not @pins.has(role) }
+  claim if change is :set_pin(role, some(actor)) and @has_role(role) and @has_actor(actor) {
+    @pins.get(role) == actor
+  }
+
   claim if old @is_sound() { @is_sound() }
 
   match change {

@@ -37,3 +37,10 @@ test "a pin needs a role and an actor that are in the play" {
   play.apply(:set_pin(98, 201))
   expect play.pins.size == 0
 }
+
+test "an actor who's removed is no longer ruled out of anything" {
+  var play = play_of("a", 2, [])
+  play.apply(:change_role(role_a, :is_ruled_out(202, true)))
+  play.apply(:remove_actor(202))
+  expect play == play_of("a", 1, [])
+}

@@ -87,11 +87,20 @@ const nested: List<Text> = [
 test "after any edits, every actor can get through the evening" (steps: List<Step>) {
   var now = revise(play_of("abcde", 2, nested), [])
   for step in steps {
-    now = revise(now.play, [step.as_edit()]) catch _ { continue }
+    now = revise(now.play, [step.as_edit()]) catch _ {
+      expect would_break_pins(now.play, step.as_edit())
+      continue
+    }
+
     expect_agrees_with_model(now)
   }
 
   expect saving.read(saving.write(now.play)) == now.play
+}
+
+fn would_break_pins(take play: Play, change: Edit) -> Bool {
+  play.apply(change)
+  play.actors.any(actor => not model.can_get_through(play.outline, play.roles_pinned_to(actor.id)))
 }
 
 fn expect_agrees_with_model(now: Production) {

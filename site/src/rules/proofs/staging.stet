@@ -66,7 +66,7 @@ pub proof fn cuts_reach_down(outline: Outline, section: Section, beat: Beat) {
   require stage(outline) returns _
   require stage(outline).beats.has(beat) and beat.section == section.id
   claim beat.is_cut
-    == any cut in outline.sections { cut.is_cut and is_within(outline, section, cut.id) }
+    == any cut in outline.sections { cut.is_cut and outline.is_within(section, cut.id) }
 
   (book, script, path) = (prompt_book.of(outline), outline.uncut(), beat.path)
   prove beat.is_read_from(book)
@@ -75,16 +75,10 @@ pub proof fn cuts_reach_down(outline: Outline, section: Section, beat: Beat) {
   path_is_lineage(outline, section, path)
 }
 
-spec fn is_within(outline: Outline, section: Section, id: SectionId) -> Bool {
-  section.id == id
-    or section.parent == id
-    or any parent in outline.sections { parent.id == section.parent and parent.parent == id }
-}
-
 proof fn path_is_lineage(outline: Outline, section: Section, path: [SectionId]) {
   require outline.is_sound() and outline.sections.has(section)
   require prompt_book.is_path(outline, path) and path.last() == section.id
-  claim every id: SectionId { path.has(id) == is_within(outline, section, id) }
+  claim every id: SectionId { path.has(id) == outline.is_within(section, id) }
 
   prove every i, id in path {
     every other in outline.sections {
