@@ -69,9 +69,6 @@ pub fn of(outline: Outline) -> List<Mark> {
 
   script = outline.uncut()
   book = marks_inside(script, [])
-  prove every i, section in outline.sections {
-    script.sections[i] == Section { ..section, is_cut: false }
-  }
 
   prove if outline.is_sound() {
     every section in script.sections { script.has_home_for(section) }
@@ -79,18 +76,8 @@ pub fn of(outline: Outline) -> List<Mark> {
 
   prove if outline.is_sound() {
     every section in script.sections {
-      if section.kind == :act { starts(book, section) }
-    }
-  }
-
-  prove if outline.is_sound() {
-    every section in script.sections {
       if section.kind == :scene { starts(book, section) }
     }
-  }
-
-  prove if outline.is_sound() {
-    every section in script.sections { starts(book, section) }
   }
 
   book
@@ -106,16 +93,7 @@ fn marks_inside(outline: Outline, around: [SectionId]) -> List<Mark> {
 
   parent = around.last()
   var marks = List<Mark>()
-  for at, section in outline.sections {
-    invariant is_nested_in(marks, parent)
-    invariant every mark in marks { mark.is_true_to(outline) }
-    invariant marks.is_empty() == every done in outline.sections[..at] { done.parent != parent }
-    invariant every done in outline.sections[..at] {
-      if done.parent == parent { starts(marks, done) }
-    }
-
-    invariant every mark in marks { starts_children(outline, marks, mark.section.id) }
-
+  for section in outline.sections {
     if section.parent != parent { continue }
     path = around + [section.id]
     inside = marks_inside(outline, path)

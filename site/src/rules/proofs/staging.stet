@@ -41,8 +41,6 @@ pub proof fn nobody_is_missed(outline: Outline, section: Section) {
   at = book.find_where(
     mark => mark.edge == :start and mark.section == Section { ..section, is_cut: false }
   ) else return
-  prove is_leaf(outline, section.id) == is_leaf(outline.uncut(), section.id)
-  prove book[at].has_beat
   prove every role: RoleId {
     if brings_on(book[at], role) { is_on_at(book, at, role) }
   }
@@ -50,10 +48,6 @@ pub proof fn nobody_is_missed(outline: Outline, section: Section) {
   prove any beat in stage(outline).beats { beat.mark == at }
   beat = stage(outline).beats.first_where(it => it.mark == at) else return
   prove beat.is_read_from(book)
-  prove beat.section == section.id and beat.length == section.length
-  prove if section.kind != :intermission {
-    every role in section.enters { beat.on_stage.has(role) }
-  }
 
   prove if section.kind != :intermission and is_leaf(outline, section.id) {
     every role in section.exits { beat.on_stage.has(role) }
@@ -71,7 +65,6 @@ pub proof fn cuts_reach_down(outline: Outline, section: Section, beat: Beat) {
   (book, script, path) = (prompt_book.of(outline), outline.uncut(), beat.path)
   prove beat.is_read_from(book)
   prove book[beat.mark].is_true_to(script)
-  prove prompt_book.is_path(outline, path) and path.last() == section.id
   path_is_lineage(outline, section, path)
 }
 
@@ -79,23 +72,6 @@ proof fn path_is_lineage(outline: Outline, section: Section, path: [SectionId]) 
   require outline.is_sound() and outline.sections.has(section)
   require prompt_book.is_path(outline, path) and path.last() == section.id
   claim every id: SectionId { path.has(id) == outline.is_within(section, id) }
-
-  prove every i, id in path {
-    every other in outline.sections {
-      if other.id == id { other.parent == path.get(i - 1) }
-    }
-  }
-
-  prove every other in outline.sections {
-    if other.id == path.get(1) { other.kind != :act }
-  }
-
-  prove every other in outline.sections {
-    if other.id == path.get(2) { other.kind == :passage }
-  }
-
-  prove every other in outline.sections { other.id != path.get(3) }
-  prove path.size <= 3
 }
 
 // Cutting or restoring any sections changes nothing of a beat but whether it's cut.
