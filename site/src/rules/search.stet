@@ -45,9 +45,9 @@ pub fn cover(parts: [Part], actors: [ActorId], earlier: [ActorId?]) -> Choices {
   search.best.map(choice => choice.map(actor => actors[actor]))
 }
 
-// Here parts and actors are known by their positions. `obstacles` counts, for each actor, the
-// reasons why they can't take this part now. `allowed_from` has the turn from which it may be
-// traded to each actor, if it ever may.
+// Here parts and actors are known by their positions. `obstacles` has, for each actor, the cost of
+// their parts that clash with this one, plus 1 if they're ruled out, so it's 0 if they're free.
+// `allowed_from` has the turn from which it may be traded to each actor, if it ever may.
 type Node {
   clashes: List<Size>,
   obstacles: List<Int>,
@@ -143,20 +143,16 @@ fn Search.trade(edit self, unpinned: [Size]) {
 
 // A ban is waived for a trade that would give the best casting yet.
 fn Search.cheapest_trade(self, parts: [Size], turn: Int, cost: Int) -> Trade? {
-  var cheapest: Trade? = none, costs = List.filled(@role_counts.size, 0)
+  var cheapest: Trade? = none
   for part in parts {
     node = @nodes[part]
     if node.actor is not none { continue }
 
-    costs.fill(-node.cost_if_uncovered)
-    for other in node.clashes {
-      if @nodes[other].actor is some(actor) { costs[actor] += @nodes[other].cost_if_uncovered }
-    }
-
-    for actor, added_cost in costs {
+    for actor, given_up in node.obstacles {
+      added_cost = given_up - node.cost_if_uncovered
+      if cheapest is some(trade) and trade.added_cost <= added_cost { continue }
       allowed_from = node.allowed_from[actor] else continue
       if turn < allowed_from and cost + added_cost >= @best_cost { continue }
-      if cheapest is some(trade) and trade.added_cost <= added_cost { continue }
       cheapest = Trade { part, actor, added_cost }
     }
   }
@@ -256,10 +252,11 @@ fn Search.unassign(edit self, part: Size) {
 
 fn Search.count_role(edit self, part: Size, actor: Size, step: Int) {
   @role_counts[actor] += step
+  weight = step * @nodes[part].cost_if_uncovered
   for other in copy @nodes[part].clashes {
     edit node = @nodes[other]
     if node.obstacles[actor] == 0 { node.free_actors -= 1 }
-    node.obstacles[actor] += step
+    node.obstacles[actor] += weight
     if node.obstacles[actor] == 0 { node.free_actors += 1 }
   }
 }
