@@ -45,34 +45,60 @@ The brief leaves these open.
 - When there aren't enough actors, it tries to leave out as little stage time as it can. After that it
   prefers to give everyone a role, to avoid tight changes, to keep its last proposal, and to share
   out the work.
-- A suggested move never breaks a pin, changes who is in a scene, or starts or ends the evening with
-  the intermission. It knows nothing of the plot.
+- A suggested move never breaks a pin, changes who is in a scene, or makes the evening start or end
+  with an intermission when it didn't before. It takes a scene out of the acts only if the play has
+  one there already. It knows nothing of the plot.
 
 ## The rules, and what's proved
 
-Given who is on stage in each stretch of the script, these are proved of every casting that the page
-can hold (`rules/casting.stet` and `rules/production.stet`).
+These are proved of every casting that the page can hold (`rules/casting.stet`,
+`rules/production.stet` and `rules/proofs/`).
 
 1. **No actor has two roles that are on stage together, or that are separated by too little
    changing time.** No pairing that has the time is refused, either.
 2. **Pinned casting is never altered.** A pinned role that's still in the show is played by its
    actor. No edit or recasting changes a pin, except one that sets or removes that very pin. Undo and
    opening a play replace the whole play, with its pins.
-3. **Every role left after cuts has one actor, or is in the list of uncovered roles, once.** A role
-   is uncovered only if no actor could add it to those that they have, or those who could are ruled
-   out. An actor who's proposed is in the company, and isn't ruled out.
+3. **Every role left after cuts is listed just once,** among the roles of an actor in the company, or
+   else as uncovered. A role is uncovered only if no actor could add it to those that they have, or
+   those who could are ruled out. An actor who's proposed isn't ruled out.
+
+What those rest on is proved too.
+
+- **Who is on stage** (`rules/staging.stet`). A role is on from an entrance until its exit or the end
+  of its branch, and at no other time. An intermission is empty. No section's time or entrances are
+  missed, and each section plays inside its parent.
+- **A cut** takes out its section with all that's in it, and nothing else. It never changes who is in
+  another passage.
+- **No edit damages the play** (`rules/play.stet`). Ids stay distinct, each section is in one that can
+  hold it, and every cue and pin names a role or an actor that's in the play. A file or a save that
+  breaks any of that is refused.
+
+The proofs stop here.
+
+- They're about calls that return. That none panics or runs forever is only tested.
+- That sections with one parent play once each, in the order listed, is only tested. So is which exits
+  count as entrances, in a section that has others nested in it.
+- That the page hands the rules an undamaged play is checked at run time, whenever it's cast.
+- None says what a view draws, or which edit a button makes.
 
 These are only tested.
 
-- **Who is on stage,** from the entrances, exits and cuts. Random edits to a nested outline are
-  compared with a plain model, which also walks each actor through the evening.
-- **That the casting covers as much as any could.** It matches trying every casting of five roles.
-  The search has a limit on its steps, so on a large and crowded play it may miss a better one.
-- **The rescues.** They match trying every move of five scenes. For an uncovered role, only the 150
-  shortest moves that rescue a pairing are tried.
-- **Which changes are tight, that the page asks before it unpins, saving, and what the views draw.**
-  Page tests read these back from a small play that was worked out by hand. The printout has only
-  been looked at.
+- **The running order as a whole, which changes are tight, and that an edit is refused only if its
+  pins would clash.** Drawn scripts and random edits are compared with a plain model, which walks each
+  actor through the evening (`rules/model.tests`).
+- **How much the casting covers. It isn't always the most that any could,** even with twenty-three
+  parts and nine actors, since the search has a limit on its steps. An exact judge found a better
+  casting for 5 of 10,000 drawn plays of that size, none of which the search had been tuned on. Expect
+  more misses in a larger play. The tests hold it to the best on five roles, and on some 160 of the
+  drawn plays.
+- **The other preferences.** On 30 drawn plays, no one hand-over or swap would suit them better.
+- **The rescues.** They match trying every move of drawn scripts with acts, passages, cuts and pins.
+  For an uncovered role, only the 150 shortest moves that rescue a pairing are tried, and the first
+  three that help are offered.
+- **That the page asks before it unpins, that names stay distinct, saving, what the views draw, and
+  the printout.** Page tests read these back from a small play that was worked out by hand. How the
+  printout breaks into sheets of paper has no test.
 
 With 60 roles, 16 actors and 200 sections, an edit took about half a second when it was timed by
 hand, and the suggestions followed in about five.
@@ -83,7 +109,7 @@ It's all in `site/src`.
 
 | Where | What |
 |-|-|
-| `rules/` | Plain values and functions. A `Play` is staged into a `RunningOrder`, `search` and `easing` propose a casting, and `Casting` keeps what the rules allow of it |
+| `rules/` | Plain values and functions. A `Play` is laid flat in a `prompt_book` and staged into a `RunningOrder`, `search` and `easing` propose a casting, and `Casting` keeps what the rules allow of it |
 | `desk.stet` | The open play, its saving and its history |
 | `survey.stet` | The search for rescues, which runs in the background |
 | `wording.stet` | Names and sentences |
