@@ -1,4 +1,4 @@
-import test_tabs { BrowserTab, css }
+import test_tabs { BrowserTab, css, open_tab }
 import ../small_play { cast_list, cut, enter, figures, open_small_play, pinned_roles, row }
 
 with test_tabs
@@ -35,6 +35,17 @@ test "removing a pinned actor asks first, and Undo brings back the pin" {
   expect cast_list(tab) == "Bob Fool Nobody King Nobody Ghost Nobody Guard"
   tab.click("Undo")
   expect pinned_roles(tab) == ["King"]
+}
+
+test "removing an actor leaves a pin that another tab has since given to someone else" {
+  tab = open_small_play()
+  other = open_tab("/")
+  tab.click("Company")
+  tab.click("Remove Ann")
+  other.click("Cast King (pinned)")
+  other.click(css(".choice", text: "Pin to Bob"))
+  tab.click("Remove")
+  expect pinned_roles(other) == ["King"]
 }
 
 // Returns each line that would be on paper, from anywhere in the page.
