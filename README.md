@@ -42,6 +42,7 @@ The brief leaves these open.
 - An edit could make two of an actor's pins clash, so that one rule would have to give. The page
   refuses that edit, unless you agree to give up a pin. A pin on a role that's cut waits for it to
   return, and a pin overrides "never propose".
+- If another tab changes the play while a question is open, a yes does nothing, and the page says so.
 - When there aren't enough actors, it tries to leave out as little stage time as it can. After that it
   prefers to give everyone a role, to avoid tight changes, to keep its last proposal, and to share
   out the work.

@@ -7,6 +7,9 @@ import ./views/company_cards { Printout }
 import ./views/top_bar { TopBar }
 import ./views/workspace { Workspace }
 
+// No question takes a yes without checking that the play is still the one that it was about.
+claim never uses dialog.confirm except [desk.confirm]
+
 type Shortcut = undo | redo
 
 const commands = [

@@ -40,7 +40,7 @@ pub action perform_all(wanted: List<Edit>) {
   loop {
     clash = attempt(edits) else return
     role = clash.role_to_unpin(@play.pins)
-    is_agreed = await dialog.confirm(
+    is_agreed = await confirm(
       "One actor couldn't play both {clash.first.role.name} and {clash.second.role.name}",
       detail: wording.pin_clash(@play, clash),
       accept: "Unpin {role.name} and go on",
@@ -58,12 +58,30 @@ pub action remove(name: Text, removal: Edit, roles: List<Role>) {
   pinned = roles.filter(role => @play.pins.has(role.id))
   if not pinned.is_empty() {
     detail = "That also unpins {wording.listing(pinned.map(role => role.name))}."
-    if not await dialog.confirm("Remove {name}?", detail, accept: "Remove", is_destructive: true) {
+    if not await confirm("Remove {name}?", detail, accept: "Remove", is_destructive: true) {
       return
     }
   }
 
   perform_all(pinned.map(role => Edit.set_pin(role.id, none)) + [removal])
+}
+
+// Asks the director a question. A yes counts only for the play that it was asked about, since in
+// any other the same edit could take away a different pin.
+pub fn confirm(
+  title: Str,
+  detail: Str,
+  accept: Str,
+  decline: Str? = none,
+  is_destructive: Bool = false,
+) -> Bool {
+  asked_about = copy @play
+  if not await dialog.confirm(title, detail, accept, decline, is_destructive) { return false }
+
+  @store.read_again()
+  if @play == asked_about { return true }
+  toasts.show("Nothing was done, since the play has been changed in another tab.", kind: :warning)
+  false
 }
 
 fn attempt(edits: [Edit]) -> PinClash? {

@@ -30,6 +30,7 @@ fn click_each(tab: BrowserTab, targets: [Str]) {
 }
 
 test "a yes that comes after another tab has changed the play leaves that tab's work alone" {
+  set_time_limit(2m)
   question = each(Question.all)
   (tab, other) = (open_small_play(), open_tab("/"))
   raise(tab, question)

@@ -2,7 +2,6 @@
 import browser
 import icons { Icon }
 import uploads
-import widgets/dialog
 import widgets/menus
 import widgets/toasts
 import ../desk
@@ -57,7 +56,7 @@ action switch_to(play: Play) {
   skip if running
 
   menus.close_popover()
-  is_agreed = await dialog.confirm(
+  is_agreed = await desk.confirm(
     "Replace the play that's open?",
     detail: "This browser keeps one play. Undo brings this one back, until you leave the page.",
     accept: "Replace it",

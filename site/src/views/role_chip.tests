@@ -53,6 +53,10 @@ test "an answer that's given late keeps what another tab has pinned meanwhile" {
   pin(tab, "Fool", "Ann")
   pin(other, "Guard", "Bob")
   tab.click("Unpin King and go on")
+  expect pinned_roles(tab) == ["King", "Guard"]
+
+  pin(tab, "Fool", "Ann")
+  tab.click("Unpin King and go on")
   expect pinned_roles(tab) == ["Fool", "Guard"] and pinned_roles(other) == ["Fool", "Guard"]
   expect other.is_disabled("Undo")
 }
