@@ -1,5 +1,7 @@
 import test_tabs { BrowserTab, css, open_tab }
-import ./small_play { cast_list, enter, figures, open_small_play, pin, pinned_roles, row }
+import ./small_play {
+  cast_list, enter, figures, open_small_play, pin, pinned_roles, row, small_play,
+}
 
 with test_tabs
 
@@ -64,6 +66,22 @@ test "a save that can't be read is reported" {
   tab.store(:unsent, "play", "nonsense")
   tab.reload()
   expect tab.has_text(css(".alert"), "couldn't be read")
+}
+
+// Ann is pinned to the King and the Fool, as if an earlier version had let her play both.
+const overpinned = small_play.replace("[[11, 21]]", "[[11, 21], [12, 21]]")
+
+test "a file whose pins clash opens once the director gives one up" {
+  tab = open_tab("/")
+  open_file(tab, overpinned)
+  tab.click("Replace it")
+  tab.click("Leave things as they are")
+  expect tab.value("Title of the play") == "The Wreck of the Marigold"
+
+  open_file(tab, overpinned)
+  tab.click("Replace it")
+  tab.click("Unpin King and go on")
+  expect tab.value("Title of the play") == "The Tower" and pinned_roles(tab) == ["Fool"]
 }
 
 test "on a phone the outline is a tab, and no view is wider than the screen" {
