@@ -84,6 +84,34 @@ test "a file whose pins clash opens once the director gives one up" {
   expect tab.value("Title of the play") == "The Tower" and pinned_roles(tab) == ["Fool"]
 }
 
+test "whatever was saved can be got back, even after working on the sample in its place" {
+  set_time_limit(2m)
+  saved: Text = each(overpinned, small_play.first_bytes(200), small_play.replace("[13]", "[77]"))
+  tab = open_tab("/")
+  expect not offers_recovery(tab)
+  tab.store(:unsent, "play", saved)
+  tab.reload()
+  if each(false, true) { enter(tab, "Title of the play", "Doodle") }
+
+  expect offers_recovery(tab)
+  choose(tab, "Recover the unread play")
+  if saved == overpinned {
+    tab.click("Replace it")
+    tab.click("Unpin King and go on")
+    tab.reload()
+    expect tab.value("Title of the play") == "The Tower" and pinned_roles(tab) == ["Fool"]
+  } else {
+    expect tab.downloads().map(file => file.body) == [saved.into_bytes()]
+  }
+}
+
+fn offers_recovery(tab: BrowserTab) -> Bool {
+  tab.click("File")
+  is_offered = tab.is_visible("Recover the unread play")
+  tab.press("escape")
+  is_offered
+}
+
 test "on a phone the outline is a tab, and no view is wider than the screen" {
   tab = open_tab("/")
   tab.resize(390, 800)
