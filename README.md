@@ -23,7 +23,9 @@ experimental, and it has been tried only in Chromium.
 - **On stage** charts each role's evening.
 - **Roles** has the costume times, and the actors who should never be proposed for a role.
 - **Company** has the actors, each with a running sheet to print.
-- **File** starts a new play, or saves or opens one. Ctrl+Z undoes an edit, and Ctrl+Shift+Z redoes it.
+- **File** starts a new play, or saves or opens one. If the play in the browser couldn't be read, it
+  recovers that: by asking which pin to give up if two clash, and otherwise as a file to mend by hand.
+- Ctrl+Z undoes an edit, and Ctrl+Shift+Z redoes it.
 
 ## How it reads the brief
 

@@ -40,7 +40,7 @@ h3 { font-size: 1.1rem }
   print-color-adjust: exact;
 }
 
-.play-menu { --popover-width: 13rem; color: var(--foreground) }
+.play-menu { --popover-width: 15rem; color: var(--foreground) }
 
 /* A heading and its explanation, with buttons beside them. */
 .section-head { display: flex; flex-wrap: wrap; align-items: end; gap: 0.4rem 1rem }

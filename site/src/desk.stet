@@ -29,6 +29,15 @@ pub live is_save_unreadable = @store.is_unreadable
 pub live can_undo = @history.can_undo()
 pub live can_redo = @history.can_redo()
 
+// The text of a save that couldn't be read. The slot sets it aside before saving over it.
+pub var unread_save: Text? = none
+
+task find_unread_save {
+  restart on @store.value, @store.is_unreadable
+
+  @unread_save = Storage.get(:unsent, if @store.is_unreadable { "play" } else { "play.unread" })
+}
+
 pub fn perform(change: Edit) { perform_all([change]) }
 
 // Makes the edits as one step. If two pins would then clash, it's for the director to give one up,
@@ -39,16 +48,20 @@ pub action perform_all(wanted: List<Edit>) {
   var edits = copy wanted
   loop {
     clash = attempt(edits) else return
-    role = clash.role_to_unpin(@play.pins)
-    is_agreed = await confirm(
-      "One actor couldn't play both {clash.first.role.name} and {clash.second.role.name}",
-      detail: wording.pin_clash(@play, clash),
-      accept: "Unpin {role.name} and go on",
-      decline: "Leave things as they are",
-    )
-    if not is_agreed { return }
-    edits.push(:set_pin(role.id, none))
+    edits.push(await ask_to_unpin(copy @play, clash) else return)
   }
+}
+
+// Returns the edit that gives up one of the two pins, if the director agrees to it.
+fn ask_to_unpin(about: Play, clash: PinClash) -> Edit? {
+  role = clash.role_to_unpin(about.pins)
+  is_agreed = await confirm(
+    "One actor couldn't play both {clash.first.role.name} and {clash.second.role.name}",
+    detail: wording.pin_clash(about, clash),
+    accept: "Unpin {role.name} and go on",
+    decline: "Leave things as they are",
+  )
+  if is_agreed { :set_pin(role.id, none) } else { none }
 }
 
 // Removes a role or an actor. Any pins on `roles` have to go too, so it asks about those first.
@@ -88,15 +101,31 @@ fn attempt(edits: [Edit]) -> PinClash? {
   @store.read_again()
   revised = revise(@play, edits) catch clash { return clash }
   if wording.recasting(@production, revised) is some(news) { toasts.show(news) }
-  open(revised.play)
+  keep(revised)
   none
 }
 
-// Puts a play in place of this one, as a step that can be undone. Its pins have to agree.
-pub fn open(next: Play) {
-  if next == @play { return }
+// Puts a play in place of this one. If its pins clash, nothing changes until they've been settled.
+pub action open(wanted: Play) {
+  skip if running
+
+  var next = copy wanted
+  loop {
+    opened = Production(copy next) catch clash {
+      next.apply(await ask_to_unpin(next, clash) else return)
+      continue
+    }
+
+    keep(opened)
+    return
+  }
+}
+
+// Saves a play, as a step that can be undone.
+fn keep(next: Production) {
+  if next.play == @play { return }
   @history.record(@play)
-  @store.set(next)
+  @store.set(next.play)
 }
 
 pub fn step_back() {

@@ -7,9 +7,15 @@ import ./production { Production }
 pub fn read(text: Str) -> Play? {
   claim if result is some(play) { play.is_sound() }
 
+  (Production(try decode(text)) catch _ { return none }).play
+}
+
+// The same, but its pins may clash, as they can if it was saved under other rules of staging.
+pub fn decode(text: Str) -> Play? {
+  claim if result is some(play) { play.is_sound() }
+
   play = try json.try_decode<Play>(text)
-  if not (play.passes_checks() and has_sound_names(play)) { return none }
-  (Production(play) catch _ { return none }).play
+  if play.passes_checks() and has_sound_names(play) { play } else { none }
 }
 
 pub fn write(play: Play) -> Text { json.encode(play) }

@@ -32,6 +32,11 @@ pub view PlayMenu(...button) {
       <button class="ghost" on.click={switch_to(sample_play())}>
         <Icon name={icons.drama}/>"Open the sample"
       </button>
+      if desk.unread_save is some(text) {
+        <button class="ghost" on.click={recover(text)}>
+          <Icon name={icons.life_buoy}/>"Recover the unread play"
+        </button>
+      }
     </div>
   </menus.Popover>
 }
@@ -42,10 +47,21 @@ fn download() {
   Files.download(File([saving.write(desk.play)], "{name}.json"))
 }
 
+fn recover(text: Str) {
+  if saving.decode(text) is some(play) {
+    switch_to(play)
+    return
+  }
+
+  menus.close_popover()
+  Files.download(File([text], "Damaged play.json"))
+  toasts.show("It's too damaged to open, so it has been saved to a file as it is.", kind: :warning)
+}
+
 action open_file(file: File) {
   queue if running
 
-  match saving.read(await Files.read_text(file) else "") {
+  match saving.decode(await Files.read_text(file) else "") {
     some(play) => switch_to(play)
     none =>
       toasts.show("That isn't a play saved from this page, or it has been damaged.", kind: :error)

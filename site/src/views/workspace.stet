@@ -57,7 +57,7 @@ view TabbedViews() {
   <main>
     if desk.is_save_unreadable {
       <p class="alert warning">
-        "The play that was saved here couldn't be read, so this is the sample."
+        "The play that was saved here couldn't be read, so this is the sample. You can recover it from the File menu."
       </p>
     }
     <Summary/>
