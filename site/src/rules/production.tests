@@ -27,6 +27,11 @@ test "a pin waits while its role is cut" {
   expect revise(cut.play, [:change_section(3, :is_cut(false))]).casting.actor_of(role_b) == 201
 }
 
+test "someone who doesn't exit until the act ends can't double a role that's on before then" {
+  play = play_of("ab", 1, ["act -a", "  scene 90 +a", "  scene 60", "  scene 9 +b"])
+  expect revise(play, []).casting.played_by == [201, none]
+}
+
 test "of two castings that cover as much, the last one is kept" {
   play = play_of("ab", 1, ["scene 9 +ab"])
   role = each(role_a, role_b)

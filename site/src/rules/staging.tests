@@ -64,6 +64,10 @@ test "someone who exits without entering is counted as on, and reported" {
   expect stage(outline_of(lines)).missing_entrances == [(3, roles("a")[0])]
 }
 
+test "they're on for all of that section, even if they have an exit inside it too" {
+  expect who_is_on(["scene -a", "  passage 9 -a", "  passage 9 +b"]) == ["a", "ab"]
+}
+
 test "an exit by someone who came on earlier isn't reported" {
   expect stage(outline_of(["scene +a", "  passage 9 -a"])).missing_entrances.is_empty()
 }
