@@ -72,6 +72,16 @@ test "an exit by someone who came on earlier isn't reported" {
   expect stage(outline_of(["scene +a", "  passage 9 -a"])).missing_entrances.is_empty()
 }
 
+test "whoever exits from a section is on stage as it ends" (seed: u64) {
+  outline = outline_of(nested_lines(seed))
+  intermissions = outline.sections.filter(it => it.kind == :intermission).map(it => it.id)
+  played = stage(outline).beats.filter(beat => not intermissions.has(beat.section))
+  for section in outline.sections {
+    last = played.last_where(beat => beat.path.has(section.id)) else continue
+    expect section.exits.all(role => last.on_stage.has(role))
+  }
+}
+
 test "a nested script is staged as the model says" (seed: u64) {
   outline = outline_of(nested_lines(seed))
   beats = stage(outline).beats
