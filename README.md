@@ -38,7 +38,8 @@ The brief leaves these open.
   intermission, and all of it counts as changing time.
 - A cut removes time, and never changes who is in the passages that are left. So an entrance or an
   exit still counts when its passage is cut.
-- Someone who exits without entering is counted as on stage for that section, whose details say so.
+- An exit is never ignored. Someone who would have left before it stays on from their last entrance in
+  that section, or is on for all of it if they have none there. The section's details say so.
 - A costume time belongs to the role that's being changed into. Exactly enough time is enough, and a
   change is tight with under a minute to spare, or whatever margin you set.
 - An edit could make two of an actor's pins clash, so that one rule would have to give. The page
@@ -69,7 +70,7 @@ These are proved of every casting that the page can hold (`rules/casting.stet`,
 What those rest on is proved too.
 
 - **Who is on stage** (`rules/staging.stet`). A role is on from an entrance until its exit or the end
-  of its branch, and at no other time. An intermission is empty. No section's time or entrances are
+  of its branch, and ahead of an exit as described above, and at no other time. An intermission is empty. No section's time or entrances are
   missed, and each section plays inside its parent.
 - **A cut** takes out its section with all that's in it, and nothing else. It never changes who is in
   another passage.
@@ -80,8 +81,7 @@ What those rest on is proved too.
 The proofs stop here.
 
 - They're about calls that return. That none panics or runs forever is only tested.
-- That sections with one parent play once each, in the order listed, is only tested. So is which exits
-  count as entrances, in a section that has others nested in it.
+- That sections with one parent play once each, in the order listed, is only tested.
 - That the page hands the rules an undamaged play is checked at run time, whenever it's cast.
 - None says what a view draws, or which edit a button makes.
 

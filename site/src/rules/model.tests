@@ -23,14 +23,15 @@ pub fn stretches_of(outline: Outline) -> List<Stretch> {
     .sorted_by(stretch => stretch.nest.filter_map(it => outline.sections.find(it)))
 }
 
-// Draws a line down the script from each of a role's entrances. Returns whether one passes through
-// each stretch.
+// Draws a line down the script from each of a role's entrances, and one up from each of its exits.
+// Returns whether one passes through each stretch.
 pub fn presence(outline: Outline, role: RoleId) -> List<Bool> {
   stretches = stretches_of(outline)
-  var is_on = List.filled(stretches.size, false)
-  for section in outline.sections.filter(it => has_entrance(outline, it, role)) {
+  var is_on = List.filled(stretches.size, false), entrances = List<Size>()
+  for section in outline.sections.filter(it => it.enters.has(role) and it.kind != :intermission) {
     branch = nest_of(outline, section).last_where(it => it.kind != :passage) else continue
     start = stretches.find_where(it => it.is_in(section.id)) else panic("it has some time")
+    entrances.push(start)
     for index in start..stretches.size {
       if stretches[index].section.kind != :intermission { is_on[index] = true }
       ending = stretches[index].nest.filter(it => stretches.get(index + 1)?.is_in(it.id) != true)
@@ -38,14 +39,15 @@ pub fn presence(outline: Outline, role: RoleId) -> List<Bool> {
     }
   }
 
-  is_on
-}
+  for section in outline.sections.filter(it => it.exits.has(role)) {
+    for index, stretch in reverse stretches {
+      if not stretch.is_in(section.id) { continue }
+      if stretch.section.kind != :intermission { is_on[index] = true }
+      if entrances.has(index) { break }
+    }
+  }
 
-// An exit stands for an entrance too, unless the section has one somewhere inside it.
-fn has_entrance(outline: Outline, section: Section, role: RoleId) -> Bool {
-  section.enters.has(role)
-    or (section.exits.has(role)
-      and not outline.sections.any(it => it.enters.has(role) and nest_of(outline, it).has(section)))
+  is_on
 }
 
 // Follows one role through the script. Returns the length of each stretch that's played, and

@@ -1,19 +1,12 @@
 // The outline laid flat, as a mark for the start and the end of each section, in the order that
 // they come.
-import ./outline { Outline, RoleId, Section, SectionId }
+import ./outline { Outline, Section, SectionId }
 
 pub type Edge = start | end
 
 // `path` has the sections around this one, and then itself. `has_beat` is true at the start of a
-// section that has time of its own. `unannounced` has, at its start, those who exit from it and
-// don't enter anywhere in it.
-pub data Mark {
-  edge: Edge,
-  section: Section,
-  path: List<SectionId>,
-  has_beat: Bool = false,
-  unannounced: List<RoleId> = [],
-}
+// section that has time of its own.
+pub data Mark { edge: Edge, section: Section, path: List<SectionId>, has_beat: Bool = false }
 
 // The section that's under way just before a mark, and just after it.
 spec fn Mark.comes_from(self) -> SectionId? {
@@ -51,10 +44,6 @@ pub spec fn Mark.is_true_to(self, outline: Outline) -> Bool {
     and is_path(outline, @path)
     and @path.last() == @section.id
     and @has_beat == (@edge == :start and (@section.length > 0 or is_leaf(outline, @section.id)))
-    and (every role in @unannounced { @section.exits.has(role) })
-    and if @edge == :start and is_leaf(outline, @section.id) {
-      every role in @section.exits { @section.enters.has(role) or @unannounced.has(role) }
-    }
 }
 
 // The book knows nothing of cuts, so they can't alter what's read from it.
@@ -97,7 +86,8 @@ fn marks_inside(outline: Outline, around: [SectionId]) -> List<Mark> {
     if section.parent != parent { continue }
     path = around + [section.id]
     inside = marks_inside(outline, path)
-    marks.push(start_of(section, path, inside))
+    has_beat = section.length > 0 or inside.is_empty()
+    marks.push(Mark { edge: :start, section, path, has_beat })
     marks.append(inside)
     marks.push(Mark { edge: :end, section, path })
   }
@@ -108,18 +98,5 @@ fn marks_inside(outline: Outline, around: [SectionId]) -> List<Mark> {
 spec fn starts_children(outline: Outline, marks: [Mark], parent: SectionId?) -> Bool {
   every section in outline.sections {
     if section.parent == parent { starts(marks, section) }
-  }
-}
-
-fn start_of(section: Section, path: [SectionId], inside: [Mark]) -> Mark {
-  unannounced = section.exits.filter(
-    role => not section.enters.has(role) and not inside.any(mark => mark.section.enters.has(role))
-  )
-  Mark {
-    edge: :start,
-    section,
-    path,
-    has_beat: section.length > 0 or inside.is_empty(),
-    unannounced,
   }
 }

@@ -2,7 +2,8 @@
 //
 // A character stays on from an entrance until an exit, or else until the end of the branch that
 // they entered in. That's the scene for an entrance in a scene or one of its passages, and
-// otherwise the act.
+// otherwise the act. An exit keeps them on until then, from their last entrance in its section, or
+// for all of that section if they have none there.
 import ./outline { Outline, RoleId, Section, SectionId }
 import ./prompt_book { Mark, is_leaf }
 import ./timing { Seconds }
@@ -20,12 +21,16 @@ pub data Beat {
   is_cut: Bool = false,
 }
 
-// `missing_entrances` has each exit by someone who never came on. They're counted as on stage for
-// all of that section, since to leave them out could put their actor in two places.
+// `missing_entrances` has each exit by someone whom no entrance has kept on for it. They're counted
+// as on stage all the same, since to leave them out could put their actor in two places.
 pub data Staging { beats: List<Beat> = [], missing_entrances: List<(SectionId, RoleId)> = [] }
 
-// The brief's rule: a role is on stage if it has made an entrance that hasn't ended since.
 pub spec fn is_on_at(book: [Mark], now: Int, role: RoleId) -> Bool {
+  has_entered(book, now, role) or has_yet_to_exit(book, now, role)
+}
+
+// The brief's rule: the role has made an entrance that hasn't ended since.
+spec fn has_entered(book: [Mark], now: Int, role: RoleId) -> Bool {
   any entrance in 0..=now {
     brings_on(book[entrance], role) and every later in entrance + 1..=now {
       not takes_off(book[later], role, branch_of(book[entrance].section))
@@ -33,8 +38,20 @@ pub spec fn is_on_at(book: [Mark], now: Int, role: RoleId) -> Bool {
   }
 }
 
+spec fn has_yet_to_exit(book: [Mark], now: Int, role: RoleId) -> Bool {
+  any exit in now + 1..book.size { is_exit_ahead(book, now, exit, role) }
+}
+
+// The role exits there from a section that's under way now, and has no entrance before then.
+spec fn is_exit_ahead(book: [Mark], now: Int, exit: Int, role: RoleId) -> Bool {
+  book[exit].edge == :end
+    and book[exit].section.exits.has(role)
+    and book[now].path.has(book[exit].section.id)
+    and every sooner in now + 1..exit { not brings_on(book[sooner], role) }
+}
+
 spec fn brings_on(mark: Mark, role: RoleId) -> Bool {
-  mark.edge == :start and (mark.section.enters.has(role) or mark.unannounced.has(role))
+  mark.edge == :start and mark.section.kind != :intermission and mark.section.enters.has(role)
 }
 
 spec fn takes_off(mark: Mark, role: RoleId, branch: SectionId?) -> Bool {
@@ -118,12 +135,6 @@ fn read_through(book: [Mark]) -> Staging {
     invariant every stay: Stay { stays.has(stay) == stay.holds_before(book, at) }
     invariant every beat in staging.beats { beat.mark < at and beat.is_read_from(book) }
 
-    for role in mark.unannounced {
-      if stays.all(stay => stay.role != role) {
-        staging.missing_entrances.push((mark.section.id, role))
-      }
-    }
-
     follow_cues(edit stays, mark)
     prove every entrance in 0..=at {
       every role: RoleId {
@@ -133,10 +144,27 @@ fn read_through(book: [Mark]) -> Staging {
     }
 
     prove every role: RoleId {
-      stays.any(stay => stay.role == role) == is_on_at(book, at, role)
+      stays.any(stay => stay.role == role) == has_entered(book, at, role)
     }
 
-    if mark.has_beat { staging.beats.push(beat_for(mark, at, stays)) }
+    if not mark.has_beat { continue }
+    var on_stage = List<RoleId>()
+    if mark.section.kind != :intermission {
+      (entered, exits) = (stays.map(stay => stay.role), exits_ahead(book, at))
+      on_stage = distinct(entered + exits.map(exit => exit.1))
+      staging.missing_entrances += exits.filter(
+        exit => not entered.has(exit.1) and not staging.missing_entrances.has(exit)
+      )
+    }
+
+    section = mark.section
+    staging.beats.push(Beat {
+      section: section.id,
+      path: mark.path,
+      mark: at,
+      length: section.length,
+      on_stage,
+    })
   }
 
   staging
@@ -153,25 +181,49 @@ fn follow_cues(edit stays: List<Stay>, mark: Mark) {
   match mark.edge {
     :start => {
       branch = if section.kind == :passage { section.parent } else { some(section.id) }
-      for role in section.enters + mark.unannounced { stays.push(Stay { role, branch }) }
+      for role in entering_at(mark) { stays.push(Stay { role, branch }) }
     }
     :end => stays.retain(stay => stay.branch != section.id and not section.exits.has(stay.role))
   }
 }
 
-fn beat_for(mark: Mark, at: Size, stays: [Stay]) -> Beat {
-  section = mark.section
-  on_stage: List<RoleId> = if section.kind == :intermission { [] } else { roles_in(stays) }
-  Beat { section: section.id, path: mark.path, mark: at, length: section.length, on_stage }
+// The page gives an intermission no entrances, but a file could.
+fn entering_at(mark: Mark) -> [RoleId] {
+  if mark.edge == :start and mark.section.kind != :intermission { mark.section.enters } else { [] }
 }
 
-fn roles_in(stays: [Stay]) -> List<RoleId> {
-  claim every role: RoleId { result.has(role) == stays.any(stay => stay.role == role) }
-
-  var roles = List<RoleId>()
-  for stay in stays {
-    if not roles.has(stay.role) { roles.push(stay.role) }
+// Returns each exit that's still to come from a section that's under way, unless its role enters
+// before then.
+fn exits_ahead(book: [Mark], now: Size) -> List<(SectionId, RoleId)> {
+  proved require now < book.size
+  claim every role: RoleId {
+    result.any(exit => exit.1 == role) == has_yet_to_exit(book, now, role)
   }
 
-  roles.sorted()
+  var exits = List<(SectionId, RoleId)>()
+  for at in now + 1..book.size {
+    invariant every role: RoleId {
+      exits.any(exit => exit.1 == role)
+        == any exit in now + 1..at { is_exit_ahead(book, now, exit, role) }
+    }
+
+    section = book[at].section
+    if book[at].edge == :start or not book[now].path.has(section.id) { continue }
+    exits += section.exits
+      .filter(role => not book[now + 1..at].any(sooner => entering_at(sooner).has(role)))
+      .map(role => (section.id, role))
+  }
+
+  exits
+}
+
+fn distinct(roles: [RoleId]) -> List<RoleId> {
+  claim every role: RoleId { result.has(role) == roles.has(role) }
+
+  var found = List<RoleId>()
+  for role in roles {
+    if not found.has(role) { found.push(role) }
+  }
+
+  found.sorted()
 }

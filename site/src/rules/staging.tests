@@ -49,6 +49,10 @@ test "nobody is on stage in an intermission" {
   expect who_is_on(["act +a", "  scene 9", "  intermission 9", "  scene 9"]) == ["a", "", "a"]
 }
 
+test "an entrance that a file gives an intermission doesn't stand in for a real one" {
+  expect who_is_on(["act -a", "  scene 9", "  intermission 9 +a"]) == ["a", ""]
+}
+
 test "an entrance or an exit still counts when its passage is cut" {
   lines: List<Text> = ["scene", "  passage 9 +a", "  passage 9 +bc -ac cut", "  passage 9"]
   expect who_is_on(lines) == ["a", "b"]
@@ -68,8 +72,17 @@ test "they're on for all of that section, even if they have an exit inside it to
   expect who_is_on(["scene -a", "  passage 9 -a", "  passage 9 +b"]) == ["a", "ab"]
 }
 
+test "someone who would have left sooner stays from their last entrance, and is reported" {
+  lines: List<Text> = [
+    "act -a", "  scene 9 +a", "  scene 9", "  scene 9 +a", "  scene 9", "  scene 9",
+  ]
+  expect who_is_on(lines) == ["a", "", "a", "a", "a"]
+  expect stage(outline_of(lines)).missing_entrances == [(1, roles("a")[0])]
+}
+
 test "an exit by someone who came on earlier isn't reported" {
   expect stage(outline_of(["scene +a", "  passage 9 -a"])).missing_entrances.is_empty()
+  expect stage(outline_of(["act -a", "  scene 9 +a", "  intermission"])).missing_entrances == []
 }
 
 test "whoever exits from a section is on stage as it ends" (seed: u64) {

@@ -131,9 +131,14 @@ view StageNotes(section: Section) {
       " Whoever enters stays until they exit or the {section.kind.name} ends."
     }
   </small>
-  for name in names_of(@unannounced) {
+  for role in @unannounced {
+    name = desk.play.role(role)?.name else panic("a cue names a role")
     <small class="warning">
-      "{name} exits without entering, so is counted as on stage for all of this {section.kind.name}."
+      if desk.play.outline.has_entrance_in(section.id, role) {
+        "{name} would have left before this exit, so is counted as staying on for it."
+      } else {
+        "{name} exits without entering, so is counted as on stage for all of this {section.kind.name}."
+      }
     </small>
   }
 }

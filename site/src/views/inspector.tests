@@ -71,6 +71,16 @@ test "an exit with no entrance is pointed out" {
   expect tab.is_visible(role(:img, "Ghost, 7:00 to 13:00"))
 }
 
+test "so is an exit that keeps someone on after their scene" {
+  tab = open_small_play()
+  tab.click(row("Act 1"))
+  enter(tab, "Exit at the end", "ghost")
+  expect tab.is_visible(
+    "Ghost would have left before this exit, so is counted as staying on for it."
+  )
+  expect tab.is_visible(role(:img, "Ghost, 7:00 to 13:00"))
+}
+
 test "the intermission can be stepped into an act" {
   tab = open_small_play()
   tab.click(row("Intermission"))

@@ -49,9 +49,11 @@ pub proof fn nobody_is_missed(outline: Outline, section: Section) {
   beat = stage(outline).beats.first_where(it => it.mark == at) else return
   prove beat.is_read_from(book)
 
-  prove if section.kind != :intermission and is_leaf(outline, section.id) {
-    every role in section.exits { beat.on_stage.has(role) }
-  }
+  if not is_leaf(outline, section.id) { return }
+  prove at + 1 < book.size and book[at + 1].is_true_to(outline.uncut())
+  prove book[at + 1].edge == :end and book[at + 1].section == book[at].section
+  prove every role in section.exits { is_exit_ahead(book, at, at + 1, role) }
+  prove every role in section.exits { is_on_at(book, at, role) }
 }
 
 // A cut takes out its own section and all that's in it, and nothing else.
