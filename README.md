@@ -70,8 +70,9 @@ These are proved of every casting that the page can hold (`rules/casting.stet`,
 What those rest on is proved too.
 
 - **Who is on stage** (`rules/staging.stet`). A role is on from an entrance until its exit or the end
-  of its branch, and ahead of an exit as described above, and at no other time. An intermission is empty. No section's time or entrances are
-  missed, and each section plays inside its parent.
+  of its branch, and ahead of an exit as described above, and at no other time. An intermission is
+  empty. No section's time or entrances are missed, whoever exits is there as the section ends, and
+  each section plays inside its parent.
 - **A cut** takes out its section with all that's in it, and nothing else. It never changes who is in
   another passage.
 - **No edit damages the play** (`rules/play.stet`). Ids stay distinct, each section is in one that can

@@ -24,6 +24,28 @@ pub spec fn is_nested_in(marks: [Mark], parent: SectionId?) -> Bool {
     and every i in 1..marks.size { marks[i - 1].leads_into() == marks[i].comes_from() }
 }
 
+// Whether this section is still under way just after the mark.
+pub spec fn Mark.leaves_open(self, id: SectionId) -> Bool {
+  @path.has(id) and not (@edge == :end and @section.id == id)
+}
+
+// A section is under way until its own end, and doesn't end as it starts unless it has a beat.
+pub spec fn is_unbroken(marks: [Mark]) -> Bool {
+  every i in 1..marks.size {
+    (every id in marks[i - 1].path {
+      if marks[i - 1].leaves_open(id) { marks[i].path.has(id) }
+    }) and if marks[i - 1].edge == :start and marks[i].edge == :end { marks[i - 1].has_beat }
+  }
+}
+
+pub spec fn ends_in(marks: [Mark], around: [SectionId]) -> Bool {
+  if marks.last() is some(last) {
+    last.edge == :end and last.path == around + [last.section.id]
+  } else {
+    true
+  }
+}
+
 pub spec fn starts(marks: [Mark], section: Section) -> Bool {
   any mark in marks { mark.edge == :start and mark.section == section }
 }
@@ -49,6 +71,7 @@ pub spec fn Mark.is_true_to(self, outline: Outline) -> Bool {
 // The book knows nothing of cuts, so they can't alter what's read from it.
 pub fn of(outline: Outline) -> List<Mark> {
   claim is_nested_in(result, none)
+  claim is_unbroken(result) and ends_in(result, [])
   claim every mark in result { mark.is_true_to(outline.uncut()) }
 
   // No section is left out.
@@ -75,6 +98,11 @@ pub fn of(outline: Outline) -> List<Mark> {
 fn marks_inside(outline: Outline, around: [SectionId]) -> List<Mark> {
   proved require is_path(outline, around)
   claim is_nested_in(result, around.last())
+  claim is_unbroken(result) and ends_in(result, around)
+  claim if result.first() is some(first) {
+    first.edge == :start and first.path == around + [first.section.id]
+  }
+
   claim every mark in result { mark.is_true_to(outline) }
   claim result.is_empty() == every section in outline.sections { section.parent != around.last() }
   claim starts_children(outline, result, around.last())

@@ -56,6 +56,48 @@ pub proof fn nobody_is_missed(outline: Outline, section: Section) {
   prove every role in section.exits { is_on_at(book, at, role) }
 }
 
+// Whoever exits from a section is there in its last beat, whatever is nested in it.
+pub proof fn nobody_exits_unseen(outline: Outline, section: Section, last: Beat) {
+  require outline.is_sound() and outline.sections.has(section)
+  require stage(outline) returns _
+  require stage(outline).beats.has(last) and last.path.has(section.id)
+  require every beat in stage(outline).beats {
+    beat.mark <= last.mark or not beat.path.has(section.id)
+  }
+
+  require every other in outline.sections {
+    other.id != last.section or other.kind != :intermission
+  }
+
+  claim every role in section.exits { last.on_stage.has(role) }
+
+  book = prompt_book.of(outline)
+  prove last.is_read_from(book) and book[last.mark].is_true_to(outline.uncut())
+  prove every later in last.mark + 1..book.size {
+    not (book[later].has_beat and book[later].path.has(section.id))
+  }
+
+  exit = end_after(book, section.id, last.mark)
+  prove book[exit].is_true_to(outline.uncut())
+  prove book[exit].section.exits == section.exits
+  prove every role in section.exits { is_exit_ahead(book, last.mark, exit, role) }
+  prove every role in section.exits { is_on_at(book, last.mark, role) }
+}
+
+// Once a section has no beats left, nothing starts before it ends.
+spec fn end_after(book: [Mark], id: SectionId, at: Int) -> Int {
+  require prompt_book.is_unbroken(book) and prompt_book.ends_in(book, [])
+  require 0 <= at < book.size and book[at].leaves_open(id)
+  require every later in at + 1..book.size {
+    not (book[later].has_beat and book[later].path.has(id))
+  }
+
+  claim at < result < book.size and book[result].section.id == id
+  claim every later in at + 1..=result { book[later].edge == :end }
+
+  if book[at + 1].leaves_open(id) { end_after(book, id, at + 1) } else { at + 1 }
+}
+
 // A cut takes out its own section and all that's in it, and nothing else.
 pub proof fn cuts_reach_down(outline: Outline, section: Section, beat: Beat) {
   require outline.is_sound() and outline.sections.has(section)
