@@ -72,7 +72,7 @@ What those rest on is proved too.
 - **Who is on stage** (`rules/staging.stet`). A role is on from an entrance until its exit or the end
   of its branch, and ahead of an exit as described above, and at no other time. An intermission is
   empty. No section's time or entrances are missed, whoever exits is there as the section ends, and
-  each section plays inside its parent.
+  each section plays once, inside its parent, in the order listed.
 - **A cut** takes out its section with all that's in it, and nothing else. It never changes who is in
   another passage.
 - **No edit damages the play** (`rules/play.stet`). Ids stay distinct, each section is in one that can
@@ -82,7 +82,6 @@ What those rest on is proved too.
 The proofs stop here.
 
 - They're about calls that return. That none panics or runs forever is only tested.
-- That sections with one parent play once each, in the order listed, is only tested.
 - That the page hands the rules an undamaged play is checked at run time, whenever it's cast.
 - None says what a view draws, or which edit a button makes.
 

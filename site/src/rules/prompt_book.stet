@@ -46,6 +46,20 @@ pub spec fn ends_in(marks: [Mark], around: [SectionId]) -> Bool {
   }
 }
 
+// A section that starts as another ends is listed after it. So those that have one parent play in
+// the order listed, and none plays twice.
+pub spec fn is_in_order(marks: [Mark], outline: Outline) -> Bool {
+  every i in 1..marks.size {
+    if marks[i - 1].edge == :end and marks[i].edge == :start {
+      is_listed_after(outline, marks[i].section, marks[i - 1].section)
+    }
+  }
+}
+
+spec fn is_listed_after(outline: Outline, later: Section, earlier: Section) -> Bool {
+  any at, section in outline.sections { section == later and outline.sections[..at].has(earlier) }
+}
+
 pub spec fn starts(marks: [Mark], section: Section) -> Bool {
   any mark in marks { mark.edge == :start and mark.section == section }
 }
@@ -72,6 +86,7 @@ pub spec fn Mark.is_true_to(self, outline: Outline) -> Bool {
 pub fn of(outline: Outline) -> List<Mark> {
   claim is_nested_in(result, none)
   claim is_unbroken(result) and ends_in(result, [])
+  claim is_in_order(result, outline.uncut())
   claim every mark in result { mark.is_true_to(outline.uncut()) }
 
   // No section is left out.
@@ -99,6 +114,7 @@ fn marks_inside(outline: Outline, around: [SectionId]) -> List<Mark> {
   proved require is_path(outline, around)
   claim is_nested_in(result, around.last())
   claim is_unbroken(result) and ends_in(result, around)
+  claim is_in_order(result, outline)
   claim if result.first() is some(first) {
     first.edge == :start and first.path == around + [first.section.id]
   }
@@ -110,7 +126,9 @@ fn marks_inside(outline: Outline, around: [SectionId]) -> List<Mark> {
 
   parent = around.last()
   var marks = List<Mark>()
-  for section in outline.sections {
+  for at, section in outline.sections {
+    invariant if marks.last() is some(last) { outline.sections[..at].has(last.section) }
+
     if section.parent != parent { continue }
     path = around + [section.id]
     inside = marks_inside(outline, path)
