@@ -1,4 +1,4 @@
-import test_tabs { css, role }
+import test_tabs { css, role, wait }
 import ../small_play {
   cast_list, drop_king_from_feast, enter, figures, open_small_play, outline_rows, pin, row,
 }
@@ -37,6 +37,15 @@ test "what's left half typed goes to the section that it was typed for" {
   tab.type("Enter at the start", "Queen")
   tab.click(row("Ladder"))
   expect tab.is_visible(role(:img, "Queen, 0:00 to 5:00"))
+}
+
+test "a running time that's being typed is kept when a tablet is turned" {
+  tab = open_small_play()
+  tab.click(row("Stairs"))
+  tab.type("Running time", "3:00")
+  tab.resize(800, 1280)
+  wait(1s)
+  expect figures(tab)[4] == "26:00"
 }
 
 test "someone who enters stays for the rest of the scene, until they're given an exit" {
