@@ -1,9 +1,22 @@
 // Fields that save as the person leaves them. One that refuses an entry says why, and goes back to
 // what's saved, so that it never shows something that the casting doesn't go by.
+import browser
 import unicode
 import widgets/toasts
 import ../rules/play { is_same_name }
 import ../rules/timing { Seconds, clock }
+
+// A field that goes while it has the focus is never left, so what's been typed would be lost.
+pub fn leave_field() {
+  if document.active_element is some(field) { field.blur() }
+}
+
+task save_before_closing {
+  loop {
+    await Window.wait_for(["pagehide"])
+    leave_field()
+  }
+}
 
 pub view TimeField(seconds: Seconds, on.set: Seconds, ...input) {
   fn enter(typed: Str) {

@@ -5,6 +5,7 @@ import ../desk
 import ./casting_board { CastingBoard }
 import ./company_cards { CompanyCards }
 import ./doubling_grid { DoublingGrid }
+import ./entry_fields
 import ./outline_pane { OutlinePane }
 import ./roles_table { RolesTable }
 import ./stage_chart { StageChart }
@@ -35,6 +36,11 @@ fn has_room_for_panes() -> Bool { Window.size().0 >= 900 }
 task follow_window {
   loop {
     await Window.wait_for(["resize"])
+    if has_room_for_panes() == @is_wide { continue }
+
+    // The other layout has fields of its own.
+    entry_fields.leave_field()
+    await next_draw()
     @is_wide = has_room_for_panes()
   }
 }
