@@ -1,4 +1,4 @@
-import ./rules/drawn_plays { nested_production }
+import ./rules/drawn_plays { full_size_play, nested_production }
 import ./rules/outline { Place }
 import ./rules/production { revise }
 import ./rules/rescue { Move }
@@ -35,6 +35,13 @@ test "the remedies are the three shortest moves that help, with the most helpful
     left = after_move(now, remedy.rescue.move).casting.uncovered()
     expect remedy.still_uncovered == left.map(part => part.role)
   }
+}
+
+test "a play of the brief's size is shown the move that covers it, though it's a long one" {
+  set_time_limit(2m)
+  now = revise(full_size_play(140), [])
+  found = await find_remedies(now, await find_rescues(now))
+  expect found.map(remedy => remedy.still_uncovered.size) == [0]
 }
 
 test "the 150th move gets a trial, and the next doesn't" {
