@@ -1,5 +1,6 @@
 import ./rules/drawn_plays { full_size_play, nested_production }
 import ./rules/outline { Place }
+import ./rules/play { Edit }
 import ./rules/production { revise }
 import ./rules/rescue { Move }
 import ./rules/scripts { play_of }
@@ -44,14 +45,30 @@ test "a play of the brief's size is shown the move that covers it, though it's a
   expect found.map(remedy => remedy.still_uncovered.size) == [0]
 }
 
-test "the 150th move gets a trial, and the next doesn't" {
+// Returns a play with this many roles, a rescue that covers no more of it, and one that does.
+fn one_short(role_count: Size) -> (Production, Rescue, Rescue) {
   lines: List<Text> = ["scene 10 +a", "scene 20 +b", "intermission 900", "scene 10 +c", "scene 90"]
-  now = revise(play_of("abc", 1, lines), [])
+  extras = List.filled_by(role_count - 3, number => Edit.add_role("Extra {number}"))
+  now = revise(play_of("abc", 1, lines), extras) catch _ { panic("it has no pins") }
   (some(useless), some(cure)) = (
     rescue.consider(now, Move { section: 3, place: Place { before: 2 } }),
     rescue.consider(now, Move { section: 5, place: Place { before: 2 } }),
   ) else panic("both rescue a and b")
 
+  (now, useless, cure)
+}
+
+// Thirty scenes have about this many moves.
+type Rank = Int where 0 <= it <= 1000
+
+test "if any move helps then one is offered, however many shorter ones don't" (rank: Rank) {
+  (now, useless, cure) = one_short(3)
+  found = await find_remedies(now, List.filled(rank, useless) + [cure])
+  expect found.map(remedy => remedy.rescue) == [cure]
+}
+
+test "in a play of over thirty roles, the 150th move gets a trial, and the next doesn't" {
+  (now, useless, cure) = one_short(31)
   last_in = await find_remedies(now, List.filled(149, useless) + [cure])
   first_out = await find_remedies(now, List.filled(150, useless) + [cure])
   expect last_in.map(remedy => remedy.rescue) == [cure] and first_out.is_empty()
