@@ -97,8 +97,9 @@ These are only tested.
   drawn plays.
 - **The other preferences.** On 30 drawn plays, no one hand-over or swap would suit them better.
 - **The rescues.** They match trying every move of drawn scripts with acts, passages, cuts and pins.
-  For an uncovered role, only the 150 shortest moves that rescue a pairing are tried, and the first
-  three that help are offered.
+  For an uncovered role, the 150 shortest moves that rescue a pairing are tried, and the first three
+  that help are offered. If none does, it goes on until one does, unless the play has over thirty
+  roles.
 - **That the page asks before it unpins, that names stay distinct, saving, what the views draw, and
   the printout.** Page tests read these back from a small play that was worked out by hand. How the
   printout breaks into sheets of paper has no test.

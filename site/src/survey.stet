@@ -5,8 +5,10 @@ import ./rules/rescue { Remedy, Rescue }
 
 const remedies_wanted = 3
 
-// Each of these trials is a whole new search for a casting, so only the shortest moves get one.
-const max_trials = 150
+// Each trial is a whole new search for a casting. So after this many it settles for the remedies
+// that it has, and if it has none it goes on only in a small play, whose trials are quick.
+const usual_trials = 150
+const most_roles_in_small_play = 30
 
 // Each list is none until it has been worked out.
 data Findings { about: Production, rescues: List<Rescue>? = none, remedies: List<Remedy>? = none }
@@ -44,7 +46,9 @@ fn find_remedies(now: Production, candidates: [Rescue]) -> List<Remedy> {
   var found = List<Remedy>()
   if uncovered <= unavoidable { return found }
 
-  for candidate in candidates[..min(candidates.size, max_trials)] {
+  is_large = now.play.roles.size > most_roles_in_small_play
+  for tried, candidate in candidates {
+    if tried >= usual_trials and (is_large or not found.is_empty()) { break }
     await let_page_respond()
     if candidate.as_remedy(now) is some(remedy) { found.push(remedy) }
     if found.size == remedies_wanted { break }

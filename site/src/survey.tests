@@ -67,6 +67,13 @@ test "if any move helps then one is offered, however many shorter ones don't" (r
   expect found.map(remedy => remedy.rescue) == [cure]
 }
 
+test "with thirty roles, it stops after 150 moves only if it has something to offer" {
+  (now, useless, cure) = one_short(30)
+  late = List.filled(150, useless) + [cure, cure]
+  expect (await find_remedies(now, late)).size == 1
+  expect (await find_remedies(now, [cure] + late)).size == 1
+}
+
 test "in a play of over thirty roles, the 150th move gets a trial, and the next doesn't" {
   (now, useless, cure) = one_short(31)
   last_in = await find_remedies(now, List.filled(149, useless) + [cure])
