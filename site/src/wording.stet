@@ -5,6 +5,7 @@ import ./rules/outline { Outline, Section, SectionId }
 import ./rules/play { Play }
 import ./rules/production { Production }
 import ./rules/rescue { Move }
+import ./rules/running_order { Span }
 import ./rules/timing { clock }
 
 // Returns "2" for the second act and "2.3" for its third scene. Other sections have no number.
@@ -41,6 +42,8 @@ pub fn mention(outline: Outline, id: SectionId) -> Text {
 pub fn mention_slot(production: Production, slot: Size) -> Text {
   mention(production.play.outline, production.casting.order.slots[slot].beat.section)
 }
+
+pub fn times(span: Span) -> Text { "{clock(span.start)} to {clock(span.end)}" }
 
 // Returns "2:30 off stage for a change that takes 2:15".
 pub fn allowance(change: Change) -> Text {

@@ -4,9 +4,8 @@ import ../desk
 import ../rules/doubling { Change, Part }
 import ../rules/outline { RoleId }
 import ../rules/running_order { Span }
-import ../rules/timing { clock }
 import ../selection
-import ../wording
+import ../wording { times }
 
 fn percent(seconds: Int) -> F64 {
   100.0 * F64(seconds) / F64(max(desk.casting.order.length(), 1))
@@ -62,8 +61,6 @@ view Ruler() {
     }
   </div>
 }
-
-fn times(span: Span) -> Text { "{clock(span.start)} to {clock(span.end)}" }
 
 view Axis() {
   live minutes = desk.casting.order.length() / 60

@@ -1,4 +1,4 @@
-import test_tabs { BrowserTab, css, role, wait }
+import test_tabs { BrowserTab, css }
 import ../small_play { open_small_play }
 
 with test_tabs
@@ -19,12 +19,14 @@ test "the keys reach the times of every stint that the mouse does" {
   // The ruler comes ahead of the lanes.
   for position in 2..=5 {
     tab.press("tab")
-    wait(1s)
+    tab.press("enter")
     stints = ".lane:nth-child({position}) .stint"
     for number in 1..=tab.count(css(stints)) {
       times = times_in_tip(tab, css("{stints}:nth-child({number})"))
-      expect tab.texts(role(:tooltip)).any(tip => tip.contains(times))
+      expect tab.has_text(css(".times"), times)
     }
+
+    tab.press("escape")
   }
 }
 

@@ -33,9 +33,10 @@ pub view Inspector(section: Section) {
         <TimeField seconds={section.length} on.set={change(:length(value))}/>
       </label>
     </div>
-    if @has_children {
-      <small class="muted">"The lead-in plays before what's nested here."</small>
-    }
+    <small class="muted">
+      if desk.casting.order.span_of(section.id) is some(span) { "It plays from {wording.times(span)}. " }
+      if @has_children { "The lead-in plays before what's nested here." }
+    </small>
     if section.kind != :intermission {
       <CueField section={section} cue={:entrance} label="Enter at the start"/>
       <CueField section={section} cue={:exit} label="Exit at the end"/>

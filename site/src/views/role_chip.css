@@ -17,3 +17,4 @@
 .role-chip :global(svg) { width: 0.75rem; height: 0.75rem; color: var(--primary-text); fill: currentColor }
 
 .consequence { margin-left: auto; padding-left: 1.5rem; color: var(--muted-foreground) }
+.times { max-width: 24rem; padding: 0.3rem 0.6rem; color: var(--muted-foreground); font-size: 0.75rem; white-space: normal }

@@ -4,10 +4,14 @@ import widgets/menus
 import ../desk
 import ../rules/company { Actor }
 import ../rules/doubling { Part, can_double }
+import ../rules/running_order { Span }
 import ../wording
 import ./chart { costume }
 
+// Its menu has the times of the role's stints, since the keys can't reach those on the chart.
 pub view RoleChip(part: Part) {
+  live times = part.stints.map(stint => wording.times(Span { start: stint.start, end: stint.end }))
+
   <menus.Menu
     id="role-{part.role.id}"
     class="role-chip"
@@ -21,6 +25,7 @@ pub view RoleChip(part: Part) {
       {part.role.name}
       if part.pin is not none { <Icon name={icons.pin}/> }
     }
+    <p class="times" aria-hidden="true">"On stage {wording.listing(@times)}"</p>
     for actor in desk.play.actors {
       <menus.RadioItem checked={part.pin == actor.id} on.click={set_pin(part, actor)}>
         <span class="choice">"Pin to {actor.name}"</span>

@@ -1,4 +1,4 @@
-import test_tabs { css, open_tab, role, wait }
+import test_tabs { css, open_tab }
 import ../small_play { cast_list, open_small_play, pin, pinned_roles }
 
 with test_tabs
@@ -14,8 +14,8 @@ test "the menu says what each pin would disturb" {
 test "the keys can find out when an uncovered role is on" {
   tab = open_small_play()
   tab.press_in("Cast Fool", "tab")
-  wait(1s)
-  expect tab.is_focused("Cast Guard") and tab.texts(role(:tooltip)) == ["On stage 11:00 to 13:00"]
+  tab.press("enter")
+  expect tab.texts(css(".times")) == ["On stage 11:00 to 13:00"]
 }
 
 test "a pin takes the actor from a proposed role, and lasts through a recast and a reload" {
