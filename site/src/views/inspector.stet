@@ -34,7 +34,9 @@ pub view Inspector(section: Section) {
       </label>
     </div>
     <small class="muted">
-      if desk.casting.order.span_of(section.id) is some(span) { "It plays from {wording.times(span)}. " }
+      if desk.casting.order.span_of(section.id) is some(span) {
+        "It plays from {wording.times(span)}. "
+      }
       if @has_children { "The lead-in plays before what's nested here." }
     </small>
     if section.kind != :intermission {

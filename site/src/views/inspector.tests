@@ -1,6 +1,6 @@
 import test_tabs { css, role, wait }
 import ../small_play {
-  cast_list, drop_king_from_feast, enter, figures, open_small_play, outline_rows, pin, row,
+  cast_list, cut, drop_king_from_feast, enter, figures, open_small_play, outline_rows, pin, row,
 }
 
 with test_tabs
@@ -58,6 +58,13 @@ test "someone who enters stays for the rest of the scene, until they're given an
   tab.type("Exit at the end", "pa")
   tab.click(role(:option, "Page"))
   expect tab.is_visible(role(:img, "Page, 5:00 to 7:00"))
+}
+
+test "an act opens with those in the first scene that's left" {
+  tab = open_small_play()
+  cut(tab, "Dawn")
+  tab.click(row("Act 1"))
+  expect tab.has_text(css(".on-stage"), "It opens with Fool on stage.")
 }
 
 test "a name that's part of another role's can be added, and is then the one that Enter picks" {
