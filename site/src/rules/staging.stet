@@ -107,6 +107,11 @@ pub fn stage(outline: Outline) -> Staging {
   staging
 }
 
+// Returns those who are on stage as a section begins.
+pub fn Staging.opening_of(self, section: SectionId) -> List<RoleId> {
+  @beats.first_where(beat => beat.path.has(section))?.on_stage else []
+}
+
 pub spec fn is_cued(outline: Outline, role: RoleId) -> Bool {
   any section in outline.sections { section.enters.has(role) or section.exits.has(role) }
 }

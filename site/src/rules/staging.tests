@@ -95,6 +95,16 @@ test "whoever exits from a section is on stage as it ends" (seed: u64) {
   }
 }
 
+test "a section opens with the first that the audience sees of it" (seed: u64) {
+  outline = outline_of(nested_lines(seed))
+  stretches = model.stretches_of(outline)
+  for section in outline.sections {
+    first = stretches.find_where(it => it.nest.has(section) and not it.is_cut()) else continue
+    expect stage(outline).opening_of(section.id)
+      == roles("abcde").filter(role => model.presence(outline, role)[first])
+  }
+}
+
 test "a nested script is staged as the model says" (seed: u64) {
   outline = outline_of(nested_lines(seed))
   beats = stage(outline).beats

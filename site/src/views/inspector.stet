@@ -119,10 +119,9 @@ view CueField(section: Section, cue: Cue, label: Str) {
 // Says what follows from the cues, here and elsewhere.
 view StageNotes(section: Section) {
   live staged = staging.stage(desk.play.outline)
-  live opening = @staged.beats.first_where(beat => beat.path.has(section.id))
   live unannounced = @staged.missing_entrances.filter(it => it.0 == section.id).map(it => it.1)
 
-  on_stage = names_of(@opening?.on_stage else [])
+  on_stage = names_of(@staged.opening_of(section.id))
 
   <small class="muted on-stage">
     if on_stage.is_empty() {
