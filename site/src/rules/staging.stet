@@ -107,9 +107,10 @@ pub fn stage(outline: Outline) -> Staging {
   staging
 }
 
-// Returns those who are on stage as a section begins.
+// Returns those who are on stage as a section begins, or who would be if all of it is cut.
 pub fn Staging.opening_of(self, section: SectionId) -> List<RoleId> {
-  @beats.first_where(beat => beat.path.has(section))?.on_stage else []
+  beats = @beats.filter(beat => beat.path.has(section))
+  beats.first_where(beat => not beat.is_cut)?.on_stage else beats.first()?.on_stage else []
 }
 
 pub spec fn is_cued(outline: Outline, role: RoleId) -> Bool {

@@ -95,6 +95,11 @@ test "whoever exits from a section is on stage as it ends" (seed: u64) {
   }
 }
 
+test "a section that's all cut opens as it would have" {
+  lines: List<Text> = ["scene cut", "  passage 9 +a", "  passage 9 +b"]
+  expect stage(outline_of(lines)).opening_of(1) == roles("a")
+}
+
 test "a section opens with the first that the audience sees of it" (seed: u64) {
   outline = outline_of(nested_lines(seed))
   stretches = model.stretches_of(outline)
