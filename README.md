@@ -12,11 +12,22 @@ experimental, and it has been tried only in Chromium.
     stet test           # runs the tests, some of them in Chromium
     stet prove          # proves the claims
 
+## Questions for the owner
+
+1. **Should an entrance in a scene outlast that scene?** Today it doesn't. Someone who enters in 1.1
+   and exits from 1.3 is counted as off stage for 1.2, where their actor may be given another role,
+   and only the details of 1.3 point that out. To keep them on, put the entrance or the exit on the
+   act. The alternative is to keep them on until any later exit in the same act.
+2. **Is a casting that's very rarely not the best good enough?** See "How much the casting covers"
+   below. The alternative is an exact search, which has no bound on how long an edit takes.
+
 ## Using it
 
 - **Outline.** Add acts, scenes, passages and intermissions. Drag one to move it, or cut it with the
   scissors. Select one to set its running time (`4:30`, `4` or `45s`), its entrances and its exits.
-  A name that's new becomes a role.
+  A name that's new becomes a role. Enter picks the first role that contains what you've typed, so
+  pick "New role" to add a Host beside a Ghost. A comma ends a name, so pick a role that has one from
+  the list.
 - **Casting** charts each actor's evening. Click a role to pin it. If a role is uncovered, the page
   says why, and offers moves that would cover more.
 - **Doubling** has a square for every pair of roles, with the moves that would rescue a near miss.
@@ -25,7 +36,8 @@ experimental, and it has been tried only in Chromium.
 - **Company** has the actors, each with a running sheet to print.
 - **File** starts a new play, or saves or opens one. If the play in the browser couldn't be read, it
   recovers that: by asking which pin to give up if two clash, and otherwise as a file to mend by hand.
-- Ctrl+Z undoes an edit, and Ctrl+Shift+Z redoes it.
+- A field saves when it's left, and when the page closes. Names in a box with an Add button wait for
+  that. Ctrl+Z undoes an edit, and Ctrl+Shift+Z redoes it.
 
 ## How it reads the brief
 
@@ -49,9 +61,9 @@ The brief leaves these open.
 - When there aren't enough actors, it tries to leave out as little stage time as it can. After that it
   prefers to give everyone a role, to avoid tight changes, to keep its last proposal, and to share
   out the work.
-- A suggested move never breaks a pin, changes who is in a scene, or makes the evening start or end
-  with an intermission when it didn't before. It takes a scene out of the acts only if the play has
-  one there already. It knows nothing of the plot.
+- A suggested move never breaks a pin, changes who is in a scene that's played, or makes the evening
+  start or end with an intermission when it didn't before. It takes a scene out of the acts only if
+  the play has one there already. It knows nothing of the plot.
 
 ## The rules, and what's proved
 
@@ -83,18 +95,19 @@ The proofs stop here.
 
 - They're about calls that return. That none panics or runs forever is only tested.
 - That the page hands the rules an undamaged play is checked at run time, whenever it's cast.
-- None says what a view draws, or which edit a button makes.
+- None says what a view draws, which edit a button makes, or that an edit to a time or a cue sets it.
 
 These are only tested.
 
 - **The running order as a whole, which changes are tight, and that an edit is refused only if its
   pins would clash.** Drawn scripts and random edits are compared with a plain model, which walks each
   actor through the evening (`rules/model.tests`).
+- **The verdicts of the doubling grid,** which are worked out apart from the proved test of a pairing.
 - **How much the casting covers. It isn't always the most that any could,** even with twenty-three
   parts and nine actors, since the search has a limit on its steps. An exact judge found a better
-  casting for 5 of 10,000 drawn plays of that size, none of which the search had been tuned on. Expect
-  more misses in a larger play. The tests hold it to the best on five roles, and on some 160 of the
-  drawn plays.
+  casting for 5 of 10,000 drawn plays of that size, none of which the search had been tuned on, and for 7
+  of another 8,000. None of those 7 could have been covered in full. Expect more misses in a larger
+  play. The tests hold it to the best on five roles, and on some 160 of the drawn plays.
 - **The other preferences.** On 30 drawn plays, no one hand-over or swap would suit them better.
 - **The rescues.** They match trying every move of drawn scripts with acts, passages, cuts and pins.
   For an uncovered role, the 150 shortest moves that rescue a pairing are tried, and the first three
@@ -102,10 +115,11 @@ These are only tested.
   roles.
 - **That the page asks before it unpins, that names stay distinct, saving, what the views draw, and
   the printout.** Page tests read these back from a small play that was worked out by hand. How the
-  printout breaks into sheets of paper has no test.
+  printout breaks into sheets of paper has no test, and was checked by eye in a PDF.
 
 With 60 roles, 16 actors and 200 sections, an edit took about half a second when it was timed by
-hand, and the suggestions followed in about five.
+hand, and the suggestions followed in about five. With 23 roles in 30 scenes, it takes about six
+seconds to find that no move would help.
 
 ## The code
 
