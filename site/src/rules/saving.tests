@@ -37,7 +37,7 @@ test "a damaged play is refused" {
 // A save that's refused is replaced by the sample, so the director would lose the play.
 test "no name that an edit is given makes the play unreadable" (first: Text, second: Text) {
   var play = saved()
-  for name in [first, second, "", " ", "\u{a0}", "B", " actor 2 "] {
+  for name in [first, second, "", " ", "\u{a0}", "\u{200d}", "B", " actor 2 "] {
     edits: List<Edit> = [
       :change_role(97, :name(name)), :rename_actor(201, name), :add_role(name), :add_actor(name),
       :set_cues(1, :exit, [name]), :set_title(name),

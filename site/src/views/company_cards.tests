@@ -25,6 +25,15 @@ test "a third actor covers the last role, and takes the tight change away" {
   expect figures(tab)[..3] == ["4 of 4", "3", "0"]
 }
 
+test "a list of names that ends in an invisible character doesn't cost the director the play" {
+  tab = open_small_play()
+  tab.click("Company")
+  tab.paste("New actors", "Cy, \u{200b}")
+  tab.press("enter")
+  tab.reload()
+  expect tab.value("Title of the play") == "The Tower" and figures(tab)[1] == "3"
+}
+
 test "removing a pinned actor asks first, and Undo brings back the pin" {
   tab = open_small_play()
   tab.click("Company")
