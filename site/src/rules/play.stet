@@ -37,6 +37,12 @@ spec fn Play.has_distinct_ids(self) -> Bool {
     and @keeps_kinds_apart()
 }
 
+// A save with a blank name is refused.
+spec fn Play.has_names(self) -> Bool {
+  (every role in @roles { not role.name.is_blank() })
+    and every actor in @actors { not actor.name.is_blank() }
+}
+
 // Checks a play that has come from outside.
 pub fn Play.passes_checks(self) -> Bool {
   claim result == @is_sound()
@@ -131,6 +137,7 @@ pub fn Play.apply(edit self, change: Edit) {
   }
 
   claim if old @is_sound() { @is_sound() }
+  claim if old @has_names() { @has_names() }
 
   match change {
     :set_title(title) => @title = title
