@@ -89,7 +89,7 @@ What those rest on is proved too.
   another passage.
 - **No edit damages the play** (`rules/play.stet`). Ids stay distinct, each section is in one that can
   hold it, and every cue and pin names a role or an actor that's in the play. A file or a save that
-  breaks any of that is refused.
+  breaks any of that is refused. No edit leaves a name blank, either.
 
 The proofs stop here.
 

@@ -224,7 +224,7 @@ fn Play.find_or_add_role(edit self, typed: Str) -> RoleId? {
   claim if old @is_sound() { @is_sound() }
 
   name = unicode.trim(typed)
-  if name.is_empty() { return none }
+  if name.is_blank() { return none }
   if @role_named(name) is some(known) { return known }
 
   id = @take_id()
@@ -267,7 +267,7 @@ fn Play.add_actor(edit self, typed: Str) {
   claim if old @is_sound() { @is_sound() }
 
   name = unicode.trim(typed)
-  if name.is_empty() or @actor_named(name) is not none { return }
+  if name.is_blank() or @actor_named(name) is not none { return }
 
   id = @take_id()
   @actors.push(Actor { id, name })

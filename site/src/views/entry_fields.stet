@@ -34,7 +34,7 @@ pub view TimeField(seconds: Seconds, on.set: Seconds, ...input) {
 pub view NameField(name: Str, others: [Text], on.rename: Text, ...input) {
   fn enter(typed: Str) {
     wanted = unicode.trim(typed)
-    if wanted.is_empty() {
+    if wanted.is_blank() {
       toasts.show("A name can't be blank.", kind: :warning)
     } else if others.any(other => is_same_name(other, wanted)) {
       warn_of_taken(wanted)

@@ -34,7 +34,7 @@ test "a blank or repeated name is refused" {
   tab = open_roles()
   enter(tab, "Name of Ghost", "king")
   expect tab.is_visible("The name king is taken.") and tab.value("Name of Ghost") == "Ghost"
-  enter(tab, "Name of Ghost", " ")
+  enter(tab, "Name of Ghost", each(" ", "\u{200b}"))
   expect tab.is_visible("A name can't be blank.")
   enter(tab, "New roles", "Maid, fool,")
   expect players(tab)[4..] == ["Never on stage"] and figures(tab)[0] == "3 of 4"
