@@ -1,0 +1,97 @@
+// A play for the page tests in which someone stays on through other people's scenes.
+//
+//   Act 1   Bed       0:00 to  5:00   the Sleeper enters
+//           Lobby     5:00 to  7:00
+//           Theft     7:00 to 12:00   the Thief enters
+//           Hall     12:00 to 14:00
+//           Waking   14:00 to 19:00   the Sleeper exits
+//
+// Ann is the only actor, and each costume takes 1:00.
+import test_tabs { BrowserTab, css, open_tab, role }
+import ./small_play { cast_list, cut, enter, pin, pinned_roles, row }
+
+with test_tabs
+
+pub const sleeper = [
+  `{"title": "The Sleeper", "outline": {"sections": [`,
+  `{"id": 1, "kind": "act", "title": ""},`,
+  `{"id": 2, "kind": "scene", "title": "Bed", "parent": 1, "length": 300, "enters": [11]},`,
+  `{"id": 3, "kind": "scene", "title": "Lobby", "parent": 1, "length": 120},`,
+  `{"id": 4, "kind": "scene", "title": "Theft", "parent": 1, "length": 300, "enters": [12]},`,
+  `{"id": 5, "kind": "scene", "title": "Hall", "parent": 1, "length": 120},`,
+  `{"id": 6, "kind": "scene", "title": "Waking", "parent": 1, "length": 300, "exits": [11]}]},`,
+  `"roles": [{"id": 11, "name": "Sleeper", "change": 60},`,
+  `{"id": 12, "name": "Thief", "change": 60}],`,
+  `"actors": [{"id": 21, "name": "Ann"}], "pins": [], "next_id": 30}`,
+].join("")
+
+pub fn open_saved(play: Str) -> BrowserTab {
+  tab = open_tab("/")
+  tab.store(:unsent, "play", play)
+  tab.reload()
+  tab
+}
+
+fn is_on_just(tab: BrowserTab, times: [Str]) -> Bool {
+  tab.count(css(`.stint[aria-label^="Sleeper"]`)) == times.size
+    and times.all(span => tab.is_visible(role(:img, "Sleeper, {span}")))
+}
+
+test "she's on from her entrance until her exit, so her actor can't rob her" {
+  tab = open_saved(sleeper)
+  expect is_on_just(tab, ["0:00 to 19:00"])
+  expect cast_list(tab) == "Ann Sleeper Nobody Thief"
+  tab.click("Why can't anyone add Thief?")
+  expect tab.is_visible("Sleeper and Thief are on stage together in “Theft”.")
+}
+
+test "she stays on into the next act, except in the intermission, even if her entrance is cut" {
+  break_before_hall = `{"id": 7, "kind": "intermission", "title": "", "length": 600},`
+    + `{"id": 8, "kind": "act", "title": ""}, {"id": 5,`
+  tab = open_saved(
+    sleeper
+      .replace(`{"id": 5,`, break_before_hall)
+      .replace(`"Hall", "parent": 1`, `"Hall", "parent": 8`)
+      .replace(`"Waking", "parent": 1`, `"Waking", "parent": 8`)
+  )
+  expect is_on_just(tab, ["0:00 to 12:00", "22:00 to 29:00"])
+  cut(tab, "Bed")
+  expect is_on_just(tab, ["0:00 to 7:00", "17:00 to 24:00"])
+}
+
+test "she leaves after Bed if she enters again in Waking, or has exited already" {
+  (scene, field) = each(("Waking", "Enter at the start"), ("Bed", "Exit at the end"))
+  tab = open_saved(sleeper)
+  tab.click(row(scene))
+  enter(tab, field, "Sleeper")
+  expect is_on_just(tab, ["0:00 to 5:00", "14:00 to 19:00"])
+  expect cast_list(tab) == "Ann Sleeper Thief"
+}
+
+test "and so she does if she has no exit" {
+  expect is_on_just(open_saved(sleeper.replace(`, "exits": [11]`, "")), ["0:00 to 5:00"])
+}
+
+test "removing the entrance that lets Ann play both her pins has to be agreed" {
+  tab = open_saved(sleeper)
+  tab.click(row("Waking"))
+  enter(tab, "Enter at the start", "Sleeper")
+  tab.press("escape")
+  pin(tab, "Sleeper", "Ann")
+  pin(tab, "Thief", "Ann")
+  tab.click(css(".cues-entrance .chip-remove"))
+  expect tab.has_text(css("dialog"), "they would be on stage together.")
+  tab.click("Leave things as they are")
+  expect tab.count(css(".cues-entrance .chip")) == 1 and pinned_roles(tab) == ["Sleeper", "Thief"]
+  expect is_on_just(tab, ["0:00 to 5:00", "14:00 to 19:00"])
+}
+
+test "a save that has Ann pinned to both is recovered by giving up one pin" {
+  tab = open_saved(sleeper.replace(`"pins": []`, `"pins": [[11, 21], [12, 21]]`))
+  for step in ["File", "Recover the unread play", "Replace it", "Unpin Thief and go on"] {
+    tab.click(step)
+  }
+
+  tab.reload()
+  expect tab.value("Title of the play") == "The Sleeper" and pinned_roles(tab) == ["Sleeper"]
+}
