@@ -1,6 +1,7 @@
 // A slow, plain account of the brief, which shares no code with the rules that it checks.
 import ./company { Role }
 import ./outline { Outline, RoleId, Section, SectionId }
+import ./play { Cue }
 
 // Returns the sections around this one, from the outermost, and then the section itself.
 fn nest_of(outline: Outline, section: Section) -> List<Section> {
@@ -23,8 +24,29 @@ pub fn stretches_of(outline: Outline) -> List<Stretch> {
     .sorted_by(stretch => stretch.nest.filter_map(it => outline.sections.find(it)))
 }
 
-// Draws a line down the script from each of a role's entrances, and one up from each of its exits.
-// Returns whether one passes through each stretch.
+// Returns a role's cues in order, each with the stretch that it comes at the start or the end of.
+pub fn cues_of(outline: Outline, role: RoleId) -> List<(Size, Cue, Section)> {
+  stretches = stretches_of(outline)
+  var cues = List<(Size, Cue, Section)>()
+  for index, stretch in stretches {
+    for section in stretch.nest {
+      if stretches.get(index - 1)?.is_in(section.id) == true { continue }
+      if section.enters.has(role) and section.kind != :intermission {
+        cues.push((index, :entrance, section))
+      }
+    }
+
+    for section in stretch.nest.reversed() {
+      if stretches.get(index + 1)?.is_in(section.id) == true { continue }
+      if section.exits.has(role) { cues.push((index, :exit, section)) }
+    }
+  }
+
+  cues
+}
+
+// Draws a line down the script from each of a role's entrances, one up from each of its exits, and
+// one from an entrance to an exit that comes next. Returns whether one passes through each stretch.
 pub fn presence(outline: Outline, role: RoleId) -> List<Bool> {
   stretches = stretches_of(outline)
   var is_on = List.filled(stretches.size, false), entrances = List<Size>()
@@ -45,6 +67,12 @@ pub fn presence(outline: Outline, role: RoleId) -> List<Bool> {
       if stretch.section.kind != :intermission { is_on[index] = true }
       if entrances.has(index) { break }
     }
+  }
+
+  cues = cues_of(outline, role)
+  for next in 1..cues.size {
+    ((from, :entrance, _), (to, :exit, _)) = (cues[next - 1], cues[next]) else continue
+    for index in from..=to { is_on[index] = stretches[index].section.kind != :intermission }
   }
 
   is_on

@@ -26,10 +26,25 @@ pub data Beat {
 pub data Staging { beats: List<Beat> = [], missing_entrances: List<(SectionId, RoleId)> = [] }
 
 pub spec fn is_on_at(book: [Mark], now: Int, role: RoleId) -> Bool {
-  has_entered(book, now, role) or has_yet_to_exit(book, now, role)
+  awaits_exit(book, now, role) or has_entered(book, now, role) or has_yet_to_exit(book, now, role)
 }
 
-// The brief's rule: the role has made an entrance that hasn't ended since.
+// The role is between an entrance and the exit that's their next cue.
+spec fn awaits_exit(book: [Mark], now: Int, role: RoleId) -> Bool {
+  any entrance in 0..=now {
+    any exit in now + 1..book.size { are_paired(book, entrance, exit, role) }
+  }
+}
+
+spec fn are_paired(book: [Mark], entrance: Int, exit: Int, role: RoleId) -> Bool {
+  brings_on(book[entrance], role)
+    and sends_off(book[exit], role)
+    and every between in entrance + 1..exit {
+      not brings_on(book[between], role) and not sends_off(book[between], role)
+    }
+}
+
+// The role has made an entrance, and since then they haven't exited and its branch hasn't ended.
 spec fn has_entered(book: [Mark], now: Int, role: RoleId) -> Bool {
   any entrance in 0..=now {
     brings_on(book[entrance], role) and every later in entrance + 1..=now {
@@ -44,14 +59,17 @@ spec fn has_yet_to_exit(book: [Mark], now: Int, role: RoleId) -> Bool {
 
 // The role exits there from a section that's under way now, and has no entrance before then.
 spec fn is_exit_ahead(book: [Mark], now: Int, exit: Int, role: RoleId) -> Bool {
-  book[exit].edge == :end
-    and book[exit].section.exits.has(role)
+  sends_off(book[exit], role)
     and book[now].path.has(book[exit].section.id)
     and every sooner in now + 1..exit { not brings_on(book[sooner], role) }
 }
 
 spec fn brings_on(mark: Mark, role: RoleId) -> Bool {
   mark.edge == :start and mark.section.kind != :intermission and mark.section.enters.has(role)
+}
+
+spec fn sends_off(mark: Mark, role: RoleId) -> Bool {
+  mark.edge == :end and mark.section.exits.has(role)
 }
 
 spec fn takes_off(mark: Mark, role: RoleId, branch: SectionId?) -> Bool {
