@@ -12,15 +12,6 @@ experimental, and it has been tried only in Chromium.
     stet test           # runs the tests, some of them in Chromium
     stet prove          # proves the claims
 
-## Questions for the owner
-
-1. **Should an entrance in a scene outlast that scene?** Today it doesn't. Someone who enters in 1.1
-   and exits from 1.3 is counted as off stage for 1.2, where their actor may be given another role,
-   and only the details of 1.3 point that out. To keep them on, put the entrance or the exit on the
-   act. The alternative is to keep them on until any later exit in the same act.
-2. **Is a casting that's very rarely not the best good enough?** See "How much the casting covers"
-   below. The alternative is an exact search, which has no bound on how long an edit takes.
-
 ## Using it
 
 - **Outline.** Add acts, scenes, passages and intermissions. Drag one to move it, or cut it with the
@@ -45,13 +36,17 @@ The brief leaves these open.
 
 - Entrances are at the start of a section and exits are at its end. A section's own time plays
   before whatever is nested in it.
-- A character stays on until they exit, or until the end of the scene that they entered in. An
-  entrance on an act, or on a passage between its scenes, lasts for the act. Nobody is on stage in an
-  intermission, and all of it counts as changing time.
+- A character stays on from an entrance until the exit that's their next cue, through all that lies
+  between, even across acts. Nobody is on stage in an intermission, and all of it counts as changing
+  time.
+- If their next cue is another entrance, or they have none, an entrance ends with its scene. One on an
+  act, or on a passage between its scenes, ends with the act. An exit that comes sooner ends either.
 - A cut removes time, and never changes who is in the passages that are left. So an entrance or an
   exit still counts when its passage is cut.
-- An exit is never ignored. Someone who would have left before it stays on from their last entrance in
-  that section, or is on for all of it if they have none there. The section's details say so.
+- An exit is never ignored. If it follows another exit, or no cue, its role is on from their last
+  entrance in that section, or for all of it if they have none there.
+- A section's details point out an exit that keeps someone on who would have left, or that brings
+  them on with no entrance.
 - A costume time belongs to the role that's being changed into. Exactly enough time is enough, and a
   change is tight with under a minute to spare, or whatever margin you set.
 - An edit could make two of an actor's pins clash, so that one rule would have to give. The page
@@ -81,10 +76,10 @@ These are proved of every casting that the page can hold (`rules/casting.stet`,
 
 What those rest on is proved too.
 
-- **Who is on stage** (`rules/staging.stet`). A role is on from an entrance until its exit or the end
-  of its branch, and ahead of an exit as described above, and at no other time. An intermission is
-  empty. No section's time or entrances are missed, whoever exits is there as the section ends, and
-  each section plays once, inside its parent, in the order listed.
+- **Who is on stage** (`rules/staging.stet`). A role is on from an entrance until the exit that's
+  their next cue, for other entrances and exits as described above, and at no other time. An
+  intermission is empty. No section's time or entrances are missed, whoever exits is there as the
+  section ends, and each section plays once, inside its parent, in the order listed.
 - **A cut** takes out its section with all that's in it, and nothing else. It never changes who is in
   another passage.
 - **No edit damages the play** (`rules/play.stet`). Ids stay distinct, each section is in one that can
@@ -102,6 +97,7 @@ These are only tested.
 - **The running order as a whole, which changes are tight, and that an edit is refused only if its
   pins would clash.** Drawn scripts and random edits are compared with a plain model, which walks each
   actor through the evening (`rules/model.tests`).
+- **Which exits are pointed out,** which is compared with that model too.
 - **The verdicts of the doubling grid,** which are worked out apart from the proved test of a pairing.
 - **How much the casting covers. It isn't always the most that any could,** even with twenty-three
   parts and nine actors, since the search has a limit on its steps. An exact judge found a better

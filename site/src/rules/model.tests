@@ -25,7 +25,7 @@ pub fn stretches_of(outline: Outline) -> List<Stretch> {
 }
 
 // Returns a role's cues in order, each with the stretch that it comes at the start or the end of.
-pub fn cues_of(outline: Outline, role: RoleId) -> List<(Size, Cue, Section)> {
+fn cues_of(outline: Outline, role: RoleId) -> List<(Size, Cue, Section)> {
   stretches = stretches_of(outline)
   var cues = List<(Size, Cue, Section)>()
   for index, stretch in stretches {
@@ -45,37 +45,88 @@ pub fn cues_of(outline: Outline, role: RoleId) -> List<(Size, Cue, Section)> {
   cues
 }
 
-// Draws a line down the script from each of a role's entrances, one up from each of its exits, and
-// one from an entrance to an exit that comes next. Returns whether one passes through each stretch.
-pub fn presence(outline: Outline, role: RoleId) -> List<Bool> {
+// A line through the stretches from `first` to `last`, which is drawn for a cue of this section.
+data Line { section: Section, first: Size, last: Size }
+
+fn passes(lines: [Line], index: Int) -> Bool { lines.any(line => line.first <= index <= line.last) }
+
+// Draws a line down the script from each of a role's entrances, as far as an exit or the end of its
+// scene or act.
+fn lines_down(outline: Outline, role: RoleId) -> List<Line> {
   stretches = stretches_of(outline)
-  var is_on = List.filled(stretches.size, false), entrances = List<Size>()
+  var lines = List<Line>()
   for section in outline.sections.filter(it => it.enters.has(role) and it.kind != :intermission) {
     branch = nest_of(outline, section).last_where(it => it.kind != :passage) else continue
-    start = stretches.find_where(it => it.is_in(section.id)) else panic("it has some time")
-    entrances.push(start)
-    for index in start..stretches.size {
-      if stretches[index].section.kind != :intermission { is_on[index] = true }
-      ending = stretches[index].nest.filter(it => stretches.get(index + 1)?.is_in(it.id) != true)
-      if ending.any(it => it.id == branch.id or it.exits.has(role)) { break }
+    first = stretches.find_where(it => it.is_in(section.id)) else panic("it has some time")
+    for last in first..stretches.size {
+      ending = stretches[last].nest.filter(it => stretches.get(last + 1)?.is_in(it.id) != true)
+      if ending.any(it => it.id == branch.id or it.exits.has(role)) {
+        lines.push(Line { section, first, last })
+        break
+      }
     }
   }
 
-  for section in outline.sections.filter(it => it.exits.has(role)) {
-    for index, stretch in reverse stretches {
-      if not stretch.is_in(section.id) { continue }
-      if stretch.section.kind != :intermission { is_on[index] = true }
-      if entrances.has(index) { break }
+  lines
+}
+
+// Draws a line up from each exit, as far as an entrance or the start of its section.
+fn lines_up(outline: Outline, role: RoleId) -> List<Line> {
+  (stretches, entrances) = (stretches_of(outline), lines_down(outline, role).map(it => it.first))
+  var lines = List<Line>()
+  for (last, cue, section) in cues_of(outline, role) {
+    if cue == :entrance { continue }
+    var first = last
+    while not entrances.has(first) and stretches.get(first - 1)?.is_in(section.id) == true {
+      first -= 1
     }
+
+    lines.push(Line { section, first, last })
   }
 
+  lines
+}
+
+// Draws a line to each exit from the cue before it, if that's an entrance.
+fn lines_between(outline: Outline, role: RoleId) -> List<Line> {
   cues = cues_of(outline, role)
+  var lines = List<Line>()
   for next in 1..cues.size {
-    ((from, :entrance, _), (to, :exit, _)) = (cues[next - 1], cues[next]) else continue
-    for index in from..=to { is_on[index] = stretches[index].section.kind != :intermission }
+    ((first, :entrance, _), (last, :exit, section)) = (cues[next - 1], cues[next]) else continue
+    lines.push(Line { section, first, last })
   }
 
-  is_on
+  lines
+}
+
+// Returns whether the role is on stage in each stretch.
+pub fn presence(outline: Outline, role: RoleId) -> List<Bool> {
+  lines = lines_down(outline, role) + lines_up(outline, role) + lines_between(outline, role)
+  stretches = stretches_of(outline)
+  List.filled_by(
+    stretches.size,
+    index => stretches[index].section.kind != :intermission and passes(lines, index),
+  )
+}
+
+// Returns the section of each exit that keeps the role on where they'd otherwise be off, and
+// whether it has an entrance to keep them on from.
+pub fn stray_exits(outline: Outline, role: RoleId) -> List<(SectionId, Bool)> {
+  (down, between) = (lines_down(outline, role), lines_between(outline, role))
+  is_on = presence(outline, role)
+  var found = List<(SectionId, Bool)>()
+  for up in lines_up(outline, role) {
+    own = between.first_where(it => it.section == up.section)
+    (line, others) = (own else up, down + between.filter(it => it != own))
+    is_inside = down.any(it => nest_of(outline, it.section).has(up.section))
+    for index in line.first..=line.last {
+      if not is_on[index] or passes(others, index) { continue }
+      found.push((up.section.id, own is not none or is_inside))
+      break
+    }
+  }
+
+  found
 }
 
 // Follows one role through the script. Returns the length of each stretch that's played, and

@@ -87,11 +87,6 @@ pub fn Outline.is_left_out(self, id: SectionId) -> Bool {
   @lineage(id).any(section => section.is_cut)
 }
 
-// Whether the role enters in this section, or in one that's inside it.
-pub fn Outline.has_entrance_in(self, id: SectionId, role: RoleId) -> Bool {
-  @sections.any(section => section.enters.has(role) and @lineage(section.id).any(it => it.id == id))
-}
-
 pub fn Outline.uncut(self) -> Outline {
   Outline { sections: @sections.map(section => Section { ..section, is_cut: false }) }
 }

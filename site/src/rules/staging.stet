@@ -1,9 +1,10 @@
 // Who is on stage in each part of the script.
 //
-// A character stays on from an entrance until an exit, or else until the end of the branch that
-// they entered in. That's the scene for an entrance in a scene or one of its passages, and
-// otherwise the act. An exit keeps them on until then, from their last entrance in its section, or
-// for all of that section if they have none there.
+// A character stays on from an entrance until the exit that's their next cue, however far off it
+// is. Any other entrance lasts until an exit, or else until the end of the branch that it's in.
+// That's the scene for an entrance in a scene or one of its passages, and otherwise the act. Any
+// other exit keeps them on from their last entrance in its section, or for all of that section if
+// they have none there.
 import ./outline { Outline, RoleId, Section, SectionId }
 import ./prompt_book { Mark, is_leaf }
 import ./timing { Seconds }
@@ -21,9 +22,11 @@ pub data Beat {
   is_cut: Bool = false,
 }
 
-// `missing_entrances` has each exit by someone whom no entrance has kept on for it. They're counted
-// as on stage all the same, since to leave them out could put their actor in two places.
-pub data Staging { beats: List<Beat> = [], missing_entrances: List<(SectionId, RoleId)> = [] }
+// An exit that keeps its role on when they'd otherwise be off, so that a cue may have been
+// forgotten. If it `has_entrance` they stay on from that, and otherwise for all of its section.
+pub data StrayExit { section: SectionId, role: RoleId, has_entrance: Bool }
+
+pub data Staging { beats: List<Beat>, stray_exits: List<StrayExit> }
 
 pub spec fn is_on_at(book: [Mark], now: Int, role: RoleId) -> Bool {
   awaits_exit(book, now, role) or has_entered(book, now, role) or has_yet_to_exit(book, now, role)
@@ -119,6 +122,12 @@ pub fn stage(outline: Outline) -> Staging {
   }
 
   var staging = read_through(prompt_book.of(outline))
+  prove every beat in staging.beats {
+    every role in beat.on_stage { is_cued(outline, role) }
+  } by {
+    only_the_cued_are_on(outline, prompt_book.of(outline), beat)
+  }
+
   cuts = outline.sections.filter(section => section.is_cut)
   for edit beat in staging.beats { beat.is_cut = cuts.any(cut => beat.path.has(cut.id)) }
 
@@ -135,12 +144,24 @@ pub spec fn is_cued(outline: Outline, role: RoleId) -> Bool {
   any section in outline.sections { section.enters.has(role) or section.exits.has(role) }
 }
 
+proof fn only_the_cued_are_on(outline: Outline, book: [Mark], beat: Beat) {
+  require beat.is_read_from(book)
+  require every mark in book { outline.uncut().sections.has(mark.section) }
+  claim every role in beat.on_stage { is_cued(outline, role) }
+
+  prove every mark in book {
+    every role: RoleId {
+      if brings_on(mark, role) or sends_off(mark, role) { is_cued(outline, role) }
+    }
+  }
+}
+
 spec fn differ_only_in_cuts(these: [Beat], those: [Beat]) -> Bool {
   these.size == those.size
     and every i, beat in these { beat == Beat { ..those[i], is_cut: beat.is_cut } }
 }
 
-// An entrance that still holds. It lapses when `branch` ends, unless the role exits sooner.
+// An entrance whose branch is still under way, and whose role hasn't exited since.
 data Stay { role: RoleId, branch: SectionId? }
 
 spec fn Stay.holds_before(self, book: [Mark], next: Int) -> Bool {
@@ -154,44 +175,63 @@ spec fn Stay.holds_before(self, book: [Mark], next: Int) -> Bool {
 fn read_through(book: [Mark]) -> Staging {
   claim follows_book(result.beats, book)
 
-  var staging = Staging {}, stays = List<Stay>()
+  var beats = List<Beat>(), stays = List<Stay>(), strays = Set<Exit>()
+  exits = exits_in(book)
   for at, mark in book {
     invariant every stay: Stay { stays.has(stay) == stay.holds_before(book, at) }
-    invariant every beat in staging.beats { beat.mark < at and beat.is_read_from(book) }
+    invariant every beat in beats { beat.mark < at and beat.is_read_from(book) }
 
     follow_cues(edit stays, mark)
-    prove every entrance in 0..=at {
-      every role: RoleId {
-        stay = Stay { role, branch: branch_of(book[entrance].section) }
-        stays.has(stay) == stay.holds_before(book, at + 1)
-      }
-    }
-
-    prove every role: RoleId {
-      stays.any(stay => stay.role == role) == has_entered(book, at, role)
-    }
+    prove every stay: Stay { stays.has(stay) == stay.holds_before(book, at + 1) }
+    proof stays_have_entered(stays, book, at)
 
     if not mark.has_beat { continue }
     var on_stage = List<RoleId>()
     if mark.section.kind != :intermission {
-      (entered, exits) = (stays.map(stay => stay.role), exits_ahead(book, at))
-      on_stage = distinct(entered + exits.map(exit => exit.1))
-      staging.missing_entrances += exits.filter(
-        exit => not entered.has(exit.1) and not staging.missing_entrances.has(exit)
-      )
+      on_stage = stays.map(stay => stay.role)
+      ahead = exits.filter(exit => exit.is_ahead_at(at))
+      keep_on(edit on_stage, edit strays, ahead.filter(exit => exit.is_paired))
+      keep_on(edit on_stage, edit strays, ahead.filter(exit => mark.path.has(exit.section)))
     }
 
     section = mark.section
-    staging.beats.push(Beat {
+    beats.push(Beat {
       section: section.id,
       path: mark.path,
       mark: at,
       length: section.length,
-      on_stage,
+      on_stage: distinct(on_stage),
     })
   }
 
-  staging
+  in_order = strays.keys().sorted_by(exit => exit.mark)
+  Staging { beats, stray_exits: in_order.map(exit => exit.as_stray(book)) }
+}
+
+proof fn stays_have_entered(stays: [Stay], book: [Mark], now: Size) {
+  require now < book.size
+  require every stay: Stay { stays.has(stay) == stay.holds_before(book, now + 1) }
+  claim every role: RoleId {
+    stays.any(stay => stay.role == role) == has_entered(book, now, role)
+  }
+
+  prove every entrance in 0..=now {
+    every role: RoleId {
+      stay = Stay { role, branch: branch_of(book[entrance].section) }
+      stays.has(stay) == stay.holds_before(book, now + 1)
+    }
+  }
+}
+
+// Brings on the role of each exit, and notes the exits whose roles weren't on already.
+fn keep_on(edit on_stage: List<RoleId>, edit strays: Set<Exit>, exits: [Exit]) {
+  claim every role: RoleId {
+    on_stage.has(role) == ((old on_stage).has(role) or exits.any(exit => exit.role == role))
+  }
+
+  needed = exits.filter(exit => not on_stage.has(exit.role))
+  for exit in needed { strays.add(exit) }
+  on_stage += needed.map(exit => exit.role)
 }
 
 fn follow_cues(edit stays: List<Stay>, mark: Mark) {
@@ -216,29 +256,66 @@ fn entering_at(mark: Mark) -> [RoleId] {
   if mark.edge == :start and mark.section.kind != :intermission { mark.section.enters } else { [] }
 }
 
-// Returns each exit that's still to come from a section that's under way, unless its role enters
-// before then.
-fn exits_ahead(book: [Mark], now: Size) -> List<(SectionId, RoleId)> {
-  proved require now < book.size
-  claim every role: RoleId {
-    result.any(exit => exit.1 == role) == has_yet_to_exit(book, now, role)
+// An exit at `mark` in the prompt book. `entrance` is the mark of its role's last entrance before
+// that, and `is_paired` is true if they've had no other exit since.
+data Exit { section: SectionId, role: RoleId, mark: Size, entrance: Size?, is_paired: Bool }
+
+fn exits_in(book: [Mark]) -> List<Exit> {
+  claim every now in 0..book.size {
+    every role: RoleId {
+      result.any(exit => exit.role == role and exit.is_ahead_at(now) and exit.is_paired)
+          == awaits_exit(book, now, role)
+        and result.any(
+          exit => exit.role == role and exit.is_ahead_at(now) and book[now].path.has(exit.section)
+        ) == has_yet_to_exit(book, now, role)
+    }
   }
 
-  var exits = List<(SectionId, RoleId)>()
-  for at in now + 1..book.size {
-    invariant every role: RoleId {
-      exits.any(exit => exit.1 == role)
-        == any exit in now + 1..at { is_exit_ahead(book, now, exit, role) }
+  var exits = List<Exit>()
+  for at, mark in book {
+    invariant every exit in exits { exit.is_read_from(book) }
+    invariant every earlier in 0..at {
+      every role: RoleId {
+        if sends_off(book[earlier], role) {
+          any exit in exits { exit.mark == earlier and exit.role == role }
+        }
+      }
     }
 
-    section = book[at].section
-    if book[at].edge == :start or not book[now].path.has(section.id) { continue }
-    exits += section.exits
-      .filter(role => not book[now + 1..at].any(sooner => entering_at(sooner).has(role)))
-      .map(role => (section.id, role))
+    exits += exiting_at(mark).map(role => exit_at(book, at, role))
   }
 
   exits
+}
+
+fn exit_at(book: [Mark], mark: Size, role: RoleId) -> Exit {
+  proved require mark < book.size and sends_off(book[mark], role)
+  claim result.mark == mark and result.role == role and result.is_read_from(book)
+
+  entrance = book[..mark].find_last_where(it => entering_at(it).has(role))
+  is_paired = entrance is some(at) and not book[at + 1..mark].any(it => exiting_at(it).has(role))
+  Exit { section: book[mark].section.id, role, mark, entrance, is_paired }
+}
+
+spec fn Exit.is_read_from(self, book: [Mark]) -> Bool {
+  @mark < book.size
+    and sends_off(book[@mark], @role)
+    and @section == book[@mark].section.id
+    and (if @entrance is some(at) { at < @mark and brings_on(book[at], @role) })
+    and (every later in (@entrance else -1) + 1..@mark { not brings_on(book[later], @role) })
+    and @is_paired == (@entrance is some(at) and are_paired(book, at, @mark, @role))
+}
+
+// Whether it's still to come, with no entrance of its role before then.
+fn Exit.is_ahead_at(self, now: Int) -> Bool { (@entrance else 0) <= now < @mark }
+
+fn Exit.as_stray(self, book: [Mark]) -> StrayExit {
+  is_inside = @entrance is some(at) and book.get(at)?.path.has(@section) == true
+  StrayExit { section: @section, role: @role, has_entrance: @is_paired or is_inside }
+}
+
+fn exiting_at(mark: Mark) -> [RoleId] {
+  if mark.edge == :end { mark.section.exits } else { [] }
 }
 
 fn distinct(roles: [RoleId]) -> List<RoleId> {

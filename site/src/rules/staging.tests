@@ -7,6 +7,11 @@ fn who_is_on(lines: [Text]) -> List<Text> {
   played.map(beat => letters_of(beat.on_stage))
 }
 
+fn stray_exits(lines: [Text]) -> List<(SectionId, Text, Bool)> {
+  stage(outline_of(lines)).stray_exits
+    .map(it => (it.section, letters_of([it.role]), it.has_entrance))
+}
+
 test "a character stays on through later passages until they exit" {
   lines: List<Text> = [
     "scene +a", "  passage 9 +b", "  passage 9 +c -b", "  passage 9 -a", "  passage 9 +b",
@@ -65,7 +70,7 @@ test "cutting an act cuts all that's in it" {
 test "someone who exits without entering is counted as on, and reported" {
   lines: List<Text> = ["scene -b", "  passage 9", "  passage 9 +b -a", "  passage 9"]
   expect who_is_on(lines) == ["", "ab", "b"]
-  expect stage(outline_of(lines)).missing_entrances == [(3, roles("a")[0])]
+  expect stray_exits(lines) == [(3, "a", false)]
 }
 
 test "they're on for all of that section, even if they have an exit inside it too" {
@@ -77,12 +82,39 @@ test "someone who would have left sooner stays from their last entrance, and is 
     "act -a", "  scene 9 +a", "  scene 9", "  scene 9 +a", "  scene 9", "  scene 9",
   ]
   expect who_is_on(lines) == ["a", "", "a", "a", "a"]
-  expect stage(outline_of(lines)).missing_entrances == [(1, roles("a")[0])]
+  expect stray_exits(lines) == [(1, "a", true)]
 }
 
 test "an exit by someone who came on earlier isn't reported" {
-  expect stage(outline_of(["scene +a", "  passage 9 -a"])).missing_entrances.is_empty()
-  expect stage(outline_of(["act -a", "  scene 9 +a", "  intermission"])).missing_entrances == []
+  expect stray_exits(["scene +a", "  passage 9 -a"]) == []
+  expect stray_exits(["act -a", "  scene 9 +a", "  intermission"]) == []
+}
+
+test "nor is one that adds nothing to an exit inside its section" {
+  expect stray_exits(["scene 9 +a", "scene -a", "  passage 9 -a"]) == [(3, "a", true)]
+}
+
+test "an exit that's the next cue keeps someone on across acts, even if both cues are cut" {
+  lines: List<Text> = [
+    "act", "  scene 9 +a cut", "  scene 9 +b", "intermission 9", "act", "  scene 9",
+    "  scene 9 -a cut", "  scene 9",
+  ]
+  expect who_is_on(lines) == ["ab", "", "a", ""] and stray_exits(lines) == [(7, "a", true)]
+}
+
+test "an exit that follows another has no entrance, unless there's one in its section" {
+  lines: List<Text> = ["scene 9 +a", "scene 9 -a", "scene 9", "scene 9 -a"]
+  expect who_is_on(lines) == ["a", "a", "", "a"]
+  expect stray_exits(lines) == [(2, "a", true), (4, "a", false)]
+  expect stray_exits(["scene -a", "  passage 9 +a -a", "  passage 9"]) == [(1, "a", true)]
+}
+
+test "the exits that are reported are those that the model finds" (seed: u64) {
+  outline = outline_of(nested_lines(seed))
+  for role in roles("abcde") {
+    reported = stage(outline).stray_exits.filter(exit => exit.role == role)
+    expect reported.map(it => (it.section, it.has_entrance)) == model.stray_exits(outline, role)
+  }
 }
 
 test "whoever exits from a section is on stage as it ends" (seed: u64) {

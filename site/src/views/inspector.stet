@@ -119,7 +119,7 @@ view CueField(section: Section, cue: Cue, label: Str) {
 // Says what follows from the cues, here and elsewhere.
 view StageNotes(section: Section) {
   live staged = staging.stage(desk.play.outline)
-  live unannounced = @staged.missing_entrances.filter(it => it.0 == section.id).map(it => it.1)
+  live strays = @staged.stray_exits.filter(exit => exit.section == section.id)
 
   on_stage = names_of(@staged.opening_of(section.id))
 
@@ -130,13 +130,14 @@ view StageNotes(section: Section) {
       "It opens with {wording.listing(on_stage)} on stage."
     }
     if section.kind != :passage {
-      " Whoever enters stays until they exit or the {section.kind.name} ends."
+      " An entrance here lasts until the role exits, even in a later {section.kind.name}."
+      " If they enter again first, or have no exit to come, it lasts no longer than this {section.kind.name}."
     }
   </small>
-  for role in @unannounced {
-    name = desk.play.role(role)?.name else panic("a cue names a role")
+  for exit in @strays key exit.role {
+    name = desk.play.role(exit.role)?.name else panic("a cue names a role")
     <small class="warning">
-      if desk.play.outline.has_entrance_in(section.id, role) {
+      if exit.has_entrance {
         "{name} would have left before this exit, so is counted as staying on for it."
       } else {
         "{name} exits without entering, so is counted as on stage for all of this {section.kind.name}."

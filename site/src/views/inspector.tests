@@ -79,17 +79,26 @@ test "a name that's part of another role's can be added, and is then the one tha
 
 test "an exit with no entrance is pointed out" {
   tab = open_small_play()
-  tab.click(row("Gate"))
+  tab.click(row("Dawn"))
   enter(tab, "Exit at the end", "ghost")
   expect tab.is_visible(
     "Ghost exits without entering, so is counted as on stage for all of this scene."
   )
-  expect tab.is_visible(role(:img, "Ghost, 7:00 to 13:00"))
+  expect tab.is_visible(role(:img, "Ghost, 0:00 to 5:00"))
 }
 
-test "so is an exit that keeps someone on after their scene" {
+test "the details say how long an entrance lasts" {
   tab = open_small_play()
-  tab.click(row("Act 1"))
+  tab.click(row("Gate"))
+  expect tab.texts(css(".on-stage")) == [
+    "It opens with Fool and Guard on stage. An entrance here lasts until the role exits, even in a "
+      + "later scene. If they enter again first, or have no exit to come, it lasts no longer than this scene.",
+  ]
+}
+
+test "an exit that keeps someone on after their scene is pointed out" {
+  tab = open_small_play()
+  tab.click(row(each("Act 1", "Gate")))
   enter(tab, "Exit at the end", "ghost")
   expect tab.is_visible(
     "Ghost would have left before this exit, so is counted as staying on for it."
