@@ -20,7 +20,8 @@ experimental, and it has been tried only in Chromium.
   pick "New role" to add a Host beside a Ghost. A comma ends a name, so pick a role that has one from
   the list.
 - **Casting** charts each actor's evening. Click a role to pin it. If a role is uncovered, the page
-  says why, and offers moves that would cover more.
+  says why, and offers moves that would cover more. It also lists the exits that a section's details
+  point out, since a cue may have been forgotten there. Click one to select its section.
 - **Doubling** has a square for every pair of roles, with the moves that would rescue a near miss.
 - **On stage** charts each role's evening.
 - **Roles** has the costume times, and the actors who should never be proposed for a role.

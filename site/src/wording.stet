@@ -6,6 +6,7 @@ import ./rules/play { Play }
 import ./rules/production { Production }
 import ./rules/rescue { Move }
 import ./rules/running_order { Span }
+import ./rules/staging { StrayExit }
 import ./rules/timing { clock }
 
 // Returns "2" for the second act and "2.3" for its third scene. Other sections have no number.
@@ -69,6 +70,13 @@ pub fn pin_clash(play: Play, clash: PinClash) -> Text {
   }
 
   "{pinned}, and they would be on stage together."
+}
+
+pub fn stray_exit(play: Play, exit: StrayExit) -> Text {
+  role = play.role(exit.role)?.name else panic("a cue names a role")
+  section = mention(play.outline, exit.section)
+  if exit.has_entrance { return "{role} is kept on until an exit from {section}." }
+  "{role} exits from {section} without entering."
 }
 
 // Says which roles an edit has handed to someone else, if any. It leaves out those that the edit

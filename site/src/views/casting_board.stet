@@ -8,9 +8,11 @@ import ../wording
 import ./chart { Chart, Lane }
 import ./entry_fields { TimeField }
 import ./role_chip { RoleChip }
+import ./stray_exits { StrayExits }
 import ./uncovered { UncoveredNotice, WhyUncovered }
 
-pub view CastingBoard() {
+// `on.inspect` says that a section has been selected for the sake of its details.
+pub view CastingBoard(on.inspect) {
   if desk.casting.parts.all(part => part.is_cut()) {
     <BareStage/>
   } else {
@@ -18,6 +20,7 @@ pub view CastingBoard() {
     <Proposal/>
     <TightChanges/>
   }
+  <StrayExits on.select={on.inspect()}/>
 }
 
 view BareStage() {

@@ -41,6 +41,9 @@ pub view Inspector(section: Section) {
     </small>
     if section.kind != :intermission {
       <CueField section={section} cue={:entrance} label="Enter at the start"/>
+    }
+    // The page gives an intermission no exits, but a file could, and they'd keep people on.
+    if section.kind != :intermission or not section.exits.is_empty() {
       <CueField section={section} cue={:exit} label="Exit at the end"/>
       <StageNotes section={section}/>
     }
@@ -129,7 +132,7 @@ view StageNotes(section: Section) {
     } else {
       "It opens with {wording.listing(on_stage)} on stage."
     }
-    if section.kind != :passage {
+    if section.kind is :act | :scene {
       " An entrance here lasts until the role exits, even in a later {section.kind.name}."
       " If they enter again first, or have no exit to come, it lasts no longer than this {section.kind.name}."
     }

@@ -80,7 +80,7 @@ view TabbedViews() {
     <tabs.Panel id="views" class="panel panel-{@shown_tab.name}">
       match @shown_tab {
         :outline => <OutlinePane/>
-        :casting => <CastingBoard/>
+        :casting => <CastingBoard on.inspect={if not @is_wide { @chosen_tab = :outline }}/>
         :doubling => <DoublingGrid/>
         :stage => <StageChart/>
         :roles => <RolesTable/>
