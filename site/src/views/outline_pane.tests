@@ -1,6 +1,6 @@
-import test_tabs { css }
+import test_tabs { css, role }
 import ../small_play {
-  cast_list, cut, figures, open_small_play, outline_rows, pin, pinned_roles, row,
+  cast_list, cut, enter, figures, open_small_play, outline_rows, pin, pinned_roles, row,
 }
 
 with test_tabs
@@ -58,4 +58,31 @@ test "new sections go beside or inside the selected one" {
   tab.click("Add scene")
   tab.click("Add passage")
   expect outline_rows(tab).starts_with("Act 1 20:00 Dawn 5:00 Scene 1.2 7:00 Passage 2:00 Tower")
+}
+
+test "a new scene runs as long as its passages" {
+  tab = open_small_play()
+  tab.click(row("Feast"))
+  tab.click("Add scene")
+  tab.click("Add passage")
+  expect outline_rows(tab).ends_with("Scene 2.2 5:00 Passage 5:00") and figures(tab)[4] == "30:00"
+
+  enter(tab, "Running time", "2:00")
+  tab.click("Add passage")
+  expect outline_rows(tab).ends_with("Scene 2.2 4:00 Passage 2:00 Passage 2:00")
+  expect figures(tab)[4] == "29:00"
+}
+
+test "a scene's first passage takes over its time, and one Undo gives that back" {
+  tab = open_small_play()
+  before = outline_rows(tab)
+  tab.click(row("Dawn"))
+  tab.click("Add passage")
+  expect outline_rows(tab).starts_with("Act 1 13:00 Dawn 5:00 Passage 5:00 Tower")
+  expect tab.is_visible(role(:img, "King, 0:00 to 5:00")) and figures(tab)[4] == "25:00"
+  tab.click(row("Dawn"))
+  expect tab.value("Lead-in") == "0:00"
+
+  tab.click("Undo")
+  expect outline_rows(tab) == before and tab.value("Running time") == "5:00"
 }
