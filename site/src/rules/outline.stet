@@ -76,6 +76,11 @@ pub fn Outline.children(self, parent: SectionId?) -> List<Section> {
   @sections.filter(section => section.parent == parent)
 }
 
+// Whether this is a scene that has no passages, not even one that's cut.
+pub fn Outline.is_undivided_scene(self, id: SectionId?) -> Bool {
+  @find(id else return false)?.kind == :scene and @children(id).is_empty()
+}
+
 // Returns the section, then its parent, and so on up to the top.
 pub fn Outline.lineage(self, id: SectionId?) -> List<Section> {
   section = @sections[@position_of(id) else return []]

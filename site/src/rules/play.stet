@@ -189,6 +189,11 @@ fn Play.take_id(edit self) -> Int {
 fn Play.add_section(edit self, kind: Kind, place: Place) {
   claim if old @is_sound() { @is_sound() }
 
+  // A scene's first passage adds no time to the script.
+  claim if kind == :passage and (old @outline).is_undivided_scene(place.parent) {
+    @outline.sections.sum(it => it.length) == (old @outline).sections.sum(it => it.length)
+  }
+
   id = @take_id()
   @outline.add(Section { id, kind, title: "", length: kind.usual_length }, place)
 }

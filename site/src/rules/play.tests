@@ -1,3 +1,5 @@
+import ./drawn_plays { nested_lines }
+import ./model
 import ./scripts { play_of }
 
 const role_a = 97
@@ -43,4 +45,39 @@ test "an actor who's removed is no longer ruled out of anything" {
   play.apply(:change_role(role_a, :is_ruled_out(202, true)))
   play.apply(:remove_actor(202))
   expect play == play_of("a", 1, [])
+}
+
+fn own_times(play: Play) -> Map<SectionId, Seconds> {
+  Map.of(play.outline.sections, section => (section.id, section.length))
+}
+
+test "a scene's first passage moves nobody, and any other adds its own 2:00" (seed: u64) {
+  before = play_of("abcde", 1, nested_lines(seed))
+  for holder in before.outline.sections.filter(it => it.kind is :act | :scene) {
+    var after = copy before, expected = own_times(before)
+    after.apply(:add_section(:passage, Place { parent: holder.id }))
+    if holder.kind == :scene and before.outline.sections.all(it => it.parent != holder.id) {
+      for role in before.roles {
+        expect model.follow(after.outline, role.id) == model.follow(before.outline, role.id)
+      }
+
+      expected[before.next_id] = holder.length
+      expected[holder.id] = 0
+    } else {
+      expected[before.next_id] = 120
+    }
+
+    expect own_times(after) == expected
+  }
+}
+
+test "dragging a passage changes no section's own time" (seed: u64) {
+  before = play_of("abcde", 1, nested_lines(seed))
+  for passage in before.outline.sections.filter(it => it.kind == :passage) {
+    for holder in before.outline.sections {
+      var after = copy before
+      after.apply(:move_section(passage.id, Place { parent: holder.id }))
+      expect own_times(after) == own_times(before)
+    }
+  }
 }
