@@ -36,7 +36,9 @@ experimental, and it has been tried only in Chromium.
 The brief leaves these open.
 
 - Entrances are at the start of a section and exits are at its end. A section's own time plays
-  before whatever is nested in it.
+  before whatever is nested in it, as its lead-in.
+- When Add passage gives a scene its first passage, that takes over the scene's running time, and the
+  lead-in becomes 0:00. Any other passage starts at 2:00. Dragging one changes no section's own time.
 - A character stays on from an entrance until the exit that's their next cue, through all that lies
   between, even across acts. Nobody is on stage in an intermission, and all of it counts as changing
   time.
@@ -83,6 +85,7 @@ What those rest on is proved too.
   section ends, and each section plays once, inside its parent, in the order listed.
 - **A cut** takes out its section with all that's in it, and nothing else. It never changes who is in
   another passage.
+- **A scene's first passage** leaves the sum of the sections' times as it was (`rules/play.stet`).
 - **No edit damages the play** (`rules/play.stet`). Ids stay distinct, each section is in one that can
   hold it, and every cue and pin names a role or an actor that's in the play. A file or a save that
   breaks any of that is refused. No edit leaves a name blank, either.
@@ -99,6 +102,8 @@ These are only tested.
   pins would clash.** Drawn scripts and random edits are compared with a plain model, which walks each
   actor through the evening (`rules/model.tests`).
 - **Which exits are pointed out,** which is compared with that model too.
+- **That a scene's first passage changes nobody's time on stage, or the length of the evening,** on
+  drawn scripts.
 - **The verdicts of the doubling grid,** which are worked out apart from the proved test of a pairing.
 - **How much the casting covers. It isn't always the most that any could,** even with twenty-three
   parts and nine actors, since the search has a limit on its steps. An exact judge found a better

@@ -77,8 +77,8 @@ pub fn Outline.children(self, parent: SectionId?) -> List<Section> {
 }
 
 // Whether this is a scene that has no passages, not even one that's cut.
-pub fn Outline.is_undivided_scene(self, id: SectionId?) -> Bool {
-  @find(id else return false)?.kind == :scene and @children(id).is_empty()
+pub fn Outline.is_undivided_scene(self, id: SectionId) -> Bool {
+  @find(id)?.kind == :scene and @children(id).is_empty()
 }
 
 // Returns the section, then its parent, and so on up to the top.

@@ -189,13 +189,18 @@ fn Play.take_id(edit self) -> Int {
 fn Play.add_section(edit self, kind: Kind, place: Place) {
   claim if old @is_sound() { @is_sound() }
 
-  // A scene's first passage adds no time to the script.
-  claim if kind == :passage and (old @outline).is_undivided_scene(place.parent) {
+  // A scene's first passage takes over its running time, and adds none.
+  claim if kind == :passage and place.parent is some(id) and old @outline.is_undivided_scene(id) {
     @outline.sections.sum(it => it.length) == (old @outline).sections.sum(it => it.length)
   }
 
-  id = @take_id()
-  @outline.add(Section { id, kind, title: "", length: kind.usual_length }, place)
+  var section = Section { id: @take_id(), kind, title: "", length: kind.usual_length }
+  if kind == :passage and place.parent is some(parent) and @outline.is_undivided_scene(parent) {
+    edit scene = @outline.find(parent) else never
+    section.length = replace(edit scene.length, 0)
+  }
+
+  @outline.add(section, place)
 }
 
 fn Play.change_section(edit self, id: SectionId, detail: SectionEdit) {

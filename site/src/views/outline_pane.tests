@@ -57,7 +57,7 @@ test "new sections go beside or inside the selected one" {
   tab.click("Select Dawn")
   tab.click("Add scene")
   tab.click("Add passage")
-  expect outline_rows(tab).starts_with("Act 1 20:00 Dawn 5:00 Scene 1.2 7:00 Passage 2:00 Tower")
+  expect outline_rows(tab).starts_with("Act 1 18:00 Dawn 5:00 Scene 1.2 5:00 Passage 5:00 Tower")
 }
 
 test "a new scene runs as long as its passages" {
