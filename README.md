@@ -36,7 +36,8 @@ experimental, and it has been tried only in Chromium.
 The brief leaves these open.
 
 - Entrances are at the start of a section and exits are at its end. A section's own time plays
-  before whatever is nested in it, as its lead-in.
+  before whatever is nested in it, as its lead-in. One that's above 0:00 is shown beside the total in
+  the outline, unless the section is cut.
 - When Add passage gives a scene its first passage, that takes over the scene's running time, and the
   lead-in becomes 0:00. Any other passage starts at 2:00. Dragging one changes no section's own time.
 - A character stays on from an entrance until the exit that's their next cue, through all that lies

@@ -7,8 +7,8 @@
 //           Waking   14:00 to 19:00   the Sleeper exits
 //
 // Ann is the only actor, and each costume takes 1:00.
-import test_tabs { BrowserTab, css, open_tab, role }
-import ./small_play { cast_list, cut, enter, pin, pinned_roles, row }
+import test_tabs { BrowserTab, css, role }
+import ./small_play { cast_list, cut, enter, open_saved, pin, pinned_roles, row }
 
 with test_tabs
 
@@ -24,13 +24,6 @@ pub const sleeper = [
   `{"id": 12, "name": "Thief", "change": 60}],`,
   `"actors": [{"id": 21, "name": "Ann"}], "pins": [], "next_id": 30}`,
 ].join("")
-
-pub fn open_saved(play: Str) -> BrowserTab {
-  tab = open_tab("/")
-  tab.store(:unsent, "play", play)
-  tab.reload()
-  tab
-}
 
 fn is_on_just(tab: BrowserTab, times: [Str]) -> Bool {
   tab.count(css(`.stint[aria-label^="Sleeper"]`)) == times.size

@@ -29,9 +29,11 @@ pub const small_play = [
   `"pins": [[11, 21]], "margin": 60, "next_id": 30}`,
 ].join("")
 
-pub fn open_small_play() -> BrowserTab {
+pub fn open_small_play() -> BrowserTab { open_saved(small_play) }
+
+pub fn open_saved(play: Str) -> BrowserTab {
   tab = open_tab("/")
-  tab.store(:unsent, "play", small_play)
+  tab.store(:unsent, "play", play)
   tab.reload()
   tab
 }

@@ -6,15 +6,15 @@ header { display: grid; gap: 0.4rem; padding: 0.8rem 0.8rem 0.6rem; border-botto
 .hint { padding: 0.5rem 0.8rem; border-top: 1px solid var(--border); color: var(--muted-foreground); font-size: 0.72rem }
 
 .entry { display: flex; flex: 1; align-items: center; gap: 0.4rem; min-width: 0 }
-.entry-name { overflow: hidden; text-overflow: ellipsis; white-space: nowrap }
+.entry-name { margin-right: auto; overflow: hidden; text-overflow: ellipsis; white-space: nowrap }
 
-.entry-number, .entry-time {
+.entry-number, .entry-lead-in, .entry-time {
   color: var(--muted-foreground);
   font-size: 0.75rem;
   font-variant-numeric: tabular-nums;
 }
 
-.entry-time { margin-left: auto }
+.entry-lead-in { font-style: italic; white-space: nowrap }
 .kind-act .entry-name { font: 700 1.05rem var(--font-heading) }
 .kind-scene .entry-name { font-weight: 600 }
 .kind-passage { font-size: 0.82rem }

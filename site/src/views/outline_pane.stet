@@ -106,6 +106,9 @@ view AddButton(kind: Kind) {
 fn last_top_section() -> SectionId? { desk.play.outline.children(none).last()?.id }
 
 view RowText(section: Section) {
+  live span = desk.casting.order.span_of(section.id)
+  live has_lead_in = section.length > 0 and not desk.play.outline.children(section.id).is_empty()
+
   <span
     class="entry kind-{section.kind.name}"
     class.left-out={desk.play.outline.is_left_out(section.id)}
@@ -115,12 +118,11 @@ view RowText(section: Section) {
       <span class="entry-number">{wording.number(desk.play.outline, section)}</span>
     }
     <span class="entry-name">{wording.name(desk.play.outline, section)}</span>
+    if @has_lead_in and @span is not none {
+      <span class="entry-lead-in">"{clock(section.length)} lead-in"</span>
+    }
     <span class="entry-time">
-      if desk.casting.order.span_of(section.id) is some(span) {
-        {clock(span.length())}
-      } else {
-        "cut"
-      }
+      if @span is some(span) { {clock(span.length())} } else { "cut" }
     </span>
   </span>
 }

@@ -1,6 +1,7 @@
-import test_tabs { css, role }
+import test_tabs { BrowserTab, css, role }
 import ../small_play {
-  cast_list, cut, enter, figures, open_small_play, outline_rows, pin, pinned_roles, row,
+  cast_list, cut, enter, figures, open_saved, open_small_play, outline_rows, pin, pinned_roles, row,
+  small_play,
 }
 
 with test_tabs
@@ -60,7 +61,7 @@ test "new sections go beside or inside the selected one" {
   expect outline_rows(tab).starts_with("Act 1 18:00 Dawn 5:00 Scene 1.2 5:00 Passage 5:00 Tower")
 }
 
-test "a new scene runs as long as its passages" {
+test "a new scene runs as long as its passages, and any lead-in that it's given" {
   tab = open_small_play()
   tab.click(row("Feast"))
   tab.click("Add scene")
@@ -70,7 +71,27 @@ test "a new scene runs as long as its passages" {
   enter(tab, "Running time", "2:00")
   tab.click("Add passage")
   expect outline_rows(tab).ends_with("Scene 2.2 4:00 Passage 2:00 Passage 2:00")
-  expect figures(tab)[4] == "29:00"
+  expect figures(tab)[4] == "29:00" and tab.count(css(".entry-lead-in")) == 0
+
+  tab.click(row("Scene 2.2"))
+  enter(tab, "Lead-in", "1:00")
+  expect rows_with_lead_ins(tab).contains("Scene 2.2 1:00 lead-in 5:00 Passage 2:00")
+}
+
+fn rows_with_lead_ins(tab: BrowserTab) -> Text {
+  tab.texts(css(".entry-name, .entry-lead-in, .entry-time")).join(" ")
+}
+
+test "the lead-ins of a saved act and scene are kept and shown, unless they're cut" {
+  tab = open_saved(
+    small_play
+      .replace(`"title": "Tower",`, `"title": "Tower", "length": 45,`)
+      .replace(`{"id": 1,`, `{"id": 1, "length": 60,`)
+  )
+  expect rows_with_lead_ins(tab)
+    .starts_with("Act 1 1:00 lead-in 14:45 Dawn 5:00 Tower 0:45 lead-in 6:45 Stairs 2:00")
+  cut(tab, "Tower")
+  expect rows_with_lead_ins(tab).contains("Dawn 5:00 Tower cut Stairs cut")
 }
 
 test "a scene's first passage takes over its time, and one Undo gives that back" {
