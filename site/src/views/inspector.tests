@@ -1,6 +1,7 @@
 import test_tabs { css, role, wait }
 import ../small_play {
-  cast_list, cut, drop_king_from_feast, enter, figures, open_small_play, outline_rows, pin, row,
+  cast_list, cut, drop_king_from_feast, enter, figures, open_saved, open_small_play, outline_rows,
+  pin, row, small_play,
 }
 
 with test_tabs
@@ -75,6 +76,39 @@ test "a name that's part of another role's can be added, and is then the one tha
   tab.press("escape")
   enter(tab, "Exit at the end", "host")
   expect tab.is_visible(role(:img, "Host, 5:00 to 7:00"))
+}
+
+test "Enter makes a new role of a name that's only inside another" {
+  tab = open_small_play()
+  tab.click(row("Stairs"))
+  enter(tab, "Enter at the start", "Host")
+  expect tab.is_visible(role(:img, "Host, 5:00 to 11:00"))
+  expect tab.is_visible(role(:img, "Ghost, 7:00 to 11:00"))
+}
+
+test "Enter takes a role by the start of its name" {
+  tab = open_small_play()
+  tab.click(row("Stairs"))
+  enter(tab, "Enter at the start", "gh")
+  expect tab.is_visible(role(:img, "Ghost, 5:00 to 11:00")) and figures(tab)[0].ends_with("of 4")
+}
+
+test "Enter brings on nobody else for a role that's there already" {
+  tab = open_saved(small_play.replace(`"Ghost"`, `"Guardian"`))
+  tab.click(row("Gate"))
+  enter(tab, "Enter at the start", each("guard", "fo"))
+  expect tab.texts(css(".cues-entrance .chip")) == ["Fool ×", "Guard ×"]
+  expect tab.value("Enter at the start") == "" and tab.is_disabled("Undo")
+}
+
+test "Enter after a comma brings on nobody else, though an arrow still picks from the list" {
+  tab = open_small_play()
+  tab.click(row("Stairs"))
+  enter(tab, "Enter at the start", "Cy,")
+  expect tab.texts(css(".cues-entrance .chip")) == ["Cy ×"]
+  tab.press("down")
+  tab.press("enter")
+  expect tab.texts(css(".cues-entrance .chip")) == ["Cy ×", "King ×"]
 }
 
 test "an exit with no entrance is pointed out" {
