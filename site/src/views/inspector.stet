@@ -1,10 +1,10 @@
 // The details of the selected section.
 import icons { Icon }
-import text_search
 import widgets/combobox { Option }
 import ../desk
+import ../rules/completion
 import ../rules/outline { RoleId, Section }
-import ../rules/play { Cue, SectionEdit, is_same_name }
+import ../rules/play { Cue, SectionEdit }
 import ../rules/staging
 import ../selection
 import ../wording
@@ -87,15 +87,6 @@ fn names_of(roles: [RoleId]) -> List<Text> { roles.filter_map(role => desk.play.
 
 fn option_for(name: Str) -> Option { Option { value: name, label: name } }
 
-// Enter picks the first of these, so "Guard" has to come ahead of "Second Guard". A name that's new
-// comes last, so that it can be picked even if it's part of another.
-fn names_matching(typed: Str) -> List<Text> {
-  known = desk.play.roles.map(role => role.name).filter(name => text_search.contains(name, typed))
-  if typed.is_empty() { return known }
-  if desk.play.role_named(typed) is none { return known + ["{typed}"] }
-  known.sorted_by(name => not is_same_name(name, typed))
-}
-
 view CueField(section: Section, cue: Cue, label: Str) {
   var typed = ""
   live chosen = names_of(if cue == :entrance { section.enters } else { section.exits })
@@ -107,7 +98,7 @@ view CueField(section: Section, cue: Cue, label: Str) {
       placeholder="Add a role"
       allows_custom
       chosen={@chosen.map(name => option_for(name))}
-      options={names_matching(@typed.trim()).map(name => option_for(name))}
+      options={completion.names_for(desk.play, @chosen, @typed.trim()).map(name => option_for(name))}
       on.search={@typed = value}
       on.change={desk.perform(:set_cues(section.id, cue, value.map(option => option.label)))}
     >
