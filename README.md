@@ -16,9 +16,11 @@ experimental, and it has been tried only in Chromium.
 
 - **Outline.** Add acts, scenes, passages and intermissions. Drag one to move it, or cut it with the
   scissors. Select one to set its running time (`4:30`, `4` or `45s`), its entrances and its exits.
-  A name that's new becomes a role. Enter picks the first role that contains what you've typed, so
-  pick "New role" to add a Host beside a Ghost. A comma ends a name, so pick a role that has one from
-  the list.
+  Enter takes the role with just the name that you've typed, or else the first whose name begins with
+  it, or else makes a new role. Capitals don't matter, nor do accents in matching the start, and a
+  role that isn't in the field yet goes ahead of one that is. The list also has the roles that contain
+  the text, and "New role". With nothing typed, Enter takes the one that's highlighted. A comma ends a
+  name, so pick a role that has one from the list.
 - **Casting** charts each actor's evening. Click a role to pin it. If a role is uncovered, the page
   says why, and offers moves that would cover more. It also lists the exits that a section's details
   point out, since a cue may have been forgotten there. Click one to select its section.
@@ -105,6 +107,7 @@ These are only tested.
 - **Which exits are pointed out,** which is compared with that model too.
 - **That a scene's first passage changes nobody's time on stage, or the length of the evening,** on
   drawn scripts.
+- **Which role Enter takes,** on drawn names.
 - **The verdicts of the doubling grid,** which are worked out apart from the proved test of a pairing.
 - **How much the casting covers. It isn't always the most that any could,** even with twenty-three
   parts and nine actors, since the search has a limit on its steps. An exact judge found a better

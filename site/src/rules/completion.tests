@@ -43,3 +43,7 @@ test "the start of a name is found without its accents, but another spelling can
 test "with nothing typed, it offers all who aren't there yet" {
   expect names_for(play_with(["King", "Fool", "Ghost"]), ["Fool"], "") == ["King", "Ghost"]
 }
+
+test "what can't be seen isn't the start of anyone's name" {
+  expect names_for(play_with(["King"]), [], each("\u{200b}", "\u{a0}")).first() != "King"
+}

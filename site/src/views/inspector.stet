@@ -91,6 +91,14 @@ view CueField(section: Section, cue: Cue, label: Str) {
   var typed = ""
   live chosen = names_of(if cue == :entrance { section.enters } else { section.exits })
 
+  // The list hides an option that has the value of a chosen one, and Enter would take the next.
+  live options = completion.names_for(desk.play, @chosen, @typed.trim())
+    .map(name => if @chosen.has(name) {
+      Option { value: "", label: name }
+    } else {
+      option_for(name)
+    })
+
   <div class="cues cues-{cue.name}">
     <label for="cues-{cue.name}">{label}</label>
     <combobox.MultiSelect
@@ -98,13 +106,14 @@ view CueField(section: Section, cue: Cue, label: Str) {
       placeholder="Add a role"
       allows_custom
       chosen={@chosen.map(name => option_for(name))}
-      options={completion.names_for(desk.play, @chosen, @typed.trim()).map(name => option_for(name))}
+      options={@options}
       on.search={@typed = value}
       on.change={desk.perform(:set_cues(section.id, cue, value.map(option => option.label)))}
     >
       view row(option) {
         if desk.play.role_named(option.label) is none { "New role: " }
         {option.label}
+        if @chosen.has(option.label) { " (already here)" }
       }
     </combobox.MultiSelect>
   </div>

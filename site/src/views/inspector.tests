@@ -101,14 +101,16 @@ test "Enter brings on nobody else for a role that's there already" {
   expect tab.value("Enter at the start") == "" and tab.is_disabled("Undo")
 }
 
-test "Enter after a comma brings on nobody else, though an arrow still picks from the list" {
+test "a role that has the text elsewhere can still be picked, and so can a new one" {
   tab = open_small_play()
-  tab.click(row("Stairs"))
-  enter(tab, "Enter at the start", "Cy,")
-  expect tab.texts(css(".cues-entrance .chip")) == ["Cy ×"]
-  tab.press("down")
-  tab.press("enter")
-  expect tab.texts(css(".cues-entrance .chip")) == ["Cy ×", "King ×"]
+  tab.click(row("Gate"))
+  tab.type("Exit at the end", "G")
+  expect tab.texts(css("[role=option]")) == ["Ghost", "Guard", "King", "New role: G"]
+  tab.type("Exit at the end", "in")
+  expect tab.texts(css("[role=option]")) == ["New role: in", "King"]
+  tab.click(role(:option, "King"))
+  enter(tab, "Exit at the end", "ard")
+  expect tab.texts(css(".cues-exit .chip")) == ["King ×", "ard ×"]
 }
 
 test "an exit with no entrance is pointed out" {
