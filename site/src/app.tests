@@ -1,6 +1,7 @@
 import test_tabs { BrowserTab, css, open_tab }
+import ./sleeper { sleeper }
 import ./small_play {
-  cast_list, enter, figures, open_small_play, pin, pinned_roles, row, small_play,
+  cast_list, enter, figures, open_small_play, outline_rows, pin, pinned_roles, row, small_play,
 }
 
 with test_tabs
@@ -59,6 +60,17 @@ test "a wrong file, a change of mind and an Undo all leave the play as it was" {
   open_file(tab, `{"title": "Shopping"}`)
   expect tab.is_visible("That isn't a play saved from this page, or it has been damaged.")
   expect tab.value("Title of the play") == "The Tower"
+}
+
+test "a file with the largest next_id takes a new scene, and is still there after a reload" {
+  tab = open_tab("/")
+  open_file(tab, sleeper.replace(`"next_id": 30`, `"next_id": 9223372036854775807`))
+  tab.click("Replace it")
+  tab.click("Add scene")
+  enter(tab, "Title", "Breakfast")
+  tab.reload()
+  expect tab.value("Title of the play") == "The Sleeper"
+  expect outline_rows(tab).ends_with("Waking 5:00 Breakfast 5:00")
 }
 
 test "a save that can't be read is reported" {
