@@ -1,3 +1,4 @@
+import ./outline { Place }
 import ./play { Edit }
 import ./production { revise }
 import ./scripts { play_of }
@@ -47,4 +48,31 @@ test "no name that an edit is given makes the play unreadable" (first: Text, sec
       expect read(write(play)) == play
     }
   }
+}
+
+type Headroom = Int where 0 <= it <= 4
+type Addition = scene | role | actor | cue
+
+test "a play that opens takes any additions and opens again, however high its ids are" (
+  headroom: Headroom,
+  has_high_id: Bool,
+  additions: List<Addition>,
+) {
+  var file = Play { ..saved(), next_id: Int.max_value() - headroom }
+  if has_high_id { file.outline.sections[1].id = file.next_id - 1 }
+
+  var play = read(write(file)) else panic("it isn't damaged")
+  for count, addition in additions {
+    change: Edit = match addition {
+      :scene => :add_section(:scene, Place {})
+      :role => :add_role("New {count}")
+      :actor => :add_actor("New {count}")
+      :cue => :set_cues(1, :exit, ["New {count}"])
+    }
+
+    play.apply(change)
+    expect read(write(play)) == play
+  }
+
+  expect play.outline.sections.size + play.roles.size + play.actors.size == 6 + additions.size
 }
