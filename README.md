@@ -108,6 +108,8 @@ These are only tested.
 - **That a scene's first passage changes nobody's time on stage, or the length of the evening,** on
   drawn scripts.
 - **Which role Enter takes,** on drawn names.
+- **That a play which opens can be added to, and opens again,** even if its ids are the largest there
+  are.
 - **The verdicts of the doubling grid,** which are worked out apart from the proved test of a pairing.
 - **How much the casting covers. It isn't always the most that any could,** even with twenty-three
   parts and nine actors, since the search has a limit on its steps. An exact judge found a better

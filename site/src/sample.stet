@@ -93,7 +93,7 @@ fn Draft.add(
   enter: Str = "",
   exit: Str = "",
 ) {
-  id = @play.next_id
+  id = @play.free_id()
   @play.apply(:add_section(kind, @play.outline.place_for(kind, @latest) else Place {}))
   if kind == :intermission { @play.apply(:move_section(id, Place {})) }
   @play.apply(:change_section(id, :title(title)))

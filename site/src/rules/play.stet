@@ -181,9 +181,21 @@ pub fn Play.roles_pinned_to(self, actor: ActorId) -> List<Role> {
   @roles.filter(role => @pins.get(role.id) == actor)
 }
 
+// Returns the id that the next section, role or actor will get. A file that was edited by hand may
+// have no more above its own, and then it's the lowest that's free.
+pub fn Play.free_id(self) -> Int {
+  if @next_id < Int.max_value() { return @next_id }
+  for id in 1..@next_id {
+    if @outline.find(id) is none and not @has_role(id) and not @has_actor(id) { return id }
+  }
+
+  panic("no play is large enough to use every id")
+}
+
 fn Play.take_id(edit self) -> Int {
-  @next_id += 1
-  @next_id - 1
+  id = @free_id()
+  if id == @next_id { @next_id += 1 }
+  id
 }
 
 fn Play.add_section(edit self, kind: Kind, place: Place) {

@@ -70,7 +70,7 @@ test "a play that opens takes any additions and opens again, however high its id
       :cue => :set_cues(1, :exit, ["New {count}"])
     }
 
-    play.apply(change)
+    play = revise(play, [change]).play
     expect read(write(play)) == play
   }
 

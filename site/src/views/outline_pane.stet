@@ -92,7 +92,7 @@ view AddButton(kind: Kind) {
   live place = desk.play.outline.place_for(kind, selection.id else last_top_section())
 
   fn add() {
-    id = copy desk.play.next_id
+    id = desk.play.free_id()
     desk.perform(:add_section(kind, @place else return))
     selection.select(id)
     Window.focus("section-title")
