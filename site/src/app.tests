@@ -73,6 +73,15 @@ test "a file with the largest next_id takes a new scene, and is still there afte
   expect outline_rows(tab).ends_with("Waking 5:00 Breakfast 5:00")
 }
 
+test "a file that lists a role twice in a cue opens with it there once" {
+  (scene, cue) = each(("Bed", `"enters": [11`), ("Waking", `"exits": [11`))
+  tab = open_tab("/")
+  open_file(tab, sleeper.replace(cue, "{cue}, 11"))
+  tab.click("Replace it")
+  tab.click(row(scene))
+  expect tab.texts(css(".cues .chip")) == ["Sleeper ×"]
+}
+
 test "a save that can't be read is reported" {
   tab = open_tab("/")
   tab.store(:unsent, "play", "nonsense")
