@@ -43,6 +43,17 @@ spec fn Play.has_names(self) -> Bool {
     and every actor in @actors { not actor.name.is_blank() }
 }
 
+// No role is listed twice in a section's entrances, or in its exits.
+pub spec fn Play.has_single_cues(self) -> Bool {
+  every section in @outline.sections { has_no_repeats(section.enters) and has_no_repeats(section.exits) }
+}
+
+spec fn has_no_repeats(ids: [Int]) -> Bool {
+  every j in 0..ids.size {
+    every i in 0..j { ids[i] != ids[j] }
+  }
+}
+
 // Checks a play that has come from outside.
 pub fn Play.passes_checks(self) -> Bool {
   claim result == @is_sound()
@@ -58,9 +69,7 @@ pub fn Play.passes_checks(self) -> Bool {
 }
 
 fn are_distinct(ids: [Int]) -> Bool {
-  claim result == every j in 0..ids.size {
-    every i in 0..j { ids[i] != ids[j] }
-  }
+  claim result == has_no_repeats(ids)
 
   var seen = Set<Int>()
   for at, id in ids {
@@ -138,6 +147,7 @@ pub fn Play.apply(edit self, change: Edit) {
 
   claim if old @is_sound() { @is_sound() }
   claim if old @has_names() { @has_names() }
+  claim if old @has_single_cues() { @has_single_cues() }
 
   match change {
     :set_title(title) => @title = title

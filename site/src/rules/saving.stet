@@ -5,14 +5,14 @@ import ./production { Production }
 
 // Returns none unless the text is a play that this page could have made.
 pub fn read(text: Str) -> Play? {
-  claim if result is some(play) { play.is_sound() }
+  claim if result is some(play) { play.is_sound() and play.has_single_cues() }
 
   (Production(try decode(text)) catch _ { return none }).play
 }
 
 // The same, but its pins may clash, as they can if it was saved under other rules of staging.
 pub fn decode(text: Str) -> Play? {
-  claim if result is some(play) { play.is_sound() }
+  claim if result is some(play) { play.is_sound() and play.has_single_cues() }
 
   play = try json.try_decode<Play>(text)
   if play.passes_checks() and has_sound_names(play) { play } else { none }

@@ -1,4 +1,4 @@
-import ./outline { Place }
+import ./outline { Place, Section }
 import ./play { Edit }
 import ./production { revise }
 import ./scripts { play_of }
@@ -75,4 +75,19 @@ test "a play that opens takes any additions and opens again, however high its id
   }
 
   expect play.outline.sections.size + play.roles.size + play.actors.size == 6 + additions.size
+}
+
+test "a file's cues keep each role just once, in the order of their first mention" (
+  enters: List<Bool>,
+  exits: List<Bool>,
+) {
+  var file = saved()
+  file.outline.sections[1].enters = enters.map(is_b => 97 + Int(is_b))
+  file.outline.sections[1].exits = exits.map(is_b => 97 + Int(is_b))
+  (listed, opened) = (file.outline.sections[1], read(write(file)) else panic("it opens"))
+  expect opened.outline.sections[1] == Section {
+    ..listed,
+    enters: Set.of(listed.enters).keys(),
+    exits: Set.of(listed.exits).keys(),
+  }
 }
