@@ -92,6 +92,8 @@ What those rest on is proved too.
 - **No edit damages the play** (`rules/play.stet`). Ids stay distinct, each section is in one that can
   hold it, and every cue and pin names a role or an actor that's in the play. A file or a save that
   breaks any of that is refused. No edit leaves a name blank, either.
+- **No role is listed twice** in a section's entrances or its exits, after opening a play or editing
+  it (`rules/saving.stet`). That a file which repeats one opens with it there once is only tested.
 
 The proofs stop here.
 

@@ -1,9 +1,11 @@
 // Reads a play from the browser's storage or a file, either of which may have been edited by hand.
 import json
+import ./outline { RoleId }
 import ./play { Play }
 import ./production { Production }
 
-// Returns none unless the text is a play that this page could have made.
+// Returns none unless the text is a play that this page could have made, once any repeats have been
+// dropped from its cues.
 pub fn read(text: Str) -> Play? {
   claim if result is some(play) { play.is_sound() and play.has_single_cues() }
 
@@ -14,11 +16,18 @@ pub fn read(text: Str) -> Play? {
 pub fn decode(text: Str) -> Play? {
   claim if result is some(play) { play.is_sound() and play.has_single_cues() }
 
-  play = try json.try_decode<Play>(text)
+  var play = try json.try_decode<Play>(text)
+  for edit section in play.outline.sections {
+    section.enters = without_repeats(section.enters)
+    section.exits = without_repeats(section.exits)
+  }
+
   if play.passes_checks() and has_sound_names(play) { play } else { none }
 }
 
 pub fn write(play: Play) -> Text { json.encode(play) }
+
+fn without_repeats(roles: [RoleId]) -> List<RoleId> { Set.of(roles).keys() }
 
 fn has_sound_names(play: Play) -> Bool {
   play.roles.all(role => not role.name.is_blank() and play.role_named(role.name) == role.id)
