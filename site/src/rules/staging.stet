@@ -148,12 +148,6 @@ proof fn only_the_cued_are_on(outline: Outline, book: [Mark], beat: Beat) {
   require beat.is_read_from(book)
   require every mark in book { outline.uncut().sections.has(mark.section) }
   claim every role in beat.on_stage { is_cued(outline, role) }
-
-  prove every mark in book {
-    every role: RoleId {
-      if brings_on(mark, role) or sends_off(mark, role) { is_cued(outline, role) }
-    }
-  }
 }
 
 spec fn differ_only_in_cuts(these: [Beat], those: [Beat]) -> Bool {

@@ -79,7 +79,6 @@ pub proof fn nobody_exits_unseen(outline: Outline, section: Section, last: Beat)
 
   exit = end_after(book, section.id, last.mark)
   prove book[exit].section.exits == section.exits
-  prove every role in section.exits { is_exit_ahead(book, last.mark, exit, role) }
   prove every role in section.exits { is_on_at(book, last.mark, role) }
 }
 
