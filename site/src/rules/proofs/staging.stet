@@ -51,6 +51,7 @@ pub proof fn nobody_is_missed(outline: Outline, section: Section) {
 
   if not is_leaf(outline, section.id) { return }
   prove at + 1 < book.size and book[at + 1].is_true_to(outline.uncut())
+  prove book[at + 1].section.parent != section.id
   prove book[at + 1].edge == :end and book[at + 1].section == book[at].section
   prove every role in section.exits { is_exit_ahead(book, at, at + 1, role) }
   prove every role in section.exits { is_on_at(book, at, role) }
