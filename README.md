@@ -88,7 +88,8 @@ What those rest on is proved too.
   section ends, and each section plays once, inside its parent, in the order listed.
 - **A cut** takes out its section with all that's in it, and nothing else. It never changes who is in
   another passage.
-- **A scene's first passage** leaves the sum of the sections' times as it was (`rules/play.stet`).
+- **Adding a scene's first passage** leaves the sum of the sections' times as it was
+  (`rules/play.stet`). Telling that it's the first is only tested.
 - **No edit damages the play** (`rules/play.stet`). Ids stay distinct, each section is in one that can
   hold it, and every cue and pin names a role or an actor that's in the play. A file or a save that
   breaks any of that is refused. No edit leaves a name blank, either.

@@ -3,8 +3,8 @@ import text_search
 import unicode
 import ./play { Play }
 
-// Enter takes the first of these. The `chosen` are in the field already, so they're left out, unless
-// one is what's meant and Enter would otherwise take someone else.
+// Enter takes the first of these. The `chosen` are in the field already, so they're left out,
+// unless one is what's meant and Enter would otherwise take someone else.
 pub fn names_for(play: Play, chosen: [Text], typed: Str) -> List<Text> {
   known = play.roles.map(role => role.name)
   free = known.filter(name => not chosen.has(name))

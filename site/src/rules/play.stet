@@ -45,7 +45,9 @@ spec fn Play.has_names(self) -> Bool {
 
 // No role is listed twice in a section's entrances, or in its exits.
 pub spec fn Play.has_single_cues(self) -> Bool {
-  every section in @outline.sections { has_no_repeats(section.enters) and has_no_repeats(section.exits) }
+  every section in @outline.sections {
+    has_no_repeats(section.enters) and has_no_repeats(section.exits)
+  }
 }
 
 spec fn has_no_repeats(ids: [Int]) -> Bool {
