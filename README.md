@@ -20,13 +20,18 @@ experimental, and it has been tried only in Chromium.
   it, or else makes a new role. Capitals don't matter, nor do accents in matching the start, and a
   role that isn't in the field yet goes ahead of one that is. The list also has the roles that contain
   the text, and "New role". With nothing typed, Enter takes the one that's highlighted. A comma ends a
-  name, so pick a role that has one from the list.
+  name, so pick a role that has one from the list. A section's details also write a role out of it,
+  and restore it. An untitled passage goes by its number, and its row shows who enters.
 - **Casting** charts each actor's evening. Click a role to pin it. If a role is uncovered, the page
   says why, and offers moves that would cover more. It also lists the exits that a section's details
-  point out, since a cue may have been forgotten there. Click one to select its section.
+  point out, since a cue may have been forgotten there. Click one to select its section. It
+  lists the write-outs too, each with Restore.
+- **Fit to the company,** on Casting, proposes write-outs that would cover every role that's left.
+  Nothing changes until Apply, which one Undo reverses. Any other change withdraws the plan.
 - **Doubling** has a square for every pair of roles, with the moves that would rescue a near miss.
 - **On stage** charts each role's evening.
-- **Roles** has the costume times, and the actors who should never be proposed for a role.
+- **Roles** has the costume times, and the actors who should never be proposed for a role. It's where
+  a role is marked essential, or written out of the whole play.
 - **Company** has the actors, each with a running sheet to print.
 - **File** starts a new play, or saves or opens one. If the play in the browser couldn't be read, it
   recovers that: by asking which pin to give up if two clash, and otherwise as a file to mend by hand.
@@ -59,12 +64,30 @@ The brief leaves these open.
   refuses that edit, unless you agree to give up a pin. A pin on a role that's cut waits for it to
   return, and a pin overrides "never propose".
 - If another tab changes the play while a question is open, a yes does nothing, and the page says so.
-- When there aren't enough actors, it tries to leave out as little stage time as it can. After that it
-  prefers to give everyone a role, to avoid tight changes, to keep its last proposal, and to share
-  out the work.
+- When there aren't enough actors, it tries to leave out as little essential stage time as it can,
+  and then as little stage time of any kind. After that it prefers to give everyone a role, to avoid
+  tight changes, to keep its last proposal, and to share out the work.
 - A suggested move never breaks a pin, changes who is in a scene that's played, or makes the evening
   start or end with an intermission when it didn't before. It takes a scene out of the acts only if
-  the play has one there already. It knows nothing of the plot.
+  the play has one there already. It knows nothing of the plot. One that's offered to cover more never
+  uncovers an essential role.
+- Passages are numbered within their parent, counting those that have a title or are cut.
+
+### Write-outs and plans
+
+- A role that's written out is off stage for that section and all that's in it, which counts as
+  changing time. Its cues stay, and so do the exits to check. A role that's left on nowhere counts as
+  cut.
+- A write-out moves with its section, and goes when its section or its role is deleted. It stays
+  listed while its section is cut, or if the role's cues no longer reach there.
+- Write-outs are independent. Restoring a role to a scene leaves it out of a passage that has a
+  write-out of its own.
+- A plan keeps the director's write-outs and "never propose", and takes nothing from an essential or
+  a pinned role. Each line's time is what's lost beyond the write-outs that are there already.
+- A role that would have no time left in a scene, or in the play, gets one line for that. A lead-in
+  can't be written out by itself, so a plan that takes one takes all of its scene or act.
+- If no essential role is uncovered, there's always a plan, and it loses no more time than the
+  uncovered roles have. Under the casting that results, no line could be dropped.
 
 ## The rules, and what's proved
 
