@@ -9,17 +9,20 @@ import ./rules/running_order { Span }
 import ./rules/staging { StrayExit }
 import ./rules/timing { clock }
 
-// Returns "2" for the second act and "2.3" for its third scene. Other sections have no number.
+// Returns "2" for the second act, "2.3" for its third scene, and "4" for the fourth passage of
+// anything. An intermission has no number.
 pub fn number(outline: Outline, section: Section) -> Text {
-  if section.kind is :passage | :intermission { return "" }
+  if section.kind == :intermission { return "" }
 
   peers = outline.children(section.parent).filter(peer => peer.kind == section.kind)
   position = (peers.find_where(peer => peer.id == section.id) else return "") + 1
+  if section.kind == :passage { return "{position}" }
+
   act = outline.lineage(section.parent).first() else return "{position}"
   "{number(outline, act)}.{position}"
 }
 
-// Returns "Scene 2.3", or "Passage".
+// Returns "Scene 2.3", "Passage 4" or "Intermission".
 pub fn kind_and_number(outline: Outline, section: Section) -> Text {
   "{section.kind.label} {number(outline, section)}".trim()
 }
@@ -34,7 +37,7 @@ pub fn mention(outline: Outline, id: SectionId) -> Text {
   if not section.title.is_blank() { return "“{section.title}”" }
   if section.kind == :intermission { return "the intermission" }
   if section.kind == :passage and section.parent is some(parent) {
-    return "a passage of {mention(outline, parent)}"
+    return "{kind_and_number(outline, section)} of {mention(outline, parent)}"
   }
 
   kind_and_number(outline, section)

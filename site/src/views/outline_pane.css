@@ -8,12 +8,13 @@ header { display: grid; gap: 0.4rem; padding: 0.8rem 0.8rem 0.6rem; border-botto
 .entry { display: flex; flex: 1; align-items: center; gap: 0.4rem; min-width: 0 }
 .entry-name { margin-right: auto; overflow: hidden; text-overflow: ellipsis; white-space: nowrap }
 
-.entry-number, .entry-lead-in, .entry-time {
+.entry-number, .entry-cues, .entry-lead-in, .entry-time {
   color: var(--muted-foreground);
   font-size: 0.75rem;
   font-variant-numeric: tabular-nums;
 }
 
+.entry-cues { flex: 1; min-width: 0; overflow: hidden; text-overflow: ellipsis; white-space: nowrap }
 .entry-lead-in { font-style: italic; white-space: nowrap }
 .kind-act .entry-name { font: 700 1.05rem var(--font-heading) }
 .kind-scene .entry-name { font-weight: 600 }

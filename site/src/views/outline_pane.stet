@@ -118,12 +118,23 @@ view RowText(section: Section) {
       <span class="entry-number">{wording.number(desk.play.outline, section)}</span>
     }
     <span class="entry-name">{wording.name(desk.play.outline, section)}</span>
+    if section.kind == :passage and section.title.is_blank() and not section.enters.is_empty() {
+      <Entrances section={section}/>
+    }
     if @has_lead_in and @span is not none {
       <span class="entry-lead-in">"{clock(section.length)} lead-in"</span>
     }
     <span class="entry-time">
       if @span is some(span) { {clock(span.length())} } else { "cut" }
     </span>
+  </span>
+}
+
+view Entrances(section: Section) {
+  live names = section.enters.filter_map(role => desk.play.role(role)?.name)
+
+  <span class="entry-cues" data-tip="Enter {wording.listing(@names)}">
+    "Enter {@names.join(", ")}"
   </span>
 }
 

@@ -58,7 +58,7 @@ test "new sections go beside or inside the selected one" {
   tab.click("Select Dawn")
   tab.click("Add scene")
   tab.click("Add passage")
-  expect outline_rows(tab).starts_with("Act 1 18:00 Dawn 5:00 Scene 1.2 5:00 Passage 5:00 Tower")
+  expect outline_rows(tab).starts_with("Act 1 18:00 Dawn 5:00 Scene 1.2 5:00 Passage 1 5:00 Tower")
 }
 
 test "a new scene runs as long as its passages, and any lead-in that it's given" {
@@ -66,16 +66,16 @@ test "a new scene runs as long as its passages, and any lead-in that it's given"
   tab.click(row("Feast"))
   tab.click("Add scene")
   tab.click("Add passage")
-  expect outline_rows(tab).ends_with("Scene 2.2 5:00 Passage 5:00") and figures(tab)[4] == "30:00"
+  expect outline_rows(tab).ends_with("Scene 2.2 5:00 Passage 1 5:00") and figures(tab)[4] == "30:00"
 
   enter(tab, "Running time", "2:00")
   tab.click("Add passage")
-  expect outline_rows(tab).ends_with("Scene 2.2 4:00 Passage 2:00 Passage 2:00")
+  expect outline_rows(tab).ends_with("Scene 2.2 4:00 Passage 1 2:00 Passage 2 2:00")
   expect figures(tab)[4] == "29:00" and tab.count(css(".entry-lead-in")) == 0
 
   tab.click(row("Scene 2.2"))
   enter(tab, "Lead-in", "1:00")
-  expect rows_with_lead_ins(tab).contains("Scene 2.2 1:00 lead-in 5:00 Passage 2:00")
+  expect rows_with_lead_ins(tab).contains("Scene 2.2 1:00 lead-in 5:00 Passage 1 2:00")
 }
 
 fn rows_with_lead_ins(tab: BrowserTab) -> Text {
@@ -99,11 +99,22 @@ test "a scene's first passage takes over its time, and one Undo gives that back"
   before = outline_rows(tab)
   tab.click(row("Dawn"))
   tab.click("Add passage")
-  expect outline_rows(tab).starts_with("Act 1 13:00 Dawn 5:00 Passage 5:00 Tower")
+  expect outline_rows(tab).starts_with("Act 1 13:00 Dawn 5:00 Passage 1 5:00 Tower")
   expect tab.is_visible(role(:img, "King, 0:00 to 5:00")) and figures(tab)[4] == "25:00"
   tab.click(row("Dawn"))
   expect tab.value("Lead-in") == "0:00"
 
   tab.click("Undo")
   expect outline_rows(tab) == before and tab.value("Running time") == "5:00"
+}
+
+test "untitled passages are told apart by their numbers, and by who enters" {
+  tab = open_saved(small_play.replace(`"Stairs"`, `""`).replace(`"Haunting"`, `""`))
+  expect outline_rows(tab).contains("Tower 6:00 Passage 1 2:00 Passage 2 4:00")
+  expect tab.has_text(css(".tight-changes"), "before Passage 2 of “Tower”")
+
+  tab.click(row("Passage 2"))
+  enter(tab, "Enter at the start", "Page")
+  expect tab.texts(css(".inspector h3")) == ["Passage 2"]
+  expect tab.texts(css(".entry-cues")) == ["Enter Ghost, Page"]
 }
