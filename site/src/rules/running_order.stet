@@ -52,6 +52,12 @@ pub fn RunningOrder.most_on_stage(self) -> Int {
   @slots.map(slot => slot.beat.on_stage.size).max() else 0
 }
 
+// Returns the first slot that has that many.
+pub fn RunningOrder.fullest_slot(self) -> Size? {
+  most = @most_on_stage()
+  @slots.find_where(slot => slot.beat.on_stage.size == most)
+}
+
 // A role's time on stage from an entrance to an exit, over the slots from `first` to `last`.
 pub data Stint { first: Size, last: Size, start: Size, end: Size }
 

@@ -25,3 +25,8 @@ test "a stint runs on across a cut, and breaks for an intermission" {
   expect stints.map(stint => (stint.start, stint.end)) == [(0, 70), (970, 975)]
   expect evening().stints_of(roles("d")[0]).is_empty()
 }
+
+test "the fullest stage is the first of those that are played" {
+  lines: List<Text> = ["scene 9 +abc cut", "scene 9 +a", "scene 9 +bc", "scene 9 +ab"]
+  expect RunningOrder.of(outline_of(lines)).fullest_slot() == 1
+}

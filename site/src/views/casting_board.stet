@@ -16,7 +16,7 @@ pub view CastingBoard(on.inspect) {
   if desk.casting.parts.all(part => part.is_cut()) {
     <BareStage/>
   } else {
-    <UncoveredNotice/>
+    <UncoveredNotice on.inspect={on.inspect()}/>
     <Proposal/>
     <TightChanges/>
   }

@@ -4,11 +4,12 @@ import ../desk
 import ../rules/company { Actor }
 import ../rules/doubling { Part, can_double }
 import ../rules/rescue { Remedy }
+import ../selection
 import ../survey
 import ../wording
 import ./rescue_card { RescueCard }
 
-pub view UncoveredNotice() {
+pub view UncoveredNotice(on.inspect) {
   live names = desk.casting.uncovered().map(part => part.role.name)
 
   if @names.is_empty() {
@@ -22,21 +23,35 @@ pub view UncoveredNotice() {
       none => <p class="trying muted">
         <span class="spinner"></span>"Trying other running orders…"
       </p>
-      some([]) => <p class="advice">{advice()}</p>
+      some([]) => <Advice on.inspect={on.inspect()}/>
       some(remedies) => <Remedies remedies={remedies}/>
     }
   </section>
 }
 
-fn advice() -> Text {
+view Advice(on.inspect) {
   (actors, crowd) = (desk.play.actors.size, desk.casting.order.most_on_stage())
-  if actors == 0 { return "Add your actors under Company." }
-  if crowd > actors {
-    company = actors.with_noun("actor", "actors")
-    return "The fullest stage has {crowd} roles, for {company}. That needs a cut or more actors."
-  }
 
-  "No single move was found that covers more. Try a cut, a quicker costume or fewer pins."
+  <p class="advice">
+    if actors == 0 {
+      "Add your actors under Company."
+    } else if crowd > actors and desk.casting.order.fullest_slot() is some(slot) {
+      section = desk.casting.order.slots[slot].beat.section
+      "The fullest stage has {crowd} roles, for {actors.with_noun("actor", "actors")}. It's in "
+      <button
+        class="link"
+        on.click={
+          selection.select(section)
+          on.inspect()
+        }
+      >
+        {wording.mention(desk.play.outline, section)}
+      </button>
+      ". That needs a cut or more actors."
+    } else {
+      "No single move was found that covers more. Try a cut, a quicker costume or fewer pins."
+    }
+  </p>
 }
 
 view Remedies(remedies: [Remedy]) {

@@ -1,6 +1,8 @@
 import test_tabs { css, open_tab, wait }
+import ../rules/dream { dream }
+import ../rules/saving
 import ../small_play {
-  cast_list, drop_king_from_feast, enter, figures, open_small_play, pinned_roles, row,
+  cast_list, drop_king_from_feast, enter, figures, open_saved, open_small_play, pinned_roles, row,
 }
 
 with test_tabs
@@ -49,6 +51,19 @@ test "a move that helps only partly says so, and so does a stage that's too full
   tab.click("Move the intermission before “Gate”")
   wait(1s)
   expect tab.has_text(css(".advice"), "The fullest stage has 3 roles, for 2 actors.")
+}
+
+test "the fullest stage is named, and a click shows its section, even on a phone" {
+  set_time_limit(2m)
+  tab = open_saved(saving.write(dream(9).play))
+  tab.resize(each(1280, 390), 800)
+  wait(1s)
+  expect tab.texts(css(".advice")) == [
+    "The fullest stage has 12 roles, for 9 actors. It's in Passage 3 of Scene 5.1. "
+      + "That needs a cut or more actors.",
+  ]
+  tab.click("Passage 3 of Scene 5.1")
+  expect tab.texts(css(".inspector h3")) == ["Passage 3"] and tab.value("Running time") == "14:00"
 }
 
 test "moving the sample's intermission covers all twenty-three parts" {
