@@ -4,6 +4,7 @@ import ./outline { Kind }
 import ./play { Edit, Play }
 import ./production { Production, revise }
 import ./scripts { letters_of, play_of }
+import ./write_out { WriteOut }
 
 const alphabet = "abcdefghijklmnopqrstuvw"
 
@@ -40,13 +41,23 @@ pub fn nested_lines(seed: u64) -> List<Text> {
 }
 
 // Casts such a script for two actors. Half the time, one is pinned to a and b if that can be
-// played.
+// played. A third of the plays have write-outs.
 pub fn nested_production(seed: u64) -> Production {
-  play = play_of("abcde", 2, nested_lines(seed))
+  var play = play_of("abcde", 2, nested_lines(seed)), rng = random.new(seed)
+  if seed % 3 == 0 {
+    for _ in 0..3 { play.apply(:write_out(draw_write_out(edit rng, play))) }
+  }
+
   pins: List<Edit> = if seed % 2 == 0 { [:set_pin(97, 201), :set_pin(98, 201)] } else { [] }
   revise(play, pins) catch _ {
     revise(play, []) catch _ { panic("it has no pins") }
   }
+}
+
+pub fn draw_write_out(edit rng: random.Rng, play: Play) -> WriteOut {
+  sections = play.outline.sections
+  role = play.roles[rng.below(play.roles.size)].id
+  WriteOut { role, section: sections.get(rng.below(sections.size + 1))?.id }
 }
 
 fn draw_lines(edit rng: random.Rng, kinds: [Kind], count: Int) -> List<Text> {

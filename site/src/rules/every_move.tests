@@ -11,14 +11,15 @@ pub type Pairs = List<(RoleId, RoleId)>
 pub data Finding { section: SectionId, start: Int, gained: Pairs }
 
 pub fn rescues_in(play: Play) -> Set<Finding> {
-  was_workable = workable_pairs(play.outline, play.roles)
+  was_workable = workable_pairs(play)
   var found = Set<Finding>()
   for section in play.outline.sections.filter(it => it.kind is :scene | :intermission) {
     if start_of(play.outline, section.id) is none { continue }
-    for moved in rearrangements(play.outline, section) {
-      start = start_of(moved, section.id) else continue
+    for outline in rearrangements(play.outline, section) {
+      moved = Play { ..play, outline }
+      start = start_of(outline, section.id) else continue
       if not may_suggest(play, moved) { continue }
-      gained = workable_pairs(moved, play.roles).filter(pair => not was_workable.has(pair))
+      gained = workable_pairs(moved).filter(pair => not was_workable.has(pair))
       if not gained.is_empty() { found.add(Finding { section: section.id, start, gained }) }
     }
   }
@@ -47,10 +48,10 @@ fn rearrangements(outline: Outline, section: Section) -> List<Outline> {
 }
 
 // A move has to keep the pins and who is in what, and mustn't strand an intermission.
-pub fn may_suggest(play: Play, moved: Outline) -> Bool {
-  (before, after) = (rhythm(play.outline), rhythm(moved))
+pub fn may_suggest(play: Play, moved: Play) -> Bool {
+  (before, after) = (rhythm(play.outline), rhythm(moved.outline))
   ["[-", "-]", "--"].all(fault => occurrences(after, fault) <= occurrences(before, fault))
-    and play.roles.all(role => sections_with(moved, role) == sections_with(play.outline, role))
+    and play.roles.all(role => sections_with(moved, role) == sections_with(play, role))
     and play.actors.all(
       actor => model.can_get_through(
         moved,
@@ -72,10 +73,10 @@ fn occurrences(text: Str, pair: Str) -> Int {
   List.filled_by(text.size - 1, at => text.bytes[at..at + 2] == pair.bytes).count(it => it)
 }
 
-fn sections_with(outline: Outline, role: Role) -> Set<SectionId> {
-  is_on = model.presence(outline, role.id)
+fn sections_with(play: Play, role: Role) -> Set<SectionId> {
+  is_on = model.presence_in(play, role.id)
   var found = Set<SectionId>()
-  for index, stretch in model.stretches_of(outline) {
+  for index, stretch in model.stretches_of(play.outline) {
     if is_on[index] and not stretch.is_cut() { found.add(stretch.section.id) }
   }
 
@@ -88,11 +89,11 @@ pub fn start_of(outline: Outline, section: SectionId) -> Int? {
   played[..first].sum(stretch => stretch.section.length)
 }
 
-pub fn workable_pairs(outline: Outline, roles: [Role]) -> Pairs {
+pub fn workable_pairs(play: Play) -> Pairs {
   var pairs = Pairs()
-  for index, second in roles {
-    for first in roles[..index] {
-      if model.can_get_through(outline, [first, second]) { pairs.push((first.id, second.id)) }
+  for index, second in play.roles {
+    for first in play.roles[..index] {
+      if model.can_get_through(play, [first, second]) { pairs.push((first.id, second.id)) }
     }
   }
 

@@ -1,7 +1,7 @@
 // A slow, plain account of the brief, which shares no code with the rules that it checks.
 import ./company { Role }
 import ./outline { Outline, RoleId, Section, SectionId }
-import ./play { Cue }
+import ./play { Cue, Play }
 
 // Returns the sections around this one, from the outermost, and then the section itself.
 fn nest_of(outline: Outline, section: Section) -> List<Section> {
@@ -99,7 +99,7 @@ fn lines_between(outline: Outline, role: RoleId) -> List<Line> {
   lines
 }
 
-// Returns whether the role is on stage in each stretch.
+// Returns whether its cues put the role on stage in each stretch.
 pub fn presence(outline: Outline, role: RoleId) -> List<Bool> {
   lines = lines_down(outline, role) + lines_up(outline, role) + lines_between(outline, role)
   stretches = stretches_of(outline)
@@ -129,28 +129,41 @@ pub fn stray_exits(outline: Outline, role: RoleId) -> List<(SectionId, Bool)> {
   found
 }
 
+// Returns whether the role is on stage in each stretch, once its write-outs have been struck
+// through.
+pub fn presence_in(play: Play, role: RoleId) -> List<Bool> {
+  var is_on = presence(play.outline, role)
+  for write_out in play.write_outs.filter(it => it.role == role) {
+    for index, stretch in stretches_of(play.outline) {
+      if stretch.is_in(write_out.section else stretch.section.id) { is_on[index] = false }
+    }
+  }
+
+  is_on
+}
+
 // Follows one role through the script. Returns the length of each stretch that's played, and
 // whether the role is on stage for it.
-pub fn follow(outline: Outline, role: RoleId) -> List<(Int, Bool)> {
-  is_on = presence(outline, role)
+pub fn follow(play: Play, role: RoleId) -> List<(Int, Bool)> {
+  is_on = presence_in(play, role)
   var played = List<(Int, Bool)>()
-  for index, stretch in stretches_of(outline) {
+  for index, stretch in stretches_of(play.outline) {
     if not stretch.is_cut() { played.push((stretch.section.length, is_on[index])) }
   }
 
   played
 }
 
-pub fn can_get_through(outline: Outline, roles: [Role]) -> Bool {
-  time_to_spare(outline, roles) is some(spares) and spares.all(spare => spare >= 0)
+pub fn can_get_through(play: Play, roles: [Role]) -> Bool {
+  time_to_spare(play, roles) is some(spares) and spares.all(spare => spare >= 0)
 }
 
 // Walks one actor through the evening in these roles, with a stopwatch in the wings. Returns the
 // time that's left after each change, or none if they'd be on stage twice at once.
-pub fn time_to_spare(outline: Outline, roles: [Role]) -> List<Int>? {
-  tracks = roles.map(role => (role, follow(outline, role.id)))
+pub fn time_to_spare(play: Play, roles: [Role]) -> List<Int>? {
+  tracks = roles.map(role => (role, follow(play, role.id)))
   var wearing: RoleId? = none, time_off = 0, spares = List<Int>()
-  for index, (length, _) in follow(outline, 0) {
+  for index, (length, _) in follow(play, 0) {
     match tracks.filter(((_, track)) => track[index].1) {
       [] => time_off += length
       [(role, _)] => {

@@ -3,7 +3,12 @@ import json { Json }
 import unicode
 import ./company { Actor, ActorId, Role }
 import ./outline { Kind, Outline, Place, RoleId, Section, SectionId }
+import ./running_order { RunningOrder }
+import ./staging
 import ./timing { Seconds }
+import ./write_out { WriteOut }
+
+part proofs/play
 
 // A change is marked as tight if it has less than `margin` to spare. `proposal` is the latest
 // casting, which is kept so that a small edit doesn't reshuffle the company.
@@ -13,18 +18,20 @@ pub data Play is Json {
   roles: List<Role> = [],
   actors: List<Actor> = [],
   pins: Map<RoleId, ActorId> = Map(),
+  write_outs: List<WriteOut> = [],
   proposal: Map<RoleId, ActorId> = Map(),
   margin: Seconds = 60,
   next_id: Int = 1,
 }
 
-// Each id stands for one thing, and whatever a cue or a pin names is in the play.
+// Each id stands for one thing, and whatever a cue, a pin or a write-out names is in the play.
 pub spec fn Play.is_sound(self) -> Bool {
   @outline.is_sound()
     and @has_distinct_ids()
     and @has_issued_ids()
     and @has_known_cues()
     and @has_known_pins()
+    and @has_known_write_outs()
 }
 
 spec fn Play.has_distinct_ids(self) -> Bool {
@@ -64,6 +71,7 @@ pub fn Play.passes_checks(self) -> Bool {
     and @has_issued_ids()
     and @has_known_cues()
     and @has_known_pins()
+    and @has_known_write_outs()
     and are_distinct(@outline.sections.map(it => it.id))
     and are_distinct(@roles.map(it => it.id))
     and are_distinct(@actors.map(it => it.id))
@@ -107,9 +115,26 @@ fn Play.has_known_pins(self) -> Bool {
   @pins.all((role, actor) => @has_role(role) and @has_actor(actor))
 }
 
+fn Play.has_known_write_outs(self) -> Bool { @write_outs.all(it => @has_all_named_in(it)) }
+
+fn Play.has_all_named_in(self, write_out: WriteOut) -> Bool {
+  @has_role(write_out.role)
+    and (write_out.section is none or @outline.sections.any(it => it.id == write_out.section))
+}
+
 pub fn Play.has_role(self, id: Int) -> Bool { @roles.any(role => role.id == id) }
 
 pub fn Play.has_actor(self, id: Int) -> Bool { @actors.any(actor => actor.id == id) }
+
+// The evening that's left after the cuts and the write-outs.
+pub fn Play.running_order(self) -> RunningOrder {
+  claim result.is_left_of(RunningOrder.of(@outline), @write_outs)
+  claim every slot in result.slots {
+    every role in slot.beat.on_stage { staging.is_cued(@outline, role) }
+  }
+
+  RunningOrder.of(@outline).without(@write_outs)
+}
 
 pub type Cue = entrance | exit
 
@@ -128,6 +153,8 @@ pub type Edit =
   | rename_actor(ActorId, Text)
   | remove_actor(ActorId)
   | set_pin(RoleId, ActorId?)
+  | write_out(WriteOut)
+  | restore(WriteOut)
   | forget_proposal
 
 pub type SectionEdit = title(Text) | length(Seconds) | is_cut(Bool)
@@ -147,6 +174,29 @@ pub fn Play.apply(edit self, change: Edit) {
     @pins.get(role) == actor
   }
 
+  // Writing out adds that one write-out and restoring takes it away, and neither does anything
+  // else.
+  claim if change is :write_out(_) | :restore(_) {
+    identical(self, Play { ..old self, write_outs: @write_outs })
+  }
+
+  claim if change is :write_out(added) and @has_all_named_in(added) {
+    every it: WriteOut {
+      @write_outs.has(it) == ((old @write_outs).has(it) or it == added)
+    }
+  }
+
+  claim if change is :restore(removed) {
+    @write_outs == old @write_outs.filter(it => it != removed)
+  }
+
+  // Otherwise a write-out lasts for just as long as its role and its section do.
+  claim if old @is_sound() and change is not :write_out(_) | :restore(_) {
+    every it: WriteOut {
+      @write_outs.has(it) == ((old @write_outs).has(it) and @has_all_named_in(it))
+    }
+  }
+
   claim if old @is_sound() { @is_sound() }
   claim if old @has_names() { @has_names() }
   claim if old @has_single_cues() { @has_single_cues() }
@@ -158,7 +208,7 @@ pub fn Play.apply(edit self, change: Edit) {
     :change_section(id, detail) => @change_section(id, detail)
     :set_cues(id, cue, names) => @set_cues(id, cue, names)
     :move_section(id, place) => @outline.move(id, place)
-    :remove_section(id) => @outline.remove(id)
+    :remove_section(id) => @remove_section(id)
     :add_role(name) => _ = @find_or_add_role(name)
     :change_role(id, detail) => @change_role(id, detail)
     :remove_role(id) => @remove_role(id)
@@ -167,6 +217,8 @@ pub fn Play.apply(edit self, change: Edit) {
     :remove_actor(id) => @remove_actor(id)
     :set_pin(role, none) => _ = @pins.swap_remove(role)
     :set_pin(role, some(actor)) => @pin(role, actor)
+    :write_out(added) => @write_out(added)
+    :restore(removed) => @write_outs.retain(it => it != removed)
     :forget_proposal => @proposal = Map()
   }
 }
@@ -238,6 +290,13 @@ fn Play.change_section(edit self, id: SectionId, detail: SectionEdit) {
   }
 }
 
+fn Play.remove_section(edit self, id: SectionId) {
+  claim if old @is_sound() { @is_sound() }
+
+  @outline.remove(id)
+  @write_outs = @write_outs.filter(it => @has_all_named_in(it))
+}
+
 // A name that isn't known yet becomes a new role.
 fn Play.set_cues(edit self, id: SectionId, cue: Cue, names: [Text]) {
   claim if old @is_sound() { @is_sound() }
@@ -294,6 +353,7 @@ fn Play.remove_role(edit self, id: RoleId) {
     exits: section.exits.filter(role => role != id),
   })
 
+  @write_outs.retain(it => it.role != id)
   @roles.retain(role => role.id != id)
 }
 
@@ -327,4 +387,10 @@ fn Play.pin(edit self, role: RoleId, actor: ActorId) {
   claim if old @is_sound() { @is_sound() }
 
   if @role(role) is not none and @actor(actor) is not none { @pins[role] = actor }
+}
+
+fn Play.write_out(edit self, added: WriteOut) {
+  claim if old @is_sound() { @is_sound() }
+
+  if @has_all_named_in(added) and not @write_outs.has(added) { @write_outs.push(added) }
 }

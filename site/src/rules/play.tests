@@ -58,7 +58,7 @@ test "a scene's first passage moves nobody, and any other adds its own 2:00" (se
     after.apply(:add_section(:passage, Place { parent: holder.id }))
     if holder.kind == :scene and before.outline.sections.all(it => it.parent != holder.id) {
       for role in before.roles {
-        expect model.follow(after.outline, role.id) == model.follow(before.outline, role.id)
+        expect model.follow(after, role.id) == model.follow(before, role.id)
       }
 
       expected[before.next_id] = holder.length

@@ -16,7 +16,7 @@ part proofs/production
 pub type Production { pub readonly play: Play, pub readonly casting: Casting }
   claim @casting.parts.map(part => part.role) == @play.roles
   claim every part in @casting.parts { part.pin == @play.pins.get(part.role.id) }
-  claim @casting.order == RunningOrder.of(@play.outline)
+  claim @casting.order == @play.running_order()
   claim @play.is_sound()
   // Whoever is on stage is one of the play's roles.
   claim has_only_roles_of(@play, @casting.order)
@@ -44,7 +44,7 @@ pub fn Production.new(take play: Play) -> Production {
   }
 
   proposal = latest_proposal(play)
-  cast(play, RunningOrder.of(play.outline), proposal)
+  cast(play, play.running_order(), proposal)
 }
 
 // Makes the edits and casts the play again. Fails if its pins would then clash.
@@ -61,7 +61,7 @@ pub fn revise(take play: Play, edits: [Edit]) -> Production {
 
   for change in edits { play.apply(change) }
 
-  order = RunningOrder.of(play.outline)
+  order = play.running_order()
   proposal = propose(play, order)
   cast(play, order, proposal)
 }
@@ -75,7 +75,7 @@ fn propose(play: Play, order: RunningOrder) -> Choices {
 }
 
 fn cast(play: Play, take order: RunningOrder, proposal: [ActorId?]) -> Production {
-  proved require play.is_sound() and order == RunningOrder.of(play.outline)
+  proved require play.is_sound() and order == play.running_order()
   proved require has_only_roles_of(play, order)
 
   casting = Casting(order, play.roles, play.pins, actor_ids(play), proposal)

@@ -4,6 +4,7 @@ import ./outline { Kind, Place }
 import ./play { Cue }
 import ./saving
 import ./scripts { Length, Letter, Sketch, lines_of, play_of }
+import ./write_out { WriteOut }
 
 const role_a = 97
 const role_b = 98
@@ -66,6 +67,8 @@ type Step =
   | costume(Letter, Length)
   | pin(Letter, Player?)
   | dismiss(Player)
+  | write_out(Letter, Line?)
+  | restore(Letter, Line?)
 
 fn id_of(letter: Letter) -> RoleId { role_a + Int(letter) }
 
@@ -81,6 +84,8 @@ fn Step.as_edit(self) -> Edit {
     :costume(letter, length) => :change_role(id_of(letter), :change(length.seconds))
     :pin(letter, actor) => :set_pin(id_of(letter), actor)
     :dismiss(actor) => :remove_actor(actor)
+    :write_out(letter, section) => :write_out(WriteOut { role: id_of(letter), section })
+    :restore(letter, section) => :restore(WriteOut { role: id_of(letter), section })
   }
 }
 
@@ -105,30 +110,29 @@ test "after any edits, every actor can get through the evening" (steps: List<Ste
 
 fn would_break_pins(take play: Play, change: Edit) -> Bool {
   play.apply(change)
-  play.actors.any(actor => not model.can_get_through(play.outline, play.roles_pinned_to(actor.id)))
+  play.actors.any(actor => not model.can_get_through(play, play.roles_pinned_to(actor.id)))
 }
 
 fn expect_agrees_with_model(now: Production) {
-  outline = now.play.outline
   uncovered = now.casting.uncovered().map(part => part.role)
   var listed = uncovered.map(role => role.id)
   for actor in now.play.actors {
     roles = now.casting.parts_for(actor.id).map(part => part.role)
-    expect model.can_get_through(outline, roles)
-    expect uncovered.all(role => not model.can_get_through(outline, roles + [role]))
+    expect model.can_get_through(now.play, roles)
+    expect uncovered.all(role => not model.can_get_through(now.play, roles + [role]))
     expect roles.all(role => (now.play.pins.get(role.id) else actor.id) == actor.id)
     tight = now.tight_changes().filter(it => it.0 == actor).map(it => it.1.spare())
-    expect model.time_to_spare(outline, roles).map(all => all.filter(it => it < 60).sorted())
+    expect model.time_to_spare(now.play, roles).map(all => all.filter(it => it < 60).sorted())
       == tight
     listed += roles.map(role => role.id)
   }
 
-  left = now.play.roles.filter(role => model.follow(outline, role.id).any(stretch => stretch.1))
+  left = now.play.roles.filter(role => model.follow(now.play, role.id).any(stretch => stretch.1))
   expect listed.sorted() == left.map(role => role.id)
   expect uncovered.all(role => not now.play.pins.has(role.id))
   for role in now.play.roles {
     shown =
       now.casting.order.slots.map(slot => (slot.end - slot.start, slot.beat.on_stage.has(role.id)))
-    expect shown == model.follow(outline, role.id)
+    expect shown == model.follow(now.play, role.id)
   }
 }

@@ -81,7 +81,7 @@ fn homes_for(section: Section, kept: [Section]) -> List<SectionId?> {
 pub fn consider(now: Production, move: Move) -> Rescue? {
   var outline = copy now.play.outline
   outline.move(move.section, move.place)
-  (before, after) = (now.casting.order, RunningOrder.of(outline))
+  (before, after) = (now.casting.order, RunningOrder.of(outline).without(now.play.write_outs))
   if who_is_in_what(after) != who_is_in_what(before) { return none }
   if strays_in(outline, after).adds_to(strays_in(outline, before)) { return none }
 

@@ -2,6 +2,7 @@ import ./drawn_plays { nested_production }
 import ./every_move { Finding }
 import ./play { Edit }
 import ./scripts { Sketch, letters_of, lines_of, play_of }
+import ./write_out { WriteOut }
 
 fn solo(lines: [Text], edits: List<Edit> = []) -> Production {
   revise(play_of("abcde", 1, lines), edits)
@@ -92,6 +93,20 @@ test "a pairing isn't rescued by taking a scene away from someone who's on for i
   expect summaries(solo(["act +a", "  scene 9", "  scene 9 +b", "act", "  scene 100"])) == []
 }
 
+test "a scene that a role is written out of can be moved to give it time to change" {
+  lines: List<Text> = ["scene 9 +a", "scene 9 +b", "scene 100 +a"]
+  expect summaries(solo(lines)) == []
+  now = solo(lines, [:write_out(WriteOut { role: 97, section: 3 })])
+  expect summaries(now)[0] == "3 to 9 +ab"
+}
+
+test "a scene isn't moved out of an act that one of its roles is written out of" {
+  lines: List<Text> = ["act", "  scene 9 +a", "  scene 9 +b", "act", "  scene 100 +c"]
+  move = Move { section: 5, place: Place { parent: 1, before: 3 } }
+  expect consider(solo(lines), move) is not none
+  expect consider(solo(lines, [:write_out(WriteOut { role: 99, section: 4 })]), move) is none
+}
+
 test "the two sides of a scene that takes no time are different places" {
   now = solo(["scene 200", "scene 0 +ec", "scene 0 +c", "scene 59 +a", "scene 200 +a"])
   expect summaries(now).has("1 to 200 +ac +ae")
@@ -133,12 +148,12 @@ test "in a nested script it finds just the moves that trying them all finds" (se
   var found = Set<Finding>()
   for rescue in rescues_for(now) {
     (section, gained) = (rescue.move.section, rescue.gained)
-    moved = revise(now.play, [:move_section(section, rescue.move.place)]).play.outline
-    start = every_move.start_of(moved, section) else panic("it's still played")
+    moved = revise(now.play, [:move_section(section, rescue.move.place)]).play
+    start = every_move.start_of(moved.outline, section) else panic("it's still played")
     found.add(Finding { section, start, gained })
 
-    still_workable = every_move.workable_pairs(moved, now.play.roles)
-    doubled = every_move.workable_pairs(now.play.outline, now.play.roles)
+    still_workable = every_move.workable_pairs(moved)
+    doubled = every_move.workable_pairs(now.play)
       .filter(((a, b)) => now.casting.shared_actor(a, b) is not none)
     expect every_move.may_suggest(now.play, moved)
     expect rescue.broken == doubled.filter(pair => not still_workable.has(pair))

@@ -1,6 +1,7 @@
 // The evening as it will be played: the beats that are left after cuts, against the clock.
 import ./outline { Outline, RoleId, SectionId }
 import ./staging { Beat }
+import ./write_out { WriteOut }
 
 // `start` and `end` are in seconds from curtain up.
 pub data Span { start: Size, end: Size }
@@ -34,6 +35,33 @@ pub fn RunningOrder.of(outline: Outline) -> RunningOrder {
   }
 
   RunningOrder(staging.stage(outline).beats)
+}
+
+// The same evening, with these roles off stage where they're written out.
+pub fn RunningOrder.without(take self, write_outs: [WriteOut]) -> RunningOrder {
+  claim result.is_left_of(old self, write_outs)
+
+  if write_outs.is_empty() { return self }
+  RunningOrder {
+    slots: @slots.map(slot => {
+      on_stage = write_out.remaining(slot.beat.on_stage, slot.beat.path, write_outs)
+      Slot { ..slot, beat: Beat { ..slot.beat, on_stage } }
+    }),
+  }
+}
+
+// The slots differ only in who is on stage. A role is off in a section that it's written out of,
+// and in all that's in that, and is otherwise as it was.
+pub spec fn RunningOrder.is_left_of(self, whole: RunningOrder, write_outs: [WriteOut]) -> Bool {
+  @slots.size == whole.slots.size and every i, slot in whole.slots {
+    @slots[i] == Slot { ..slot, beat: Beat { ..slot.beat, on_stage: @slots[i].beat.on_stage } }
+      and every role: RoleId {
+        @is_on(role, i)
+          == (whole.is_on(role, i) and every it in write_outs {
+            it.role != role or (it.section is some(id) and not slot.beat.path.has(id))
+          })
+      }
+  }
 }
 
 pub fn Span.length(self) -> Int { @end - @start }

@@ -5,7 +5,7 @@ import ./play { Play }
 import ./production { Production }
 
 // Returns none unless the text is a play that this page could have made, once any repeats have been
-// dropped from its cues.
+// dropped from its cues and its write-outs.
 pub fn read(text: Str) -> Play? {
   claim if result is some(play) { play.is_sound() and play.has_single_cues() }
 
@@ -22,6 +22,7 @@ pub fn decode(text: Str) -> Play? {
     section.exits = without_repeats(section.exits)
   }
 
+  play.write_outs = Set.of(play.write_outs).keys()
   if play.passes_checks() and has_sound_names(play) { play } else { none }
 }
 
