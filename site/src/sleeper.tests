@@ -7,8 +7,8 @@
 //           Waking   14:00 to 19:00   the Sleeper exits
 //
 // Ann is the only actor, and each costume takes 1:00.
-import test_tabs { BrowserTab, css, role }
-import ./small_play { cast_list, cut, enter, open_saved, pin, pinned_roles, row }
+import test_tabs { css }
+import ./small_play { cast_list, cut, enter, is_on_just, open_saved, pin, pinned_roles, row }
 
 with test_tabs
 
@@ -25,14 +25,9 @@ pub const sleeper = [
   `"actors": [{"id": 21, "name": "Ann"}], "pins": [], "next_id": 30}`,
 ].join("")
 
-fn is_on_just(tab: BrowserTab, times: [Str]) -> Bool {
-  tab.count(css(`.stint[aria-label^="Sleeper"]`)) == times.size
-    and times.all(span => tab.is_visible(role(:img, "Sleeper, {span}")))
-}
-
 test "she's on from her entrance until her exit, so her actor can't rob her" {
   tab = open_saved(sleeper)
-  expect is_on_just(tab, ["0:00 to 19:00"])
+  expect is_on_just(tab, "Sleeper", ["0:00 to 19:00"])
   expect cast_list(tab) == "Ann Sleeper Nobody Thief"
   tab.click("Why can't anyone add Thief?")
   expect tab.is_visible("Sleeper and Thief are on stage together in “Theft”.")
@@ -47,9 +42,9 @@ test "she stays on into the next act, except in the intermission, even if her en
       .replace(`"Hall", "parent": 1`, `"Hall", "parent": 8`)
       .replace(`"Waking", "parent": 1`, `"Waking", "parent": 8`)
   )
-  expect is_on_just(tab, ["0:00 to 12:00", "22:00 to 29:00"])
+  expect is_on_just(tab, "Sleeper", ["0:00 to 12:00", "22:00 to 29:00"])
   cut(tab, "Bed")
-  expect is_on_just(tab, ["0:00 to 7:00", "17:00 to 24:00"])
+  expect is_on_just(tab, "Sleeper", ["0:00 to 7:00", "17:00 to 24:00"])
 }
 
 test "she leaves after Bed if she enters again in Waking, or has exited already" {
@@ -57,12 +52,12 @@ test "she leaves after Bed if she enters again in Waking, or has exited already"
   tab = open_saved(sleeper)
   tab.click(row(scene))
   enter(tab, field, "Sleeper")
-  expect is_on_just(tab, ["0:00 to 5:00", "14:00 to 19:00"])
+  expect is_on_just(tab, "Sleeper", ["0:00 to 5:00", "14:00 to 19:00"])
   expect cast_list(tab) == "Ann Sleeper Thief"
 }
 
 test "and so she does if she has no exit" {
-  expect is_on_just(open_saved(sleeper.replace(`, "exits": [11]`, "")), ["0:00 to 5:00"])
+  expect is_on_just(open_saved(sleeper.replace(`, "exits": [11]`, "")), "Sleeper", ["0:00 to 5:00"])
 }
 
 test "removing the entrance that lets Ann play both her pins has to be agreed" {
@@ -76,7 +71,7 @@ test "removing the entrance that lets Ann play both her pins has to be agreed" {
   expect tab.has_text(css("dialog"), "they would be on stage together.")
   tab.click("Leave things as they are")
   expect tab.count(css(".cues-entrance .chip")) == 1 and pinned_roles(tab) == ["Sleeper", "Thief"]
-  expect is_on_just(tab, ["0:00 to 5:00", "14:00 to 19:00"])
+  expect is_on_just(tab, "Sleeper", ["0:00 to 5:00", "14:00 to 19:00"])
 }
 
 test "a save that has Ann pinned to both is recovered by giving up one pin" {

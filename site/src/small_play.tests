@@ -10,7 +10,7 @@
 //
 // Ann is pinned to the King, so Bob is the Fool. She has 2:00 for the Ghost's costume, which takes
 // 1:30. The others take 1:00, so nobody can play the Guard, who enters as the Ghost leaves.
-import test_tabs { BrowserTab, css, open_tab }
+import test_tabs { BrowserTab, css, open_tab, role }
 
 pub const small_play = [
   `{"title": "The Tower", "outline": {"sections": [`,
@@ -68,6 +68,20 @@ pub fn cut(tab: BrowserTab, name: Str) {
 pub fn enter(tab: BrowserTab, field: Str, text: Str) {
   tab.type(field, text)
   tab.press("enter")
+}
+
+pub fn write_out(tab: BrowserTab, name: Str, section: Str) {
+  tab.click(row(section))
+  tab.click("Write a role out")
+  tab.click(role(:menuitem, name))
+}
+
+// Returns the write-outs that Casting lists.
+pub fn write_outs(tab: BrowserTab) -> List<Text> { tab.texts(css(".write-outs .write-out")) }
+
+pub fn is_on_just(tab: BrowserTab, name: Str, times: [Str]) -> Bool {
+  tab.count(css(".stint[aria-label^=\"{name}\"]")) == times.size
+    and times.all(span => tab.is_visible(role(:img, "{name}, {span}")))
 }
 
 // With the King out of the feast, the Guard has only the Ghost to keep clear of.

@@ -8,6 +8,7 @@ import ./rules/rescue { Move }
 import ./rules/running_order { Span }
 import ./rules/staging { StrayExit }
 import ./rules/timing { clock }
+import ./rules/write_out { WriteOut }
 
 // Returns "2" for the second act, "2.3" for its third scene, and "4" for the fourth passage of
 // anything. An intermission has no number.
@@ -80,6 +81,12 @@ pub fn stray_exit(play: Play, exit: StrayExit) -> Text {
   section = mention(play.outline, exit.section)
   if exit.has_entrance { return "{role} is kept on until an exit from {section}." }
   "{role} exits from {section} without entering."
+}
+
+// Returns "Fool, out of “Gate”".
+pub fn write_out(play: Play, it: WriteOut) -> Text {
+  role = play.role(it.role)?.name else panic("a write-out names a role")
+  "{role}, out of {it.section.map(id => mention(play.outline, id)) else "the whole play"}"
 }
 
 // Says which roles an edit has handed to someone else, if any. It leaves out those that the edit

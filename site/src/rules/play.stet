@@ -3,6 +3,7 @@ import json { Json }
 import unicode
 import ./company { Actor, ActorId, Role }
 import ./outline { Kind, Outline, Place, RoleId, Section, SectionId }
+import ./prompt_book
 import ./running_order { RunningOrder }
 import ./staging
 import ./timing { Seconds }
@@ -134,6 +135,18 @@ pub fn Play.running_order(self) -> RunningOrder {
   }
 
   RunningOrder.of(@outline).without(@write_outs)
+}
+
+// Those of the whole play come first. A section's come before those of what's in it, even if it's
+// cut, and are in the order of the roles.
+pub fn Play.in_running_order(self, write_outs: [WriteOut]) -> List<WriteOut> {
+  if write_outs.is_empty() { return [] }
+
+  book = prompt_book.of(@outline)
+  write_outs.sorted_by(it => (
+    book.find_where(mark => mark.section.id == it.section) else -1,
+    @roles.find_where(role => role.id == it.role) else panic("a write-out names a role"),
+  ))
 }
 
 pub type Cue = entrance | exit

@@ -8,6 +8,7 @@
 import ./outline { Outline, RoleId, Section, SectionId }
 import ./prompt_book { Mark, is_leaf }
 import ./timing { Seconds }
+import ./write_out { WriteOut }
 
 part proofs/staging
 
@@ -135,9 +136,19 @@ pub fn stage(outline: Outline) -> Staging {
 }
 
 // Returns those who are on stage as a section begins, or who would be if all of it is cut.
-pub fn Staging.opening_of(self, section: SectionId) -> List<RoleId> {
+pub fn Staging.opening_of(self, section: SectionId, write_outs: [WriteOut]) -> List<RoleId> {
+  first = @beats_of(section).first() else return []
+  write_out.remaining(first.on_stage, first.path, write_outs)
+}
+
+// The same, for any point in the section.
+pub fn Staging.cast_of(self, section: SectionId, write_outs: [WriteOut]) -> List<RoleId> {
+  distinct(@beats_of(section).flat_map(it => write_out.remaining(it.on_stage, it.path, write_outs)))
+}
+
+fn Staging.beats_of(self, section: SectionId) -> List<Beat> {
   beats = @beats.filter(beat => beat.path.has(section))
-  beats.first_where(beat => not beat.is_cut)?.on_stage else beats.first()?.on_stage else []
+  if beats.all(beat => beat.is_cut) { beats } else { beats.filter(beat => not beat.is_cut) }
 }
 
 pub spec fn is_cued(outline: Outline, role: RoleId) -> Bool {

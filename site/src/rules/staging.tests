@@ -129,7 +129,7 @@ test "whoever exits from a section is on stage as it ends" (seed: u64) {
 
 test "a section that's all cut opens as it would have" {
   lines: List<Text> = ["scene cut", "  passage 9 +a", "  passage 9 +b"]
-  expect stage(outline_of(lines)).opening_of(1) == roles("a")
+  expect stage(outline_of(lines)).opening_of(1, []) == roles("a")
 }
 
 test "a section opens with the first that the audience sees of it" (seed: u64) {
@@ -137,7 +137,7 @@ test "a section opens with the first that the audience sees of it" (seed: u64) {
   stretches = model.stretches_of(outline)
   for section in outline.sections {
     first = stretches.find_where(it => it.nest.has(section) and not it.is_cut()) else continue
-    expect stage(outline).opening_of(section.id)
+    expect stage(outline).opening_of(section.id, [])
       == roles("abcde").filter(role => model.presence(outline, role)[first])
   }
 }

@@ -56,6 +56,19 @@ test "a write-out is kept once, and only if what it names is in the play" {
   expect saving.decode(saving.write(two_scenes([stray]))) is none
 }
 
+test "they're listed as the sections play, after those of the whole play" {
+  var play = two_scenes([])
+  play.apply(:move_section(4, Place { before: 1 }))
+  listed = [
+    (role_b, none),
+    (role_b, some(4)),
+    (role_a, some(1)),
+    (role_b, some(1)),
+    (role_a, some(2)),
+  ].map(((role, section)) => WriteOut { role, section })
+  expect play.in_running_order(listed.reversed()) == listed
+}
+
 test "in a drawn script it takes what the model says, and restoring gives that back" (seed: u64) {
   before = nested_production(seed).play
   var rng = random.new(seed ^ 1), play = copy before

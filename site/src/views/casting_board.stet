@@ -10,6 +10,7 @@ import ./entry_fields { TimeField }
 import ./role_chip { RoleChip }
 import ./stray_exits { StrayExits }
 import ./uncovered { UncoveredNotice, WhyUncovered }
+import ./write_outs { WriteOuts }
 
 // `on.inspect` says that a section has been selected for the sake of its details.
 pub view CastingBoard(on.inspect) {
@@ -20,6 +21,7 @@ pub view CastingBoard(on.inspect) {
     <Proposal/>
     <TightChanges/>
   }
+  <WriteOuts/>
   <StrayExits on.select={on.inspect()}/>
 }
 

@@ -101,10 +101,13 @@ view ChangeLine(change: Change) {
 // A printout is always the running sheets, whichever view is on the screen.
 pub view Printout() {
   live uncovered = desk.casting.uncovered().map(part => part.role.name)
+  live write_outs =
+    desk.play.in_running_order(desk.play.write_outs).map(it => wording.write_out(desk.play, it))
 
   <div class="printout">
     <h2>{desk.play.title}</h2>
     if not @uncovered.is_empty() { <p>"Uncovered: {wording.listing(@uncovered)}"</p> }
+    if not @write_outs.is_empty() { <p>"Written out: {@write_outs.join("; ")}"</p> }
     <div class="sheets">
       for actor in desk.play.actors {
         <article class="sheet"><h3>{actor.name}</h3><RunningSheet actor={actor}/></article>

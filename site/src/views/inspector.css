@@ -15,6 +15,7 @@ h3 { flex: 1; white-space: nowrap }
 label { gap: 0.15rem; font-size: 0.78rem }
 small { font-size: 0.75rem; line-height: 1.35 }
 .basics { display: grid; grid-template-columns: minmax(0, 1fr) 6rem; gap: 0.5rem }
+.write-out-menu { justify-self: start }
 .cues { display: grid; gap: 0.15rem }
 
 /* Here the whole page scrolls, so the details stay in view at its foot. */

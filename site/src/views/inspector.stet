@@ -1,18 +1,22 @@
 // The details of the selected section.
 import icons { Icon }
 import widgets/combobox { Option }
+import widgets/menus
 import ../desk
 import ../rules/completion
 import ../rules/outline { RoleId, Section }
 import ../rules/play { Cue, SectionEdit }
-import ../rules/staging
+import ../rules/staging { Staging }
+import ../rules/write_out { WriteOut }
 import ../selection
 import ../wording
 import ./entry_fields { TimeField }
 import ./icon_button { IconButton }
+import ./write_outs { WriteOutList }
 
 pub view Inspector(section: Section) {
   live has_children = not desk.play.outline.children(section.id).is_empty()
+  live staged = staging.stage(desk.play.outline)
 
   fn change(detail: SectionEdit) { desk.perform(:change_section(section.id, detail)) }
 
@@ -45,8 +49,9 @@ pub view Inspector(section: Section) {
     // The page gives an intermission no exits, but a file could, and they'd keep people on.
     if section.kind != :intermission or not section.exits.is_empty() {
       <CueField section={section} cue={:exit} label="Exit at the end"/>
-      <StageNotes section={section}/>
+      <StageNotes section={section} staged={@staged}/>
     }
+    if section.kind != :intermission { <WritingOut section={section} staged={@staged}/> }
   </section>
 }
 
@@ -120,11 +125,10 @@ view CueField(section: Section, cue: Cue, label: Str) {
 }
 
 // Says what follows from the cues, here and elsewhere.
-view StageNotes(section: Section) {
-  live staged = staging.stage(desk.play.outline)
-  live strays = @staged.stray_exits.filter(exit => exit.section == section.id)
+view StageNotes(section: Section, staged: Staging) {
+  live strays = staged.stray_exits.filter(exit => exit.section == section.id)
 
-  on_stage = names_of(@staged.opening_of(section.id))
+  on_stage = names_of(staged.opening_of(section.id, desk.play.write_outs))
 
   <small class="muted on-stage">
     if on_stage.is_empty() {
@@ -147,4 +151,26 @@ view StageNotes(section: Section) {
       }
     </small>
   }
+}
+
+// It lists this section's write-outs, and any from further out that keep someone off here.
+view WritingOut(section: Section, staged: Staging) {
+  live on_stage = staged.cast_of(section.id, desk.play.write_outs)
+  live cued = staged.cast_of(section.id, [])
+  live path = desk.play.outline.lineage(section.id).map(it => it.id)
+  live in_force = desk.play.write_outs.filter(
+    it => it.section == section.id or (it.reaches(@path) and @cued.has(it.role))
+  )
+
+  <menus.Menu class="small write-out-menu" disabled={@on_stage.is_empty()}>
+    view label() { <Icon name={icons.user_round_minus}/>"Write a role out" }
+    for role in desk.play.roles.filter(it => @on_stage.has(it.id)) {
+      <menus.MenuItem
+        on.click={desk.perform(:write_out(WriteOut { role: role.id, section: section.id }))}
+      >
+        {role.name}
+      </menus.MenuItem>
+    }
+  </menus.Menu>
+  if not @in_force.is_empty() { <WriteOutList write_outs={@in_force}/> }
 }

@@ -15,6 +15,7 @@ header { display: grid; gap: 0.4rem; padding: 0.8rem 0.8rem 0.6rem; border-botto
 }
 
 .entry-cues { flex: 1; min-width: 0; overflow: hidden; text-overflow: ellipsis; white-space: nowrap }
+.entry-without { display: flex; flex: none; color: var(--primary-text) }
 .entry-lead-in { font-style: italic; white-space: nowrap }
 .kind-act .entry-name { font: 700 1.05rem var(--font-heading) }
 .kind-scene .entry-name { font-weight: 600 }

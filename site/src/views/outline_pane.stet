@@ -7,6 +7,7 @@ import widgets/toasts
 import ../desk
 import ../rules/outline { Kind, Outline, Place, Section, SectionId }
 import ../rules/timing { clock }
+import ../rules/write_out
 import ../selection
 import ../wording
 import ./icon_button { IconButton }
@@ -121,6 +122,7 @@ view RowText(section: Section) {
     if section.kind == :passage and section.title.is_blank() and not section.enters.is_empty() {
       <Entrances section={section}/>
     }
+    <WriteOutMark section={section}/>
     if @has_lead_in and @span is not none {
       <span class="entry-lead-in">"{clock(section.length)} lead-in"</span>
     }
@@ -130,11 +132,31 @@ view RowText(section: Section) {
   </span>
 }
 
+// An entrance is struck through if its role is written out there.
 view Entrances(section: Section) {
-  live names = section.enters.filter_map(role => desk.play.role(role)?.name)
+  live roles = section.enters.filter_map(role => desk.play.role(role))
+  live path = desk.play.outline.lineage(section.id).map(it => it.id)
+  live made = write_out.remaining(section.enters, @path, desk.play.write_outs)
 
-  <span class="entry-cues" data-tip="Enter {wording.listing(@names)}">
-    "Enter {@names.join(", ")}"
+  <span class="entry-cues" data-tip="Enter {wording.listing(@roles.map(role => role.name))}">
+    for index, role in @roles {
+      if index == 0 { "Enter " } else { ", " }
+      if @made.has(role.id) { {role.name} } else { <del>{role.name}</del> }
+    }
+  </span>
+}
+
+view WriteOutMark(section: Section) {
+  live names = desk.play.write_outs
+    .filter(it => it.section == section.id)
+    .filter_map(it => desk.play.role(it.role)?.name)
+
+  if @names.is_empty() { return }
+
+  words = "Without {wording.listing(@names)}"
+
+  <span class="entry-without" role="img" aria-label={words} data-tip={words}>
+    <Icon name={icons.user_round_minus}/>
   </span>
 }
 

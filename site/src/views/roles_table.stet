@@ -7,6 +7,7 @@ import ../desk
 import ../rules/company { Role }
 import ../rules/play { RoleEdit }
 import ../rules/timing { clock }
+import ../rules/write_out { WriteOut }
 import ../wording
 import ./entry_fields { AddNames, NameField, TimeField }
 import ./icon_button { IconButton }
@@ -28,6 +29,7 @@ live columns = [
   data_table.column("stage_time", "Stage time"),
   data_table.column("actor", "Played by"),
   data_table.column("ruled_out", "Never propose", has_data: false),
+  data_table.column("written_out", "Whole play", has_data: false),
   data_table.actions_column("Delete"),
 ]
 
@@ -60,6 +62,7 @@ pub view RolesTable() {
         "stage_time" => <span class="stage-time">{clock(row.stage_time)}</span>
         "actor" => <span class="player">{row.actor}</span>
         "ruled_out" => <RuledOut role={role}/>
+        "written_out" => <WriteOutButton role={role}/>
         else => <DeleteButton role={role}/>
       }
     }
@@ -111,6 +114,20 @@ view RuledOut(role: Role) {
       </menus.CheckboxItem>
     }
   </menus.Menu>
+}
+
+view WriteOutButton(role: Role) {
+  live whole = WriteOut { role: role.id }
+  live is_out = desk.play.write_outs.has(@whole)
+  live verb = if @is_out { "Restore" } else { "Write out" }
+
+  <button
+    class="small"
+    aria-label="{@verb} {role.name}"
+    on.click={desk.perform(if @is_out { :restore(@whole) } else { :write_out(@whole) })}
+  >
+    {@verb}
+  </button>
 }
 
 view DeleteButton(role: Role) {
