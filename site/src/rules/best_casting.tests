@@ -3,17 +3,23 @@
 import ./company { ActorId }
 import ./doubling { Part, can_double }
 
-// Stage time that's left out, and then the number of roles. Less is better.
-pub type Loss = (Int, Int)
+// The essential stage time that's left out, then all of the time, and then the number of roles.
+// Less is better.
+pub type Loss = (Int, Int, Int)
+
+fn essential_time(part: Part) -> Int {
+  if part.role.is_essential { part.stage_time() } else { 0 }
+}
 
 pub fn loss_of(parts: [Part], choices: [ActorId?]) -> Loss {
-  var time = 0, count = 0
+  var essential = 0, time = 0, count = 0
   for index, part in parts {
     if choices[index] is not none or part.is_cut() { continue }
+    essential += essential_time(part)
     (time, count) = (time + part.stage_time(), count + 1)
   }
 
-  (time, count)
+  (essential, time, count)
 }
 
 // A set of parts, with a bit for each position.
@@ -22,6 +28,7 @@ type Bits = Int
 // `refuted` has the largest loss that some parts and actors are known not to get under.
 type Dealer {
   times: List<Int>,
+  essential_times: List<Int>,
   clashes: List<Bits>,
   refuted: Map<(Bits, List<Bits>), Loss> = Map(),
 }
@@ -30,13 +37,14 @@ type Dealer {
 pub fn can_lose_less(parts: [Part], actors: [ActorId], loss: Loss) -> Bool {
   open = parts
     .filter(part => part.pin is none and not part.is_cut())
-    .sorted_by(part => parts.count(other => can_double(part, other)))
+    .sorted_by(part => (not part.role.is_essential, parts.count(other => can_double(part, other))))
   ranges = actors.map(actor => bits_where(open, part => {
     not part.role.ruled_out.has(actor) and parts.all(it => it.pin != actor or can_double(it, part))
   }))
 
   var dealer = Dealer {
     times: open.map(part => part.stage_time()),
+    essential_times: open.map(essential_time),
     clashes: open.map(part => bits_where(open, other => not can_double(part, other))),
   }
 
@@ -45,7 +53,7 @@ pub fn can_lose_less(parts: [Part], actors: [ActorId], loss: Loss) -> Bool {
 
 // `ranges` has the parts that each actor who's left may be given.
 fn Dealer.can_lose_less(edit self, left: Bits, ranges: [Bits], loss: Loss) -> Bool {
-  if loss <= (@refuted.get((left, ranges)) else (0, 0)) { return false }
+  if loss <= (@refuted.get((left, ranges)) else (0, 0, 0)) { return false }
   if left == 0 { return true }
 
   part = left.trailing_zeros()
@@ -57,7 +65,8 @@ fn Dealer.can_lose_less(edit self, left: Bits, ranges: [Bits], loss: Loss) -> Bo
     }
   }
 
-  if @can_lose_less(left & ~(1 << part), ranges, (loss.0 - @times[part], loss.1 - 1)) {
+  rest = (loss.0 - @essential_times[part], loss.1 - @times[part], loss.2 - 1)
+  if @can_lose_less(left & ~(1 << part), ranges, rest) {
     return true
   }
 

@@ -88,6 +88,10 @@ pub fn Casting.new(
     }
   }
 
+  claim if succeeds {
+    puts_essentials_first(actors, result.parts, result.played_by)
+  }
+
   claim if succeeds { proposes_only_from(actors, result.parts, result.played_by) }
   claim if succeeds { result.order == order }
   claim succeeds == do_pins_agree(parts_in(order, roles, pins))
@@ -144,6 +148,24 @@ pub spec fn is_cast_if_possible(
   }
 }
 
+// An essential role is left uncovered only if each actor is ruled out of it, or would have to give
+// up a role that's essential or pinned.
+pub spec fn puts_essentials_first(actors: [ActorId], parts: [Part], played_by: [ActorId?]) -> Bool {
+  every index, wanted in parts {
+    if wanted.role.is_essential and played_by[index] is none and not wanted.is_cut() {
+      every actor in actors { is_kept_from(parts, played_by, actor, wanted) }
+    }
+  }
+}
+
+spec fn is_kept_from(parts: [Part], played_by: [ActorId?], actor: ActorId, wanted: Part) -> Bool {
+  wanted.role.ruled_out.has(actor) or any i, part in parts {
+    played_by[i] == actor
+      and (part.role.is_essential or part.pin is not none)
+      and not can_double(part, wanted)
+  }
+}
+
 // Unless it's pinned, a role goes only to one of these actors, and not to one who's ruled out.
 pub spec fn proposes_only_from(actors: [ActorId], parts: [Part], played_by: [ActorId?]) -> Bool {
   every i, part in parts {
@@ -158,25 +180,56 @@ spec fn could_add(parts: [Part], played_by: [ActorId?], actor: ActorId, wanted: 
     and every i, part in parts { played_by[i] != actor or can_double(part, wanted) }
 }
 
-// Casts the pins, then what fits of the proposal, and then anyone who's free for what's left.
+// Casts the pins, then the essential roles, and then the rest.
 fn settle(parts: [Part], actors: [ActorId], proposal: [ActorId?]) -> Choices {
   proved require do_pins_agree(parts)
   claim is_playable(parts, result) and keeps_pins_and_cuts(parts, result)
   claim proposes_only_from(actors, parts, result)
   claim every i in 0..parts.size { is_cast_if_possible(parts, result, i, actors) }
+  claim puts_essentials_first(actors, parts, result)
 
   var played_by: Choices = parts.map(part => if part.is_cut() { none } else { part.pin })
+  fill(parts, edit played_by, actors, proposal, only_essential: true)
+  prove puts_essentials_first(actors, parts, played_by)
+  fill(parts, edit played_by, actors, proposal, only_essential: false)
+  played_by
+}
+
+// Casts what fits of the proposal, and then anyone who's free for what's left.
+fn fill(
+  parts: [Part],
+  edit played_by: Choices,
+  actors: [ActorId],
+  proposal: [ActorId?],
+  only_essential: Bool,
+) {
+  proved require is_playable(parts, played_by) and keeps_pins_and_cuts(parts, played_by)
+  proved require proposes_only_from(actors, parts, played_by)
+  claim is_playable(parts, played_by) and keeps_pins_and_cuts(parts, played_by)
+  claim proposes_only_from(actors, parts, played_by)
+  claim every i, part in parts {
+    is_its_turn = part.role.is_essential or not only_essential
+    (if is_its_turn { is_cast_if_possible(parts, played_by, i, actors) })
+      and if (old played_by)[i] is not none or not is_its_turn {
+        played_by[i] == (old played_by)[i]
+      }
+  }
+
   for index in 0..min(parts.size, proposal.size) {
+    if only_essential and not parts[index].role.is_essential { continue }
     offer(parts, edit played_by, index, actors.filter(actor => actor == proposal[index]))
   }
 
   for index in 0..parts.size {
-    invariant every i in 0..index { is_cast_if_possible(parts, played_by, i, actors) }
+    invariant every i in 0..index {
+      if parts[i].role.is_essential or not only_essential {
+        is_cast_if_possible(parts, played_by, i, actors)
+      }
+    }
 
+    if only_essential and not parts[index].role.is_essential { continue }
     offer(parts, edit played_by, index, actors)
   }
-
-  played_by
 }
 
 // If the part at `index` needs an actor, it goes to the first of these who's free.

@@ -32,3 +32,11 @@ test "of two older pins that clash, it's the smaller role's that is offered up" 
   first = each(0, 1)
   expect PinClash { first: parts[first], second: parts[1 - first] }.role_to_unpin(pins).name == "a"
 }
+
+test "a proposal can't leave out an essential role for another, unless that one is pinned" {
+  order = RunningOrder.of(outline_of(["scene 9 +ab", "scene 100 +a"]))
+  both = [role_of(97), Role { ..role_of(98), is_essential: true }]
+  expect Casting(order, both, Map(), [1], [1, none]).played_by == [none, 1]
+  expect Casting(order, both, Map.of([97], role => (role, 1)), [1], [none, 1]).played_by
+    == [1, none]
+}

@@ -32,6 +32,13 @@ pub fn full_size_play(seed: u64) -> Play {
   play
 }
 
+// Marks anything from one of such a play's roles to most of them as essential.
+pub fn draw_essentials(seed: u64) -> List<Edit> {
+  var rng = random.new(~seed)
+  count = 1 + rng.below(24)
+  List.filled_by(count, _ => Edit.change_role(97 + rng.below(23), :is_essential(true)))
+}
+
 // Returns the lines of a small script for the roles a to e. It may have any kind of section in any
 // place that takes it, and cuts, empty acts, lead-ins, and exits that have no entrance.
 pub fn nested_lines(seed: u64) -> List<Text> {

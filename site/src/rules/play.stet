@@ -171,7 +171,7 @@ pub type Edit =
   | forget_proposal
 
 pub type SectionEdit = title(Text) | length(Seconds) | is_cut(Bool)
-pub type RoleEdit = name(Text) | change(Seconds) | is_ruled_out(ActorId, Bool)
+pub type RoleEdit = name(Text) | change(Seconds) | is_ruled_out(ActorId, Bool) | is_essential(Bool)
 
 // An edit does nothing if what it's about has gone, as it may have in another tab. A role or an
 // actor has to be unpinned before it can be removed.
@@ -348,6 +348,7 @@ fn Play.change_role(edit self, id: RoleId, detail: RoleEdit) {
   match detail {
     :name(name) => role.name = name
     :change(seconds) => role.change = seconds
+    :is_essential(is_essential) => role.is_essential = is_essential
     :is_ruled_out(actor, is_ruled_out) => {
       role.ruled_out.retain(other => other != actor)
       if is_ruled_out { role.ruled_out.push(actor) }

@@ -2,6 +2,7 @@
 // clash, or a casting that's out of date.
 import ./casting {
   Casting, Choices, find_pin_clash, is_cast_if_possible, parts_in, proposes_only_from,
+  puts_essentials_first,
 }
 import ./company { Actor, ActorId }
 import ./doubling { Change, changes }
@@ -29,6 +30,7 @@ pub type Production { pub readonly play: Play, pub readonly casting: Casting }
   claim every i in 0..@casting.parts.size {
     is_cast_if_possible(@casting.parts, @casting.played_by, i, actor_ids(@play))
   }
+  claim puts_essentials_first(actor_ids(@play), @casting.parts, @casting.played_by)
 
 spec fn has_only_roles_of(play: Play, order: RunningOrder) -> Bool {
   every slot in order.slots {

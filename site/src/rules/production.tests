@@ -67,6 +67,7 @@ type Step =
   | costume(Letter, Length)
   | pin(Letter, Player?)
   | dismiss(Player)
+  | essential(Letter, Bool)
   | write_out(Letter, Line?)
   | restore(Letter, Line?)
 
@@ -84,6 +85,7 @@ fn Step.as_edit(self) -> Edit {
     :costume(letter, length) => :change_role(id_of(letter), :change(length.seconds))
     :pin(letter, actor) => :set_pin(id_of(letter), actor)
     :dismiss(actor) => :remove_actor(actor)
+    :essential(letter, is_essential) => :change_role(id_of(letter), :is_essential(is_essential))
     :write_out(letter, section) => :write_out(WriteOut { role: id_of(letter), section })
     :restore(letter, section) => :restore(WriteOut { role: id_of(letter), section })
   }
@@ -120,6 +122,10 @@ fn expect_agrees_with_model(now: Production) {
     roles = now.casting.parts_for(actor.id).map(part => part.role)
     expect model.can_get_through(now.play, roles)
     expect uncovered.all(role => not model.can_get_through(now.play, roles + [role]))
+    kept = roles.filter(role => role.is_essential or now.play.pins.has(role.id))
+    expect uncovered.all(
+      it => not (it.is_essential and model.can_get_through(now.play, kept + [it]))
+    )
     expect roles.all(role => (now.play.pins.get(role.id) else actor.id) == actor.id)
     tight = now.tight_changes().filter(it => it.0 == actor).map(it => it.1.spare())
     expect model.time_to_spare(now.play, roles).map(all => all.filter(it => it < 60).sorted())

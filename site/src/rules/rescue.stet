@@ -26,17 +26,27 @@ pub fn Rescue.rescues(self, a: RoleId, b: RoleId) -> Bool {
 // How much of the play the section jumps over, in seconds.
 pub fn Rescue.distance(self) -> Int { max(@from.start - @to, @to - @from.end) }
 
-// A move after which more roles are covered.
+// A move after which more roles are covered, including every essential one that was before.
 pub data Remedy { rescue: Rescue, still_uncovered: List<Role> }
 
 // Casts the play as it would be after the move, just as making the move would.
 pub fn Rescue.as_remedy(self, now: Production) -> Remedy? {
+  claim if result is some(remedy) {
+    every role in remedy.still_uncovered {
+      not role.is_essential or now.casting.actor_of(role.id) is none
+    }
+  }
+
   after = revise(now.play, [:move_section(@move.section, @move.place)]) catch _ {
     panic("a rescue keeps the pins")
   }
 
   (was, left) = (now.casting.uncovered(), after.casting.uncovered())
   if left.size >= was.size or stage_time(left) > stage_time(was) { return none }
+  if left.any(part => part.role.is_essential and now.casting.actor_of(part.role.id) is not none) {
+    return none
+  }
+
   Remedy { rescue: self, still_uncovered: left.map(part => part.role) }
 }
 

@@ -89,6 +89,16 @@ test "a move that covers two walk-ons by uncovering a larger role is no remedy" 
   expect found.as_remedy(now) is none
 }
 
+test "nor is one that covers more by uncovering an essential role, even for two others" {
+  // With time to change, b and c could be covered in place of a, who's on for less than the two.
+  lines: List<Text> = ["scene 2 +b", "scene 7 +ab", "scene 7 +ac", "scene 2 +c", "scene 60"]
+  are_essential = each(false, true)
+  now = solo(lines, [97, 98, 99].map(role => :change_role(role, :is_essential(are_essential))))
+  found = consider(now, Move { section: 5, place: Place { before: 3 } }) else panic("it rescues")
+  expect now.casting.actor_of(97) == 201
+  expect (found.as_remedy(now) is none) == are_essential
+}
+
 test "a pairing isn't rescued by taking a scene away from someone who's on for its act" {
   expect summaries(solo(["act +a", "  scene 9", "  scene 9 +b", "act", "  scene 100"])) == []
 }

@@ -17,8 +17,9 @@ const max_trades = 1500
 // A part that's traded away can't return to its actor for up to about this many turns.
 const longest_ban = 100
 
-// It goes by stage time, since a count of roles would give up a lead to cover two walk-ons. It
-// keeps what still works of `earlier`, unless it finds better.
+// It goes by stage time, and first by that of the essential roles, since a count of roles would
+// give up a lead to cover two walk-ons. It keeps what still works of `earlier`, unless it finds
+// better.
 pub fn cover(parts: [Part], actors: [ActorId], earlier: [ActorId?]) -> Choices {
   var search = Search(parts, actors, earlier)
   var unpinned = List<Size>()
@@ -68,8 +69,7 @@ type Search {
 }
 
 fn Search.new(parts: [Part], actors: [ActorId], earlier: [ActorId?]) -> Search {
-  // A role costs 1 by itself, so the number of roles only breaks ties.
-  cost_of_a_second = parts.size + 1
+  costs = costs_if_uncovered(parts)
   var nodes = List<Node>()
   for index, part in parts {
     obstacles = actors.map(actor => if part.role.ruled_out.has(actor) { 1 } else { 0 })
@@ -77,7 +77,7 @@ fn Search.new(parts: [Part], actors: [ActorId], earlier: [ActorId?]) -> Search {
       clashes: clashes_of(parts, index),
       free_actors: obstacles.count(count => count == 0),
       obstacles,
-      cost_if_uncovered: 1 + cost_of_a_second * part.stage_time(),
+      cost_if_uncovered: costs[index],
       earlier: actors.find_where(actor => actor == earlier[index]),
     })
   }
@@ -87,6 +87,22 @@ fn Search.new(parts: [Part], actors: [ActorId], earlier: [ActorId?]) -> Search {
     role_counts: List.filled(actors.size, 0),
     is_ever_ruled_out: actors.map(actor => parts.any(part => part.role.ruled_out.has(actor))),
   }
+}
+
+// A role costs 1 by itself, so the number of roles only breaks ties. An essential one costs more
+// than all those that aren't, even if it's on for just an instant, and a second of one costs more
+// than all such instants.
+fn costs_if_uncovered(parts: [Part]) -> List<Int> {
+  second = parts.size + 1
+  others = parts.filter(part => not part.role.is_essential).sum(part => part.stage_time())
+  instant = second * (others + 1)
+  essential_second =
+    instant * (1 + parts.count(part => part.role.is_essential and part.stage_time() == 0))
+  parts.map(part => if part.role.is_essential {
+    1 + max(instant, essential_second * part.stage_time())
+  } else {
+    1 + second * part.stage_time()
+  })
 }
 
 fn clashes_of(parts: [Part], index: Size) -> List<Size> {

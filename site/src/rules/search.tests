@@ -1,6 +1,6 @@
 import random
 import ./best_casting { can_lose_less, loss_of }
-import ./drawn_plays { full_size_play }
+import ./drawn_plays { draw_essentials, full_size_play }
 import ./easing
 import ./production { revise }
 import ./scripts { Sketch, lines_of, parts_of }
@@ -80,11 +80,43 @@ test "it covers as much as trying every casting does" (
   expect eased.map(actor => actor is none) == found.map(actor => actor is none)
 }
 
+// Returns the essential time that's covered, and the essential roles that are on for no time.
+fn essential_coverage(parts: [Part], choices: [ActorId?]) -> (Int, Int) {
+  var times = List<Int>()
+  for index, part in parts {
+    if part.role.is_essential and choices[index] is not none { times.push(part.stage_time()) }
+  }
+
+  (times.sum(), times.count(time => time == 0))
+}
+
+test "it covers as much essential time as any casting does, and then as much of the rest" (
+  sketches: List<Sketch>,
+  pin: Either?,
+  are_essential: [Bool; 5],
+  earlier: [Either?; 5],
+) {
+  var parts = parts_of("abcde", lines_of(sketches))
+  parts[0].pin = pin
+  for index, is_essential in are_essential { parts[index].role.is_essential = is_essential }
+
+  options: Choices = [none, 1, 2]
+  most = List
+    .filled_by(243, code => List.filled_by(5, at => options[code / 3.pow(at) % 3]))
+    .filter(it => is_allowed(parts, it))
+    .map(it => (essential_coverage(parts, it), coverage(parts, it)))
+    .max()
+
+  found = cover(parts, [1, 2], earlier.map(it => it.map(actor => Int(actor))))
+  expect is_allowed(parts, found)
+  expect most == (essential_coverage(parts, found), coverage(parts, found))
+}
+
 // The judge has to match the casting too, so it can't pass by finding nothing at all.
 fn is_best(parts: [Part], actors: [ActorId], choices: [ActorId?]) -> Bool {
-  (time, count) = loss_of(parts, choices)
-  can_lose_less(parts, actors, (time, count + 1))
-    and not can_lose_less(parts, actors, (time, count))
+  (essential, time, count) = loss_of(parts, choices)
+  can_lose_less(parts, actors, (essential, time, count + 1))
+    and not can_lose_less(parts, actors, (essential, time, count))
 }
 
 fn is_cast_best(seed: Int) -> Bool {
@@ -108,6 +140,22 @@ test "so are the plays that need every stage of the search, and all of its steps
   need_trades = [187, 316, 453, 742, 1379, 1681, 1987, 3882, 5333, 7860, 9593]
   need_reworking = [6076]
   expect is_cast_best(each(need_steps[..] + need_trades + need_reworking))
+}
+
+// Of the first 10,000 of these, the search runs out of steps short of the best on 13, and on none
+// of those is the time that it misses essential.
+test "with essential roles, it covers all of their time that it could, and seldom misses any other" {
+  set_time_limit(2m)
+  var missed = List<Int>()
+  for seed in 0..plays_drawn {
+    now = revise(full_size_play(u64(seed)), draw_essentials(u64(seed)))
+    (casting, actors) = (now.casting, now.play.actors.map(actor => actor.id))
+    (essential, _, _) = loss_of(casting.parts, casting.played_by)
+    expect not can_lose_less(casting.parts, actors, (essential - 1, Int.max_value(), 0))
+    if not is_best(casting.parts, actors, casting.played_by) { missed.push(seed) }
+  }
+
+  expect missed == [113]
 }
 
 test "a search that's cut short still ends in a casting that no two actors can better" {

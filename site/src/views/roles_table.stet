@@ -1,4 +1,5 @@
-// The roles, with how long each costume takes and who shouldn't be offered it.
+// The roles, with how long each costume takes, whether it's essential, and who shouldn't be offered
+// it.
 import fields
 import icons { Icon }
 import extra/data_table
@@ -12,7 +13,7 @@ import ../wording
 import ./entry_fields { AddNames, NameField, TimeField }
 import ./icon_button { IconButton }
 
-data RoleRow { id: Int, name: Text, change: Int, stage_time: Int, actor: Text }
+data RoleRow { id: Int, name: Text, change: Int, stage_time: Int, actor: Text, is_essential: Bool }
 pub RoleRow is fields.Fields
 
 live rows = desk.casting.parts.map(part => RoleRow {
@@ -21,6 +22,7 @@ live rows = desk.casting.parts.map(part => RoleRow {
   change: part.role.change,
   stage_time: part.stage_time(),
   actor: wording.player(desk.production, part),
+  is_essential: part.role.is_essential,
 })
 
 live columns = [
@@ -28,6 +30,7 @@ live columns = [
   data_table.column("change", "Costume change"),
   data_table.column("stage_time", "Stage time"),
   data_table.column("actor", "Played by"),
+  data_table.column("is_essential", "Essential"),
   data_table.column("ruled_out", "Never propose", has_data: false),
   data_table.column("written_out", "Whole play", has_data: false),
   data_table.actions_column("Delete"),
@@ -39,7 +42,10 @@ pub view RolesTable() {
   <header class="section-head">
     <hgroup>
       <h2>"Roles and costumes"</h2>
-      <p>"A costume change is the time that it takes to get into this role from any other."</p>
+      <p>
+        "A costume change is the time that it takes to get into this role from any other. "
+        "An essential role is cast ahead of the rest."
+      </p>
     </hgroup>
     <AddNames
       label="New roles"
@@ -61,6 +67,7 @@ pub view RolesTable() {
         "change" => <ChangeTime role={role}/>
         "stage_time" => <span class="stage-time">{clock(row.stage_time)}</span>
         "actor" => <span class="player">{row.actor}</span>
+        "is_essential" => <Essential role={role}/>
         "ruled_out" => <RuledOut role={role}/>
         "written_out" => <WriteOutButton role={role}/>
         else => <DeleteButton role={role}/>
@@ -89,6 +96,15 @@ view ChangeTime(role: Role) {
     aria-label="Costume change for {role.name}"
     seconds={role.change}
     on.set={change(role, :change(value))}
+  />
+}
+
+view Essential(role: Role) {
+  <input
+    type="checkbox"
+    aria-label="{role.name} is essential"
+    checked={role.is_essential}
+    on.change={change(role, :is_essential(checked))}
   />
 }
 

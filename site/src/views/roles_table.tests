@@ -30,6 +30,18 @@ test "an actor who's ruled out isn't proposed, but stays where they're pinned" {
   expect players(tab) == ["Ann (pinned)", "Bob", "Uncovered", "Ann"]
 }
 
+test "an essential role is cast ahead of a longer one, and can still be written out" {
+  tab = open_roles()
+  expect not tab.is_checked("Guard is essential")
+  tab.click("Guard is essential")
+  tab.reload()
+  tab.click("Roles")
+  expect tab.is_checked("Guard is essential")
+  expect players(tab) == ["Ann (pinned)", "Bob", "Uncovered", "Ann"]
+  tab.click("Write out Guard")
+  expect players(tab) == ["Ann (pinned)", "Bob", "Ann", "Never on stage"]
+}
+
 test "a blank or repeated name is refused" {
   tab = open_roles()
   enter(tab, "Name of Ghost", "king")
