@@ -7,6 +7,9 @@ pub data Part { role: Role, pin: ActorId?, stints: List<Stint> }
 
 pub fn Part.is_cut(self) -> Bool { @stints.is_empty() }
 
+// A plan takes no time from such a part.
+pub fn Part.is_protected(self) -> Bool { @role.is_essential or @pin is not none }
+
 pub fn Part.stage_time(self) -> Int { @stints.sum(stint => stint.end - stint.start) }
 
 pub fn can_double(a: Part, b: Part) -> Bool {
