@@ -10,6 +10,10 @@ pub fn Part.is_cut(self) -> Bool { @stints.is_empty() }
 // A plan takes no time from such a part.
 pub fn Part.is_protected(self) -> Bool { @role.is_essential or @pin is not none }
 
+pub fn Part.may_go_to(self, actor: ActorId) -> Bool {
+  if @pin is none { not @role.ruled_out.has(actor) } else { @pin == actor }
+}
+
 pub fn Part.stage_time(self) -> Int { @stints.sum(stint => stint.end - stint.start) }
 
 pub fn can_double(a: Part, b: Part) -> Bool {

@@ -39,6 +39,43 @@ pub fn draw_essentials(seed: u64) -> List<Edit> {
   List.filled_by(count, _ => Edit.change_role(97 + rng.below(23), :is_essential(true)))
 }
 
+// Returns a play of sixty sections for a few actors, up to nine for twenty-three roles. Some plays have
+// lead-ins, pins, essential roles, and actors who are ruled out.
+pub fn crowded_production(seed: u64, role_count: Size = 23) -> Production {
+  var rng = random.new(seed), lines = List<Text>()
+  (actor_count, has_lead_ins) = (2 + rng.below(role_count / 3 + 1), rng.below(3) == 0)
+  crowd = 2 + rng.below(4)
+  while lines.size < 59 {
+    lead_in = if has_lead_ins { 30 * rng.below(5) } else { 0 }
+    lines.push("scene {lead_in} +{draw_letters(edit rng, role_count, 2 + role_count / 4)}")
+    for _ in 0..1 + rng.below(6) {
+      (enters, exits) = (draw_letters(edit rng, role_count, crowd), draw_letters(edit rng, role_count, 2))
+      lines.push("  passage {15 * (2 + rng.below(24))} +{enters} -{exits}")
+    }
+  }
+
+  lines.truncate(59)
+  lines.insert(lines[..30].find_last_where(it => it.starts_with("scene")) else 0, "intermission 900")
+  var play = play_of(alphabet.first_bytes(role_count), actor_count, lines)
+  for edit role in play.roles { role.change = 30 * (1 + rng.below(8)) }
+  for lead in 0..rng.below(3) { play.apply(:set_pin(97 + lead, 201 + lead)) }
+  for _ in 0..rng.below(2) * rng.below(actor_count) {
+    play.roles[rng.below(role_count)].is_essential = true
+  }
+
+  for _ in 0..rng.below(3) * 3 {
+    (role, actor) = (97 + rng.below(role_count), 201 + rng.below(actor_count))
+    play.apply(:change_role(role, :is_ruled_out(actor, true)))
+  }
+
+  revise(play, []) catch _ { panic("no actor has two pins") }
+}
+
+fn draw_letters(edit rng: random.Rng, role_count: Size, limit: Int) -> Text {
+  count = rng.below(limit)
+  letters_of(Set.of(List.filled_by(count, _ => 97 + rng.below(role_count))).keys())
+}
+
 // Returns the lines of a small script for the roles a to e. It may have any kind of section in any
 // place that takes it, and cuts, empty acts, lead-ins, and exits that have no entrance.
 pub fn nested_lines(seed: u64) -> List<Text> {
