@@ -89,7 +89,7 @@ fn cast(play: Play, take order: RunningOrder, proposal: [ActorId?]) -> Productio
   Production { play: Play { ..play, proposal: settled }, casting }
 }
 
-fn actor_ids(play: Play) -> List<ActorId> { play.actors.map(actor => actor.id) }
+pub fn actor_ids(play: Play) -> List<ActorId> { play.actors.map(actor => actor.id) }
 
 fn latest_proposal(play: Play) -> Choices { play.roles.map(role => play.proposal.get(role.id)) }
 
