@@ -1,10 +1,12 @@
-// The play that's open, which is saved in the browser. Every edit goes through `perform`.
+// The play that's open, which is saved in the browser. Every edit goes through `perform`, or for a
+// plan through `apply`.
 import storage
 import extra/undo
 import widgets/dialog
 import widgets/toasts
 import ./rules/casting { PinClash }
 import ./rules/company { Role }
+import ./rules/plan { Plan }
 import ./rules/play { Edit, Play }
 import ./rules/production { Production, revise }
 import ./rules/saving
@@ -90,9 +92,13 @@ pub fn confirm(
 ) -> Bool {
   asked_about = copy @play
   if not await dialog.confirm(title, detail, accept, decline, is_destructive) { return false }
+  is_still(asked_about)
+}
 
+// Whether that's still the play. If it isn't, it tells the director.
+fn is_still(expected: Play) -> Bool {
   @store.read_again()
-  if @play == asked_about { return true }
+  if @play == expected { return true }
   toasts.show("Nothing was done, since the play has been changed in another tab.", kind: :warning)
   false
 }
@@ -100,9 +106,18 @@ pub fn confirm(
 fn attempt(edits: [Edit]) -> PinClash? {
   @store.read_again()
   revised = revise(@play, edits) catch clash { return clash }
-  if wording.recasting(@production, revised) is some(news) { toasts.show(news) }
-  keep(revised)
+  announce_and_keep(revised)
   none
+}
+
+// Takes the plan's own casting, since another search might not cover every role.
+pub fn apply(plan: Plan) {
+  if is_still(plan.before.play) { announce_and_keep(plan.after) }
+}
+
+fn announce_and_keep(next: Production) {
+  if wording.recasting(@production, next) is some(news) { toasts.show(news) }
+  keep(next)
 }
 
 // Puts a play in place of this one. If its pins clash, nothing changes until they've been settled.

@@ -7,6 +7,7 @@ import ../rules/rescue { Remedy }
 import ../selection
 import ../survey
 import ../wording
+import ./fit_panel { FitPanel }
 import ./rescue_card { RescueCard }
 
 pub view UncoveredNotice(on.inspect) {
@@ -26,6 +27,7 @@ pub view UncoveredNotice(on.inspect) {
       some([]) => <Advice on.inspect={on.inspect()}/>
       some(remedies) => <Remedies remedies={remedies}/>
     }
+    if not desk.play.actors.is_empty() { <FitPanel/> }
   </section>
 }
 
