@@ -1,5 +1,6 @@
 .fit { display: grid; gap: 0.5rem }
 .row { --gap: 0.5rem }
+.propose { border: 1px solid var(--border); background: var(--card) }
 .fit-status { display: flex; flex: 1 1 14rem; align-items: center; gap: 0.5rem; font-size: 0.85rem }
 
 .plan {

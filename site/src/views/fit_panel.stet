@@ -9,7 +9,7 @@ import ../wording
 pub view FitPanel() {
   <div class="fit">
     <div class="row">
-      <button class="small" on.click={planner.propose()}>
+      <button class="small propose" on.click={planner.propose()}>
         <Icon name={icons.user_round_minus}/>"Fit to the company"
       </button>
       <p class="fit-status" role="status">
@@ -40,8 +40,10 @@ view PlanCard(plan: Plan) {
     </ul>
     <div class="row">
       <strong class="total">"{clock(plan.time_lost())} of stage time is lost in all."</strong>
-      <button class="small end" on.click={planner.withdraw()}>"Dismiss"</button>
-      <button class="small primary" on.click={desk.apply(plan)}>"Apply"</button>
+      <div class="row end">
+        <button class="small" on.click={planner.withdraw()}>"Dismiss"</button>
+        <button class="small primary" on.click={desk.apply(plan)}>"Apply"</button>
+      </div>
     </div>
   </div>
 }

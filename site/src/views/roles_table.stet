@@ -27,12 +27,12 @@ live rows = desk.casting.parts.map(part => RoleRow {
 
 live columns = [
   data_table.column("name", "Role"),
-  data_table.column("change", "Costume change"),
-  data_table.column("stage_time", "Stage time"),
+  data_table.column("change", "Costume change", width: 140),
+  data_table.column("stage_time", "Stage time", width: 100),
   data_table.column("actor", "Played by"),
-  data_table.column("is_essential", "Essential"),
-  data_table.column("ruled_out", "Never propose", has_data: false),
-  data_table.column("written_out", "Whole play", has_data: false),
+  data_table.column("is_essential", "Essential", width: 90),
+  data_table.column("ruled_out", "Never propose", width: 108, has_data: false),
+  data_table.column("written_out", "Whole play", width: 100, has_data: false),
   data_table.actions_column("Delete"),
 ]
 

@@ -42,6 +42,13 @@ test "an essential role is cast ahead of a longer one, and can still be written 
   expect players(tab) == ["Ann (pinned)", "Bob", "Ann", "Never on stage"]
 }
 
+test "every column fits beside the outline on a laptop" {
+  tab = open_roles()
+  tab.resize(1280, 800)
+  (table, last) = (tab.bounding_box(css(".roles")), tab.bounding_box("Delete King"))
+  expect last.x + last.width <= table.x + table.width
+}
+
 test "a blank or repeated name is refused" {
   tab = open_roles()
   enter(tab, "Name of Ghost", "king")

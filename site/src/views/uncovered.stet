@@ -20,6 +20,8 @@ pub view UncoveredNotice(on.inspect) {
 
   <section class="uncovered">
     <h2><Icon name={icons.user_round_x}/>"Nobody is free for {wording.short_listing(@names)}"</h2>
+    // It comes first, so that its buttons stay put when the suggestions arrive.
+    if not desk.play.actors.is_empty() { <FitPanel/> }
     match survey.remedies {
       none => <p class="trying muted">
         <span class="spinner"></span>"Trying other running orders…"
@@ -27,7 +29,6 @@ pub view UncoveredNotice(on.inspect) {
       some([]) => <Advice on.inspect={on.inspect()}/>
       some(remedies) => <Remedies remedies={remedies}/>
     }
-    if not desk.play.actors.is_empty() { <FitPanel/> }
   </section>
 }
 
@@ -49,7 +50,7 @@ view Advice(on.inspect) {
       >
         {wording.mention(desk.play.outline, section)}
       </button>
-      ". That needs a cut or more actors."
+      ". That needs a write-out, a cut or more actors."
     } else {
       "No single move was found that covers more. Try a cut, a quicker costume or fewer pins."
     }

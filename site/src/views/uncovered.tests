@@ -60,7 +60,7 @@ test "the fullest stage is named, and a click shows its section, even on a phone
   wait(1s)
   expect tab.texts(css(".advice")) == [
     "The fullest stage has 12 roles, for 9 actors. It's in Passage 3 of Scene 5.1. "
-      + "That needs a cut or more actors.",
+      + "That needs a write-out, a cut or more actors.",
   ]
   tab.click("Passage 3 of Scene 5.1")
   expect tab.texts(css(".inspector h3")) == ["Passage 3"] and tab.value("Running time") == "14:00"
