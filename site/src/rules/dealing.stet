@@ -10,12 +10,12 @@ import ./doubling { Part, can_double }
 import ./sharing { Sharing }
 
 // It goes by the work that's been done, and not by turns, so that a large play takes no longer.
-pub const usual_effort = 6_000_000
+pub const usual_effort = 12_000_000
 const work_of_a_turn = 20
 const rounds = 8
 
 // A small play runs out of new deals long before it has had the usual effort.
-const most_turns_for_a_choice = 2000
+const most_turns_for_a_choice = 4000
 
 // The loss that's readily taken as a round starts and ends, in lengths of a usual slot.
 const hottest = 1.5

@@ -105,6 +105,7 @@ test "a plan outlasts a look at another view, but not a change, even one that's 
 }
 
 test "a change in another tab withdraws a plan, even one that's still being worked out" {
+  set_time_limit(2m)
   (tab, other) = (open_small_play(), open_tab("/"))
   tab.click(button)
   if each(false, true) { wait(1s) }
