@@ -16,6 +16,8 @@ pub view FitPanel() {
         match planner.fit {
           none if planner.is_working => { <span class="spinner"></span>"Looking for a plan…" }
           none => <span class="muted">"See which write-outs would cover every role."</span>
+          some(:plan(plan))
+            if plan.lines.is_empty() => "Another casting covers every role, with nobody written out."
           some(:plan(_)) => "These write-outs would cover every role that's left."
           some(:no_plan(roles)) => {
             names = wording.listing(roles.map(role => role.name))

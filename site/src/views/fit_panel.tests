@@ -1,6 +1,7 @@
 import test_tabs { BrowserTab, css, open_tab, role, wait }
 import ../rules/dream { dream }
 import ../rules/saving
+import ../rules/scripts { play_of }
 import ../sleeper { sleeper }
 import ../small_play {
   cast_list, cut, enter, figures, open_saved, open_small_play, pin, small_play, write_outs,
@@ -88,6 +89,17 @@ test "the Dream is fitted to nine actors" {
   tab.click("Apply")
   tab.reload()
   expect tab.is_visible("Every role has an actor.") and figures(tab)[4] == "2:22:00"
+}
+
+test "a saved casting that could be bettered gets a plan with no lines" {
+  var play = play_of("abc", 2, ["scene 9 +ab", "scene 200", "scene 9 +bc"])
+  play.proposal[97] = 201
+  play.proposal[99] = 202
+  tab = open_saved(saving.write(play))
+  expect fit(tab) == [total("0:00")]
+  expect tab.is_visible("Another casting covers every role, with nobody written out.")
+  tab.click("Apply")
+  expect figures(tab)[0] == "3 of 3"
 }
 
 test "a plan outlasts a look at another view, but not a change, even one that's undone" {
