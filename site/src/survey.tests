@@ -3,7 +3,7 @@ import ./rules/outline { Place }
 import ./rules/play { Edit }
 import ./rules/production { revise }
 import ./rules/rescue { Move }
-import ./rules/scripts { play_of }
+import ./rules/scripts { Letter, play_of }
 
 // Returns the roles that are uncovered, and their time on stage.
 fn shortfall(production: Production) -> (Int, Int) {
@@ -17,8 +17,10 @@ fn after_move(now: Production, move: Move) -> Production {
 
 test "the remedies are the three shortest moves that help, with the most helpful first" (
   seed: u64,
+  essential: List<Letter>,
 ) {
-  now = nested_production(seed)
+  marks = essential.map(letter => Edit.change_role(97 + Int(letter), :is_essential(true)))
+  now = revise(nested_production(seed).play, marks)
   candidates = await find_rescues(now)
   moves = rescue.possible_moves(now.play.outline)
   expect candidates == rescue.shortlist(moves.filter_map(move => rescue.consider(now, move)))
@@ -26,7 +28,10 @@ test "the remedies are the three shortest moves that help, with the most helpful
 
   helpful = candidates.map(it => it.move).filter(move => {
     (before, after) = (shortfall(now), shortfall(after_move(now, move)))
-    after.0 < before.0 and after.1 <= before.1
+    stranded = after_move(now, move).casting.uncovered().filter(part => part.role.is_essential)
+    after.0 < before.0
+      and after.1 <= before.1
+      and stranded.all(part => now.casting.uncovered().any(it => it.role == part.role))
   })
 
   found = await find_remedies(now, candidates)

@@ -82,6 +82,16 @@ test "the King is written out of the whole play, and his pin waits for him" {
   expect figures(tab)[0] == "3 of 4" and tab.texts(css(".player"))[0] == "Ann (pinned)"
 }
 
+test "a role that's deleted takes its write-outs from the outline and the details" {
+  tab = open_small_play()
+  write_out(tab, "Fool", "Tower")
+  write_out(tab, "Ghost", "Tower")
+  expect tab.is_visible(role(:img, "Without Fool and Ghost"))
+  for step in ["Roles", "Delete Fool"] { tab.click(step) }
+  expect tab.is_visible(role(:img, "Without Ghost"))
+  expect tab.texts(css(".inspector .write-out")) == ["Ghost, out of “Tower”"]
+}
+
 fn offered(tab: BrowserTab, section: Str) -> List<Text> {
   tab.click(row(section))
   tab.click("Write a role out")
