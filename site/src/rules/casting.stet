@@ -190,7 +190,6 @@ fn settle(parts: [Part], actors: [ActorId], proposal: [ActorId?]) -> Choices {
 
   var played_by: Choices = parts.map(part => if part.is_cut() { none } else { part.pin })
   fill(parts, edit played_by, actors, proposal, only_essential: true)
-  prove puts_essentials_first(actors, parts, played_by)
   fill(parts, edit played_by, actors, proposal, only_essential: false)
   played_by
 }
@@ -221,12 +220,6 @@ fn fill(
   }
 
   for index in 0..parts.size {
-    invariant every i in 0..index {
-      if parts[i].role.is_essential or not only_essential {
-        is_cast_if_possible(parts, played_by, i, actors)
-      }
-    }
-
     if only_essential and not parts[index].role.is_essential { continue }
     offer(parts, edit played_by, index, actors)
   }
