@@ -88,6 +88,8 @@ The brief leaves these open.
   can't be written out by itself, so a plan that takes one takes all of its scene or act.
 - If no essential role is uncovered, there's always a plan, and it loses no more time than the
   uncovered roles have. Under the casting that results, no line could be dropped.
+- A plan goes by stage time alone. It may hand roles to other actors or make changes tight, and it
+  takes a lead's minute as readily as a walk-on's unless the lead is essential.
 
 ## The rules, and what's proved
 
@@ -102,6 +104,10 @@ These are proved of every casting that the page can hold (`rules/casting.stet`,
 3. **Every role left after cuts is listed just once,** among the roles of an actor in the company, or
    else as uncovered. A role is uncovered only if no actor could add it to those that they have, or
    those who could are ruled out. An actor who's proposed isn't ruled out.
+4. **An essential role is uncovered only if** each actor is ruled out of it, or has an essential or
+   pinned role that clashes with it.
+
+All four hold with write-outs too.
 
 What those rest on is proved too.
 
@@ -111,13 +117,25 @@ What those rest on is proved too.
   section ends, and each section plays once, inside its parent, in the order listed.
 - **A cut** takes out its section with all that's in it, and nothing else. It never changes who is in
   another passage.
+- **A write-out** takes its role off for that section and all that's in it, or for the whole play,
+  and nowhere else (`rules/running_order.stet`). It changes neither the clock, the cues nor anyone
+  else's time on stage, and restoring it gives back just what it took (`rules/play.stet` and
+  `rules/proofs/play.stet`). Until it's restored, it lasts just as long as its role and its section.
 - **Adding a scene's first passage** leaves the sum of the sections' times as it was
   (`rules/play.stet`). Telling that it's the first is only tested.
 - **No edit damages the play** (`rules/play.stet`). Ids stay distinct, each section is in one that can
-  hold it, and every cue and pin names a role or an actor that's in the play. A file or a save that
+  hold it, and whatever a cue, a pin or a write-out names is in the play. A file or a save that
   breaks any of that is refused. No edit leaves a name blank, either.
 - **No role is listed twice** in a section's entrances or its exits, after opening a play or editing
   it (`rules/saving.stet`). That a file which repeats one opens with it there once is only tested.
+
+These are checked on every call, and it's proved that nothing gets past the check.
+
+- **A plan covers every role that's left, takes from each role just the time that its lines state,
+  and takes none from an essential or pinned role** (`rules/plan.stet`). It changes nothing but the
+  casting and the write-outs, and keeps those that were there. That a plan is found is only tested.
+- **A move that's offered to cover more leaves no essential role uncovered that has an actor now**
+  (`rules/rescue.stet`).
 
 The proofs stop here.
 
@@ -141,19 +159,35 @@ These are only tested.
   parts and nine actors, since the search has a limit on its steps. An exact judge found a better
   casting for 5 of 10,000 drawn plays of that size, none of which the search had been tuned on, and for 7
   of another 8,000. None of those 7 could have been covered in full. Expect more misses in a larger
-  play. The tests hold it to the best on five roles, and on some 160 of the drawn plays.
+  play. The tests hold it to the best on five roles, and on some 160 of the drawn plays. With
+  some roles essential, the judge bettered 13 of 10,000 castings, but never in essential time.
+- **How little a plan loses. It isn't always the least that any could.** What each actor plays of
+  their roles is exact, but dealing out the roles is a search with a limit on its work.
+  - The Dream loses 1:05:00 for nine actors, or 1:17:00 with its nine leads essential, and 3:00 for
+    thirteen. Those are the best that are known.
+  - On 291 drawn plays of 14 roles and 60 sections, it matched an exact judge every time. The tests
+    hold it to that judge on ten roles.
+  - There's no exact judge for 23 roles. On 124 drawn plays of that size, which it hadn't been tuned
+    on, a search ten times as long did better on 4, by 1:15 or 0.7% at most.
+  - It works no longer on a larger play, so expect more. At 60 roles and 200 sections, doubling its
+    work saved 3% on the play that was tried.
+- **The rest of what a plan promises:** that there's one if no essential role is uncovered, that it
+  loses no more than the uncovered roles have, one line for a whole scene or play, and that no line
+  could be dropped. Drawn plays are judged by the model. Page tests cover Apply, and that a change
+  withdraws the plan.
 - **The other preferences.** On 30 drawn plays, no one hand-over or swap would suit them better.
-- **The rescues.** They match trying every move of drawn scripts with acts, passages, cuts and pins.
-  For an uncovered role, the 150 shortest moves that rescue a pairing are tried, and the first three
-  that help are offered. If none does, it goes on until one does, unless the play has over thirty
-  roles.
+- **The rescues.** They match trying every move of drawn scripts with acts, passages, cuts, pins and
+  write-outs. For an uncovered role, the 150 shortest moves that rescue a pairing are tried, and the
+  first three that help are offered. If none does, it goes on until one does, unless the play has
+  over thirty roles.
 - **That the page asks before it unpins, that names stay distinct, saving, what the views draw, and
   the printout.** Page tests read these back from a small play that was worked out by hand. How the
   printout breaks into sheets of paper has no test, and was checked by eye in a PDF.
 
 With 60 roles, 16 actors and 200 sections, an edit took about half a second when it was timed by
 hand, and the suggestions followed in about five. With 23 roles in 30 scenes, it takes about six
-seconds to find that no move would help.
+seconds to find that no move would help. A plan took under a second with 23 roles and 60 sections,
+and about two with 60 and 200. It's worked out on another thread, so the page stays usable.
 
 ## The code
 
@@ -161,9 +195,10 @@ It's all in `site/src`.
 
 | Where | What |
 |-|-|
-| `rules/` | Plain values and functions. A `Play` is laid flat in a `prompt_book` and staged into a `RunningOrder`, `search` and `easing` propose a casting, and `Casting` keeps what the rules allow of it |
+| `rules/` | Plain values and functions. A `Play` is laid flat in a `prompt_book` and staged into a `RunningOrder`, `search` and `easing` propose a casting, and `Casting` keeps what the rules allow of it. For a plan, `dealing` and `sharing` find who plays what, `fitting` turns that into write-outs, and `Plan` checks them |
 | `desk.stet` | The open play, its saving and its history |
 | `survey.stet` | The search for rescues, which runs in the background |
+| `planner.stet` | The plan that's been asked for, and its withdrawal |
 | `wording.stet` | Names and sentences |
 | `views/` | The views, each beside its styles |
 
@@ -172,5 +207,5 @@ menus, tooltips, shortcuts and MultiSelect. It leaves these out:
 
 - `extra/sortable`, since the outline is a tree, which `tree_view/movable` drags.
 - `extra/data_table` for the doubling grid, which is a picture of every pair, with no rows to sort or
-  filter.
+  filter, or for a plan and the write-outs, which are lists in running order.
 - `extra/zoomable` for the charts, which scroll sideways so that the actors' names stay in view.
