@@ -66,9 +66,7 @@ fn Dealer.can_lose_less(edit self, left: Bits, ranges: [Bits], loss: Loss) -> Bo
   }
 
   rest = (loss.0 - @essential_times[part], loss.1 - @times[part], loss.2 - 1)
-  if @can_lose_less(left & ~(1 << part), ranges, rest) {
-    return true
-  }
+  if @can_lose_less(left & ~(1 << part), ranges, rest) { return true }
 
   @refuted[(left, ranges)] = loss
   false

@@ -39,8 +39,8 @@ pub fn draw_essentials(seed: u64) -> List<Edit> {
   List.filled_by(count, _ => Edit.change_role(97 + rng.below(23), :is_essential(true)))
 }
 
-// Returns a play of sixty sections for a few actors, up to nine for twenty-three roles. Some plays have
-// lead-ins, pins, essential roles, and actors who are ruled out.
+// Returns a play of sixty sections for a few actors, up to nine for twenty-three roles. Some plays
+// have lead-ins, pins, essential roles, and actors who are ruled out.
 pub fn crowded_production(seed: u64, role_count: Size = 23) -> Production {
   var rng = random.new(seed), lines = List<Text>()
   (actor_count, has_lead_ins) = (2 + rng.below(role_count / 3 + 1), rng.below(3) == 0)
@@ -49,13 +49,17 @@ pub fn crowded_production(seed: u64, role_count: Size = 23) -> Production {
     lead_in = if has_lead_ins { 30 * rng.below(5) } else { 0 }
     lines.push("scene {lead_in} +{draw_letters(edit rng, role_count, 2 + role_count / 4)}")
     for _ in 0..1 + rng.below(6) {
-      (enters, exits) = (draw_letters(edit rng, role_count, crowd), draw_letters(edit rng, role_count, 2))
+      (enters, exits) =
+        (draw_letters(edit rng, role_count, crowd), draw_letters(edit rng, role_count, 2))
       lines.push("  passage {15 * (2 + rng.below(24))} +{enters} -{exits}")
     }
   }
 
   lines.truncate(59)
-  lines.insert(lines[..30].find_last_where(it => it.starts_with("scene")) else 0, "intermission 900")
+  lines.insert(
+    lines[..30].find_last_where(it => it.starts_with("scene")) else 0,
+    "intermission 900",
+  )
   var play = play_of(alphabet.first_bytes(role_count), actor_count, lines)
   for edit role in play.roles { role.change = 30 * (1 + rng.below(8)) }
   for lead in 0..rng.below(3) { play.apply(:set_pin(97 + lead, 201 + lead)) }

@@ -143,10 +143,12 @@ pub fn Play.in_running_order(self, write_outs: [WriteOut]) -> List<WriteOut> {
   if write_outs.is_empty() { return [] }
 
   book = prompt_book.of(@outline)
-  write_outs.sorted_by(it => (
-    book.find_where(mark => mark.section.id == it.section) else -1,
-    @roles.find_where(role => role.id == it.role) else panic("a write-out names a role"),
-  ))
+  write_outs.sorted_by(
+    it => (
+      book.find_where(mark => mark.section.id == it.section) else -1,
+      @roles.find_where(role => role.id == it.role) else panic("a write-out names a role"),
+    )
+  )
 }
 
 pub type Cue = entrance | exit
