@@ -32,7 +32,8 @@ experimental, and it has been tried only in Chromium.
 - **On stage** charts each role's evening.
 - **Roles** has the costume times, and the actors who should never be proposed for a role. It's where
   a role is marked essential, or written out of the whole play.
-- **Company** has the actors, each with a running sheet to print.
+- **Company** has the actors, each with a running sheet to print. "Swap roles with" gives each of two
+  actors the other's roles, which one Undo reverses.
 - **File** starts a new play, or saves or opens one. If the play in the browser couldn't be read, it
   recovers that: by asking which pin to give up if two clash, and otherwise as a file to mend by hand.
 - A field saves when it's left, and when the page closes. Names in a box with an Add button wait for
@@ -90,6 +91,23 @@ The brief leaves these open.
   uncovered roles have. Under the casting that results, no line could be dropped.
 - A plan goes by stage time alone. It may hand roles to other actors or make changes tight, and it
   takes a lead's minute as readily as a walk-on's unless the lead is essential.
+
+### Swaps
+
+- A swap changes nobody else's roles, and leaves the same roles covered. It changes neither the
+  outline, the write-outs nor any role's time on stage.
+- An actor with no roles can swap. If neither has any, the page says so, and there's nothing to undo.
+- The result is the last proposal, so later edits prefer to keep it, and Recast starts afresh.
+- The ticket doesn't mention pins or "never propose", and the rules below outrank it. So the page
+  refuses the whole swap, and says why, if:
+  - either actor plays a role that's pinned (rule 2). A pin on a role that's cut is no obstacle, and
+    stays with its actor.
+  - either would get a role that they're never to be proposed for (rule 3).
+  - an uncovered role would then have to be cast (rules 3 and 4), so that the same roles wouldn't be
+    covered. That takes a casting that could be bettered, and a role that just one of the two is
+    ruled out of.
+- If another tab has changed the play and this one doesn't show that yet, a swap does nothing, and
+  the page says so.
 
 ## The rules, and what's proved
 
