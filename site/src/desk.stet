@@ -1,15 +1,16 @@
 // The play that's open, which is saved in the browser. Every edit goes through `perform`, or for a
-// plan through `apply`.
+// plan through `apply`, or for a swap through `swap_roles`.
 import storage
 import extra/undo
 import widgets/dialog
 import widgets/toasts
 import ./rules/casting { PinClash }
-import ./rules/company { Role }
+import ./rules/company { Actor, Role }
 import ./rules/plan { Plan }
 import ./rules/play { Edit, Play }
 import ./rules/production { Production, revise }
 import ./rules/saving
+import ./rules/swap
 import ./sample { sample_play }
 import ./wording
 
@@ -113,6 +114,25 @@ fn attempt(edits: [Edit]) -> PinClash? {
 // Takes the plan's own casting, since another search might not cover every role.
 pub fn apply(plan: Plan) {
   if is_still(plan.before.play) { announce_and_keep(plan.after) }
+}
+
+// The menu showed each actor's roles, so a choice counts only for the play that was on the screen.
+pub fn swap_roles(a: Actor, b: Actor) {
+  if not is_still(copy @play) { return }
+
+  swapped = swap.swap_roles(@production, a.id, b.id) catch refusal {
+    reason = wording.swap_refusal(@play, refusal)
+    toasts.show("{a.name} and {b.name} can't swap. {reason}", kind: :warning, duration: 10s)
+    return
+  }
+
+  if swapped.play == @play {
+    toasts.show("Neither {a.name} nor {b.name} has a role to swap.")
+    return
+  }
+
+  toasts.show("{a.name} and {b.name} have swapped roles.")
+  keep(swapped)
 }
 
 fn announce_and_keep(next: Production) {

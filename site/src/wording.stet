@@ -1,5 +1,6 @@
 // How the page names things, and puts what it has worked out into words.
 import ./rules/casting { PinClash }
+import ./rules/company { ActorId }
 import ./rules/doubling { Change, Part }
 import ./rules/outline { Outline, Section, SectionId }
 import ./rules/play { Play }
@@ -7,6 +8,7 @@ import ./rules/production { Production }
 import ./rules/rescue { Move }
 import ./rules/running_order { Span }
 import ./rules/staging { StrayExit }
+import ./rules/swap { Refusal }
 import ./rules/timing { clock }
 import ./rules/write_out { WriteOut }
 
@@ -74,6 +76,20 @@ pub fn pin_clash(play: Play, clash: PinClash) -> Text {
   }
 
   "{pinned}, and they would be on stage together."
+}
+
+pub fn swap_refusal(play: Play, refusal: Refusal) -> Text {
+  match refusal {
+    :pinned(role, actor) => "{role.name} is pinned to {actor_name(play, actor)}. Unpin it on Casting first."
+    :ruled_out(role, actor) =>
+      "{actor_name(play, actor)} is never to be proposed for {role.name}. Change that on Roles first."
+    :would_cover(role) =>
+      "{role.name} could then be covered, and a swap doesn't change what's covered. Try Recast."
+  }
+}
+
+fn actor_name(play: Play, id: ActorId) -> Text {
+  play.actor(id)?.name else panic("the actor is in the company")
 }
 
 pub fn stray_exit(play: Play, exit: StrayExit) -> Text {

@@ -12,6 +12,9 @@
 .actor-name { flex: 1; min-width: 0; margin-left: -0.35rem; padding-inline: 0.3rem; background: none; box-shadow: none; font: 700 1.25rem var(--font-heading) }
 .actor-name:not(:hover, :focus) { border-color: transparent }
 
+.swap { margin: 0.2rem 0 0.4rem }
+.partner { max-width: 24rem; padding-block: 0.2rem; white-space: normal }
+
 ol { display: grid; gap: 0.2rem; margin: 0.5rem 0 0; padding: 0.5rem 0 0; border-top: 1px solid var(--border); font-size: 0.8rem }
 li { display: flex; align-items: baseline; gap: 0.4rem; margin: 0 }
 .when { flex: none; width: 5.6rem; color: var(--muted-foreground); font-size: 0.72rem; font-variant-numeric: tabular-nums }

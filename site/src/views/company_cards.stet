@@ -1,5 +1,6 @@
 // The actors, each with a running sheet to tape up in the dressing room.
 import icons { Icon }
+import widgets/menus
 import ../desk
 import ../rules/company { Actor }
 import ../rules/doubling { Change }
@@ -56,8 +57,28 @@ view ActorCard(actor: Actor) {
         <Icon name={icons.trash_2}/>
       </IconButton>
     </header>
+    if not @others.is_empty() { <SwapMenu actor={actor}/> }
     <RunningSheet actor={actor}/>
   </article>
+}
+
+view SwapMenu(actor: Actor) {
+  <div class="swap">
+    <menus.Menu class="small" aria-label="{actor.name}: Swap roles with">
+      view label() { <Icon name={icons.arrow_left_right}/>"Swap roles with" }
+      for other in desk.play.actors.filter(it => it.id != actor.id) {
+        roles = desk.casting.parts_for(other.id).map(part => part.role.name)
+        <menus.MenuItem on.click={desk.swap_roles(actor, other)}>
+          <span class="partner">
+            "{other.name} "
+            <span class="muted">
+              "({if roles.is_empty() { "no role" } else { roles.join(", ") }})"
+            </span>
+          </span>
+        </menus.MenuItem>
+      }
+    </menus.Menu>
+  </div>
 }
 
 view RunningSheet(actor: Actor) {

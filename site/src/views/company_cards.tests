@@ -58,7 +58,7 @@ test "removing an actor leaves a pin that another tab has since given to someone
 }
 
 // Returns each line that would be on paper, from anywhere in the page.
-fn printed(tab: BrowserTab) -> List<Text> {
+pub fn printed(tab: BrowserTab) -> List<Text> {
   tab.set_printing(true)
   lines = tab.texts(css("h1, h2, h3, p, button, .load, .when, .what"))
   tab.set_printing(false)
