@@ -146,6 +146,8 @@ What those rest on is proved too.
   breaks any of that is refused. No edit leaves a name blank, either.
 - **No role is listed twice** in a section's entrances or its exits, after opening a play or editing
   it (`rules/saving.stet`). That a file which repeats one opens with it there once is only tested.
+- **A swap** changes nothing in the play but the proposal, so the company, the pins, the outline, the
+  write-outs and who is on stage when all stay as they were (`rules/swap.stet`).
 
 These are checked on every call, and it's proved that nothing gets past the check.
 
@@ -154,6 +156,8 @@ These are checked on every call, and it's proved that nothing gets past the chec
   casting and the write-outs, and keeps those that were there. That a plan is found is only tested.
 - **A move that's offered to cover more leaves no essential role uncovered that has an actor now**
   (`rules/rescue.stet`).
+- **A swap gives each of the two just the other's roles, changes nobody else's, and leaves the same
+  roles covered** (`rules/swap.stet`). That one is ever allowed is only tested.
 
 The proofs stop here.
 
@@ -193,6 +197,9 @@ These are only tested.
   loses no more than the uncovered roles have, one line for a whole scene or play, and that no line
   could be dropped. Drawn plays are judged by the model. Page tests cover Apply, and that a change
   withdraws the plan.
+- **That a swap is refused only if it would break a rule, and for a true reason.** Drawn castings are
+  judged by the model, and each swap is saved, opened again and swapped back. Page tests cover the
+  menu, the notices, Undo, later edits, and that a swap withdraws a plan.
 - **The other preferences.** On 30 drawn plays, no one hand-over or swap would suit them better.
 - **The rescues.** They match trying every move of drawn scripts with acts, passages, cuts, pins and
   write-outs. For an uncovered role, the 150 shortest moves that rescue a pairing are tried, and the
@@ -213,7 +220,7 @@ It's all in `site/src`.
 
 | Where | What |
 |-|-|
-| `rules/` | Plain values and functions. A `Play` is laid flat in a `prompt_book` and staged into a `RunningOrder`, `search` and `easing` propose a casting, and `Casting` keeps what the rules allow of it. For a plan, `dealing` and `sharing` find who plays what, `fitting` turns that into write-outs, and `Plan` checks them |
+| `rules/` | Plain values and functions. A `Play` is laid flat in a `prompt_book` and staged into a `RunningOrder`, `search` and `easing` propose a casting, and `Casting` keeps what the rules allow of it. For a plan, `dealing` and `sharing` find who plays what, `fitting` turns that into write-outs, and `Plan` checks them. `swap` exchanges two actors' roles |
 | `desk.stet` | The open play, its saving and its history |
 | `survey.stet` | The search for rescues, which runs in the background |
 | `planner.stet` | The plan that's been asked for, and its withdrawal |
