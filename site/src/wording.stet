@@ -80,9 +80,9 @@ pub fn pin_clash(play: Play, clash: PinClash) -> Text {
 
 pub fn swap_refusal(play: Play, refusal: Refusal) -> Text {
   match refusal {
-    :pinned(role, actor) => "{role.name} is pinned to {actor_name(play, actor)}. Unpin it on Casting first."
-    :ruled_out(role, actor) =>
-      "{actor_name(play, actor)} is never to be proposed for {role.name}. Change that on Roles first."
+    :pinned(role, actor) =>
+      "{role.name} is pinned to {actor_name(play, actor)}. Unpin it on Casting first."
+    :ruled_out(role, actor) => "{actor_name(play, actor)} is never to be proposed for {role.name}. Change that on Roles first."
     :would_cover(role) =>
       "{role.name} could then be covered, and a swap doesn't change what's covered. Try Recast."
   }
