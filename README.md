@@ -111,28 +111,29 @@ The brief leaves these open.
 
 ## The rules, and what's proved
 
-These are proved of every casting that the page can hold (`rules/casting.stet`,
-`rules/production.stet` and `rules/proofs/`).
+These are proved of every casting that the page can hold, with or without write-outs
+(`rules/casting.stet`, `rules/production.stet` and `rules/proofs/`). An actor is "ruled out" of a role
+if you've chosen "never propose".
 
 1. **No actor has two roles that are on stage together, or that are separated by too little
-   changing time.** No pairing that has the time is refused, either.
+   changing time.** Any other two roles count as able to share an actor.
 2. **Pinned casting is never altered.** A pinned role that's still in the show is played by its
    actor. No edit or recasting changes a pin, except one that sets or removes that very pin. Undo and
    opening a play replace the whole play, with its pins.
 3. **Every role left after cuts is listed just once,** among the roles of an actor in the company, or
-   else as uncovered. A role is uncovered only if no actor could add it to those that they have, or
-   those who could are ruled out. An actor who's proposed isn't ruled out.
+   else as uncovered. A role is uncovered only if each actor is ruled out of it, or has a role that
+   clashes with it. Nobody gets a role that they're ruled out of, unless it's pinned to them.
 4. **An essential role is uncovered only if** each actor is ruled out of it, or has an essential or
    pinned role that clashes with it.
 
-All four hold with write-outs too.
+Rules 3 and 4 go by the roles that each actor has now. Another casting might still cover more.
 
-What those rest on is proved too.
+These are proved too.
 
-- **Who is on stage** (`rules/staging.stet`). A role is on from an entrance until the exit that's
-  their next cue, for other entrances and exits as described above, and at no other time. An
-  intermission is empty. No section's time or entrances are missed, whoever exits is there as the
-  section ends, and each section plays once, inside its parent, in the order listed.
+- **Who is on stage,** before cuts and write-outs (`rules/staging.stet`). A role is on just when "How
+  it reads the brief" says so. Each section plays once, inside its parent, in the order listed, with
+  its own time and its entrances. Whoever exits from it is there as it ends, and an intermission is
+  empty.
 - **A cut** takes out its section with all that's in it, and nothing else. It never changes who is in
   another passage.
 - **A write-out** takes its role off for that section and all that's in it, or for the whole play,
@@ -141,29 +142,32 @@ What those rest on is proved too.
   `rules/proofs/play.stet`). Until it's restored, it lasts just as long as its role and its section.
 - **Adding a scene's first passage** leaves the sum of the sections' times as it was
   (`rules/play.stet`). Telling that it's the first is only tested.
-- **No edit damages the play** (`rules/play.stet`). Ids stay distinct, each section is in one that can
-  hold it, and whatever a cue, a pin or a write-out names is in the play. A file or a save that
-  breaks any of that is refused. No edit leaves a name blank, either.
+- **The play stays consistent** after any edit (`rules/play.stet`). Each section is in one that can
+  hold it, no two things have one id, and whatever a cue, a pin or a write-out names is in the play.
+  A file or a save that breaks any of that is refused.
+- **No edit leaves a role or an actor with a blank name** (`rules/play.stet`).
 - **No role is listed twice** in a section's entrances or its exits, after opening a play or editing
-  it (`rules/saving.stet`). That a file which repeats one opens with it there once is only tested.
-- **A swap** changes nothing in the play but the proposal, so the company, the pins, the outline, the
-  write-outs and who is on stage when all stay as they were (`rules/swap.stet`).
+  it (`rules/saving.stet`).
+- **A swap** changes nothing but who plays what (`rules/swap.stet`). The company, the pins, the
+  outline, the write-outs and every role's time on stage stay as they were.
 
-These are checked on every call, and it's proved that nothing gets past the check.
+The page checks each plan and each swap as it's made, and it's proved that none gets past the check
+unless it keeps its rule. That a plan is found, or a swap allowed, is only tested.
 
-- **A plan covers every role that's left, takes from each role just the time that its lines state,
-  and takes none from an essential or pinned role** (`rules/plan.stet`). It changes nothing but the
-  casting and the write-outs, and keeps those that were there. That a plan is found is only tested.
-- **A move that's offered to cover more leaves no essential role uncovered that has an actor now**
-  (`rules/rescue.stet`).
+- **A plan covers every role that it leaves in the play, takes from each role just the time that its
+  lines add up to, and takes none from an essential or pinned role** (`rules/plan.stet`). It changes
+  nothing but the casting and the write-outs, and keeps the write-outs that were there.
 - **A swap gives each of the two just the other's roles, changes nobody else's, and leaves the same
-  roles covered** (`rules/swap.stet`). That one is ever allowed is only tested.
+  roles covered** (`rules/swap.stet`).
 
 The proofs stop here.
 
-- They're about calls that return. That none panics or runs forever is only tested.
-- That the page hands the rules an undamaged play is checked at run time, whenever it's cast.
-- None says what a view draws, which edit a button makes, or that an edit to a time or a cue sets it.
+- **They don't say that your work is kept.** That an edit does what you asked and loses nothing else
+  is only tested, except as said above of pins and write-outs. So are Undo, and that a play opens as
+  it was saved, less any repeated cues.
+- They don't say what the page shows, or which edit a button makes.
+- They don't rule out a crash or a hang. That there's none is only tested.
+- They assume that the play was consistent to begin with, which the page checks whenever it casts.
 
 These are only tested.
 
@@ -200,7 +204,12 @@ These are only tested.
 - **That a swap is refused only if it would break a rule, and for a true reason.** Drawn castings are
   judged by the model, and each swap is saved, opened again and swapped back. Page tests cover the
   menu, the notices, Undo, later edits, and that a swap withdraws a plan.
-- **The other preferences.** On 30 drawn plays, no one hand-over or swap would suit them better.
+- **Giving everyone a role, avoiding tight changes, keeping the last proposal and sharing out the
+  work.** On 30 drawn plays, handing on one role or exchanging two would do no better. A larger change
+  might, so an edit can move more roles than it needs to, even ones that you've swapped (REVIEWS.md).
+- **That a move which is offered to cover more does so, and uncovers no essential role.** The page
+  checks each by casting the play as it would be. It's proved only that the roles which it lists as
+  left over include no essential one that has an actor now (`rules/rescue.stet`).
 - **The rescues.** They match trying every move of drawn scripts with acts, passages, cuts, pins and
   write-outs. For an uncovered role, the 150 shortest moves that rescue a pairing are tried, and the
   first three that help are offered. If none does, it goes on until one does, unless the play has
