@@ -63,3 +63,63 @@ These look deliberate, or README.md names them, but each could hurt a director.
   point to the exit.
 - **Is a casting that's rarely not the best still good enough?** Nothing on the page says when it
   isn't. The tests' drawn play 113, with its essential roles, leaves out 58:30 where 56:30 would do.
+
+## 2027-01-08, of 302ee02
+
+This looked where the review above didn't. Its two bugs haven't been worked on.
+
+Tried in Chromium, with real keys and a mouse: typing on as a question opens, the Roles table while
+it's sorted or scrolled, moving rows by dragging and by keys, leaving a half-typed field in several
+ways, Doubling's pins, suggested moves with a role written out, scenes with one title, a file that's
+cut short or has a byte order mark, Back after another tab's edit, and a killed browser. Tried on the
+rules alone: tight changes after some 2,300 single edits and in 500 drawn plays, Recast after 160
+plans, which never uncovered a role, and cutting and restoring each section of the sample. Nothing
+panicked. The longest search for a move took 34 seconds, with 29 roles in 60 scenes.
+
+### Bugs
+
+1. **A name that's typed in a list of entrances is dropped if it clashes with a pin, before the
+   director can read why.**
+   - Input: in the sample, pin the Cabin Boy to Frank, who is already pinned to the Inspector. Select
+     "The ferry", type `Cook, Cabin Boy, Clerk` in "Enter at the start", and press Enter.
+   - Right answer: the page asks whether to give up a pin, and waits for the director to choose, as
+     README.md says. Or it says that the Cabin Boy wasn't added. Without the pin, the same keys bring
+     on all three.
+   - What it did: the question opened at the second comma, and the space after that answered "Leave
+     things as they are". It showed for one keystroke, which was 0.15 seconds at an ordinary speed.
+     The Cook and the Clerk enter, the Cabin Boy doesn't, and no notice says so. Frank keeps both
+     roles, though the script that was typed has them on stage together.
+   - A running time is lost in the same way. Pin the Postmistress and the Doctor to Hugo, type `1` as
+     the time of "Barrels on the beach", and go on with Tab, `Old Zeb` and Enter. The time is still
+     3:30, and Old Zeb doesn't enter.
+
+2. **The page proposes more tight changes than it needs to, when the same two roles alternate.**
+   - Input: five scenes, with the King, the Spy, the King, the Spy and the Queen, and an empty scene
+     between each and the next. The Queen's lasts 10:00, and every other scene and costume takes
+     2:00. Pin the King to Ann and the Queen to Bob, and click Recast.
+   - Right answer: Bob plays the Spy, with one tight change. README.md puts avoiding tight changes
+     ahead of sharing out the work, and either way both actors have a role and all three are covered.
+   - What it did: it gave the Spy to Ann, with three changes that each have 0:00 to spare. It does so
+     even if Bob had the Spy before Recast. With a third round of King and Spy, it's five against one.
+   - It's rare at the usual margin: in 1 of 500 drawn plays, handing on one role would have left fewer.
+     In the Dream for nine, with its plan applied and a margin of 3:30, there are 30, and giving Moth
+     to Actor 3 makes that 28.
+
+### For the owner to decide
+
+- **Should "Pin both to" ask before it moves a pin?** In the sample, Loveday is pinned to Amara. On
+  Doubling, choose Loveday and the Cook, and "Pin both to Gwen" pins the lead to Gwen at once. Nothing
+  beside the button says that she's pinned, and the notice says only "Recast Loveday to Gwen". The
+  button also overrides "never propose" without a word, where Casting's menu says "ruled out".
+- **Should restoring a cut give the casting back?** In the sample, cut "The lamp room" and then
+  restore it. The script is as it was, but Carys and Imogen have each other's evenings, and the Cook
+  and the Cabin Boy have changed hands, for no gain. Roles move like this for 5 of the sample's 30
+  sections.
+- **Should a write-out give its scene's number?** If three scenes are called "The wood", the plan and
+  the printout say just "Oberon, out of “The wood”", with no number or time.
+- **Should a suggested move respect the cues of a role that's written out?** Take Bed, Theft, Chase
+  and Waking, of 5:00 each, with one actor and costumes of 2:00. The Sleeper enters in Bed and exits
+  in Waking, the Thief is in Theft, and the Guard is in Chase. Write the Sleeper out of the play, and
+  the page offers to move Theft before Bed. Restore her after that, and she's no longer in Theft.
+- **Should a comma or Tab take the role that Enter would?** In the sample's entrances, `tam,` and
+  `jor` with Tab make new roles called "tam" and "jor", and don't bring on Tamsin and Jory.
