@@ -89,3 +89,12 @@ pub fn drop_king_from_feast(tab: BrowserTab) {
   tab.click(row("Feast"))
   tab.click(css(".cues-entrance .chip:first-child .chip-remove"))
 }
+
+// Types a key at a time, wherever the focus is.
+pub fn type_on(tab: BrowserTab, text: Str) {
+  for letter in text.chars { tab.press(if letter == ' ' { "space" } else { "{letter}" }) }
+}
+
+pub fn chips(tab: BrowserTab, cue: Str) -> Text {
+  tab.texts(css(".cues-{cue} .chip")).map(chip => chip.replace(" ×", "")).join(", ")
+}
