@@ -10,6 +10,9 @@ import ./views/workspace { Workspace }
 // No question takes a yes without checking that the play is still the one that it was about.
 claim never uses dialog.confirm except [desk.confirm]
 
+// Stet's own question would let a space that was typed for a field press one of its buttons.
+claim never uses dialog.confirm
+
 type Shortcut = undo | redo
 
 const commands = [

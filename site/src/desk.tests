@@ -1,15 +1,18 @@
+import random
 import test_tabs { BrowserTab, css, open_tab, wait }
-import ./small_play { cut, open_small_play, pin }
+import ./question { is_asking, not_taken }
+import ./small_play { cut, enter, open_small_play, pin, row }
 
 with test_tabs
 
-// Every question that the page asks, with the button that says yes.
-table Question | yes: Str {
-  clashing_pin | "Unpin King and go on"
-  clashing_cut | "Unpin Ghost and go on"
-  remove_actor | "Remove"
-  remove_role  | "Remove"
-  replace_play | "Replace it"
+// Every question that the page asks, with the button that says yes, and the notice after a no.
+table Question  | yes: Str                | not_done: Str {
+  clashing_pin  | "Unpin King and go on"  | "Fool wasn't pinned to Ann."
+  clashing_cut  | "Unpin Ghost and go on" | "“Stairs” wasn't cut."
+  clashing_time | "Unpin Ghost and go on" | "The time of “Stairs” wasn't changed to 1:00."
+  remove_actor  | "Remove"                | "Ann wasn't removed."
+  remove_role   | "Remove"                | "King wasn't removed."
+  replace_play  | "Replace it"            | "“The Tower” wasn't replaced."
 }
 
 fn raise(tab: BrowserTab, question: Question) {
@@ -18,6 +21,11 @@ fn raise(tab: BrowserTab, question: Question) {
     :clashing_cut => {
       pin(tab, "Ghost", "Ann")
       cut(tab, "Stairs")
+    }
+    :clashing_time => {
+      pin(tab, "Ghost", "Ann")
+      tab.click(row("Stairs"))
+      enter(tab, "Running time", "1")
     }
     :remove_actor => click_each(tab, ["Company", "Remove Ann"])
     :remove_role => click_each(tab, ["Roles", "Delete King"])
@@ -47,4 +55,43 @@ test "a yes that comes after another tab has changed the play leaves that tab's 
   wait(1s)
   expect other.stored(:unsent, "play") == saved
   expect tab.is_visible("Nothing was done, since the play has been changed in another tab.")
+}
+
+const tab_keys: List<Text> = ["tab", "shift+tab"]
+const pressing_keys: List<Text> = ["enter", "space"]
+const other_keys: List<Text> = ["y", "N", ",", "backspace", "right", "down", "ctrl+z"]
+
+test "no typing answers a question, and after a no the page says what wasn't done or taken" {
+  set_time_limit(3m)
+  question = each(Question.all)
+  tab = open_small_play()
+  raise(tab, question)
+  saved = tab.stored(:unsent, "play")
+
+  var rng = random.new(u64(Int(question))), follows_tab = false
+  for _ in 0..40 {
+    keys = [other_keys, tab_keys, pressing_keys][rng.below(if follows_tab { 2 } else { 3 })]
+    key = keys[rng.below(keys.size)]
+    tab.press(key)
+    follows_tab = tab_keys.has(key)
+    expect is_asking(tab) and tab.stored(:unsent, "play") == saved
+  }
+
+  tab.press("escape")
+  expect not is_asking(tab) and tab.stored(:unsent, "play") == saved
+  expect tab.is_visible(question.not_done) and tab.is_visible(not_taken)
+}
+
+test "Tab to an answer and then Enter or Space gives that answer" {
+  set_time_limit(2m)
+  (question, is_yes) = (Question.clashing_time, each(true, false))
+  tab = open_small_play()
+  raise(tab, question)
+  (step, press) = each(("tab", "enter"), ("shift+tab", "space"))
+  tab.press(step)
+  if tab.is_focused(question.yes) != is_yes { tab.press(step) }
+  tab.press(press)
+  expect not is_asking(tab) and tab.is_focused("Running time")
+  expect tab.value("Running time") == if is_yes { "1:00" } else { "2:00" }
+  expect tab.is_visible(question.not_done) != is_yes and not tab.is_visible(not_taken)
 }
