@@ -64,6 +64,9 @@ The brief leaves these open.
 - An edit could make two of an actor's pins clash, so that one rule would have to give. The page
   refuses that edit, unless you agree to give up a pin. A pin on a role that's cut waits for it to
   return, and a pin overrides "never propose".
+- A question is answered only by a click, by Escape, or by Tab to an answer followed directly by Enter
+  or Space. It opens with the focus on neither answer. After a no, a notice says what wasn't done.
+  Anything else that's typed while it's open isn't taken, and the page says so.
 - If another tab changes the play while a question is open, a yes does nothing, and the page says so.
 - When there aren't enough actors, it tries to leave out as little essential stage time as it can,
   and then as little stage time of any kind. After that it prefers to give everyone a role, to avoid
@@ -177,6 +180,7 @@ These are only tested.
 - **Which exits are pointed out,** which is compared with that model too.
 - **That a scene's first passage changes nobody's time on stage, or the length of the evening,** on
   drawn scripts.
+- **That typing doesn't answer a question.** Each kind of question is given drawn keys.
 - **Which role Enter takes,** on drawn names.
 - **That a play which opens can be added to, and opens again,** even if its ids are the largest there
   are.
@@ -231,6 +235,7 @@ It's all in `site/src`.
 |-|-|
 | `rules/` | Plain values and functions. A `Play` is laid flat in a `prompt_book` and staged into a `RunningOrder`, `search` and `easing` propose a casting, and `Casting` keeps what the rules allow of it. For a plan, `dealing` and `sharing` find who plays what, `fitting` turns that into write-outs, and `Plan` checks them. `swap` exchanges two actors' roles |
 | `desk.stet` | The open play, its saving and its history |
+| `question.stet` | The question that's being asked, and the keys that answer it |
 | `survey.stet` | The search for rescues, which runs in the background |
 | `planner.stet` | The plan that's been asked for, and its withdrawal |
 | `wording.stet` | Names and sentences |
@@ -239,6 +244,8 @@ It's all in `site/src`.
 It uses Stet's look, tree view, panes, data table, undo, uploads, icons, dialogs, toasts, tabs,
 menus, tooltips, shortcuts and MultiSelect. It leaves these out:
 
+- `dialog.confirm`, whose buttons can be pressed by a space that was typed for a field. Questions are
+  drawn in Stet's `AlertDialog` instead.
 - `extra/sortable`, since the outline is a tree, which `tree_view/movable` drags.
 - `extra/data_table` for the doubling grid, which is a picture of every pair, with no rows to sort or
   filter, or for a plan and the write-outs, which are lists in running order.

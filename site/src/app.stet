@@ -3,12 +3,13 @@ import widgets/shortcuts { Command }
 import widgets/toasts
 import widgets/tooltips
 import ./desk
+import ./question { QuestionDialog }
 import ./views/company_cards { Printout }
 import ./views/top_bar { TopBar }
 import ./views/workspace { Workspace }
 
 // No question takes a yes without checking that the play is still the one that it was about.
-claim never uses dialog.confirm except [desk.confirm]
+claim never uses question.ask except [desk.confirm]
 
 // Stet's own question would let a space that was typed for a field press one of its buttons.
 claim never uses dialog.confirm
@@ -33,7 +34,7 @@ view Page() {
     <TopBar/>
     <Workspace/>
     <Printout/>
-    <dialog.ConfirmDialog/>
+    <QuestionDialog/>
     <toasts.ToastList/>
     <tooltips.Tooltips/>
   </div>

@@ -2,8 +2,8 @@
 // plan through `apply`, or for a swap through `swap_roles`.
 import storage
 import extra/undo
-import widgets/dialog
 import widgets/toasts
+import ./question { Question }
 import ./rules/casting { PinClash }
 import ./rules/company { Actor, Role }
 import ./rules/plan { Plan }
@@ -51,19 +51,21 @@ pub action perform_all(wanted: List<Edit>) {
   var edits = copy wanted
   loop {
     clash = attempt(edits) else return
-    edits.push(await ask_to_unpin(copy @play, clash) else return)
+    edits.push(await ask_to_unpin(copy @play, clash, wording.not_done(@play, wanted)) else return)
   }
 }
 
 // Returns the edit that gives up one of the two pins, if the director agrees to it.
-fn ask_to_unpin(about: Play, clash: PinClash) -> Edit? {
+fn ask_to_unpin(about: Play, clash: PinClash, not_done: Str) -> Edit? {
   role = clash.role_to_unpin(about.pins)
-  is_agreed = await confirm(
-    "One actor couldn't play both {clash.first.role.name} and {clash.second.role.name}",
+  is_agreed = await confirm(Question {
+    title: "One actor couldn't play both {clash.first.role.name} and {clash.second.role.name}",
     detail: wording.pin_clash(about, clash),
     accept: "Unpin {role.name} and go on",
     decline: "Leave things as they are",
-  )
+    not_done,
+  })
+
   if is_agreed { :set_pin(role.id, none) } else { none }
 }
 
@@ -73,10 +75,15 @@ pub action remove(name: Text, removal: Edit, roles: List<Role>) {
 
   pinned = roles.filter(role => @play.pins.has(role.id))
   if not pinned.is_empty() {
-    detail = "That also unpins {wording.listing(pinned.map(role => role.name))}."
-    if not await confirm("Remove {name}?", detail, accept: "Remove", is_destructive: true) {
-      return
-    }
+    is_agreed = await confirm(Question {
+      title: "Remove {name}?",
+      detail: "That also unpins {wording.listing(pinned.map(role => role.name))}.",
+      accept: "Remove",
+      not_done: wording.not_done(@play, [removal]),
+      is_destructive: true,
+    })
+
+    if not is_agreed { return }
   }
 
   perform_all(pinned.map(role => Edit.set_pin(role.id, none)) + [removal])
@@ -84,15 +91,9 @@ pub action remove(name: Text, removal: Edit, roles: List<Role>) {
 
 // Asks the director a question. A yes counts only for the play that it was asked about, since in
 // any other the same edit could take away a different pin.
-pub fn confirm(
-  title: Str,
-  detail: Str,
-  accept: Str,
-  decline: Str? = none,
-  is_destructive: Bool = false,
-) -> Bool {
+pub fn confirm(asked: Question) -> Bool {
   asked_about = copy @play
-  if not await dialog.confirm(title, detail, accept, decline, is_destructive) { return false }
+  if not await question.ask(asked) { return false }
   is_still(asked_about)
 }
 
@@ -147,7 +148,9 @@ pub action open(wanted: Play) {
   var next = copy wanted
   loop {
     opened = Production(copy next) catch clash {
-      next.apply(await ask_to_unpin(next, clash) else return)
+      next.apply(
+        await ask_to_unpin(next, clash, "{wording.title(next)} wasn't opened.") else return
+      )
       continue
     }
 

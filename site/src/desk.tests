@@ -1,12 +1,12 @@
 import random
 import test_tabs { BrowserTab, css, open_tab, wait }
-import ./question { is_asking, not_taken }
+import ./question { is_asking, typing_notice }
 import ./small_play { cut, enter, open_small_play, pin, row }
 
 with test_tabs
 
 // Every question that the page asks, with the button that says yes, and the notice after a no.
-table Question  | yes: Str                | not_done: Str {
+table Occasion  | yes: Str                | not_done: Str {
   clashing_pin  | "Unpin King and go on"  | "Fool wasn't pinned to Ann."
   clashing_cut  | "Unpin Ghost and go on" | "“Stairs” wasn't cut."
   clashing_time | "Unpin Ghost and go on" | "The time of “Stairs” wasn't changed to 1:00."
@@ -15,8 +15,8 @@ table Question  | yes: Str                | not_done: Str {
   replace_play  | "Replace it"            | "“The Tower” wasn't replaced."
 }
 
-fn raise(tab: BrowserTab, question: Question) {
-  match question {
+fn raise(tab: BrowserTab, occasion: Occasion) {
+  match occasion {
     :clashing_pin => pin(tab, "Fool", "Ann")
     :clashing_cut => {
       pin(tab, "Ghost", "Ann")
@@ -39,9 +39,9 @@ fn click_each(tab: BrowserTab, targets: [Str]) {
 
 test "a yes that comes after another tab has changed the play leaves that tab's work alone" {
   set_time_limit(2m)
-  question = each(Question.all)
+  occasion = each(Occasion.all)
   (tab, other) = (open_small_play(), open_tab("/"))
-  raise(tab, question)
+  raise(tab, occasion)
 
   // The sample has the same ids as the small play, for other things.
   steps: List<Text> = each(
@@ -51,7 +51,7 @@ test "a yes that comes after another tab has changed the play leaves that tab's 
   for step in steps { other.click(step) }
   saved = other.stored(:unsent, "play")
 
-  tab.click(question.yes)
+  tab.click(occasion.yes)
   wait(1s)
   expect other.stored(:unsent, "play") == saved
   expect tab.is_visible("Nothing was done, since the play has been changed in another tab.")
@@ -63,12 +63,12 @@ const other_keys: List<Text> = ["y", "N", ",", "backspace", "right", "down", "ct
 
 test "no typing answers a question, and after a no the page says what wasn't done or taken" {
   set_time_limit(3m)
-  question = each(Question.all)
+  occasion = each(Occasion.all)
   tab = open_small_play()
-  raise(tab, question)
+  raise(tab, occasion)
   saved = tab.stored(:unsent, "play")
 
-  var rng = random.new(u64(Int(question))), follows_tab = false
+  var rng = random.new(u64(Int(occasion))), follows_tab = false
   for _ in 0..40 {
     keys = [other_keys, tab_keys, pressing_keys][rng.below(if follows_tab { 2 } else { 3 })]
     key = keys[rng.below(keys.size)]
@@ -79,19 +79,19 @@ test "no typing answers a question, and after a no the page says what wasn't don
 
   tab.press("escape")
   expect not is_asking(tab) and tab.stored(:unsent, "play") == saved
-  expect tab.is_visible(question.not_done) and tab.is_visible(not_taken)
+  expect tab.is_visible(occasion.not_done) and tab.is_visible(typing_notice)
 }
 
 test "Tab to an answer and then Enter or Space gives that answer" {
   set_time_limit(2m)
-  (question, is_yes) = (Question.clashing_time, each(true, false))
+  (occasion, is_yes) = (Occasion.clashing_time, each(true, false))
   tab = open_small_play()
-  raise(tab, question)
+  raise(tab, occasion)
   (step, press) = each(("tab", "enter"), ("shift+tab", "space"))
   tab.press(step)
-  if tab.is_focused(question.yes) != is_yes { tab.press(step) }
+  if tab.is_focused(occasion.yes) != is_yes { tab.press(step) }
   tab.press(press)
   expect not is_asking(tab) and tab.is_focused("Running time")
   expect tab.value("Running time") == if is_yes { "1:00" } else { "2:00" }
-  expect tab.is_visible(question.not_done) != is_yes and not tab.is_visible(not_taken)
+  expect tab.is_visible(occasion.not_done) != is_yes and not tab.is_visible(typing_notice)
 }

@@ -92,7 +92,9 @@ pub fn drop_king_from_feast(tab: BrowserTab) {
 
 // Types a key at a time, wherever the focus is.
 pub fn type_on(tab: BrowserTab, text: Str) {
-  for letter in text.chars { tab.press(if letter == ' ' { "space" } else { "{letter}" }) }
+  for letter in text.chars {
+    tab.press(if letter == ' ' { "space" } else { "{letter}" })
+  }
 }
 
 pub fn chips(tab: BrowserTab, cue: Str) -> Text {

@@ -2,8 +2,8 @@
 import ./rules/casting { PinClash }
 import ./rules/company { ActorId }
 import ./rules/doubling { Change, Part }
-import ./rules/outline { Outline, Section, SectionId }
-import ./rules/play { Play }
+import ./rules/outline { Outline, RoleId, Section, SectionId }
+import ./rules/play { Cue, Edit, Play }
 import ./rules/production { Production }
 import ./rules/rescue { Move }
 import ./rules/running_order { Span }
@@ -11,6 +11,10 @@ import ./rules/staging { StrayExit }
 import ./rules/swap { Refusal }
 import ./rules/timing { clock }
 import ./rules/write_out { WriteOut }
+
+pub fn title(play: Play) -> Text {
+  if play.title.is_blank() { "“Untitled play”" } else { "“{play.title}”" }
+}
 
 // Returns "2" for the second act, "2.3" for its third scene, and "4" for the fourth passage of
 // anything. An intermission has no number.
@@ -78,6 +82,60 @@ pub fn pin_clash(play: Play, clash: PinClash) -> Text {
   "{pinned}, and they would be on stage together."
 }
 
+// Says what's left undone if the director declines these edits.
+pub fn not_done(play: Play, edits: [Edit]) -> Text {
+  edits.map(change => "{edit_not_done(play, change)}.").join(" ")
+}
+
+// It spells out the edits that can cost a pin, since the page asks about no others.
+fn edit_not_done(play: Play, change: Edit) -> Text {
+  match change {
+    :add_section(kind, _) => "The {kind.name} wasn't added"
+    :change_section(id, :length(time)) =>
+      "The time of {mention(play.outline, id)} wasn't changed to {clock(time)}"
+    :change_section(id, :is_cut(true)) => "{subject(play, id)} wasn't cut"
+    :change_section(id, :is_cut(false)) => "{subject(play, id)} wasn't restored"
+    :set_cues(id, cue, names) => cues_not_set(play, id, cue, names)
+    :move_section(id, _) => "{subject(play, id)} wasn't moved"
+    :remove_section(id) => "{subject(play, id)} wasn't deleted"
+    :change_role(id, :change(time)) =>
+      "The costume change for {role_name(play, id)} wasn't set to {clock(time)}"
+    :remove_role(id) => "{role_name(play, id)} wasn't removed"
+    :remove_actor(id) => "{play.actor(id)?.name else "The actor"} wasn't removed"
+    :set_pin(role, some(actor)) =>
+      "{role_name(play, role)} wasn't pinned to {play.actor(actor)?.name else "that actor"}"
+    :restore(it) => "{role_name(play, it.role)} wasn't restored to {extent(play, it)}"
+    else => "The edit wasn't made"
+  }
+}
+
+fn cues_not_set(play: Play, id: SectionId, cue: Cue, names: [Text]) -> Text {
+  section = play.outline.find(id) else return "The {cue.name}s weren't changed"
+  cued = if cue == :entrance { section.enters } else { section.exits }
+  added = names.filter(name => not cued.any(role => role == play.role_named(name)))
+  removed = cued
+    .filter(role => not names.any(name => role == play.role_named(name)))
+    .map(role => role_name(play, role))
+
+  var clauses = List<Text>()
+  if not added.is_empty() { clauses.push("{were_not(added)} added to") }
+  if not removed.is_empty() { clauses.push("{were_not(removed)} removed from") }
+  "{clauses.join(", and ")} the {cue.name}s of {mention(play.outline, id)}"
+}
+
+fn were_not(names: [Text]) -> Text {
+  "{listing(names)} {if names.size == 1 { "wasn't" } else { "weren't" }}"
+}
+
+// Names a section at the start of a sentence.
+fn subject(play: Play, id: SectionId) -> Text {
+  words = mention(play.outline, id)
+  words.strip_prefix("the ").map(rest => "The {rest}") else words
+}
+
+// An edit may be about a role that another tab has deleted.
+fn role_name(play: Play, id: RoleId) -> Text { play.role(id)?.name else "that role" }
+
 pub fn swap_refusal(play: Play, refusal: Refusal) -> Text {
   match refusal {
     :pinned(role, actor) =>
@@ -102,7 +160,11 @@ pub fn stray_exit(play: Play, exit: StrayExit) -> Text {
 // Returns "Fool, out of “Gate”".
 pub fn write_out(play: Play, it: WriteOut) -> Text {
   role = play.role(it.role)?.name else panic("a write-out names a role")
-  "{role}, out of {it.section.map(id => mention(play.outline, id)) else "the whole play"}"
+  "{role}, out of {extent(play, it)}"
+}
+
+fn extent(play: Play, it: WriteOut) -> Text {
+  it.section.map(id => mention(play.outline, id)) else "the whole play"
 }
 
 // Says which roles an edit has handed to someone else, if any. It leaves out those that the edit

@@ -5,11 +5,13 @@ import uploads
 import widgets/menus
 import widgets/toasts
 import ../desk
+import ../question { Question }
 import ../rules/outline { Outline }
 import ../rules/play { Play }
 import ../rules/saving
 import ../sample { sample_play }
 import ../selection
+import ../wording
 
 pub view PlayMenu(...button) {
   <menus.Popover popup_label="File" popup_class="play-menu" ...>
@@ -72,11 +74,13 @@ action switch_to(play: Play) {
   skip if running
 
   menus.close_popover()
-  is_agreed = await desk.confirm(
-    "Replace the play that's open?",
+  is_agreed = await desk.confirm(Question {
+    title: "Replace the play that's open?",
     detail: "This browser keeps one play. Undo brings this one back, until you leave the page.",
     accept: "Replace it",
-  )
+    not_done: "{wording.title(desk.play)} wasn't replaced.",
+  })
+
   if not is_agreed { return }
   selection.select(none)
   desk.open(play)
