@@ -1,21 +1,10 @@
 import test_tabs { BrowserTab, css, open_tab }
 import ./sleeper { sleeper }
 import ./small_play {
-  cast_list, enter, figures, open_small_play, outline_rows, pin, pinned_roles, row, small_play,
+  cast_list, choose, enter, figures, open_file, open_small_play, outline_rows, pin, pinned_roles, row, small_play,
 }
 
 with test_tabs
-
-fn choose(tab: BrowserTab, command: Str) {
-  tab.click("File")
-  tab.click(command)
-}
-
-fn open_file(tab: BrowserTab, contents: [u8]) {
-  tab.add_file("play.json", "application/json", contents)
-  tab.click("File")
-  tab.type(css("input[type=file]"), "play.json")
-}
 
 test "a play is built from nothing" {
   tab = open_tab("/")

@@ -100,3 +100,14 @@ pub fn type_on(tab: BrowserTab, text: Str) {
 pub fn chips(tab: BrowserTab, cue: Str) -> Text {
   tab.texts(css(".cues-{cue} .chip")).map(chip => chip.replace(" ×", "")).join(", ")
 }
+
+pub fn choose(tab: BrowserTab, command: Str) {
+  tab.click("File")
+  tab.click(command)
+}
+
+pub fn open_file(tab: BrowserTab, contents: [u8]) {
+  tab.add_file("play.json", "application/json", contents)
+  tab.click("File")
+  tab.type(css("input[type=file]"), "play.json")
+}
