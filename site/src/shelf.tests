@@ -1,5 +1,7 @@
+import random
 import test_tabs { BrowserTab, css, open_tab }
-import ./small_play { cast_list, choose, enter, figures, open_small_play, pinned_roles }
+import ./sleeper { sleeper }
+import ./small_play { cast_list, choose, enter, figures, open_file, open_small_play, pinned_roles }
 
 with test_tabs
 
@@ -55,4 +57,102 @@ test "only a play that's been worked on displaces it, and the question says so f
   expect offered(tab) == "The Tower"
   replace_by(tab, "Open the sample")
   expect offered(tab) == "Mine"
+}
+
+const new_title = "Untitled play"
+const sample_title = "The Wreck of the Marigold"
+
+// Every edit here gives a play a title of its own, so a title stands for all that's in the play.
+data Titles { open: Text, kept: Text? = none }
+
+type Source = new | sample | file | kept
+
+// Chooses a play from File, and returns its title.
+fn choose_from(tab: BrowserTab, source: Source, kept: Text?) -> Text {
+  match (source, kept) {
+    (:kept, some(title)) => {
+      choose(tab, "Bring back “{title}”")
+      title
+    }
+    (:file, _) => {
+      open_file(tab, sleeper)
+      "The Sleeper"
+    }
+    (:sample, _) => {
+      choose(tab, "Open the sample")
+      sample_title
+    }
+    else => {
+      choose(tab, "Start a new play")
+      new_title
+    }
+  }
+}
+
+// Agrees to a replacement, having checked that the question names just the play that it loses.
+fn replace_from(tab: BrowserTab, source: Source, was: Titles, has_room: Bool = true) -> Titles {
+  open = choose_from(tab, source, was.kept)
+  is_own_work = was.open != new_title and was.open != sample_title and was.open != open
+  now = Titles { open, kept: if is_own_work and has_room { was.open } else { was.kept } }
+
+  question = tab.texts(css("dialog")).join("")
+  own: List<Text?> = [if is_own_work { was.open } else { none }, was.kept]
+  lost = own.filter_map(it => it).filter(it => it != now.open and it != now.kept)
+  expect lost.all(title => question.contains("“{title}” would be lost"))
+  expect question.contains("lost") == not lost.is_empty()
+  expect question.contains("File will offer") == (is_own_work and has_room)
+  tab.click("Replace it")
+  now
+}
+
+type Step = replace | replace_without_room | edit_title | undo | reload | change_tab
+
+test "whatever is done in two tabs, no play goes unless the question said that it would" {
+  set_time_limit(5m)
+  var rng = random.new(u64(each(0..4))), tabs = [open_small_play(), open_tab("/")]
+  enter(tabs[0], "Title of the play", "First")
+  var now = Titles { open: "First" }, earlier = List<Titles>(), saves = Map<Text, Text?>()
+  for count in 0..24 {
+    (tab, was) = (copy tabs[0], copy now)
+    source = if rng.below(3) == 0 { Source.kept } else { Source.all[rng.below(4)] }
+    match if rng.below(3) == 0 { Step.replace } else { Step.all[rng.below(6)] } {
+      :replace => {
+        now = replace_from(tab, source, was)
+        if now.open != was.open { earlier.push(was) }
+      }
+      :replace_without_room => {
+        tab.set_storage_full(true)
+        _ = replace_from(tab, source, was, has_room: false)
+        expect offered(tab) == was.kept
+        tab.set_storage_full(false)
+        tab.reload()
+        earlier.clear()
+      }
+      :edit_title => {
+        now.open = "{count}"
+        enter(tab, "Title of the play", now.open)
+        earlier.push(was)
+      }
+      :undo => if earlier.pop() is some(step) {
+        tab.click("Undo")
+        now = Titles { ..step, kept: if step.kept is none { was.kept } else { step.kept } }
+      }
+      :reload => {
+        tab.reload()
+        earlier.clear()
+      }
+      :change_tab => {
+        tabs.swap(0, 1)
+        tabs[0].reload()
+        earlier.clear()
+      }
+    }
+
+    for it in tabs {
+      expect Titles { open: it.value("Title of the play"), kept: offered(it) } == now
+    }
+
+    saved = tab.stored(:unsent, "play")
+    expect saves.get_or_insert(now.open, saved) == saved
+  }
 }
