@@ -34,8 +34,9 @@ experimental, and it has been tried only in Chromium.
   a role is marked essential, or written out of the whole play.
 - **Company** has the actors, each with a running sheet to print. "Swap roles with" gives each of two
   actors the other's roles, which one Undo reverses.
-- **File** starts a new play, or saves or opens one. If the play in the browser couldn't be read, it
-  recovers that: by asking which pin to give up if two clash, and otherwise as a file to mend by hand.
+- **File** starts a new play, saves or opens one, or brings back the one that was last replaced. If the
+  play in the browser couldn't be read, it recovers that: by asking which pin to give up if two clash,
+  and otherwise as a file to mend by hand.
 - A field saves when it's left, and when the page closes. Names in a box with an Add button wait for
   that. Ctrl+Z undoes an edit, and Ctrl+Shift+Z redoes it.
 
@@ -76,6 +77,18 @@ The brief leaves these open.
   the play has one there already. It knows nothing of the plot. One that's offered to cover more never
   uncovers an essential role.
 - Passages are numbered within their parent, counting those that have a title or are cut.
+
+### Replacing a play
+
+- The browser keeps the play that was last replaced, through any edits in any tab and any reloads.
+  Bringing it back is a replacement too, so the open play is kept in its turn.
+- A new play or the sample that's untouched isn't kept, and nor is a play that's replaced by an exact
+  copy. The kept one stays then, even if it's the one that was brought back.
+- The question names a kept play that would be lost. If there's no room to keep the open play, it
+  warns of that instead, and the kept one stays.
+- Undoing a replacement also puts back any play that was kept before it.
+- If the room has gone by the time of a yes, an Undo or a Redo that would change the kept play, nothing
+  is done, and the page says so.
 
 ### Write-outs and plans
 
@@ -153,6 +166,10 @@ These are proved too.
   it (`rules/saving.stet`).
 - **A swap** changes nothing but who plays what (`rules/swap.stet`). The company, the pins, the
   outline, the write-outs and every role's time on stage stay as they were.
+- **A replacement** drops a play that you've worked on, or the kept one, just when it's worked out
+  that it would be lost (`rules/shelf.stet`). Given room, the one that you've worked on is kept, and
+  an untouched one never displaces it. Finding the room, the question's words and the saving are only
+  tested, on drawn sessions in two tabs.
 
 The page checks each plan and each swap as it's made, and it's proved that none gets past the check
 unless it keeps its rule. That a plan is found, or a swap allowed, is only tested.
@@ -233,8 +250,8 @@ It's all in `site/src`.
 
 | Where | What |
 |-|-|
-| `rules/` | Plain values and functions. A `Play` is laid flat in a `prompt_book` and staged into a `RunningOrder`, `search` and `easing` propose a casting, and `Casting` keeps what the rules allow of it. For a plan, `dealing` and `sharing` find who plays what, `fitting` turns that into write-outs, and `Plan` checks them. `swap` exchanges two actors' roles |
-| `desk.stet` | The open play, its saving and its history |
+| `rules/` | Plain values and functions. A `Play` is laid flat in a `prompt_book` and staged into a `RunningOrder`, `search` and `easing` propose a casting, and `Casting` keeps what the rules allow of it. For a plan, `dealing` and `sharing` find who plays what, `fitting` turns that into write-outs, and `Plan` checks them. `swap` exchanges two actors' roles, and `shelf` says what a replacement keeps |
+| `desk.stet` | The open play and the kept one, their saving and their history |
 | `question.stet` | The question that's being asked, and the keys that answer it |
 | `survey.stet` | The search for rescues, which runs in the background |
 | `planner.stet` | The plan that's been asked for, and its withdrawal |

@@ -1,7 +1,8 @@
 import test_tabs { BrowserTab, css, open_tab }
 import ./sleeper { sleeper }
 import ./small_play {
-  cast_list, choose, enter, figures, open_file, open_small_play, outline_rows, pin, pinned_roles, row, small_play,
+  cast_list, choose, enter, figures, open_file, open_small_play, outline_rows, pin, pinned_roles,
+  row, small_play,
 }
 
 with test_tabs

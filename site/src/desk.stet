@@ -1,5 +1,5 @@
-// The play that's open, which is saved in the browser. Every edit goes through `perform`, or for a
-// plan through `apply`, or for a swap through `swap_roles`.
+// The play that's open and the one that was last replaced, which are saved in the browser. Every edit
+// goes through `perform`, or for a plan through `apply`, or for a swap through `swap_roles`.
 import storage
 import extra/undo
 import widgets/toasts
@@ -10,11 +10,13 @@ import ./rules/plan { Plan }
 import ./rules/play { Edit, Play }
 import ./rules/production { Production, revise }
 import ./rules/saving
+import ./rules/shelf { Shelf, new_play }
 import ./rules/swap
 import ./sample { sample_play }
 import ./wording
 
-var history = undo.History<Play>.new(max_steps: 200)
+// A step has both plays, or undoing "Bring back" would leave the one that came back nowhere.
+var history = undo.History<Shelf>.new(max_steps: 200)
 
 // Undo would erase another tab's work, so a change from there ends the history.
 live store = storage.slot(
@@ -25,9 +27,18 @@ live store = storage.slot(
   on.outside_change: @history.clear(),
 )
 
+live kept_store = storage.slot(
+  "kept_play",
+  new_play(),
+  from_text: saving.decode,
+  area: :unsent,
+  on.outside_change: @history.clear(),
+)
+
 pub live production = Production(@store.value) catch _ { panic("a saved play's pins agree") }
 pub live play = @production.play
 pub live casting = @production.casting
+pub live plays = Shelf { open: @play, kept: @kept_store.found }
 pub live is_save_unreadable = @store.is_unreadable
 pub live can_undo = @history.can_undo()
 pub live can_redo = @history.can_redo()
@@ -92,34 +103,34 @@ pub action remove(name: Text, removal: Edit, roles: List<Role>) {
 // Asks the director a question. A yes counts only for the play that it was asked about, since in
 // any other the same edit could take away a different pin.
 pub fn confirm(asked: Question) -> Bool {
-  asked_about = copy @play
+  asked_about = copy @plays
   if not await question.ask(asked) { return false }
   is_still(asked_about)
 }
 
-// Whether that's still the play. If it isn't, it tells the director.
-fn is_still(expected: Play) -> Bool {
-  @store.read_again()
-  if @play == expected { return true }
+// Whether those are still the plays. If they aren't, it tells the director.
+fn is_still(expected: Shelf) -> Bool {
+  read_again()
+  if @plays == expected { return true }
   toasts.show("Nothing was done, since the play has been changed in another tab.", kind: :warning)
   false
 }
 
 fn attempt(edits: [Edit]) -> PinClash? {
-  @store.read_again()
+  read_again()
   revised = revise(@play, edits) catch clash { return clash }
-  announce_and_keep(revised)
+  announce_and_commit(revised)
   none
 }
 
 // Takes the plan's own casting, since another search might not cover every role.
 pub fn apply(plan: Plan) {
-  if is_still(plan.before.play) { announce_and_keep(plan.after) }
+  if is_still(Shelf { ..@plays, open: plan.before.play }) { announce_and_commit(plan.after) }
 }
 
 // The menu showed each actor's roles, so a choice counts only for the play that was on the screen.
 pub fn swap_roles(a: Actor, b: Actor) {
-  if not is_still(copy @play) { return }
+  if not is_still(copy @plays) { return }
 
   swapped = swap.swap_roles(@production, a.id, b.id) catch refusal {
     reason = wording.swap_refusal(@play, refusal)
@@ -133,47 +144,89 @@ pub fn swap_roles(a: Actor, b: Actor) {
   }
 
   toasts.show("{a.name} and {b.name} have swapped roles.")
-  keep(swapped)
+  commit(Shelf { ..@plays, open: swapped.play })
 }
 
-fn announce_and_keep(next: Production) {
+fn announce_and_commit(next: Production) {
   if wording.recasting(@production, next) is some(news) { toasts.show(news) }
-  keep(next)
+  commit(Shelf { ..@plays, open: next.play })
 }
 
-// Puts a play in place of this one. If its pins clash, nothing changes until they've been settled.
-pub action open(wanted: Play) {
-  skip if running
+// Puts a play in place of this one, and returns true, if the director agrees. If its pins clash,
+// nothing changes until they've been settled.
+pub fn replace_with(wanted: Play) -> Bool {
+  // A file may not have been cast yet, and it's compared with the other plays as it will open.
+  var next = (Production(copy wanted).play) catch _ { wanted }
+  fate = @plays.fate(next, [new_play(), sample_play()], has_room_for(next, @play))
+  is_agreed = await confirm(Question {
+    title: "Replace the play that's open?",
+    detail: wording.fate(@play, fate),
+    accept: "Replace it",
+    not_done: "{wording.title(@play)} wasn't replaced.",
+    is_destructive: fate is :lost | :kept(some(_)),
+  })
+  if not is_agreed { return false }
 
-  var next = copy wanted
   loop {
     opened = Production(copy next) catch clash {
-      next.apply(
-        await ask_to_unpin(next, clash, "{wording.title(next)} wasn't opened.") else return
-      )
+      not_done = "{wording.title(next)} wasn't opened."
+      next.apply(await ask_to_unpin(next, clash, not_done) else return false)
       continue
     }
 
-    keep(opened)
-    return
+    commit(@plays.replaced(opened.play, fate))
+    return true
   }
 }
 
-// Saves a play, as a step that can be undone.
-fn keep(next: Production) {
-  if next.play == @play { return }
-  @history.record(@play)
-  @store.set(next.play)
+// Saves the plays, as a step that can be undone.
+fn commit(next: Shelf) {
+  before = copy @plays
+  if next != before and save(next) { @history.record(before) }
 }
 
 pub fn step_back() {
-  @store.read_again()
-  var restored = copy @play
-  if @history.undo(edit restored) { @store.set(restored) }
+  read_again()
+  var restored = copy @plays
+  if @history.undo(edit restored) and not save(restored) { @history.redo(edit restored) }
 }
 
 pub fn step_forward() {
+  read_again()
+  var restored = copy @plays
+  if @history.redo(edit restored) and not save(restored) { @history.undo(edit restored) }
+}
+
+fn read_again() {
   @store.read_again()
-  var restored = copy @play
-  if @history.redo(edit restored) { @store.set(restored) }
+  @kept_store.read_again()
+}
+
+// If the kept play is to change, it saves both or neither, since one alone could lose a play. A kept
+// play is never given up for none.
+fn save(next: Shelf) -> Bool {
+  if next.kept is some(kept) and kept != @plays.kept {
+    if not has_room_for(next.open, kept) {
+      toasts.show("Nothing was done, since this browser has no room for both plays.", kind: :warning)
+      return false
+    }
+
+    @kept_store.set(kept)
+  }
+
+  @store.set(next.open)
+  true
+}
+
+// A browser doesn't say how much room it has, so this tries saving as much as the plays would add.
+fn has_room_for(open: Play, kept: Play) -> Bool {
+  needed = growth("kept_play", kept) + max(growth("play", open), 0)
+  fits = Storage.set(:unsent, "room_for_both_plays", " ".repeat(max(needed, 0)))
+  _ = Storage.set(:unsent, "room_for_both_plays", none)
+  fits
+}
+
+// It errs on the high side, by counting the new text's bytes and the old one's characters.
+fn growth(key: Str, play: Play) -> Int {
+  saving.write(play).size - (Storage.get(:unsent, key)?.char_count() else 0)
 }

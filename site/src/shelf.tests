@@ -156,3 +156,37 @@ test "whatever is done in two tabs, no play goes unless the question said that i
     expect saves.get_or_insert(now.open, saved) == saved
   }
 }
+
+test "undoing a bringing back keeps both plays, and waits until there's room for that" {
+  set_time_limit(2m)
+  tab = open_small_play()
+  replace_by(tab, "Start a new play")
+  enter(tab, "Title of the play", "Mine")
+  replace_by(tab, "Bring back “The Tower”")
+  for (command, open, kept) in [("Undo", "Mine", "The Tower"), ("Redo", "The Tower", "Mine")] {
+    tab.set_storage_full(true)
+    tab.click(command)
+    expect tab.is_visible(no_room) and offered(tab) == open
+    tab.set_storage_full(false)
+    tab.click(command)
+    expect tab.value("Title of the play") == open and offered(tab) == kept
+  }
+}
+
+const no_room = "Nothing was done, since this browser has no room for both plays."
+
+test "a play isn't replaced if the room to keep it has gone since the question" {
+  tab = open_small_play()
+  choose(tab, "Start a new play")
+  tab.set_storage_full(true)
+  tab.click("Replace it")
+  expect tab.is_visible(no_room) and tab.value("Title of the play") == "The Tower"
+}
+
+test "a yes doesn't displace a play that another tab has kept since the question" {
+  tab = open_small_play()
+  choose(tab, "Start a new play")
+  tab.store(:unsent, "kept_play", sleeper, is_heard: each(true, false))
+  tab.click("Replace it")
+  expect tab.value("Title of the play") == "The Tower" and offered(tab) == "The Sleeper"
+}

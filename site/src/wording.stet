@@ -7,6 +7,7 @@ import ./rules/play { Cue, Edit, Play }
 import ./rules/production { Production }
 import ./rules/rescue { Move }
 import ./rules/running_order { Span }
+import ./rules/shelf { Fate }
 import ./rules/staging { StrayExit }
 import ./rules/swap { Refusal }
 import ./rules/timing { clock }
@@ -135,6 +136,17 @@ fn subject(play: Play, id: SectionId) -> Text {
 
 // An edit may be about a role that another tab has deleted.
 fn role_name(play: Play, id: RoleId) -> Text { play.role(id)?.name else "that role" }
+
+// Says what would become of this play if it were replaced.
+pub fn fate(open: Play, it: Fate) -> Text {
+  promise = "File will offer {title(open)} until you replace another play that you've worked on."
+  match it {
+    :not_worth_keeping => "It has no changes to keep."
+    :kept(none) => promise
+    :kept(some(lost)) => "{promise} {title(lost)} would be lost, since only one replaced play is kept."
+    :lost => "This browser has no room to keep it, so {title(open)} would be lost. You can save it to a file first."
+  }
+}
 
 pub fn swap_refusal(play: Play, refusal: Refusal) -> Text {
   match refusal {

@@ -1,14 +1,13 @@
-// Starting another play, and keeping one in a file.
+// Starting another play, bringing back the last, and keeping one in a file.
 import browser
 import icons { Icon }
 import uploads
 import widgets/menus
 import widgets/toasts
 import ../desk
-import ../question { Question }
-import ../rules/outline { Outline }
 import ../rules/play { Play }
 import ../rules/saving
+import ../rules/shelf { new_play }
 import ../sample { sample_play }
 import ../selection
 import ../wording
@@ -28,12 +27,17 @@ pub view PlayMenu(...button) {
       >
         <Icon name={icons.folder_open}/>"Open a file"
       </uploads.FileButton>
-      <button class="ghost" on.click={switch_to(Play { outline: Outline {} })}>
+      <button class="ghost" on.click={switch_to(new_play())}>
         <Icon name={icons.file_plus}/>"Start a new play"
       </button>
       <button class="ghost" on.click={switch_to(sample_play())}>
         <Icon name={icons.drama}/>"Open the sample"
       </button>
+      if desk.plays.kept is some(play) {
+        <button class="ghost kept" on.click={switch_to(play)}>
+          <Icon name={icons.archive_restore}/>"Bring back {wording.title(play)}"
+        </button>
+      }
       if desk.unread_save is some(text) {
         <button class="ghost" on.click={recover(text)}>
           <Icon name={icons.life_buoy}/>"Recover the unread play"
@@ -74,14 +78,5 @@ action switch_to(play: Play) {
   skip if running
 
   menus.close_popover()
-  is_agreed = await desk.confirm(Question {
-    title: "Replace the play that's open?",
-    detail: "This browser keeps one play. Undo brings this one back, until you leave the page.",
-    accept: "Replace it",
-    not_done: "{wording.title(desk.play)} wasn't replaced.",
-  })
-
-  if not is_agreed { return }
-  selection.select(none)
-  desk.open(play)
+  if await desk.replace_with(play) { selection.select(none) }
 }
