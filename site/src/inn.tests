@@ -214,3 +214,21 @@ test "a menu that's open while another tab swaps offers and swaps the roles as t
   tab.click("Bob (Porter, Maid)")
   expect cast_list(other) == "Ann Porter Maid Bob Host Cook Cy Guest"
 }
+
+test "an edit that changes the doubling leaves an actor the evening that they can still play" {
+  set_time_limit(2m)
+  tab = open_tab("/")
+  swap(tab, "Ben", "Hugo")
+  expect cast_list(tab).contains("Ben Lady Vane First Mate Postmistress Doctor Carys")
+  before = proposal_in(tab)
+
+  tab.click(row("The lamp room"))
+  enter(tab, "Running time", "1:00")
+  expect cast_list(tab).contains("Ben Lady Vane Postmistress Doctor Carys")
+  expect figures(tab)[..3] == ["20 of 23", "9", "1"]
+  expect proposal_in(tab).count((role, actor) => (before.get(role) else actor) != actor) <= 3
+}
+
+fn proposal_in(tab: BrowserTab) -> Map<Int, Int> {
+  saving.read(tab.stored(:unsent, "play") else "")?.proposal else panic("a play is saved")
+}
