@@ -133,3 +133,20 @@ fn draw_line(edit rng: random.Rng, kind: Kind) -> Text {
   cut = if rng.below(10) == 0 { " cut" } else { "" }
   "{kind.name} {length} +{letters_of(enters)} -{letters_of(exits)}{cut}"
 }
+
+// Returns an edit of a kind that can call for another casting. It can't make two pins clash, so long
+// as no actor has more than one.
+pub fn draw_edit(edit rng: random.Rng, play: Play) -> Edit {
+  section = play.outline.sections[rng.below(play.outline.sections.size)]
+  (role, actor) = (play.roles[rng.below(play.roles.size)], play.actors[rng.below(play.actors.size)])
+  match rng.below(8) {
+    0 => :change_section(section.id, :is_cut(not section.is_cut))
+    1 => :change_section(section.id, :length(30 * rng.below(10)))
+    2 => :change_role(role.id, :change(60 * rng.below(10)))
+    3 => :change_role(role.id, :is_ruled_out(play.proposal.get(role.id) else actor.id, true))
+    4 => :change_role(role.id, :is_essential(true))
+    5 if play.roles_pinned_to(actor.id).is_empty() => :set_pin(role.id, actor.id)
+    6 => :set_margin(60 * rng.below(8))
+    else => :set_cues(section.id, :entrance, [role.name])
+  }
+}

@@ -1,6 +1,7 @@
 import random
 import ./drawn_plays { crowded_production, nested_production }
 import ./dream { dream, names_in }
+import ./easing { expect_moves_fewest }
 import ./model
 import ./outline { SectionId }
 import ./play { Edit }
@@ -76,8 +77,11 @@ test "a full casting that the usual search misses is taken from the deal" {
   }
 
   known = Map.of(play.roles, role => (role.id, 201 + role.id % 6))
-  expect not recast(play, []).casting.uncovered().is_empty()
-  expect cast_in_full(play, [], known).casting.uncovered().is_empty()
+  usual = recast(play, [])
+  full = cast_in_full(usual.play, [], known)
+  expect not recast(usual.play, []).casting.uncovered().is_empty()
+  expect full.casting.uncovered().is_empty()
+  expect_moves_fewest(usual.play, full.play)
 }
 
 test "a drawn script has a plan that keeps its promises, unless an essential role is uncovered" (
@@ -116,6 +120,7 @@ fn expect_keeps_promises(found: Plan) {
   (before, after) = (found.before.play, found.after.play)
   expect Production(after) == found.after
   expect can_be_played(after, after.roles)
+  expect_moves_fewest(before, after)
   for role in before.roles {
     lines = found.lines.filter(line => line.write_out.role == role.id)
     expect lines.is_empty() or not (role.is_essential or before.pins.has(role.id))
