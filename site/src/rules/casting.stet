@@ -181,7 +181,7 @@ spec fn could_add(parts: [Part], played_by: [ActorId?], actor: ActorId, wanted: 
 }
 
 // Casts the pins, then the essential roles, and then the rest.
-fn settle(parts: [Part], actors: [ActorId], proposal: [ActorId?]) -> Choices {
+pub fn settle(parts: [Part], actors: [ActorId], proposal: [ActorId?]) -> Choices {
   proved require do_pins_agree(parts)
   claim is_playable(parts, result) and keeps_pins_and_cuts(parts, result)
   claim proposes_only_from(actors, parts, result)

@@ -1,5 +1,6 @@
-// Makes a casting kinder to its actors, without uncovering any role. It hands one role on, or swaps
-// two, for as long as that helps.
+// Makes a casting kinder to its actors, without uncovering any role. It hands one role on, swaps
+// two, or gives whole groups of roles to other actors, for as long as that helps.
+import graph
 import ./casting { Choices }
 import ./company { ActorId }
 import ./doubling { Part, Verdict }
@@ -27,7 +28,7 @@ pub fn ease(
   judge = Judge { parts, actors, earlier, verdicts }
   var best = start
   loop {
-    var options = List<Choices>()
+    var options: List<Choices> = [judge.handed_back(best)]
     for index in 0..parts.size { options += judge.alternatives(best, index) }
     next = options.min_by(option => judge.strain(option)) else return best
     if judge.strain(next) >= judge.strain(best) { return best }
@@ -55,6 +56,35 @@ fn Judge.alternatives(self, choices: [ActorId?], index: Size) -> List<Choices> {
   }
 
   found
+}
+
+// Gives each actor's group of roles to someone, so that as few roles as possible change hands.
+fn Judge.handed_back(self, choices: [ActorId?]) -> Choices {
+  costs = @actors.flat_map(holder => {
+    group = hand_of(choices, holder)
+    @actors.map(actor => u32(@cost_of_giving(group, actor)))
+  })
+
+  takers = graph.min_cost_assignment(@actors.size, @actors.size, costs)
+  choices.map(choice => {
+    group = try @actors.find_where(actor => actor == choice)
+    some(@actors[takers[group] else panic("there are as many actors as groups")])
+  })
+}
+
+// Breaking a pin or "never propose" costs more than recasting every role, so it's never chosen.
+fn Judge.cost_of_giving(self, group: [Size], actor: ActorId) -> Int {
+  if not group.all(index => @parts[index].may_go_to(actor)) { return @parts.size + 1 }
+  group.count(index => @earlier[index] is some(previous) and previous != actor)
+}
+
+fn hand_of(choices: [ActorId?], actor: ActorId) -> List<Size> {
+  var hand = List<Size>()
+  for index, choice in choices {
+    if choice == actor { hand.push(index) }
+  }
+
+  hand
 }
 
 fn Judge.is_movable(self, choices: [ActorId?], index: Size) -> Bool {

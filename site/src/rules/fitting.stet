@@ -87,11 +87,11 @@ fn write_outs_for(now: Production, role: RoleId, played: [Size]) -> List<WriteOu
 fn cast_in_full(play: Play, write_outs: [WriteOut], known: Map<RoleId, ActorId>) -> Production {
   usual = recast(play, write_outs)
   if usual.casting.uncovered().is_empty() { return usual }
-  recast(Play { ..play, proposal: known }, write_outs)
+  recast(play, write_outs, start: copy known)
 }
 
-fn recast(play: Play, write_outs: [WriteOut]) -> Production {
-  revise(play, write_outs.map(it => :write_out(it))) catch _ {
+fn recast(play: Play, write_outs: [WriteOut], start: Map<RoleId, ActorId>? = none) -> Production {
+  revise(play, write_outs.map(it => :write_out(it)), start) catch _ {
     panic("writing out can't make pins clash")
   }
 }

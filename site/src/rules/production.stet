@@ -2,7 +2,7 @@
 // clash, or a casting that's out of date.
 import ./casting {
   Casting, Choices, find_pin_clash, is_cast_if_possible, parts_in, proposes_only_from,
-  puts_essentials_first,
+  puts_essentials_first, settle,
 }
 import ./company { Actor, ActorId }
 import ./doubling { Change, changes }
@@ -49,8 +49,9 @@ pub fn Production.new(take play: Play) -> Production {
   cast(play, play.running_order(), proposal)
 }
 
-// Makes the edits and casts the play again. Fails if its pins would then clash.
-pub fn revise(take play: Play, edits: [Edit]) -> Production {
+// Makes the edits and casts the play again. Fails if its pins would then clash. The search begins
+// from the last proposal, or from `start`, but it's the last proposal that it prefers to keep.
+pub fn revise(take play: Play, edits: [Edit], start: Map<RoleId, ActorId>? = none) -> Production {
   require play.passes_checks()
 
   // Neither an edit to the script nor the new casting alters a pin.
@@ -64,16 +65,24 @@ pub fn revise(take play: Play, edits: [Edit]) -> Production {
   for change in edits { play.apply(change) }
 
   order = play.running_order()
-  proposal = propose(play, order)
+  proposal = propose(play, order, start else play.proposal)
   cast(play, order, proposal)
 }
 
-fn propose(play: Play, order: RunningOrder) -> Choices {
+fn propose(play: Play, order: RunningOrder, start: Map<RoleId, ActorId>) -> Choices {
   parts = parts_in(order, play.roles, play.pins)
   if find_pin_clash(parts) is some(clash) { fail clash }
 
   (actors, earlier) = (actor_ids(play), latest_proposal(play))
-  easing.ease(parts, actors, earlier, play.margin, search.cover(parts, actors, earlier))
+  var choices = search.cover(parts, actors, play.roles.map(role => start.get(role.id)))
+
+  // Easing may free someone for a role that the search missed. The rules then cast it, and that
+  // casting needs easing in its turn.
+  loop {
+    eased = easing.ease(parts, actors, earlier, play.margin, choices)
+    choices = settle(parts, actors, eased)
+    if choices == eased { return eased }
+  }
 }
 
 fn cast(play: Play, take order: RunningOrder, proposal: [ActorId?]) -> Production {
