@@ -1,7 +1,7 @@
 import test_tabs { css, role, wait }
 import ../small_play {
-  cast_list, cut, drop_king_from_feast, enter, figures, open_saved, open_small_play, outline_rows,
-  pin, row, small_play,
+  cast_list, chips, cut, drop_king_from_feast, enter, figures, open_saved, open_small_play,
+  outline_rows, pin, row, small_play,
 }
 
 with test_tabs
@@ -163,4 +163,22 @@ test "a scene is deleted with its passages, and Undo brings them back" {
     == "Act 1 7:00 Dawn 5:00 Gate 2:00 Intermission 10:00 Act 2 2:00 Feast 2:00"
   tab.click("Undo")
   expect outline_rows(tab).contains("Tower 6:00 Stairs 2:00 Haunting 4:00")
+}
+
+test "Enter after a comma brings on nobody else, and sends nobody else off" {
+  tab = open_small_play()
+  tab.click(row("Feast"))
+  enter(tab, "Enter at the start", "Cy,")
+  expect chips(tab, "entrance") == "King, Fool, Cy"
+  tab.press("escape")
+  enter(tab, "Exit at the end", "Fool,")
+  expect chips(tab, "exit") == "Fool"
+}
+
+test "Down and then Enter takes the first name that's offered" {
+  tab = open_small_play()
+  tab.click(row("Feast"))
+  tab.press_in("Enter at the start", "down")
+  tab.press("enter")
+  expect chips(tab, "entrance") == "King, Fool, Ghost"
 }
