@@ -1,3 +1,4 @@
+import random
 import test_tabs { css, role, wait }
 import ../small_play {
   cast_list, chips, cut, drop_king_from_feast, enter, figures, open_saved, open_small_play,
@@ -181,4 +182,34 @@ test "Down and then Enter takes the first name that's offered" {
   tab.press_in("Enter at the start", "down")
   tab.press("enter")
   expect chips(tab, "entrance") == "King, Fool, Ghost"
+}
+
+const field_keys = [
+  "enter", "enter", "enter", ",", "g", "space", "backspace", "down", "up", "escape",
+]
+
+test "whatever came before, Enter in an empty field takes just a name that the arrows moved to" {
+  set_time_limit(3m)
+  (cue, field) = each(("entrance", "Enter at the start"), ("exit", "Exit at the end"))
+  tab = open_small_play()
+  tab.click("Roles")
+  enter(tab, "New roles", "A, B, C, D, E, F, H, I, J, K")
+  tab.click(row("Feast"))
+  tab.click(field)
+
+  var rng = random.new(u64(cue.size)), has_moved = false
+  for _ in 0..100 {
+    key = field_keys[rng.below(field_keys.size)]
+    if key == "backspace" and tab.value(field) == "" { continue }  // That would remove a name.
+
+    (before, was_blank) = (tab.texts(css(".cues-{cue} .chip")), tab.value(field).is_blank())
+    highlighted = tab.texts(css("[role=option][aria-selected=true]")).map(name => "{name} ×")
+    tab.press(key)
+    if key == "enter" and was_blank {
+      expect tab.texts(css(".cues-{cue} .chip"))
+        == before + if has_moved { highlighted } else { [] }
+    }
+
+    has_moved = key is "down" | "up"
+  }
 }
