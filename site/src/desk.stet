@@ -1,5 +1,5 @@
-// The play that's open and the one that was last replaced, which are saved in the browser. Every edit
-// goes through `perform`, or for a plan through `apply`, or for a swap through `swap_roles`.
+// The play that's open and the one that was last replaced, which are saved in the browser. Every
+// edit goes through `perform`, or for a plan through `apply`, or for a swap through `swap_roles`.
 import storage
 import extra/undo
 import widgets/toasts
@@ -165,6 +165,7 @@ pub fn replace_with(wanted: Play) -> Bool {
     not_done: "{wording.title(@play)} wasn't replaced.",
     is_destructive: fate is :lost | :kept(some(_)),
   })
+
   if not is_agreed { return false }
 
   loop {
@@ -202,12 +203,15 @@ fn read_again() {
   @kept_store.read_again()
 }
 
-// If the kept play is to change, it saves both or neither, since one alone could lose a play. A kept
-// play is never given up for none.
+// If the kept play is to change, it saves both or neither, since one alone could lose a play. A
+// kept play is never given up for none.
 fn save(next: Shelf) -> Bool {
   if next.kept is some(kept) and kept != @plays.kept {
     if not has_room_for(next.open, kept) {
-      toasts.show("Nothing was done, since this browser has no room for both plays.", kind: :warning)
+      toasts.show(
+        "Nothing was done, since this browser has no room for both plays.",
+        kind: :warning,
+      )
       return false
     }
 

@@ -143,7 +143,8 @@ pub fn fate(open: Play, it: Fate) -> Text {
   match it {
     :not_worth_keeping => "It has no changes to keep."
     :kept(none) => promise
-    :kept(some(lost)) => "{promise} {title(lost)} would be lost, since only one replaced play is kept."
+    :kept(some(lost)) =>
+      "{promise} {title(lost)} would be lost, since only one replaced play is kept."
     :lost => "This browser has no room to keep it, so {title(open)} would be lost. You can save it to a file first."
   }
 }

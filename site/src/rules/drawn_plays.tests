@@ -134,8 +134,8 @@ fn draw_line(edit rng: random.Rng, kind: Kind) -> Text {
   "{kind.name} {length} +{letters_of(enters)} -{letters_of(exits)}{cut}"
 }
 
-// Returns an edit of a kind that can call for another casting. It can't make two pins clash, so long
-// as no actor has more than one.
+// Returns an edit of a kind that can call for another casting. It can't make two pins clash, so
+// long as no actor has more than one.
 pub fn draw_edit(edit rng: random.Rng, play: Play) -> Edit {
   section = play.outline.sections[rng.below(play.outline.sections.size)]
   (role, actor) = (play.roles[rng.below(play.roles.size)], play.actors[rng.below(play.actors.size)])

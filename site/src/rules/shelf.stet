@@ -15,7 +15,9 @@ pub type Fate = not_worth_keeping | kept(lost: Play?) | lost
 pub fn Shelf.fate(self, next: Play, starters: [Play], has_room: Bool) -> Fate {
   // The director's work goes only if the fate says so, and whatever it says is lost does go.
   claim if not starters.has(@open) { @replaced(next, result).holds(@open) == (result != :lost) }
-  claim if @kept is some(play) { @replaced(next, result).holds(play) == (result != :kept(play)) }
+  claim if @kept is some(play) {
+    @replaced(next, result).holds(play) == (result != :kept(play))
+  }
 
   // With room, a play that's been worked on is kept, and no other displaces the kept one.
   claim if has_room and not starters.has(@open) and @open != next {
