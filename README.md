@@ -19,8 +19,9 @@ experimental, and it has been tried only in Chromium.
   Enter takes the role with just the name that you've typed, or else the first whose name begins with
   it, or else makes a new role. Capitals don't matter, nor do accents in matching the start, and a
   role that isn't in the field yet goes ahead of one that is. The list also has the roles that contain
-  the text, and "New role". With nothing typed, Enter takes the one that's highlighted. A comma ends a
-  name, so pick a role that has one from the list. A section's details also write a role out of it,
+  the text, and "New role". With nothing typed, Enter adds nobody, unless you've moved to a name with
+  the arrow keys. A comma or Tab takes a name just as it's typed, so pick a role that has a comma from
+  the list. A section's details also write a role out of it,
   and restore it. An untitled passage goes by its number, and its row shows who enters.
 - **Casting** charts each actor's evening. Click a role to pin it. If a role is uncovered, the page
   says why, and offers moves that would cover more. It also lists the exits that a section's details
@@ -200,7 +201,7 @@ These are only tested.
 - **That a scene's first passage changes nobody's time on stage, or the length of the evening,** on
   drawn scripts.
 - **That typing doesn't answer a question.** Each kind of question is given drawn keys.
-- **Which role Enter takes,** on drawn names.
+- **Which role Enter takes,** on drawn names, and in an empty field after drawn keys.
 - **That a play which opens can be added to, and opens again,** even if its ids are the largest there
   are.
 - **The verdicts of the doubling grid,** which are worked out apart from the proved test of a pairing.

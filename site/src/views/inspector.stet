@@ -1,4 +1,5 @@
 // The details of the selected section.
+import browser
 import icons { Icon }
 import widgets/combobox { Option }
 import widgets/menus
@@ -94,6 +95,8 @@ fn option_for(name: Str) -> Option { Option { value: name, label: name } }
 
 view CueField(section: Section, cue: Cue, label: Str) {
   var typed = ""
+  var has_moved = false
+  live means_nobody = @typed.is_blank() and not @has_moved
   live chosen = names_of(if cue == :entrance { section.enters } else { section.exits })
 
   // The list hides an option that has the value of a chosen one, and Enter would take the next.
@@ -104,7 +107,30 @@ view CueField(section: Section, cue: Cue, label: Str) {
       option_for(name)
     })
 
-  <div class="cues cues-{cue.name}">
+  // MultiSelect highlights the first name even if nothing has been typed, and has no setting for
+  // that. So the highlight is hidden then, and the list isn't given Enter, or the Down that reveals
+  // it.
+  fn hear_first(key: KeyboardEvent) {
+    is_list_open = key.target?.as<Element>()?.get_attribute("aria-expanded") == "true"
+    if is_list_open and @means_nobody and key.key is "Enter" | "ArrowDown" {
+      key.prevent_default()
+      key.stop_propagation()
+    }
+
+    @has_moved = key.key is "ArrowDown" | "ArrowUp" | "PageDown" | "PageUp"
+  }
+
+  fn set_cues(options: [Option]) {
+    @has_moved = false
+    desk.perform(:set_cues(section.id, cue, options.map(option => option.label)))
+  }
+
+  <div
+    class="cues cues-{cue.name}"
+    class.means-nobody={@means_nobody}
+    on.mount={element.on_keydown(key => hear_first(key), capture: true)}
+    on.focusout={@has_moved = false}
+  >
     <label for="cues-{cue.name}">{label}</label>
     <combobox.MultiSelect
       id="cues-{cue.name}"
@@ -113,7 +139,7 @@ view CueField(section: Section, cue: Cue, label: Str) {
       chosen={@chosen.map(name => option_for(name))}
       options={@options}
       on.search={@typed = value}
-      on.change={desk.perform(:set_cues(section.id, cue, value.map(option => option.label)))}
+      on.change={set_cues(value)}
     >
       view row(option) {
         if desk.play.role_named(option.label) is none { "New role: " }
