@@ -1,5 +1,7 @@
 import test_tabs { BrowserTab, css, open_tab, role }
-import ../small_play { cast_list, enter, figures, open_small_play }
+import ../rules/saving
+import ../rules/scripts { play_of }
+import ../small_play { cast_list, enter, figures, open_saved, open_small_play }
 
 with test_tabs
 
@@ -44,4 +46,33 @@ test "the director decides what counts as tight" {
   enter(tab, "Tight if the time to spare is under", "30s")
   expect tab.is_visible("There are none. Every change has at least 0:30 to spare.")
   expect tab.count(css(".tight-mark")) == 0
+}
+
+// The King and the Spy take turns, and then the Queen is on, with just time to change between each.
+fn the_spy(rounds: Size) -> Text {
+  var lines = List<Text>()
+  for _ in 0..rounds {
+    lines += ["scene 120 +a", "scene 120", "scene 120 +b", "scene 120"]
+  }
+
+  var play = play_of("abc", 2, lines + ["scene 600 +c"])
+  for index, name in ["King", "Spy", "Queen"] {
+    play.apply(:change_role(97 + index, :name(name)))
+    play.apply(:change_role(97 + index, :change(120)))
+  }
+
+  for (actor, name, role) in [(201, "Ann", 97), (202, "Bob", 99)] {
+    play.apply(:rename_actor(actor, name))
+    play.apply(:set_pin(role, actor))
+  }
+
+  saving.write(play)
+}
+
+test "Recast prefers one tight change to several between the same two roles" {
+  tab = open_saved(the_spy(each(2, 3)))
+  tab.click("Recast")
+  expect cast_list(tab) == "Ann King Bob Spy Queen"
+  expect tab.texts(css(".tight-changes .badge")) == ["0:00 to spare"]
+  expect tab.has_text(css(".tight-changes"), "Bob, from Spy to Queen")
 }
