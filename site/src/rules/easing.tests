@@ -1,7 +1,7 @@
 import random
 import ./doubling { can_double, changes }
 import ./drawn_plays { draw_edit, full_size_play }
-import ./play { Play }
+import ./play { Edit, Play }
 import ./production { revise }
 import ./scripts { parts_of }
 
@@ -42,12 +42,12 @@ fn demerits(parts: [Part], choices: [ActorId?], earlier: [ActorId?], margin: Int
       }
 
       if held.any(other => not can_double(part, other)) { return none }
-      total[1] += held.count(other => changes([part, other]).any(it => it.spare() < margin))
       total[2] += Int((earlier[index] else actor) != actor)
       held.push(part)
     }
 
     total[0] += Int(held.is_empty())
+    total[1] += changes(held).count(it => it.spare() < margin)
     total[3] += held.sum(part => part.stage_time()).pow(2)
   }
 
@@ -55,10 +55,38 @@ fn demerits(parts: [Part], choices: [ActorId?], earlier: [ActorId?], margin: Int
 }
 
 test "at the brief's size, no hand-over or swap would suit the preferences better" {
-  before = revise(full_size_play(u64(each(0..30))), [])
-  casting = revise(before.play, [:set_margin(240)]).casting
-  (chosen, earlier) = (casting.played_by, before.casting.played_by)
-  least = demerits(casting.parts, chosen, earlier, 240) else panic("it can be played")
+  set_time_limit(2m)
+  seed = u64(each(0..30))
+  var rng = random.new(seed), play = revise(full_size_play(seed), []).play
+  for change in [Edit.set_margin(240), draw_edit(edit rng, play), :forget_proposal] {
+    play = expect_best_nearby(play, change)
+  }
+}
+
+// The search misses a role here, which the rules cast once easing has freed an actor for it.
+test "nor would one after a role has been cast late" {
+  var rng = random.new(4513), play = full_size_play(4513)
+  for _ in 0..60 {
+    play.apply(:change_role(97 + rng.below(23), :is_ruled_out(201 + rng.below(9), true)))
+  }
+
+  before = revise(play, []).play
+  expect_moves_fewest(before, expect_best_nearby(before, draw_edit(edit rng, before)))
+}
+
+// Makes the edit, tries handing on each role and exchanging each two, and returns the play.
+fn expect_best_nearby(before: Play, change: Edit) -> Play {
+  after = revise(before, [change]) catch _ { panic("no actor has two pins") }
+  (casting, margin) = (after.casting, after.play.margin)
+  chosen = casting.played_by
+  earlier = before.roles.map(it => if change == :forget_proposal {
+    none
+  } else {
+    before.proposal.get(it.id)
+  })
+
+  least = demerits(casting.parts, chosen, earlier, margin) else panic("it can be played")
+  expect least[1] == after.tight_changes().size
 
   var rivals = List<Choices>()
   for index, choice in chosen {
@@ -74,7 +102,8 @@ test "at the brief's size, no hand-over or swap would suit the preferences bette
     }
   }
 
-  expect rivals.filter_map(rival => demerits(casting.parts, rival, earlier, 240)).min() == least
+  expect rivals.filter_map(rival => demerits(casting.parts, rival, earlier, margin)).min() == least
+  after.play
 }
 
 // Tries every way of giving the actors the groups of roles that they have `after` an edit.
