@@ -73,6 +73,8 @@ The brief leaves these open.
 - When there aren't enough actors, it tries to leave out as little essential stage time as it can,
   and then as little stage time of any kind. After that it prefers to give everyone a role, to avoid
   tight changes, to keep its last proposal, and to share out the work.
+- Tight changes are counted as Casting lists them. After an edit or Recast, handing on one role or
+  exchanging two between actors never leaves fewer, unless it breaks a rule or leaves an actor idle.
 - After an edit or a plan, no other way of handing the same groups of roles to the actors leaves more
   roles where they were, unless it breaks a pin or "never propose".
 - A suggested move never breaks a pin, changes who is in a scene that's played, or makes the evening
@@ -229,7 +231,8 @@ These are only tested.
   judged by the model, and each swap is saved, opened again and swapped back. Page tests cover the
   menu, the notices, Undo, later edits, and that a swap withdraws a plan.
 - **Giving everyone a role, avoiding tight changes, keeping the last proposal and sharing out the
-  work.** On 30 drawn plays, handing on one role or exchanging two would do no better. Drawn edits
+  work.** On 30 drawn plays, after edits and Recast, handing on one role or exchanging two would do no
+  better. Drawn edits
   and plans are held to a judge that tries every way of handing out the same groups. Grouping the
   roles differently might still move fewer.
 - **That a move which is offered to cover more does so, and uncovers no essential role.** The page

@@ -116,7 +116,7 @@ pub fn find_pin_clash(parts: [Part]) -> PinClash? {
   none
 }
 
-spec fn do_pins_agree(parts: [Part]) -> Bool { is_playable(parts, parts.map(part => part.pin)) }
+pub spec fn do_pins_agree(parts: [Part]) -> Bool { is_playable(parts, parts.map(part => part.pin)) }
 
 spec fn is_playable(parts: [Part], played_by: [ActorId?]) -> Bool {
   played_by.size == parts.size and every j in 0..parts.size {

@@ -78,6 +78,11 @@ pub fn Change.verdict(self, margin: Int) -> Verdict {
   if @spare() < 0 { :too_quick } else if @spare() < margin { :tight } else { :easy }
 }
 
+// Returns the tight changes that an actor with these parts would make, in order.
+pub fn tight_changes(parts: [Part], margin: Int) -> List<Change> {
+  changes(parts).filter(change => change.verdict(margin) == :tight)
+}
+
 pub fn verdict(a: Part, b: Part, margin: Int) -> Verdict {
   if first_meeting(a, b) is not none { return :together }
   tightest_change(a, b)?.verdict(margin) else :easy

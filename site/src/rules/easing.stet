@@ -3,19 +3,28 @@
 import graph
 import ./casting { Choices }
 import ./company { ActorId }
-import ./doubling { Part, Verdict }
+import ./doubling { Part, can_double }
 
 // Less is better, and each field matters more than all those after it.
 data Strain {
   idle_actors: Int = 0,
-  tight_pairs: Int = 0,
+  tight_changes: Int = 0,
   recast_roles: Int = 0,
   unevenness: Int = 0,
 }
 
 Strain is Ordered
 
-type Judge { parts: [Part], actors: [ActorId], earlier: [ActorId?], verdicts: List<List<Verdict>> }
+// `tight_counts` remembers the tight changes of each hand of parts, since most are judged many
+// times.
+type Judge {
+  parts: [Part],
+  actors: [ActorId],
+  earlier: [ActorId?],
+  margin: Int,
+  can_share: List<List<Bool>>,
+  tight_counts: Map<List<Size>, Int> = Map(),
+}
 
 pub fn ease(
   parts: [Part],
@@ -24,9 +33,8 @@ pub fn ease(
   margin: Int,
   take start: Choices,
 ) -> Choices {
-  verdicts = parts.map(a => parts.map(b => doubling.verdict(a, b, margin)))
-  judge = Judge { parts, actors, earlier, verdicts }
-  var best = start
+  can_share = parts.map(a => parts.map(b => can_double(a, b)))
+  var judge = Judge { parts, actors, earlier, margin, can_share }, best = start
   loop {
     var options: List<Choices> = [judge.handed_back(best)]
     for index in 0..parts.size { options += judge.alternatives(best, index) }
@@ -92,28 +100,33 @@ fn Judge.is_movable(self, choices: [ActorId?], index: Size) -> Bool {
 }
 
 fn Judge.works(self, choices: [ActorId?], index: Size) -> Bool {
-  for other, verdict in @verdicts[index] {
+  for other, can_share in @can_share[index] {
     shares_actor = other != index and choices[other] == choices[index]
-    if shares_actor and verdict is :too_quick | :together { return false }
+    if shares_actor and not can_share { return false }
   }
 
   @parts[index].role.ruled_out.all(actor => actor != choices[index])
 }
 
-fn Judge.strain(self, choices: [ActorId?]) -> Strain {
-  var strain = Strain {}, stage_times = Map<ActorId, Int>()
+fn Judge.strain(edit self, choices: [ActorId?]) -> Strain {
+  var strain = Strain {}, hands = Map<ActorId, List<Size>>()
   for index, choice in choices {
     actor = choice else continue
-    stage_times.get_or_insert(actor, 0) += @parts[index].stage_time()
+    hands.get_or_insert(actor, []).push(index)
     if @earlier[index] is some(previous) and previous != actor { strain.recast_roles += 1 }
-    for other in 0..index {
-      if choices[other] == actor and @verdicts[index][other] == :tight { strain.tight_pairs += 1 }
-    }
   }
 
-  Strain {
-    ..strain,
-    idle_actors: @actors.size - stage_times.size,
-    unevenness: stage_times.values().sum(time => time * time),
+  for _, hand in hands {
+    strain.tight_changes += @count_tight_changes(hand)
+    strain.unevenness += hand.sum(index => @parts[index].stage_time()).pow(2)
   }
+
+  Strain { ..strain, idle_actors: @actors.size - hands.size }
+}
+
+fn Judge.count_tight_changes(edit self, hand: List<Size>) -> Int {
+  if @tight_counts.get(hand) is some(count) { return count }
+  count = doubling.tight_changes(hand.map(index => @parts[index]), @margin).size
+  @tight_counts[hand] = count
+  count
 }

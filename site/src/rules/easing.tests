@@ -1,5 +1,5 @@
 import random
-import ./doubling { can_double, changes }
+import ./doubling { changes }
 import ./drawn_plays { draw_edit, full_size_play }
 import ./play { Edit, Play }
 import ./production { revise }
@@ -27,7 +27,7 @@ test "an actor who has nothing to do is given a role" {
 }
 
 test "giving everyone a role comes before sparing anyone a tight change" {
-  expect Strain { tight_pairs: 9 } < Strain { idle_actors: 1 }
+  expect Strain { tight_changes: 9 } < Strain { idle_actors: 1 }
 }
 
 // The preferences of README.md in their order, or none if the casting can't be played.

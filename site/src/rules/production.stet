@@ -1,11 +1,11 @@
 // A play together with its casting. The page shows nothing else, so it can't show a play whose pins
 // clash, or a casting that's out of date.
 import ./casting {
-  Casting, Choices, find_pin_clash, is_cast_if_possible, parts_in, proposes_only_from,
-  puts_essentials_first, settle,
+  Casting, Choices, do_pins_agree, find_pin_clash, is_cast_if_possible, parts_in,
+  proposes_only_from, puts_essentials_first, settle,
 }
 import ./company { Actor, ActorId }
-import ./doubling { Change, changes }
+import ./doubling { Change, Part }
 import ./easing
 import ./outline { RoleId }
 import ./play { Edit, Play }
@@ -74,12 +74,23 @@ fn propose(play: Play, order: RunningOrder, start: Map<RoleId, ActorId>) -> Choi
   if find_pin_clash(parts) is some(clash) { fail clash }
 
   (actors, earlier) = (actor_ids(play), latest_proposal(play))
-  var choices = search.cover(parts, actors, play.roles.map(role => start.get(role.id)))
+  found = search.cover(parts, actors, play.roles.map(role => start.get(role.id)))
+  ease_until_settled(parts, actors, earlier, play.margin, found)
+}
 
-  // Easing may free someone for a role that the search missed. The rules then cast it, and that
-  // casting needs easing in its turn.
+// Easing may free someone for a role that the search missed. The rules then cast it, and that
+// casting needs easing in its turn.
+fn ease_until_settled(
+  parts: [Part],
+  actors: [ActorId],
+  earlier: [ActorId?],
+  margin: Int,
+  take choices: Choices,
+) -> Choices {
+  proved require do_pins_agree(parts)
+
   loop {
-    eased = easing.ease(parts, actors, earlier, play.margin, choices)
+    eased = easing.ease(parts, actors, earlier, margin, choices)
     choices = settle(parts, actors, eased)
     if choices == eased { return eased }
   }
@@ -105,7 +116,8 @@ fn latest_proposal(play: Play) -> Choices { play.roles.map(role => play.proposal
 // Returns the changes that have less than the margin to spare, with the tightest first.
 pub fn Production.tight_changes(self) -> List<(Actor, Change)> {
   @play.actors
-    .flat_map(actor => changes(@casting.parts_for(actor.id)).map(change => (actor, change)))
-    .filter(((_, change)) => change.verdict(@play.margin) == :tight)
+    .flat_map(actor => {
+      doubling.tight_changes(@casting.parts_for(actor.id), @play.margin).map(it => (actor, it))
+    })
     .sorted_by(((_, change)) => change.spare())
 }

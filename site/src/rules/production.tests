@@ -3,7 +3,7 @@ import ./model
 import ./outline { Kind, Place }
 import ./play { Cue }
 import ./saving
-import ./scripts { Length, Letter, Sketch, lines_of, play_of }
+import ./scripts { Length, Letter, Sketch, lines_of, parts_of, play_of }
 import ./write_out { WriteOut }
 
 const role_a = 97
@@ -38,6 +38,11 @@ test "of two castings that cover as much, the last one is kept" {
   role = each(role_a, role_b)
   pinned = revise(play, [:set_pin(role, 201)]).play
   expect revise(pinned, [:set_pin(role, none)]).casting.actor_of(role) == 201
+}
+
+test "a role that the search missed doesn't just go to the first actor who could play it" {
+  parts = parts_of("abc", ["scene 9 +ab", "scene 100 +a", "scene 70", "scene 9 +c"])
+  expect ease_until_settled(parts, [1, 2], [1, 2, none], 30, [1, 2, none]) == [1, 2, 2]
 }
 
 test "the tightest change is listed first" {
