@@ -1,5 +1,5 @@
 // Makes a casting kinder to its actors, without uncovering any role. It hands one role on, swaps
-// two, or gives whole groups of roles to other actors, for as long as that helps.
+// two, or gives whole hands of roles to other actors, for as long as that helps.
 import graph
 import ./casting { Choices }
 import ./company { ActorId }
@@ -66,33 +66,34 @@ fn Judge.alternatives(self, choices: [ActorId?], index: Size) -> List<Choices> {
   found
 }
 
-// Gives each actor's group of roles to someone, so that as few roles as possible change hands.
+// Gives each actor's whole hand of parts to someone, so that as few roles as possible change hands.
 fn Judge.handed_back(self, choices: [ActorId?]) -> Choices {
-  costs = @actors.flat_map(holder => {
-    group = hand_of(choices, holder)
-    @actors.map(actor => u32(@cost_of_giving(group, actor)))
-  })
+  hands = hands_in(choices)
+  costs = @actors.flat_map(
+    holder => @actors.map(actor => u32(@cost_of_giving(hands.get(holder) else [], actor)))
+  )
 
   takers = graph.min_cost_assignment(@actors.size, @actors.size, costs)
   choices.map(choice => {
-    group = try @actors.find_where(actor => actor == choice)
-    some(@actors[takers[group] else panic("there are as many actors as groups")])
+    holder = try @actors.find_where(actor => actor == choice)
+    some(@actors[takers[holder] else panic("there are as many actors as hands")])
   })
 }
 
 // Breaking a pin or "never propose" costs more than recasting every role, so it's never chosen.
-fn Judge.cost_of_giving(self, group: [Size], actor: ActorId) -> Int {
-  if not group.all(index => @parts[index].may_go_to(actor)) { return @parts.size + 1 }
-  group.count(index => @earlier[index] is some(previous) and previous != actor)
+fn Judge.cost_of_giving(self, hand: [Size], actor: ActorId) -> Int {
+  if not hand.all(index => @parts[index].may_go_to(actor)) { return @parts.size + 1 }
+  @count_recast(hand, actor)
 }
 
-fn hand_of(choices: [ActorId?], actor: ActorId) -> List<Size> {
-  var hand = List<Size>()
+// Returns the positions of each actor's parts, unless they have none.
+fn hands_in(choices: [ActorId?]) -> Map<ActorId, List<Size>> {
+  var hands = Map<ActorId, List<Size>>()
   for index, choice in choices {
-    if choice == actor { hand.push(index) }
+    if choice is some(actor) { hands.get_or_insert(actor, []).push(index) }
   }
 
-  hand
+  hands
 }
 
 fn Judge.is_movable(self, choices: [ActorId?], index: Size) -> Bool {
@@ -109,19 +110,19 @@ fn Judge.works(self, choices: [ActorId?], index: Size) -> Bool {
 }
 
 fn Judge.strain(edit self, choices: [ActorId?]) -> Strain {
-  var strain = Strain {}, hands = Map<ActorId, List<Size>>()
-  for index, choice in choices {
-    actor = choice else continue
-    hands.get_or_insert(actor, []).push(index)
-    if @earlier[index] is some(previous) and previous != actor { strain.recast_roles += 1 }
-  }
-
-  for _, hand in hands {
+  hands = hands_in(choices)
+  var strain = Strain { idle_actors: @actors.size - hands.size }
+  for actor, hand in hands {
     strain.tight_changes += @count_tight_changes(hand)
+    strain.recast_roles += @count_recast(hand, actor)
     strain.unevenness += hand.sum(index => @parts[index].stage_time()).pow(2)
   }
 
-  Strain { ..strain, idle_actors: @actors.size - hands.size }
+  strain
+}
+
+fn Judge.count_recast(self, hand: [Size], actor: ActorId) -> Int {
+  hand.count(index => @earlier[index] is some(previous) and previous != actor)
 }
 
 fn Judge.count_tight_changes(edit self, hand: List<Size>) -> Int {
