@@ -87,6 +87,7 @@ test "a file whose pins clash opens once the director gives one up" {
   open_file(tab, overpinned)
   tab.click("Replace it")
   tab.click("Leave things as they are")
+  expect tab.is_visible("“The Tower” wasn't opened.")
   expect tab.value("Title of the play") == "The Wreck of the Marigold"
 
   open_file(tab, overpinned)
