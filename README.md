@@ -21,8 +21,8 @@ experimental, and it has been tried only in Chromium.
   role that isn't in the field yet goes ahead of one that is. The list also has the roles that contain
   the text, and "New role". With nothing typed, Enter adds nobody, unless you've moved to a name with
   the arrow keys. A comma or Tab takes a name just as it's typed, so pick a role that has a comma from
-  the list. A section's details also write a role out of it,
-  and restore it. An untitled passage goes by its number, and its row shows who enters.
+  the list. A section's details also write a role out of it, and restore it. An untitled passage goes
+  by its number, and its row shows who enters.
 - **Casting** charts each actor's evening. Click a role to pin it. If a role is uncovered, the page
   says why, and offers moves that would cover more. It also lists the exits that a section's details
   point out, since a cue may have been forgotten there. Click one to select its section. It
@@ -30,6 +30,7 @@ experimental, and it has been tried only in Chromium.
 - **Fit to the company,** on Casting, proposes write-outs that would cover every role that's left.
   Nothing changes until Apply, which one Undo reverses. Any other change withdraws the plan.
 - **Doubling** has a square for every pair of roles, with the moves that would rescue a near miss.
+  "Pin both to" moves any pin that either role has, without asking.
 - **On stage** charts each role's evening.
 - **Roles** has the costume times, and the actors who should never be proposed for a role. It's where
   a role is marked essential, or written out of the whole play.
@@ -79,8 +80,9 @@ The brief leaves these open.
   roles where they were, unless it breaks a pin or "never propose".
 - A suggested move never breaks a pin, changes who is in a scene that's played, or makes the evening
   start or end with an intermission when it didn't before. It takes a scene out of the acts only if
-  the play has one there already. It knows nothing of the plot. One that's offered to cover more never
-  uncovers an essential role.
+  the play has one there already. It knows nothing of the plot.
+- A move is offered on Casting only if it covers a greater number of roles, so not one that covers a
+  lead in place of a walk-on. It never uncovers an essential role.
 - Passages are numbered within their parent, counting those that have a title or are cut.
 
 ### Replacing a play
@@ -92,8 +94,8 @@ The brief leaves these open.
 - The question names a kept play that would be lost. If there's no room to keep the open play, it
   warns of that instead, and the kept one stays.
 - Undoing a replacement also puts back any play that was kept before it.
-- If the room has gone by the time of a yes, an Undo or a Redo that would change the kept play, nothing
-  is done, and the page says so.
+- If the room has gone since the question, a yes does nothing, and the page says so. So does an Undo or
+  a Redo that has no room to change the kept play.
 
 ### Write-outs and plans
 
@@ -119,8 +121,8 @@ The brief leaves these open.
   outline, the write-outs nor any role's time on stage.
 - An actor with no roles can swap. If neither has any, the page says so, and there's nothing to undo.
 - The result is the last proposal, so later edits prefer to keep it, and Recast starts afresh.
-- The ticket doesn't mention pins or "never propose", and the rules below outrank it. So the page
-  refuses the whole swap, and says why, if:
+- A swap never offers to unpin, and never carries a pin across. The page refuses the whole swap, and
+  says why, if:
   - either actor plays a role that's pinned (rule 2). A pin on a role that's cut is no obstacle, and
     stays with its actor.
   - either would get a role that they're never to be proposed for (rule 3).
@@ -171,10 +173,10 @@ These are proved too.
   it (`rules/saving.stet`).
 - **A swap** changes nothing but who plays what (`rules/swap.stet`). The company, the pins, the
   outline, the write-outs and every role's time on stage stay as they were.
-- **A replacement** drops a play that you've worked on, or the kept one, just when it's worked out
-  that it would be lost (`rules/shelf.stet`). Given room, the one that you've worked on is kept, and
-  an untouched one never displaces it. Finding the room, the question's words and the saving are only
-  tested, on drawn sessions in two tabs.
+- **A replacement** drops the kept play, or one that you've worked on, just when it has marked that
+  play as one to warn of (`rules/shelf.stet`). Given room, it keeps the one that you've worked on, and
+  an untouched one never displaces the kept one. Finding the room, the question's words, the saving,
+  and that a play comes back just as it was are only tested, on drawn sessions in two tabs.
 
 The page checks each plan and each swap as it's made, and it's proved that none gets past the check
 unless it keeps its rule. That a plan is found, or a swap allowed, is only tested.
@@ -232,9 +234,8 @@ These are only tested.
   menu, the notices, Undo, later edits, and that a swap withdraws a plan.
 - **Giving everyone a role, avoiding tight changes, keeping the last proposal and sharing out the
   work.** On 30 drawn plays, after edits and Recast, handing on one role or exchanging two would do no
-  better. Drawn edits
-  and plans are held to a judge that tries every way of handing out the same groups. Grouping the
-  roles differently might still move fewer.
+  better. Drawn edits and plans are held to a judge that tries every way of handing out the same
+  groups. Grouping the roles differently might still move fewer, or leave fewer tight changes.
 - **That a move which is offered to cover more does so, and uncovers no essential role.** The page
   checks each by casting the play as it would be. It's proved only that the roles which it lists as
   left over include no essential one that has an actor now (`rules/rescue.stet`).

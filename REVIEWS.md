@@ -1,5 +1,8 @@
 # Reviews
 
+Nothing below is still open. The four bugs have been fixed, and so has Enter after a comma. On the
+other questions, the owner has decided that the page stays as it is.
+
 ## 2027-01-08, of a72b0fd
 
 Tried in Chromium: swaps followed by edits, plans, replacing a play and getting it back, two tabs (one
