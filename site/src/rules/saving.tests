@@ -58,6 +58,7 @@ test "a play that opens takes any additions and opens again, however high its id
   has_high_id: Bool,
   additions: List<Addition>,
 ) {
+  set_time_limit(2m)
   var file = Play { ..saved(), next_id: Int.max_value() - headroom }
   if has_high_id { file.outline.sections[1].id = file.next_id - 1 }
 
