@@ -1,9 +1,7 @@
 import test_tabs { BrowserTab, css, open_tab }
-import ./sleeper { sleeper }
-import ./small_play {
-  cast_list, choose, enter, figures, open_file, open_small_play, outline_rows, pin, pinned_roles,
-  row, small_play,
-}
+import ./testing/plays { open_small_play, sleeper, small_play }
+import ./testing/readings { cast_list, figures, outline_rows, pinned_roles }
+import ./testing/steps { choose, enter, open_file, pin, row }
 
 with test_tabs
 

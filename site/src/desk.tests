@@ -1,7 +1,9 @@
 import random
 import test_tabs { BrowserTab, css, open_tab, wait }
-import ./question { is_asking, typing_notice }
-import ./small_play { cut, enter, open_small_play, pin, row }
+import ./question { typing_notice }
+import ./testing/plays { open_small_play }
+import ./testing/readings { is_asking }
+import ./testing/steps { cut, enter, pin, row }
 
 with test_tabs
 

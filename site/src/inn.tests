@@ -1,33 +1,11 @@
-// A play for the page tests of swapping two actors' roles.
-//
-//   Act 1   Arrival   0:00 to  5:00   Host, Guest, Porter
-//           Yard      5:00 to  6:30   Guest
-//           Supper    6:30 to 10:30   Guest, Cook, Maid
-//
-// The Maid's costume takes 0:30, and the others 1:00.
 import test_tabs { BrowserTab, css, open_tab, wait }
 import ./rules/dream { dream }
 import ./rules/saving
-import ./sleeper { sleeper }
-import ./small_play { cast_list, enter, figures, open_saved, pin, pinned_roles, row, write_outs }
-import ./views/company_cards { printed }
+import ./testing/plays { inn, sleeper }
+import ./testing/readings { cast_list, figures, pinned_roles, printed, write_outs }
+import ./testing/steps { enter, open_saved, pin, row }
 
 with test_tabs
-
-const inn = [
-  `{"title": "The Inn", "outline": {"sections": [`,
-  `{"id": 1, "kind": "act", "title": ""},`,
-  `{"id": 2, "kind": "scene", "title": "Arrival", "parent": 1, "length": 300,`,
-  `"enters": [11, 12, 13]},`,
-  `{"id": 3, "kind": "scene", "title": "Yard", "parent": 1, "length": 90, "enters": [12]},`,
-  `{"id": 4, "kind": "scene", "title": "Supper", "parent": 1, "length": 240,`,
-  `"enters": [12, 14, 15]}]},`,
-  `"roles": [{"id": 11, "name": "Host", "change": 60}, {"id": 12, "name": "Guest", "change": 60},`,
-  `{"id": 13, "name": "Porter", "change": 60}, {"id": 14, "name": "Cook", "change": 60},`,
-  `{"id": 15, "name": "Maid", "change": 30}],`,
-  `"actors": [{"id": 21, "name": "Ann"}, {"id": 22, "name": "Bob"}, {"id": 23, "name": "Cy"}],`,
-  `"proposal": [[11, 21], [12, 22], [13, 23], [14, 21], [15, 23]], "next_id": 30}`,
-].join("")
 
 const as_saved = "Ann Host Cook Bob Guest Cy Porter Maid"
 const as_swapped = "Ann Guest Bob Host Cook Cy Porter Maid"

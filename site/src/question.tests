@@ -1,13 +1,11 @@
 import test_tabs { BrowserTab, css }
-import ./small_play {
-  chips, enter, open_saved, open_small_play, pin, pinned_roles, row, small_play, type_on,
-}
+import ./testing/plays { open_small_play, small_play }
+import ./testing/readings { chips, is_asking, pinned_roles }
+import ./testing/steps { enter, open_saved, pin, row, type_on }
 
 with test_tabs
 
 pub const typing_notice = "What you typed while the question was open wasn't taken."
-
-pub fn is_asking(tab: BrowserTab) -> Bool { tab.is_visible(css("dialog")) }
 
 fn select_with_ghost_pinned(section: Str) -> BrowserTab {
   tab = open_small_play()

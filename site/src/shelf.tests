@@ -1,7 +1,8 @@
 import random
 import test_tabs { BrowserTab, css, open_tab }
-import ./sleeper { sleeper }
-import ./small_play { cast_list, choose, enter, figures, open_file, open_small_play, pinned_roles }
+import ./testing/plays { open_small_play, sleeper }
+import ./testing/readings { cast_list, figures, pinned_roles }
+import ./testing/steps { choose, enter, open_file }
 
 with test_tabs
 

@@ -1,29 +1,9 @@
-// A play for the page tests in which someone stays on through other people's scenes.
-//
-//   Act 1   Bed       0:00 to  5:00   the Sleeper enters
-//           Lobby     5:00 to  7:00
-//           Theft     7:00 to 12:00   the Thief enters
-//           Hall     12:00 to 14:00
-//           Waking   14:00 to 19:00   the Sleeper exits
-//
-// Ann is the only actor, and each costume takes 1:00.
 import test_tabs { css }
-import ./small_play { cast_list, cut, enter, is_on_just, open_saved, pin, pinned_roles, row }
+import ./testing/plays { sleeper }
+import ./testing/readings { cast_list, is_on_just, pinned_roles }
+import ./testing/steps { cut, enter, open_saved, pin, row }
 
 with test_tabs
-
-pub const sleeper = [
-  `{"title": "The Sleeper", "outline": {"sections": [`,
-  `{"id": 1, "kind": "act", "title": ""},`,
-  `{"id": 2, "kind": "scene", "title": "Bed", "parent": 1, "length": 300, "enters": [11]},`,
-  `{"id": 3, "kind": "scene", "title": "Lobby", "parent": 1, "length": 120},`,
-  `{"id": 4, "kind": "scene", "title": "Theft", "parent": 1, "length": 300, "enters": [12]},`,
-  `{"id": 5, "kind": "scene", "title": "Hall", "parent": 1, "length": 120},`,
-  `{"id": 6, "kind": "scene", "title": "Waking", "parent": 1, "length": 300, "exits": [11]}]},`,
-  `"roles": [{"id": 11, "name": "Sleeper", "change": 60},`,
-  `{"id": 12, "name": "Thief", "change": 60}],`,
-  `"actors": [{"id": 21, "name": "Ann"}], "pins": [], "next_id": 30}`,
-].join("")
 
 test "she's on from her entrance until her exit, so her actor can't rob her" {
   tab = open_saved(sleeper)

@@ -1,7 +1,9 @@
 import test_tabs { BrowserTab, css, open_tab, role }
 import ../rules/saving
 import ../rules/scripts { play_of }
-import ../small_play { cast_list, enter, figures, open_saved, open_small_play }
+import ../testing/plays { open_small_play }
+import ../testing/readings { cast_list, figures }
+import ../testing/steps { enter, open_saved }
 
 with test_tabs
 

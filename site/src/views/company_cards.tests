@@ -1,5 +1,7 @@
-import test_tabs { BrowserTab, css, open_tab }
-import ../small_play { cast_list, cut, enter, figures, open_small_play, pinned_roles, row }
+import test_tabs { css, open_tab }
+import ../testing/plays { open_small_play }
+import ../testing/readings { cast_list, figures, pinned_roles, printed }
+import ../testing/steps { cut, enter, row }
 
 with test_tabs
 
@@ -55,14 +57,6 @@ test "removing an actor leaves a pin that another tab has since given to someone
   other.click(css(".choice", text: "Pin to Bob"))
   tab.click("Remove")
   expect pinned_roles(other) == ["King"]
-}
-
-// Returns each line that would be on paper, from anywhere in the page.
-pub fn printed(tab: BrowserTab) -> List<Text> {
-  tab.set_printing(true)
-  lines = tab.texts(css("h1, h2, h3, p, button, .load, .when, .what"))
-  tab.set_printing(false)
-  lines
 }
 
 test "the printout has the uncovered role and every running sheet, whichever view is open" {

@@ -1,5 +1,7 @@
 import test_tabs { BrowserTab, css, wait }
-import ../small_play { cast_list, cut, open_small_play, pinned_roles }
+import ../testing/plays { open_small_play }
+import ../testing/readings { cast_list, pinned_roles }
+import ../testing/steps { cut }
 
 with test_tabs
 

@@ -1,5 +1,5 @@
 import test_tabs { wait }
-import ../small_play { open_small_play }
+import ../testing/plays { open_small_play }
 
 with test_tabs
 

@@ -1,11 +1,10 @@
-import test_tabs { BrowserTab, css, open_tab, role, wait }
+import test_tabs { BrowserTab, css, open_tab, wait }
 import ../rules/dream { dream }
 import ../rules/saving
 import ../rules/scripts { play_of }
-import ../sleeper { sleeper }
-import ../small_play {
-  cast_list, cut, enter, figures, open_saved, open_small_play, pin, small_play, write_outs,
-}
+import ../testing/plays { open_small_play, sleeper, small_play }
+import ../testing/readings { cast_list, figures, write_outs }
+import ../testing/steps { cut, enter, open_saved, pin }
 
 with test_tabs
 

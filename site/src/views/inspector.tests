@@ -1,9 +1,8 @@
 import random
 import test_tabs { css, role, wait }
-import ../small_play {
-  cast_list, chips, cut, drop_king_from_feast, enter, figures, open_saved, open_small_play,
-  outline_rows, pin, row, small_play,
-}
+import ../testing/plays { drop_king_from_feast, open_small_play, small_play }
+import ../testing/readings { cast_list, chips, figures, outline_rows }
+import ../testing/steps { cut, enter, open_saved, pin, row }
 
 with test_tabs
 

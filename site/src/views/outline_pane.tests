@@ -1,8 +1,7 @@
 import test_tabs { BrowserTab, css, role }
-import ../small_play {
-  cast_list, cut, enter, figures, open_saved, open_small_play, outline_rows, pin, pinned_roles, row,
-  small_play,
-}
+import ../testing/plays { open_small_play, small_play }
+import ../testing/readings { cast_list, figures, outline_rows, pinned_roles }
+import ../testing/steps { cut, enter, open_saved, pin, row }
 
 with test_tabs
 

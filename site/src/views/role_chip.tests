@@ -1,5 +1,7 @@
 import test_tabs { css, open_tab }
-import ../small_play { cast_list, open_small_play, pin, pinned_roles }
+import ../testing/plays { open_small_play }
+import ../testing/readings { cast_list, pinned_roles }
+import ../testing/steps { pin }
 
 with test_tabs
 

@@ -1,5 +1,7 @@
 import test_tabs { BrowserTab, css, role }
-import ../small_play { enter, figures, open_small_play }
+import ../testing/plays { open_small_play }
+import ../testing/readings { figures }
+import ../testing/steps { enter }
 
 with test_tabs
 

@@ -1,6 +1,6 @@
 import test_tabs { BrowserTab, css, open_tab }
-import ../sleeper { sleeper }
-import ../small_play { cut, enter, open_saved, row }
+import ../testing/plays { sleeper }
+import ../testing/steps { cut, enter, open_saved, row }
 
 with test_tabs
 

@@ -1,9 +1,9 @@
 import test_tabs { css, open_tab, wait }
 import ../rules/dream { dream }
 import ../rules/saving
-import ../small_play {
-  cast_list, drop_king_from_feast, enter, figures, open_saved, open_small_play, pinned_roles, row,
-}
+import ../testing/plays { drop_king_from_feast, open_small_play }
+import ../testing/readings { cast_list, figures, pinned_roles }
+import ../testing/steps { enter, open_saved, row }
 
 with test_tabs
 

@@ -1,9 +1,7 @@
 import test_tabs { BrowserTab, css, role }
-import ../sleeper { sleeper }
-import ../small_play {
-  cast_list, cut, figures, is_on_just, open_saved, open_small_play, pin, pinned_roles, row,
-  small_play, write_out, write_outs,
-}
+import ../testing/plays { open_small_play, sleeper, small_play }
+import ../testing/readings { cast_list, figures, is_on_just, pinned_roles, write_outs }
+import ../testing/steps { cut, open_saved, pin, row, write_out }
 
 with test_tabs
 

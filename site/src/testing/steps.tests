@@ -1,0 +1,50 @@
+// What a director does on the page, with any play.
+import test_tabs { BrowserTab, css, open_tab, role }
+
+pub fn open_saved(play: Str) -> BrowserTab {
+  tab = open_tab("/")
+  tab.store(:unsent, "play", play)
+  tab.reload()
+  tab
+}
+
+pub fn row(name: Str) -> Text { css(".entry-name", text: name) }
+
+pub fn enter(tab: BrowserTab, field: Str, text: Str) {
+  tab.type(field, text)
+  tab.press("enter")
+}
+
+// Types a key at a time, wherever the focus is.
+pub fn type_on(tab: BrowserTab, text: Str) {
+  for letter in text.chars {
+    tab.press(if letter == ' ' { "space" } else { "{letter}" })
+  }
+}
+
+pub fn cut(tab: BrowserTab, name: Str) {
+  tab.click(row(name))
+  tab.click("Cut {name}")
+}
+
+pub fn pin(tab: BrowserTab, role: Str, actor: Str) {
+  tab.click("Cast {role}")
+  tab.click(css(".choice", text: "Pin to {actor}"))
+}
+
+pub fn write_out(tab: BrowserTab, name: Str, section: Str) {
+  tab.click(row(section))
+  tab.click("Write a role out")
+  tab.click(role(:menuitem, name))
+}
+
+pub fn choose(tab: BrowserTab, command: Str) {
+  tab.click("File")
+  tab.click(command)
+}
+
+pub fn open_file(tab: BrowserTab, contents: [u8]) {
+  tab.add_file("play.json", "application/json", contents)
+  tab.click("File")
+  tab.type(css("input[type=file]"), "play.json")
+}
