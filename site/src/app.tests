@@ -1,14 +1,13 @@
-import test_tabs { BrowserTab, css, open_tab }
-import ./testing/plays { open_small_play, sleeper, small_play }
-import ./testing/readings { cast_list, figures, outline_rows, pinned_roles }
-import ./testing/steps { choose, enter, open_file, pin, row }
+import test_tabs { css, open_tab }
+import ./testing/plays { open_tower, sleeper, tower }
+import ./testing/readings { cast_list, figures, file_commands, outline_rows, pinned_roles }
+import ./testing/steps { choose, enter, open_file, open_saved, pin, replace_by, row }
 
 with test_tabs
 
 test "a play is built from nothing" {
   tab = open_tab("/")
-  choose(tab, "Start a new play")
-  tab.click("Replace it")
+  replace_by(tab, "Start a new play")
   expect figures(tab) == ["0 of 0", "0", "0", "0", "0:00"] and tab.is_disabled("Add passage")
   expect tab.is_visible("The stage is bare")
 
@@ -24,7 +23,7 @@ test "a play is built from nothing" {
 }
 
 test "a play that's saved to a file opens with its pins in another browser" {
-  tab = open_small_play()
+  tab = open_tower()
   pin(tab, "Guard", "Ann")
   enter(tab, "Title of the play", "The Keep")
   choose(tab, "Save to a file")
@@ -39,11 +38,10 @@ test "a play that's saved to a file opens with its pins in another browser" {
 }
 
 test "a wrong file, a change of mind and an Undo all leave the play as it was" {
-  tab = open_small_play()
+  tab = open_tower()
   choose(tab, "Start a new play")
   tab.click("Cancel")
-  choose(tab, "Open the sample")
-  tab.click("Replace it")
+  replace_by(tab, "Open the sample")
   tab.click("Undo")
   open_file(tab, `{"title": "Shopping"}`)
   expect tab.is_visible("That isn't a play saved from this page, or it has been damaged.")
@@ -71,14 +69,12 @@ test "a file that lists a role twice in a cue opens with it there once" {
 }
 
 test "a save that can't be read is reported" {
-  tab = open_tab("/")
-  tab.store(:unsent, "play", "nonsense")
-  tab.reload()
+  tab = open_saved("nonsense")
   expect tab.has_text(css(".alert"), "couldn't be read")
 }
 
 // Ann is pinned to the King and the Fool, as if an earlier version had let her play both.
-const overpinned = small_play.replace("[[11, 21]]", "[[11, 21], [12, 21]]")
+const overpinned = tower.replace("[[11, 21]]", "[[11, 21], [12, 21]]")
 
 test "a file whose pins clash opens once the director gives one up" {
   tab = open_tab("/")
@@ -94,17 +90,19 @@ test "a file whose pins clash opens once the director gives one up" {
   expect tab.value("Title of the play") == "The Tower" and pinned_roles(tab) == ["Fool"]
 }
 
+const recover = "Recover the unread play"
+
 test "whatever was saved can be got back, even after working on the sample in its place" {
   set_time_limit(2m)
-  saved: Text = each(overpinned, small_play.first_bytes(200), small_play.replace("[13]", "[77]"))
+  saved: Text = each(overpinned, tower.first_bytes(200), tower.replace("[13]", "[77]"))
   tab = open_tab("/")
-  expect not offers_recovery(tab)
+  expect not file_commands(tab).has(recover)
   tab.store(:unsent, "play", saved)
   tab.reload()
   if each(false, true) { enter(tab, "Title of the play", "Doodle") }
 
-  expect offers_recovery(tab)
-  choose(tab, "Recover the unread play")
+  expect file_commands(tab).has(recover)
+  choose(tab, recover)
   if saved == overpinned {
     tab.click("Replace it")
     tab.click("Unpin King and go on")
@@ -113,13 +111,6 @@ test "whatever was saved can be got back, even after working on the sample in it
   } else {
     expect tab.downloads().map(file => file.body) == [saved.into_bytes()]
   }
-}
-
-fn offers_recovery(tab: BrowserTab) -> Bool {
-  tab.click("File")
-  is_offered = tab.is_visible("Recover the unread play")
-  tab.press("escape")
-  is_offered
 }
 
 test "on a phone the outline is a tab, and no view is wider than the screen" {
@@ -137,5 +128,5 @@ test "on a phone the outline is a tab, and no view is wider than the screen" {
 
 test "nothing that's done at random breaks the page" {
   set_time_limit(3m)
-  open_small_play().run_random_steps(80)
+  open_tower().run_random_steps(80)
 }

@@ -1,9 +1,9 @@
 import random
 import test_tabs { BrowserTab, css, open_tab, wait }
 import ./question { typing_notice }
-import ./testing/plays { open_small_play }
-import ./testing/readings { is_asking }
-import ./testing/steps { cut, enter, pin, row }
+import ./testing/plays { open_tower }
+import ./testing/readings { is_asking, saved_text }
+import ./testing/steps { choose, click_each, cut, enter, pin, row }
 
 with test_tabs
 
@@ -31,31 +31,27 @@ fn raise(tab: BrowserTab, occasion: Occasion) {
     }
     :remove_actor => click_each(tab, ["Company", "Remove Ann"])
     :remove_role => click_each(tab, ["Roles", "Delete King"])
-    :replace_play => click_each(tab, ["File", "Start a new play"])
+    :replace_play => choose(tab, "Start a new play")
   }
-}
-
-fn click_each(tab: BrowserTab, targets: [Str]) {
-  for target in targets { tab.click(target) }
 }
 
 test "a yes that comes after another tab has changed the play leaves that tab's work alone" {
   set_time_limit(2m)
   occasion = each(Occasion.all)
-  (tab, other) = (open_small_play(), open_tab("/"))
+  (tab, other) = (open_tower(), open_tab("/"))
   raise(tab, occasion)
 
-  // The sample has the same ids as the small play, for other things.
+  // The sample has the same ids as The Tower, for other things.
   steps: List<Text> = each(
     ["Cast King (pinned)", css(".choice", text: "Pin to Bob")],
     ["File", "Open the sample", "Replace it"],
   )
-  for step in steps { other.click(step) }
-  saved = other.stored(:unsent, "play")
+  click_each(other, steps)
+  saved = saved_text(other)
 
   tab.click(occasion.yes)
   wait(1s)
-  expect other.stored(:unsent, "play") == saved
+  expect saved_text(other) == saved
   expect tab.is_visible("Nothing was done, since the play has been changed in another tab.")
 }
 
@@ -66,9 +62,9 @@ const other_keys: List<Text> = ["y", "N", ",", "backspace", "right", "down", "ct
 test "no typing answers a question, and after a no the page says what wasn't done or taken" {
   set_time_limit(3m)
   occasion = each(Occasion.all)
-  tab = open_small_play()
+  tab = open_tower()
   raise(tab, occasion)
-  saved = tab.stored(:unsent, "play")
+  saved = saved_text(tab)
 
   var rng = random.new(u64(Int(occasion))), follows_tab = false
   for _ in 0..40 {
@@ -76,18 +72,18 @@ test "no typing answers a question, and after a no the page says what wasn't don
     key = keys[rng.below(keys.size)]
     tab.press(key)
     follows_tab = tab_keys.has(key)
-    expect is_asking(tab) and tab.stored(:unsent, "play") == saved
+    expect is_asking(tab) and saved_text(tab) == saved
   }
 
   tab.press("escape")
-  expect not is_asking(tab) and tab.stored(:unsent, "play") == saved
+  expect not is_asking(tab) and saved_text(tab) == saved
   expect tab.is_visible(occasion.not_done) and tab.is_visible(typing_notice)
 }
 
 test "Tab to an answer and then Enter or Space gives that answer" {
   set_time_limit(2m)
   (occasion, is_yes) = (Occasion.clashing_time, each(true, false))
-  tab = open_small_play()
+  tab = open_tower()
   raise(tab, occasion)
   (step, press) = each(("tab", "enter"), ("shift+tab", "space"))
   tab.press(step)

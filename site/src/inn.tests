@@ -2,7 +2,7 @@ import test_tabs { BrowserTab, css, open_tab, wait }
 import ./rules/dream { dream }
 import ./rules/saving
 import ./testing/plays { inn, sleeper }
-import ./testing/readings { cast_list, figures, pinned_roles, printed, write_outs }
+import ./testing/readings { cast_list, figures, pinned_roles, printed, saved_text, write_outs }
 import ./testing/steps { enter, open_saved, pin, row }
 
 with test_tabs
@@ -208,5 +208,5 @@ test "an edit that changes the doubling leaves an actor the evening that they ca
 }
 
 fn proposal_in(tab: BrowserTab) -> Map<Int, Int> {
-  saving.read(tab.stored(:unsent, "play") else "")?.proposal else panic("a play is saved")
+  saving.read(saved_text(tab) else "")?.proposal else panic("a play is saved")
 }

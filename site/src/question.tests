@@ -1,5 +1,5 @@
 import test_tabs { BrowserTab, css }
-import ./testing/plays { open_small_play, small_play }
+import ./testing/plays { open_tower, tower }
 import ./testing/readings { chips, is_asking, pinned_roles }
 import ./testing/steps { enter, open_saved, pin, row, type_on }
 
@@ -8,7 +8,7 @@ with test_tabs
 pub const typing_notice = "What you typed while the question was open wasn't taken."
 
 fn select_with_ghost_pinned(section: Str) -> BrowserTab {
-  tab = open_small_play()
+  tab = open_tower()
   pin(tab, "Ghost", "Ann")
   tab.click(row(section))
   tab
@@ -71,7 +71,7 @@ test "a paste isn't taken either, and a click beside the question doesn't let th
 }
 
 // With no Fool, Bob can be pinned to both the Guard and a Cook who's at the feast.
-const doubly_pinned = small_play
+const doubly_pinned = tower
   .replace(`"Fool"`, `"Cook"`)
   .replace(`300, "enters": [11, 12]`, `300, "enters": [11]`)
   .replace(`"enters": [12]`, `"enters": []`)

@@ -1,63 +1,55 @@
 import random
 import test_tabs { BrowserTab, css, open_tab }
-import ./testing/plays { open_small_play, sleeper }
-import ./testing/readings { cast_list, figures, pinned_roles }
-import ./testing/steps { choose, enter, open_file }
+import ./testing/plays { open_tower, sleeper }
+import ./testing/readings { cast_list, figures, file_commands, pinned_roles, saved_text }
+import ./testing/steps { choose, enter, open_file, replace_by }
 
 with test_tabs
 
-fn replace_by(tab: BrowserTab, command: Str) {
-  choose(tab, command)
-  tab.click("Replace it")
-}
-
 // Returns the title of the play that File offers to bring back.
-fn offered(tab: BrowserTab) -> Text? {
-  tab.click("File")
-  commands = tab.texts(css(".play-menu button"))
-  tab.press("escape")
-  commands.filter_map(it => it.strip_prefix("Bring back “")?.replace("”", "")).first()
+fn kept_title(tab: BrowserTab) -> Text? {
+  file_commands(tab).filter_map(it => it.strip_prefix("Bring back “")?.replace("”", "")).first()
 }
 
 test "a replaced play outlasts another tab's edit and a reload, and comes back as it was" {
   set_time_limit(2m)
-  (tab, other) = (open_small_play(), open_tab("/"))
+  (tab, other) = (open_tower(), open_tab("/"))
   replace_by(tab, "Start a new play")
   other.click("Add act")
   tab.reload()
-  expect offered(tab) == "The Tower" and offered(other) == "The Tower"
+  expect kept_title(tab) == "The Tower" and kept_title(other) == "The Tower"
 
   replace_by(tab, "Bring back “The Tower”")
   expect cast_list(tab) == "Ann King Ghost Bob Fool Nobody Guard"
   expect pinned_roles(tab) == ["King"] and figures(tab)[0] == "3 of 4"
-  expect offered(tab) == "Untitled play" and offered(other) == "Untitled play"
+  expect kept_title(tab) == "Untitled play" and kept_title(other) == "Untitled play"
   replace_by(other, "Bring back “Untitled play”")
   expect tab.texts(css(".entry-name")) == ["Act 1"]
 }
 
 test "it outlasts more edits than Undo remembers" {
   set_time_limit(5m)
-  tab = open_small_play()
+  tab = open_tower()
   replace_by(tab, "Start a new play")
   for count in 0..200 { enter(tab, "Title of the play", "{count % 10}") }
-  expect offered(tab) == "The Tower"
+  expect kept_title(tab) == "The Tower"
 }
 
 test "only a play that's been worked on displaces it, and the question says so first" {
   set_time_limit(2m)
-  tab = open_small_play()
+  tab = open_tower()
   for command in ["Start a new play", "Open the sample", "Start a new play"] {
     replace_by(tab, command)
   }
 
-  expect offered(tab) == "The Tower"
+  expect kept_title(tab) == "The Tower"
   enter(tab, "Title of the play", "Mine")
   choose(tab, "Open the sample")
   expect tab.has_text(css("dialog"), "“The Tower” would be lost")
   tab.click("Cancel")
-  expect offered(tab) == "The Tower"
+  expect kept_title(tab) == "The Tower"
   replace_by(tab, "Open the sample")
-  expect offered(tab) == "Mine"
+  expect kept_title(tab) == "Mine"
 }
 
 const new_title = "Untitled play"
@@ -110,7 +102,7 @@ type Step = replace | replace_without_room | edit_title | undo | reload | change
 
 test "whatever is done in two tabs, no play goes unless the question said that it would" {
   set_time_limit(5m)
-  var rng = random.new(u64(each(0..4))), tabs = [open_small_play(), open_tab("/")]
+  var rng = random.new(u64(each(0..4))), tabs = [open_tower(), open_tab("/")]
   enter(tabs[0], "Title of the play", "First")
   var now = Titles { open: "First" }, earlier = List<Titles>(), saves = Map<Text, Text?>()
   for count in 0..24 {
@@ -124,7 +116,7 @@ test "whatever is done in two tabs, no play goes unless the question said that i
       :replace_without_room => {
         tab.set_storage_full(true)
         _ = replace_from(tab, source, was, has_room: false)
-        expect offered(tab) == was.kept
+        expect kept_title(tab) == was.kept
         tab.set_storage_full(false)
         tab.reload()
         earlier.clear()
@@ -150,34 +142,34 @@ test "whatever is done in two tabs, no play goes unless the question said that i
     }
 
     for it in tabs {
-      expect Titles { open: it.value("Title of the play"), kept: offered(it) } == now
+      expect Titles { open: it.value("Title of the play"), kept: kept_title(it) } == now
     }
 
-    saved = tab.stored(:unsent, "play")
+    saved = saved_text(tab)
     expect saves.get_or_insert(now.open, saved) == saved
   }
 }
 
 test "undoing a bringing back keeps both plays, and waits until there's room for that" {
   set_time_limit(2m)
-  tab = open_small_play()
+  tab = open_tower()
   replace_by(tab, "Start a new play")
   enter(tab, "Title of the play", "Mine")
   replace_by(tab, "Bring back “The Tower”")
   for (command, open, kept) in [("Undo", "Mine", "The Tower"), ("Redo", "The Tower", "Mine")] {
     tab.set_storage_full(true)
     tab.click(command)
-    expect tab.is_visible(no_room) and offered(tab) == open
+    expect tab.is_visible(no_room) and kept_title(tab) == open
     tab.set_storage_full(false)
     tab.click(command)
-    expect tab.value("Title of the play") == open and offered(tab) == kept
+    expect tab.value("Title of the play") == open and kept_title(tab) == kept
   }
 }
 
 const no_room = "Nothing was done, since this browser has no room for both plays."
 
 test "a play isn't replaced if the room to keep it has gone since the question" {
-  tab = open_small_play()
+  tab = open_tower()
   choose(tab, "Start a new play")
   tab.set_storage_full(true)
   tab.click("Replace it")
@@ -185,9 +177,9 @@ test "a play isn't replaced if the room to keep it has gone since the question" 
 }
 
 test "a yes doesn't displace a play that another tab has kept since the question" {
-  tab = open_small_play()
+  tab = open_tower()
   choose(tab, "Start a new play")
   tab.store(:unsent, "kept_play", sleeper, is_heard: each(true, false))
   tab.click("Replace it")
-  expect tab.value("Title of the play") == "The Tower" and offered(tab) == "The Sleeper"
+  expect tab.value("Title of the play") == "The Tower" and kept_title(tab) == "The Sleeper"
 }

@@ -1,7 +1,7 @@
 import test_tabs { css }
 import ./testing/plays { sleeper }
 import ./testing/readings { cast_list, is_on_just, pinned_roles }
-import ./testing/steps { cut, enter, open_saved, pin, row }
+import ./testing/steps { cut, enter, open_saved, pin, replace_by, row }
 
 with test_tabs
 
@@ -56,10 +56,8 @@ test "removing the entrance that lets Ann play both her pins has to be agreed" {
 
 test "a save that has Ann pinned to both is recovered by giving up one pin" {
   tab = open_saved(sleeper.replace(`"pins": []`, `"pins": [[11, 21], [12, 21]]`))
-  for step in ["File", "Recover the unread play", "Replace it", "Unpin Thief and go on"] {
-    tab.click(step)
-  }
-
+  replace_by(tab, "Recover the unread play")
+  tab.click("Unpin Thief and go on")
   tab.reload()
   expect tab.value("Title of the play") == "The Sleeper" and pinned_roles(tab) == ["Sleeper"]
 }

@@ -15,7 +15,7 @@ import ./steps { open_saved, row }
 //
 // Ann is pinned to the King, so Bob is the Fool. She has 2:00 for the Ghost's costume, which takes
 // 1:30. The others take 1:00, so nobody can play the Guard, who enters as the Ghost leaves.
-pub const small_play = [
+pub const tower = [
   `{"title": "The Tower", "outline": {"sections": [`,
   `{"id": 1, "kind": "act", "title": ""},`,
   `{"id": 2, "kind": "scene", "title": "Dawn", "parent": 1, "length": 300, "enters": [11, 12]},`,
@@ -32,7 +32,7 @@ pub const small_play = [
   `"pins": [[11, 21]], "margin": 60, "next_id": 30}`,
 ].join("")
 
-pub fn open_small_play() -> BrowserTab { open_saved(small_play) }
+pub fn open_tower() -> BrowserTab { open_saved(tower) }
 
 // With the King out of The Tower's feast, the Guard has only the Ghost to keep clear of.
 pub fn drop_king_from_feast(tab: BrowserTab) {

@@ -37,3 +37,14 @@ pub fn printed(tab: BrowserTab) -> List<Text> {
   tab.set_printing(false)
   lines
 }
+
+// Opens the File menu to see what's in it, and closes it again.
+pub fn file_commands(tab: BrowserTab) -> List<Text> {
+  tab.click("File")
+  commands = tab.texts(css(".play-menu button"))
+  tab.press("escape")
+  commands
+}
+
+// Returns the text that the browser has saved for the open play.
+pub fn saved_text(tab: BrowserTab) -> Text? { tab.stored(:unsent, "play") }

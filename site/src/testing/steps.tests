@@ -10,6 +10,10 @@ pub fn open_saved(play: Str) -> BrowserTab {
 
 pub fn row(name: Str) -> Text { css(".entry-name", text: name) }
 
+pub fn click_each(tab: BrowserTab, targets: [Str]) {
+  for target in targets { tab.click(target) }
+}
+
 pub fn enter(tab: BrowserTab, field: Str, text: Str) {
   tab.type(field, text)
   tab.press("enter")
@@ -38,9 +42,12 @@ pub fn write_out(tab: BrowserTab, name: Str, section: Str) {
   tab.click(role(:menuitem, name))
 }
 
-pub fn choose(tab: BrowserTab, command: Str) {
-  tab.click("File")
-  tab.click(command)
+// Chooses a command from the File menu.
+pub fn choose(tab: BrowserTab, command: Str) { click_each(tab, ["File", command]) }
+
+pub fn replace_by(tab: BrowserTab, command: Str) {
+  choose(tab, command)
+  tab.click("Replace it")
 }
 
 pub fn open_file(tab: BrowserTab, contents: [u8]) {

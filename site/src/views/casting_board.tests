@@ -1,7 +1,7 @@
 import test_tabs { BrowserTab, css, open_tab, role }
 import ../rules/saving
 import ../rules/scripts { play_of }
-import ../testing/plays { open_small_play }
+import ../testing/plays { open_tower }
 import ../testing/readings { cast_list, figures }
 import ../testing/steps { enter, open_saved }
 
@@ -12,7 +12,7 @@ test "a first visit shows the sample" {
 }
 
 test "the board shows who plays what, and the tight change" {
-  tab = open_small_play()
+  tab = open_tower()
   expect figures(tab) == ["3 of 4", "2", "1", "2", "25:00"]
   expect cast_list(tab) == "Ann King Ghost Bob Fool Nobody Guard"
   expect tab.texts(css(".tight-changes .badge")) == ["0:30 to spare"]
@@ -31,7 +31,7 @@ fn drawn_at(tab: BrowserTab, target: Str) -> (F64, F64) {
 }
 
 test "stints, changes and the intermission are drawn at their times" {
-  tab = open_small_play()
+  tab = open_tower()
   expect tab.count(css(".stint")) == 6
   expect drawn_at(tab, role(:img, "Ghost, 7:00 to 11:00")) == (7.0, 11.0)
   expect drawn_at(tab, role(:img, "King, 23:00 to 25:00")) == (23.0, 25.0)
@@ -44,7 +44,7 @@ test "stints, changes and the intermission are drawn at their times" {
 }
 
 test "the director decides what counts as tight" {
-  tab = open_small_play()
+  tab = open_tower()
   enter(tab, "Tight if the time to spare is under", "30s")
   expect tab.is_visible("There are none. Every change has at least 0:30 to spare.")
   expect tab.count(css(".tight-mark")) == 0

@@ -1,5 +1,5 @@
 import test_tabs { BrowserTab, css }
-import ../testing/plays { open_small_play }
+import ../testing/plays { open_tower }
 
 with test_tabs
 
@@ -10,7 +10,7 @@ fn times_in_tip(tab: BrowserTab, target: Str) -> Text {
 }
 
 test "the keys reach the times of every stint that the mouse does" {
-  tab = open_small_play()
+  tab = open_tower()
   tab.click("On stage")
   tab.focus(css(".lane:nth-child(2) .role-chip"))
   tab.press("shift+tab")
@@ -31,7 +31,7 @@ test "the keys reach the times of every stint that the mouse does" {
 }
 
 test "and those of every section" {
-  tab = open_small_play()
+  tab = open_tower()
   var shown = Map<Text, Text>()
   tab.focus("Acts, scenes and passages")
   for _ in 0..9 {

@@ -1,12 +1,12 @@
 import test_tabs { css, open_tab }
-import ../testing/plays { open_small_play }
+import ../testing/plays { open_tower }
 import ../testing/readings { cast_list, figures, pinned_roles, printed }
 import ../testing/steps { cut, enter, row }
 
 with test_tabs
 
 test "a running sheet has each entrance and change in order" {
-  tab = open_small_play()
+  tab = open_tower()
   tab.click("Company")
   expect tab.texts(css(".load"))
     == ["2 roles · 2 changes · 11:00 on stage", "1 role · 0 changes · 15:00 on stage"]
@@ -18,7 +18,7 @@ test "a running sheet has each entrance and change in order" {
 }
 
 test "a third actor covers the last role, and takes the tight change away" {
-  tab = open_small_play()
+  tab = open_tower()
   tab.click("Company")
   enter(tab, "New actors", "Cy")
   enter(tab, "Name of Bob", "Robert")
@@ -28,7 +28,7 @@ test "a third actor covers the last role, and takes the tight change away" {
 }
 
 test "a list of names that ends in an invisible character doesn't cost the director the play" {
-  tab = open_small_play()
+  tab = open_tower()
   tab.click("Company")
   tab.paste("New actors", "Cy, \u{200b}")
   tab.press("enter")
@@ -37,7 +37,7 @@ test "a list of names that ends in an invisible character doesn't cost the direc
 }
 
 test "removing a pinned actor asks first, and Undo brings back the pin" {
-  tab = open_small_play()
+  tab = open_tower()
   tab.click("Company")
   tab.click("Remove Ann")
   expect tab.is_visible("That also unpins King.")
@@ -49,7 +49,7 @@ test "removing a pinned actor asks first, and Undo brings back the pin" {
 }
 
 test "removing an actor leaves a pin that another tab has since given to someone else" {
-  tab = open_small_play()
+  tab = open_tower()
   other = open_tab("/")
   tab.click("Company")
   tab.click("Remove Ann")
@@ -60,7 +60,7 @@ test "removing an actor leaves a pin that another tab has since given to someone
 }
 
 test "the printout has the uncovered role and every running sheet, whichever view is open" {
-  tab = open_small_play()
+  tab = open_tower()
   expect not tab.is_visible("Uncovered: Guard")
   for view in ["Casting", "Company"] {
     tab.click(view)
@@ -78,7 +78,7 @@ test "the printout has the uncovered role and every running sheet, whichever vie
 }
 
 test "the printout names every uncovered role, and has no such line if there are none" {
-  tab = open_small_play()
+  tab = open_tower()
   cut(tab, "Haunting")
   expect printed(tab)[..2] == ["The Tower", "Ann"]
 
@@ -89,7 +89,7 @@ test "the printout names every uncovered role, and has no such line if there are
 }
 
 test "a notice that's still on the screen isn't printed" {
-  tab = open_small_play()
+  tab = open_tower()
   cut(tab, "Haunting")
   expect tab.is_visible("Recast Guard to Ann.")
   tab.set_printing(true)

@@ -1,12 +1,12 @@
 import test_tabs { BrowserTab, css, wait }
-import ../testing/plays { open_small_play }
+import ../testing/plays { open_tower }
 import ../testing/readings { cast_list, pinned_roles }
 import ../testing/steps { cut }
 
 with test_tabs
 
 fn open_grid() -> BrowserTab {
-  tab = open_small_play()
+  tab = open_tower()
   tab.click("Doubling")
   wait(1s)
   tab
@@ -56,7 +56,7 @@ test "a pair is chosen by its square or by name, and gives way when one of its r
 }
 
 test "the stage chart has each role in order of appearance" {
-  tab = open_small_play()
+  tab = open_tower()
   cut(tab, "Dawn")
   tab.click("On stage")
   expect cast_list(tab) == "Fool Bob Ghost Ann Guard Nobody King Ann"

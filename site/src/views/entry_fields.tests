@@ -1,5 +1,6 @@
 import test_tabs { wait }
-import ../testing/plays { open_small_play }
+import ../testing/plays { open_tower }
+import ../testing/readings { saved_text }
 
 with test_tabs
 
@@ -17,7 +18,7 @@ type Interruption = narrow_window | reload
 test "what's been typed is saved, even if its field goes before it's been left" {
   set_time_limit(2m)
   field = each(Field.all)
-  tab = open_small_play()
+  tab = open_tower()
   tab.click(field.way_in)
   tab.type(field.label, field.typed)
   match each(Interruption.all) {
@@ -27,5 +28,5 @@ test "what's been typed is saved, even if its field goes before it's been left" 
 
   wait(1s)
   tab.press("tab")  // This leaves the field, if it's still there.
-  expect tab.stored(:unsent, "play") is some(text) and text.contains(field.saved)
+  expect saved_text(tab) is some(text) and text.contains(field.saved)
 }

@@ -2,9 +2,9 @@ import test_tabs { BrowserTab, css, open_tab, wait }
 import ../rules/dream { dream }
 import ../rules/saving
 import ../rules/scripts { play_of }
-import ../testing/plays { open_small_play, sleeper, small_play }
+import ../testing/plays { open_tower, sleeper, tower }
 import ../testing/readings { cast_list, figures, write_outs }
-import ../testing/steps { cut, enter, open_saved, pin }
+import ../testing/steps { click_each, cut, enter, open_saved, pin }
 
 with test_tabs
 
@@ -31,7 +31,7 @@ fn mark_essential(tab: BrowserTab, names: [Str]) {
 }
 
 test "the plan is to lose the Guard, or once he's essential, the Ghost" {
-  tab = open_small_play()
+  tab = open_tower()
   expect fit(tab) == ["Guard, out of the whole play", "2:00", total("2:00")]
   expect tab.is_visible("Apply") and tab.is_disabled("Undo") and write_outs(tab) == []
 
@@ -41,7 +41,7 @@ test "the plan is to lose the Guard, or once he's essential, the Ghost" {
 }
 
 test "with both of them essential the Fool gives way, and one Undo takes that back" {
-  tab = open_small_play()
+  tab = open_tower()
   mark_essential(tab, ["Guard", "Ghost"])
   expect cast_list(tab).ends_with("Nobody Fool")
   expect fit(tab)
@@ -56,7 +56,7 @@ test "with both of them essential the Fool gives way, and one Undo takes that ba
 }
 
 test "it respects never propose, and names the Guard if the Fool can't give way" {
-  tab = open_saved(small_play.replace(`"Guard",`, `"Guard", "ruled_out": [22],`))
+  tab = open_saved(tower.replace(`"Guard",`, `"Guard", "ruled_out": [22],`))
   mark_essential(tab, ["Guard", "Ghost"])
   expect fit(tab) == ["Fool, out of “Tower”", "6:00", "Fool, out of “Gate”", "2:00", total("8:00")]
   tab.click("Apply")
@@ -102,9 +102,9 @@ test "a saved casting that could be bettered gets a plan with no lines" {
 }
 
 test "a plan outlasts a look at another view, but not a change, even one that's undone" {
-  tab = open_small_play()
+  tab = open_tower()
   _ = fit(tab)
-  for view in ["Doubling", "Casting"] { tab.click(view) }
+  click_each(tab, ["Doubling", "Casting"])
   expect tab.is_visible("Apply")
   enter(tab, "Title of the play", "The Keep")
   tab.click("Undo")
@@ -117,7 +117,7 @@ test "a plan outlasts a look at another view, but not a change, even one that's 
 
 test "a change in another tab withdraws a plan, even one that's still being worked out" {
   set_time_limit(2m)
-  (tab, other) = (open_small_play(), open_tab("/"))
+  (tab, other) = (open_tower(), open_tab("/"))
   tab.click(button)
   if each(false, true) { wait(1s) }
   cut(other, "Dawn")

@@ -1,13 +1,13 @@
 import random
 import test_tabs { css, role, wait }
-import ../testing/plays { drop_king_from_feast, open_small_play, small_play }
+import ../testing/plays { drop_king_from_feast, open_tower, tower }
 import ../testing/readings { cast_list, chips, figures, outline_rows }
 import ../testing/steps { cut, enter, open_saved, pin, row }
 
 with test_tabs
 
 test "a change stops being tight at the margin, and stops being possible a second short" {
-  tab = open_small_play()
+  tab = open_tower()
   tab.click(row("Stairs"))
   enter(tab, "Running time", "2.5")
   expect tab.value("Running time") == "2:30" and figures(tab) == ["3 of 4", "2", "0", "2", "25:30"]
@@ -18,7 +18,7 @@ test "a change stops being tight at the margin, and stops being possible a secon
 }
 
 test "a time that's refused, or that the director thinks better of, doesn't stay in its field" {
-  tab = open_small_play()
+  tab = open_tower()
   pin(tab, "Ghost", "Ann")
   tab.click(row("Stairs"))
   enter(tab, "Running time", "soon")
@@ -30,7 +30,7 @@ test "a time that's refused, or that the director thinks better of, doesn't stay
 }
 
 test "what's left half typed goes to the section that it was typed for" {
-  tab = open_small_play()
+  tab = open_tower()
   tab.click(row("Stairs"))
   tab.type("Title", "Ladder")
   tab.click(row("Dawn"))
@@ -41,7 +41,7 @@ test "what's left half typed goes to the section that it was typed for" {
 }
 
 test "a running time that's being typed is kept when a tablet is turned" {
-  tab = open_small_play()
+  tab = open_tower()
   tab.click(row("Stairs"))
   tab.type("Running time", "3:00")
   tab.resize(800, 1280)
@@ -50,7 +50,7 @@ test "a running time that's being typed is kept when a tablet is turned" {
 }
 
 test "someone who enters stays for the rest of the scene, until they're given an exit" {
-  tab = open_small_play()
+  tab = open_tower()
   tab.click(row("Stairs"))
   enter(tab, "Enter at the start", "Page")
   expect tab.texts(css(".on-stage")) == ["It opens with Fool and Page on stage."]
@@ -62,14 +62,14 @@ test "someone who enters stays for the rest of the scene, until they're given an
 }
 
 test "an act opens with those in the first scene that's left" {
-  tab = open_small_play()
+  tab = open_tower()
   cut(tab, "Dawn")
   tab.click(row("Act 1"))
   expect tab.has_text(css(".on-stage"), "It opens with Fool on stage.")
 }
 
 test "a name that's part of another role's can be added, and is then the one that Enter picks" {
-  tab = open_small_play()
+  tab = open_tower()
   tab.click(row("Stairs"))
   tab.type("Enter at the start", "Host")
   tab.click(role(:option, "New role: Host"))
@@ -79,7 +79,7 @@ test "a name that's part of another role's can be added, and is then the one tha
 }
 
 test "Enter makes a new role of a name that's only inside another" {
-  tab = open_small_play()
+  tab = open_tower()
   tab.click(row("Stairs"))
   enter(tab, "Enter at the start", "Host")
   expect tab.is_visible(role(:img, "Host, 5:00 to 11:00"))
@@ -87,14 +87,14 @@ test "Enter makes a new role of a name that's only inside another" {
 }
 
 test "Enter takes a role by the start of its name" {
-  tab = open_small_play()
+  tab = open_tower()
   tab.click(row("Stairs"))
   enter(tab, "Enter at the start", "gh")
   expect tab.is_visible(role(:img, "Ghost, 5:00 to 11:00")) and figures(tab)[0].ends_with("of 4")
 }
 
 test "Enter brings on nobody else for a role that's there already" {
-  tab = open_saved(small_play.replace(`"Ghost"`, `"Guardian"`))
+  tab = open_saved(tower.replace(`"Ghost"`, `"Guardian"`))
   tab.click(row("Gate"))
   enter(tab, "Enter at the start", each("guard", "fo"))
   expect tab.texts(css(".cues-entrance .chip")) == ["Fool ×", "Guard ×"]
@@ -102,7 +102,7 @@ test "Enter brings on nobody else for a role that's there already" {
 }
 
 test "a role that has the text elsewhere can still be picked, and so can a new one" {
-  tab = open_small_play()
+  tab = open_tower()
   tab.click(row("Gate"))
   tab.type("Exit at the end", "G")
   expect tab.texts(css("[role=option]")) == ["Ghost", "Guard", "King", "New role: G"]
@@ -114,7 +114,7 @@ test "a role that has the text elsewhere can still be picked, and so can a new o
 }
 
 test "an exit with no entrance is pointed out" {
-  tab = open_small_play()
+  tab = open_tower()
   tab.click(row("Dawn"))
   enter(tab, "Exit at the end", "ghost")
   expect tab.is_visible(
@@ -124,7 +124,7 @@ test "an exit with no entrance is pointed out" {
 }
 
 test "the details say how long an entrance lasts" {
-  tab = open_small_play()
+  tab = open_tower()
   tab.click(row("Gate"))
   expect tab.texts(css(".on-stage")) == [
     "It opens with Fool and Guard on stage. An entrance here lasts until the role exits, even in a "
@@ -133,7 +133,7 @@ test "the details say how long an entrance lasts" {
 }
 
 test "an exit that keeps someone on after their scene is pointed out" {
-  tab = open_small_play()
+  tab = open_tower()
   tab.click(row(each("Act 1", "Gate")))
   enter(tab, "Exit at the end", "ghost")
   expect tab.is_visible(
@@ -143,7 +143,7 @@ test "an exit that keeps someone on after their scene is pointed out" {
 }
 
 test "the intermission can be stepped into an act" {
-  tab = open_small_play()
+  tab = open_tower()
   tab.click(row("Intermission"))
   tab.click("Move earlier")
   tab.click("Move earlier")
@@ -156,7 +156,7 @@ test "the intermission can be stepped into an act" {
 }
 
 test "a scene is deleted with its passages, and Undo brings them back" {
-  tab = open_small_play()
+  tab = open_tower()
   tab.click(row("Tower"))
   tab.click("Delete this scene")
   expect outline_rows(tab)
@@ -166,7 +166,7 @@ test "a scene is deleted with its passages, and Undo brings them back" {
 }
 
 test "Enter after a comma brings on nobody else, and sends nobody else off" {
-  tab = open_small_play()
+  tab = open_tower()
   tab.click(row("Feast"))
   enter(tab, "Enter at the start", "Cy,")
   expect chips(tab, "entrance") == "King, Fool, Cy"
@@ -176,7 +176,7 @@ test "Enter after a comma brings on nobody else, and sends nobody else off" {
 }
 
 test "Down and then Enter takes the first name that's offered" {
-  tab = open_small_play()
+  tab = open_tower()
   tab.click(row("Feast"))
   tab.press_in("Enter at the start", "down")
   tab.press("enter")
@@ -190,7 +190,7 @@ const field_keys = [
 test "whatever came before, Enter in an empty field takes just a name that the arrows moved to" {
   set_time_limit(3m)
   (cue, field) = each(("entrance", "Enter at the start"), ("exit", "Exit at the end"))
-  tab = open_small_play()
+  tab = open_tower()
   tab.click("Roles")
   enter(tab, "New roles", "A, B, C, D, E, F, H, I, J, K")
   tab.click(row("Feast"))

@@ -1,18 +1,18 @@
 import test_tabs { BrowserTab, css, role }
-import ../testing/plays { open_small_play, small_play }
+import ../testing/plays { open_tower, tower }
 import ../testing/readings { cast_list, figures, outline_rows, pinned_roles }
 import ../testing/steps { cut, enter, open_saved, pin, row }
 
 with test_tabs
 
 test "each row has the running time of all that's in it" {
-  expect outline_rows(open_small_play())
+  expect outline_rows(open_tower())
     == "Act 1 13:00 Dawn 5:00 Tower 6:00 Stairs 2:00 Haunting 4:00 "
       + "Gate 2:00 Intermission 10:00 Act 2 2:00 Feast 2:00"
 }
 
 test "cutting the Ghost's passage frees Ann for the Guard, until it's restored" {
-  tab = open_small_play()
+  tab = open_tower()
   cut(tab, "Haunting")
   expect outline_rows(tab).starts_with("Act 1 9:00 Dawn 5:00 Tower 2:00 Stairs 2:00 Haunting cut")
   expect cast_list(tab) == "Ann King Guard Bob Fool"
@@ -23,7 +23,7 @@ test "cutting the Ghost's passage frees Ann for the Guard, until it's restored" 
 }
 
 test "a cut that takes away a pinned actor's changing time has to be agreed" {
-  tab = open_small_play()
+  tab = open_tower()
   pin(tab, "Ghost", "Ann")
   cut(tab, "Stairs")
   expect tab.has_text(css("dialog"), "with 0:00 off stage for a change that takes 1:30.")
@@ -36,7 +36,7 @@ test "a cut that takes away a pinned actor's changing time has to be agreed" {
 }
 
 test "a scene is moved with the keys" {
-  tab = open_small_play()
+  tab = open_tower()
   tab.click(row("Gate"))
   tab.press("alt+shift+up")
   expect outline_rows(tab).starts_with("Act 1 13:00 Dawn 5:00 Gate 2:00 Tower 6:00")
@@ -45,7 +45,7 @@ test "a scene is moved with the keys" {
 }
 
 test "a scene is dragged into another act, but not into a scene" {
-  tab = open_small_play()
+  tab = open_tower()
   tab.drag(row("Gate"), row("Dawn"))
   expect tab.is_visible("A scene goes in an act, or between acts.") and tab.is_disabled("Undo")
   tab.drag(row("Gate"), row("Act 2"))
@@ -53,7 +53,7 @@ test "a scene is dragged into another act, but not into a scene" {
 }
 
 test "new sections go beside or inside the selected one" {
-  tab = open_small_play()
+  tab = open_tower()
   tab.click("Select Dawn")
   tab.click("Add scene")
   tab.click("Add passage")
@@ -61,7 +61,7 @@ test "new sections go beside or inside the selected one" {
 }
 
 test "a new scene runs as long as its passages, and any lead-in that it's given" {
-  tab = open_small_play()
+  tab = open_tower()
   tab.click(row("Feast"))
   tab.click("Add scene")
   tab.click("Add passage")
@@ -83,7 +83,7 @@ fn rows_with_lead_ins(tab: BrowserTab) -> Text {
 
 test "the lead-ins of a saved act and scene are kept and shown, unless they're cut" {
   tab = open_saved(
-    small_play
+    tower
       .replace(`"title": "Tower",`, `"title": "Tower", "length": 45,`)
       .replace(`{"id": 1,`, `{"id": 1, "length": 60,`)
   )
@@ -94,7 +94,7 @@ test "the lead-ins of a saved act and scene are kept and shown, unless they're c
 }
 
 test "a scene's first passage takes over its time, and one Undo gives that back" {
-  tab = open_small_play()
+  tab = open_tower()
   before = outline_rows(tab)
   tab.click(row("Dawn"))
   tab.click("Add passage")
@@ -108,7 +108,7 @@ test "a scene's first passage takes over its time, and one Undo gives that back"
 }
 
 test "untitled passages are told apart by their numbers, and by who enters" {
-  tab = open_saved(small_play.replace(`"Stairs"`, `""`).replace(`"Haunting"`, `""`))
+  tab = open_saved(tower.replace(`"Stairs"`, `""`).replace(`"Haunting"`, `""`))
   expect outline_rows(tab).contains("Tower 6:00 Passage 1 2:00 Passage 2 4:00")
   expect tab.has_text(css(".tight-changes"), "before Passage 2 of “Tower”")
 

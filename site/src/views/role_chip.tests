@@ -1,5 +1,5 @@
 import test_tabs { css, open_tab }
-import ../testing/plays { open_small_play }
+import ../testing/plays { open_tower }
 import ../testing/readings { cast_list, pinned_roles }
 import ../testing/steps { pin }
 
@@ -8,20 +8,20 @@ with test_tabs
 const as_opened = "Ann King Ghost Bob Fool Nobody Guard"
 
 test "the menu says what each pin would disturb" {
-  tab = open_small_play()
+  tab = open_tower()
   tab.click("Cast Guard")
   expect tab.texts(css(".consequence")) == ["clashes with Ghost", "clashes with Fool"]
 }
 
 test "the keys can find out when an uncovered role is on" {
-  tab = open_small_play()
+  tab = open_tower()
   tab.press_in("Cast Fool", "tab")
   tab.press("enter")
   expect tab.texts(css(".times")) == ["On stage 11:00 to 13:00"]
 }
 
 test "a pin takes the actor from a proposed role, and lasts through a recast and a reload" {
-  tab = open_small_play()
+  tab = open_tower()
   pin(tab, "Guard", "Ann")
   expect tab.is_visible("Recast Ghost to nobody and Guard to Ann.")
   expect tab.is_focused("Cast Guard (pinned)")
@@ -37,7 +37,7 @@ test "a pin takes the actor from a proposed role, and lasts through a recast and
 }
 
 test "a pin that clashes with another changes nothing if the director says no" {
-  tab = open_small_play()
+  tab = open_tower()
   pin(tab, "Fool", "Ann")
   expect tab.is_visible("Ann would be pinned to both, and they would be on stage together.")
   tab.press("escape")
@@ -45,7 +45,7 @@ test "a pin that clashes with another changes nothing if the director says no" {
 }
 
 test "giving up the older pin is one step, which can be undone and redone" {
-  tab = open_small_play()
+  tab = open_tower()
   pin(tab, "Ghost", "Ann")
   pin(tab, "Guard", "Ann")
   tab.click("Unpin Ghost and go on")
@@ -57,7 +57,7 @@ test "giving up the older pin is one step, which can be undone and redone" {
 }
 
 test "an answer that's given late keeps what another tab has pinned meanwhile" {
-  tab = open_small_play()
+  tab = open_tower()
   other = open_tab("/")
   pin(tab, "Fool", "Ann")
   pin(other, "Guard", "Bob")

@@ -1,12 +1,12 @@
 import test_tabs { BrowserTab, css, role }
-import ../testing/plays { open_small_play }
+import ../testing/plays { open_tower }
 import ../testing/readings { figures }
 import ../testing/steps { enter }
 
 with test_tabs
 
 fn open_roles() -> BrowserTab {
-  tab = open_small_play()
+  tab = open_tower()
   tab.click("Roles")
   tab
 }

@@ -1,14 +1,14 @@
 import test_tabs { css, open_tab, wait }
 import ../rules/dream { dream }
 import ../rules/saving
-import ../testing/plays { drop_king_from_feast, open_small_play }
+import ../testing/plays { drop_king_from_feast, open_tower }
 import ../testing/readings { cast_list, figures, pinned_roles }
 import ../testing/steps { enter, open_saved, row }
 
 with test_tabs
 
 test "an uncovered role is listed, with what stops each actor" {
-  tab = open_small_play()
+  tab = open_tower()
   wait(1s)
   expect tab.is_visible("Nobody is free for Guard")
   expect tab.has_text(css(".advice"), "No single move was found")
@@ -20,7 +20,7 @@ test "an uncovered role is listed, with what stops each actor" {
 }
 
 test "a suggested move is drawn where it goes, and does what it says" {
-  tab = open_small_play()
+  tab = open_tower()
   drop_king_from_feast(tab)
   wait(1s)
   expect tab.texts(css(".instruction")) == [
@@ -40,7 +40,7 @@ test "a suggested move is drawn where it goes, and does what it says" {
 }
 
 test "a move that helps only partly says so, and so does a stage that's too full" {
-  tab = open_small_play()
+  tab = open_tower()
   drop_king_from_feast(tab)
   tab.click(row("Dawn"))
   enter(tab, "Enter at the start", "Maid")

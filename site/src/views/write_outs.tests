@@ -1,7 +1,7 @@
 import test_tabs { BrowserTab, css, role }
-import ../testing/plays { open_small_play, sleeper, small_play }
+import ../testing/plays { open_tower, sleeper, tower }
 import ../testing/readings { cast_list, figures, is_on_just, pinned_roles, write_outs }
-import ../testing/steps { cut, open_saved, pin, row, write_out }
+import ../testing/steps { click_each, cut, open_saved, pin, row, write_out }
 
 with test_tabs
 
@@ -47,7 +47,7 @@ test "restoring her to Lobby has to be agreed while Ann is pinned to both" {
 }
 
 test "a write-out moves with its scene, covers a new passage, and goes when the scene does" {
-  tab = open_small_play()
+  tab = open_tower()
   write_out(tab, "Fool", "Tower")
   expect is_on_just(tab, "Fool", ["0:00 to 5:00", "11:00 to 13:00", "23:00 to 25:00"])
   expect is_on_just(tab, "Ghost", ["7:00 to 11:00"])
@@ -67,25 +67,25 @@ test "a write-out moves with its scene, covers a new passage, and goes when the 
 }
 
 test "the King is written out of the whole play, and his pin waits for him" {
-  tab = open_small_play()
+  tab = open_tower()
   write_out(tab, "Fool", "Dawn")
-  for step in ["Roles", "Write out King"] { tab.click(step) }
+  click_each(tab, ["Roles", "Write out King"])
   expect figures(tab)[0] == "2 of 3"
   expect tab.texts(css(".player"))[0] == "Never on stage (pinned to Ann)"
   tab.click("Casting")
   expect write_outs(tab) == ["King, out of the whole play", "Fool, out of “Dawn”"]
 
   tab.click(css(".inspector li:last-child button"))
-  for step in ["Roles", "Restore King"] { tab.click(step) }
+  click_each(tab, ["Roles", "Restore King"])
   expect figures(tab)[0] == "3 of 4" and tab.texts(css(".player"))[0] == "Ann (pinned)"
 }
 
 test "a role that's deleted takes its write-outs from the outline and the details" {
-  tab = open_small_play()
+  tab = open_tower()
   write_out(tab, "Fool", "Tower")
   write_out(tab, "Ghost", "Tower")
   expect tab.is_visible(role(:img, "Without Fool and Ghost"))
-  for step in ["Roles", "Delete Fool"] { tab.click(step) }
+  click_each(tab, ["Roles", "Delete Fool"])
   expect tab.is_visible(role(:img, "Without Ghost"))
   expect tab.texts(css(".inspector .write-out")) == ["Ghost, out of “Tower”"]
 }
@@ -99,7 +99,7 @@ fn offered(tab: BrowserTab, section: Str) -> List<Text> {
 }
 
 test "a section offers whoever is on in any of it, and says who is kept off from further out" {
-  tab = open_small_play()
+  tab = open_tower()
   expect offered(tab, "Tower") == ["Fool", "Ghost"]
   write_out(tab, "Fool", "Tower")
   write_out(tab, "King", "Act 1")
@@ -111,7 +111,7 @@ test "a section offers whoever is on in any of it, and says who is kept off from
 }
 
 test "an entrance that's written out is struck through, until that's undone" {
-  tab = open_saved(small_play.replace(`"Haunting"`, `""`))
+  tab = open_saved(tower.replace(`"Haunting"`, `""`))
   write_out(tab, "Ghost", "Tower")
   expect tab.texts(css(".entry-cues del")) == ["Ghost"]
   tab.click("Undo")
