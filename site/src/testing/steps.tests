@@ -42,6 +42,20 @@ pub fn write_out(tab: BrowserTab, name: Str, section: Str) {
   tab.click(role(:menuitem, name))
 }
 
+// Opens an actor's menu of swaps, and returns what it offers.
+pub fn open_swap_menu(tab: BrowserTab, actor: Str) -> List<Text> {
+  tab.click("Company")
+  tab.click("{actor}: Swap roles with")
+  tab.texts(css(".partner"))
+}
+
+// Makes the swap, and goes back to Casting.
+pub fn swap(tab: BrowserTab, actor: Str, other: Str) {
+  choice = open_swap_menu(tab, actor).first_where(it => it.starts_with("{other} (")) else panic("no offer")
+  tab.click(choice)
+  tab.click("Casting")
+}
+
 // Chooses a command from the File menu.
 pub fn choose(tab: BrowserTab, command: Str) { click_each(tab, ["File", command]) }
 

@@ -2,8 +2,8 @@ import test_tabs { BrowserTab, css, open_tab, role }
 import ../rules/saving
 import ../rules/scripts { play_of }
 import ../testing/plays { open_tower }
-import ../testing/readings { cast_list, figures }
-import ../testing/steps { enter, open_saved }
+import ../testing/readings { cast_list, figures, saved_text }
+import ../testing/steps { enter, open_saved, row, swap }
 
 with test_tabs
 
@@ -77,4 +77,22 @@ test "Recast prefers one tight change to several between the same two roles" {
   expect cast_list(tab) == "Ann King Bob Spy Queen"
   expect tab.texts(css(".tight-changes .badge")) == ["0:00 to spare"]
   expect tab.has_text(css(".tight-changes"), "Bob, from Spy to Queen")
+}
+
+test "an edit that changes the doubling leaves an actor the evening that they can still play" {
+  set_time_limit(2m)
+  tab = open_tab("/")
+  swap(tab, "Ben", "Hugo")
+  expect cast_list(tab).contains("Ben Lady Vane First Mate Postmistress Doctor Carys")
+  before = proposal_in(tab)
+
+  tab.click(row("The lamp room"))
+  enter(tab, "Running time", "1:00")
+  expect cast_list(tab).contains("Ben Lady Vane Postmistress Doctor Carys")
+  expect figures(tab)[..3] == ["20 of 23", "9", "1"]
+  expect proposal_in(tab).count((role, actor) => (before.get(role) else actor) != actor) <= 3
+}
+
+fn proposal_in(tab: BrowserTab) -> Map<Int, Int> {
+  saving.read(saved_text(tab) else "")?.proposal else panic("a play is saved")
 }

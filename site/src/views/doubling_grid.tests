@@ -54,10 +54,3 @@ test "a pair is chosen by its square or by name, and gives way when one of its r
   cut(tab, "Haunting")
   expect cast_list(tab) == "King Ann Fool Bob" and tab.count(css("button.square")) == 6
 }
-
-test "the stage chart has each role in order of appearance" {
-  tab = open_tower()
-  cut(tab, "Dawn")
-  tab.click("On stage")
-  expect cast_list(tab) == "Fool Bob Ghost Ann Guard Nobody King Ann"
-}

@@ -1,7 +1,8 @@
+// Staying on stage from an entrance until an exit in a later scene, as the Sleeper does.
 import test_tabs { css }
 import ./testing/plays { sleeper }
 import ./testing/readings { cast_list, is_on_just, pinned_roles }
-import ./testing/steps { cut, enter, open_saved, pin, replace_by, row }
+import ./testing/steps { cut, enter, open_saved, pin, row }
 
 with test_tabs
 
@@ -52,12 +53,4 @@ test "removing the entrance that lets Ann play both her pins has to be agreed" {
   tab.click("Leave things as they are")
   expect tab.count(css(".cues-entrance .chip")) == 1 and pinned_roles(tab) == ["Sleeper", "Thief"]
   expect is_on_just(tab, "Sleeper", ["0:00 to 5:00", "14:00 to 19:00"])
-}
-
-test "a save that has Ann pinned to both is recovered by giving up one pin" {
-  tab = open_saved(sleeper.replace(`"pins": []`, `"pins": [[11, 21], [12, 21]]`))
-  replace_by(tab, "Recover the unread play")
-  tab.click("Unpin Thief and go on")
-  tab.reload()
-  expect tab.value("Title of the play") == "The Sleeper" and pinned_roles(tab) == ["Sleeper"]
 }

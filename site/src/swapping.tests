@@ -1,34 +1,21 @@
+// Swapping two actors' roles on Company, and what follows from that in the other views.
 import test_tabs { BrowserTab, css, open_tab, wait }
 import ./rules/dream { dream }
 import ./rules/saving
 import ./testing/plays { inn, sleeper }
-import ./testing/readings { cast_list, figures, pinned_roles, printed, saved_text, write_outs }
-import ./testing/steps { enter, open_saved, pin, row }
+import ./testing/readings { cast_list, figures, pinned_roles, printed, write_outs }
+import ./testing/steps { enter, open_saved, open_swap_menu, pin, row, swap }
 
 with test_tabs
 
 const as_saved = "Ann Host Cook Bob Guest Cy Porter Maid"
 const as_swapped = "Ann Guest Bob Host Cook Cy Porter Maid"
 
-// Opens an actor's menu, and returns what it offers.
-fn offers(tab: BrowserTab, actor: Str) -> List<Text> {
-  tab.click("Company")
-  tab.click("{actor}: Swap roles with")
-  tab.texts(css(".partner"))
-}
-
-// Makes the swap, and goes back to Casting.
-fn swap(tab: BrowserTab, actor: Str, other: Str) {
-  choice = offers(tab, actor).first_where(it => it.starts_with("{other} (")) else panic("no offer")
-  tab.click(choice)
-  tab.click("Casting")
-}
-
 test "Ann and Bob take each other's roles, and every view follows" {
   set_time_limit(2m)
   tab = open_saved(inn)
   expect cast_list(tab) == as_saved
-  expect offers(tab, "Ann") == ["Bob (Guest)", "Cy (Porter, Maid)"]
+  expect open_swap_menu(tab, "Ann") == ["Bob (Guest)", "Cy (Porter, Maid)"]
   tab.click("Bob (Guest)")
   expect tab.is_visible("Ann and Bob have swapped roles.")
   expect tab.is_focused("Ann: Swap roles with")
@@ -89,7 +76,7 @@ test "an actor with no roles can swap, but two such have nothing to undo" {
   tab.click("Company")
   expect not tab.screen().contains("Swap roles with")
   enter(tab, "New actors", "Bob, Cy, Di")
-  expect offers(tab, "Cy") == ["Ann (Sleeper)", "Bob (Thief)", "Di (no role)"]
+  expect open_swap_menu(tab, "Cy") == ["Ann (Sleeper)", "Bob (Thief)", "Di (no role)"]
   tab.click("Ann (Sleeper)")
   tab.click("Casting")
   expect cast_list(tab) == "Ann Bob Thief Cy Sleeper Di"
@@ -187,26 +174,8 @@ test "so does a role that could then be covered, which Recast covers" {
 
 test "a menu that's open while another tab swaps offers and swaps the roles as they now are" {
   (tab, other) = (open_saved(inn), open_tab("/"))
-  _ = offers(tab, "Ann")
+  _ = open_swap_menu(tab, "Ann")
   swap(other, "Bob", "Cy")
   tab.click("Bob (Porter, Maid)")
   expect cast_list(other) == "Ann Porter Maid Bob Host Cook Cy Guest"
-}
-
-test "an edit that changes the doubling leaves an actor the evening that they can still play" {
-  set_time_limit(2m)
-  tab = open_tab("/")
-  swap(tab, "Ben", "Hugo")
-  expect cast_list(tab).contains("Ben Lady Vane First Mate Postmistress Doctor Carys")
-  before = proposal_in(tab)
-
-  tab.click(row("The lamp room"))
-  enter(tab, "Running time", "1:00")
-  expect cast_list(tab).contains("Ben Lady Vane Postmistress Doctor Carys")
-  expect figures(tab)[..3] == ["20 of 23", "9", "1"]
-  expect proposal_in(tab).count((role, actor) => (before.get(role) else actor) != actor) <= 3
-}
-
-fn proposal_in(tab: BrowserTab) -> Map<Int, Int> {
-  saving.read(saved_text(tab) else "")?.proposal else panic("a play is saved")
 }

@@ -1,3 +1,4 @@
+// Putting another play in place of the open one, and bringing back the one that was replaced.
 import random
 import test_tabs { BrowserTab, css, open_tab }
 import ./testing/plays { open_tower, sleeper }
