@@ -53,6 +53,24 @@ test "only a play that's been worked on displaces it, and the question says so f
   expect kept_title(tab) == "Mine"
 }
 
+test "a play that's replaced by its own file isn't kept, and leaves nothing to undo" {
+  tab = open_tower()
+  choose(tab, "Save to a file")
+  open_file(tab, tab.downloads()[0].body)
+  expect tab.is_visible("It has no changes to keep.")
+  tab.click("Replace it")
+  expect kept_title(tab) is none and tab.is_disabled("Undo")
+}
+
+test "a play with no title still has a name as a file, and when it's offered back" {
+  tab = open_tower()
+  enter(tab, "Title of the play", "")
+  choose(tab, "Save to a file")
+  expect tab.downloads().map(file => file.name) == ["Play.json"]
+  replace_by(tab, "Start a new play")
+  expect file_commands(tab).has("Bring back “Untitled play”")
+}
+
 const new_title = "Untitled play"
 const sample_title = "The Wreck of the Marigold"
 

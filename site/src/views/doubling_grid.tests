@@ -1,7 +1,7 @@
-import test_tabs { BrowserTab, css, wait }
+import test_tabs { BrowserTab, css, open_tab, wait }
 import ../testing/plays { open_tower }
-import ../testing/readings { cast_list, pinned_roles }
-import ../testing/steps { cut }
+import ../testing/readings { cast_list, is_asking, pinned_roles }
+import ../testing/steps { click_each, cut, pin }
 
 with test_tabs
 
@@ -53,4 +53,35 @@ test "a pair is chosen by its square or by name, and gives way when one of its r
   expect tab.texts(css(".reason")) == ["Ghost and Fool are on stage together in “Haunting”."]
   cut(tab, "Haunting")
   expect cast_list(tab) == "King Ann Fool Bob" and tab.count(css("button.square")) == 6
+}
+
+test "pinning both moves a pin without asking, in one step that can be undone and redone" {
+  tab = open_tower()
+  pin(tab, "Guard", "Bob")
+  click_each(tab, ["Doubling", "King and Guard: Can double", "Pin both to Ann"])
+  expect not is_asking(tab)
+  tab.click("Casting")
+  expect cast_list(tab) == "Ann King Guard Bob Fool Nobody Ghost"
+  expect pinned_roles(tab) == ["King", "Guard"]
+
+  tab.press("ctrl+z")
+  expect cast_list(tab) == "Ann King Ghost Bob Guard Nobody Fool"
+  expect pinned_roles(tab) == ["King", "Guard"]
+  tab.press("ctrl+shift+z")
+  expect cast_list(tab) == "Ann King Guard Bob Fool Nobody Ghost"
+  expect pinned_roles(tab) == ["King", "Guard"]
+}
+
+test "the sample opens on the Butler's near miss, with three of its eight moves" {
+  tab = open_tab("/")
+  tab.click("Doubling")
+  wait(1s)
+  expect tab.texts(css(".row-name.chosen, .column-name.chosen")) == ["Loveday", "Butler"]
+  expect tab.texts(css(".pair h3")) == ["Too little time"]
+  at_first = tab.texts(css(".instruction"))
+  expect at_first.size == 3 and at_first[0] == "Move the intermission before “Tea at Vane Hall”"
+
+  tab.click("Show all 8 moves")
+  moves = tab.texts(css(".instruction"))
+  expect moves.size == 8 and moves[..3] == at_first and not tab.is_visible("Show all 8 moves")
 }

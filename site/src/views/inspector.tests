@@ -212,3 +212,18 @@ test "whatever came before, Enter in an empty field takes just a name that the a
     has_moved = key is "down" | "up"
   }
 }
+
+test "Tab or a comma takes a name just as it's typed, though it's the start of a role's" {
+  tab = open_tower()
+  tab.click(row("Feast"))
+  tab.type("Enter at the start", "gh")
+  tab.press(each("tab", ","))
+  expect chips(tab, "entrance") == "King, Fool, gh" and figures(tab)[0] == "3 of 5"
+}
+
+test "a comma after the whole of a role's name brings on that role, whatever the capitals" {
+  tab = open_tower()
+  tab.click(row("Feast"))
+  tab.type("Enter at the start", "ghost,")
+  expect chips(tab, "entrance") == "King, Fool, Ghost" and figures(tab)[0].ends_with("of 4")
+}

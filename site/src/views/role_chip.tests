@@ -1,7 +1,7 @@
 import test_tabs { css, open_tab }
 import ../testing/plays { open_tower }
 import ../testing/readings { cast_list, pinned_roles }
-import ../testing/steps { pin }
+import ../testing/steps { enter, pin }
 
 with test_tabs
 
@@ -11,6 +11,16 @@ test "the menu says what each pin would disturb" {
   tab = open_tower()
   tab.click("Cast Guard")
   expect tab.texts(css(".consequence")) == ["clashes with Ghost", "clashes with Fool"]
+}
+
+test "it says who plays the role now, and who is free for it" {
+  tab = open_tower()
+  tab.click("Company")
+  enter(tab, "New actors", "Cy")
+  tab.click("Casting")
+  expect cast_list(tab).ends_with("Cy Ghost")
+  tab.click("Cast King (pinned)")
+  expect tab.texts(css(".consequence")) == ["plays it now", "clashes with Fool", "free"]
 }
 
 test "the keys can find out when an uncovered role is on" {

@@ -1,9 +1,9 @@
-import test_tabs { css, open_tab, wait }
+import test_tabs { css, open_tab, role, wait }
 import ../rules/dream { dream }
 import ../rules/saving
 import ../testing/plays { drop_king_from_feast, open_tower }
 import ../testing/readings { cast_list, figures, pinned_roles }
-import ../testing/steps { enter, open_saved, row }
+import ../testing/steps { click_each, cut, enter, open_saved, row }
 
 with test_tabs
 
@@ -17,6 +17,20 @@ test "an uncovered role is listed, with what stops each actor" {
     "From Ghost to Guard there's 0:00 off stage for a change that takes 1:00, before “Gate”.",
     "Fool and Guard are on stage together in “Gate”.",
   ]
+}
+
+test "an actor who's ruled out is said to be, there and in the role's menu" {
+  tab = open_tower()
+  cut(tab, "Haunting")
+  click_each(tab, ["Roles", "Never propose for Guard", role(:menuitemcheckbox, "Ann")])
+  tab.press("escape")
+  click_each(tab, ["Casting", "Why can't anyone add Guard?"])
+  expect figures(tab)[0] == "2 of 3"
+  expect tab.texts(css(".why dt, .why dd"))
+    == ["Ann", "You've ruled this out.", "Bob", "Fool and Guard are on stage together in “Gate”."]
+
+  tab.click("Cast Guard")
+  expect tab.texts(css(".consequence")) == ["ruled out", "clashes with Fool"]
 }
 
 test "a suggested move is drawn where it goes, and does what it says" {
