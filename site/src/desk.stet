@@ -13,7 +13,10 @@ import ./rules/saving
 import ./rules/shelf { Shelf, new_play }
 import ./rules/swap
 import ./sample { sample_play }
-import ./wording
+import ./wording/names { play_name }
+import ./wording/notices
+import ./wording/phrases { listing }
+import ./wording/questions
 
 // A step has both plays, or undoing "Bring back" would leave the one that came back nowhere.
 var history = undo.History<Shelf>.new(max_steps: 200)
@@ -62,7 +65,7 @@ pub action perform_all(wanted: List<Edit>) {
   var edits = copy wanted
   loop {
     clash = attempt(edits) else return
-    edits.push(await ask_to_unpin(copy @play, clash, wording.not_done(@play, wanted)) else return)
+    edits.push(await ask_to_unpin(copy @play, clash, questions.not_done(@play, wanted)) else return)
   }
 }
 
@@ -71,7 +74,7 @@ fn ask_to_unpin(about: Play, clash: PinClash, not_done: Str) -> Edit? {
   role = clash.role_to_unpin(about.pins)
   is_agreed = await confirm(Question {
     title: "One actor couldn't play both {clash.first.role.name} and {clash.second.role.name}",
-    detail: wording.pin_clash(about, clash),
+    detail: questions.pin_clash(about, clash),
     accept: "Unpin {role.name} and go on",
     decline: "Leave things as they are",
     not_done,
@@ -88,9 +91,9 @@ pub action remove(name: Text, removal: Edit, roles: List<Role>) {
   if not pinned.is_empty() {
     is_agreed = await confirm(Question {
       title: "Remove {name}?",
-      detail: "That also unpins {wording.listing(pinned.map(role => role.name))}.",
+      detail: "That also unpins {listing(pinned.map(role => role.name))}.",
       accept: "Remove",
-      not_done: wording.not_done(@play, [removal]),
+      not_done: questions.not_done(@play, [removal]),
       is_destructive: true,
     })
 
@@ -133,7 +136,7 @@ pub fn swap_roles(a: Actor, b: Actor) {
   if not is_still(copy @plays) { return }
 
   swapped = swap.swap_roles(@production, a.id, b.id) catch refusal {
-    reason = wording.swap_refusal(@play, refusal)
+    reason = notices.swap_refusal(@play, refusal)
     toasts.show("{a.name} and {b.name} can't swap. {reason}", kind: :warning, duration: 10s)
     return
   }
@@ -148,7 +151,7 @@ pub fn swap_roles(a: Actor, b: Actor) {
 }
 
 fn announce_and_commit(next: Production) {
-  if wording.recasting(@production, next) is some(news) { toasts.show(news) }
+  if notices.recasting(@production, next) is some(news) { toasts.show(news) }
   commit(Shelf { ..@plays, open: next.play })
 }
 
@@ -160,9 +163,9 @@ pub fn replace_with(wanted: Play) -> Bool {
   fate = @plays.fate(next, [new_play(), sample_play()], has_room_for(next, @play))
   is_agreed = await confirm(Question {
     title: "Replace the play that's open?",
-    detail: wording.fate(@play, fate),
+    detail: questions.fate(@play, fate),
     accept: "Replace it",
-    not_done: "{wording.title(@play)} wasn't replaced.",
+    not_done: "{play_name(@play)} wasn't replaced.",
     is_destructive: fate is :lost | :kept(some(_)),
   })
 
@@ -170,7 +173,7 @@ pub fn replace_with(wanted: Play) -> Bool {
 
   loop {
     opened = Production(copy next) catch clash {
-      not_done = "{wording.title(next)} wasn't opened."
+      not_done = "{play_name(next)} wasn't opened."
       next.apply(await ask_to_unpin(next, clash, not_done) else return false)
       continue
     }

@@ -4,7 +4,8 @@ import widgets/toasts
 import ../desk
 import ../rules/doubling { Part }
 import ../rules/timing { clock }
-import ../wording
+import ../wording/phrases { allowance, listing }
+import ../wording/sections { mention_slot }
 import ./chart { Chart, Lane }
 import ./entry_fields { TimeField }
 import ./role_chip { RoleChip }
@@ -92,7 +93,7 @@ view Leftovers() {
     for part in desk.casting.uncovered() key part.role.id { <WhyUncovered part={part}/> }
   }
   if not @cut.is_empty() {
-    <p class="muted">"Never on stage, so not cast: {wording.listing(@cut)}."</p>
+    <p class="muted">"Never on stage, so not cast: {listing(@cut)}."</p>
   }
 }
 
@@ -118,7 +119,7 @@ view TightChanges() {
           <div>
             "{actor.name}, from {change.from.name} to {change.into.name}"
             <small>
-              "{wording.allowance(change)}, before {wording.mention_slot(desk.production, change.entrance.first)}"
+              "{allowance(change)}, before {mention_slot(desk.production, change.entrance.first)}"
             </small>
           </div>
           <span class="badge warning">"{clock(change.spare())} to spare"</span>

@@ -5,7 +5,8 @@ import ../rules/doubling { Change, Part }
 import ../rules/outline { RoleId }
 import ../rules/running_order { Span }
 import ../selection
-import ../wording { times }
+import ../wording/phrases { allowance, times }
+import ../wording/sections
 
 fn percent(seconds: Int) -> F64 {
   100.0 * F64(seconds) / F64(max(desk.casting.order.length(), 1))
@@ -45,7 +46,7 @@ view Ruler() {
         style.left="{percent(span.start)}%"
         style.width="{percent(span.length())}%"
       >
-        name = wording.name(outline, section)
+        name = sections.name(outline, section)
         if section.kind != :passage {
           <button
             class="plain band-name"
@@ -54,7 +55,7 @@ view Ruler() {
             data-tip="{name}, {times(span)}"
             on.click={selection.select(section.id)}
           >
-            if section.kind == :scene { {wording.number(outline, section)} } else { {name} }
+            if section.kind == :scene { {sections.number(outline, section)} } else { {name} }
           </button>
         }
       </div>
@@ -106,7 +107,7 @@ view ChangeMark(change: Change) {
     style.width="{percent(change.into.change)}%"
   ></div>
   if change.verdict(desk.play.margin) == :tight {
-    words = "{change.from.name} to {change.into.name}: {wording.allowance(change)}"
+    words = "{change.from.name} to {change.into.name}: {allowance(change)}"
     <div
       class="tight-mark"
       role="img"

@@ -5,7 +5,9 @@ import ../desk
 import ../rules/company { Actor }
 import ../rules/doubling { Change }
 import ../rules/timing { clock }
-import ../wording
+import ../wording/names { write_out_name }
+import ../wording/phrases { listing }
+import ../wording/sections { mention_slot }
 import ./chart { costume }
 import ./entry_fields { AddNames, NameField }
 import ./icon_button { IconButton }
@@ -100,7 +102,7 @@ view RunningSheet(actor: Actor) {
         <span class="when">"{clock(stint.start)}–{clock(stint.end)}"</span>
         <span class="swatch costume-{costume(role.id)}"></span>
         <span class="what">
-          <strong>{role.name}</strong>" in {wording.mention_slot(desk.production, stint.first)}"
+          <strong>{role.name}</strong>" in {mention_slot(desk.production, stint.first)}"
         </span>
       </li>
     }
@@ -123,11 +125,11 @@ view ChangeLine(change: Change) {
 pub view Printout() {
   live uncovered = desk.casting.uncovered().map(part => part.role.name)
   live write_outs =
-    desk.play.in_running_order(desk.play.write_outs).map(it => wording.write_out(desk.play, it))
+    desk.play.in_running_order(desk.play.write_outs).map(it => write_out_name(desk.play, it))
 
   <div class="printout">
     <h2>{desk.play.title}</h2>
-    if not @uncovered.is_empty() { <p>"Uncovered: {wording.listing(@uncovered)}"</p> }
+    if not @uncovered.is_empty() { <p>"Uncovered: {listing(@uncovered)}"</p> }
     if not @write_outs.is_empty() { <p>"Written out: {@write_outs.join("; ")}"</p> }
     <div class="sheets">
       for actor in desk.play.actors {

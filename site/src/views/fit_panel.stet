@@ -4,7 +4,8 @@ import ../desk
 import ../planner
 import ../rules/plan { Plan }
 import ../rules/timing { clock }
-import ../wording
+import ../wording/names { write_out_name }
+import ../wording/phrases { listing }
 
 pub view FitPanel() {
   <div class="fit">
@@ -20,7 +21,7 @@ pub view FitPanel() {
             if plan.lines.is_empty() => "Another casting covers every role, with nobody written out."
           some(:plan(_)) => "These write-outs would cover every role that's left."
           some(:no_plan(roles)) => {
-            names = wording.listing(roles.map(role => role.name))
+            names = listing(roles.map(role => role.name))
             "No plan was found. It couldn't cover {names}, and essential roles aren't written out."
           }
         }
@@ -35,7 +36,7 @@ view PlanCard(plan: Plan) {
     <ul>
       for line in plan.lines key (line.write_out.role, line.write_out.section) {
         <li>
-          <span>{wording.write_out(plan.before.play, line.write_out)}</span>
+          <span>{write_out_name(plan.before.play, line.write_out)}</span>
           <span class="number">{clock(line.time_lost)}</span>
         </li>
       }

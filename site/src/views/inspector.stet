@@ -10,7 +10,8 @@ import ../rules/play { Cue, SectionEdit }
 import ../rules/staging { Staging }
 import ../rules/write_out { WriteOut }
 import ../selection
-import ../wording
+import ../wording/phrases { listing, times }
+import ../wording/sections
 import ./entry_fields { TimeField }
 import ./icon_button { IconButton }
 import ./write_outs { WriteOutList }
@@ -39,9 +40,7 @@ pub view Inspector(section: Section) {
       </label>
     </div>
     <small class="muted">
-      if desk.casting.order.span_of(section.id) is some(span) {
-        "It plays from {wording.times(span)}. "
-      }
+      if desk.casting.order.span_of(section.id) is some(span) { "It plays from {times(span)}. " }
       if @has_children { "The lead-in plays before what's nested here." }
     </small>
     if section.kind != :intermission {
@@ -58,7 +57,7 @@ pub view Inspector(section: Section) {
 
 view Toolbar(section: Section) {
   <header>
-    <h3>{wording.kind_and_number(desk.play.outline, section)}</h3>
+    <h3>{sections.kind_and_number(desk.play.outline, section)}</h3>
     <StepButton section={section} is_later={false}/>
     <StepButton section={section} is_later={true}/>
     <button
@@ -160,7 +159,7 @@ view StageNotes(section: Section, staged: Staging) {
     if on_stage.is_empty() {
       "It opens on an empty stage."
     } else {
-      "It opens with {wording.listing(on_stage)} on stage."
+      "It opens with {listing(on_stage)} on stage."
     }
     if section.kind is :act | :scene {
       " An entrance here lasts until the role exits, even in a later {section.kind.name}."

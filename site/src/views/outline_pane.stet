@@ -9,7 +9,8 @@ import ../rules/outline { Kind, Outline, Place, Section, SectionId }
 import ../rules/timing { clock }
 import ../rules/write_out
 import ../selection
-import ../wording
+import ../wording/phrases { listing }
+import ../wording/sections
 import ./icon_button { IconButton }
 import ./inspector { Inspector }
 
@@ -20,7 +21,7 @@ fn tree_of(outline: Outline) -> trees.Tree {
     outline.sections,
     section => trees.Item {
       id: "{section.id}",
-      label: wording.name(outline, section),
+      label: sections.name(outline, section),
       is_branch: section.kind is :act | :scene,
       starts_open: true,
     },
@@ -116,9 +117,9 @@ view RowText(section: Section) {
   >
     if section.kind == :intermission { <Icon name={icons.coffee}/> }
     if section.kind is :act | :scene and not section.title.is_blank() {
-      <span class="entry-number">{wording.number(desk.play.outline, section)}</span>
+      <span class="entry-number">{sections.number(desk.play.outline, section)}</span>
     }
-    <span class="entry-name">{wording.name(desk.play.outline, section)}</span>
+    <span class="entry-name">{sections.name(desk.play.outline, section)}</span>
     if section.kind == :passage and section.title.is_blank() and not section.enters.is_empty() {
       <Entrances section={section}/>
     }
@@ -138,7 +139,7 @@ view Entrances(section: Section) {
   live path = desk.play.outline.lineage(section.id).map(it => it.id)
   live made = write_out.remaining(section.enters, @path, desk.play.write_outs)
 
-  <span class="entry-cues" data-tip="Enter {wording.listing(@roles.map(role => role.name))}">
+  <span class="entry-cues" data-tip="Enter {listing(@roles.map(role => role.name))}">
     for index, role in @roles {
       if index == 0 { "Enter " } else { ", " }
       if @made.has(role.id) { {role.name} } else { <del>{role.name}</del> }
@@ -153,7 +154,7 @@ view WriteOutMark(section: Section) {
 
   if @names.is_empty() { return }
 
-  words = "Without {wording.listing(@names)}"
+  words = "Without {listing(@names)}"
 
   <span class="entry-without" role="img" aria-label={words} data-tip={words}>
     <Icon name={icons.user_round_minus}/>

@@ -7,7 +7,7 @@ import ../rules/doubling { Part, Verdict }
 import ../rules/outline { RoleId }
 import ../rules/rescue { Rescue }
 import ../survey
-import ../wording
+import ../wording/phrases { hardest_moment, listing }
 import ./rescue_card { RescueCard }
 
 const rescues_at_first = 3
@@ -41,7 +41,7 @@ pub view PairDetails(a: Part, b: Part, choices: [Part], on.choose: (RoleId, Role
       />
     </div>
     <h3 class={tone(@verdict)}>{@verdict.label}</h3>
-    <p class="reason">{wording.hardest_moment(desk.production, a, b)}</p>
+    <p class="reason">{hardest_moment(desk.production, a, b)}</p>
     match @verdict {
       :easy | :tight => <PinBoth a={a} b={b}/>
       :too_quick => <Rescues key={(a.role.id, b.role.id)} a={a.role.id} b={b.role.id}/>
@@ -104,7 +104,7 @@ view Rescues(a: RoleId, b: RoleId) {
 
 fn cost(rescue: Rescue) -> Text {
   if rescue.broken.is_empty() { return "Every present doubling still works." }
-  "Splits up {wording.listing(rescue.broken.map(((a, b)) => "{name_of(a)}/{name_of(b)}"))}."
+  "Splits up {listing(rescue.broken.map(((a, b)) => "{name_of(a)}/{name_of(b)}"))}."
 }
 
 fn name_of(role: RoleId) -> Text {

@@ -10,7 +10,7 @@ import ../rules/saving
 import ../rules/shelf { new_play }
 import ../sample { sample_play }
 import ../selection
-import ../wording
+import ../wording/names { play_name }
 
 pub view PlayMenu(...button) {
   <menus.Popover popup_label="File" popup_class="play-menu" ...>
@@ -35,7 +35,7 @@ pub view PlayMenu(...button) {
       </button>
       if desk.plays.kept is some(play) {
         <button class="ghost kept" on.click={switch_to(play)}>
-          <Icon name={icons.archive_restore}/>"Bring back {wording.title(play)}"
+          <Icon name={icons.archive_restore}/>"Bring back {play_name(play)}"
         </button>
       }
       if desk.unread_save is some(text) {

@@ -1,11 +1,12 @@
 // A move that the page suggests, with a sketch of it and a button that makes it.
 import ../desk
-import ../rules/rescue { Rescue }
-import ../wording
+import ../rules/outline { Outline }
+import ../rules/rescue { Move, Rescue }
+import ../wording/sections { mention }
 
 // `children` says what the move would do.
 pub view RescueCard(rescue: Rescue, children: view()) {
-  live instruction = wording.instruction(desk.play.outline, rescue.move)
+  live instruction = instruction_for(desk.play.outline, rescue.move)
 
   <li class="rescue">
     <strong class="instruction">{@instruction}</strong>
@@ -19,6 +20,14 @@ pub view RescueCard(rescue: Rescue, children: view()) {
       "Move"
     </button>
   </li>
+}
+
+// Returns "Move “Gate” before “Tower”".
+fn instruction_for(outline: Outline, move: Move) -> Text {
+  start = "Move {mention(outline, move.section)}"
+  home = move.place.parent.map(act => mention(outline, act))
+  next = move.place.before else return "{start} to the end of {home else "the play"}"
+  "{start} before {mention(outline, next)}"
 }
 
 const sketch_width = 240.0

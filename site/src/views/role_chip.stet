@@ -5,12 +5,12 @@ import ../desk
 import ../rules/company { Actor }
 import ../rules/doubling { Part, can_double }
 import ../rules/running_order { Span }
-import ../wording
+import ../wording/phrases { listing, times }
 import ./chart { costume }
 
 // Its menu has the times of the role's stints, since the keys can't reach those on the chart.
 pub view RoleChip(part: Part) {
-  live times = part.stints.map(stint => wording.times(Span { start: stint.start, end: stint.end }))
+  live spans = part.stints.map(stint => times(Span { start: stint.start, end: stint.end }))
 
   <menus.Menu
     id="role-{part.role.id}"
@@ -25,7 +25,7 @@ pub view RoleChip(part: Part) {
       {part.role.name}
       if part.pin is not none { <Icon name={icons.pin}/> }
     }
-    <p class="times" aria-hidden="true">"On stage {wording.listing(@times)}"</p>
+    <p class="times" aria-hidden="true">"On stage {listing(@spans)}"</p>
     for actor in desk.play.actors {
       <menus.RadioItem checked={part.pin == actor.id} on.click={set_pin(part, actor)}>
         <span class="choice">"Pin to {actor.name}"</span>
@@ -51,5 +51,5 @@ fn consequence(part: Part, actor: Actor) -> Text {
 
   clashing = desk.casting.parts_for(actor.id).filter(other => not can_double(other, part))
   if clashing.is_empty() { return "free" }
-  "clashes with {wording.listing(clashing.map(other => other.role.name))}"
+  "clashes with {listing(clashing.map(other => other.role.name))}"
 }

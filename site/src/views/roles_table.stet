@@ -6,10 +6,12 @@ import extra/data_table
 import widgets/menus
 import ../desk
 import ../rules/company { Role }
+import ../rules/doubling { Part }
 import ../rules/play { RoleEdit }
+import ../rules/production { Production }
 import ../rules/timing { clock }
 import ../rules/write_out { WriteOut }
-import ../wording
+import ../wording/phrases { listing }
 import ./entry_fields { AddNames, NameField, TimeField }
 import ./icon_button { IconButton }
 
@@ -21,9 +23,19 @@ live rows = desk.casting.parts.map(part => RoleRow {
   name: part.role.name,
   change: part.role.change,
   stage_time: part.stage_time(),
-  actor: wording.player(desk.production, part),
+  actor: played_by(desk.production, part),
   is_essential: part.role.is_essential,
 })
+
+fn played_by(production: Production, part: Part) -> Text {
+  pinned = production.play.actor(part.pin)?.name
+  if part.is_cut() {
+    return pinned.map(actor => "Never on stage (pinned to {actor})") else "Never on stage"
+  }
+
+  actor = production.play.actor(production.casting.actor_of(part.role.id)) else return "Uncovered"
+  if pinned is none { actor.name } else { "{actor.name} (pinned)" }
+}
 
 live columns = [
   data_table.column("name", "Role"),
@@ -115,7 +127,7 @@ view RuledOut(role: Role) {
     view label() {
       match @names.size {
         0 => "–"
-        1 | 2 => "{wording.listing(@names)}"
+        1 | 2 => "{listing(@names)}"
         else => "{@names.size} actors"
       }
       <Icon name={icons.chevron_down}/>

@@ -1,8 +1,9 @@
 // The exits that keep someone on stage, where a cue may have been forgotten.
 import ../desk
-import ../rules/staging
+import ../rules/play { Play }
+import ../rules/staging { StrayExit }
 import ../selection
-import ../wording
+import ../wording/sections { mention }
 
 pub view StrayExits(on.select) {
   live exits = staging.stage(desk.play.outline).stray_exits
@@ -25,10 +26,17 @@ pub view StrayExits(on.select) {
               on.select()
             }
           >
-            {wording.stray_exit(desk.play, exit)}
+            {describe(desk.play, exit)}
           </button>
         </li>
       }
     </ul>
   </section>
+}
+
+fn describe(play: Play, exit: StrayExit) -> Text {
+  role = play.role(exit.role)?.name else panic("a cue names a role")
+  section = mention(play.outline, exit.section)
+  if exit.has_entrance { return "{role} is kept on until an exit from {section}." }
+  "{role} exits from {section} without entering."
 }

@@ -6,7 +6,8 @@ import ../rules/doubling { Part, can_double }
 import ../rules/rescue { Remedy }
 import ../selection
 import ../survey
-import ../wording
+import ../wording/phrases { hardest_moment, short_listing }
+import ../wording/sections { mention }
 import ./fit_panel { FitPanel }
 import ./rescue_card { RescueCard }
 
@@ -19,7 +20,7 @@ pub view UncoveredNotice(on.inspect) {
   }
 
   <section class="uncovered">
-    <h2><Icon name={icons.user_round_x}/>"Nobody is free for {wording.short_listing(@names)}"</h2>
+    <h2><Icon name={icons.user_round_x}/>"Nobody is free for {short_listing(@names)}"</h2>
     // It comes first, so that its buttons stay put when the suggestions arrive.
     if not desk.play.actors.is_empty() { <FitPanel/> }
     match survey.remedies {
@@ -48,7 +49,7 @@ view Advice(on.inspect) {
           on.inspect()
         }
       >
-        {wording.mention(desk.play.outline, section)}
+        {mention(desk.play.outline, section)}
       </button>
       ". That needs a write-out, a cut or more actors."
     } else {
@@ -62,11 +63,7 @@ view Remedies(remedies: [Remedy]) {
     for remedy in remedies key remedy.rescue.move {
       left = remedy.still_uncovered.map(role => role.name)
       <RescueCard rescue={remedy.rescue}>
-        if left.is_empty() {
-          "Covers every role."
-        } else {
-          "Leaves only {wording.short_listing(left)}."
-        }
+        if left.is_empty() { "Covers every role." } else { "Leaves only {short_listing(left)}." }
       </RescueCard>
     }
   </ul>
@@ -87,5 +84,5 @@ pub view WhyUncovered(part: Part) {
 fn obstacle(actor: Actor, part: Part) -> Text {
   held = desk.casting.parts_for(actor.id)
   other = held.first_where(it => not can_double(it, part)) else return "You've ruled this out."
-  wording.hardest_moment(desk.production, other, part)
+  hardest_moment(desk.production, other, part)
 }

@@ -1,7 +1,7 @@
 // The roles that have been written out, each with a way back.
 import ../desk
 import ../rules/write_out { WriteOut }
-import ../wording
+import ../wording/names { write_out_name }
 
 pub view WriteOuts() {
   if desk.play.write_outs.is_empty() { return }
@@ -19,7 +19,7 @@ pub view WriteOuts() {
 pub view WriteOutList(write_outs: [WriteOut]) {
   <ul>
     for it in desk.play.in_running_order(write_outs) key (it.role, it.section) {
-      words = wording.write_out(desk.play, it)
+      words = write_out_name(desk.play, it)
       <li>
         <span class="write-out">{words}</span>
         <button class="small" aria-label="Restore {words}" on.click={desk.perform(:restore(it))}>

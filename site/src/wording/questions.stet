@@ -1,0 +1,84 @@
+// The words of the questions that the page asks, and of the notice that follows a no.
+import ../rules/casting { PinClash }
+import ../rules/doubling
+import ../rules/outline { SectionId }
+import ../rules/play { Cue, Edit, Play }
+import ../rules/shelf { Fate }
+import ../rules/timing { clock }
+import ./names { extent, play_name, role_name }
+import ./phrases { allowance, listing }
+import ./sections { mention }
+
+pub fn pin_clash(play: Play, clash: PinClash) -> Text {
+  pinned = "{play.actor(clash.first.pin)?.name else "Someone"} would be pinned to both"
+  if doubling.first_meeting(clash.first, clash.second) is none
+      and doubling.tightest_change(clash.first, clash.second) is some(change) {
+    return "{pinned}, with {allowance(change)}."
+  }
+
+  "{pinned}, and they would be on stage together."
+}
+
+// Says what would become of this play if it were replaced.
+pub fn fate(open: Play, it: Fate) -> Text {
+  promise =
+    "File will offer {play_name(open)} until you replace another play that you've worked on."
+  match it {
+    :not_worth_keeping => "It has no changes to keep."
+    :kept(none) => promise
+    :kept(some(lost)) =>
+      "{promise} {play_name(lost)} would be lost, since only one replaced play is kept."
+    :lost => "This browser has no room to keep it, so {play_name(open)} would be lost. You can save it to a file first."
+  }
+}
+
+// Says what's left undone if the director declines these edits.
+pub fn not_done(play: Play, edits: [Edit]) -> Text {
+  edits.map(change => "{edit_not_done(play, change)}.").join(" ")
+}
+
+// It spells out the edits that can cost a pin, since the page asks about no others.
+fn edit_not_done(play: Play, change: Edit) -> Text {
+  match change {
+    :add_section(kind, _) => "The {kind.name} wasn't added"
+    :change_section(id, :length(time)) =>
+      "The time of {mention(play.outline, id)} wasn't changed to {clock(time)}"
+    :change_section(id, :is_cut(true)) => "{subject(play, id)} wasn't cut"
+    :change_section(id, :is_cut(false)) => "{subject(play, id)} wasn't restored"
+    :set_cues(id, cue, names) => cues_not_set(play, id, cue, names)
+    :move_section(id, _) => "{subject(play, id)} wasn't moved"
+    :remove_section(id) => "{subject(play, id)} wasn't deleted"
+    :change_role(id, :change(time)) =>
+      "The costume change for {role_name(play, id)} wasn't set to {clock(time)}"
+    :remove_role(id) => "{role_name(play, id)} wasn't removed"
+    :remove_actor(id) => "{play.actor(id)?.name else "The actor"} wasn't removed"
+    :set_pin(role, some(actor)) =>
+      "{role_name(play, role)} wasn't pinned to {play.actor(actor)?.name else "that actor"}"
+    :restore(it) => "{role_name(play, it.role)} wasn't restored to {extent(play, it)}"
+    else => "The edit wasn't made"
+  }
+}
+
+fn cues_not_set(play: Play, id: SectionId, cue: Cue, names: [Text]) -> Text {
+  section = play.outline.find(id) else return "The {cue.name}s weren't changed"
+  cued = if cue == :entrance { section.enters } else { section.exits }
+  added = names.filter(name => not cued.any(role => role == play.role_named(name)))
+  removed = cued
+    .filter(role => not names.any(name => role == play.role_named(name)))
+    .map(role => role_name(play, role))
+
+  var clauses = List<Text>()
+  if not added.is_empty() { clauses.push("{were_not(added)} added to") }
+  if not removed.is_empty() { clauses.push("{were_not(removed)} removed from") }
+  "{clauses.join(", and ")} the {cue.name}s of {mention(play.outline, id)}"
+}
+
+fn were_not(names: [Text]) -> Text {
+  "{listing(names)} {if names.size == 1 { "wasn't" } else { "weren't" }}"
+}
+
+// Names a section at the start of a sentence.
+fn subject(play: Play, id: SectionId) -> Text {
+  words = mention(play.outline, id)
+  words.strip_prefix("the ").map(rest => "The {rest}") else words
+}
