@@ -5,11 +5,12 @@ import widgets/combobox { Option }
 import widgets/menus
 import ../desk
 import ../rules/completion
-import ../rules/outline { RoleId, Section }
+import ../rules/outline { Section }
 import ../rules/play { Cue, SectionEdit }
 import ../rules/staging { Staging }
 import ../rules/write_out { WriteOut }
 import ../selection
+import ../wording/names { role_name, role_names }
 import ../wording/phrases { listing, times }
 import ../wording/sections
 import ./entry_fields { TimeField }
@@ -88,15 +89,13 @@ view StepButton(section: Section, is_later: Bool) {
   </IconButton>
 }
 
-fn names_of(roles: [RoleId]) -> List<Text> { roles.filter_map(role => desk.play.role(role)?.name) }
-
 fn option_for(name: Str) -> Option { Option { value: name, label: name } }
 
 view CueField(section: Section, cue: Cue, label: Str) {
   var typed = ""
   var has_moved = false
   live means_nobody = @typed.is_blank() and not @has_moved
-  live chosen = names_of(if cue == :entrance { section.enters } else { section.exits })
+  live chosen = role_names(desk.play, if cue == :entrance { section.enters } else { section.exits })
 
   // The list hides an option that has the value of a chosen one, and Enter would take the next.
   live options = completion.names_for(desk.play, @chosen, @typed.trim())
@@ -153,7 +152,7 @@ view CueField(section: Section, cue: Cue, label: Str) {
 view StageNotes(section: Section, staged: Staging) {
   live strays = staged.stray_exits.filter(exit => exit.section == section.id)
 
-  on_stage = names_of(staged.opening_of(section.id, desk.play.write_outs))
+  on_stage = role_names(desk.play, staged.opening_of(section.id, desk.play.write_outs))
 
   <small class="muted on-stage">
     if on_stage.is_empty() {
@@ -167,7 +166,7 @@ view StageNotes(section: Section, staged: Staging) {
     }
   </small>
   for exit in @strays key exit.role {
-    name = desk.play.role(exit.role)?.name else panic("a cue names a role")
+    name = role_name(desk.play, exit.role)
     <small class="warning">
       if exit.has_entrance {
         "{name} would have left before this exit, so is counted as staying on for it."

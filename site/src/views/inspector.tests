@@ -1,8 +1,8 @@
 import random
-import test_tabs { css, role, wait }
+import test_tabs { css, open_tab, role, wait }
 import ../testing/plays { drop_king_from_feast, open_tower, tower }
 import ../testing/readings { cast_list, chips, figures, outline_rows }
-import ../testing/steps { cut, enter, open_saved, pin, row }
+import ../testing/steps { click_each, cut, enter, open_file, open_saved, pin, row }
 
 with test_tabs
 
@@ -226,4 +226,31 @@ test "a comma after the whole of a role's name brings on that role, whatever the
   tab.click(row("Feast"))
   tab.type("Enter at the start", "ghost,")
   expect chips(tab, "entrance") == "King, Fool, Ghost" and figures(tab)[0].ends_with("of 4")
+}
+
+type Removal = delete | delete_in_other_tab | undo | open_older_copy
+
+// Looking up a name panics if the role has gone, so no view may still be drawn with its id.
+test "a role can go while its name is in a cue, in the outline and in the stage notes" {
+  set_time_limit(2m)
+  untitled = tower.replace(`"Stairs"`, `""`)
+  (tab, other) = (open_saved(untitled), open_tab("/"))
+  tab.click(row("Passage 1"))
+  enter(tab, "Enter at the start", "Page")
+  expect tab.texts(css(".entry-cues, .on-stage"))
+    == ["Enter Page", "It opens with Fool and Page on stage."]
+
+  tab.press("escape")
+  match each(Removal.all) {
+    :delete => click_each(tab, ["Roles", "Delete Page"])
+    :delete_in_other_tab => click_each(other, ["Roles", "Delete Page"])
+    :undo => tab.click("Undo")
+    :open_older_copy => {
+      open_file(other, untitled)
+      other.click("Replace it")
+    }
+  }
+
+  expect tab.texts(css(".entry-cues, .on-stage")) == ["It opens with Fool on stage."]
+  expect chips(tab, "entrance") == "" and tab.value("Enter at the start") == ""
 }

@@ -9,6 +9,7 @@ import ../rules/outline { Kind, Outline, Place, Section, SectionId }
 import ../rules/timing { clock }
 import ../rules/write_out
 import ../selection
+import ../wording/names { role_name, role_names }
 import ../wording/phrases { listing }
 import ../wording/sections
 import ./icon_button { IconButton }
@@ -135,14 +136,14 @@ view RowText(section: Section) {
 
 // An entrance is struck through if its role is written out there.
 view Entrances(section: Section) {
-  live roles = section.enters.filter_map(role => desk.play.role(role))
+  live names = role_names(desk.play, section.enters)
   live path = desk.play.outline.lineage(section.id).map(it => it.id)
   live made = write_out.remaining(section.enters, @path, desk.play.write_outs)
 
-  <span class="entry-cues" data-tip="Enter {listing(@roles.map(role => role.name))}">
-    for index, role in @roles {
+  <span class="entry-cues" data-tip="Enter {listing(@names)}">
+    for index, role in section.enters key role {
       if index == 0 { "Enter " } else { ", " }
-      if @made.has(role.id) { {role.name} } else { <del>{role.name}</del> }
+      if @made.has(role) { {@names[index]} } else { <del>{@names[index]}</del> }
     }
   </span>
 }
@@ -150,7 +151,7 @@ view Entrances(section: Section) {
 view WriteOutMark(section: Section) {
   live names = desk.play.write_outs
     .filter(it => it.section == section.id)
-    .filter_map(it => desk.play.role(it.role)?.name)
+    .map(it => role_name(desk.play, it.role))
 
   if @names.is_empty() { return }
 

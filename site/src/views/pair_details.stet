@@ -7,6 +7,7 @@ import ../rules/doubling { Part, Verdict }
 import ../rules/outline { RoleId }
 import ../rules/rescue { Rescue }
 import ../survey
+import ../wording/names { role_name }
 import ../wording/phrases { hardest_moment, listing }
 import ./rescue_card { RescueCard }
 
@@ -104,9 +105,6 @@ view Rescues(a: RoleId, b: RoleId) {
 
 fn cost(rescue: Rescue) -> Text {
   if rescue.broken.is_empty() { return "Every present doubling still works." }
-  "Splits up {listing(rescue.broken.map(((a, b)) => "{name_of(a)}/{name_of(b)}"))}."
-}
-
-fn name_of(role: RoleId) -> Text {
-  desk.play.role(role)?.name else panic("a rescue is up to date")
+  pairs = rescue.broken.map(((a, b)) => "{role_name(desk.play, a)}/{role_name(desk.play, b)}")
+  "Splits up {listing(pairs)}."
 }

@@ -11,6 +11,7 @@ import ../rules/play { RoleEdit }
 import ../rules/production { Production }
 import ../rules/timing { clock }
 import ../rules/write_out { WriteOut }
+import ../wording/names { actor_name, player_name }
 import ../wording/phrases { listing }
 import ./entry_fields { AddNames, NameField, TimeField }
 import ./icon_button { IconButton }
@@ -28,13 +29,13 @@ live rows = desk.casting.parts.map(part => RoleRow {
 })
 
 fn played_by(production: Production, part: Part) -> Text {
-  pinned = production.play.actor(part.pin)?.name
   if part.is_cut() {
-    return pinned.map(actor => "Never on stage (pinned to {actor})") else "Never on stage"
+    pinned = part.pin else return "Never on stage"
+    return "Never on stage (pinned to {actor_name(production.play, pinned)})"
   }
 
-  actor = production.play.actor(production.casting.actor_of(part.role.id)) else return "Uncovered"
-  if pinned is none { actor.name } else { "{actor.name} (pinned)" }
+  player = player_name(production, part.role.id) else return "Uncovered"
+  if part.pin is none { player } else { "{player} (pinned)" }
 }
 
 live columns = [

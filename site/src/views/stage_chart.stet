@@ -1,6 +1,7 @@
 // When each role is on stage, in order of appearance.
 import ../desk
 import ../rules/doubling { Part }
+import ../wording/names { player_name }
 import ./chart { Chart, Lane }
 import ./role_chip { RoleChip }
 
@@ -21,8 +22,8 @@ pub view StageChart() {
 pub view RoleLane(part: Part) {
   <Lane parts={[part]}>
     <RoleChip part={part}/>
-    match desk.play.actor(desk.casting.actor_of(part.role.id)) {
-      some(actor) => <small class="actor muted end">{actor.name}</small>
+    match player_name(desk.production, part.role.id) {
+      some(name) => <small class="actor muted end">{name}</small>
       none => <small class="actor danger end">"Nobody"</small>
     }
   </Lane>

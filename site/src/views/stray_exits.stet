@@ -3,6 +3,7 @@ import ../desk
 import ../rules/play { Play }
 import ../rules/staging { StrayExit }
 import ../selection
+import ../wording/names { role_name }
 import ../wording/sections { mention }
 
 pub view StrayExits(on.select) {
@@ -35,7 +36,7 @@ pub view StrayExits(on.select) {
 }
 
 fn describe(play: Play, exit: StrayExit) -> Text {
-  role = play.role(exit.role)?.name else panic("a cue names a role")
+  role = role_name(play, exit.role)
   section = mention(play.outline, exit.section)
   if exit.has_entrance { return "{role} is kept on until an exit from {section}." }
   "{role} exits from {section} without entering."

@@ -2,7 +2,7 @@
 import ../rules/play { Play }
 import ../rules/production { Production }
 import ../rules/swap { Refusal }
-import ./names { actor_name }
+import ./names { actor_name, player_name }
 import ./phrases { short_listing }
 
 // Says which roles an edit has handed to someone else, if any. It leaves out those that the edit
@@ -13,7 +13,7 @@ pub fn recasting(before: Production, after: Production) -> Text? {
     was_in = before.casting.part(part.role.id) is some(earlier) and not earlier.is_cut()
     actor = after.casting.actor_of(part.role.id)
     if was_in and not part.is_cut() and actor != before.casting.actor_of(part.role.id) {
-      moves.push("{part.role.name} to {after.play.actor(actor)?.name else "nobody"}")
+      moves.push("{part.role.name} to {player_name(after, part.role.id) else "nobody"}")
     }
   }
 

@@ -5,12 +5,13 @@ import ../rules/outline { SectionId }
 import ../rules/play { Cue, Edit, Play }
 import ../rules/shelf { Fate }
 import ../rules/timing { clock }
-import ./names { extent, play_name, role_name }
+import ./names { actor_name, actor_name_or, extent, play_name, role_name, role_name_or }
 import ./phrases { allowance, listing }
 import ./sections { mention }
 
 pub fn pin_clash(play: Play, clash: PinClash) -> Text {
-  pinned = "{play.actor(clash.first.pin)?.name else "Someone"} would be pinned to both"
+  actor = actor_name(play, clash.first.pin else panic("both roles are pinned"))
+  pinned = "{actor} would be pinned to both"
   if doubling.first_meeting(clash.first, clash.second) is none
       and doubling.tightest_change(clash.first, clash.second) is some(change) {
     return "{pinned}, with {allowance(change)}."
@@ -39,6 +40,7 @@ pub fn not_done(play: Play, edits: [Edit]) -> Text {
 
 // It spells out the edits that can cost a pin, since the page asks about no others.
 fn edit_not_done(play: Play, change: Edit) -> Text {
+  gone = "that role"
   match change {
     :add_section(kind, _) => "The {kind.name} wasn't added"
     :change_section(id, :length(time)) =>
@@ -49,12 +51,12 @@ fn edit_not_done(play: Play, change: Edit) -> Text {
     :move_section(id, _) => "{subject(play, id)} wasn't moved"
     :remove_section(id) => "{subject(play, id)} wasn't deleted"
     :change_role(id, :change(time)) =>
-      "The costume change for {role_name(play, id)} wasn't set to {clock(time)}"
-    :remove_role(id) => "{role_name(play, id)} wasn't removed"
-    :remove_actor(id) => "{play.actor(id)?.name else "The actor"} wasn't removed"
+      "The costume change for {role_name_or(play, id, gone)} wasn't set to {clock(time)}"
+    :remove_role(id) => "{role_name_or(play, id, gone)} wasn't removed"
+    :remove_actor(id) => "{actor_name_or(play, id, "The actor")} wasn't removed"
     :set_pin(role, some(actor)) =>
-      "{role_name(play, role)} wasn't pinned to {play.actor(actor)?.name else "that actor"}"
-    :restore(it) => "{role_name(play, it.role)} wasn't restored to {extent(play, it)}"
+      "{role_name_or(play, role, gone)} wasn't pinned to {actor_name_or(play, actor, "that actor")}"
+    :restore(it) => "{role_name_or(play, it.role, gone)} wasn't restored to {extent(play, it)}"
     else => "The edit wasn't made"
   }
 }

@@ -20,3 +20,17 @@ test "a notice says which edit wasn't made" {
 
   for (change, notice) in cases { expect not_done(play, [change]) == notice }
 }
+
+test "it still does if what the edit names has since been deleted" {
+  play = play_of("", 0, [])
+  cases: List<(Edit, Text)> = [
+    (:remove_actor(201), "The actor wasn't removed."),
+    (:set_pin(97, 201), "that role wasn't pinned to that actor."),
+    (
+      :restore(WriteOut { role: 97, section: 1 }),
+      "that role wasn't restored to a section that has gone.",
+    ),
+  ]
+
+  for (change, notice) in cases { expect not_done(play, [change]) == notice }
+}

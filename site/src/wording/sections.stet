@@ -24,7 +24,8 @@ pub fn name(outline: Outline, section: Section) -> Text {
   if section.title.is_blank() { kind_and_number(outline, section) } else { section.title }
 }
 
-// Names a section in the middle of a sentence.
+// Names a section in the middle of a sentence. One that has gone is expected only in an edit that
+// hasn't been made, since another tab may have deleted it.
 pub fn mention(outline: Outline, id: SectionId) -> Text {
   section = outline.find(id) else return "a section that has gone"
   if not section.title.is_blank() { return "“{section.title}”" }
