@@ -16,8 +16,6 @@ label { gap: 0.15rem; font-size: 0.78rem }
 small { font-size: 0.75rem; line-height: 1.35 }
 .basics { display: grid; grid-template-columns: minmax(0, 1fr) 6rem; gap: 0.5rem }
 .write-out-menu { justify-self: start }
-.cues { display: grid; gap: 0.15rem }
-.means-nobody :global([role="option"][aria-selected="true"]:not(:hover)) { background: none; outline: none }
 
 /* Here the whole page scrolls, so the details stay in view at its foot. */
 @media (width < 900px) {

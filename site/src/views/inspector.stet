@@ -1,18 +1,16 @@
 // The details of the selected section.
-import browser
 import icons { Icon }
-import widgets/combobox { Option }
 import widgets/menus
 import ../desk
-import ../rules/completion
 import ../rules/outline { Section }
-import ../rules/play { Cue, SectionEdit }
+import ../rules/play { SectionEdit }
 import ../rules/staging { Staging }
 import ../rules/write_out { WriteOut }
 import ../selection
 import ../wording/names { role_name, role_names }
 import ../wording/phrases { listing, times }
 import ../wording/sections
+import ./cue_field { CueField }
 import ./entry_fields { TimeField }
 import ./icon_button { IconButton }
 import ./write_outs { WriteOutList }
@@ -87,65 +85,6 @@ view StepButton(section: Section, is_later: Bool) {
   >
     <Icon name={if is_later { icons.arrow_down } else { icons.arrow_up }}/>
   </IconButton>
-}
-
-fn option_for(name: Str) -> Option { Option { value: name, label: name } }
-
-view CueField(section: Section, cue: Cue, label: Str) {
-  var typed = ""
-  var has_moved = false
-  live means_nobody = @typed.is_blank() and not @has_moved
-  live chosen = role_names(desk.play, if cue == :entrance { section.enters } else { section.exits })
-
-  // The list hides an option that has the value of a chosen one, and Enter would take the next.
-  live options = completion.names_for(desk.play, @chosen, @typed.trim())
-    .map(name => if @chosen.has(name) {
-      Option { value: "", label: name }
-    } else {
-      option_for(name)
-    })
-
-  // MultiSelect highlights the first name even if nothing has been typed, and has no setting for
-  // that. So the highlight is hidden then, and the list isn't given Enter, or the Down that reveals
-  // it.
-  fn hear_first(key: KeyboardEvent) {
-    is_list_open = key.target?.as<Element>()?.get_attribute("aria-expanded") == "true"
-    if is_list_open and @means_nobody and key.key is "Enter" | "ArrowDown" {
-      key.prevent_default()
-      key.stop_propagation()
-    }
-
-    @has_moved = key.key is "ArrowDown" | "ArrowUp" | "PageDown" | "PageUp"
-  }
-
-  fn set_cues(options: [Option]) {
-    @has_moved = false
-    desk.perform(:set_cues(section.id, cue, options.map(option => option.label)))
-  }
-
-  <div
-    class="cues cues-{cue.name}"
-    class.means-nobody={@means_nobody}
-    on.mount={element.on_keydown(key => hear_first(key), capture: true)}
-    on.focusout={@has_moved = false}
-  >
-    <label for="cues-{cue.name}">{label}</label>
-    <combobox.MultiSelect
-      id="cues-{cue.name}"
-      placeholder="Add a role"
-      allows_custom
-      chosen={@chosen.map(name => option_for(name))}
-      options={@options}
-      on.search={@typed = value}
-      on.change={set_cues(value)}
-    >
-      view row(option) {
-        if desk.play.role_named(option.label) is none { "New role: " }
-        {option.label}
-        if @chosen.has(option.label) { " (already here)" }
-      }
-    </combobox.MultiSelect>
-  </div>
 }
 
 // Says what follows from the cues, here and elsewhere.
