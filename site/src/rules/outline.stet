@@ -87,6 +87,11 @@ pub fn Outline.lineage(self, id: SectionId?) -> List<Section> {
   [section] + @lineage(section.parent)
 }
 
+// Returns the ids of the sections around this one, from the outermost, and then its own.
+pub fn Outline.path_to(self, id: SectionId) -> List<SectionId> {
+  @lineage(id).map(section => section.id).reversed()
+}
+
 // Whether the section is cut, or is inside one that is.
 pub fn Outline.is_left_out(self, id: SectionId) -> Bool {
   @lineage(id).any(section => section.is_cut)

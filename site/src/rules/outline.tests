@@ -46,6 +46,10 @@ test "a cut reaches down, and not up or across" {
   expect [1, 2, 3, 4, 5].filter(id => two_acts().is_left_out(id)) == [2, 3]
 }
 
+test "a path runs from the top of the outline down to its section" {
+  expect two_acts().path_to(3) == [1, 2, 3] and two_acts().path_to(5) == [5]
+}
+
 test "a new section goes in the selected one, or as soon after it as it can" {
   outline = two_acts()
   expect outline.place_for(:passage, 2) == Place { parent: 2 }

@@ -120,7 +120,7 @@ view StageNotes(section: Section, staged: Staging) {
 view WritingOut(section: Section, staged: Staging) {
   live on_stage = staged.cast_of(section.id, desk.play.write_outs)
   live cued = staged.cast_of(section.id, [])
-  live path = desk.play.outline.lineage(section.id).map(it => it.id)
+  live path = desk.play.outline.path_to(section.id)
   live in_force = desk.play.write_outs.filter(
     it => it.section == section.id or (it.reaches(@path) and @cued.has(it.role))
   )

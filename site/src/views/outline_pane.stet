@@ -137,7 +137,7 @@ view RowText(section: Section) {
 // An entrance is struck through if its role is written out there.
 view Entrances(section: Section) {
   live names = role_names(desk.play, section.enters)
-  live path = desk.play.outline.lineage(section.id).map(it => it.id)
+  live path = desk.play.outline.path_to(section.id)
   live made = write_out.remaining(section.enters, @path, desk.play.write_outs)
 
   <span class="entry-cues" data-tip="Enter {listing(@names)}">
