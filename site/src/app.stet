@@ -3,6 +3,7 @@ import widgets/shortcuts { Command }
 import widgets/toasts
 import widgets/tooltips
 import ./desk
+import ./history
 import ./question { QuestionDialog }
 import ./views/company_cards { Printout }
 import ./views/top_bar { TopBar }
@@ -27,8 +28,8 @@ view Page() {
   <div
     class="app"
     on.keydown={match @listener.press(event, commands) else return {
-      :undo => desk.step_back()
-      :redo => desk.step_forward()
+      :undo => history.step_back()
+      :redo => history.step_forward()
     }}
   >
     <TopBar/>

@@ -1,59 +1,26 @@
-// The play that's open and the one that was last replaced, which are saved in the browser. Every
+// The play that's open and the one that was last replaced. Every
 // edit goes through `perform`, or for a plan through `apply`, or for a swap through `swap_roles`.
-import storage
-import extra/undo
 import widgets/toasts
+import ./history
 import ./question { Question }
 import ./rules/casting { PinClash }
 import ./rules/company { Actor, Role }
 import ./rules/plan { Plan }
 import ./rules/play { Edit, Play }
 import ./rules/production { Production, revise }
-import ./rules/saving
 import ./rules/shelf { Shelf, new_play }
 import ./rules/swap
 import ./sample { sample_play }
+import ./store
 import ./wording/names { play_name }
 import ./wording/notices
 import ./wording/phrases { listing }
 import ./wording/questions
 
-// A step has both plays, or undoing "Bring back" would leave the one that came back nowhere.
-var history = undo.History<Shelf>.new(max_steps: 200)
-
-// Undo would erase another tab's work, so a change from there ends the history.
-live store = storage.slot(
-  "play",
-  sample_play(),
-  from_text: saving.read,
-  area: :unsent,
-  on.outside_change: @history.clear(),
-)
-
-live kept_store = storage.slot(
-  "kept_play",
-  new_play(),
-  from_text: saving.decode,
-  area: :unsent,
-  on.outside_change: @history.clear(),
-)
-
-pub live production = Production(@store.value) catch _ { panic("a saved play's pins agree") }
+pub live production = Production(store.open_play) catch _ { panic("a saved play's pins agree") }
 pub live play = @production.play
 pub live casting = @production.casting
-pub live plays = Shelf { open: @play, kept: @kept_store.found }
-pub live is_save_unreadable = @store.is_unreadable
-pub live can_undo = @history.can_undo()
-pub live can_redo = @history.can_redo()
-
-// The text of a save that couldn't be read. The slot sets it aside before saving over it.
-pub var unread_save: Text? = none
-
-task find_unread_save {
-  restart on @store.value, @store.is_unreadable
-
-  @unread_save = Storage.get(:unsent, if @store.is_unreadable { "play" } else { "play.unread" })
-}
+pub live shelf = Shelf { open: @play, kept: store.kept_play }
 
 pub fn perform(change: Edit) { perform_all([change]) }
 
@@ -106,21 +73,23 @@ pub action remove(name: Text, removal: Edit, roles: List<Role>) {
 // Asks the director a question. A yes counts only for the play that it was asked about, since in
 // any other the same edit could take away a different pin.
 pub fn confirm(asked: Question) -> Bool {
-  asked_about = copy @plays
+  asked_about = copy @shelf
   if not await question.ask(asked) { return false }
   is_still(asked_about)
 }
 
 // Whether those are still the plays. If they aren't, it tells the director.
 fn is_still(expected: Shelf) -> Bool {
-  read_again()
-  if @plays == expected { return true }
+  store.read_again()
+  if @shelf == expected { return true }
   toasts.show("Nothing was done, since the play has been changed in another tab.", kind: :warning)
   false
 }
 
+fn is_still_open(expected: Play) -> Bool { is_still(@shelf.with_open(expected)) }
+
 fn attempt(edits: [Edit]) -> PinClash? {
-  read_again()
+  store.read_again()
   revised = revise(@play, edits) catch clash { return clash }
   announce_and_commit(revised)
   none
@@ -128,12 +97,12 @@ fn attempt(edits: [Edit]) -> PinClash? {
 
 // Takes the plan's own casting, since another search might not cover every role.
 pub fn apply(plan: Plan) {
-  if is_still(Shelf { ..@plays, open: plan.before.play }) { announce_and_commit(plan.after) }
+  if is_still_open(plan.before.play) { announce_and_commit(plan.after) }
 }
 
 // The menu showed each actor's roles, so a choice counts only for the play that was on the screen.
 pub fn swap_roles(a: Actor, b: Actor) {
-  if not is_still(copy @plays) { return }
+  if not is_still_open(@play) { return }
 
   swapped = swap.swap_roles(@production, a.id, b.id) catch refusal {
     reason = notices.swap_refusal(@play, refusal)
@@ -147,12 +116,12 @@ pub fn swap_roles(a: Actor, b: Actor) {
   }
 
   toasts.show("{a.name} and {b.name} have swapped roles.")
-  commit(Shelf { ..@plays, open: swapped.play })
+  history.commit_open(swapped.play)
 }
 
 fn announce_and_commit(next: Production) {
   if notices.recasting(@production, next) is some(news) { toasts.show(news) }
-  commit(Shelf { ..@plays, open: next.play })
+  history.commit_open(next.play)
 }
 
 // Puts a play in place of this one, and returns true, if the director agrees. If its pins clash,
@@ -160,7 +129,7 @@ fn announce_and_commit(next: Production) {
 pub fn replace_with(wanted: Play) -> Bool {
   // A file may not have been cast yet, and it's compared with the other plays as it will open.
   var next = (Production(copy wanted).play) catch _ { wanted }
-  fate = @plays.fate(next, [new_play(), sample_play()], has_room_for(next, @play))
+  fate = @shelf.fate(next, [new_play(), sample_play()], store.has_room_for(next, @play))
   is_agreed = await confirm(Question {
     title: "Replace the play that's open?",
     detail: questions.fate(@play, fate),
@@ -178,62 +147,7 @@ pub fn replace_with(wanted: Play) -> Bool {
       continue
     }
 
-    commit(@plays.replaced(opened.play, fate))
+    history.commit(@shelf.replaced(opened.play, fate))
     return true
   }
-}
-
-// Saves the plays, as a step that can be undone.
-fn commit(next: Shelf) {
-  before = copy @plays
-  if next != before and save(next) { @history.record(before) }
-}
-
-pub fn step_back() {
-  read_again()
-  var restored = copy @plays
-  if @history.undo(edit restored) and not save(restored) { @history.redo(edit restored) }
-}
-
-pub fn step_forward() {
-  read_again()
-  var restored = copy @plays
-  if @history.redo(edit restored) and not save(restored) { @history.undo(edit restored) }
-}
-
-fn read_again() {
-  @store.read_again()
-  @kept_store.read_again()
-}
-
-// If the kept play is to change, it saves both or neither, since one alone could lose a play. A
-// kept play is never given up for none.
-fn save(next: Shelf) -> Bool {
-  if next.kept is some(kept) and kept != @plays.kept {
-    if not has_room_for(next.open, kept) {
-      toasts.show(
-        "Nothing was done, since this browser has no room for both plays.",
-        kind: :warning,
-      )
-      return false
-    }
-
-    @kept_store.set(kept)
-  }
-
-  @store.set(next.open)
-  true
-}
-
-// A browser doesn't say how much room it has, so this tries saving as much as the plays would add.
-fn has_room_for(open: Play, kept: Play) -> Bool {
-  needed = growth("kept_play", kept) + max(growth("play", open), 0)
-  fits = Storage.set(:unsent, "room_for_both_plays", " ".repeat(max(needed, 0)))
-  _ = Storage.set(:unsent, "room_for_both_plays", none)
-  fits
-}
-
-// It errs on the high side, by counting the new text's bytes and the old one's characters.
-fn growth(key: Str, play: Play) -> Int {
-  saving.write(play).size - (Storage.get(:unsent, key)?.char_count() else 0)
 }

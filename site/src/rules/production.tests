@@ -112,7 +112,7 @@ test "after any edits, every actor can get through the evening" (steps: List<Ste
     expect_agrees_with_model(now)
   }
 
-  expect saving.read(saving.write(now.play)) == now.play
+  expect saving.read_and_cast(saving.write(now.play)) == now.play
 }
 
 fn would_break_pins(take play: Play, change: Edit) -> Bool {

@@ -5,15 +5,9 @@ import ./play { Play }
 import ./production { Production }
 
 // Returns none unless the text is a play that this page could have made, once any repeats have been
-// dropped from its cues and its write-outs.
-pub fn read(text: Str) -> Play? {
-  claim if result is some(play) { play.is_sound() and play.has_single_cues() }
-
-  (Production(try decode(text)) catch _ { return none }).play
-}
-
-// The same, but its pins may clash, as they can if it was saved under other rules of staging.
-pub fn decode(text: Str) -> Play? {
+// dropped from its cues and its write-outs. Its pins may clash, as they can if it was saved under
+// other rules of staging.
+pub fn read_as_saved(text: Str) -> Play? {
   claim if result is some(play) { play.is_sound() and play.has_single_cues() }
 
   var play = try json.try_decode<Play>(text)
@@ -24,6 +18,13 @@ pub fn decode(text: Str) -> Play? {
 
   play.write_outs = Set.of(play.write_outs).keys()
   if play.passes_checks() and has_sound_names(play) { play } else { none }
+}
+
+// The same, but it brings the play's casting up to date, and returns none if its pins clash.
+pub fn read_and_cast(text: Str) -> Play? {
+  claim if result is some(play) { play.is_sound() and play.has_single_cues() }
+
+  (Production(try read_as_saved(text)) catch _ { return none }).play
 }
 
 pub fn write(play: Play) -> Text { json.encode(play) }

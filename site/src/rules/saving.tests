@@ -10,13 +10,15 @@ fn saved() -> Play {
 fn is_refused(damage: fn(edit Play)) -> Bool {
   var play = saved()
   damage(edit play)
-  read(write(play)) is none
+  read_and_cast(write(play)) is none
 }
 
-test "a play reads back with its pins and its casting" { expect read(write(saved())) == saved() }
+test "a play reads back with its pins and its casting" {
+  expect read_and_cast(write(saved())) == saved()
+}
 
 test "other text isn't taken for an empty play" {
-  expect read(each("", "hello", `{}`, "[]", `{"title":"Shopping"}`)) is none
+  expect read_and_cast(each("", "hello", `{}`, "[]", `{"title":"Shopping"}`)) is none
 }
 
 test "a damaged play is refused" {
@@ -45,7 +47,7 @@ test "no name that an edit is given makes the play unreadable" (first: Text, sec
     ]
     for change in edits {
       play = revise(play, [change]).play
-      expect read(write(play)) == play
+      expect read_and_cast(write(play)) == play
     }
   }
 }
@@ -62,7 +64,7 @@ test "a play that opens takes any additions and opens again, however high its id
   var file = Play { ..saved(), next_id: Int.max_value() - headroom }
   if has_high_id { file.outline.sections[1].id = file.next_id - 1 }
 
-  var play = read(write(file)) else panic("it isn't damaged")
+  var play = read_and_cast(write(file)) else panic("it isn't damaged")
   for count, addition in additions {
     change: Edit = match addition {
       :scene => :add_section(:scene, Place {})
@@ -72,7 +74,7 @@ test "a play that opens takes any additions and opens again, however high its id
     }
 
     play = revise(play, [change]).play
-    expect read(write(play)) == play
+    expect read_and_cast(write(play)) == play
   }
 
   expect play.outline.sections.size + play.roles.size + play.actors.size == 6 + additions.size
@@ -85,7 +87,7 @@ test "a file's cues keep each role just once, in the order of their first mentio
   var file = saved()
   file.outline.sections[1].enters = enters.map(is_b => 97 + Int(is_b))
   file.outline.sections[1].exits = exits.map(is_b => 97 + Int(is_b))
-  (listed, opened) = (file.outline.sections[1], read(write(file)) else panic("it opens"))
+  (listed, opened) = (file.outline.sections[1], read_and_cast(write(file)) else panic("it opens"))
   expect opened.outline.sections[1] == Section {
     ..listed,
     enters: Set.of(listed.enters).keys(),

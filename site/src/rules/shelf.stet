@@ -6,6 +6,8 @@ pub data Shelf { open: Play, kept: Play? }
 
 fn Shelf.holds(self, play: Play) -> Bool { @open == play or @kept == play }
 
+pub fn Shelf.with_open(self, play: Play) -> Shelf { Shelf { open: play, kept: @kept } }
+
 pub fn new_play() -> Play { Play { outline: Outline {} } }
 
 // What a replacement does with the play that's open.

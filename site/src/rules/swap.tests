@@ -19,7 +19,7 @@ fn saved_as(take play: Play, choices: [ActorId?], edits: [Edit] = []) -> Product
 }
 
 fn reopened(play: Play) -> Production {
-  Production(saving.read(saving.write(play)) else panic("it can be read"))
+  Production(saving.read_and_cast(saving.write(play)) else panic("it can be read"))
 }
 
 // The first actor doubles a and c, with a tight change. The second plays b, and the third nothing.

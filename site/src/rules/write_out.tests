@@ -52,8 +52,8 @@ test "a write-out is kept once, and only if what it names is in the play" {
   play.apply(:write_out(stray))
   expect play.write_outs == [known]
 
-  expect saving.decode(saving.write(two_scenes([known, known]))) == play
-  expect saving.decode(saving.write(two_scenes([stray]))) is none
+  expect saving.read_as_saved(saving.write(two_scenes([known, known]))) == play
+  expect saving.read_as_saved(saving.write(two_scenes([stray]))) is none
 }
 
 test "they're listed as the sections play, after those of the whole play" {

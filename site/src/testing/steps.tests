@@ -51,7 +51,8 @@ pub fn open_swap_menu(tab: BrowserTab, actor: Str) -> List<Text> {
 
 // Makes the swap, and goes back to Casting.
 pub fn swap(tab: BrowserTab, actor: Str, other: Str) {
-  choice = open_swap_menu(tab, actor).first_where(it => it.starts_with("{other} (")) else panic("no offer")
+  choice =
+    open_swap_menu(tab, actor).first_where(it => it.starts_with("{other} (")) else panic("no offer")
   tab.click(choice)
   tab.click("Casting")
 }

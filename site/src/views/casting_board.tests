@@ -94,5 +94,5 @@ test "an edit that changes the doubling leaves an actor the evening that they ca
 }
 
 fn proposal_in(tab: BrowserTab) -> Map<Int, Int> {
-  saving.read(saved_text(tab) else "")?.proposal else panic("a play is saved")
+  saving.read_and_cast(saved_text(tab) else "")?.proposal else panic("a play is saved")
 }

@@ -10,6 +10,7 @@ import ../rules/saving
 import ../rules/shelf { new_play }
 import ../sample { sample_play }
 import ../selection
+import ../store
 import ../wording/names { play_name }
 
 pub view PlayMenu(...button) {
@@ -33,12 +34,12 @@ pub view PlayMenu(...button) {
       <button class="ghost" on.click={switch_to(sample_play())}>
         <Icon name={icons.drama}/>"Open the sample"
       </button>
-      if desk.plays.kept is some(play) {
+      if desk.shelf.kept is some(play) {
         <button class="ghost kept" on.click={switch_to(play)}>
           <Icon name={icons.archive_restore}/>"Bring back {play_name(play)}"
         </button>
       }
-      if desk.unread_save is some(text) {
+      if store.unread_save is some(text) {
         <button class="ghost" on.click={recover(text)}>
           <Icon name={icons.life_buoy}/>"Recover the unread play"
         </button>
@@ -54,7 +55,7 @@ fn download() {
 }
 
 fn recover(text: Str) {
-  if saving.decode(text) is some(play) {
+  if saving.read_as_saved(text) is some(play) {
     switch_to(play)
     return
   }
@@ -67,7 +68,7 @@ fn recover(text: Str) {
 action open_file(file: File) {
   queue if running
 
-  match saving.decode(await Files.read_text(file) else "") {
+  match saving.read_as_saved(await Files.read_text(file) else "") {
     some(play) => switch_to(play)
     none =>
       toasts.show("That isn't a play saved from this page, or it has been damaged.", kind: :error)

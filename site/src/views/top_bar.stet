@@ -1,6 +1,7 @@
 // The play's title, and the commands that concern all of it.
 import icons { Icon }
 import ../desk
+import ../history
 import ./icon_button { IconButton }
 import ./play_menu { PlayMenu }
 
@@ -17,16 +18,16 @@ pub view TopBar() {
     <IconButton
       class="command"
       label="Undo"
-      disabled={not desk.can_undo}
-      on.click={desk.step_back()}
+      disabled={not history.can_undo}
+      on.click={history.step_back()}
     >
       <Icon name={icons.undo_2}/>
     </IconButton>
     <IconButton
       class="command"
       label="Redo"
-      disabled={not desk.can_redo}
-      on.click={desk.step_forward()}
+      disabled={not history.can_redo}
+      on.click={history.step_forward()}
     >
       <Icon name={icons.redo_2}/>
     </IconButton>

@@ -1,7 +1,7 @@
 // The page's layout. The outline is beside the other views, or on a narrow screen is one of them.
 import extra/panes { Pane, Panes }
 import widgets/tabs
-import ../desk
+import ../store
 import ./casting_board { CastingBoard }
 import ./company_cards { CompanyCards }
 import ./doubling_grid { DoublingGrid }
@@ -61,7 +61,7 @@ pub view Workspace() {
 
 view TabbedViews() {
   <main>
-    if desk.is_save_unreadable {
+    if store.is_unreadable {
       <p class="alert warning">
         "The play that was saved here couldn't be read, so this is the sample. You can recover it from the File menu."
       </p>
