@@ -2,7 +2,7 @@ import widgets/dialog
 import widgets/shortcuts { Command }
 import widgets/toasts
 import widgets/tooltips
-import ./desk
+import ./consent
 import ./history
 import ./question { QuestionDialog }
 import ./views/company_cards { Printout }
@@ -10,7 +10,7 @@ import ./views/top_bar { TopBar }
 import ./views/workspace { Workspace }
 
 // No question takes a yes without checking that the play is still the one that it was about.
-claim never uses question.ask except [desk.confirm]
+claim never uses question.ask except [consent.confirm]
 
 // Stet's own question would let a space that was typed for a field press one of its buttons.
 claim never uses dialog.confirm

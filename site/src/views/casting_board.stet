@@ -2,6 +2,7 @@
 import icons { Icon }
 import widgets/toasts
 import ../desk
+import ../editing
 import ../rules/doubling { Part }
 import ../rules/timing { clock }
 import ../wording/phrases { allowance, listing }
@@ -70,7 +71,7 @@ view Proposal() {
 
 fn recast() {
   before = copy desk.play.proposal
-  desk.perform(:forget_proposal)
+  editing.perform(:forget_proposal)
   if desk.play.proposal == before { toasts.show("Starting from scratch gives the same casting.") }
 }
 
@@ -105,7 +106,7 @@ view TightChanges() {
       <hgroup><h2>"Tight changes"</h2></hgroup>
       <label class="margin">
         "Tight if the time to spare is under"
-        <TimeField seconds={desk.play.margin} on.set={desk.perform(:set_margin(value))}/>
+        <TimeField seconds={desk.play.margin} on.set={editing.perform(:set_margin(value))}/>
       </label>
     </header>
     if @tight.is_empty() {

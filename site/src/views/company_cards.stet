@@ -2,6 +2,7 @@
 import icons { Icon }
 import widgets/menus
 import ../desk
+import ../editing
 import ../rules/company { Actor }
 import ../rules/doubling { Change }
 import ../rules/timing { clock }
@@ -22,7 +23,7 @@ pub view CompanyCards() {
       label="New actors"
       example="Joan, Kwame"
       taken={desk.play.actors.map(actor => actor.name)}
-      on.add={desk.perform_all(value.map(name => :add_actor(name)))}
+      on.add={editing.perform_all(value.map(name => :add_actor(name)))}
     />
     <button disabled={desk.play.actors.is_empty()} on.click={Window.print()}>
       <Icon name={icons.printer}/>"Print"
@@ -46,11 +47,11 @@ view ActorCard(actor: Actor) {
         aria-label="Name of {actor.name}"
         name={actor.name}
         others={@others}
-        on.rename={desk.perform(:rename_actor(actor.id, value))}
+        on.rename={editing.perform(:rename_actor(actor.id, value))}
       />
       <IconButton
         label="Remove {actor.name}"
-        on.click={desk.remove(
+        on.click={editing.remove(
           actor.name,
           :remove_actor(actor.id),
           desk.play.roles_pinned_to(actor.id),
@@ -70,7 +71,7 @@ view SwapMenu(actor: Actor) {
       view label() { <Icon name={icons.arrow_left_right}/>"Swap roles with" }
       for other in desk.play.actors.filter(it => it.id != actor.id) {
         roles = desk.casting.parts_for(other.id).map(part => part.role.name)
-        <menus.MenuItem on.click={desk.swap_roles(actor, other)}>
+        <menus.MenuItem on.click={editing.swap_roles(actor, other)}>
           <span class="partner">
             "{other.name} "
             <span class="muted">

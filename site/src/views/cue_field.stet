@@ -13,6 +13,7 @@
 import browser
 import widgets/combobox { Option }
 import ../desk
+import ../editing
 import ../rules/completion
 import ../rules/outline { Section }
 import ../rules/play { Cue }
@@ -40,7 +41,7 @@ pub view CueField(section: Section, cue: Cue, label: Str) {
 
   fn set_cues(options: [Option]) {
     @has_moved_highlight = false
-    desk.perform(:set_cues(section.id, cue, options.map(option => option.label)))
+    editing.perform(:set_cues(section.id, cue, options.map(option => option.label)))
   }
 
   <div

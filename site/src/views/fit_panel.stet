@@ -1,6 +1,6 @@
 // Fitting the play to the company: the button, and the plan that it proposes.
 import icons { Icon }
-import ../desk
+import ../editing
 import ../planner
 import ../rules/plan { Plan }
 import ../rules/timing { clock }
@@ -45,7 +45,7 @@ view PlanCard(plan: Plan) {
       <strong class="total">"{clock(plan.time_lost())} of stage time is lost in all."</strong>
       <div class="row end">
         <button class="small" on.click={planner.withdraw()}>"Dismiss"</button>
-        <button class="small primary" on.click={desk.apply(plan)}>"Apply"</button>
+        <button class="small primary" on.click={editing.apply(plan)}>"Apply"</button>
       </div>
     </div>
   </div>

@@ -2,6 +2,7 @@
 import icons { Icon }
 import widgets/menus
 import ../desk
+import ../editing
 import ../rules/outline { Section }
 import ../rules/play { SectionEdit }
 import ../rules/staging { Staging }
@@ -19,7 +20,7 @@ pub view Inspector(section: Section) {
   live has_children = not desk.play.outline.children(section.id).is_empty()
   live staged = staging.stage(desk.play.outline)
 
-  fn change(detail: SectionEdit) { desk.perform(:change_section(section.id, detail)) }
+  fn change(detail: SectionEdit) { editing.perform(:change_section(section.id, detail)) }
 
   <section class="inspector" aria-label="Selected section">
     <Toolbar section={section}/>
@@ -61,13 +62,13 @@ view Toolbar(section: Section) {
     <StepButton section={section} is_later={true}/>
     <button
       class="small"
-      on.click={desk.perform(:change_section(section.id, :is_cut(not section.is_cut)))}
+      on.click={editing.perform(:change_section(section.id, :is_cut(not section.is_cut)))}
     >
       if section.is_cut { "Restore" } else { <Icon name={icons.scissors}/>"Cut" }
     </button>
     <IconButton
       label="Delete this {section.kind.name}"
-      on.click={desk.perform(:remove_section(section.id))}
+      on.click={editing.perform(:remove_section(section.id))}
     >
       <Icon name={icons.trash_2}/>
     </IconButton>
@@ -81,7 +82,7 @@ view StepButton(section: Section, is_later: Bool) {
   <IconButton
     label={if is_later { "Move later" } else { "Move earlier" }}
     disabled={@place is none}
-    on.click={desk.perform(:move_section(section.id, @place else return))}
+    on.click={editing.perform(:move_section(section.id, @place else return))}
   >
     <Icon name={if is_later { icons.arrow_down } else { icons.arrow_up }}/>
   </IconButton>
@@ -129,7 +130,7 @@ view WritingOut(section: Section, staged: Staging) {
     view label() { <Icon name={icons.user_round_minus}/>"Write a role out" }
     for role in desk.play.roles.filter(it => @on_stage.has(it.id)) {
       <menus.MenuItem
-        on.click={desk.perform(:write_out(WriteOut { role: role.id, section: section.id }))}
+        on.click={editing.perform(:write_out(WriteOut { role: role.id, section: section.id }))}
       >
         {role.name}
       </menus.MenuItem>

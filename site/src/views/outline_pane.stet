@@ -5,6 +5,7 @@ import extra/tree_view/movable
 import extra/viewers/trees
 import widgets/toasts
 import ../desk
+import ../editing
 import ../rules/outline { Kind, Outline, Place, Section, SectionId }
 import ../rules/timing { clock }
 import ../rules/write_out
@@ -40,7 +41,7 @@ fn move_row(move: movable.Move) {
   }
 
   if desk.play.outline.accepts(place.parent, section.kind) {
-    desk.perform(:move_section(section.id, place))
+    editing.perform(:move_section(section.id, place))
   } else {
     toasts.show(section.kind.home, kind: :warning)
   }
@@ -96,7 +97,7 @@ view AddButton(kind: Kind) {
 
   fn add() {
     id = desk.play.free_id()
-    desk.perform(:add_section(kind, @place else return))
+    editing.perform(:add_section(kind, @place else return))
     selection.select(id)
     Window.focus("section-title")
   }
@@ -167,7 +168,7 @@ view CutButton(section: Section, name: Str) {
 
   <IconButton
     label="{@verb} {name}"
-    on.click={desk.perform(:change_section(section.id, :is_cut(not section.is_cut)))}
+    on.click={editing.perform(:change_section(section.id, :is_cut(not section.is_cut)))}
   >
     <Icon name={if section.is_cut { icons.rotate_ccw } else { icons.scissors }}/>
   </IconButton>

@@ -2,6 +2,7 @@
 // it.
 import icons { Icon }
 import ../desk
+import ../editing
 import ../rules/company { Actor }
 import ../rules/doubling { Part, Verdict }
 import ../rules/outline { RoleId }
@@ -71,7 +72,7 @@ view PinBoth(a: Part, b: Part) {
       } else {
         <button
           class="small"
-          on.click={desk.perform_all([
+          on.click={editing.perform_all([
             :set_pin(a.role.id, actor.id),
             :set_pin(b.role.id, actor.id),
           ])}

@@ -5,6 +5,7 @@ import uploads
 import widgets/menus
 import widgets/toasts
 import ../desk
+import ../replacing
 import ../rules/play { Play }
 import ../rules/saving
 import ../rules/shelf { new_play }
@@ -79,5 +80,5 @@ action switch_to(play: Play) {
   skip if running
 
   menus.close_popover()
-  if await desk.replace_with(play) { selection.select(none) }
+  if await replacing.replace_with(play) { selection.select(none) }
 }

@@ -1,5 +1,6 @@
 // A move that the page suggests, with a sketch of it and a button that makes it.
 import ../desk
+import ../editing
 import ../rules/outline { Outline }
 import ../rules/rescue { Move, Rescue }
 import ../wording/sections { mention }
@@ -15,7 +16,7 @@ pub view RescueCard(rescue: Rescue, children: view()) {
     <button
       class="small"
       aria-label={@instruction}
-      on.click={desk.perform(:move_section(rescue.move.section, rescue.move.place))}
+      on.click={editing.perform(:move_section(rescue.move.section, rescue.move.place))}
     >
       "Move"
     </button>

@@ -2,6 +2,7 @@
 import icons { Icon }
 import widgets/menus
 import ../desk
+import ../editing
 import ../rules/company { Actor }
 import ../rules/doubling { Part, can_double }
 import ../rules/running_order { Span }
@@ -39,7 +40,7 @@ pub view RoleChip(part: Part) {
 }
 
 fn set_pin(part: Part, actor: Actor?) {
-  desk.perform(:set_pin(part.role.id, actor?.id))
+  editing.perform(:set_pin(part.role.id, actor?.id))
 
   // The chip may now be in another lane, where it's a new element.
   Window.focus("role-{part.role.id}")

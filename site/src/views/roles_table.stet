@@ -5,6 +5,7 @@ import icons { Icon }
 import extra/data_table
 import widgets/menus
 import ../desk
+import ../editing
 import ../rules/company { Role }
 import ../rules/doubling { Part }
 import ../rules/play { RoleEdit }
@@ -64,7 +65,7 @@ pub view RolesTable() {
       label="New roles"
       example="Nurse, Second Gravedigger"
       taken={@rows.map(row => row.name)}
-      on.add={desk.perform_all(value.map(name => :add_role(name)))}
+      on.add={editing.perform_all(value.map(name => :add_role(name)))}
     />
   </header>
   <data_table.Table
@@ -89,7 +90,7 @@ pub view RolesTable() {
   </data_table.Table>
 }
 
-fn change(role: Role, detail: RoleEdit) { desk.perform(:change_role(role.id, detail)) }
+fn change(role: Role, detail: RoleEdit) { editing.perform(:change_role(role.id, detail)) }
 
 view RoleName(role: Role) {
   live others = desk.play.roles.filter(other => other.id != role.id).map(other => other.name)
@@ -153,7 +154,7 @@ view WriteOutButton(role: Role) {
   <button
     class="small"
     aria-label="{@verb} {role.name}"
-    on.click={desk.perform(if @is_out { :restore(@whole) } else { :write_out(@whole) })}
+    on.click={editing.perform(if @is_out { :restore(@whole) } else { :write_out(@whole) })}
   >
     {@verb}
   </button>
@@ -162,7 +163,7 @@ view WriteOutButton(role: Role) {
 view DeleteButton(role: Role) {
   <IconButton
     label="Delete {role.name}"
-    on.click={desk.remove(role.name, :remove_role(role.id), [role])}
+    on.click={editing.remove(role.name, :remove_role(role.id), [role])}
   >
     <Icon name={icons.trash_2}/>
   </IconButton>

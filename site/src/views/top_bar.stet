@@ -1,6 +1,7 @@
 // The play's title, and the commands that concern all of it.
 import icons { Icon }
 import ../desk
+import ../editing
 import ../history
 import ./icon_button { IconButton }
 import ./play_menu { PlayMenu }
@@ -13,7 +14,7 @@ pub view TopBar() {
       aria-label="Title of the play"
       placeholder="Untitled play"
       value={desk.play.title}
-      on.change={desk.perform(:set_title(value.trim()))}
+      on.change={editing.perform(:set_title(value.trim()))}
     />
     <IconButton
       class="command"

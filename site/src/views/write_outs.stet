@@ -1,5 +1,6 @@
 // The roles that have been written out, each with a way back.
 import ../desk
+import ../editing
 import ../rules/write_out { WriteOut }
 import ../wording/names { write_out_name }
 
@@ -22,7 +23,7 @@ pub view WriteOutList(write_outs: [WriteOut]) {
       words = write_out_name(desk.play, it)
       <li>
         <span class="write-out">{words}</span>
-        <button class="small" aria-label="Restore {words}" on.click={desk.perform(:restore(it))}>
+        <button class="small" aria-label="Restore {words}" on.click={editing.perform(:restore(it))}>
           "Restore"
         </button>
       </li>

@@ -1,5 +1,7 @@
 // The words of the questions that the page asks, and of the notice that follows a no.
+import ../question { Question }
 import ../rules/casting { PinClash }
+import ../rules/company { Role }
 import ../rules/doubling
 import ../rules/outline { SectionId }
 import ../rules/play { Cue, Edit, Play }
@@ -9,7 +11,18 @@ import ./names { actor_name, actor_name_or, extent, play_name, role_name, role_n
 import ./phrases { allowance, listing }
 import ./sections { mention }
 
-pub fn pin_clash(play: Play, clash: PinClash) -> Text {
+// Asks whether to give up the pin on `role`, which is one of the two that clash.
+pub fn unpin(play: Play, clash: PinClash, role: Role, not_done: Str) -> Question {
+  Question {
+    title: "One actor couldn't play both {clash.first.role.name} and {clash.second.role.name}",
+    detail: describe_clash(play, clash),
+    accept: "Unpin {role.name} and go on",
+    decline: "Leave things as they are",
+    not_done,
+  }
+}
+
+fn describe_clash(play: Play, clash: PinClash) -> Text {
   actor = actor_name(play, clash.first.pin else panic("both roles are pinned"))
   pinned = "{actor} would be pinned to both"
   if doubling.first_meeting(clash.first, clash.second) is none
@@ -20,11 +33,31 @@ pub fn pin_clash(play: Play, clash: PinClash) -> Text {
   "{pinned}, and they would be on stage together."
 }
 
-// Says what would become of this play if it were replaced.
-pub fn fate(open: Play, it: Fate) -> Text {
+// Asks whether to remove a role or an actor, though that takes the pins from these roles.
+pub fn remove(play: Play, name: Str, removal: Edit, pinned: [Role]) -> Question {
+  Question {
+    title: "Remove {name}?",
+    detail: "That also unpins {listing(pinned.map(role => role.name))}.",
+    accept: "Remove",
+    not_done: not_done(play, [removal]),
+    is_destructive: true,
+  }
+}
+
+pub fn replace(open: Play, fate: Fate) -> Question {
+  Question {
+    title: "Replace the play that's open?",
+    detail: describe_fate(open, fate),
+    accept: "Replace it",
+    not_done: "{play_name(open)} wasn't replaced.",
+    is_destructive: fate is :lost | :kept(some(_)),
+  }
+}
+
+fn describe_fate(open: Play, fate: Fate) -> Text {
   promise =
     "File will offer {play_name(open)} until you replace another play that you've worked on."
-  match it {
+  match fate {
     :not_worth_keeping => "It has no changes to keep."
     :kept(none) => promise
     :kept(some(lost)) =>
@@ -32,6 +65,8 @@ pub fn fate(open: Play, it: Fate) -> Text {
     :lost => "This browser has no room to keep it, so {play_name(open)} would be lost. You can save it to a file first."
   }
 }
+
+pub fn not_opened(play: Play) -> Text { "{play_name(play)} wasn't opened." }
 
 // Says what's left undone if the director declines these edits.
 pub fn not_done(play: Play, edits: [Edit]) -> Text {
