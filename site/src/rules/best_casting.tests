@@ -1,5 +1,5 @@
 // An exact answer to whether a casting could cover more, which shares no code with the search. It
-// has no limit on its steps, and deals out a whole evening to one actor at a time.
+// has no limit on its steps, and deals out a whole hand to one actor at a time.
 import ./company { ActorId }
 import ./doubling { Part, can_double }
 
@@ -60,8 +60,8 @@ fn Dealer.can_lose_less(edit self, left: Bits, ranges: [Bits], loss: Loss) -> Bo
   for index, range in ranges {
     if (range & (1 << part)) == 0 or ranges[..index].has(range) { continue }
     others = ranges[..index] + ranges[index + 1..]
-    for evening in @fullest_evenings(1 << part, left & range & ~@clashes[part], 0) {
-      if @can_lose_less(left & ~evening, others, loss) { return true }
+    for hand in @fullest_hands(1 << part, left & range & ~@clashes[part], 0) {
+      if @can_lose_less(left & ~hand, others, loss) { return true }
     }
   }
 
@@ -74,15 +74,15 @@ fn Dealer.can_lose_less(edit self, left: Bits, ranges: [Bits], loss: Loss) -> Bo
 
 // Returns each way to add to `held` from `offered` that leaves no room for a part that was
 // `passed`.
-fn Dealer.fullest_evenings(self, held: Bits, offered: Bits, passed: Bits) -> List<Bits> {
+fn Dealer.fullest_hands(self, held: Bits, offered: Bits, passed: Bits) -> List<Bits> {
   if offered == 0 {
     return if passed == 0 { [held] } else { [] }
   }
 
   part = offered.trailing_zeros()
   (bit, fits) = (1 << part, ~@clashes[part])
-  @fullest_evenings(held | bit, offered & fits, passed & fits)
-    + @fullest_evenings(held, offered & ~bit, passed | bit)
+  @fullest_hands(held | bit, offered & fits, passed & fits)
+    + @fullest_hands(held, offered & ~bit, passed | bit)
 }
 
 fn bits_where(parts: [Part], is_wanted: fn(Part) -> Bool) -> Bits {

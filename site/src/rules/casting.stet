@@ -8,6 +8,9 @@ import ./running_order { RunningOrder }
 // An actor, or none, for each part in turn.
 pub type Choices = List<ActorId?>
 
+// The positions of one actor's parts, in order.
+pub type Hand = List<Size>
+
 // One actor is pinned to both of these roles, and can't play them both.
 pub data PinClash { first: Part, second: Part }
 

@@ -4,7 +4,7 @@
 // This is simulated annealing. It keeps trying an exchange between two actors, and takes one that's
 // for the worse less and less often. Its seed is fixed, so that a play always gets the same plan.
 import random
-import ./casting { Casting, Choices }
+import ./casting { Casting, Hand }
 import ./company { ActorId }
 import ./doubling { Part, can_double }
 import ./sharing { Sharing }
@@ -20,9 +20,6 @@ const most_turns_for_a_choice = 4000
 // The loss that's readily taken as a round starts and ends, in lengths of a usual slot.
 const hottest = 1.5
 const coolest = 0.15
-
-// The positions of one actor's parts, in order.
-pub type Hand = List<Size>
 
 // `times` remembers how much of each hand can be played.
 type Dealer {

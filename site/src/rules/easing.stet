@@ -1,7 +1,7 @@
-// Makes a casting kinder to its actors, without uncovering any role. It hands one role on, swaps
-// two, or gives whole hands of roles to other actors, for as long as that helps.
+// Makes a casting kinder to its actors, without uncovering any role. It hands one role on,
+// exchanges two, or gives whole hands of roles to other actors, for as long as that helps.
 import graph
-import ./casting { Choices }
+import ./casting { Choices, Hand }
 import ./company { ActorId }
 import ./doubling { Part, can_double }
 
@@ -23,7 +23,7 @@ type Judge {
   earlier: [ActorId?],
   margin: Int,
   can_share: List<List<Bool>>,
-  tight_counts: Map<List<Size>, Int> = Map(),
+  tight_counts: Map<Hand, Int> = Map(),
 }
 
 pub fn ease(
@@ -44,7 +44,7 @@ pub fn ease(
   }
 }
 
-// Returns each workable casting in which this part is handed on or swapped.
+// Returns each workable casting in which this part is handed on, or is exchanged for another.
 fn Judge.alternatives(self, choices: [ActorId?], index: Size) -> List<Choices> {
   var found = List<Choices>()
   if not @is_movable(choices, index) { return found }
@@ -58,9 +58,9 @@ fn Judge.alternatives(self, choices: [ActorId?], index: Size) -> List<Choices> {
 
   for other in 0..index {
     if not @is_movable(choices, other) { continue }
-    var swapped: Choices = choices
-    swapped.swap(index, other)
-    if @works(swapped, index) and @works(swapped, other) { found.push(swapped) }
+    var exchanged: Choices = choices
+    exchanged.swap(index, other)
+    if @works(exchanged, index) and @works(exchanged, other) { found.push(exchanged) }
   }
 
   found
@@ -81,14 +81,14 @@ fn Judge.handed_back(self, choices: [ActorId?]) -> Choices {
 }
 
 // Breaking a pin or "never propose" costs more than recasting every role, so it's never chosen.
-fn Judge.cost_of_giving(self, hand: [Size], actor: ActorId) -> Int {
+fn Judge.cost_of_giving(self, hand: Hand, actor: ActorId) -> Int {
   if not hand.all(index => @parts[index].may_go_to(actor)) { return @parts.size + 1 }
   @count_recast(hand, actor)
 }
 
-// Returns the positions of each actor's parts, unless they have none.
-fn hands_in(choices: [ActorId?]) -> Map<ActorId, List<Size>> {
-  var hands = Map<ActorId, List<Size>>()
+// Returns each actor's hand, unless it's empty.
+fn hands_in(choices: [ActorId?]) -> Map<ActorId, Hand> {
+  var hands = Map<ActorId, Hand>()
   for index, choice in choices {
     if choice is some(actor) { hands.get_or_insert(actor, []).push(index) }
   }
@@ -96,17 +96,19 @@ fn hands_in(choices: [ActorId?]) -> Map<ActorId, List<Size>> {
   hands
 }
 
+// A pinned part may go to nobody else, so this saves trying.
 fn Judge.is_movable(self, choices: [ActorId?], index: Size) -> Bool {
   choices[index] is not none and @parts[index].pin is none
 }
 
+// Whether the actor who's chosen for this part may take it, and can play it with their others.
 fn Judge.works(self, choices: [ActorId?], index: Size) -> Bool {
   for other, can_share in @can_share[index] {
     shares_actor = other != index and choices[other] == choices[index]
     if shares_actor and not can_share { return false }
   }
 
-  @parts[index].role.ruled_out.all(actor => actor != choices[index])
+  choices[index] is some(actor) and @parts[index].may_go_to(actor)
 }
 
 fn Judge.strain(edit self, choices: [ActorId?]) -> Strain {
@@ -121,11 +123,11 @@ fn Judge.strain(edit self, choices: [ActorId?]) -> Strain {
   strain
 }
 
-fn Judge.count_recast(self, hand: [Size], actor: ActorId) -> Int {
+fn Judge.count_recast(self, hand: Hand, actor: ActorId) -> Int {
   hand.count(index => @earlier[index] is some(previous) and previous != actor)
 }
 
-fn Judge.count_tight_changes(edit self, hand: List<Size>) -> Int {
+fn Judge.count_tight_changes(edit self, hand: Hand) -> Int {
   if @tight_counts.get(hand) is some(count) { return count }
   count = doubling.tight_changes(hand.map(index => @parts[index]), @margin).size
   @tight_counts[hand] = count

@@ -1,6 +1,7 @@
 import random
 import ./doubling { changes }
 import ./drawn_plays { draw_edit, full_size_play }
+import ./fewest_moves { expect_moves_fewest }
 import ./play { Edit, Play }
 import ./production { revise }
 import ./scripts { parts_of }
@@ -54,7 +55,7 @@ fn demerits(parts: [Part], choices: [ActorId?], earlier: [ActorId?], margin: Int
   total
 }
 
-test "at the brief's size, no hand-over or swap would suit the preferences better" {
+test "at the brief's size, no hand-over or exchange would suit the preferences better" {
   set_time_limit(2m)
   seed = u64(each(0..30))
   var rng = random.new(seed), play = revise(full_size_play(seed), []).play
@@ -96,9 +97,9 @@ fn expect_best_nearby(before: Play, change: Edit) -> Play {
     }
 
     for other in 0..index {
-      var swapped = copy chosen
-      swapped.swap(index, other)
-      if chosen[other] is not none { rivals.push(swapped) }
+      var exchanged = copy chosen
+      exchanged.swap(index, other)
+      if chosen[other] is not none { rivals.push(exchanged) }
     }
   }
 
@@ -106,34 +107,7 @@ fn expect_best_nearby(before: Play, change: Edit) -> Play {
   after.play
 }
 
-// Tries every way of giving the actors the groups of roles that they have `after` an edit.
-pub fn expect_moves_fewest(before: Play, after: Play) {
-  groups =
-    after.actors.map(actor => after.roles.filter(it => after.proposal.get(it.id) == actor.id))
-
-  // For each set of groups, the most roles that stay if those go to the first actors.
-  var most: List<Int?> = List.filled(1 << groups.size, none)
-  most[0] = 0
-  for given in 0..most.size - 1 {
-    so_far = copy (most[given] else continue)
-    actor = after.actors[List.filled_by(groups.size, at => (given >> at) & 1).sum()].id
-    for at, group in groups {
-      is_allowed = group.all(role => match after.pins.get(role.id) {
-        some(pinned) => pinned == actor
-        none => not role.ruled_out.has(actor)
-      })
-
-      if ((given >> at) & 1) == 1 or not is_allowed { continue }
-
-      staying = so_far + group.count(role => before.proposal.get(role.id) == actor)
-      most[given | (1 << at)] = max(most[given | (1 << at)] else 0, staying)
-    }
-  }
-
-  expect most[most.size - 1] == after.proposal.count((role, it) => before.proposal.get(role) == it)
-}
-
-test "after an edit, no other way of handing out the same groups leaves more roles in place" {
+test "after an edit, no other way of dealing out the same hands leaves more roles in place" {
   set_time_limit(3m)
   seed = u64(each(0..30))
   var rng = random.new(seed), play = revise(full_size_play(seed), []).play

@@ -1,6 +1,7 @@
 // Looks for the plan that loses least. Nothing here needs to be trusted, since Plan checks it.
+import ./casting { Hand }
 import ./company { ActorId, Role }
-import ./dealing { Hand }
+import ./dealing
 import ./doubling { Part, can_double }
 import ./outline { RoleId }
 import ./plan { Plan }

@@ -1,7 +1,7 @@
 import random
 import ./drawn_plays { crowded_production, nested_production }
 import ./dream { dream, names_in }
-import ./easing { expect_moves_fewest }
+import ./fewest_moves { expect_moves_fewest }
 import ./model
 import ./outline { SectionId }
 import ./play { Edit }

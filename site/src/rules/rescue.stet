@@ -93,7 +93,8 @@ pub fn consider(now: Production, move: Move) -> Rescue? {
   outline.move(move.section, move.place)
   (before, after) = (now.casting.order, RunningOrder.of(outline).without(now.play.write_outs))
   if who_is_in_what(after) != who_is_in_what(before) { return none }
-  if strays_in(outline, after).adds_to(strays_in(outline, before)) { return none }
+  faults = intermission_faults(outline, after)
+  if faults.add_to(intermission_faults(outline, before)) { return none }
 
   parts = parts_in(after, now.play.roles, now.play.pins)
   gained = gained_pairs(now.casting.parts, parts)
@@ -114,9 +115,9 @@ fn who_is_in_what(order: RunningOrder) -> Map<SectionId, List<RoleId>> {
 }
 
 // The ways in which an intermission can have no play next to it.
-data Strays { opens_evening: Bool, closes_evening: Bool, back_to_back: Int }
+data IntermissionFaults { opens_evening: Bool, closes_evening: Bool, back_to_back: Int }
 
-fn strays_in(outline: Outline, order: RunningOrder) -> Strays {
+fn intermission_faults(outline: Outline, order: RunningOrder) -> IntermissionFaults {
   intermissions = outline.sections.filter(section => section.kind == :intermission)
   spans = intermissions
     .filter_map(section => order.span_of(section.id))
@@ -126,7 +127,7 @@ fn strays_in(outline: Outline, order: RunningOrder) -> Strays {
     if spans[next].start == spans[next - 1].end { back_to_back += 1 }
   }
 
-  Strays {
+  IntermissionFaults {
     opens_evening: spans.first()?.start == 0,
     closes_evening: spans.last()?.end == order.length(),
     back_to_back,
@@ -134,7 +135,7 @@ fn strays_in(outline: Outline, order: RunningOrder) -> Strays {
 }
 
 // Mending one of them doesn't excuse another.
-fn Strays.adds_to(self, earlier: Strays) -> Bool {
+fn IntermissionFaults.add_to(self, earlier: IntermissionFaults) -> Bool {
   (@opens_evening and not earlier.opens_evening)
     or (@closes_evening and not earlier.closes_evening)
     or @back_to_back > earlier.back_to_back

@@ -1,8 +1,8 @@
-// The most that one actor can play of some parts, if those that aren't protected may be written out
-// of any section. The answer is exact.
+// The most that one actor can play of a hand of parts, if those that aren't protected may be
+// written out of any section. The answer is exact.
 //
 // It walks through the evening, keeping each way of getting this far that may yet be the best.
-import ./casting { Casting }
+import ./casting { Casting, Hand }
 import ./doubling { Part }
 import ./running_order { Slot }
 
@@ -42,11 +42,11 @@ pub fn Sharing.new(casting: Casting) -> Sharing {
 }
 
 // Returns none if the protected parts can't all be played in full.
-pub fn Sharing.most_time(edit self, parts: [Size]) -> Int? { @played(try @best_way(parts)) }
+pub fn Sharing.most_time(edit self, hand: Hand) -> Int? { @played(try @best_way(hand)) }
 
 // Returns the appearances that make up that time, from the last to the first.
-pub fn Sharing.appearances(edit self, parts: [Size]) -> List<Appearance>? {
-  var found = List<Appearance>(), way = try @best_way(parts)
+pub fn Sharing.appearances(edit self, hand: Hand) -> List<Appearance>? {
+  var found = List<Appearance>(), way = try @best_way(hand)
   while way is some(at) {
     found.push(@steps[at].appearance)
     way = @steps[at].previous
@@ -55,10 +55,10 @@ pub fn Sharing.appearances(edit self, parts: [Size]) -> List<Appearance>? {
   found
 }
 
-fn Sharing.best_way(edit self, parts: [Size]) -> Way? {
+fn Sharing.best_way(edit self, hand: Hand) -> Way? {
   @steps.clear()
-  @longest_change = parts.map(part => Int(@parts[part].role.change)).max() else 0
-  ways = @walk(0, @slots.size, parts, [none])
+  @longest_change = hand.map(part => Int(@parts[part].role.change)).max() else 0
+  ways = @walk(0, @slots.size, hand, [none])
   @work += @steps.size
   ways.max_by(way => @played(way))
 }
