@@ -1,5 +1,5 @@
-// A casting that keeps the page's three rules. Anything may propose one, but only this file can
-// make one, and it keeps just as much of a proposal as the rules allow.
+// A casting that keeps the page's three rules. Anything may make choices for one, but only this
+// file can make one, and it keeps just as many of those choices as the rules allow.
 import ./company { ActorId, Role }
 import ./doubling { Part, can_double }
 import ./outline { RoleId }
@@ -78,7 +78,7 @@ pub fn Casting.new(
   roles: [Role],
   pins: Map<RoleId, ActorId>,
   actors: [ActorId],
-  proposal: [ActorId?],
+  choices: [ActorId?],
 ) -> Casting {
   claim if succeeds { result.parts.map(part => part.role) == roles }
   claim if succeeds {
@@ -101,7 +101,7 @@ pub fn Casting.new(
 
   parts = parts_in(order, roles, pins)
   if find_pin_clash(parts) is some(clash) { fail clash }
-  played_by = settle(parts, actors, proposal)
+  played_by = settle(parts, actors, choices)
   Casting { order, parts, played_by }
 }
 
@@ -184,7 +184,7 @@ spec fn could_add(parts: [Part], played_by: [ActorId?], actor: ActorId, wanted: 
 }
 
 // Casts the pins, then the essential roles, and then the rest.
-pub fn settle(parts: [Part], actors: [ActorId], proposal: [ActorId?]) -> Choices {
+pub fn settle(parts: [Part], actors: [ActorId], choices: [ActorId?]) -> Choices {
   proved require do_pins_agree(parts)
   claim is_playable(parts, result) and keeps_pins_and_cuts(parts, result)
   claim proposes_only_from(actors, parts, result)
@@ -192,17 +192,17 @@ pub fn settle(parts: [Part], actors: [ActorId], proposal: [ActorId?]) -> Choices
   claim puts_essentials_first(actors, parts, result)
 
   var played_by: Choices = parts.map(part => if part.is_cut() { none } else { part.pin })
-  fill(parts, edit played_by, actors, proposal, only_essential: true)
-  fill(parts, edit played_by, actors, proposal, only_essential: false)
+  fill(parts, edit played_by, actors, choices, only_essential: true)
+  fill(parts, edit played_by, actors, choices, only_essential: false)
   played_by
 }
 
-// Casts what fits of the proposal, and then anyone who's free for what's left.
+// Casts what fits of the choices, and then anyone who's free for what's left.
 fn fill(
   parts: [Part],
   edit played_by: Choices,
   actors: [ActorId],
-  proposal: [ActorId?],
+  choices: [ActorId?],
   only_essential: Bool,
 ) {
   proved require is_playable(parts, played_by) and keeps_pins_and_cuts(parts, played_by)
@@ -217,9 +217,9 @@ fn fill(
       }
   }
 
-  for index in 0..min(parts.size, proposal.size) {
+  for index in 0..min(parts.size, choices.size) {
     if only_essential and not parts[index].role.is_essential { continue }
-    offer(parts, edit played_by, index, actors.filter(actor => actor == proposal[index]))
+    offer(parts, edit played_by, index, actors.filter(actor => actor == choices[index]))
   }
 
   for index in 0..parts.size {

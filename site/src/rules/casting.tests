@@ -1,10 +1,10 @@
 import ./scripts { outline_of, parts_of, role_of, roles }
 
 // a and b meet, c can double either of them, and d is cut.
-fn cast(pinned: [(Str, ActorId)], actors: [ActorId], proposal: [ActorId?]) -> Casting {
+fn cast(pinned: [(Str, ActorId)], actors: [ActorId], choices: [ActorId?]) -> Casting {
   order = RunningOrder.of(outline_of(["scene 9 +ab", "scene 60", "scene 9 +c", "scene 9 +cd cut"]))
   pins = Map.of(pinned, ((letter, actor)) => (roles(letter)[0], actor))
-  Casting(order, roles("abcd").map(role_of), pins, actors, proposal)
+  Casting(order, roles("abcd").map(role_of), pins, actors, choices)
 }
 
 test "a proposal that keeps the rules is followed" {

@@ -20,21 +20,22 @@ Strain is Ordered
 type Judge {
   parts: [Part],
   actors: [ActorId],
-  earlier: [ActorId?],
+  proposed: [ActorId?],
   margin: Int,
   can_share: List<List<Bool>>,
   tight_counts: Map<Hand, Int> = Map(),
 }
 
+// It begins from `start`, and prefers to leave each role with the actor who was last `proposed`.
 pub fn ease(
   parts: [Part],
   actors: [ActorId],
-  earlier: [ActorId?],
+  proposed: [ActorId?],
   margin: Int,
   take start: Choices,
 ) -> Choices {
   can_share = parts.map(a => parts.map(b => can_double(a, b)))
-  var judge = Judge { parts, actors, earlier, margin, can_share }, best = start
+  var judge = Judge { parts, actors, proposed, margin, can_share }, best = start
   loop {
     var options: List<Choices> = [judge.handed_back(best)]
     for index in 0..parts.size { options += judge.alternatives(best, index) }
@@ -124,7 +125,7 @@ fn Judge.strain(edit self, choices: [ActorId?]) -> Strain {
 }
 
 fn Judge.count_recast(self, hand: Hand, actor: ActorId) -> Int {
-  hand.count(index => @earlier[index] is some(previous) and previous != actor)
+  hand.count(index => @proposed[index] is some(previous) and previous != actor)
 }
 
 fn Judge.count_tight_changes(edit self, hand: Hand) -> Int {

@@ -32,7 +32,7 @@ test "giving everyone a role comes before sparing anyone a tight change" {
 }
 
 // The preferences of README.md in their order, or none if the casting can't be played.
-fn demerits(parts: [Part], choices: [ActorId?], earlier: [ActorId?], margin: Int) -> [Int; 4]? {
+fn demerits(parts: [Part], choices: [ActorId?], proposed: [ActorId?], margin: Int) -> [Int; 4]? {
   var total = [0; 4]
   for actor in 201..210 {
     var held = List<Part>()
@@ -43,7 +43,7 @@ fn demerits(parts: [Part], choices: [ActorId?], earlier: [ActorId?], margin: Int
       }
 
       if held.any(other => not can_double(part, other)) { return none }
-      total[2] += Int((earlier[index] else actor) != actor)
+      total[2] += Int((proposed[index] else actor) != actor)
       held.push(part)
     }
 
@@ -80,13 +80,13 @@ fn expect_best_nearby(before: Play, change: Edit) -> Play {
   after = revise(before, [change]) catch _ { panic("no actor has two pins") }
   (casting, margin) = (after.casting, after.play.margin)
   chosen = casting.played_by
-  earlier = before.roles.map(it => if change == :forget_proposal {
+  proposed = before.roles.map(it => if change == :forget_proposal {
     none
   } else {
     before.proposal.get(it.id)
   })
 
-  least = demerits(casting.parts, chosen, earlier, margin) else panic("it can be played")
+  least = demerits(casting.parts, chosen, proposed, margin) else panic("it can be played")
   expect least[1] == after.tight_changes().size
 
   var rivals = List<Choices>()
@@ -103,7 +103,7 @@ fn expect_best_nearby(before: Play, change: Edit) -> Play {
     }
   }
 
-  expect rivals.filter_map(rival => demerits(casting.parts, rival, earlier, margin)).min() == least
+  expect rivals.filter_map(rival => demerits(casting.parts, rival, proposed, margin)).min() == least
   after.play
 }
 

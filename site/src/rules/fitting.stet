@@ -1,12 +1,12 @@
 // Looks for the plan that loses least. Nothing here needs to be trusted, since Plan checks it.
-import ./casting { Hand }
+import ./casting { Choices, Hand }
 import ./company { ActorId, Role }
 import ./dealing
 import ./doubling { Part, can_double }
 import ./outline { RoleId }
 import ./plan { Plan }
 import ./play { Play }
-import ./production { Production, actor_ids, revise }
+import ./production { Production, actor_ids, cast_from, revise }
 import ./running_order { Slot }
 import ./search
 import ./sharing { Sharing }
@@ -36,9 +36,9 @@ pub fn fit(now: Production, effort: Int = dealing.usual_effort) -> Fit {
 fn plan_for(now: Production, hands: [Hand]) -> Plan {
   parts = now.casting.parts[..]
   var sharing = Sharing(now.casting), played = List.filled(parts.size, List<Size>())
-  var known = Map<RoleId, ActorId>()
+  var start: Choices = List.filled(parts.size, none)
   for index, hand in hands {
-    for part in hand { known[parts[part].role.id] = now.play.actors[index].id }
+    for part in hand { start[part] = now.play.actors[index].id }
     appearances = sharing.appearances(hand) else panic("a hand that's dealt can be played")
     for it in appearances { played[it.part].push(it.slot) }
   }
@@ -50,9 +50,9 @@ fn plan_for(now: Production, hands: [Hand]) -> Plan {
 
   // The casting that results may not be the one that was dealt, and may need fewer of them.
   loop {
-    after = cast_in_full(now.play, write_outs, known)
+    after = cast_in_full(now.play, write_outs, start)
     count = write_outs.size
-    known = drop_spare(edit write_outs, now, after)
+    start = drop_spare(edit write_outs, now, after)
     if write_outs.size < count { continue }
 
     return Plan(now, now.play.in_running_order(write_outs), after.play.proposal)
@@ -84,26 +84,19 @@ fn write_outs_for(now: Production, role: RoleId, played: [Size]) -> List<WriteOu
 }
 
 // Casts the play as after any edit, so that people keep their roles where they can. That search may
-// miss a casting that covers everything, and then it starts from the one that's `known` to.
-fn cast_in_full(play: Play, write_outs: [WriteOut], known: Map<RoleId, ActorId>) -> Production {
-  usual = recast(play, write_outs)
-  if usual.casting.uncovered().is_empty() { return usual }
-  recast(play, write_outs, start: copy known)
-}
+// miss a casting that covers everything, and then it begins again from `start`, which does.
+fn cast_in_full(play: Play, write_outs: [WriteOut], start: [ActorId?]) -> Production {
+  var fitted = copy play
+  for it in write_outs { fitted.apply(:write_out(it)) }
 
-fn recast(play: Play, write_outs: [WriteOut], start: Map<RoleId, ActorId>? = none) -> Production {
-  revise(play, write_outs.map(it => :write_out(it)), start) catch _ {
-    panic("writing out can't make pins clash")
-  }
+  usual = revise(fitted, []) catch _ { panic("writing out can't make pins clash") }
+  if usual.casting.uncovered().is_empty() { return usual }
+  cast_from(fitted, start) catch _ { panic("the pins have just agreed") }
 }
 
 // Drops each write-out whose role someone could play without it. Returns who then plays what.
-fn drop_spare(
-  edit write_outs: List<WriteOut>,
-  now: Production,
-  after: Production,
-) -> Map<RoleId, ActorId> {
-  var parts = copy after.casting.parts, played_by = copy after.play.proposal
+fn drop_spare(edit write_outs: List<WriteOut>, now: Production, after: Production) -> Choices {
+  var parts = copy after.casting.parts, played_by = copy after.casting.played_by
   for line in copy write_outs {
     index = parts.find_where(part => part.role.id == line.role) else panic("it names a role")
     others = write_outs.filter(it => it.role == line.role and it != line)
@@ -116,22 +109,19 @@ fn drop_spare(
       else continue
 
     parts[index] = restored
-    played_by[line.role] = actor
+    played_by[index] = actor
     write_outs.retain(it => it != line)
   }
 
   played_by
 }
 
-fn could_play(
-  actor: ActorId,
-  wanted: Part,
-  parts: [Part],
-  played_by: Map<RoleId, ActorId>,
-) -> Bool {
-  wanted.may_go_to(actor) and parts.all(part => {
-    part.role.id == wanted.role.id
-      or played_by.get(part.role.id) != actor
-      or can_double(part, wanted)
-  })
+fn could_play(actor: ActorId, wanted: Part, parts: [Part], played_by: [ActorId?]) -> Bool {
+  if not wanted.may_go_to(actor) { return false }
+  for index, part in parts {
+    is_another_of_theirs = played_by[index] == actor and part.role.id != wanted.role.id
+    if is_another_of_theirs and not can_double(part, wanted) { return false }
+  }
+
+  true
 }

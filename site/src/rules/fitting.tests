@@ -76,10 +76,10 @@ test "a full casting that the usual search misses is taken from the deal" {
     if first % 6 != second % 6 { scene.enters = [first, second] }
   }
 
-  known = Map.of(play.roles, role => (role.id, 201 + role.id % 6))
-  usual = recast(play, [])
-  full = cast_in_full(usual.play, [], known)
-  expect not recast(usual.play, []).casting.uncovered().is_empty()
+  start = play.roles.map(role => some(201 + role.id % 6))
+  usual = revise(play, [])
+  full = cast_in_full(usual.play, [], start)
+  expect not revise(usual.play, []).casting.uncovered().is_empty()
   expect full.casting.uncovered().is_empty()
   expect_moves_fewest(usual.play, full.play)
 }

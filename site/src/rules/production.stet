@@ -1,5 +1,9 @@
 // A play together with its casting. The page shows nothing else, so it can't show a play whose pins
 // clash, or a casting that's out of date.
+//
+// A play saves its casting as its `proposal`, which goes by id so that it outlasts an edit. All the
+// code that casts works on `Choices`, and `last_proposed` and `as_proposal` convert between the
+// two.
 import ./casting {
   Casting, Choices, do_pins_agree, find_pin_clash, is_cast_if_possible, parts_in,
   proposes_only_from, puts_essentials_first, settle,
@@ -45,13 +49,12 @@ pub fn Production.new(take play: Play) -> Production {
     identical(result.play, Play { ..old play, proposal: result.play.proposal })
   }
 
-  proposal = latest_proposal(play)
-  cast(play, play.running_order(), proposal)
+  choices = last_proposed(play)
+  cast(play, play.running_order(), choices)
 }
 
-// Makes the edits and casts the play again. Fails if its pins would then clash. The search begins
-// from the last proposal, or from `start`, but it's the last proposal that it prefers to keep.
-pub fn revise(take play: Play, edits: [Edit], start: Map<RoleId, ActorId>? = none) -> Production {
+// Makes the edits and casts the play again. Fails if its pins would then clash.
+pub fn revise(take play: Play, edits: [Edit]) -> Production {
   require play.passes_checks()
 
   // Neither an edit to the script nor the new casting alters a pin.
@@ -63,19 +66,29 @@ pub fn revise(take play: Play, edits: [Edit], start: Map<RoleId, ActorId>? = non
   }
 
   for change in edits { play.apply(change) }
-
-  order = play.running_order()
-  proposal = propose(play, order, start else play.proposal)
-  cast(play, order, proposal)
+  cast_from(play, last_proposed(play))
 }
 
-fn propose(play: Play, order: RunningOrder, start: Map<RoleId, ActorId>) -> Choices {
+// Searches for a casting, beginning from `start`. Wherever it begins, it's the last proposal that
+// it prefers to keep. Fails if the play's pins clash.
+pub fn cast_from(play: Play, start: [ActorId?]) -> Production {
+  require play.passes_checks()
+  claim if succeeds {
+    identical(result.play, Play { ..play, proposal: result.play.proposal })
+  }
+
+  order = play.running_order()
+  choices = choose(play, order, start)
+  cast(play, order, choices)
+}
+
+fn choose(play: Play, order: RunningOrder, start: [ActorId?]) -> Choices {
   parts = parts_in(order, play.roles, play.pins)
   if find_pin_clash(parts) is some(clash) { fail clash }
 
-  (actors, earlier) = (actor_ids(play), latest_proposal(play))
-  found = search.cover(parts, actors, play.roles.map(role => start.get(role.id)))
-  ease_until_settled(parts, actors, earlier, play.margin, found)
+  actors = actor_ids(play)
+  found = search.cover(parts, actors, start)
+  ease_until_settled(parts, actors, last_proposed(play), play.margin, found)
 }
 
 // Easing may free someone for a role that the search missed. The rules then cast it, and that
@@ -83,35 +96,39 @@ fn propose(play: Play, order: RunningOrder, start: Map<RoleId, ActorId>) -> Choi
 fn ease_until_settled(
   parts: [Part],
   actors: [ActorId],
-  earlier: [ActorId?],
+  proposed: [ActorId?],
   margin: Int,
   take choices: Choices,
 ) -> Choices {
   proved require do_pins_agree(parts)
 
   loop {
-    eased = easing.ease(parts, actors, earlier, margin, choices)
+    eased = easing.ease(parts, actors, proposed, margin, choices)
     choices = settle(parts, actors, eased)
     if choices == eased { return eased }
   }
 }
 
-fn cast(play: Play, take order: RunningOrder, proposal: [ActorId?]) -> Production {
+fn cast(play: Play, take order: RunningOrder, choices: [ActorId?]) -> Production {
   proved require play.is_sound() and order == play.running_order()
   proved require has_only_roles_of(play, order)
 
-  casting = Casting(order, play.roles, play.pins, actor_ids(play), proposal)
-  var settled = Map<RoleId, ActorId>()
-  for index, role in play.roles {
-    if casting.played_by[index] is some(actor) { settled[role.id] = actor }
-  }
-
-  Production { play: Play { ..play, proposal: settled }, casting }
+  casting = Casting(order, play.roles, play.pins, actor_ids(play), choices)
+  Production { play: Play { ..play, proposal: as_proposal(play, casting.played_by) }, casting }
 }
 
 pub fn actor_ids(play: Play) -> List<ActorId> { play.actors.map(actor => actor.id) }
 
-fn latest_proposal(play: Play) -> Choices { play.roles.map(role => play.proposal.get(role.id)) }
+fn last_proposed(play: Play) -> Choices { play.roles.map(role => play.proposal.get(role.id)) }
+
+fn as_proposal(play: Play, choices: [ActorId?]) -> Map<RoleId, ActorId> {
+  var proposal = Map<RoleId, ActorId>()
+  for index, role in play.roles {
+    if choices[index] is some(actor) { proposal[role.id] = actor }
+  }
+
+  proposal
+}
 
 // Returns the changes that have less than the margin to spare, with the tightest first.
 pub fn Production.tight_changes(self) -> List<(Actor, Change)> {

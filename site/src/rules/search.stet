@@ -18,10 +18,10 @@ const max_trades = 1500
 const longest_ban = 100
 
 // It goes by stage time, and first by that of the essential roles, since a count of roles would
-// give up a lead to cover two walk-ons. It keeps what still works of `earlier`, unless it finds
+// give up a lead to cover two walk-ons. It keeps what still works of `start`, unless it finds
 // better.
-pub fn cover(parts: [Part], actors: [ActorId], earlier: [ActorId?]) -> Choices {
-  var search = Search(parts, actors, earlier)
+pub fn cover(parts: [Part], actors: [ActorId], start: [ActorId?]) -> Choices {
+  var search = Search(parts, actors, start)
   var unpinned = List<Size>()
   for index, part in parts {
     if part.is_cut() { continue }
@@ -31,7 +31,7 @@ pub fn cover(parts: [Part], actors: [ActorId], earlier: [ActorId?]) -> Choices {
     }
   }
 
-  kept = search.assign_as_earlier(unpinned)
+  kept = search.assign_as_at_start(unpinned)
   search.run(unpinned.filter(part => not kept.has(part)), max_steps)
   if not kept.is_empty() {
     for part in kept { search.unassign(part) }
@@ -54,7 +54,7 @@ type Node {
   obstacles: List<Int>,
   free_actors: Int,
   cost_if_uncovered: Int,
-  earlier: Size?,
+  starting_actor: Size?,
   actor: Size? = none,
   allowed_from: List<Int?> = [],
 }
@@ -68,7 +68,7 @@ type Search {
   steps_left: Int = 0,
 }
 
-fn Search.new(parts: [Part], actors: [ActorId], earlier: [ActorId?]) -> Search {
+fn Search.new(parts: [Part], actors: [ActorId], start: [ActorId?]) -> Search {
   costs = costs_if_uncovered(parts)
   var nodes = List<Node>()
   for index, part in parts {
@@ -78,7 +78,7 @@ fn Search.new(parts: [Part], actors: [ActorId], earlier: [ActorId?]) -> Search {
       free_actors: obstacles.count(count => count == 0),
       obstacles,
       cost_if_uncovered: costs[index],
-      earlier: actors.find_where(actor => actor == earlier[index]),
+      starting_actor: actors.find_where(actor => actor == start[index]),
     })
   }
 
@@ -115,10 +115,10 @@ fn clashes_of(parts: [Part], index: Size) -> List<Size> {
 }
 
 // Returns the parts that could keep their actors.
-fn Search.assign_as_earlier(edit self, parts: [Size]) -> List<Size> {
+fn Search.assign_as_at_start(edit self, parts: [Size]) -> List<Size> {
   var kept = List<Size>()
   for part in parts.sorted_by(it => -@nodes[it].cost_if_uncovered) {
-    actor = @nodes[part].earlier else continue
+    actor = @nodes[part].starting_actor else continue
     if @nodes[part].obstacles[actor] > 0 { continue }
     @assign(part, actor)
     kept.push(part)
@@ -247,13 +247,13 @@ fn Search.candidates(self, part: Size) -> List<Size> {
     if obstacles > 0 { continue }
     if @role_counts[actor] > 0 or @is_ever_ruled_out[actor] {
       found.push(actor)
-    } else if idle is none or actor == node.earlier {
+    } else if idle is none or actor == node.starting_actor {
       idle = actor
     }
   }
 
   if idle is some(actor) { found.push(actor) }
-  found.sorted_by(actor => actor != node.earlier)
+  found.sorted_by(actor => actor != node.starting_actor)
 }
 
 fn Search.assign(edit self, part: Size, actor: Size) {

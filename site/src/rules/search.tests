@@ -60,7 +60,7 @@ test "it covers as much as trying every casting does" (
   sketches: List<Sketch>,
   pin: Either?,
   barred: Either,
-  earlier: [Either?; 5],
+  start: [Either?; 5],
 ) {
   var parts = parts_of("abcde", lines_of(sketches))
   parts[0].pin = pin
@@ -70,7 +70,7 @@ test "it covers as much as trying every casting does" (
   castings = List.filled_by(243, code => List.filled_by(5, at => options[code / 3.pow(at) % 3]))
   most = castings.filter(it => is_allowed(parts, it)).map(it => coverage(parts, it)).max()
 
-  found = cover(parts, [1, 2], earlier.map(it => it.map(actor => Int(actor))))
+  found = cover(parts, [1, 2], start.map(it => it.map(actor => Int(actor))))
   expect is_allowed(parts, found)
   expect most == coverage(parts, found)
   expect is_best(parts, [1, 2], found)  // This checks the judge of the larger plays below.
@@ -94,7 +94,7 @@ test "it covers as much essential time as any casting does, and then as much of 
   sketches: List<Sketch>,
   pin: Either?,
   are_essential: [Bool; 5],
-  earlier: [Either?; 5],
+  start: [Either?; 5],
 ) {
   var parts = parts_of("abcde", lines_of(sketches))
   parts[0].pin = pin
@@ -107,7 +107,7 @@ test "it covers as much essential time as any casting does, and then as much of 
     .map(it => (essential_coverage(parts, it), coverage(parts, it)))
     .max()
 
-  found = cover(parts, [1, 2], earlier.map(it => it.map(actor => Int(actor))))
+  found = cover(parts, [1, 2], start.map(it => it.map(actor => Int(actor))))
   expect is_allowed(parts, found)
   expect most == (essential_coverage(parts, found), coverage(parts, found))
 }
