@@ -3,7 +3,7 @@ import ./rules/outline { Place }
 import ./rules/play { Edit }
 import ./rules/production { revise }
 import ./rules/rescue { Move }
-import ./rules/scripts { Letter, play_of }
+import ./rules/scripts { Letter, essential, play_of }
 
 // Returns the roles that are uncovered, and their time on stage.
 fn shortfall(production: Production) -> (Int, Int) {
@@ -17,9 +17,9 @@ fn after_move(now: Production, move: Move) -> Production {
 
 test "the remedies are the three shortest moves that help, with the most helpful first" (
   seed: u64,
-  essential: List<Letter>,
+  essentials: List<Letter>,
 ) {
-  marks = essential.map(letter => Edit.change_role(97 + Int(letter), :is_essential(true)))
+  marks = essentials.map(letter => essential(letter.role()))
   now = revise(nested_production(seed).play, marks)
   candidates = await find_rescues(now)
   moves = rescue.possible_moves(now.play.outline)

@@ -1,4 +1,4 @@
-import ./scripts { outline_of, parts_of, role_of, roles }
+import ./scripts { outline_of, parts_of, role_a, role_b, role_of, roles }
 
 // a and b meet, c can double either of them, and d is cut.
 fn cast(pinned: [(Str, ActorId)], actors: [ActorId], choices: [ActorId?]) -> Casting {
@@ -35,8 +35,8 @@ test "of two older pins that clash, it's the smaller role's that is offered up" 
 
 test "a proposal can't leave out an essential role for another, unless that one is pinned" {
   order = RunningOrder.of(outline_of(["scene 9 +ab", "scene 100 +a"]))
-  both = [role_of(97), Role { ..role_of(98), is_essential: true }]
+  both = [role_of(role_a), Role { ..role_of(role_b), is_essential: true }]
   expect Casting(order, both, Map(), [1], [1, none]).played_by == [none, 1]
-  expect Casting(order, both, Map.of([97], role => (role, 1)), [1], [none, 1]).played_by
+  expect Casting(order, both, Map.of([role_a], role => (role, 1)), [1], [none, 1]).played_by
     == [1, none]
 }

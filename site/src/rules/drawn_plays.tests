@@ -3,7 +3,9 @@ import random
 import ./outline { Kind }
 import ./play { Edit, Play }
 import ./production { Production, revise }
-import ./scripts { letters_of, play_of }
+import ./scripts {
+  actor_1, essential, letters_of, nth_actor, nth_role, play_of, role_a, role_b, ruled_out,
+}
 import ./write_out { WriteOut }
 
 const alphabet = "abcdefghijklmnopqrstuvw"
@@ -14,19 +16,16 @@ pub fn full_size_play(seed: u64) -> Play {
   var rng = random.new(seed), lines = List<Text>()
   crowd = 3 + rng.below(5)
   for _ in 0..12 + rng.below(60 / crowd) {
-    cast = List.filled_by(2 + rng.below(crowd), _ => 97 + rng.below(23))
+    cast = List.filled_by(2 + rng.below(crowd), _ => nth_role(rng.below(23)))
     lines.push("scene {30 * (2 + rng.below(14))} +{letters_of(cast)}")
   }
 
   lines.insert(lines.size / 2, "intermission 900")
   var play = play_of(alphabet, 9, lines)
-  for id in 97..120 {
-    play.apply(:change_role(id, :change(30 * (1 + rng.below(8)))))
-  }
-
-  for lead in 0..rng.below(4) { play.apply(:set_pin(97 + lead, 201 + lead)) }
+  for edit role in play.roles { role.change = 30 * (1 + rng.below(8)) }
+  for lead in 0..rng.below(4) { play.apply(:set_pin(nth_role(lead), nth_actor(lead))) }
   for _ in 0..rng.below(3) * 3 {
-    play.apply(:change_role(97 + rng.below(23), :is_ruled_out(201 + rng.below(9), true)))
+    play.apply(ruled_out(nth_role(rng.below(23)), nth_actor(rng.below(9))))
   }
 
   play
@@ -36,7 +35,7 @@ pub fn full_size_play(seed: u64) -> Play {
 pub fn draw_essentials(seed: u64) -> List<Edit> {
   var rng = random.new(~seed)
   count = 1 + rng.below(24)
-  List.filled_by(count, _ => Edit.change_role(97 + rng.below(23), :is_essential(true)))
+  List.filled_by(count, _ => essential(nth_role(rng.below(23))))
 }
 
 // Returns a play of sixty sections for a few actors, up to nine for twenty-three roles. Some plays
@@ -62,14 +61,14 @@ pub fn crowded_production(seed: u64, role_count: Size = 23) -> Production {
   )
   var play = play_of(alphabet.first_bytes(role_count), actor_count, lines)
   for edit role in play.roles { role.change = 30 * (1 + rng.below(8)) }
-  for lead in 0..rng.below(3) { play.apply(:set_pin(97 + lead, 201 + lead)) }
+  for lead in 0..rng.below(3) { play.apply(:set_pin(nth_role(lead), nth_actor(lead))) }
   for _ in 0..rng.below(2) * rng.below(actor_count) {
     play.roles[rng.below(role_count)].is_essential = true
   }
 
   for _ in 0..rng.below(3) * 3 {
-    (role, actor) = (97 + rng.below(role_count), 201 + rng.below(actor_count))
-    play.apply(:change_role(role, :is_ruled_out(actor, true)))
+    (role, actor) = (nth_role(rng.below(role_count)), nth_actor(rng.below(actor_count)))
+    play.apply(ruled_out(role, actor))
   }
 
   revise(play, []) catch _ { panic("no actor has two pins") }
@@ -77,7 +76,7 @@ pub fn crowded_production(seed: u64, role_count: Size = 23) -> Production {
 
 fn draw_letters(edit rng: random.Rng, role_count: Size, limit: Int) -> Text {
   count = rng.below(limit)
-  letters_of(Set.of(List.filled_by(count, _ => 97 + rng.below(role_count))).keys())
+  letters_of(Set.of(List.filled_by(count, _ => nth_role(rng.below(role_count)))).keys())
 }
 
 // Returns the lines of a small script for the roles a to e. It may have any kind of section in any
@@ -96,7 +95,12 @@ pub fn nested_production(seed: u64) -> Production {
     for _ in 0..3 { play.apply(:write_out(draw_write_out(edit rng, play))) }
   }
 
-  pins: List<Edit> = if seed % 2 == 0 { [:set_pin(97, 201), :set_pin(98, 201)] } else { [] }
+  pins: List<Edit> = if seed % 2 == 0 {
+    [:set_pin(role_a, actor_1), :set_pin(role_b, actor_1)]
+  } else {
+    []
+  }
+
   revise(play, pins) catch _ {
     revise(play, []) catch _ { panic("it has no pins") }
   }
@@ -128,8 +132,9 @@ fn draw_lines(edit rng: random.Rng, kinds: [Kind], count: Int) -> List<Text> {
 
 fn draw_line(edit rng: random.Rng, kind: Kind) -> Text {
   length = [0, 0, 1, 59, 60, 200][rng.below(6)]
-  enters = List.filled_by(rng.below(if kind == :scene { 3 } else { 2 }), _ => 97 + rng.below(5))
-  exits = List.filled_by(rng.below(2), _ => 97 + rng.below(5))
+  enters =
+    List.filled_by(rng.below(if kind == :scene { 3 } else { 2 }), _ => nth_role(rng.below(5)))
+  exits = List.filled_by(rng.below(2), _ => nth_role(rng.below(5)))
   cut = if rng.below(10) == 0 { " cut" } else { "" }
   "{kind.name} {length} +{letters_of(enters)} -{letters_of(exits)}{cut}"
 }
@@ -143,8 +148,8 @@ pub fn draw_edit(edit rng: random.Rng, play: Play) -> Edit {
     0 => :change_section(section.id, :is_cut(not section.is_cut))
     1 => :change_section(section.id, :length(30 * rng.below(10)))
     2 => :change_role(role.id, :change(60 * rng.below(10)))
-    3 => :change_role(role.id, :is_ruled_out(play.proposal.get(role.id) else actor.id, true))
-    4 => :change_role(role.id, :is_essential(true))
+    3 => ruled_out(role.id, play.proposal.get(role.id) else actor.id)
+    4 => essential(role.id)
     5 if play.roles_pinned_to(actor.id).is_empty() => :set_pin(role.id, actor.id)
     6 => :set_margin(60 * rng.below(8))
     else => :set_cues(section.id, :entrance, [role.name])

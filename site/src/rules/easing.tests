@@ -4,7 +4,7 @@ import ./drawn_plays { draw_edit, full_size_play }
 import ./fewest_moves { expect_moves_fewest }
 import ./play { Edit, Play }
 import ./production { revise }
-import ./scripts { parts_of }
+import ./scripts { nth_actor, nth_role, parts_of, ruled_out }
 
 test "a role is handed on to spare someone a tight change, unless it's pinned" {
   var parts = parts_of("abc", ["scene 9 +ab", "scene 100 +a", "scene 70", "scene 9 +c"])
@@ -31,10 +31,12 @@ test "giving everyone a role comes before sparing anyone a tight change" {
   expect Strain { tight_changes: 9 } < Strain { idle_actors: 1 }
 }
 
+const nine_actors = List.filled_by(9, at => nth_actor(at))
+
 // The preferences of README.md in their order, or none if the casting can't be played.
 fn demerits(parts: [Part], choices: [ActorId?], proposed: [ActorId?], margin: Int) -> [Int; 4]? {
   var total = [0; 4]
-  for actor in 201..210 {
+  for actor in nine_actors {
     var held = List<Part>()
     for index, part in parts {
       if choices[index] != actor { continue }
@@ -68,7 +70,7 @@ test "at the brief's size, no hand-over or exchange would suit the preferences b
 test "nor would one after a role has been cast late" {
   var rng = random.new(4513), play = full_size_play(4513)
   for _ in 0..60 {
-    play.apply(:change_role(97 + rng.below(23), :is_ruled_out(201 + rng.below(9), true)))
+    play.apply(ruled_out(nth_role(rng.below(23)), nth_actor(rng.below(9))))
   }
 
   before = revise(play, []).play
@@ -92,7 +94,7 @@ fn expect_best_nearby(before: Play, change: Edit) -> Play {
   var rivals = List<Choices>()
   for index, choice in chosen {
     if choice is none { continue }
-    for actor in 201..210 {
+    for actor in nine_actors {
       rivals.push(chosen[..index] + [some(actor)] + chosen[index + 1..])
     }
 

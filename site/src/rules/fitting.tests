@@ -5,9 +5,9 @@ import ./fewest_moves { expect_moves_fewest }
 import ./model
 import ./outline { SectionId }
 import ./play { Edit }
-import ./scripts { letters_of, play_of }
-
-fn essential(role: RoleId) -> Edit { :change_role(role, :is_essential(true)) }
+import ./scripts {
+  actor_1, actor_2, essential, letters_of, nth_actor, nth_role, play_of, role_b, role_c, ruled_out,
+}
 
 fn plan_of(now: Production) -> Plan {
   :plan(found) = fit(now) else panic("there's a plan")
@@ -24,28 +24,28 @@ fn summary(lines: [Text], edits: List<Edit>) -> List<Text> {
 
 test "a role that loses all its time in a scene, or in the play, gets one line for that" {
   duet: List<Text> = ["scene +a", "  passage 5 +b", "  passage 6", "  passage 0 -b", "  passage 7"]
-  expect summary(duet, [essential(98)]) == ["a 0 18"]
-  expect summary(duet + ["scene 60", "scene 9 +a"], [essential(98)]) == ["a 1 18"]
-  expect summary(duet + ["  passage 53", "  passage 9"], [essential(98)])
+  expect summary(duet, [essential(role_b)]) == ["a 0 18"]
+  expect summary(duet + ["scene 60", "scene 9 +a"], [essential(role_b)]) == ["a 1 18"]
+  expect summary(duet + ["  passage 53", "  passage 9"], [essential(role_b)])
     == ["a 2 5", "a 3 6", "a 4 0", "a 5 7", "a 6 53"]
 }
 
 test "an act's lead-in goes only with all of the act" {
   lines: List<Text> = ["scene 9 +b", "act 60 +a", "  scene 500", "act", "  scene 9 +a"]
-  expect summary(lines, [essential(98)]) == ["a 2 560"]
+  expect summary(lines, [essential(role_b)]) == ["a 2 560"]
 }
 
 test "the director's own write-outs are kept, and their time isn't lost again" {
   lines: List<Text> = ["scene 50 +b", "scene 9 +ab", "scene 20 +a"]
   expect summary(lines, []) == ["a 0 29"]
-  expect summary(lines, [:write_out(WriteOut { role: 98, section: 1 })]) == ["b 0 9"]
+  expect summary(lines, [:write_out(WriteOut { role: role_b, section: 1 })]) == ["b 0 9"]
 }
 
 test "a role that nobody may be proposed for is written out, unless it's essential" {
   lines: List<Text> = ["scene 9 +a", "scene 60", "scene 9 +b"]
-  barred: Edit = :change_role(98, :is_ruled_out(201, true))
+  barred = ruled_out(role_b, actor_1)
   expect summary(lines, [barred]) == ["b 0 9"]
-  now = revise(play_of("ab", 1, lines), [barred, essential(98)])
+  now = revise(play_of("ab", 1, lines), [barred, essential(role_b)])
   expect fit(now) == :no_plan([now.play.roles[1]])
 }
 
@@ -70,13 +70,13 @@ test "a full casting that the usual search misses is taken from the deal" {
 
   // A hundred roles meet in pairs, but never two whose ids are the same modulo the six actors.
   var play = play_of("", 6, List.filled(1300, "scene 9")), rng = random.new(1)
-  play.roles = List.filled_by(100, at => Role { id: 97 + at, name: "{at}", change: 0 })
+  play.roles = List.filled_by(100, at => Role { id: nth_role(at), name: "{at}", change: 0 })
   for edit scene in play.outline.sections {
-    (first, second) = (97 + rng.below(100), 97 + rng.below(100))
+    (first, second) = (nth_role(rng.below(100)), nth_role(rng.below(100)))
     if first % 6 != second % 6 { scene.enters = [first, second] }
   }
 
-  start = play.roles.map(role => some(201 + role.id % 6))
+  start = play.roles.map(role => some(nth_actor(role.id % 6)))
   usual = revise(play, [])
   full = cast_in_full(usual.play, [], start)
   expect not revise(usual.play, []).casting.uncovered().is_empty()
@@ -90,9 +90,9 @@ test "a drawn script has a plan that keeps its promises, unless an essential rol
   is_barred: Bool,
 ) {
   set_time_limit(2m)
-  var edits: List<Edit> = [:change_role(99, :is_ruled_out(202, is_barred))]
+  var edits: List<Edit> = [ruled_out(role_c, actor_2, is_barred)]
   for index, is_essential in are_essential {
-    if is_essential { edits.push(essential(97 + index)) }
+    if is_essential { edits.push(essential(nth_role(index))) }
   }
 
   expect_fits(revise(nested_production(seed).play, edits), effort: 10_000)

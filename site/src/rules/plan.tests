@@ -1,9 +1,9 @@
 import ./play { Edit }
 import ./production { revise }
-import ./scripts { play_of }
+import ./scripts { actor_1, essential, play_of, role_a, role_b }
 
-const a_in_duet = WriteOut { role: 97, section: 3 }
-const b_in_duet = WriteOut { role: 98, section: 3 }
+const a_in_duet = WriteOut { role: role_a, section: 3 }
+const b_in_duet = WriteOut { role: role_b, section: 3 }
 
 fn plan_of(write_outs: [WriteOut], edits: List<Edit> = []) -> Plan? {
   lines: List<Text> = ["scene 9 +a", "scene 60", "scene 20 +ab", "scene 60", "scene 5 +b"]
@@ -16,16 +16,16 @@ fn plan_of(write_outs: [WriteOut], edits: List<Edit> = []) -> Plan? {
 
 test "a plan states what each line takes, beyond the director's own write-outs" {
   expect plan_of([b_in_duet])?.lines == [Line { write_out: b_in_duet, time_lost: 20 }]
-  expect plan_of([WriteOut { role: 98 }])?.time_lost() == 25
-  expect plan_of([WriteOut { role: 98 }], [:write_out(b_in_duet)])?.time_lost() == 5
+  expect plan_of([WriteOut { role: role_b }])?.time_lost() == 25
+  expect plan_of([WriteOut { role: role_b }], [:write_out(b_in_duet)])?.time_lost() == 5
 }
 
 test "write-outs that leave a role uncovered, or that count some time twice, are no plan" {
-  expect plan_of([WriteOut { role: 98, section: 5 }]) is none
-  expect plan_of([b_in_duet, WriteOut { role: 98 }]) is none
+  expect plan_of([WriteOut { role: role_b, section: 5 }]) is none
+  expect plan_of([b_in_duet, WriteOut { role: role_b }]) is none
 }
 
 test "nor are those that take from an essential or a pinned role" {
-  protect: Edit = each(Edit.change_role(97, :is_essential(true)), Edit.set_pin(97, 201))
+  protect: Edit = each(essential(role_a), Edit.set_pin(role_a, actor_1))
   expect plan_of([a_in_duet], [protect]) is none and plan_of([b_in_duet], [protect]) is not none
 }

@@ -3,41 +3,40 @@ import ./model
 import ./outline { Kind, Place }
 import ./play { Cue }
 import ./saving
-import ./scripts { Length, Letter, Sketch, lines_of, parts_of, play_of }
+import ./scripts {
+  Length, Letter, Sketch, actor_1, actor_2, essential, lines_of, parts_of, play_of, role_a, role_b,
+}
 import ./write_out { WriteOut }
-
-const role_a = 97
-const role_b = 98
 
 fn doubled() -> Play { play_of("ab", 1, ["scene 90 +a", "scene 60", "scene 9 +b"]) }
 
 test "cutting the scene that covers a change uncovers a role" {
-  expect revise(doubled(), []).casting.played_by == [201, 201]
-  expect revise(doubled(), [:change_section(2, :is_cut(true))]).casting.played_by == [201, none]
+  expect revise(doubled(), []).casting.played_by == [actor_1, actor_1]
+  expect revise(doubled(), [:change_section(2, :is_cut(true))]).casting.played_by == [actor_1, none]
 }
 
 test "that cut is refused while both roles are pinned" {
-  pinned = revise(doubled(), [:set_pin(role_a, 201), :set_pin(role_b, 201)]).play
+  pinned = revise(doubled(), [:set_pin(role_a, actor_1), :set_pin(role_b, actor_1)]).play
   expect revise(pinned, [:change_section(2, :is_cut(true))]) fails PinClash { .. }
 }
 
 test "a pin waits while its role is cut" {
-  start = revise(doubled(), [:add_actor("Understudy"), :set_pin(role_b, 201)]).play
+  start = revise(doubled(), [:add_actor("Understudy"), :set_pin(role_b, actor_1)]).play
   cut = revise(start, [:change_section(3, :is_cut(true))])
   expect cut.casting.actor_of(role_b) is none and cut.casting.uncovered().is_empty()
-  expect revise(cut.play, [:change_section(3, :is_cut(false))]).casting.actor_of(role_b) == 201
+  expect revise(cut.play, [:change_section(3, :is_cut(false))]).casting.actor_of(role_b) == actor_1
 }
 
 test "someone who doesn't exit until the act ends can't double a role that's on before then" {
   play = play_of("ab", 1, ["act -a", "  scene 90 +a", "  scene 60", "  scene 9 +b"])
-  expect revise(play, []).casting.played_by == [201, none]
+  expect revise(play, []).casting.played_by == [actor_1, none]
 }
 
 test "of two castings that cover as much, the last one is kept" {
   play = play_of("ab", 1, ["scene 9 +ab"])
   role = each(role_a, role_b)
-  pinned = revise(play, [:set_pin(role, 201)]).play
-  expect revise(pinned, [:set_pin(role, none)]).casting.actor_of(role) == 201
+  pinned = revise(play, [:set_pin(role, actor_1)]).play
+  expect revise(pinned, [:set_pin(role, none)]).casting.actor_of(role) == actor_1
 }
 
 test "a role that the search missed doesn't just go to the first actor who could play it" {
@@ -60,7 +59,7 @@ test "reopening a play, or pinning what was proposed, moves nobody" (sketches: L
 }
 
 type Line = Int where 1 <= it <= 9
-type Player = Int where 201 <= it <= 202
+type Player = Int where actor_1 <= it <= actor_2
 
 type Step =
   | cue(Line, Cue, Letter?, Letter?)
@@ -76,8 +75,6 @@ type Step =
   | write_out(Letter, Line?)
   | restore(Letter, Line?)
 
-fn id_of(letter: Letter) -> RoleId { role_a + Int(letter) }
-
 fn Step.as_edit(self) -> Edit {
   match self {
     :cue(line, cue, first, second) =>
@@ -87,12 +84,12 @@ fn Step.as_edit(self) -> Edit {
     :move(line, parent, before) => :move_section(line, Place { parent, before })
     :add(kind, parent) => :add_section(kind, Place { parent })
     :remove(line) => :remove_section(line)
-    :costume(letter, length) => :change_role(id_of(letter), :change(length.seconds))
-    :pin(letter, actor) => :set_pin(id_of(letter), actor)
+    :costume(letter, length) => :change_role(letter.role(), :change(length.seconds))
+    :pin(letter, actor) => :set_pin(letter.role(), actor)
     :dismiss(actor) => :remove_actor(actor)
-    :essential(letter, is_essential) => :change_role(id_of(letter), :is_essential(is_essential))
-    :write_out(letter, section) => :write_out(WriteOut { role: id_of(letter), section })
-    :restore(letter, section) => :restore(WriteOut { role: id_of(letter), section })
+    :essential(letter, is_essential) => essential(letter.role(), is_essential)
+    :write_out(letter, section) => :write_out(WriteOut { role: letter.role(), section })
+    :restore(letter, section) => :restore(WriteOut { role: letter.role(), section })
   }
 }
 

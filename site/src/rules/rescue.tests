@@ -1,7 +1,9 @@
 import ./drawn_plays { nested_production }
 import ./every_move { Finding }
 import ./play { Edit }
-import ./scripts { Sketch, letters_of, lines_of, play_of }
+import ./scripts {
+  Sketch, actor_1, essential, letters_of, lines_of, play_of, role_a, role_b, role_c,
+}
 import ./write_out { WriteOut }
 
 fn solo(lines: [Text], edits: List<Edit> = []) -> Production {
@@ -34,7 +36,7 @@ test "moving the intermission rescues one pairing at the cost of another" {
 }
 
 test "a move that would break a pin isn't offered" {
-  now = solo(three_in_a_row, [:set_pin(98, 201), :set_pin(99, 201)])
+  now = solo(three_in_a_row, [:set_pin(role_b, actor_1), :set_pin(role_c, actor_1)])
   expect summaries(now) == ["1 to 930 +ab", "1 to 960 +ab"]
 }
 
@@ -51,7 +53,8 @@ test "nor is one that would begin the evening with it" {
 test "nor is one that ends it with the intermission, though it would no longer begin with it" {
   // Either b or c would be clear of the other if it came first.
   now = solo(["intermission 9", "scene 90 +a", "scene 9 +b", "intermission 9", "scene 9 +c"])
-  expect consider(now, Move { section: 3, place: Place { before: 1 } })?.gained == [(98, 99)]
+  expect consider(now, Move { section: 3, place: Place { before: 1 } })?.gained
+    == [(role_b, role_c)]
   expect consider(now, Move { section: 5, place: Place { before: 1 } }) is none
 }
 
@@ -93,9 +96,9 @@ test "nor is one that covers more by uncovering an essential role, even for two 
   // With time to change, b and c could be covered in place of a, who's on for less than the two.
   lines: List<Text> = ["scene 2 +b", "scene 7 +ab", "scene 7 +ac", "scene 2 +c", "scene 60"]
   are_essential = each(false, true)
-  now = solo(lines, [97, 98, 99].map(role => :change_role(role, :is_essential(are_essential))))
+  now = solo(lines, [role_a, role_b, role_c].map(role => essential(role, are_essential)))
   found = consider(now, Move { section: 5, place: Place { before: 3 } }) else panic("it rescues")
-  expect now.casting.actor_of(97) == 201
+  expect now.casting.actor_of(role_a) == actor_1
   expect (found.as_remedy(now) is none) == are_essential
 }
 
@@ -106,7 +109,7 @@ test "a pairing isn't rescued by taking a scene away from someone who's on for i
 test "a scene that a role is written out of can be moved to give it time to change" {
   lines: List<Text> = ["scene 9 +a", "scene 9 +b", "scene 100 +a"]
   expect summaries(solo(lines)) == []
-  now = solo(lines, [:write_out(WriteOut { role: 97, section: 3 })])
+  now = solo(lines, [:write_out(WriteOut { role: role_a, section: 3 })])
   expect summaries(now)[0] == "3 to 9 +ab"
 }
 
@@ -114,7 +117,7 @@ test "a scene isn't moved out of an act that one of its roles is written out of"
   lines: List<Text> = ["act", "  scene 9 +a", "  scene 9 +b", "act", "  scene 100 +c"]
   move = Move { section: 5, place: Place { parent: 1, before: 3 } }
   expect consider(solo(lines), move) is not none
-  expect consider(solo(lines, [:write_out(WriteOut { role: 99, section: 4 })]), move) is none
+  expect consider(solo(lines, [:write_out(WriteOut { role: role_c, section: 4 })]), move) is none
 }
 
 test "the two sides of a scene that takes no time are different places" {

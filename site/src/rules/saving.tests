@@ -1,10 +1,10 @@
 import ./outline { Place, Section }
 import ./play { Edit }
 import ./production { revise }
-import ./scripts { play_of }
+import ./scripts { actor_1, actor_2, play_of, role_a, role_b, unknown_id }
 
 fn saved() -> Play {
-  revise(play_of("ab", 2, ["act", "  scene 9 +ab"]), [:set_pin(97, 202)]).play
+  revise(play_of("ab", 2, ["act", "  scene 9 +ab"]), [:set_pin(role_a, actor_2)]).play
 }
 
 fn is_refused(damage: fn(edit Play)) -> Bool {
@@ -24,17 +24,17 @@ test "other text isn't taken for an empty play" {
 test "a damaged play is refused" {
   expect is_refused(play => play.outline.sections[0].parent = 2)
   expect is_refused(play => play.outline.sections[1].id = 1)
-  expect is_refused(play => play.outline.sections[1].exits = [5])
-  expect is_refused(play => play.outline.sections[1].enters = [5])
-  expect is_refused(play => play.outline.sections[1].id = 97)
-  expect is_refused(play => play.actors[0].id = 202)
+  expect is_refused(play => play.outline.sections[1].exits = [unknown_id])
+  expect is_refused(play => play.outline.sections[1].enters = [unknown_id])
+  expect is_refused(play => play.outline.sections[1].id = role_a)
+  expect is_refused(play => play.actors[0].id = actor_2)
   expect is_refused(play => play.actors[0].name = " ")
   expect is_refused(play => play.actors[0].name = "actor 2")
-  expect is_refused(play => play.pins[7] = 201)
-  expect is_refused(play => play.next_id = 202)
+  expect is_refused(play => play.pins[unknown_id] = actor_1)
+  expect is_refused(play => play.next_id = actor_2)
   expect is_refused(play => play.roles[1].name = "A")
-  expect is_refused(play => play.pins[98] = 7)
-  expect is_refused(play => play.pins[98] = 202)
+  expect is_refused(play => play.pins[role_b] = unknown_id)
+  expect is_refused(play => play.pins[role_b] = actor_2)
 }
 
 // A save that's refused is replaced by the sample, so the director would lose the play.
@@ -42,8 +42,12 @@ test "no name that an edit is given makes the play unreadable" (first: Text, sec
   var play = saved()
   for name in [first, second, "", " ", "\u{a0}", "\u{200d}", "B", " actor 2 "] {
     edits: List<Edit> = [
-      :change_role(97, :name(name)), :rename_actor(201, name), :add_role(name), :add_actor(name),
-      :set_cues(1, :exit, [name]), :set_title(name),
+      :change_role(role_a, :name(name)),
+      :rename_actor(actor_1, name),
+      :add_role(name),
+      :add_actor(name),
+      :set_cues(1, :exit, [name]),
+      :set_title(name),
     ]
     for change in edits {
       play = revise(play, [change]).play
@@ -85,8 +89,8 @@ test "a file's cues keep each role just once, in the order of their first mentio
   exits: List<Bool>,
 ) {
   var file = saved()
-  file.outline.sections[1].enters = enters.map(is_b => 97 + Int(is_b))
-  file.outline.sections[1].exits = exits.map(is_b => 97 + Int(is_b))
+  file.outline.sections[1].enters = enters.map(is_b => if is_b { role_b } else { role_a })
+  file.outline.sections[1].exits = exits.map(is_b => if is_b { role_b } else { role_a })
   (listed, opened) = (file.outline.sections[1], read_and_cast(write(file)) else panic("it opens"))
   expect opened.outline.sections[1] == Section {
     ..listed,

@@ -1,10 +1,37 @@
-// A shorthand for the outlines in tests.
-import ./company { Actor, Role }
+// A shorthand for the outlines, the roles and the actors in tests.
+import ./company { Actor, ActorId, Role }
 import ./doubling { Part }
 import ./outline { Kind, Outline, RoleId, Section, SectionId }
-import ./play { Play }
+import ./play { Edit, Play }
 import ./running_order { RunningOrder }
 import ./timing { Seconds }
+
+// A role's id is the code of its letter. The ids below those are for sections.
+pub const role_a = 97
+pub const role_b = role_a + 1
+pub const role_c = role_a + 2
+
+// These are the actors whom `play_of` names "Actor 1" and so on.
+pub const actor_1 = 201
+pub const actor_2 = actor_1 + 1
+pub const actor_3 = actor_1 + 2
+
+pub const first_free_id = 300
+
+// Nothing in a short script has this id.
+pub const unknown_id = role_a - 1
+
+// Both of these count from 0.
+pub fn nth_role(index: Int) -> RoleId { role_a + index }
+pub fn nth_actor(index: Int) -> ActorId { actor_1 + index }
+
+pub fn essential(role: RoleId, is_essential: Bool = true) -> Edit {
+  :change_role(role, :is_essential(is_essential))
+}
+
+pub fn ruled_out(role: RoleId, actor: ActorId, is_ruled_out: Bool = true) -> Edit {
+  :change_role(role, :is_ruled_out(actor, is_ruled_out))
+}
 
 // Each line is a section, such as "  scene 60 +ab -a cut", which lasts 60 seconds, brings on the
 // roles a and b, sends a off, and is cut. Its id is its line's number, from 1.
@@ -19,9 +46,9 @@ pub fn outline_of(lines: [Text]) -> Outline {
   Outline { sections }
 }
 
-// A long script skips the ids from 97 to 299, which are for roles and actors.
+// A long script skips the ids that are for roles and actors.
 fn id_of_line(number: Int) -> SectionId {
-  if number < 97 { number } else { number + 203 }
+  if number < role_a { number } else { first_free_id + number - role_a }
 }
 
 fn section_of(line: Str) -> Section {
@@ -43,7 +70,6 @@ fn section_of(line: Str) -> Section {
   section
 }
 
-// A role's id is the code of its letter.
 pub fn roles(letters: Str) -> List<RoleId> { letters.bytes.map(letter => Int(letter)) }
 
 pub fn letters_of(ids: [RoleId]) -> Text { ids.map(id => "{Char(u8(id))}").join("") }
@@ -60,6 +86,8 @@ pub fn role_of(id: RoleId) -> Role { Role { id, name: letters_of([id]), change: 
 pub data Sketch { length: Length, on_stage: List<Letter> } where on_stage.size <= 3
 pub type Letter = a | b | c | d | e
 
+pub fn Letter.role(self) -> RoleId { nth_role(Int(self)) }
+
 pub table Length | seconds: Seconds {
   instant        | 0
   brief          | 1
@@ -72,12 +100,11 @@ pub fn lines_of(sketches: [Sketch]) -> List<Text> {
   sketches.map(it => "scene {it.length.seconds} +{it.on_stage.map(letter => letter.name).join("")}")
 }
 
-// Returns a play whose actors are numbered from 201.
 pub fn play_of(letters: Str, actor_count: Size, lines: [Text]) -> Play {
   Play {
     outline: outline_of(lines),
     roles: roles(letters).map(role_of),
-    actors: List.filled_by(actor_count, i => Actor { id: 201 + i, name: "Actor {i + 1}" }),
-    next_id: max(300, id_of_line(lines.size + 1)),
+    actors: List.filled_by(actor_count, i => Actor { id: nth_actor(i), name: "Actor {i + 1}" }),
+    next_id: max(first_free_id, id_of_line(lines.size + 1)),
   }
 }

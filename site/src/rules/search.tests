@@ -3,7 +3,7 @@ import ./best_casting { can_lose_less, loss_of }
 import ./drawn_plays { draw_essentials, full_size_play }
 import ./easing
 import ./production { revise }
-import ./scripts { Sketch, lines_of, parts_of }
+import ./scripts { Sketch, letters_of, lines_of, nth_role, parts_of }
 
 // Each pair of letters meets in a scene, with plenty of time to change after it.
 fn meeting(letters: Str, pairs: [Str]) -> List<Part> {
@@ -162,7 +162,7 @@ test "a search that's cut short still ends in a casting that no two actors can b
   // Twenty-six roles of different sizes, which meet at random.
   var rng = random.new(1), lines = List<Text>()
   for _ in 0..60 {
-    letters = List.filled_by(4, _ => "{Char(u8(97 + rng.below(26)))}").join("")
+    letters = letters_of(List.filled_by(4, _ => nth_role(rng.below(26))))
     lines += ["scene {1 + rng.below(300)} +{letters}", "scene 100"]
   }
 

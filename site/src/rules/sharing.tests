@@ -1,12 +1,12 @@
 import ./drawn_plays { nested_lines }
 import ./model
-import ./play { Edit, Play }
+import ./play { Play }
 import ./production { revise }
-import ./scripts { Length, play_of }
+import ./scripts { Length, essential, play_of, roles }
 import ./write_out { WriteOut }
 
-fn most_of(lines: [Text], essential: Str = "") -> Int? {
-  edits = essential.bytes.map(letter => Edit.change_role(letter, :is_essential(true)))
+fn most_of(lines: [Text], essentials: Str = "") -> Int? {
+  edits = roles(essentials).map(role => essential(role))
   now = revise(play_of("abc", 1, lines), edits) catch _ { panic("it has no pins") }
   var sharing = Sharing(now.casting)
   sharing.most_time([0, 1, 2])
@@ -15,14 +15,14 @@ fn most_of(lines: [Text], essential: Str = "") -> Int? {
 test "a part gives up the scene that it shares, and enough around that to change" {
   lines: List<Text> = ["scene 9 +a", "scene 60 +a", "scene 200 +ab", "scene 59 +a", "scene 5 +a"]
   expect most_of(lines) == 333
-  expect most_of(lines, essential: "b") == 209
-  expect most_of(lines, essential: "ab") is none
+  expect most_of(lines, essentials: "b") == 209
+  expect most_of(lines, essentials: "ab") is none
 }
 
 test "a part that gives up a lead-in gives up its passages too" {
   inside: List<Text> = ["  passage 60", "  passage 500"]
-  expect most_of(["scene 9 +b", "scene 60 +a"] + inside, essential: "b") == 9
-  expect most_of(["scene 9 +b", "scene 0 +a", "  passage 60"] + inside, essential: "b") == 569
+  expect most_of(["scene 9 +b", "scene 60 +a"] + inside, essentials: "b") == 9
+  expect most_of(["scene 9 +b", "scene 0 +a", "  passage 60"] + inside, essentials: "b") == 569
 }
 
 fn time_of(play: Play) -> Int {
@@ -61,7 +61,7 @@ test "it plays as much as trying every write-out does" (
 ) {
   set_time_limit(2m)
   var play = play_of("abcde", 1, nested_lines(seed))
-  for role in [100, 101] { play.apply(:remove_role(role)) }
+  for role in roles("de") { play.apply(:remove_role(role)) }
   for index in 0..3 {
     play.roles[index].change = changes[index].seconds
     play.roles[index].is_essential = are_essential[index]

@@ -4,12 +4,11 @@ import ./model
 import ./play { Edit }
 import ./production { revise }
 import ./saving
-import ./scripts { Letter, Sketch, letters_of, lines_of, play_of }
+import ./scripts {
+  Letter, Sketch, actor_1, actor_2, actor_3, essential, letters_of, lines_of, nth_actor, nth_role,
+  play_of, role_a, role_b, role_c, ruled_out,
+}
 import ./write_out { WriteOut }
-
-const role_a = 97
-const role_b = 98
-const role_c = 99
 
 // Opens a play as it was saved, with an actor or none for each role in turn.
 fn saved_as(take play: Play, choices: [ActorId?], edits: [Edit] = []) -> Production {
@@ -24,71 +23,81 @@ fn reopened(play: Play) -> Production {
 
 // The first actor doubles a and c, with a tight change. The second plays b, and the third nothing.
 fn doubled(edits: [Edit] = []) -> Production {
-  saved_as(play_of("abc", 3, ["scene 9 +ab", "scene 60 +b", "scene 9 +c"]), [201, 202, 201], edits)
+  saved_as(
+    play_of("abc", 3, ["scene 9 +ab", "scene 60 +b", "scene 9 +c"]),
+    [actor_1, actor_2, actor_1],
+    edits,
+  )
 }
 
 test "the doubling is kept, though a search would give the idle actor a role" {
-  expect swap_roles(doubled(), 201, 202).casting.played_by == [202, 201, 202]
-  expect swap_roles(doubled(), 203, 201).casting.played_by == [203, 202, 203]
+  expect swap_roles(doubled(), actor_1, actor_2).casting.played_by == [actor_2, actor_1, actor_2]
+  expect swap_roles(doubled(), actor_3, actor_1).casting.played_by == [actor_3, actor_2, actor_3]
 }
 
 test "a pin on either side stops a swap, and one on someone else doesn't" {
-  pinned = doubled([:set_pin(role_c, 201)])
-  (a, b) = each((201, 202), (203, 201))
-  expect swap_roles(pinned, a, b) fails Refusal.pinned(Role { id: 99, .. }, 201)
-  expect swap_roles(pinned, 202, 203).casting.played_by == [201, 203, 201]
+  pinned = doubled([:set_pin(role_c, actor_1)])
+  (a, b) = each((actor_1, actor_2), (actor_3, actor_1))
+  expect swap_roles(pinned, a, b) fails Refusal.pinned(Role { id: role_c, .. }, actor_1)
+  expect swap_roles(pinned, actor_2, actor_3).casting.played_by == [actor_1, actor_3, actor_1]
 }
 
 test "a pin on a role that's cut waits with its actor" {
-  after = swap_roles(doubled([:set_pin(role_c, 201), :change_section(3, :is_cut(true))]), 201, 202)
-  expect after.casting.played_by == [202, 201, none] and after.play.pins.get(role_c) == 201
+  after = swap_roles(
+    doubled([:set_pin(role_c, actor_1), :change_section(3, :is_cut(true))]),
+    actor_1,
+    actor_2,
+  )
+  expect after.casting.played_by == [actor_2, actor_1, none]
+    and after.play.pins.get(role_c) == actor_1
 }
 
 test "nobody gets a role that they're ruled out of" {
-  before = doubled([:change_role(role_c, :is_ruled_out(202, true))])
-  (a, b) = each((201, 202), (202, 201))
-  expect swap_roles(before, a, b) fails Refusal.ruled_out(Role { id: 99, .. }, 202)
-  expect swap_roles(before, 201, 203).casting.played_by == [203, 202, 203]
+  before = doubled([ruled_out(role_c, actor_2)])
+  (a, b) = each((actor_1, actor_2), (actor_2, actor_1))
+  expect swap_roles(before, a, b) fails Refusal.ruled_out(Role { id: role_c, .. }, actor_2)
+  expect swap_roles(before, actor_1, actor_3).casting.played_by == [actor_3, actor_2, actor_3]
 }
 
 test "a swap that would free someone for an uncovered role is refused" {
   play = play_of("ab", 2, ["scene 9 +ab"])
-  before = saved_as(play, [201, none], [:change_role(role_b, :is_ruled_out(202, true))])
-  expect swap_roles(before, 201, 202) fails Refusal.would_cover(Role { id: 98, .. })
+  before = saved_as(play, [actor_1, none], [ruled_out(role_b, actor_2)])
+  expect swap_roles(before, actor_1, actor_2) fails Refusal.would_cover(Role { id: role_b, .. })
 }
 
 test "and so is one after which an essential role would take the place of another" {
   before = saved_as(
     play_of("abc", 2, ["scene 9 +abc"]),
-    [201, 202, none],
-    [
-      :change_role(role_a, :is_essential(true)),
-      :change_role(role_c, :is_essential(true)),
-      :change_role(role_c, :is_ruled_out(202, true)),
-    ],
+    [actor_1, actor_2, none],
+    [essential(role_a), essential(role_c), ruled_out(role_c, actor_2)],
   )
-  expect swap_roles(before, 201, 202) fails Refusal.would_cover(Role { id: 99, .. })
+  expect swap_roles(before, actor_1, actor_2) fails Refusal.would_cover(Role { id: role_c, .. })
 }
 
 // Returns five roles for three actors, who may be cast far from well. Some plays have a pin, a
 // write-out, essential roles, and actors who are ruled out.
 fn draw_saved_casting(seed: u64) -> Production {
   var rng = random.new(seed), edits = List<Edit>()
-  lines = List.filled_by(
-    5,
-    _ => "scene {30 * rng.below(4)} +{letters_of(List.filled_by(rng.below(5), _ => 97 + rng.below(5)))}",
-  )
-  if rng.below(3) == 0 { edits.push(:set_pin(97 + rng.below(5), 201 + rng.below(3))) }
-  if rng.below(3) == 0 { edits.push(:write_out(WriteOut { role: 97 + rng.below(5) })) }
-  for _ in 0..rng.below(5) {
-    edits.push(:change_role(97 + rng.below(5), :is_essential(true)))
+  lines = List.filled_by(5, _ => {
+    (length, crowd) = (30 * rng.below(4), rng.below(5))
+    "scene {length} +{letters_of(List.filled_by(crowd, _ => nth_role(rng.below(5))))}"
+  })
+
+  if rng.below(3) == 0 {
+    edits.push(:set_pin(nth_role(rng.below(5)), nth_actor(rng.below(3))))
   }
+
+  if rng.below(3) == 0 {
+    edits.push(:write_out(WriteOut { role: nth_role(rng.below(5)) }))
+  }
+
+  for _ in 0..rng.below(5) { edits.push(essential(nth_role(rng.below(5)))) }
 
   for _ in 0..rng.below(4) {
-    edits.push(:change_role(97 + rng.below(5), :is_ruled_out(201 + rng.below(3), true)))
+    edits.push(ruled_out(nth_role(rng.below(5)), nth_actor(rng.below(3))))
   }
 
-  saved_as(play_of("abcde", 3, lines), List.filled_by(5, _ => some(201 + rng.below(3))), edits)
+  saved_as(play_of("abcde", 3, lines), List.filled_by(5, _ => some(nth_actor(rng.below(3)))), edits)
 }
 
 fn roles_of(now: Production, actor: ActorId) -> List<Role> {
@@ -131,10 +140,14 @@ fn expect_agrees_with_model(before: Production, a: ActorId, b: ActorId) {
 
 test "a swap is refused just if it would break a rule, and otherwise can be saved or swapped back" {
   before = draw_saved_casting(u64(each(0..300)))
-  for (a, b) in [(201, 202), (203, 201), (202, 203)] { expect_agrees_with_model(before, a, b) }
+  for (a, b) in [(actor_1, actor_2), (actor_3, actor_1), (actor_2, actor_3)] {
+    expect_agrees_with_model(before, a, b)
+  }
 }
 
 test "the same goes for the page's own castings of twenty-three parts" {
   before = reopened(revise(full_size_play(u64(each(0..6))), []).play)
-  for a in 201..209 { expect_agrees_with_model(before, a, a + 1) }
+  for at in 0..8 {
+    expect_agrees_with_model(before, nth_actor(at), nth_actor(at + 1))
+  }
 }

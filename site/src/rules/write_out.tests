@@ -4,10 +4,7 @@ import ./model
 import ./outline { Place }
 import ./play { Play }
 import ./saving
-import ./scripts { letters_of, play_of }
-
-const role_a = 97
-const role_b = 98
+import ./scripts { letters_of, play_of, role_a, role_b, unknown_id }
 
 fn two_scenes(write_outs: List<WriteOut>) -> Play {
   lines: List<Text> = ["scene 9 +ab", "  passage 9", "  passage 9", "scene 9 +ab"]
@@ -46,7 +43,7 @@ test "a write-out moves with its section, and goes with its section or its role"
 
 test "a write-out is kept once, and only if what it names is in the play" {
   known = WriteOut { role: role_a, section: 2 }
-  stray = each(WriteOut { role: 5 }, WriteOut { role: role_a, section: 9 })
+  stray = each(WriteOut { role: unknown_id }, WriteOut { role: role_a, section: 9 })
   var play = two_scenes([known])
   play.apply(:write_out(known))
   play.apply(:write_out(stray))

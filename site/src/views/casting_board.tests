@@ -1,6 +1,6 @@
 import test_tabs { BrowserTab, css, open_tab, role }
 import ../rules/saving
-import ../rules/scripts { play_of }
+import ../rules/scripts { actor_1, actor_2, nth_role, play_of, role_a, role_c }
 import ../testing/plays { open_tower }
 import ../testing/readings { cast_list, figures, saved_text }
 import ../testing/steps { enter, open_saved, row, swap }
@@ -59,11 +59,11 @@ fn the_spy(rounds: Size) -> Text {
 
   var play = play_of("abc", 2, lines + ["scene 600 +c"])
   for index, name in ["King", "Spy", "Queen"] {
-    play.apply(:change_role(97 + index, :name(name)))
-    play.apply(:change_role(97 + index, :change(120)))
+    play.apply(:change_role(nth_role(index), :name(name)))
+    play.apply(:change_role(nth_role(index), :change(120)))
   }
 
-  for (actor, name, role) in [(201, "Ann", 97), (202, "Bob", 99)] {
+  for (actor, name, role) in [(actor_1, "Ann", role_a), (actor_2, "Bob", role_c)] {
     play.apply(:rename_actor(actor, name))
     play.apply(:set_pin(role, actor))
   }

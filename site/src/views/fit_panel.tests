@@ -1,7 +1,7 @@
 import test_tabs { BrowserTab, css, open_tab, wait }
 import ../rules/dream { dream }
 import ../rules/saving
-import ../rules/scripts { play_of }
+import ../rules/scripts { actor_1, actor_2, play_of, role_a, role_c }
 import ../testing/plays { open_tower, sleeper, tower }
 import ../testing/readings { cast_list, figures, write_outs }
 import ../testing/steps { click_each, cut, enter, open_saved, pin }
@@ -92,8 +92,8 @@ test "the Dream is fitted to nine actors" {
 
 test "a saved casting that could be bettered gets a plan with no lines" {
   var play = play_of("abc", 2, ["scene 9 +ab", "scene 200", "scene 9 +bc"])
-  play.proposal[97] = 201
-  play.proposal[99] = 202
+  play.proposal[role_a] = actor_1
+  play.proposal[role_c] = actor_2
   tab = open_saved(saving.write(play))
   expect fit(tab) == [total("0:00")]
   expect tab.is_visible("Another casting covers every role, with nobody written out.")

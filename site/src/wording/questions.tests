@@ -1,5 +1,5 @@
 import ../rules/outline { Place }
-import ../rules/scripts { play_of }
+import ../rules/scripts { actor_1, play_of, role_a, role_b }
 import ../rules/write_out { WriteOut }
 
 test "a notice says which edit wasn't made" {
@@ -14,8 +14,8 @@ test "a notice says which edit wasn't made" {
       :set_cues(1, :entrance, ["A", "c", "Cy"]),
       "c and Cy weren't added to, and b wasn't removed from the entrances of Scene 1.",
     ),
-    (:change_role(98, :change(90)), "The costume change for b wasn't set to 1:30."),
-    (:restore(WriteOut { role: 97 }), "a wasn't restored to the whole play."),
+    (:change_role(role_b, :change(90)), "The costume change for b wasn't set to 1:30."),
+    (:restore(WriteOut { role: role_a }), "a wasn't restored to the whole play."),
   ]
 
   for (change, notice) in cases { expect not_done(play, [change]) == notice }
@@ -24,10 +24,10 @@ test "a notice says which edit wasn't made" {
 test "it still does if what the edit names has since been deleted" {
   play = play_of("", 0, [])
   cases: List<(Edit, Text)> = [
-    (:remove_actor(201), "The actor wasn't removed."),
-    (:set_pin(97, 201), "that role wasn't pinned to that actor."),
+    (:remove_actor(actor_1), "The actor wasn't removed."),
+    (:set_pin(role_a, actor_1), "that role wasn't pinned to that actor."),
     (
-      :restore(WriteOut { role: 97, section: 1 }),
+      :restore(WriteOut { role: role_a, section: 1 }),
       "that role wasn't restored to a section that has gone.",
     ),
   ]
