@@ -56,6 +56,14 @@ fn is_allowed(parts: [Part], choices: [ActorId?]) -> Bool {
   true
 }
 
+// Tries each of the 243 ways to give five parts to one of two actors or to nobody.
+fn allowed_castings(parts: [Part]) -> List<Choices> {
+  options: Choices = [none, 1, 2]
+  List
+    .filled_by(3.pow(5), code => List.filled_by(5, at => options[code / 3.pow(at) % 3]))
+    .filter(it => is_allowed(parts, it))
+}
+
 test "it covers as much as trying every casting does" (
   sketches: List<Sketch>,
   pin: Either?,
@@ -66,10 +74,7 @@ test "it covers as much as trying every casting does" (
   parts[0].pin = pin
   parts[1].role.ruled_out = [barred]
 
-  options: Choices = [none, 1, 2]
-  castings = List.filled_by(243, code => List.filled_by(5, at => options[code / 3.pow(at) % 3]))
-  most = castings.filter(it => is_allowed(parts, it)).map(it => coverage(parts, it)).max()
-
+  most = allowed_castings(parts).map(it => coverage(parts, it)).max()
   found = cover(parts, [1, 2], start.map(it => it.map(actor => Int(actor))))
   expect is_allowed(parts, found)
   expect most == coverage(parts, found)
@@ -100,13 +105,8 @@ test "it covers as much essential time as any casting does, and then as much of 
   parts[0].pin = pin
   for index, is_essential in are_essential { parts[index].role.is_essential = is_essential }
 
-  options: Choices = [none, 1, 2]
-  most = List
-    .filled_by(243, code => List.filled_by(5, at => options[code / 3.pow(at) % 3]))
-    .filter(it => is_allowed(parts, it))
-    .map(it => (essential_coverage(parts, it), coverage(parts, it)))
-    .max()
-
+  most =
+    allowed_castings(parts).map(it => (essential_coverage(parts, it), coverage(parts, it))).max()
   found = cover(parts, [1, 2], start.map(it => it.map(actor => Int(actor))))
   expect is_allowed(parts, found)
   expect most == (essential_coverage(parts, found), coverage(parts, found))
