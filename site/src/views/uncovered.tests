@@ -80,11 +80,24 @@ test "the fullest stage is named, and a click shows its section, even on a phone
   expect tab.texts(css(".inspector h3")) == ["Passage 3"] and tab.value("Running time") == "14:00"
 }
 
+// This is the example in README.md.
 test "moving the sample's intermission covers all twenty-three parts" {
   tab = open_tab("/")
   wait(1s)
+  expect figures(tab)[0] == "22 of 23" and tab.is_visible("Nobody is free for Butler")
+  tab.click("Why can't anyone add Butler?")
+  reasons = tab.texts(css(".why dd"))
+  expect reasons.count(it => it.contains("on stage together")) == 2
+  expect reasons.count(it => it.contains("0:00 off stage for a change that takes 3:45")) == 7
+  expect cast_list(tab).contains("Dev Captain Clerk Reporter Ghost Elena")
+
   tab.click("Move the intermission before “Tea at Vane Hall”")
   expect figures(tab)[0] == "23 of 23" and pinned_roles(tab) == ["Loveday", "Inspector"]
+  expect tab.is_visible("Recast Butler to Imogen and Ghost to Gwen.")
+  tab.press("ctrl+z")
+  expect figures(tab)[0] == "22 of 23"
+  tab.press("ctrl+shift+z")
+  expect figures(tab)[0] == "23 of 23"
 }
 
 test "a suggestion is withdrawn as soon as the play changes" {
